@@ -1,0 +1,99 @@
+// Exact fractions, and how they're read and written.
+import big { Nat }
+
+// A fraction that's 0 or more. It's only reduced on request, because that's slow for long numbers,
+// so compare values with `compare` and not with `==`.
+pub data Fraction { numerator: Nat, denominator: Nat } where not denominator.is_zero()
+
+pub fn Fraction.of(numerator: u64, denominator: u64) -> Fraction {
+  Fraction { numerator: Nat.from_u64(numerator), denominator: Nat.from_u64(denominator) }
+}
+
+pub fn Fraction.is_zero(self) -> Bool { @numerator.is_zero() }
+
+pub fn Fraction.is_one(self) -> Bool { @numerator == @denominator }
+
+// Returns -1, 0 or 1, as this fraction is less than, equal to or greater than the other.
+pub fn Fraction.compare(self, other: Fraction) -> Int {
+  if @denominator == other.denominator { return @numerator.compare(other.numerator) }
+  @numerator.mul(other.denominator).compare(other.numerator.mul(@denominator))
+}
+
+pub fn Fraction.reduced(self) -> Fraction {
+  common = @numerator.gcd(@denominator)
+  Fraction {
+    numerator: divide_exactly(@numerator, common),
+    denominator: divide_exactly(@denominator, common),
+  }
+}
+
+pub fn divide_exactly(number: Nat, divisor: Nat) -> Nat {
+  claim result.value() * divisor.value() == number.value()
+
+  division = number.div_rem(divisor) else panic("the divisor isn't zero")
+  if not division.remainder.is_zero() { panic("the division leaves no remainder") }
+  division.quotient
+}
+
+fn power_of_ten(exponent: Size) -> Nat { Nat.from_u64(10).pow(exponent) }
+
+// Reads a number such as 1, 0.025, 1/40 or 2.5%, and reduces it.
+pub fn parse(text: Str) -> Fraction? {
+  if text.cut('/') is (above, some(below)) {
+    denominator = try Nat.parse_decimal(below)
+    if denominator.is_zero() { return none }
+    return Fraction { numerator: try Nat.parse_decimal(above), denominator }.reduced()
+  }
+
+  (whole, decimals) = text.trim_suffix("%").cut('.')
+  if whole.is_empty() or decimals == "" { return none }
+  digits = decimals else ""
+  places = digits.size + if text.ends_with("%") { 2 } else { 0 }
+  numerator = try Nat.parse_decimal("{whole}{digits}")
+  Fraction { numerator, denominator: power_of_ten(places) }.reduced()
+}
+
+// Writes the fraction in its lowest terms, as in 1/40, or as a whole number.
+pub fn Fraction.exact_text(self) -> Text {
+  Fraction { numerator, denominator } = @reduced()
+  if denominator == Nat.from_u64(1) { "{numerator}" } else { "{numerator}/{denominator}" }
+}
+
+const significant_digits = 4
+const max_plain_places = 12  // A percentage that needs more is written with an exponent.
+
+// Writes a chance as a percentage, and says so if that's rounded. Only 0 reads as 0%, and only 1
+// reads as 100%.
+pub fn Fraction.percent_text(self) -> Text {
+  require @numerator.compare(@denominator) <= 0
+
+  if @is_zero() { return "0%" }
+  if @is_one() { return "100%" }
+  if @compare(Fraction.of(9999, 10_000)) > 0 { return "over 99.99%" }
+
+  // The first guess at the places is never too many, since a bit is more than 0.301 of a digit.
+  var places = 2 + max(@denominator.bit_length() - @numerator.bit_length() - 1, 0) * 301 / 1000
+  loop {
+    scaled = @numerator.mul(power_of_ten(places + 2))
+    division = scaled.div_rem(@denominator) else panic("a denominator isn't zero")
+    digits = Int(division.quotient.to_u64() else panic("there are only a few digits"))
+    if digits >= 10.pow(significant_digits - 1) {
+      if division.remainder.is_zero() { return "{decimal_text(digits, places)}%" }
+      rounds_up = division.remainder.shl(1).compare(@denominator) >= 0
+      return "about {decimal_text(digits + Int(rounds_up), places)}%"
+    }
+
+    places += 1
+  }
+}
+
+// Writes digits / 10^places, without trailing zeros.
+fn decimal_text(digits: Int, places: Size) -> Text {
+  if places > max_plain_places {
+    shift = "{digits}".size - 1
+    return "{decimal_text(digits, shift)}e-{places - shift}"
+  }
+
+  unit = 10.pow(places)
+  "{digits / unit}.{(digits % unit).zero_pad(places)}".without_trailing_zeros()
+}
