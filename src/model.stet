@@ -1,0 +1,61 @@
+// A model, as its author wrote it.
+import ./fraction { Fraction }
+
+pub data Place { source: Text, line: Int }
+
+// Something wrong with a model, and where its author should look.
+pub data Mistake { place: Place, message: Text }
+
+pub fn Mistake.text(self) -> Text { "{@place.text()}: {@message}" }
+
+pub fn Place.text(self) -> Text { "{@source}:{@line}" }
+
+// `anything` is written as _, and is a new variable each time.
+pub type Term = constant(Text) | variable(Text) | anything
+
+pub fn Term.text(self) -> Text {
+  match self {
+    :constant(name) | :variable(name) => name
+    :anything => "_"
+  }
+}
+
+// A statement about some things, such as open(gate1) or feeds(X, Y).
+pub data Atom { name: Text, terms: List<Term> }
+
+pub fn Atom.text(self) -> Text { atom_text(@name, @terms.map(term => term.text())) }
+
+pub fn atom_text(name: Str, arguments: [Text]) -> Text {
+  if arguments.is_empty() { name } else { "{name}({arguments.join(", ")})" }
+}
+
+// Atoms belong to the same predicate if they have the same name and number of terms.
+pub fn Atom.predicate(self) -> Text { "{@name}/{@terms.size}" }
+
+// A fact that's written without a chance has a chance of 1.
+pub data Fact { atom: Atom, chance: Fraction, place: Place }
+
+// The head holds if all that's `needed` does, nothing that's `denied` does, and the two terms of
+// each `distinct` pair differ.
+pub data Rule {
+  head: Atom,
+  needed: List<Atom> = [],
+  denied: List<Atom> = [],
+  distinct: List<(Term, Term)> = [],
+  place: Place,
+}
+
+pub data Query { atom: Atom, place: Place }
+
+pub data Observation { atom: Atom, holds: Bool, place: Place }
+
+pub fn Observation.text(self) -> Text { signed_text(@atom.text(), @holds) }
+
+pub fn signed_text(atom: Str, holds: Bool) -> Text { if holds { atom } else { "not {atom}" } }
+
+pub data Model {
+  facts: List<Fact> = [],
+  rules: List<Rule> = [],
+  queries: List<Query> = [],
+  observations: List<Observation> = [],
+}

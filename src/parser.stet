@@ -1,0 +1,122 @@
+// Reads the text of a model. README.md describes the language.
+import big
+import scan
+import ./fraction { Fraction }
+import ./model { Atom, Fact, Mistake, Model, Observation, Place, Query, Rule, Term }
+
+const word_bytes = ascii_set_where(c => c is 'a'..='z' | 'A'..='Z' | '0'..='9' | '_')
+const chance_bytes = ascii_set("0123456789./%")
+
+// Adds the statements in `text` to the model. `source` names the text in messages.
+pub fn read_into(edit model: Model, source: Str, text: Str) {
+  var input = scan.new(text.trim_prefix("\u{feff}"), scan.Comments { line: "#" })
+  lines = scan.LineIndex.new(input.text)
+  while input.skip_to_token() is not none {
+    place = Place { source, line: lines.line_at(input.offset()) }
+    read_statement(edit input, edit model, place) catch error {
+      fail Mistake { place: Place { source, line: error.line }, message: error.message }
+    }
+  }
+}
+
+fn read_statement(edit input: scan.Scanner, edit model: Model, take place: Place) {
+  if input.eat_keyword("query", word_bytes) {
+    model.queries.push(Query { atom: read_atom(edit input), place })
+  } else if input.eat_keyword("observe", word_bytes) {
+    holds = not input.eat_keyword("not", word_bytes)
+    model.observations.push(Observation { atom: read_atom(edit input), holds, place })
+  } else if input.peek_byte() is some('0'..='9') {
+    chance = read_chance(edit input)
+    model.facts.push(Fact { atom: read_atom(edit input), chance, place })
+    if next_is(input, ":-") {
+      fail input.error("a rule can't have a chance: make an uncertain fact one of its conditions")
+    }
+  } else {
+    head = read_atom(edit input)
+    if next_is(input, ":-") {
+      model.rules.push(read_rule(edit input, head, place))
+    } else {
+      model.facts.push(Fact { atom: head, chance: Fraction.of(1, 1), place })
+    }
+  }
+
+  // The error is at the end of this statement, and not at the start of the next.
+  if not next_is(input, ".") {
+    fail input.error("expected \".\" at the end of the statement")
+  }
+
+  input.expect_token(".")
+}
+
+// Looks ahead, without passing over any blank lines or comments.
+fn next_is(take input: scan.Scanner, token: Str) -> Bool { input.eat_token(token) }
+
+fn read_chance(edit input: scan.Scanner) -> Fraction {
+  written = input.eat_while(chance_bytes)
+  if written.size > big.max_decimal_digits {
+    fail input.error("a chance can have at most {big.max_decimal_digits} characters")
+  }
+
+  chance = fraction.parse(written)
+  if chance is none or not input.eat_token("::") {
+    fail input.error("expected a chance and \"::\", as in 0.02::, 1/50:: or 2%::")
+  }
+
+  if chance is some(known) and known.compare(Fraction.of(1, 1)) <= 0 { return known }
+  fail input.error("a chance can't be more than 1, but this one is {written}")
+}
+
+fn read_rule(edit input: scan.Scanner, take head: Atom, take place: Place) -> Rule {
+  input.expect_token(":-")
+  var rule = Rule { head, place }
+  loop {
+    if input.eat_keyword("not", word_bytes) {
+      rule.denied.push(read_atom(edit input))
+    } else if is_at_comparison(input) {
+      left = read_term(edit input)
+      input.expect_token("!=")
+      rule.distinct.push((left, read_term(edit input)))
+    } else {
+      rule.needed.push(read_atom(edit input))
+    }
+
+    if not next_is(input, ",") { return rule }
+    input.expect_token(",")
+  }
+}
+
+fn is_at_comparison(take input: scan.Scanner) -> Bool {
+  _ = input.eat_word(word_bytes)
+  input.eat_token("!=")
+}
+
+fn read_atom(edit input: scan.Scanner) -> Atom {
+  name = input.eat_word(word_bytes)
+  if name.get(0) is not some('a'..='z') {
+    fail input.error("expected a name that starts with a small letter, as in open(gate1)")
+  }
+
+  if name is "not" | "query" | "observe" { fail input.error("\"{name}\" can't be used as a name") }
+
+  // Other languages write an observation this way. As a mere fact, it would be ignored unnoticed.
+  if name == "evidence" {
+    fail input.error("write an observation as \"observe storm.\" or \"observe not storm.\"")
+  }
+
+  var terms = List<Term>()
+  if next_is(input, "(") {
+    input.expect_token("(")
+    terms.push(read_term(edit input))
+    while input.eat_token(",") { terms.push(read_term(edit input)) }
+    if not input.eat_token(")") { fail input.error("expected \",\" or \")\"") }
+  }
+
+  Atom { name, terms }
+}
+
+fn read_term(edit input: scan.Scanner) -> Term {
+  word = input.eat_word(word_bytes)
+  first = word.get(0) else fail input.error("expected a constant or a variable")
+  if word == "_" { return :anything }
+  if first is 'A'..='Z' | '_' { :variable(word) } else { :constant(word) }
+}

@@ -1,0 +1,71 @@
+import tasks
+
+fn parsed(text: Str) -> Model {
+  var model = Model {}
+  read_into(edit model, "m", text)
+  model
+}
+
+fn mistake_in(text: Str) -> Text {
+  _ = parsed(text) catch mistake { return mistake.text() }
+  "no mistake"
+}
+
+const every_part = """
+  # A comment.
+  2%::storm. link(a, 2).
+  wet(Y) :-
+    wet(X), link(X, Y),  # Another.
+    not shut(Y), X != Y, notice(_).
+  observe not storm.
+  query wet(Where).
+  """
+
+test "each kind of statement is read, with its line" {
+  model = parsed(every_part)
+  expect model.facts.map(fact => (fact.atom.text(), fact.chance.exact_text(), fact.place.line))
+    == [("storm", "1/50", 2), ("link(a, 2)", "1", 2)]
+  expect model.rules is [rule]
+    and rule.head == Atom { name: "wet", terms: [:variable("Y")] }
+    and rule.needed.map(atom => atom.text()) == ["wet(X)", "link(X, Y)", "notice(_)"]
+    and rule.denied.map(atom => atom.text()) == ["shut(Y)"]
+    and rule.distinct == [(Term.variable("X"), Term.variable("Y"))]
+    and rule.place.line == 3
+  expect model.observations.map(seen => seen.text()) == ["not storm"]
+  expect model.queries.map(query => query.atom.text()) == ["wet(Where)"]
+}
+
+test "a file from Windows is read" { expect parsed("\u{feff}a.\r\nb.\r\n").facts.size == 2 }
+
+test "a missing full stop is reported on its own line" {
+  expect mistake_in(each("a.\nb\n\nc.", "a.\nb :- a\n\nc.", "a.\n0.5::b(x)\n# c\n"))
+    == "m:2: expected \".\" at the end of the statement"
+}
+
+test "a chance has to be a number from 0 to 1" {
+  expect mistake_in("1.5::a.") == "m:1: a chance can't be more than 1, but this one is 1.5"
+  expect mistake_in(each("1/0::a.", "0.5 a.", "1e-3::a.", "0,5::a."))
+    == "m:1: expected a chance and \"::\", as in 0.02::, 1/50:: or 2%::"
+  expect mistake_in("0.{"1".repeat(4998)}::a.") == "no mistake"
+  expect mistake_in("0.{"1".repeat(4999)}::a.") == "m:1: a chance can have at most 5000 characters"
+}
+
+test "other mistakes say what was expected" {
+  expect mistake_in("0.5::a :- b.").contains("a rule can't have a chance")
+  expect mistake_in(each("Storm.", "-1::a.", "a :- .", "query(a).", "é."))
+    .contains("expected a name")
+  expect mistake_in("not a.") == "m:1: \"not\" can't be used as a name"
+  expect mistake_in("evidence(a, true).").contains("write an observation as")
+  expect mistake_in("a().") == "m:1: expected a constant or a variable"
+  expect mistake_in("a(b(c)).") == "m:1: expected \",\" or \")\""
+}
+
+test "damaged text is read or refused" (position: u16, new_byte: u8?) {
+  var text = copy every_part.bytes
+  index = Int(position) % text.size
+  if new_byte is some(byte) { text[index] = byte } else { text.truncate(index) }
+  _ = tasks.isolated(
+    limits: tasks.Limits { cpu: :total(1s), memory: 1 << 28 },
+    () => mistake_in(text.utf8_lossy()),
+  )
+}
