@@ -1,0 +1,93 @@
+// Finds the mistakes in a model that parsing can't. A misspelled name would otherwise just never
+// hold, and a district would look safer than it is.
+import ./fraction { Fraction }
+import ./model { Atom, Fact, Mistake, Model, Place, Rule, Term }
+
+// A model that has passed the checks.
+pub type Checked { pub readonly model: Model }
+
+pub fn check(take model: Model) -> Checked {
+  check_facts(model.facts)
+  names = Names.defined_in(model)
+  for rule in model.rules {
+    check_variables(rule)
+    for atom in rule.needed + rule.denied { names.check_atom(atom, rule.place) }
+    for (left, right) in rule.distinct { names.check_terms([left, right], rule.place) }
+  }
+
+  for query in model.queries { names.check_atom(query.atom, query.place) }
+  for observation in model.observations {
+    check_has_no_variable("an observation", observation.atom, observation.place)
+    names.check_atom(observation.atom, observation.place)
+  }
+
+  Checked { model }
+}
+
+fn check_facts(facts: [Fact]) {
+  var first_places = Map<Text, (Fraction, Place)>()
+  for fact in facts {
+    check_has_no_variable("a fact", fact.atom, fact.place)
+    name = fact.atom.text()
+    (chance, place) = first_places.get_or_insert(name, (fact.chance, fact.place))
+    if chance.compare(fact.chance) != 0 {
+      fail Mistake {
+        place: fact.place,
+        message: "{name} has the chance {fact.chance.exact_text()} here, "
+          + "but {chance.exact_text()} at {place.text()}",
+      }
+    }
+  }
+}
+
+fn check_has_no_variable(what: Str, atom: Atom, place: Place) {
+  if atom.terms.first_where(term => term is not :constant(_)) is some(variable) {
+    fail Mistake { place, message: "{what} can't have a variable, but {variable.text()} is one" }
+  }
+}
+
+// Only the needed atoms give a variable its values.
+fn check_variables(rule: Rule) {
+  bound = Set.of(rule.needed.flat_map(atom => atom.terms))
+  used = rule.head.terms
+    + rule.denied.flat_map(atom => atom.terms)
+    + rule.distinct.flat_map(((left, right)) => [left, right])
+  for term in used {
+    if term is :anything or (term is :variable(_) and not bound.has(term)) {
+      fail Mistake {
+        place: rule.place,
+        message: "{term.text()} needs a value from a condition that has no \"not\" or \"!=\"",
+      }
+    }
+  }
+}
+
+// What the facts and the heads of the rules speak of.
+type Names { predicates: Set<Text> = Set(), terms: Set<Term> = Set() }
+
+fn Names.defined_in(model: Model) -> Names {
+  var names = Names {}
+  for atom in model.facts.map(fact => fact.atom) + model.rules.map(rule => rule.head) {
+    names.predicates.add(atom.predicate())
+    names.terms.extend(atom.terms)
+  }
+
+  names
+}
+
+fn Names.check_atom(self, atom: Atom, place: Place) {
+  if not @predicates.has(atom.predicate()) {
+    arguments = atom.terms.size.with_noun("argument", "arguments")
+    fail Mistake { place, message: "no fact or rule defines {atom.name} with {arguments}" }
+  }
+
+  @check_terms(atom.terms, place)
+}
+
+fn Names.check_terms(self, terms: [Term], place: Place) {
+  for term in terms {
+    if term is :constant(name) and not @terms.has(term) {
+      fail Mistake { place, message: "{name} isn't in any fact, or in the head of any rule" }
+    }
+  }
+}
