@@ -25,6 +25,8 @@ pub data Atom { name: Text, terms: List<Term> }
 
 pub fn Atom.text(self) -> Text { atom_text(@name, @terms.map(term => term.text())) }
 
+pub fn Atom.has_variable(self) -> Bool { @terms.any(term => term is not :constant(_)) }
+
 pub fn atom_text(name: Str, arguments: [Text]) -> Text {
   if arguments.is_empty() { name } else { "{name}({arguments.join(", ")})" }
 }
@@ -51,7 +53,9 @@ pub data Observation { atom: Atom, holds: Bool, place: Place }
 
 pub fn Observation.text(self) -> Text { signed_text(@atom.text(), @holds) }
 
-pub fn signed_text(atom: Str, holds: Bool) -> Text { if holds { atom } else { "not {atom}" } }
+pub fn signed_text(atom: Str, holds: Bool) -> Text {
+  if holds { atom } else { "not {atom}" }
+}
 
 pub data Model {
   facts: List<Fact> = [],

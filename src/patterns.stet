@@ -62,7 +62,8 @@ pub type Symbols { numbers: Map<Text, Int> = Map(), names: List<Text> = [] }
 
 pub fn Symbols.new() -> Symbols { Symbols {} }
 
-pub fn Symbols.size(self) -> Size { @names.size }
+// Returns bindings with an empty slot for each of these names.
+pub fn Symbols.unbound(self) -> Bindings { List<Int?>.filled(@names.size, none) }
 
 fn Symbols.number(edit self, key: Str, name: Str) -> Int {
   if @numbers.get(key) is some(number) { return number }
@@ -76,7 +77,7 @@ pub fn Symbols.argument(edit self, term: Term, edit variables: Symbols) -> Argum
   match term {
     :constant(name) => :constant(@number(name, name))
     :variable(name) => :slot(variables.number(name, name))
-    :anything => :slot(variables.number("{variables.size()}", "_"))
+    :anything => :slot(variables.number("{variables.names.size}", "_"))
   }
 }
 

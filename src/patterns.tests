@@ -11,7 +11,7 @@ fn heads(text: Str, steps: Size = 10_000) -> List<Text> {
   rule = written.rules[0]
   patterns = rule.needed.map(atom => symbols.pattern(atom, edit variables))
   head = symbols.pattern(rule.head, edit variables)
-  found = index.join(patterns, List<Int?>.filled(variables.size(), none), edit budget)
+  found = index.join(patterns, variables.unbound(), edit budget)
   found.map(bindings => symbols.text(head.instance(bindings))).sorted()
 }
 

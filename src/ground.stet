@@ -1,0 +1,216 @@
+// Replaces the variables in a model's rules with every value for which a rule might apply.
+import graph
+import ./budget { Budget }
+import ./checks { Checked }
+import ./fraction { Fraction }
+import ./model { Atom, Model, Observation, Query, Rule }
+import ./patterns { Argument, Bindings, Group, Index, Instance, Pattern, Symbols }
+
+// One way to prove an atom. The numbers are positions in a Program's atoms.
+pub data Body { needed: List<Int>, denied: List<Int> }
+
+pub Body is Ordered
+
+// An atom holds if its own fact happens, or if any of its bodies holds.
+pub data GroundAtom {
+  name: Text,
+  predicate: Int,
+  chance: Fraction = Fraction.of(0, 1),  // This is 0 if no fact states it.
+  bodies: List<Body> = [],
+}
+
+// The atoms that the bodies mention, which may repeat.
+pub fn GroundAtom.conditions(self) -> List<Int> {
+  @bodies.flat_map(body => body.needed + body.denied)
+}
+
+pub data GroundQuery { query: Query, atoms: List<Int> }
+
+pub data GroundObservation { observation: Observation, atom: Int }
+
+// A model without variables. The atoms and their bodies are sorted and have no repeats, so nothing
+// that's worked out from them depends on how often or in what order the rules were written.
+pub data Program {
+  atoms: List<GroundAtom>,
+  queries: List<GroundQuery>,
+  observations: List<GroundObservation>,
+}
+
+// A graph in which each atom leads to its conditions.
+pub fn dependencies(atoms: [GroundAtom]) -> graph.Graph {
+  graph.Graph.of(atoms, (edges, atom) => edges.add_all(atom.conditions()))
+}
+
+pub fn ground(checked: Checked, edit budget: Budget) -> Program {
+  written = checked.model
+  var grounder = Grounder {}
+  for fact in written.facts {
+    atom = grounder.number_atom(fact.atom, edit budget)
+    grounder.atoms[atom].chance = fact.chance
+    if not fact.chance.is_zero() { grounder.possible.add(atom) }
+  }
+
+  rules = written.rules.map(rule => NumberedRule.of(rule, edit grounder.symbols))
+  index = grounder.apply_all(rules, edit budget)
+  queries = written.queries.map(query => GroundQuery {
+    query,
+    atoms: grounder.instances_of(query.atom, index, edit budget),
+  })
+
+  observations = written.observations.map(observation => GroundObservation {
+    observation,
+    atom: grounder.number_atom(observation.atom, edit budget),
+  })
+
+  sorted_program(take grounder.atoms, queries, observations)
+}
+
+type NumberedRule {
+  head: Pattern,
+  needed: List<Pattern>,
+  denied: List<Pattern>,
+  distinct: List<(Argument, Argument)>,
+  unbound: Bindings,
+}
+
+fn NumberedRule.of(rule: Rule, edit symbols: Symbols) -> NumberedRule {
+  var variables = Symbols()
+  NumberedRule {
+    head: symbols.pattern(rule.head, edit variables),
+    needed: rule.needed.map(atom => symbols.pattern(atom, edit variables)),
+    denied: rule.denied.map(atom => symbols.pattern(atom, edit variables)),
+    distinct: rule.distinct.map(
+      ((left, right)) => (
+        symbols.argument(left, edit variables),
+        symbols.argument(right, edit variables),
+      )
+    ),
+    unbound: variables.unbound(),
+  }
+}
+
+type Grounder {
+  symbols: Symbols = Symbols(),
+  numbers: Map<Instance, Int> = Map(),
+  instances: List<Instance> = [],
+  atoms: List<GroundAtom> = [],
+  possible: Worklist = Worklist(),  // The atoms that could hold if every "not" did.
+}
+
+// The steps that an atom and a body are charged for their memory, apart from their contents.
+const atom_steps = 24
+const body_steps = 6
+
+fn Grounder.number(edit self, take instance: Instance, edit budget: Budget) -> Int {
+  budget.spend(1 + instance.constants.size)
+  if @numbers.get(instance) is some(atom) { return atom }
+
+  name = @symbols.text(instance)
+  budget.spend(atom_steps + 4 * instance.constants.size + name.size / 16)
+  @atoms.push(GroundAtom { name, predicate: instance.predicate })
+  @numbers[instance] = @instances.size
+  @instances.push(instance)
+  @instances.size - 1
+}
+
+// The atom mustn't have a variable.
+fn Grounder.number_atom(edit self, atom: Atom, edit budget: Budget) -> Int {
+  var variables = Symbols()
+  @number(@symbols.pattern(atom, edit variables).instance([]), edit budget)
+}
+
+// Applies the rules until nothing new is possible, and returns an index of all that is. Each atom
+// is joined with those before it, so each use of a rule is found when its last condition is.
+fn Grounder.apply_all(edit self, rules: [NumberedRule], edit budget: Budget) -> Index {
+  var index = Index(), waiting = Map<Group, List<(Int, Int)>>()
+  for number, rule in rules {
+    if rule.needed.is_empty() { @apply(rule, rule.unbound, edit budget) }
+    for position, pattern in rule.needed {
+      group = pattern.groups(rule.unbound).last() else panic("there's always one group")
+      waiting.get_or_insert(group, []).push((number, position))
+    }
+  }
+
+  while @possible.next() is some(atom) {
+    instance = copy @instances[atom]
+    index.add(copy instance)
+    for group in instance.groups() {
+      conditions = waiting.get(group) else continue
+      for (number, position) in conditions {
+        rule = rules[number]
+        budget.spend(1 + rule.unbound.size)
+        start = rule.needed[position].unify(instance, copy rule.unbound) else continue
+        for bindings in index.join(rule.needed, start, edit budget) {
+          @apply(rule, bindings, edit budget)
+        }
+      }
+    }
+  }
+
+  index
+}
+
+fn Grounder.apply(edit self, rule: NumberedRule, bindings: Bindings, edit budget: Budget) {
+  budget.spend(body_steps + rule.distinct.size)
+  if rule.distinct.any(((left, right)) => left.value(bindings) == right.value(bindings)) { return }
+
+  head = @number(rule.head.instance(bindings), edit budget)
+  needed = rule.needed.map(pattern => @number(pattern.instance(bindings), edit budget))
+  denied = rule.denied.map(pattern => @number(pattern.instance(bindings), edit budget))
+  @atoms[head].bodies.push(Body { needed, denied })
+  @possible.add(head)
+}
+
+// An atom with no variables is its own instance, even if it isn't possible.
+fn Grounder.instances_of(edit self, atom: Atom, index: Index, edit budget: Budget) -> List<Int> {
+  if not atom.has_variable() { return [@number_atom(atom, edit budget)] }
+
+  var variables = Symbols()
+  pattern = @symbols.pattern(atom, edit variables)
+  found = index.join([pattern], variables.unbound(), edit budget)
+  found.map(bindings => @number(pattern.instance(bindings), edit budget))
+}
+
+// Hands out each number that's added just once, in the order that they came.
+type Worklist { seen: Set<Int> = Set(), pending: Deque<Int> = Deque() }
+
+fn Worklist.new() -> Worklist { Worklist {} }
+
+fn Worklist.add(edit self, number: Int) {
+  if not @seen.has(number) { @pending.push_back(number) }
+  @seen.add(number)
+}
+
+fn Worklist.next(edit self) -> Int? { @pending.pop_front() }
+
+fn sorted_program(
+  take atoms: List<GroundAtom>,
+  take queries: List<GroundQuery>,
+  take observations: List<GroundObservation>,
+) -> Program {
+  var by_name = List.filled_by(atoms.size, atom => atom), positions = List.filled(atoms.size, 0)
+  by_name.sort_by(atom => atoms[atom].name[..])
+  for position, atom in by_name { positions[atom] = position }
+
+  atoms.sort_by(atom => atom.name[..])
+  for edit atom in atoms {
+    for edit body in atom.bodies {
+      renumber(edit body.needed, positions)
+      renumber(edit body.denied, positions)
+    }
+
+    atom.bodies.sort()
+    atom.bodies.dedup()
+  }
+
+  for edit query in queries { renumber(edit query.atoms, positions) }
+  for edit observation in observations { observation.atom = positions[observation.atom] }
+
+  Program { atoms, queries, observations }
+}
+
+fn renumber(edit atoms: List<Int>, positions: [Int]) {
+  for edit atom in atoms { atom = positions[atom] }
+  atoms.sort()
+  atoms.dedup()
+}

@@ -1,0 +1,45 @@
+import ./helpers
+
+// Writes out the rules without their variables.
+fn ground_rules(text: Str) -> List<Text> {
+  atoms = helpers.program(text).atoms
+  atoms.flat_map(atom => atom.bodies.map(body => {
+    conditions =
+      body.needed.map(at => atoms[at].name) + body.denied.map(at => "not {atoms[at].name}")
+    "{atom.name} :- {conditions.join(", ")}"
+  }))
+}
+
+const spreading = "wet(Y) :- wet(X), link(X, Y)."
+
+test "a recursive rule is followed as far as water could go" {
+  expect ground_rules("wet(a). 0.5::link(a, b). link(b, a). link(c, a). 0::link(b, c). {spreading}")
+    == ["wet(a) :- link(b, a), wet(b)", "wet(b) :- link(a, b), wet(a)"]
+}
+
+test "a denied atom is kept, and equal terms aren't distinct" {
+  expect ground_rules("p(a). p(b). 0.5::q(a). r(X, Y) :- p(X), p(Y), X != Y, not q(X).")
+    == ["r(a, b) :- p(a), p(b), not q(a)", "r(b, a) :- p(a), p(b), not q(b)"]
+  expect ground_rules("0.5::q. r :- not q. s :- r.") == ["r :- not q", "s :- r"]
+}
+
+test "a repeated rule leaves no trace, however it's spelled" {
+  facts = "wet(a). link(a, b). link(a, c). link(c, b)."
+  again = each(spreading, "wet(To) :- link(From, To), wet(From), wet(From).")
+  expect ground_rules("{again} {facts} {spreading}") == ground_rules("{facts} {spreading}")
+}
+
+test "a query stands for its possible instances, in order" {
+  program = helpers.program(
+    "wet(c). link(c, a). link(b, c). {spreading} query wet(_). query wet(b). query link(X, X)."
+  )
+  expect program.queries.map(query => query.atoms.map(at => program.atoms[at].name))
+    == [["wet(a)", "wet(c)"], ["wet(b)"], []]
+}
+
+test "too many instances run out of steps" {
+  digits = List.filled_by(10, digit => "d({digit}).").join(" ")
+  expect helpers.program(
+    "{digits} n(A, B, C, D, E) :- d(A), d(B), d(C), d(D), d(E)."
+  ) fails budget.OutOfSteps {}
+}
