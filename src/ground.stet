@@ -3,7 +3,7 @@ import graph
 import ./budget { Budget }
 import ./checks { Checked }
 import ./fraction { Fraction }
-import ./model { Atom, Model, Observation, Query, Rule }
+import ./model { Atom, Mistake, Observation, Query, Rule }
 import ./patterns { Argument, Bindings, Group, Index, Instance, Pattern, Symbols }
 
 // One way to prove an atom. The numbers are positions in a Program's atoms.
@@ -50,8 +50,12 @@ pub fn ground(checked: Checked, edit budget: Budget) -> Program {
     if not fact.chance.is_zero() { grounder.possible.add(atom) }
   }
 
-  rules = written.rules.map(rule => NumberedRule.of(rule, edit grounder.symbols))
+  rules = List.filled_by(
+    written.rules.size,
+    at => NumberedRule.of(written.rules[at], at, edit grounder.symbols),
+  )
   index = grounder.apply_all(rules, edit budget)
+  grounder.check_denials(written.rules)
   queries = written.queries.map(query => GroundQuery {
     query,
     atoms: grounder.instances_of(query.atom, index, edit budget),
@@ -66,6 +70,7 @@ pub fn ground(checked: Checked, edit budget: Budget) -> Program {
 }
 
 type NumberedRule {
+  position: Int,  // Among the model's rules.
   head: Pattern,
   needed: List<Pattern>,
   denied: List<Pattern>,
@@ -73,9 +78,10 @@ type NumberedRule {
   unbound: Bindings,
 }
 
-fn NumberedRule.of(rule: Rule, edit symbols: Symbols) -> NumberedRule {
+fn NumberedRule.of(rule: Rule, position: Int, edit symbols: Symbols) -> NumberedRule {
   var variables = Symbols()
   NumberedRule {
+    position,
     head: symbols.pattern(rule.head, edit variables),
     needed: rule.needed.map(atom => symbols.pattern(atom, edit variables)),
     denied: rule.denied.map(atom => symbols.pattern(atom, edit variables)),
@@ -89,11 +95,15 @@ fn NumberedRule.of(rule: Rule, edit symbols: Symbols) -> NumberedRule {
   }
 }
 
+// A use of "not", by the rule at a position.
+type Denial { head: Int, denied: Int, rule: Int }
+
 type Grounder {
   symbols: Symbols = Symbols(),
   numbers: Map<Instance, Int> = Map(),
   instances: List<Instance> = [],
   atoms: List<GroundAtom> = [],
+  denials: List<Denial> = [],
   possible: Worklist = Worklist(),  // The atoms that could hold if every "not" did.
 }
 
@@ -157,8 +167,23 @@ fn Grounder.apply(edit self, rule: NumberedRule, bindings: Bindings, edit budget
   head = @number(rule.head.instance(bindings), edit budget)
   needed = rule.needed.map(pattern => @number(pattern.instance(bindings), edit budget))
   denied = rule.denied.map(pattern => @number(pattern.instance(bindings), edit budget))
+  for atom in denied {
+    @denials.push(Denial { head, denied: atom, rule: rule.position })
+  }
+
   @atoms[head].bodies.push(Body { needed, denied })
   @possible.add(head)
+}
+
+// A loop through "not" can have no meaning, or several.
+fn Grounder.check_denials(self, rules: [Rule]) {
+  loops = dependencies(@atoms).strongly_connected_components().labels
+  denial = @denials.first_where(each => loops[each.head] == loops[each.denied]) else return
+  (head, denied) = (@atoms[denial.head].name, @atoms[denial.denied].name)
+  fail Mistake {
+    place: rules[denial.rule].place,
+    message: "{head} depends on itself through \"not {denied}\"",
+  }
 }
 
 // An atom with no variables is its own instance, even if it isn't possible.

@@ -43,3 +43,19 @@ test "too many instances run out of steps" {
     "{digits} n(A, B, C, D, E) :- d(A), d(B), d(C), d(D), d(E)."
   ) fails budget.OutOfSteps {}
 }
+
+test "nothing may depend on itself through a \"not\"" {
+  expect helpers.program("a :- not a.") fails Mistake {
+    message: "a depends on itself through \"not a\"",
+    ..,
+  }
+
+  expect helpers.program("0.5::c.\nb :- a, c.\na :- not b.") fails Mistake {
+    place: model.Place { line: 3, .. },
+    ..,
+  }
+}
+
+test "one instance of a predicate may deny another" {
+  expect ground_rules("0.9::on(main). on(spare) :- not on(main).") == ["on(spare) :- not on(main)"]
+}
