@@ -100,6 +100,22 @@ pub fn Diagram.opposite(edit self, id: Id, edit budget: Budget) -> Id {
   @choose(id, no, yes, edit budget)
 }
 
+// This and `any_of` start with the lowest conditions, because putting a condition on top of another
+// is quick, and putting it underneath rebuilds the other.
+pub fn Diagram.all_of(edit self, ids: [Id], edit budget: Budget) -> Id {
+  var all = yes
+  for id in @lowest_first(ids) { all = @both(id, all, edit budget) }
+  all
+}
+
+pub fn Diagram.any_of(edit self, ids: [Id], edit budget: Budget) -> Id {
+  var so_far = no
+  for id in @lowest_first(ids) { so_far = @either(id, so_far, edit budget) }
+  so_far
+}
+
+fn Diagram.lowest_first(self, ids: [Id]) -> List<Id> { ids.sorted_by(id => -Int(@level(id))) }
+
 // Lists the nodes that ask about a fact and can be reached from the roots, each before those that
 // it leads to.
 pub fn Diagram.reachable(self, roots: [Id], edit budget: Budget) -> List<Id> {

@@ -5,6 +5,7 @@ import ./checks { Checked }
 import ./fraction { Fraction }
 import ./model { Atom, Mistake, Observation, Query, Rule }
 import ./patterns { Argument, Bindings, Group, Index, Instance, Pattern, Symbols }
+import ./worklist { Worklist }
 
 // One way to prove an atom. The numbers are positions in a Program's atoms.
 pub data Body { needed: List<Int>, denied: List<Int> }
@@ -18,6 +19,8 @@ pub data GroundAtom {
   chance: Fraction = Fraction.of(0, 1),  // This is 0 if no fact states it.
   bodies: List<Body> = [],
 }
+
+pub fn GroundAtom.is_uncertain_fact(self) -> Bool { not @chance.is_zero() and not @chance.is_one() }
 
 // The atoms that the bodies mention, which may repeat.
 pub fn GroundAtom.conditions(self) -> List<Int> {
@@ -195,18 +198,6 @@ fn Grounder.instances_of(edit self, atom: Atom, index: Index, edit budget: Budge
   found = index.join([pattern], variables.unbound(), edit budget)
   found.map(bindings => @number(pattern.instance(bindings), edit budget))
 }
-
-// Hands out each number that's added just once, in the order that they came.
-type Worklist { seen: Set<Int> = Set(), pending: Deque<Int> = Deque() }
-
-fn Worklist.new() -> Worklist { Worklist {} }
-
-fn Worklist.add(edit self, number: Int) {
-  if not @seen.has(number) { @pending.push_back(number) }
-  @seen.add(number)
-}
-
-fn Worklist.next(edit self) -> Int? { @pending.pop_front() }
 
 fn sorted_program(
   take atoms: List<GroundAtom>,
