@@ -1,0 +1,135 @@
+// Answers a model's queries, given its observations.
+import ./budget { Budget, OutOfSteps, Steps }
+import ./checks { Checked }
+import ./diagram { Id, TooManyFacts, no, yes }
+import ./fraction { Fraction }
+import ./ground { GroundQuery, Program }
+import ./model { Observation }
+import ./proofs { Proofs }
+import ./weights { Weights }
+
+pub data Settings { steps: Steps }
+
+// Every chance here is given the observations, and in its lowest terms.
+pub data Answer { name: Text, chance: Fraction }
+
+pub data Solution {
+  observations: List<Observation>,
+  observed_chance: Fraction,  // How likely the observations were beforehand.
+  answers: List<Answer>,
+}
+
+// These observations can't all be true.
+pub data Impossible { observations: List<Observation> }
+
+pub type Limit = steps | facts
+
+// What the solver was doing when it reached a limit.
+pub type Task = grounding | observing | answering(Text)
+
+pub data TooLarge { limit: Limit, task: Task }
+
+pub fn solve(checked: Checked, settings: Settings) -> Solution {
+  var budget = Budget(settings.steps)
+  program = ground.ground(checked, edit budget) catch OutOfSteps(_) {
+    fail TooLarge { limit: :steps, task: :grounding }
+  }
+
+  // The observations come first, so that a query that's too large can't hide that they're
+  // impossible.
+  var solver = Solver { proofs: Proofs(program), budget }
+  seen = during(:observing, () => solver.gather_observations(program))
+  solver.observed = during(:observing, () => solver.proofs.diagram.all_of(seen, edit solver.budget))
+  observations = program.observations.map(each => each.observation)
+  if solver.observed == no {
+    // Narrowing them down is only a courtesy. They're impossible even if it's too much work.
+    culprits = solver.smallest_conflict(seen) catch _ { fail Impossible { observations } }
+    fail Impossible { observations: culprits.map(at => observations[at]) }
+  }
+
+  observed_chance = during(:observing, () => solver.observed_chance())
+  var answers = Map<Text, Answer>()
+  for query in program.queries {
+    for (name, condition) in solver.instances(program, query) {
+      if not answers.has(name) { answers[name] = solver.answer(name, condition) }
+    }
+  }
+
+  Solution { observations, observed_chance, answers: answers.values() }
+}
+
+fn during<T>(take task: Task, work: fn() -> T fails OutOfSteps | TooManyFacts) -> T {
+  work() catch failure {
+    limit: Limit = match failure {
+      OutOfSteps(_) => :steps
+      TooManyFacts(_) => :facts
+    }
+
+    fail TooLarge { limit, task }
+  }
+}
+
+type Solver {
+  proofs: Proofs,
+  budget: Budget,
+  observed: Id = yes,  // The condition that all the observations are true.
+}
+
+fn Solver.gather_observations(edit self, program: Program) -> List<Id> {
+  program.observations.map(seen => {
+    condition = @proofs.gather(seen.atom, edit @budget)
+    if seen.observation.holds {
+      condition
+    } else {
+      @proofs.diagram.opposite(condition, edit @budget)
+    }
+  })
+}
+
+// Given conditions that can't all hold, returns the positions of some that can't, but could if any
+// one were left out. Each round finds the first that makes those before it impossible.
+fn Solver.smallest_conflict(edit self, conditions: [Id]) -> List<Int> {
+  var culprits = List<Int>(), together = yes
+  while together != no {
+    var so_far = together, at = -1
+    while so_far != no {
+      at += 1
+      @budget.spend(1)
+      so_far = @proofs.diagram.both(so_far, conditions[at], edit @budget)
+    }
+
+    culprits.push(at)
+    together = @proofs.diagram.both(together, conditions[at], edit @budget)
+  }
+
+  culprits.reversed()
+}
+
+fn Solver.observed_chance(edit self) -> Fraction {
+  var scale = Weights(@proofs.diagram, @proofs.odds, [@observed], edit @budget)
+  weight = scale.weigh(@proofs.diagram, @proofs.odds, @observed, edit @budget)
+  weights.ratio(weight, scale.whole, edit @budget)
+}
+
+// Returns the name and the condition of each instance of the query that can hold. If none can, the
+// query itself stands for them.
+fn Solver.instances(edit self, program: Program, query: GroundQuery) -> List<(Text, Id)> {
+  var found = List<(Text, Id)>()
+  for atom in query.atoms {
+    name = program.atoms[atom].name
+    condition = during(:answering(name), () => @proofs.gather(atom, edit @budget))
+    if condition != no { found.push((name, condition)) }
+  }
+
+  if found.is_empty() { [(query.query.atom.text(), no)] } else { found }
+}
+
+fn Solver.answer(edit self, name: Str, condition: Id) -> Answer {
+  during(:answering(name), () => {
+    joint = @proofs.diagram.both(condition, @observed, edit @budget)
+    var scale = Weights(@proofs.diagram, @proofs.odds, [condition, @observed], edit @budget)
+    joint_weight = scale.weigh(@proofs.diagram, @proofs.odds, joint, edit @budget)
+    observed_weight = scale.weigh(@proofs.diagram, @proofs.odds, @observed, edit @budget)
+    Answer { name, chance: weights.ratio(joint_weight, observed_weight, edit @budget) }
+  })
+}
