@@ -53,10 +53,9 @@ pub fn parse(text: Str) -> Fraction? {
   Fraction { numerator, denominator: power_of_ten(places) }.reduced()
 }
 
-// Writes the fraction in its lowest terms, as in 1/40, or as a whole number.
+// Writes the fraction as in 1/40, or as a whole number if its denominator is 1.
 pub fn Fraction.exact_text(self) -> Text {
-  Fraction { numerator, denominator } = @reduced()
-  if denominator == Nat.from_u64(1) { "{numerator}" } else { "{numerator}/{denominator}" }
+  if @denominator == Nat.from_u64(1) { "{@numerator}" } else { "{@numerator}/{@denominator}" }
 }
 
 const significant_digits = 4

@@ -1,0 +1,49 @@
+// Puts the solver's results into words.
+import ./diagram
+import ./fraction { Fraction }
+import ./solve { Impossible, Solution, TooLarge }
+
+pub fn solution_text(solution: Solution) -> Text {
+  var sections = List<Text>()
+  if not solution.observations.is_empty() {
+    observed = solution.observations.map(seen => seen.text()).join(", ")
+    sections.push(
+      "Given: {observed}\n  The chance of observing that was {chance_text(solution.observed_chance)}\n"
+    )
+  }
+
+  for answer in solution.answers {
+    sections.push("{answer.name}: {chance_text(answer.chance)}\n")
+  }
+
+  sections.join("\n")
+}
+
+// The percentage goes first, since the fraction can run to many lines.
+fn chance_text(chance: Fraction) -> Text { "{chance.percent_text()} ({chance.exact_text()})" }
+
+pub fn impossible_text(impossible: Impossible) -> Text {
+  lines = impossible.observations.map(seen => "\n  {seen.place.text()}: observe {seen.text()}.")
+  heading = if lines.size == 1 {
+    "this observation is impossible:"
+  } else {
+    "these observations are impossible together:"
+  }
+
+  heading + lines.join("")
+}
+
+pub fn too_large_text(too_large: TooLarge) -> Text {
+  task = match too_large.task {
+    :grounding => "filling in the rules' variables"
+    :observing => "weighing the observations"
+    :answering(name) => "answering {name}"
+  }
+
+  reason = match too_large.limit {
+    :steps => "it ran out of steps while {task}. A higher --limit may be enough"
+    :facts => "{task} involves more than {diagram.max_facts.with_commas()} uncertain facts"
+  }
+
+  "the model is too large to solve exactly: {reason}."
+}
