@@ -1,4 +1,6 @@
+import random
 import ./helpers
+import ./samples { Sample, World, observed_cases, ratio_text }
 
 fn solved(text: Str, steps: Steps = 1_000_000) -> Solution {
   solve(helpers.checked(text), Settings { steps })
@@ -77,4 +79,64 @@ test "with any limit, the answer is exact or the model is refused" {
   }
 
   expect 0 < refusals < 1500
+}
+
+fn can_all_hold(worlds: [World], observations: [Observation]) -> Bool {
+  worlds.any(world => observations.all(seen => world.holding.has(seen.atom.text()) == seen.holds))
+}
+
+test "every chance is the sum over all the ways that things can turn out" (seed: u64) {
+  set_time_limit(120s)
+  sample = Sample(seed)
+  worlds = sample.worlds()
+  observed = observed_cases(worlds, _ => true)
+  solution = solved(sample.text()) catch Impossible(found) {
+    expect observed == 0 and not can_all_hold(worlds, found.observations)
+    for at in 0..found.observations.size {
+      expect can_all_hold(worlds, found.observations[..at] + found.observations[at + 1..])
+    }
+
+    return
+  }
+
+  expect observed > 0 and solution.answers.size == 29
+  expect solution.observed_chance.exact_text()
+    == ratio_text(observed, worlds.sum(world => world.cases))
+  for answer in solution.answers {
+    holding = observed_cases(worlds, world => world.holding.has(answer.name))
+    expect answer.chance.exact_text() == ratio_text(holding, observed)
+  }
+}
+
+test "repeating rules, anywhere and with other variables, changes no answer" (seed: u64) {
+  set_time_limit(120s)
+  sample = Sample(seed)
+  var repeats = sample.rule_texts(), rng = random.new(seed)
+  repeats += repeats.map(rule => rule.replace("X", "Other"))
+  rng.shuffle(edit repeats)
+  half = repeats.size / 2
+  repeated = "{repeats[..half].join(" ")} {sample.text()} {repeats[half..].join(" ")}"
+  once = solved(sample.text()) catch Impossible(found) {
+    expect conflict(repeated) == found.observations.map(seen => seen.text())
+    return
+  }
+
+  expect solved(repeated) == once
+}
+
+test "many of the samples have uncertain answers, with observations too" {
+  var uncertain = 0, impossible = 0
+  for seed in 0..100 {
+    solution = solved(Sample(u64(seed)).text()) catch Impossible(_) {
+      impossible += 1
+      continue
+    }
+
+    if solution.observed_chance.is_one() { continue }
+    uncertain += solution.answers.count(
+      answer => not answer.chance.is_zero() and not answer.chance.is_one()
+    )
+  }
+
+  expect uncertain >= 100 and 10 <= impossible <= 50
 }
