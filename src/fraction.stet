@@ -19,6 +19,22 @@ pub fn Fraction.compare(self, other: Fraction) -> Int {
   @numerator.mul(other.denominator).compare(other.numerator.mul(@denominator))
 }
 
+// Returns the larger fraction less the smaller.
+pub fn Fraction.distance(self, other: Fraction) -> Fraction {
+  if @denominator == other.denominator {
+    return Fraction { numerator: gap(@numerator, other.numerator), denominator: @denominator }
+  }
+
+  Fraction {
+    numerator: gap(@numerator.mul(other.denominator), other.numerator.mul(@denominator)),
+    denominator: @denominator.mul(other.denominator),
+  }
+}
+
+fn gap(a: Nat, b: Nat) -> Nat {
+  a.checked_sub(b) else b.checked_sub(a) else panic("one is the larger")
+}
+
 pub fn Fraction.reduced(self) -> Fraction {
   common = @numerator.gcd(@denominator)
   Fraction {

@@ -16,10 +16,13 @@ type Millions = Int where 1 <= it <= 4000
 // Works out the exact chance of each query in a model of uncertain facts and rules.
 data Options {
   files: List<cli.FileOrDash>,  // the parts of the model, or standard input if there are none
+  facts: Size = 3,              // list the N facts that matter most to each answer
   limit: Millions = 20,         // refuse a model that takes more than N million steps
 }
 
-Options is cli.Cli { files as "FILE", limit as "--limit N" }
+Options is cli.Cli {
+  files as "FILE", facts as "-f --facts N", limit as "--limit N"
+}
 
 table Exit   | code: u8 {
   mistake    | 1
@@ -43,7 +46,7 @@ fn run(options: Options) {
   for file in options.files { read_part(edit written, file.path(), file.text()) }
   if written.queries.is_empty() and written.observations.is_empty() { fail NothingAsked {} }
 
-  settings = Settings { steps: options.limit * million }
+  settings = Settings { steps: options.limit * million, facts: options.facts }
   text = report.solution_text(solve.solve(checks.check(written), settings))
   io.with_stdout(add => add(text))
 }

@@ -10,6 +10,21 @@ const pumps = """
   query flood.
   """
 
+const pumps_report = """
+  flood: 15.4% (77/500)
+    Facts that matter most
+      1. power_cut
+         with it:    100% (1)
+         without it: 6% (3/50)
+      2. broken(a)
+         with it:    37% (37/100)
+         without it: 10% (1/10)
+      3. broken(b)
+         with it:    28% (7/25)
+         without it: 10% (1/10)
+
+  """
+
 fn with_tool(scene: fn()) {
   scenarios.run(main, autostart: false, files: [("pumps", pumps)], scene)
 }
@@ -20,7 +35,7 @@ fn refusal(exit_code: u8, message: Str) -> CommandResult {
 
 test "a model comes from a file or from standard input" with scenarios {
   with_tool(() => {
-    expected = CommandResult { stdout: "flood: 15.4% (77/500)\n" }
+    expected = CommandResult { stdout: pumps_report }
     expect run_command("pumps") == expected
     expect run_command("", input: pumps) == expected
     expect run_command("pumps pumps") == expected
@@ -29,7 +44,7 @@ test "a model comes from a file or from standard input" with scenarios {
 
 test "observations can be in another part" with scenarios {
   with_tool(() => {
-    expect run_command("pumps -", input: "observe stopped(a). query power_cut.").stdout == """
+    expect run_command("pumps - -f 0", input: "observe stopped(a). query power_cut.").stdout == """
       Given: stopped(a)
         The chance of observing that was 28% (7/25)
 

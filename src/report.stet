@@ -1,7 +1,7 @@
 // Puts the solver's results into words.
 import ./diagram
 import ./fraction { Fraction }
-import ./solve { Impossible, Solution, TooLarge }
+import ./solve { Answer, Impossible, Solution, TooLarge }
 
 pub fn solution_text(solution: Solution) -> Text {
   var sections = List<Text>()
@@ -12,11 +12,21 @@ pub fn solution_text(solution: Solution) -> Text {
     )
   }
 
-  for answer in solution.answers {
-    sections.push("{answer.name}: {chance_text(answer.chance)}\n")
-  }
+  for answer in solution.answers { sections.push(answer_text(answer)) }
 
   sections.join("\n")
+}
+
+fn answer_text(answer: Answer) -> Text {
+  var text = "{answer.name}: {chance_text(answer.chance)}\n"
+  if not answer.influences.is_empty() { text.add("  Facts that matter most\n") }
+  for at, influence in answer.influences {
+    text.add("    {at + 1}. {influence.fact}\n")
+    text.add("       with it:    {chance_text(influence.with_it)}\n")
+    text.add("       without it: {chance_text(influence.without_it)}\n")
+  }
+
+  text
 }
 
 // The percentage goes first, since the fraction can run to many lines.

@@ -105,6 +105,8 @@ fn ground_atoms() -> List<Atom> {
 
 pub fn Sample.rule_texts(self) -> List<Text> { @rules.map(rule => rule.text()) }
 
+pub fn Sample.fact_names(self) -> List<Text> { @facts.map(fact => fact.atom.text()).sorted() }
+
 // Every atom is queried. The first lines define each name, without making anything hold.
 pub fn Sample.text(self) -> Text {
   lines = ground_atoms().map(atom => "{atom.text()} :- {atom.text()}. query {atom.text()}.")

@@ -4,14 +4,18 @@ import ./checks { Checked }
 import ./diagram { Id, TooManyFacts, no, yes }
 import ./fraction { Fraction }
 import ./ground { GroundQuery, Program }
+import ./influence { Influence }
 import ./model { Observation }
 import ./proofs { Proofs }
 import ./weights { Weights }
 
-pub data Settings { steps: Steps }
+pub data Settings {
+  steps: Steps,
+  facts: Size,  // How many of the facts that matter most to find for each answer.
+}
 
 // Every chance here is given the observations, and in its lowest terms.
-pub data Answer { name: Text, chance: Fraction }
+pub data Answer { name: Text, chance: Fraction, influences: List<Influence> }
 
 pub data Solution {
   observations: List<Observation>,
@@ -51,7 +55,7 @@ pub fn solve(checked: Checked, settings: Settings) -> Solution {
   var answers = Map<Text, Answer>()
   for query in program.queries {
     for (name, condition) in solver.instances(program, query) {
-      if not answers.has(name) { answers[name] = solver.answer(name, condition) }
+      if not answers.has(name) { answers[name] = solver.answer(name, condition, settings) }
     }
   }
 
@@ -124,12 +128,23 @@ fn Solver.instances(edit self, program: Program, query: GroundQuery) -> List<(Te
   if found.is_empty() { [(query.query.atom.text(), no)] } else { found }
 }
 
-fn Solver.answer(edit self, name: Str, condition: Id) -> Answer {
+fn Solver.answer(edit self, name: Str, condition: Id, settings: Settings) -> Answer {
   during(:answering(name), () => {
     joint = @proofs.diagram.both(condition, @observed, edit @budget)
     var scale = Weights(@proofs.diagram, @proofs.odds, [condition, @observed], edit @budget)
     joint_weight = scale.weigh(@proofs.diagram, @proofs.odds, joint, edit @budget)
     observed_weight = scale.weigh(@proofs.diagram, @proofs.odds, @observed, edit @budget)
-    Answer { name, chance: weights.ratio(joint_weight, observed_weight, edit @budget) }
+    Answer {
+      name,
+      chance: weights.ratio(joint_weight, observed_weight, edit @budget),
+      influences: influence.leading(
+        @proofs,
+        edit scale,
+        joint,
+        @observed,
+        settings.facts,
+        edit @budget,
+      ),
+    }
   })
 }

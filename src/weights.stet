@@ -77,8 +77,12 @@ pub fn Weights.weigh(
   weight
 }
 
+pub fn reduce(chance: Fraction, edit budget: Budget) -> Fraction {
+  budget.spend(4 * product_steps(chance.denominator, chance.denominator))
+  chance.reduced()
+}
+
 // Returns one weight over another in its lowest terms.
 pub fn ratio(take part: Nat, take whole: Nat, edit budget: Budget) -> Fraction {
-  budget.spend(4 * product_steps(whole, whole))
-  Fraction { numerator: part, denominator: whole }.reduced()
+  reduce(Fraction { numerator: part, denominator: whole }, edit budget)
 }
