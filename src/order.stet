@@ -1,16 +1,143 @@
 // Chooses the order in which the diagram asks about the uncertain facts. Any order gives the same
 // chances, but a poor one makes the diagram exponentially larger.
+//
+// The diagram stays small if few things link the facts above a level to those below it. So this
+// tells the network, which is the atoms that water passes through, from the support, such as gates,
+// pumps and their power. It sweeps the network from the queries outward, a branch at a time, and
+// puts each piece of support where it's first used, so a shared cause is above all its other uses.
+import graph
 import ./ground { GroundAtom }
+import ./worklist { Worklist }
 
-// Returns the atoms with an uncertain fact that the roots depend on, depth first.
-pub fn order_facts(atoms: [GroundAtom], roots: [Int]) -> List<Int> {
-  var facts = List<Int>(), is_visited = List.filled(atoms.size, false), pending = roots.reversed()
+// Rules that are chained this deep are taken for a network, even if they aren't recursive.
+const network_height = 8
+
+// Returns the atoms with an uncertain fact that the roots depend on. `needs` is their dependencies.
+pub fn order_facts(atoms: [GroundAtom], needs: graph.Graph, roots: [Int]) -> List<Int> {
+  heights = heights_of(needs)
+  is_network = find_network(atoms, needs, heights)
+  outward = breadth_first(needs, roots.sorted_by(root => -heights[root]), is_network)
+  links = outward.flat_map(atom => links_of(atom, atoms, is_network, heights))
+  sweep = branch_by_branch(outward, links, atoms.size)
+
+  // A link's support goes with the last of its ends.
+  var steps = List.filled(atoms.size, 0), supports = List.filled(sweep.size, List<Int>())
+  for step, atom in sweep { steps[atom] = step }
+  for link in links {
+    last = link.ends.map(end => steps[end]).max() else panic("a link's head is one of its ends")
+    supports[last].extend(link.support)
+  }
+
+  var starts = List<Int>()
+  for step, atom in sweep { starts += supports[step] + [atom] }
+
+  var facts = List<Int>()
+  var is_placed = List.filled(atoms.size, false)
+  var pending = (starts + roots).reversed()
   while pending.pop() is some(atom) {
-    if is_visited[atom] { continue }
-    is_visited[atom] = true
+    if is_placed[atom] { continue }
+    is_placed[atom] = true
     if atoms[atom].is_uncertain_fact() { facts.push(atom) }
-    pending.append(atoms[atom].conditions().reversed())
+    if not is_network[atom] {
+      pending.append(shallow_first(atoms[atom], heights).flat_map(body => body).reversed())
+    }
   }
 
   facts
+}
+
+// Returns about how long each atom's longest chain of conditions is. It's exact outside loops.
+fn heights_of(needs: graph.Graph) -> List<Int> {
+  var heights = List.filled(needs.node_count, 0)
+  for atom in needs.strongly_connected_components().order {
+    for needed in needs.successors(atom) { heights[atom] = max(heights[atom], heights[needed] + 1) }
+  }
+
+  heights
+}
+
+// The network is the atoms of recursive predicates, the very high ones, and all that depends on
+// them.
+fn find_network(atoms: [GroundAtom], needs: graph.Graph, heights: [Int]) -> List<Bool> {
+  var uses = List.filled(1 + (atoms.map(atom => atom.predicate).max() else 0), List<Int>())
+  for at, atom in atoms {
+    for needed in needs.successors(at) { uses[atom.predicate].push(atoms[needed].predicate) }
+  }
+
+  predicates = graph.Graph.of_lists(uses)
+  loops = predicates.strongly_connected_components()
+  is_recursive = List.filled_by(uses.size, predicate => predicates.is_on_cycle(loops, predicate))
+  needs.ancestors(
+    List.filled_by(
+      atoms.size,
+      at => is_recursive[atoms[at].predicate] or heights[at] >= network_height,
+    )
+  )
+}
+
+// Lists the conditions of each body, with the shallow bodies and the shallow conditions first.
+fn shallow_first(atom: GroundAtom, heights: [Int]) -> List<List<Int>> {
+  bodies = atom.bodies.map(body => (body.needed + body.denied).sorted_by(at => heights[at]))
+  bodies.sorted_by(body => body.last().map(at => heights[at]) else 0)
+}
+
+// Lists the network atoms that each root in turn depends on, nearest first.
+fn breadth_first(needs: graph.Graph, roots: [Int], is_network: [Bool]) -> List<Int> {
+  var reached = List<Int>(), waiting = Worklist()
+  for root in roots {
+    waiting.add(root)
+    while waiting.next() is some(atom) {
+      if not is_network[atom] { continue }
+      reached.push(atom)
+      for needed in needs.successors(atom) { waiting.add(needed) }
+    }
+  }
+
+  reached
+}
+
+// One body of a network atom. Its ends are that atom and its conditions in the network.
+type Link { ends: List<Int>, support: List<Int> }
+
+fn links_of(atom: Int, atoms: [GroundAtom], is_network: [Bool], heights: [Int]) -> List<Link> {
+  shallow_first(atoms[atom], heights).map(body => Link {
+    ends: body.filter(at => is_network[at]) + [atom],
+    support: body.filter(at => not is_network[at]),
+  })
+}
+
+// Keeps the given order while the atoms that are left are connected. When they fall apart, it
+// finishes each branch before the next, smallest first. That's a walk of the elimination tree,
+// which is built from the far end by merging the branches that each atom touches.
+fn branch_by_branch(outward: [Int], links: [Link], atom_count: Size) -> List<Int> {
+  var links_at = List.filled(atom_count, List<Int>())
+  for at, link in links {
+    for end in link.ends { links_at[end].push(at) }
+  }
+
+  var branches = List.filled(atom_count, List<Int>()), sizes = List.filled(atom_count, 1)
+  var merged_into = List.filled_by(atom_count, atom => atom)
+  var latest_end = List<Int?>.filled(links.size, none)
+  for atom in reverse outward {
+    for link in links_at[atom] {
+      var top = replace(edit latest_end[link], atom) else continue
+      while merged_into[top] != top {
+        merged_into[top] = merged_into[merged_into[top]]
+        top = merged_into[top]
+      }
+
+      if top == atom { continue }
+      merged_into[top] = atom
+      branches[atom].push(top)
+      sizes[atom] += sizes[top]
+    }
+  }
+
+  var sweep = List<Int>(), pending = outward.filter(atom => merged_into[atom] == atom).reversed()
+  while pending.pop() is some(atom) {
+    sweep.push(atom)
+    pending.append(branches[atom].sorted_by(top => -sizes[top]))
+  }
+
+  sweep
 }

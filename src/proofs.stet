@@ -25,11 +25,11 @@ pub fn Proofs.new(program: Program) -> Proofs {
   atoms = program.atoms
   roots =
     program.queries.flat_map(query => query.atoms) + program.observations.map(seen => seen.atom)
-  facts = order.order_facts(atoms, roots)
+  needs = ground.dependencies(atoms)
+  facts = order.order_facts(atoms, needs, roots)
   var levels = Map<Int, Level>()
   for level, atom in facts { levels[atom] = u32(level) }
 
-  needs = ground.dependencies(atoms)
   Proofs {
     fact_names: facts.map(atom => atoms[atom].name),
     odds: facts.map(atom => Odds.of(atoms[atom].chance)),

@@ -1,0 +1,65 @@
+// Each of these shapes takes far more steps than it's given here if its facts are in a poor order.
+import ./helpers
+import ./solve { Settings }
+
+fn expect_small(text: Str) {
+  solution = solve.solve(helpers.checked(text), Settings { steps: 500_000, facts: 0 })
+  expect solution.answers.all(answer => not answer.chance.is_zero() and not answer.chance.is_one())
+}
+
+// Every gate opens if it jams, or if the power that they all share fails.
+fn basin(links: [(Int, Int)], sources: [Int]) -> Text {
+  gates = links.map(((from, to)) => "link({from}, {to}). 0.5::jam({from}, {to}).")
+  """
+    {gates.join(" ")} {sources.map(at => "0.5::rain({at}).").join(" ")}
+    0.5::storm. 0.5::mains_down. 0.5::generator_down.
+    no_power :- mains_down, generator_down.
+    open(X, Y) :- jam(X, Y).
+    open(X, Y) :- link(X, Y), no_power.
+    wet(X) :- storm, rain(X).
+    wet(Y) :- wet(X), open(X, Y).
+    """
+}
+
+fn numbers(from: Int, to: Int) -> List<Int> { List.filled_by(to - from, at => from + at) }
+
+fn tributaries() -> List<(Int, Int)> { numbers(2, 256).map(at => (at, at / 2)) }
+
+fn grid(width: Int, length: Int) -> List<(Int, Int)> {
+  numbers(width, width * length).map(at => (at, at - width))
+    + numbers(0, width * length).filter(at => at % width > 0).map(at => (at, at - 1))
+}
+
+fn both_ways(links: [(Int, Int)]) -> List<(Int, Int)> {
+  links + links.map(((from, to)) => (to, from))
+}
+
+test "a tree of tributaries" {
+  expect_small("{basin(tributaries(), numbers(128, 256))} query wet(1).")
+}
+
+test "a long braided river" { expect_small("{basin(grid(3, 40), [119])} query wet(0).") }
+
+test "a square of polders" { expect_small("{basin(grid(7, 7), [48])} query wet(0).") }
+
+test "canals that flow both ways" {
+  expect_small("{basin(both_ways(grid(2, 12)), [23])} query wet(0).")
+}
+
+test "harm to any of many districts, each with its own wall" {
+  walls = numbers(0, 60).map(at => "0.5::breach({at}).").join(" ")
+  expect_small("{basin(grid(2, 30), [59])} {walls} harm :- wet(X), breach(X). query harm.")
+}
+
+test "many pairs, without recursion" {
+  pairs = numbers(0, 100).map(at => "0.5::low({at}). 0.5::broken({at}).").join(" ")
+  expect_small(
+    "{pairs} 0.5::cut. off(X) :- broken(X). off(X) :- low(X), cut. q :- low(X), off(X). query q."
+  )
+}
+
+test "a chain of stages that's written out by hand" {
+  stages =
+    numbers(0, 60).map(n => "0.5::a{n}. 0.5::b{n}. s{n + 1} :- s{n}, a{n}. s{n + 1} :- s{n}, b{n}.")
+  expect_small("s0. {stages.join(" ")} query s60.")
+}
