@@ -26,6 +26,7 @@ pub type Diagram {
   pub readonly nodes: List<Node>,
   ids: Map<Node, Id> = Map(),
   choices: Map<(Id, Id, Id), Id> = Map(),
+  remainders: Map<(Id, Level, Bool), Id> = Map(),
 }
 
 pub fn Diagram.new() -> Diagram {
@@ -115,6 +116,26 @@ pub fn Diagram.any_of(edit self, ids: [Id], edit budget: Budget) -> Id {
 }
 
 fn Diagram.lowest_first(self, ids: [Id]) -> List<Id> { ids.sorted_by(id => -Int(@level(id))) }
+
+// Returns what's left of a condition once it's known whether the fact at `level` happens.
+pub fn Diagram.given(edit self, id: Id, level: Level, happens: Bool, edit budget: Budget) -> Id {
+  require level < bottom
+
+  node = @nodes[id]
+  if node.level > level { return id }
+  if node.level == level {
+    return if happens { node.high } else { node.low }
+  }
+
+  if @remainders.get((id, level, happens)) is some(remainder) { return remainder }
+
+  budget.spend(1)
+  low = @given(node.low, level, happens, edit budget)
+  high = @given(node.high, level, happens, edit budget)
+  remainder = @node(Node { level: node.level, low, high })
+  @remainders[(id, level, happens)] = remainder
+  remainder
+}
 
 // Lists the nodes that ask about a fact and can be reached from the roots, each before those that
 // it leads to.

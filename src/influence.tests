@@ -3,7 +3,7 @@ import ./samples { Sample, World, observed_cases, ratio_text }
 import ./solve { Impossible, Settings, Solution }
 
 fn solved(text: Str, facts: Size) -> Solution {
-  solve.solve(helpers.checked(text), Settings { steps: 1_000_000, facts })
+  solve.solve(helpers.checked(text), Settings { steps: 1_000_000, explanations: 0, facts })
 }
 
 fn Influence.text(self) -> Text { "{@fact} {@with_it.exact_text()} {@without_it.exact_text()}" }

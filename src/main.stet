@@ -16,12 +16,16 @@ type Millions = Int where 1 <= it <= 4000
 // Works out the exact chance of each query in a model of uncertain facts and rules.
 data Options {
   files: List<cli.FileOrDash>,  // the parts of the model, or standard input if there are none
+  explanations: Size = 3,       // list the N leading explanations of each answer
   facts: Size = 3,              // list the N facts that matter most to each answer
   limit: Millions = 20,         // refuse a model that takes more than N million steps
 }
 
 Options is cli.Cli {
-  files as "FILE", facts as "-f --facts N", limit as "--limit N"
+  files as "FILE",
+  explanations as "-e --explanations N",
+  facts as "-f --facts N",
+  limit as "--limit N"
 }
 
 table Exit   | code: u8 {
@@ -46,7 +50,12 @@ fn run(options: Options) {
   for file in options.files { read_part(edit written, file.path(), file.text()) }
   if written.queries.is_empty() and written.observations.is_empty() { fail NothingAsked {} }
 
-  settings = Settings { steps: options.limit * million, facts: options.facts }
+  settings = Settings {
+    steps: options.limit * million,
+    explanations: options.explanations,
+    facts: options.facts,
+  }
+
   text = report.solution_text(solve.solve(checks.check(written), settings))
   io.with_stdout(add => add(text))
 }

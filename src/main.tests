@@ -12,6 +12,11 @@ const pumps = """
 
 const pumps_report = """
   flood: 15.4% (77/500)
+    Leading explanations
+      1. power_cut
+         chance:     10% (1/10)
+      2. broken(a), broken(b)
+         chance:     6% (3/50)
     Facts that matter most
       1. power_cut
          with it:    100% (1)
@@ -44,15 +49,16 @@ test "a model comes from a file or from standard input" with scenarios {
 
 test "observations can be in another part" with scenarios {
   with_tool(() => {
-    expect run_command("pumps - -f 0", input: "observe stopped(a). query power_cut.").stdout == """
-      Given: stopped(a)
-        The chance of observing that was 28% (7/25)
+    expect run_command("pumps - -e 0 -f 0", input: "observe stopped(a). query power_cut.").stdout
+      == """
+        Given: stopped(a)
+          The chance of observing that was 28% (7/25)
 
-      flood: 55% (11/20)
+        flood: 55% (11/20)
 
-      power_cut: about 35.71% (5/14)
+        power_cut: about 35.71% (5/14)
 
-      """
+        """
   })
 }
 

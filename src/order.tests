@@ -3,7 +3,8 @@ import ./helpers
 import ./solve { Settings }
 
 fn expect_small(text: Str) {
-  solution = solve.solve(helpers.checked(text), Settings { steps: 500_000, facts: 0 })
+  solution =
+    solve.solve(helpers.checked(text), Settings { steps: 500_000, explanations: 0, facts: 0 })
   expect solution.answers.all(answer => not answer.chance.is_zero() and not answer.chance.is_one())
 }
 

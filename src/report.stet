@@ -19,6 +19,12 @@ pub fn solution_text(solution: Solution) -> Text {
 
 fn answer_text(answer: Answer) -> Text {
   var text = "{answer.name}: {chance_text(answer.chance)}\n"
+  if not answer.explanations.is_empty() { text.add("  Leading explanations\n") }
+  for at, explanation in answer.explanations {
+    text.add("    {at + 1}. {explanation.parts.join(", ")}\n")
+    text.add("       chance:     {chance_text(explanation.chance)}\n")
+  }
+
   if not answer.influences.is_empty() { text.add("  Facts that matter most\n") }
   for at, influence in answer.influences {
     text.add("    {at + 1}. {influence.fact}\n")
@@ -48,6 +54,8 @@ pub fn too_large_text(too_large: TooLarge) -> Text {
     :grounding => "filling in the rules' variables"
     :observing => "weighing the observations"
     :answering(name) => "answering {name}"
+    :explaining(name) => "explaining {name}, which --explanations 0 skips"
+    :ranking(name) => "ranking the facts for {name}, which --facts 0 skips"
   }
 
   reason = match too_large.limit {

@@ -2,6 +2,7 @@
 import ./budget { Budget, OutOfSteps, Steps }
 import ./checks { Checked }
 import ./diagram { Id, TooManyFacts, no, yes }
+import ./explain { Explanation }
 import ./fraction { Fraction }
 import ./ground { GroundQuery, Program }
 import ./influence { Influence }
@@ -11,11 +12,17 @@ import ./weights { Weights }
 
 pub data Settings {
   steps: Steps,
-  facts: Size,  // How many of the facts that matter most to find for each answer.
+  explanations: Size,  // How many to find for each answer.
+  facts: Size,         // How many of the facts that matter most to find for each answer.
 }
 
 // Every chance here is given the observations, and in its lowest terms.
-pub data Answer { name: Text, chance: Fraction, influences: List<Influence> }
+pub data Answer {
+  name: Text,
+  chance: Fraction,
+  explanations: List<Explanation>,
+  influences: List<Influence>,
+}
 
 pub data Solution {
   observations: List<Observation>,
@@ -29,7 +36,7 @@ pub data Impossible { observations: List<Observation> }
 pub type Limit = steps | facts
 
 // What the solver was doing when it reached a limit.
-pub type Task = grounding | observing | answering(Text)
+pub type Task = grounding | observing | answering(Text) | explaining(Text) | ranking(Text)
 
 pub data TooLarge { limit: Limit, task: Task }
 
@@ -111,8 +118,7 @@ fn Solver.smallest_conflict(edit self, conditions: [Id]) -> List<Int> {
 
 fn Solver.observed_chance(edit self) -> Fraction {
   var scale = Weights(@proofs.diagram, @proofs.odds, [@observed], edit @budget)
-  weight = scale.weigh(@proofs.diagram, @proofs.odds, @observed, edit @budget)
-  weights.ratio(weight, scale.whole, edit @budget)
+  @chance_given(@observed, yes, edit scale)
 }
 
 // Returns the name and the condition of each instance of the query that can hold. If none can, the
@@ -129,22 +135,33 @@ fn Solver.instances(edit self, program: Program, query: GroundQuery) -> List<(Te
 }
 
 fn Solver.answer(edit self, name: Str, condition: Id, settings: Settings) -> Answer {
-  during(:answering(name), () => {
-    joint = @proofs.diagram.both(condition, @observed, edit @budget)
-    var scale = Weights(@proofs.diagram, @proofs.odds, [condition, @observed], edit @budget)
-    joint_weight = scale.weigh(@proofs.diagram, @proofs.odds, joint, edit @budget)
-    observed_weight = scale.weigh(@proofs.diagram, @proofs.odds, @observed, edit @budget)
-    Answer {
-      name,
-      chance: weights.ratio(joint_weight, observed_weight, edit @budget),
-      influences: influence.leading(
-        @proofs,
-        edit scale,
-        joint,
-        @observed,
-        settings.facts,
-        edit @budget,
-      ),
-    }
+  joint = during(:answering(name), () => @proofs.diagram.both(condition, @observed, edit @budget))
+  var scale = during(:answering(name), () => {
+    Weights(@proofs.diagram, @proofs.odds, [condition, @observed], edit @budget)
   })
+
+  chance = during(:answering(name), () => @chance_given(joint, @observed, edit scale))
+  explanations = during(:explaining(name), () => {
+    explain.leading(
+      edit @proofs,
+      edit scale,
+      condition,
+      @observed,
+      settings.explanations,
+      edit @budget,
+    )
+  })
+
+  influences = during(:ranking(name), () => {
+    influence.leading(@proofs, edit scale, joint, @observed, settings.facts, edit @budget)
+  })
+
+  Answer { name, chance, explanations, influences }
+}
+
+// `joint` is the condition that both something and `given` hold.
+fn Solver.chance_given(edit self, joint: Id, given: Id, edit scale: Weights) -> Fraction {
+  joint_weight = scale.weigh(@proofs.diagram, @proofs.odds, joint, edit @budget)
+  given_weight = scale.weigh(@proofs.diagram, @proofs.odds, given, edit @budget)
+  weights.ratio(joint_weight, given_weight, edit @budget)
 }

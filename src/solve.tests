@@ -3,7 +3,7 @@ import ./helpers
 import ./samples { Sample, World, observed_cases, ratio_text }
 
 fn solved(text: Str, steps: Steps = 1_000_000) -> Solution {
-  solve(helpers.checked(text), Settings { steps, facts: 3 })
+  solve(helpers.checked(text), Settings { steps, explanations: 3, facts: 3 })
 }
 
 fn chances(text: Str) -> List<Text> {

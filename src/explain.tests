@@ -1,0 +1,93 @@
+import ./helpers
+import ./samples { Sample, World, observed_cases, ratio_text }
+import ./solve { Impossible, Settings, Solution }
+
+fn solved(text: Str, explanations: Size) -> Solution {
+  solve.solve(helpers.checked(text), Settings { steps: 1_000_000, explanations, facts: 0 })
+}
+
+fn Explanation.text(self) -> Text { "{@parts.join(", ")}: {@chance.exact_text()}" }
+
+fn explanations(text: Str) -> List<Text> {
+  solved(text, 9).answers[0].explanations.map(each => each.text())
+}
+
+const town = """
+  0.1::storm. 0.01::breach. 0.9::wall.
+  flood :- storm, not wall.
+  flood :- breach, storm.
+  flood :- breach.
+  0.02::wall_cracked. alarm :- breach. alarm :- wall_cracked.
+  query flood.
+  """
+
+test "an explanation has nothing to spare, and can say what doesn't happen" {
+  expect explanations(town).sorted() == ["breach: 1/100", "storm, not wall: 1/100"]
+}
+
+test "observations reorder the explanations, and rule some out" {
+  expect explanations("{town} observe alarm.") == ["breach: 50/149", "storm, not wall: 1/100"]
+  expect explanations("{town} observe not alarm.") == ["storm, not wall: 1/100"]
+}
+
+test "what always or never holds has no explanation" {
+  expect explanations("0.5::a. q :- a. q :- not a. query q.").is_empty()
+  expect explanations("0.5::a. q :- a, not a. query q.").is_empty()
+}
+
+test "a few of 2^40 equal explanations are found quickly" {
+  stages = List.filled_by(40, i => "0.5::a({i}). 0.5::b({i}). next({i}, {i + 1}).").join(" ")
+  rules = "at(0). at(J) :- at(I), next(I, J), a(I). at(J) :- at(I), next(I, J), b(I)."
+  found = solved("{stages} {rules} query at(40).", 3).answers[0].explanations
+  expect found.size == 3 and found.all(each => each.chance == Fraction.of(1, 1 << 40))
+}
+
+// A cause as a list of facts, each with whether it happens.
+type Cause = List<(Text, Bool)>
+
+fn fits(world: World, cause: Cause) -> Bool {
+  cause.all(((fact, happens)) => world.happened.has(fact) == happens)
+}
+
+// Tries every cause, and returns the cases and the text of each minimal one.
+fn expected_explanations(facts: [Text], worlds: [World], query: Str) -> List<(Int, Text)> {
+  dry = worlds.filter(world => not world.holding.has(query))
+  if dry.size == 0 or dry.size == worlds.size { return [] }
+
+  // A cause comes after all those that it contains.
+  var all: List<Cause> = [[]], minimal = List<Cause>()
+  for fact in facts {
+    all += all.flat_map(cause => [cause + [(fact, true)], cause + [(fact, false)]])
+  }
+
+  for cause in all {
+    if minimal.any(smaller => smaller.all(part => cause.has(part))) { continue }
+    if not dry.any(world => fits(world, cause)) { minimal.push(cause) }
+  }
+
+  minimal.filter_map(cause => {
+    cases = observed_cases(worlds, world => fits(world, cause))
+    if cases == 0 { return none }
+    parts = cause
+      .sorted_by(((_, happens)) => not happens)
+      .map(((fact, happens)) => if happens { fact } else { "not {fact}" })
+    (cases, "{parts.join(", ")}: {ratio_text(cases, observed_cases(worlds, _ => true))}")
+  })
+}
+
+test "the leading explanations are those that brute force finds" (seed: u64, few: Bool) {
+  set_time_limit(120s)
+  sample = Sample(seed)
+  count = if few { 2 } else { 9999 }
+  solution = solved(sample.text(), count) catch Impossible(_) { return }
+  worlds = sample.worlds()
+  for answer in solution.answers {
+    expected = expected_explanations(sample.fact_names(), worlds, answer.name)
+    found = answer.explanations.map(each => each.text())
+    cases = found.filter_map(text => expected.first_where(each => each.1 == text)?.0)
+
+    // Equally likely ones may come in any order.
+    expect cases == expected.map(each => each.0).sorted().reversed().first_items(count)
+    expect Set.of(found).size == cases.size and found.size == cases.size
+  }
+}
