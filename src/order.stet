@@ -12,8 +12,13 @@ import ./worklist { Worklist }
 // Rules that are chained this deep are taken for a network, even if they aren't recursive.
 const network_height = 8
 
-// Returns the atoms with an uncertain fact that the roots depend on. `needs` is their dependencies.
-pub fn order_facts(atoms: [GroundAtom], needs: graph.Graph, roots: [Int]) -> List<Int> {
+pub data Order {
+  facts: List<Int>,  // The atoms with an uncertain fact that the roots depend on, top first.
+  steps: List<Int>,  // For each atom in the network, when the sweep reaches it.
+}
+
+// `needs` is the atoms' dependencies.
+pub fn choose(atoms: [GroundAtom], needs: graph.Graph, roots: [Int]) -> Order {
   heights = heights_of(needs)
   is_network = find_network(atoms, needs, heights)
   outward = breadth_first(needs, roots.sorted_by(root => -heights[root]), is_network)
@@ -43,7 +48,7 @@ pub fn order_facts(atoms: [GroundAtom], needs: graph.Graph, roots: [Int]) -> Lis
     }
   }
 
-  facts
+  Order { facts, steps }
 }
 
 // Returns about how long each atom's longest chain of conditions is. It's exact outside loops.

@@ -35,8 +35,9 @@ fn both_ways(links: [(Int, Int)]) -> List<(Int, Int)> {
   links + links.map(((from, to)) => (to, from))
 }
 
-test "a tree of tributaries" {
-  expect_small("{basin(tributaries(), numbers(128, 256))} query wet(1).")
+test "a tree of tributaries, with or without backflow" {
+  links = each(tributaries(), both_ways(tributaries()))
+  expect_small("{basin(links, numbers(128, 256))} query wet(1).")
 }
 
 test "a long braided river" { expect_small("{basin(grid(3, 40), [119])} query wet(0).") }
@@ -44,7 +45,7 @@ test "a long braided river" { expect_small("{basin(grid(3, 40), [119])} query we
 test "a square of polders" { expect_small("{basin(grid(7, 7), [48])} query wet(0).") }
 
 test "canals that flow both ways" {
-  expect_small("{basin(both_ways(grid(2, 12)), [23])} query wet(0).")
+  expect_small("{basin(both_ways(grid(3, 20)), [59])} query wet(0).")
 }
 
 test "harm to any of many districts, each with its own wall" {

@@ -3,9 +3,9 @@ import graph
 import ./budget { Budget }
 import ./diagram { Diagram, Id, Level, no, yes }
 import ./ground { GroundAtom, Program }
-import ./order
+import ./loops { Equation, Way }
+import ./order { Order }
 import ./weights { Odds }
-import ./worklist { Worklist }
 
 pub type Proofs {
   pub diagram: Diagram = Diagram(),
@@ -13,11 +13,10 @@ pub type Proofs {
   pub readonly odds: List<Odds>,        // By level.
   atoms: List<GroundAtom>,
   levels: Map<Int, Level>,
-  needs: graph.Graph,
-  users: graph.Graph,
-  loops: graph.Components,  // Atoms that depend on each other. Most are alone in theirs.
-  conditions: List<Id>,
-  is_gathered: List<Bool>,
+  steps: List<Int>,
+  components: graph.Components,           // The loops. An atom that's on none has one to itself.
+  equations: Map<Int, Equation> = Map(),  // Those that are untangled, but not yet evaluated.
+  conditions: Map<Int, Id> = Map(),
 }
 
 // Prepares to gather the proofs of the program's observations and queries.
@@ -26,7 +25,7 @@ pub fn Proofs.new(program: Program) -> Proofs {
   roots =
     program.queries.flat_map(query => query.atoms) + program.observations.map(seen => seen.atom)
   needs = ground.dependencies(atoms)
-  facts = order.order_facts(atoms, needs, roots)
+  Order { facts, steps } = order.choose(atoms, needs, roots)
   var levels = Map<Int, Level>()
   for level, atom in facts { levels[atom] = u32(level) }
 
@@ -35,65 +34,76 @@ pub fn Proofs.new(program: Program) -> Proofs {
     odds: facts.map(atom => Odds.of(atoms[atom].chance)),
     atoms,
     levels,
-    users: needs.reversed(),
-    loops: needs.strongly_connected_components(),
-    needs,
-    conditions: List.filled(atoms.size, no),
-    is_gathered: List.filled(atoms.size, false),
+    steps,
+    components: needs.strongly_connected_components(),
   }
 }
 
 // Returns the condition under which the atom holds. It only works on what that atom depends on.
 pub fn Proofs.gather(edit self, root: Int, edit budget: Budget) -> Id {
-  var pending: List<Int> = [root], missing = Set<Int>()
+  var pending: List<Int> = [root]
   while pending.pop() is some(atom) {
-    if @is_gathered[atom] or missing.has(atom) { continue }
-    missing.add(atom)
-    for needed in @needs.successors(atom) { pending.push(needed) }
-  }
-
-  // A loop's number is higher than those of the loops that it depends on.
-  for label in Set.of(missing.map(atom => @loops.labels[atom])).keys().sorted() {
-    @settle_loop(label, edit budget)
+    if @conditions.has(atom) { continue }
+    missing = @inputs(atom).filter(input => not @conditions.has(input))
+    if not missing.is_empty() {
+      pending += [atom] + missing
+    } else if @equations.swap_remove(atom) is some(equation) {
+      @conditions[atom] =
+        equation.evaluate(unknown => @conditions[unknown], edit @diagram, edit budget)
+    } else {
+      @untangle_loop(atom, edit budget)
+      pending.push(atom)
+    }
   }
 
   @conditions[root]
 }
 
-// The conditions start as `no` and grow until none changes, so a loop proves nothing by itself.
-// They can only grow, because no "not" is on a loop.
-fn Proofs.settle_loop(edit self, label: u32, edit budget: Budget) {
-  var stale = Worklist()
-  for atom in @loops.members(label) { stale.add(atom) }
-  while stale.next() is some(atom) {
-    stale.forget(atom)
-    condition = @apply_rules(atom, edit budget)
-    if condition == @conditions[atom] { continue }
-
-    @conditions[atom] = condition
-    budget.spend(@users.successors(atom).size)
-    for user in @users.successors(atom) {
-      if @loops.labels[user] == label { stale.add(user) }
-    }
-  }
-
-  for atom in @loops.members(label) { @is_gathered[atom] = true }
+fn Proofs.loop_of(self, atom: Int) -> List<Int> {
+  @components.members(@components.labels[atom]).map(member => Int(member))
 }
 
-// Works out an atom's condition from its own fact, and from the conditions found so far.
-fn Proofs.apply_rules(edit self, atom: Int, edit budget: Budget) -> Id {
-  var ways: List<Id> = [@own_fact(atom, edit budget)]
+fn Proofs.share_loop(self, a: Int, b: Int) -> Bool {
+  @components.labels[a] == @components.labels[b]
+}
+
+// Returns the atoms whose conditions are needed for the next step toward this one's.
+fn Proofs.inputs(self, atom: Int) -> List<Int> {
+  if @equations.get(atom) is some(equation) { return equation.unknowns() }
+  needed = @loop_of(atom).flat_map(member => @atoms[member].conditions())
+  needed.filter(input => not @share_loop(input, atom))
+}
+
+fn Proofs.untangle_loop(edit self, atom: Int, edit budget: Budget) {
+  farthest_first = @loop_of(atom).sorted_by(member => -@steps[member])
+  equations = farthest_first.map(member => @equation_of(member, edit budget))
+  for equation in loops.untangle(equations, edit @diagram, edit budget) {
+    @equations[equation.atom] = equation
+  }
+}
+
+// The unknowns are the atoms in the same loop. No denied atom is, so they're all needed ones.
+fn Proofs.equation_of(edit self, atom: Int, edit budget: Budget) -> Equation {
+  var ways: List<Way> = [Way { condition: @own_fact(atom, edit budget), unknowns: [] }]
   for body in @atoms[atom].bodies {
     budget.spend(1 + body.needed.size + body.denied.size)
-    var parts = body.needed.map(needed => @conditions[needed])
+    var parts = List<Id>(), unknowns = List<Int>()
+    for needed in body.needed {
+      if @share_loop(needed, atom) {
+        unknowns.push(needed)
+      } else {
+        parts.push(@conditions[needed])
+      }
+    }
+
     for denied in body.denied {
       parts.push(@diagram.opposite(@conditions[denied], edit budget))
     }
 
-    ways.push(@diagram.all_of(parts, edit budget))
+    ways.push(Way { condition: @diagram.all_of(parts, edit budget), unknowns })
   }
 
-  @diagram.any_of(ways, edit budget)
+  Equation { atom, ways }
 }
 
 // A fact whose chance is 0 or 1 stays out of the diagram, so only `no` has a chance of 0.

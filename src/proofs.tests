@@ -38,3 +38,15 @@ test "water gets around a loop from wherever it enters" {
 test "facts with a chance of 0 or 1 are settled" {
   expect conditions_in("0::a. 1::b. c :- not a. query a. query b. query c.") == [no, yes, yes]
 }
+
+test "a rule can use its own head twice" {
+  paths = """
+    0.5::link(a, b). 0.5::link(b, c). 0.5::link(c, a). 0.5::link(b, a).
+    path(X, Y) :- link(X, Y).
+    path(X, Z) :- path(X, Y), path(Y, Z).
+    round_trip :- link(a, b), link(b, a).
+    round_trip :- link(a, b), link(b, c), link(c, a).
+    query round_trip. query path(a, a).
+    """
+  expect conditions_in(paths) is [expected, found] and found == expected
+}
