@@ -2,6 +2,7 @@
 // facts, and equal conditions have the same id. No path asks about a fact twice, which is what
 // makes a fact one event however many proofs use it.
 import ./budget { Budget }
+import ./meaning { Tree, agree_given, happens_in, holds, is_choice }
 
 pub type Id = u32
 
@@ -27,7 +28,41 @@ pub type Diagram {
   ids: Map<Node, Id> = Map(),
   choices: Map<(Id, Id, Id), Id> = Map(),
   remainders: Map<(Id, Level, Bool), Id> = Map(),
+  pub readonly trees: ProofOnly<List<Tree>> = proof_only([:leaf(false), :leaf(true)]),  // By id.
 }
+  claim @nodes.size >= 2 and @trees.size == @nodes.size
+  claim @trees[no] == :leaf(false) and @nodes[no].level == bottom
+  claim @trees[yes] == :leaf(true) and @nodes[yes].level == bottom
+  // A node leads to two different older ones, which ask about later facts.
+  claim every id in 2..@nodes.size {
+    @nodes[id].low < id
+      and @nodes[id].high < id
+      and @nodes[id].low != @nodes[id].high
+      and @nodes[id].level < @nodes[@nodes[id].low].level
+      and @nodes[id].level < @nodes[@nodes[id].high].level
+      and @trees[id] == :ask(@nodes[id].level, @trees[@nodes[id].low], @trees[@nodes[id].high])
+  }
+  // What's saved is never stale.
+  claim every node, id in @ids { 2 <= id < @nodes.size and @nodes[id] == node }
+  claim every key, id in @choices {
+    id < @nodes.size
+      and key.0 < @nodes.size
+      and key.1 < @nodes.size
+      and key.2 < @nodes.size
+      and is_choice(@trees[id], @trees[key.0], @trees[key.1], @trees[key.2])
+      and @nodes[id].level
+        >= min(@nodes[key.0].level, min(@nodes[key.1].level, @nodes[key.2].level))
+  }
+  claim every key, id in @remainders {
+    id < @nodes.size
+      and key.0 < @nodes.size
+      and @nodes[id].level >= @nodes[key.0].level
+      and agree_given(@trees[id], @trees[key.0], key.1, key.2)
+  }
+  // An id keeps its meaning.
+  claim every method {
+    (old @nodes).is_prefix_of(@nodes) and (old @trees).is_prefix_of(@trees)
+  }
 
 pub fn Diagram.new() -> Diagram {
   Diagram {
@@ -45,11 +80,20 @@ pub fn Diagram.branches(self, id: Id, level: Level) -> (Id, Id) {
 }
 
 fn Diagram.node(edit self, node: Node) -> Id {
+  proved require node.low < @nodes.size and node.high < @nodes.size
+  proved require node.level < @level(node.low) and node.level < @level(node.high)
+  claim result < @nodes.size and @level(result) >= node.level
+  claim every world: [Bool] {
+    holds(@trees[result], world)
+      == holds(@trees[if happens_in(world, node.level) { node.high } else { node.low }], world)
+  }
+
   if node.low == node.high { return node.low }
   if @ids.get(node) is some(id) { return id }
 
   id = u32(@nodes.size)
   @nodes.push(node)
+  @trees = proof_only(@trees + [:ask(node.level, @trees[node.low], @trees[node.high])])
   @ids[node] = id
   id
 }
@@ -57,6 +101,8 @@ fn Diagram.node(edit self, node: Node) -> Id {
 // Returns the condition that the fact at `level` happens.
 pub fn Diagram.fact(edit self, level: Level) -> Id {
   require level < bottom
+  claim result < @nodes.size
+  claim every world: [Bool] { holds(@trees[result], world) == happens_in(world, level) }
 
   @node(Node { level, low: no, high: yes })
 }
@@ -70,6 +116,13 @@ pub fn Diagram.choose(
   edit budget: Budget,
   depth: Size = 0,
 ) -> Id {
+  require test < @nodes.size and then < @nodes.size and otherwise < @nodes.size
+  claim if succeeds {
+    result < @nodes.size
+      and is_choice(@trees[result], @trees[test], @trees[then], @trees[otherwise])
+      and @level(result) >= min(@level(test), min(@level(then), @level(otherwise)))
+  }
+
   if test == yes or then == otherwise { return then }
   if test == no { return otherwise }
   if then == yes and otherwise == no { return test }
@@ -90,36 +143,97 @@ pub fn Diagram.choose(
 
 // This and `either` put their operands in order, so that both orders share one saved choice.
 pub fn Diagram.both(edit self, a: Id, b: Id, edit budget: Budget) -> Id {
+  require a < @nodes.size and b < @nodes.size
+  claim if succeeds {
+    result < @nodes.size and every world: [Bool] {
+      holds(@trees[result], world) == (holds(@trees[a], world) and holds(@trees[b], world))
+    }
+  }
+
   if a == b { a } else { @choose(min(a, b), max(a, b), no, edit budget) }
 }
 
 pub fn Diagram.either(edit self, a: Id, b: Id, edit budget: Budget) -> Id {
+  require a < @nodes.size and b < @nodes.size
+  claim if succeeds {
+    result < @nodes.size and every world: [Bool] {
+      holds(@trees[result], world) == (holds(@trees[a], world) or holds(@trees[b], world))
+    }
+  }
+
   if a == b { a } else { @choose(min(a, b), yes, max(a, b), edit budget) }
 }
 
 pub fn Diagram.opposite(edit self, id: Id, edit budget: Budget) -> Id {
+  claim if succeeds {
+    result < @nodes.size
+      and every world: [Bool] { holds(@trees[result], world) != holds(@trees[id], world) }
+  }
+
   @choose(id, no, yes, edit budget)
 }
 
 // This and `any_of` start with the lowest conditions, because putting a condition on top of another
 // is quick, and putting it underneath rebuilds the other.
 pub fn Diagram.all_of(edit self, ids: [Id], edit budget: Budget) -> Id {
+  require ids.all(id => id < @nodes.size)
+  claim if succeeds {
+    result < @nodes.size and every world: [Bool] {
+      holds(@trees[result], world) == every id in ids { holds(@trees[id], world) }
+    }
+  }
+
   var all = yes
-  for id in @lowest_first(ids) { all = @both(id, all, edit budget) }
+  sorted = @lowest_first(ids)
+  for at, id in sorted {
+    invariant all < @nodes.size and (old @trees).is_prefix_of(@trees)
+    invariant every world: [Bool] {
+      holds(@trees[all], world) == every done in sorted[..at] { holds((old @trees)[done], world) }
+    }
+
+    all = @both(id, all, edit budget)
+  }
+
   all
 }
 
 pub fn Diagram.any_of(edit self, ids: [Id], edit budget: Budget) -> Id {
+  require ids.all(id => id < @nodes.size)
+  claim if succeeds {
+    result < @nodes.size and every world: [Bool] {
+      holds(@trees[result], world) == any id in ids { holds(@trees[id], world) }
+    }
+  }
+
   var so_far = no
-  for id in @lowest_first(ids) { so_far = @either(id, so_far, edit budget) }
+  sorted = @lowest_first(ids)
+  for at, id in sorted {
+    invariant so_far < @nodes.size and (old @trees).is_prefix_of(@trees)
+    invariant every world: [Bool] {
+      holds(@trees[so_far], world) == any done in sorted[..at] { holds((old @trees)[done], world) }
+    }
+
+    so_far = @either(id, so_far, edit budget)
+  }
+
   so_far
 }
 
-fn Diagram.lowest_first(self, ids: [Id]) -> List<Id> { ids.sorted_by(id => -Int(@level(id))) }
+fn Diagram.lowest_first(self, ids: [Id]) -> List<Id> {
+  claim every id in ids { result.has(id) }
+  claim every id in result { ids.has(id) }
+
+  ids.sorted_by(id => -Int(@level(id)))
+}
 
 // Returns what's left of a condition once it's known whether the fact at `level` happens.
 pub fn Diagram.given(edit self, id: Id, level: Level, happens: Bool, edit budget: Budget) -> Id {
-  require level < bottom
+  require level < bottom and id < @nodes.size
+  claim if succeeds {
+    result < @nodes.size
+      and @level(result) >= @level(id)
+      and agree_given(@trees[result], @trees[id], level, happens)
+  }
 
   node = @nodes[id]
   if node.level > level { return id }
