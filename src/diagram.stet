@@ -2,7 +2,7 @@
 // facts, and equal conditions have the same id. No path asks about a fact twice, which is what
 // makes a fact one event however many proofs use it.
 import ./budget { Budget }
-import ./meaning { Tree, agree_given, happens_in, holds, is_choice }
+import ./meaning { Tree, agree_given, happens_in, holds, is_choice, is_ordered }
 
 pub type Id = u32
 
@@ -42,6 +42,7 @@ pub type Diagram {
       and @nodes[id].level < @nodes[@nodes[id].high].level
       and @trees[id] == :ask(@nodes[id].level, @trees[@nodes[id].low], @trees[@nodes[id].high])
   }
+  claim every id in 0..@nodes.size { is_ordered(@trees[id], @nodes[id].level) }
   // What's saved is never stale.
   claim every node, id in @ids { 2 <= id < @nodes.size and @nodes[id] == node }
   claim every key, id in @choices {

@@ -9,6 +9,10 @@ pub fn Fraction.of(numerator: u64, denominator: u64) -> Fraction {
   Fraction { numerator: Nat.from_u64(numerator), denominator: Nat.from_u64(denominator) }
 }
 
+pub spec fn Fraction.equals(self, numerator: Int, denominator: Int) -> Bool {
+  @numerator.value() * denominator == @denominator.value() * numerator
+}
+
 pub fn Fraction.is_zero(self) -> Bool { @numerator.is_zero() }
 
 pub fn Fraction.is_one(self) -> Bool { @numerator == @denominator }
@@ -36,6 +40,8 @@ fn gap(a: Nat, b: Nat) -> Nat {
 }
 
 pub fn Fraction.reduced(self) -> Fraction {
+  claim result.equals(@numerator.value(), @denominator.value())
+
   common = @numerator.gcd(@denominator)
   Fraction {
     numerator: divide_exactly(@numerator, common),

@@ -1,4 +1,5 @@
 // What a condition means. The claims use these definitions, and the program never runs them.
+import ./weights { Odds }
 
 // A condition written out in full, as a tree of questions about the uncertain facts.
 pub spec type Tree = leaf(Bool) | ask(level: Int, low: Tree, high: Tree)
@@ -32,4 +33,31 @@ pub spec fn agree_given(a: Tree, b: Tree, level: Int, happens: Bool) -> Bool {
   every world: [Bool] {
     happens_in(world, level) != happens or holds(a, world) == holds(b, world)
   }
+}
+
+// Every path asks about the facts in order, from `from` on, and so never asks about one twice.
+pub spec fn is_ordered(tree: Tree, from: Int) -> Bool {
+  match tree {
+    :leaf(_) => true
+    :ask(level, low, high) =>
+      from <= level and is_ordered(low, level + 1) and is_ordered(high, level + 1)
+  }
+}
+
+// Goes through every world that begins with `start`, and counts the equally likely cases in those
+// where the condition holds. Each fact is decided just once in a world.
+pub spec fn cases(tree: Tree, odds: [Odds], start: [Bool]) -> Int {
+  decreases odds.size - start.size
+
+  if start.size >= odds.size {
+    return if holds(tree, start) { 1 } else { 0 }
+  }
+
+  odds[start.size].misses.value() * cases(tree, odds, start + [false])
+    + odds[start.size].happens.value() * cases(tree, odds, start + [true])
+}
+
+// `part` out of `whole` is exactly the condition's chance.
+pub spec fn is_chance(part: Int, whole: Int, tree: Tree, odds: [Odds]) -> Bool {
+  part * cases(:leaf(true), odds, []) == whole * cases(tree, odds, [])
 }

@@ -8,7 +8,7 @@ import ./ground { GroundQuery, Program }
 import ./influence { Influence }
 import ./model { Observation }
 import ./proofs { Proofs }
-import ./weights { Weights }
+import ./weights { Weighed }
 
 pub data Settings {
   steps: Steps,
@@ -58,7 +58,7 @@ pub fn solve(checked: Checked, settings: Settings) -> Solution {
     fail Impossible { observations: culprits.map(at => observations[at]) }
   }
 
-  observed_chance = during(:observing, () => solver.observed_chance())
+  observed_chance = during(:observing, () => solver.weigh_given(solver.observed, yes).chance)
   var answers = Map<Text, Answer>()
   for query in program.queries {
     for (name, condition) in solver.instances(program, query) {
@@ -116,9 +116,8 @@ fn Solver.smallest_conflict(edit self, conditions: [Id]) -> List<Int> {
   culprits.reversed()
 }
 
-fn Solver.observed_chance(edit self) -> Fraction {
-  var scale = Weights(@proofs.diagram, @proofs.odds, [@observed], edit @budget)
-  @chance_given(@observed, yes, edit scale)
+fn Solver.weigh_given(edit self, condition: Id, observed: Id) -> Weighed {
+  weights.weigh_given(edit @proofs.diagram, @proofs.odds, condition, observed, edit @budget)
 }
 
 // Returns the name and the condition of each instance of the query that can hold. If none can, the
@@ -135,16 +134,11 @@ fn Solver.instances(edit self, program: Program, query: GroundQuery) -> List<(Te
 }
 
 fn Solver.answer(edit self, name: Str, condition: Id, settings: Settings) -> Answer {
-  joint = during(:answering(name), () => @proofs.diagram.both(condition, @observed, edit @budget))
-  var scale = during(:answering(name), () => {
-    Weights(@proofs.diagram, @proofs.odds, [condition, @observed], edit @budget)
-  })
-
-  chance = during(:answering(name), () => @chance_given(joint, @observed, edit scale))
+  var weighed = during(:answering(name), () => @weigh_given(condition, @observed))
   explanations = during(:explaining(name), () => {
     explain.leading(
       edit @proofs,
-      edit scale,
+      edit weighed.scale,
       condition,
       @observed,
       settings.explanations,
@@ -153,15 +147,15 @@ fn Solver.answer(edit self, name: Str, condition: Id, settings: Settings) -> Ans
   })
 
   influences = during(:ranking(name), () => {
-    influence.leading(@proofs, edit scale, joint, @observed, settings.facts, edit @budget)
+    influence.leading(
+      @proofs,
+      edit weighed.scale,
+      weighed.joint,
+      @observed,
+      settings.facts,
+      edit @budget,
+    )
   })
 
-  Answer { name, chance, explanations, influences }
-}
-
-// `joint` is the condition that both something and `given` hold.
-fn Solver.chance_given(edit self, joint: Id, given: Id, edit scale: Weights) -> Fraction {
-  joint_weight = scale.weigh(@proofs.diagram, @proofs.odds, joint, edit @budget)
-  given_weight = scale.weigh(@proofs.diagram, @proofs.odds, given, edit @budget)
-  weights.ratio(joint_weight, given_weight, edit @budget)
+  Answer { name, chance: weighed.chance, explanations, influences }
 }

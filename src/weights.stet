@@ -6,28 +6,36 @@ import big { Nat }
 import ./budget { Budget }
 import ./diagram { Diagram, Id, Level, TooManyFacts, max_facts, no, yes }
 import ./fraction { Fraction, divide_exactly }
+import ./lemmas
+import ./meaning { cases, holds, is_chance }
 
 // A fact happens in `happens` out of every `total` cases, and doesn't in the other `misses`.
-pub data Odds { happens: Nat, misses: Nat, total: Nat }
+pub type Odds { pub readonly happens: Nat, pub readonly misses: Nat, pub readonly total: Nat }
+  claim @happens.value() > 0 and @misses.value() > 0
+  claim @total.value() == @happens.value() + @misses.value()
 
 pub fn Odds.of(chance: Fraction) -> Odds {
-  misses = chance.denominator.checked_sub(chance.numerator) else panic("a chance is at most 1")
-  Odds { happens: chance.numerator, misses, total: chance.denominator }
-}
+  require not chance.is_zero() and chance.numerator.compare(chance.denominator) < 0
+  claim result.happens == chance.numerator and result.total == chance.denominator
 
-pub fn Odds.cases(self, happens: Bool) -> read Nat {
-  if happens { @happens } else { @misses }
+  misses = chance.denominator.checked_sub(chance.numerator) else panic("the chance is less than 1")
+  Odds { happens: chance.numerator, misses, total: chance.denominator }
 }
 
 // Returns the part of a weight in which the fact happens, or doesn't. The weight has to be that of
 // something which doesn't depend on the fact.
 pub fn Odds.part(self, weight: Nat, happens: Bool, edit budget: Budget) -> Nat {
   budget.spend(product_steps(weight, @total))
-  divide_exactly(weight.mul(@cases(happens)), @total)
+  divide_exactly(if happens { weight.mul(@happens) } else { weight.mul(@misses) }, @total)
 }
 
 // Returns the weight of something that weighs `low` without the fact, and `high` with it.
 pub fn Odds.mix(self, low: Nat, high: Nat, edit budget: Budget) -> Nat {
+  claim if succeeds {
+    result.value() * @total.value()
+      == low.value() * @misses.value() + high.value() * @happens.value()
+  }
+
   budget.spend(product_steps(low, @total) + product_steps(high, @total))
   divide_exactly(low.mul(@misses).add(high.mul(@happens)), @total)
 }
@@ -42,15 +50,30 @@ pub type Weights {
   pub readonly whole: Nat,
   known: Map<Id, Nat> = Map(),
 }
+  claim @whole.value() > 0
+  claim every method { @whole == old @whole }
+
+// Every saved weight is right.
+pub spec fn Weights.is_sound(self, diagram: Diagram, odds: [Odds]) -> Bool {
+  every id, weight in @known {
+    id < diagram.nodes.size
+      and weight.value() > 0
+      and is_chance(weight.value(), @whole.value(), diagram.trees[id], odds)
+  }
+}
 
 // Prepares to weigh conditions that only ask about facts that the roots do. `odds` is by level.
 pub fn Weights.new(diagram: Diagram, odds: [Odds], roots: [Id], edit budget: Budget) -> Weights {
+  claim if succeeds { result.is_sound(diagram, odds) }
+
   levels =
     Set.of(diagram.reachable(roots, edit budget).map(id => diagram.level(id))).keys().sorted()
   if levels.size > max_facts { fail TooManyFacts {} }
 
   var whole = Nat.from_u64(1)
   for level in levels {
+    invariant whole.value() > 0
+
     budget.spend(product_steps(whole, odds[level].total))
     whole = whole.mul(odds[level].total)
   }
@@ -65,6 +88,14 @@ pub fn Weights.weigh(
   id: Id,
   edit budget: Budget,
 ) -> Nat {
+  claim if succeeds and (old self).is_sound(diagram, odds) {
+    @is_sound(diagram, odds)
+      and id < diagram.nodes.size
+      and is_chance(result.value(), @whole.value(), diagram.trees[id], odds)
+      and (result.value() == 0) == (id == no)
+  }
+
+  proof lemmas.nothing_has_no_cases(odds, [])
   if id == no { return Nat.zero() }
   if id == yes { return @whole }
   if @known.get(id) is some(weight) { return weight }
@@ -73,11 +104,25 @@ pub fn Weights.weigh(
   low = @weigh(diagram, odds, node.low, edit budget)
   high = @weigh(diagram, odds, node.high, edit budget)
   weight = odds[node.level].mix(low, high, edit budget)
+  proof lemmas.mixing_gives_the_chance(
+    node.level,
+    diagram.trees[node.low],
+    diagram.trees[node.high],
+    odds,
+    @whole.value(),
+    low.value(),
+    high.value(),
+    weight.value(),
+  )
   @known[id] = weight
   weight
 }
 
 pub fn reduce(chance: Fraction, edit budget: Budget) -> Fraction {
+  claim if succeeds {
+    result.equals(chance.numerator.value(), chance.denominator.value())
+  }
+
   budget.spend(4 * product_steps(chance.denominator, chance.denominator))
   chance.reduced()
 }
@@ -85,4 +130,44 @@ pub fn reduce(chance: Fraction, edit budget: Budget) -> Fraction {
 // Returns one weight over another in its lowest terms.
 pub fn ratio(take part: Nat, take whole: Nat, edit budget: Budget) -> Fraction {
   reduce(Fraction { numerator: part, denominator: whole }, edit budget)
+}
+
+pub data Weighed {
+  chance: Fraction,
+  joint: Id,       // The condition that both the query and the observations hold.
+  scale: Weights,  // It covers the facts of both.
+}
+
+// Works out the chance of a condition, given that `observed` holds.
+pub fn weigh_given(
+  edit diagram: Diagram,
+  odds: [Odds],
+  condition: Id,
+  observed: Id,
+  edit budget: Budget,
+) -> Weighed {
+  require observed != no
+  claim if succeeds {
+    result.joint < diagram.nodes.size and every world: [Bool] {
+      holds(diagram.trees[result.joint], world)
+        == (holds(diagram.trees[condition], world) and holds(diagram.trees[observed], world))
+    }
+  }
+
+  // Observations that aren't `no` are possible, and the chance is the share of their cases.
+  claim if succeeds { cases(diagram.trees[observed], odds, []) > 0 }
+  claim if succeeds {
+    result.chance.equals(
+      cases(diagram.trees[result.joint], odds, []),
+      cases(diagram.trees[observed], odds, []),
+    )
+  }
+
+  joint = diagram.both(condition, observed, edit budget)
+  var scale = Weights(diagram, odds, [condition, observed], edit budget)
+  joint_weight = scale.weigh(diagram, odds, joint, edit budget)
+  observed_weight = scale.weigh(diagram, odds, observed, edit budget)
+  chance = reduce(Fraction { numerator: joint_weight, denominator: observed_weight }, edit budget)
+  proof lemmas.everything_has_cases(odds, [])
+  Weighed { chance, joint, scale }
 }
