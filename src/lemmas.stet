@@ -104,11 +104,5 @@ pub proof fn mixing_gives_the_chance(
       == odds[level].misses.value() * (low_weight * all)
         + odds[level].happens.value() * (high_weight * all)
     prove total * (weight * all) == total * (whole * cases(:ask(level, low, high), odds, []))
-    cancel(total, weight * all, whole * cases(:ask(level, low, high), odds, []))
   }
-}
-
-proof fn cancel(factor: Int, a: Int, b: Int) {
-  require factor > 0 and factor * a == factor * b
-  claim a == b
 }

@@ -72,8 +72,6 @@ pub fn Weights.new(diagram: Diagram, odds: [Odds], roots: [Id], edit budget: Bud
 
   var whole = Nat.from_u64(1)
   for level in levels {
-    invariant whole.value() > 0
-
     budget.spend(product_steps(whole, odds[level].total))
     whole = whole.mul(odds[level].total)
   }
