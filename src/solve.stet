@@ -100,20 +100,24 @@ fn Solver.gather_observations(edit self, program: Program) -> List<Id> {
 // Given conditions that can't all hold, returns the positions of some that can't, but could if any
 // one were left out. Each round finds the first that makes those before it impossible.
 fn Solver.smallest_conflict(edit self, conditions: [Id]) -> List<Int> {
+  // As in `all_of`, starting with the lowest conditions avoids rebuilding the others.
+  positions = List
+    .filled_by(conditions.size, at => at)
+    .sorted_by(at => -Int(@proofs.diagram.level(conditions[at])))
   var culprits = List<Int>(), together = yes
   while together != no {
     var so_far = together, at = -1
     while so_far != no {
       at += 1
       @budget.spend(1)
-      so_far = @proofs.diagram.both(so_far, conditions[at], edit @budget)
+      so_far = @proofs.diagram.both(so_far, conditions[positions[at]], edit @budget)
     }
 
-    culprits.push(at)
-    together = @proofs.diagram.both(together, conditions[at], edit @budget)
+    culprits.push(positions[at])
+    together = @proofs.diagram.both(together, conditions[positions[at]], edit @budget)
   }
 
-  culprits.reversed()
+  culprits.sorted()
 }
 
 fn Solver.weigh_given(edit self, condition: Id, observed: Id) -> Weighed {

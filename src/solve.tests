@@ -52,6 +52,11 @@ test "impossible observations are narrowed down to a conflict" {
   expect conflict("1::a. observe not a.") == ["not a"]
 }
 
+test "one conflict is found among thousands of observations" {
+  many = List.filled_by(3000, i => "0.5::a({i}). observe a({i}).").join(" ")
+  expect conflict("{many} observe not a(77).") == ["a(77)", "not a(77)"]
+}
+
 test "very unlikely observations aren't impossible" {
   expect chances("0.{"0".repeat(400)}1::a. 0.5::b. observe a. query b.") == ["b 1/2"]
 }
