@@ -53,10 +53,7 @@ pub fn ground(checked: Checked, edit budget: Budget) -> Program {
     if not fact.chance.is_zero() { grounder.possible.add(atom) }
   }
 
-  rules = List.filled_by(
-    written.rules.size,
-    at => NumberedRule.of(written.rules[at], at, edit grounder.symbols),
-  )
+  rules = distinct_rules(written.rules, edit grounder.symbols)
   index = grounder.apply_all(rules, edit budget)
   grounder.check_denials(written.rules)
   queries = written.queries.map(query => GroundQuery {
@@ -73,7 +70,7 @@ pub fn ground(checked: Checked, edit budget: Budget) -> Program {
 }
 
 type NumberedRule {
-  position: Int,  // Among the model's rules.
+  position: Int = 0,  // Among the model's rules.
   head: Pattern,
   needed: List<Pattern>,
   denied: List<Pattern>,
@@ -81,10 +78,9 @@ type NumberedRule {
   unbound: Bindings,
 }
 
-fn NumberedRule.of(rule: Rule, position: Int, edit symbols: Symbols) -> NumberedRule {
+fn NumberedRule.of(rule: Rule, edit symbols: Symbols) -> NumberedRule {
   var variables = Symbols()
   NumberedRule {
-    position,
     head: symbols.pattern(rule.head, edit variables),
     needed: rule.needed.map(atom => symbols.pattern(atom, edit variables)),
     denied: rule.denied.map(atom => symbols.pattern(atom, edit variables)),
@@ -96,6 +92,16 @@ fn NumberedRule.of(rule: Rule, position: Int, edit symbols: Symbols) -> Numbered
     ),
     unbound: variables.unbound(),
   }
+}
+
+// Drops repeats, even with other names for their variables, so that they don't use up steps.
+fn distinct_rules(rules: [Rule], edit symbols: Symbols) -> List<NumberedRule> {
+  var first_positions = Map<NumberedRule, Int>()
+  for position, rule in rules {
+    _ = first_positions.get_or_insert(NumberedRule.of(rule, edit symbols), position)
+  }
+
+  first_positions.map((rule, position) => NumberedRule { ..rule, position })
 }
 
 // A use of "not", by the rule at a position.

@@ -70,6 +70,12 @@ test "a query that's too large doesn't hide impossible observations" {
   expect conflict("{large} observe a(1). observe not some_a.", 50_000) == ["a(1)", "not some_a"]
 }
 
+test "repeating a rule doesn't make a model too large" {
+  repeats = List.filled_by(1000, i => "stopped(P{i}) :- broken(P{i}).").join(" ")
+  expect solved("{two_pumps} {repeats} query flood.", 1500)
+    == solved("{two_pumps} query flood.", 1500)
+}
+
 test "with any limit, the answer is exact or the model is refused" {
   model = "{two_pumps} observe stopped(a). query flood."
   expected = solved(model)
