@@ -1,0 +1,52 @@
+#!/bin/sh
+# Runs the built program, $PROGRAM, on models at and past its limits.
+set -eu
+
+# Solves the file `model` with any further options, and checks the exit code and some of the text.
+expect_result() {
+  expected_code=$1
+  expected_text=$2
+  shift 2
+  code=0
+  "$PROGRAM" model "$@" > out 2>&1 || code=$?
+  if [ "$code" != "$expected_code" ] || ! grep -qF -- "$expected_text" out; then
+    echo "expected $expected_code and '$expected_text', but got $code: $(head -c 300 out)"
+    exit 1
+  fi
+}
+
+spreading='wet(0). wet(Y) :- wet(X), gate(X, Y).'
+
+# Writes a model with $1 gates in a row, each of which opens with the chance $2.
+chain() {
+  awk -v n="$1" -v p="$2" 'BEGIN { for (i = 0; i < n; i++) print p "::gate(" i ", " i + 1 ")." }'
+  echo "$spreading query wet($1)."
+}
+
+# The most facts that one answer can depend on take each recursion to its full depth.
+chain 10000 0.5 > model
+expect_result 0 'wet(10000): about 5.012e-3009% (1/19950631168807583848'
+echo 'observe wet(9999).' >> model
+expect_result 0 'wet(10000): 50% (1/2)'
+
+chain 10001 0.5 > model
+expect_result 4 'answering wet(10001) involves more than 10,000 uncertain facts'
+
+# Long fractions use up the steps too, and the message says what to leave out.
+chain 10000 0.999 > model
+expect_result 4 'explaining wet(10000), which --explanations 0 skips'
+expect_result 4 'ranking the facts for wet(10000), which --facts 0 skips' --explanations 0
+expect_result 0 'wet(10000): about 0.004517% (' --explanations 0 --facts 0
+
+# A 5 by 5 grid of canals. The chance is the known one for joining the corners of such a grid.
+awk 'BEGIN { for (i = 0; i < 25; i++) {
+  if (i % 5 < 4) print "0.9::canal(" i ", " i + 1 ")."
+  if (i < 20) print "0.9::canal(" i ", " i + 5 ")."
+} }' > model
+echo "gate(X, Y) :- canal(X, Y). gate(X, Y) :- canal(Y, X). $spreading query wet(24)." >> model
+expect_result 0 'wet(24): about 97.56% ('
+
+# Thirty places that are all linked to each other are out of reach.
+awk 'BEGIN { for (i = 0; i < 900; i++) print "0.5::gate(" i % 30 ", " int(i / 30) ")." }' > model
+echo "$spreading query wet(5)." >> model
+expect_result 4 'it ran out of steps while answering wet(5)' --limit 2
