@@ -18,3 +18,23 @@ SPEC.md is a brief, so these were decided without the owner.
 5. Water can't come from nowhere: a loop of rules proves nothing by itself.
 6. An explanation really guarantees its query, has nothing to spare, and no likelier one is left out.
 7. A chance that isn't 0 or 1 never reads as 0% or 100%.
+
+## Other rules
+- A rule can't have a chance of its own, since repeating it would then be a second event.
+- An atom can be an uncertain fact and the head of rules too, and holds if either makes it. A query
+  or an observation means the atom. An explanation or a fact that matters means the fact alone.
+- A fact with a chance of 0 or 1 isn't uncertain, so it's in no explanation and never matters.
+- A fact that the observations settle, or that makes no difference, isn't listed as mattering. Those
+  with equal gaps are in alphabetical order.
+- An explanation that the observations rule out isn't listed, and a query that always or never holds
+  has none. Equally likely ones come in a fixed order that has no meaning.
+- Answers come in the order of the queries, each once, and a query's instances in alphabetical
+  order. If no instance can hold, the query itself is answered with 0.
+- Impossible observations are narrowed down to a set that has none to spare. If that's too much
+  work, all the observations are listed.
+- Observations are judged before any query is, but after the rules' variables are filled in. A model
+  that's too large by then is refused without a verdict on them.
+- If any part of any answer is too large, even an explanation, no answer is printed.
+- A model needs at least one query or observation.
+- `not`, `query`, `observe` and `evidence` can't name a predicate. Numbers are just names, so `01`
+  isn't `1`. A chance has at most 5,000 characters.

@@ -98,3 +98,23 @@ test "mistakes in the model and on the command line" with scenarios {
     expect run_command("--help").stdout.contains("usage")
   })
 }
+
+const basin: [u8] = embed "../examples/basin.chances"
+
+test "the example in README.md" with scenarios {
+  with_tool(() => {
+    expect run_command("-e 2 -f 1", input: basin.utf8_lossy()).stdout == """
+      flooded(old_town): about 0.1196% (149453/125000000)
+        Leading explanations
+          1. generator_fails, mains_cut, storm
+             chance:     0.1% (1/1000)
+          2. broken(pump), jammed(south_gate), storm
+             chance:     0.012% (3/25000)
+        Facts that matter most
+          1. mains_cut
+             with it:    about 2.016% (31497/1562500)
+             without it: 0.01976% (247/1250000)
+
+      """
+  })
+}
