@@ -71,12 +71,11 @@ Proved, for every call that returns (src/meaning.stet has the definitions):
 - The chance that's worked out for a condition in the diagram, given the observations' condition,
   is exactly the one from adding up all those ways, with each fact decided once. That the divisions
   in it leave no remainder is checked on every call.
-- The diagram's "no" has a chance of 0, and any other condition that it weighs has more. Observations
-  are called impossible when their condition is "no".
+- The diagram's "no" has a chance of 0, and any other condition that it weighs has more.
 
 Only tested:
 - Turning a model into those conditions, and so that repeating a rule changes no answer and that a
   loop proves nothing by itself. Random models are compared with a brute-force solver.
-- The explanations, the facts that matter most, and which observations are named in a conflict,
-  against the same solver.
+- That observations are reported as impossible just when they are, which of them are named, the
+  explanations and the facts that matter most, against the same solver.
 - Parsing, the messages, the percentages, that fractions are in their lowest terms, and the limits.
