@@ -1,4 +1,5 @@
 import ./helpers
+import ./samples { Sample }
 
 // Writes out the rules without their variables.
 fn ground_rules(text: Str) -> List<Text> {
@@ -58,4 +59,13 @@ test "nothing may depend on itself through a \"not\"" {
 
 test "one instance of a predicate may deny another" {
   expect ground_rules("0.9::on(main). on(spare) :- not on(main).") == ["on(spare) :- not on(main)"]
+}
+
+test "a model is refused just when it has a loop through \"not\"" (seed: u64) {
+  sample = Sample.unchecked(seed)
+  if sample.has_denial_loop() {
+    expect helpers.program(sample.text()) fails Mistake { .. }
+  } else {
+    expect helpers.program(sample.text()) succeeds
+  }
 }

@@ -1,10 +1,11 @@
 // Small random models, and their meaning by brute force. Nothing here calls the program's code.
 import random
 
-const constants = ["a", "b", "c"]
-const variables = ["X", "Y", "Z"]
+// Terms 0 to 2 are the constants, and 3 to 5 are the variables.
+const term_texts = ["a", "b", "c", "X", "Y", "Z", "_"]
+const anything = 6
 
-// Rules only deny predicates of a lower layer, so the layers can be worked out in turn.
+// A rule only uses predicates of its head's layer or a lower one.
 table Predicate | arity: Size | layer: Int {
   link          | 2           | 0
   spill         | 1           | 0
@@ -15,7 +16,6 @@ table Predicate | arity: Size | layer: Int {
   alarm         | 0           | 2
 }
 
-// Terms 0 to 2 are the constants, and 3 to 5 are the variables.
 data Atom { predicate: Predicate, terms: List<Int> }
 
 data Rule { head: Atom, needed: List<Atom>, denied: List<Atom>, distinct: List<(Int, Int)> }
@@ -23,11 +23,14 @@ data Rule { head: Atom, needed: List<Atom>, denied: List<Atom>, distinct: List<(
 // The fact happens in `happens` out of `total` cases.
 data Fact { atom: Atom, happens: Int, total: Int }
 
-pub type Sample { facts: List<Fact>, rules: List<Rule>, observations: List<(Atom, Bool)> }
-
-fn term_text(term: Int) -> Text {
-  if term < 3 { constants[term] } else { variables[term - 3] }
+pub type Sample {
+  facts: List<Fact>,
+  rules: List<Rule>,
+  observations: List<(Atom, Bool)>,
+  queries: List<Atom>,
 }
+
+fn term_text(term: Int) -> Text { term_texts[term] }
 
 fn Atom.text(self) -> Text {
   name = @predicate.name
@@ -52,12 +55,24 @@ fn random_rule(edit rng: random.Rng) -> Rule {
   predicate = pick(edit rng, Predicate.all.filter(each => each.layer > 0))
   below = Predicate.all.filter(each => each.layer < predicate.layer)
   usable = Predicate.all.filter(each => each.layer <= predicate.layer)
-  needed = List.filled_by(1 + rng.below(2), _ => random_atom(edit rng, usable, [0, 3, 3, 4, 4, 5]))
-  bound = needed.flat_map(atom => atom.terms) + [rng.below(3)]
+  needed = List.filled_by(pick(edit rng, [1, 1, 2, 2, 3, 3]), _ => random_atom(edit rng, usable, [
+    0,
+    3,
+    3,
+    4,
+    4,
+    5,
+    anything,
+  ]))
+
+  bound = needed.flat_map(atom => atom.terms).filter(term => term != anything) + [rng.below(3)]
   Rule {
     head: random_atom(edit rng, [predicate], bound),
     needed,
-    denied: List.filled_by(rng.below(2), _ => random_atom(edit rng, below, bound)),
+    denied: List.filled_by(
+      pick(edit rng, [0, 0, 1, 1, 2]),
+      _ => random_atom(edit rng, below + [predicate, predicate], bound),
+    ),
     distinct: List.filled_by(rng.below(4) / 3, _ => (pick(edit rng, bound), pick(edit rng, bound))),
   }
 }
@@ -76,7 +91,28 @@ fn spreading_rules() -> List<Rule> {
   ]
 }
 
+// Most random rules that deny their own predicate make a loop. This only does if the links do.
+fn standby_rule() -> Rule {
+  Rule {
+    head: Atom { predicate: :safe, terms: [4] },
+    needed: [Atom { predicate: :link, terms: [3, 4] }],
+    denied: [Atom { predicate: :safe, terms: [3] }],
+    distinct: [(3, 4)],
+  }
+}
+
+// Returns a sample in which nothing depends on itself through a "not".
 pub fn Sample.new(seed: u64) -> Sample {
+  var sample = Sample.unchecked(seed)
+  for rule in replace(edit sample.rules, []) {
+    sample.rules.push(rule)
+    if sample.has_denial_loop() { _ = sample.rules.pop() }
+  }
+
+  sample
+}
+
+pub fn Sample.unchecked(seed: u64) -> Sample {
   var rng = random.new(seed), facts = List<Fact>()
   for _ in 0..7 {
     atom = random_atom(edit rng, [:link, :link, :link, :spill, :spill, :cut, :wet], [0, 1, 2])
@@ -85,7 +121,9 @@ pub fn Sample.new(seed: u64) -> Sample {
     if not facts.any(fact => fact.atom == atom) { facts.push(Fact { atom, happens, total }) }
   }
 
-  rules = spreading_rules() + List.filled_by(rng.below(9), _ => random_rule(edit rng))
+  rules = spreading_rules()
+    + List.filled(rng.below(2), standby_rule())
+    + List.filled_by(rng.below(12), _ => random_rule(edit rng))
   observations = List.filled_by(
     rng.below(4),
     _ => (
@@ -94,7 +132,8 @@ pub fn Sample.new(seed: u64) -> Sample {
     ),
   )
 
-  Sample { facts, rules, observations }
+  queries = List.filled_by(3, _ => random_atom(edit rng, Predicate.all, [0, 1, 3, 3, 4, anything]))
+  Sample { facts, rules, observations, queries: queries + ground_atoms() }
 }
 
 fn ground_atoms() -> List<Atom> {
@@ -107,9 +146,13 @@ pub fn Sample.rule_texts(self) -> List<Text> { @rules.map(rule => rule.text()) }
 
 pub fn Sample.fact_names(self) -> List<Text> { @facts.map(fact => fact.atom.text()).sorted() }
 
-// Every atom is queried. The first lines define each name, without making anything hold.
+// A sample queries every atom. Without that, the solver can leave some facts and rules out.
+pub fn Sample.with_few_queries(self) -> Sample { Sample { ..self, queries: copy @queries[..3] } }
+
+// The first lines define each name, without making anything hold.
 pub fn Sample.text(self) -> Text {
-  lines = ground_atoms().map(atom => "{atom.text()} :- {atom.text()}. query {atom.text()}.")
+  lines = ground_atoms().map(atom => "{atom.text()} :- {atom.text()}.")
+    + @queries.map(atom => "query {atom.text()}.")
     + @facts.map(fact => "{fact.happens}/{fact.total}::{fact.atom.text()}.")
     + @rule_texts()
     + @observations.map(
@@ -129,6 +172,8 @@ pub data World {
 // Lists the worlds whose chance isn't 0.
 pub fn Sample.worlds(self) -> List<World> {
   var worlds = List<World>()
+  uses = @uses()
+  names = ground_atoms().map(atom => (atom.bit(), atom.text()))
   for bits in 0..(1 << @facts.size) {
     var cases = 1, happened = List<Atom>()
     for at, fact in @facts {
@@ -138,57 +183,125 @@ pub fn Sample.worlds(self) -> List<World> {
     }
 
     if cases == 0 { continue }
-    holds = consequences(happened, @rules)
+    holds = consequences(set_of(happened), uses)
     worlds.push(World {
       cases,
       happened: Set.of(happened.map(atom => atom.text())),
-      holding: Set.of(ground_atoms().filter(atom => holds[atom.key([])]).map(atom => atom.text())),
-      is_observed: @observations.all(((atom, seen)) => holds[atom.key([])] == seen),
+      holding: Set.of(names.filter(each => includes(holds, each.0)).map(each => each.1)),
+      is_observed: @observations.all(((atom, seen)) => includes(holds, atom.bit()) == seen),
     })
   }
 
   worlds
 }
 
-fn value_of(term: Int, values: [Int]) -> Int {
-  if term < 3 { term } else { values[term - 3] }
+// Lists the names that the queries should be answered under, in order.
+pub fn Sample.answer_names(self, worlds: [World]) -> List<Text> {
+  names = @queries.flat_map(query => {
+    instances = assignments().flat_map(values => query.instances(values)).map(atom => atom.text())
+    possible = Set.of(instances).keys().filter(name => worlds.any(world => world.holding.has(name)))
+    if possible.is_empty() { [query.text()] } else { possible.sorted() }
+  })
+
+  Set.of(names).keys()
 }
 
-// Numbers the atom that results when the variables have these values.
-fn Atom.key(self, values: [Int]) -> Int {
-  var key = 0
-  for term in @terms { key = key * 3 + value_of(term, values) }
-  Int(@predicate) * 9 + key
+// A set of atoms without variables, with a bit for each.
+type Atoms = u64
+
+fn Atom.bit(self) -> Atoms {
+  var number = 0
+  for term in @terms { number = number * 3 + term }
+  u64(1) << (Int(@predicate) * 9 + number)
 }
 
-// Tries every rule with every value of its variables, a layer at a time, until nothing is new.
-fn consequences(facts: [Atom], rules: [Rule]) -> List<Bool> {
-  var holds = List.filled(Predicate.all.size * 9, false)
-  for fact in facts { holds[fact.key([])] = true }
-  for layer in 1..=2 {
-    var has_grown = true
-    while has_grown {
-      has_grown = false
-      for rule in rules {
-        if rule.head.predicate.layer != layer { continue }
-        for n in 0..27 {
-          values = [n % 3, n / 3 % 3, n / 9]
-          if not holds[rule.head.key(values)] and rule.applies(values, holds) {
-            holds[rule.head.key(values)] = true
-            has_grown = true
-          }
-        }
-      }
-    }
+fn set_of(atoms: [Atom]) -> Atoms {
+  var set: Atoms = 0
+  for atom in atoms { set |= atom.bit() }
+  set
+}
+
+fn includes(set: Atoms, part: Atoms) -> Bool { (set & part) == part }
+
+// Lists every way to give the variables values. Each is by term, so a constant is its own value.
+fn assignments() -> List<List<Int>> { List.filled_by(27, n => [0, 1, 2, n % 3, n / 3 % 3, n / 9]) }
+
+// Fills in the variables with these values, and each _ with every constant in turn.
+fn Atom.instances(self, values: [Int]) -> List<Atom> {
+  var found: List<List<Int>> = [[]]
+  for term in @terms {
+    choices: List<Int> = if term == anything { [0, 1, 2] } else { [values[term]] }
+    found = found.flat_map(start => choices.map(constant => start + [constant]))
   }
 
-  holds
+  found.map(terms => Atom { predicate: @predicate, terms })
 }
 
-fn Rule.applies(self, values: [Int], holds: [Bool]) -> Bool {
-  @needed.all(atom => holds[atom.key(values)])
-    and not @denied.any(atom => holds[atom.key(values)])
-    and @distinct.all(((left, right)) => value_of(left, values) != value_of(right, values))
+// A rule with values for its variables.
+data Use { head: Atoms, needed: Atoms, denied: Atoms }
+
+fn Rule.uses(self, values: [Int]) -> List<Use> {
+  if @distinct.any(((left, right)) => values[left] == values[right]) { return [] }
+  head = set_of(@head.instances(values))
+  denied = set_of(@denied.flat_map(atom => atom.instances(values)))
+  var found: List<Use> = [Use { head, needed: 0, denied }]
+  for atom in @needed {
+    choices = atom.instances(values)
+    found =
+      found.flat_map(use => choices.map(each => Use { ..use, needed: use.needed | each.bit() }))
+  }
+
+  found
+}
+
+// Lists the uses of the rules that could apply, if every fact that can happen did and every "not"
+// held.
+fn Sample.uses(self) -> List<Use> {
+  all = @rules.flat_map(rule => assignments().flat_map(values => rule.uses(values)))
+  facts = set_of(@facts.filter(fact => fact.happens > 0).map(fact => fact.atom))
+  possible = derived(facts, all, 0)
+  Set.of(all.filter(use => includes(possible, use.needed))).keys()
+}
+
+// Applies the rules until nothing is new, and judges each "not" by `supposed`.
+fn derived(facts: Atoms, uses: [Use], supposed: Atoms) -> Atoms {
+  var holds = facts
+  loop {
+    before = holds
+    for use in uses {
+      if includes(holds, use.needed) and (supposed & use.denied) == 0 { holds |= use.head }
+    }
+
+    if holds == before { return holds }
+  }
+}
+
+// Supposing too little derives too much, and the other way around, so this closes in from both
+// sides. They meet unless there's a loop through "not".
+fn consequences(facts: Atoms, uses: [Use]) -> Atoms {
+  var at_least: Atoms = 0
+  loop {
+    at_most = derived(facts, uses, at_least)
+    if at_most == at_least { return at_least }
+    more = derived(facts, uses, at_most)
+    if more == at_least { panic("the sample has no loop through \"not\"") }
+    at_least = more
+  }
+}
+
+pub fn Sample.has_denial_loop(self) -> Bool {
+  uses = @uses()
+  uses.any(denial => {
+    var reached = denial.denied, before: Atoms = 0
+    while reached != before {
+      before = reached
+      for use in uses {
+        if includes(reached, use.head) { reached |= use.needed | use.denied }
+      }
+    }
+
+    includes(reached, denial.head)
+  })
 }
 
 // Adds up the worlds that fit the observations and pass the test.
@@ -199,4 +312,23 @@ pub fn observed_cases(worlds: [World], passes: fn(World) -> Bool) -> Int {
 pub fn ratio_text(above: Int, below: Int) -> Text {
   common = above.gcd(below)
   if below == common { "{above / common}" } else { "{above / common}/{below / common}" }
+}
+
+// Whether leaving out the rules that pass the test changes what holds in some world.
+fn Sample.relies_on(self, passes: fn(Rule) -> Bool) -> Bool {
+  others = Sample { ..self, rules: @rules.filter(rule => not passes(rule)) }
+  others.rules != @rules and others.worlds() != @worlds()
+}
+
+test "each form of rule makes a difference in many of the samples" {
+  set_time_limit(120s)
+  samples = List.filled_by(100, seed => Sample(u64(seed)))
+  form = each("_", "three conditions", "denying its own predicate")
+  relying = samples.count(sample => sample.relies_on(rule => match form {
+    "_" => rule.needed.any(atom => atom.terms.has(anything))
+    "three conditions" => rule.needed.size == 3
+    else => rule.denied.any(atom => atom.predicate == rule.head.predicate)
+  }))
+
+  expect relying >= 10
 }

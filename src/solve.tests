@@ -100,6 +100,11 @@ test "every chance is the sum over all the ways that things can turn out" (seed:
   set_time_limit(120s)
   sample = Sample(seed)
   worlds = sample.worlds()
+  expect_exact_chances(sample, worlds)
+  expect_exact_chances(sample.with_few_queries(), worlds)
+}
+
+fn expect_exact_chances(sample: Sample, worlds: [World]) {
   observed = observed_cases(worlds, _ => true)
   solution = solved(sample.text()) catch Impossible(found) {
     expect observed == 0 and not can_all_hold(worlds, found.observations)
@@ -110,7 +115,8 @@ test "every chance is the sum over all the ways that things can turn out" (seed:
     return
   }
 
-  expect observed > 0 and solution.answers.size == 29
+  expect observed > 0
+  expect solution.answers.map(answer => answer.name) == sample.answer_names(worlds)
   expect solution.observed_chance.exact_text()
     == ratio_text(observed, worlds.sum(world => world.cases))
   for answer in solution.answers {
