@@ -1,5 +1,6 @@
+import big { Nat }
 import ./helpers
-import ./samples { Sample, World, observed_cases, ratio_text }
+import ./samples { Numbers, Sample, World, observed_cases, ratio_text }
 import ./solve { Impossible, Settings, Solution }
 
 fn solved(text: Str, explanations: Size) -> Solution {
@@ -50,7 +51,7 @@ fn fits(world: World, cause: Cause) -> Bool {
 }
 
 // Tries every cause, and returns the cases and the text of each minimal one.
-fn expected_explanations(facts: [Text], worlds: [World], query: Str) -> List<(Int, Text)> {
+fn expected_explanations(facts: [Text], worlds: [World], query: Str) -> List<(Nat, Text)> {
   dry = worlds.filter(world => not world.holding.has(query))
   if dry.size == 0 or dry.size == worlds.size { return [] }
 
@@ -67,7 +68,7 @@ fn expected_explanations(facts: [Text], worlds: [World], query: Str) -> List<(In
 
   minimal.filter_map(cause => {
     cases = observed_cases(worlds, world => fits(world, cause))
-    if cases == 0 { return none }
+    if cases.is_zero() { return none }
     parts = cause
       .sorted_by(((_, happens)) => not happens)
       .map(((fact, happens)) => if happens { fact } else { "not {fact}" })
@@ -75,19 +76,24 @@ fn expected_explanations(facts: [Text], worlds: [World], query: Str) -> List<(In
   })
 }
 
-test "the leading explanations are those that brute force finds" (seed: u64, few: Bool) {
+test "the leading explanations are those that brute force finds" (
+  seed: u64,
+  numbers: Numbers,
+  few: Bool,
+) {
   set_time_limit(120s)
-  sample = Sample(seed)
+  sample = Sample(seed, numbers)
   count = if few { 2 } else { 9999 }
   solution = solved(sample.text(), count) catch Impossible(_) { return }
   worlds = sample.worlds()
   for answer in solution.answers {
-    expected = expected_explanations(sample.fact_names(), worlds, answer.name)
+    var expected = expected_explanations(sample.fact_names(), worlds, answer.name)
+    expected.sort_with((a, b) => a.0.compare(b.0) > 0)
     found = answer.explanations.map(each => each.text())
     cases = found.filter_map(text => expected.first_where(each => each.1 == text)?.0)
 
     // Equally likely ones may come in any order.
-    expect cases == expected.map(each => each.0).sorted().reversed().first_items(count)
+    expect cases == expected.map(each => each.0).first_items(count)
     expect Set.of(found).size == cases.size and found.size == cases.size
   }
 }

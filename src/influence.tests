@@ -1,5 +1,5 @@
 import ./helpers
-import ./samples { Sample, World, observed_cases, ratio_text }
+import ./samples { Numbers, Sample, World, difference, observed_cases, ratio_text }
 import ./solve { Impossible, Settings, Solution }
 
 fn solved(text: Str, facts: Size) -> Solution {
@@ -28,30 +28,34 @@ test "a fact can matter through the observations alone" {
 }
 
 fn expected_influences(facts: [Text], worlds: [World], query: Str) -> List<Text> {
-  var found = List<(Int, Int, Text)>()
+  var found = List<(Nat, Nat, Text)>()
   for fact in facts {
     with_it = observed_cases(worlds, world => world.happened.has(fact))
     without_it = observed_cases(worlds, world => not world.happened.has(fact))
     high = observed_cases(worlds, world => world.happened.has(fact) and world.holding.has(query))
     low = observed_cases(worlds, world => not world.happened.has(fact) and world.holding.has(query))
-    gap = (high * without_it - low * with_it).abs()
-    if gap == 0 { continue }
+    gap = difference(high.mul(without_it), low.mul(with_it))
+    if gap.is_zero() { continue }
     found.push(
       (
         gap,
-        with_it * without_it,
+        with_it.mul(without_it),
         "{fact} {ratio_text(high, with_it)} {ratio_text(low, without_it)}",
       )
     )
   }
 
-  found.sort_with((a, b) => i128(a.0) * b.1 > i128(b.0) * a.1)
+  found.sort_with((a, b) => a.0.mul(b.1).compare(b.0.mul(a.1)) > 0)
   found.map(each => each.2)
 }
 
-test "the facts that matter most are those that brute force finds" (seed: u64, few: Bool) {
+test "the facts that matter most are those that brute force finds" (
+  seed: u64,
+  numbers: Numbers,
+  few: Bool,
+) {
   set_time_limit(120s)
-  sample = Sample(seed)
+  sample = Sample(seed, numbers)
   count = if few { 2 } else { 99 }
   solution = solved(sample.text(), count) catch Impossible(_) { return }
   worlds = sample.worlds()

@@ -1,4 +1,5 @@
 // Small random models, and their meaning by brute force. Nothing here calls the program's code.
+import big { Nat }
 import random
 
 // Terms 0 to 2 are the constants, and 3 to 5 are the variables.
@@ -21,7 +22,7 @@ data Atom { predicate: Predicate, terms: List<Int> }
 data Rule { head: Atom, needed: List<Atom>, denied: List<Atom>, distinct: List<(Int, Int)> }
 
 // The fact happens in `happens` out of `total` cases.
-data Fact { atom: Atom, happens: Int, total: Int }
+data Fact { atom: Atom, happens: Nat, total: Nat }
 
 pub type Sample {
   facts: List<Fact>,
@@ -101,9 +102,31 @@ fn standby_rule() -> Rule {
   }
 }
 
+// Short numbers often tie, and long ones outgrow a machine word.
+pub type Numbers = short | long
+
+fn random_chance(edit rng: random.Rng, numbers: Numbers) -> (Nat, Nat) {
+  total = 2 + rng.below(6)
+  happens = if rng.below(8) == 0 { total * rng.below(2) } else { 1 + rng.below(total - 1) }
+  (above, below) = (Nat.from_u64(u64(happens)), Nat.from_u64(u64(total)))
+  if numbers == :short or happens % total == 0 { return (above, below) }
+
+  one = Nat.from_u64(1)
+  digits = List.filled_by(pick(edit rng, [3, 18, 19, 20, 45]), _ => "{1 + rng.below(9)}").join("")
+  long = Nat.parse_decimal(digits) else panic("those are digits")
+  words = one.shl(64 * (1 + rng.below(2)))
+  pick(edit rng, [
+    (long.mul(above), long.mul(below).add(one)),    // Only the last digits break a tie.
+    (words.mul(above).add(one), words.mul(below)),  // Whole words are zero.
+    (long, Nat.from_u64(10).pow(digits.size)),      // It's a long decimal.
+    (one, long),                                    // It almost never happens.
+    (long, long.add(one)),                          // It almost always does.
+  ])
+}
+
 // Returns a sample in which nothing depends on itself through a "not".
-pub fn Sample.new(seed: u64) -> Sample {
-  var sample = Sample.unchecked(seed)
+pub fn Sample.new(seed: u64, numbers: Numbers = :short) -> Sample {
+  var sample = Sample.unchecked(seed, numbers)
   for rule in replace(edit sample.rules, []) {
     sample.rules.push(rule)
     if sample.has_denial_loop() { _ = sample.rules.pop() }
@@ -112,12 +135,11 @@ pub fn Sample.new(seed: u64) -> Sample {
   sample
 }
 
-pub fn Sample.unchecked(seed: u64) -> Sample {
+pub fn Sample.unchecked(seed: u64, numbers: Numbers = :short) -> Sample {
   var rng = random.new(seed), facts = List<Fact>()
   for _ in 0..7 {
     atom = random_atom(edit rng, [:link, :link, :link, :spill, :spill, :cut, :wet], [0, 1, 2])
-    total = 2 + rng.below(6)
-    happens = if rng.below(8) == 0 { total * rng.below(2) } else { 1 + rng.below(total - 1) }
+    (happens, total) = random_chance(edit rng, numbers)
     if not facts.any(fact => fact.atom == atom) { facts.push(Fact { atom, happens, total }) }
   }
 
@@ -163,7 +185,7 @@ pub fn Sample.text(self) -> Text {
 
 // One way that the facts can turn out.
 pub data World {
-  cases: Int,           // Its chance, over a denominator that all the worlds share.
+  cases: Nat,           // Its chance, over a denominator that all the worlds share.
   happened: Set<Text>,  // The facts that happened.
   holding: Set<Text>,   // All that follows from them.
   is_observed: Bool,    // Whether the observations are true in it.
@@ -175,14 +197,14 @@ pub fn Sample.worlds(self) -> List<World> {
   uses = @uses()
   names = ground_atoms().map(atom => (atom.bit(), atom.text()))
   for bits in 0..(1 << @facts.size) {
-    var cases = 1, happened = List<Atom>()
+    var cases = Nat.from_u64(1), happened = List<Atom>()
     for at, fact in @facts {
       happens = ((bits >> at) & 1) == 1
-      cases *= if happens { fact.happens } else { fact.total - fact.happens }
+      cases = cases.mul(if happens { fact.happens } else { difference(fact.total, fact.happens) })
       if happens { happened.push(fact.atom) }
     }
 
-    if cases == 0 { continue }
+    if cases.is_zero() { continue }
     holds = consequences(set_of(happened), uses)
     worlds.push(World {
       cases,
@@ -258,7 +280,7 @@ fn Rule.uses(self, values: [Int]) -> List<Use> {
 // held.
 fn Sample.uses(self) -> List<Use> {
   all = @rules.flat_map(rule => assignments().flat_map(values => rule.uses(values)))
-  facts = set_of(@facts.filter(fact => fact.happens > 0).map(fact => fact.atom))
+  facts = set_of(@facts.filter(fact => not fact.happens.is_zero()).map(fact => fact.atom))
   possible = derived(facts, all, 0)
   Set.of(all.filter(use => includes(possible, use.needed))).keys()
 }
@@ -304,14 +326,32 @@ pub fn Sample.has_denial_loop(self) -> Bool {
   })
 }
 
-// Adds up the worlds that fit the observations and pass the test.
-pub fn observed_cases(worlds: [World], passes: fn(World) -> Bool) -> Int {
-  worlds.sum(world => if world.is_observed and passes(world) { world.cases } else { 0 })
+pub fn cases_where(worlds: [World], passes: fn(World) -> Bool) -> Nat {
+  var total = Nat.zero()
+  for world in worlds {
+    if passes(world) { total = total.add(world.cases) }
+  }
+
+  total
 }
 
-pub fn ratio_text(above: Int, below: Int) -> Text {
-  common = above.gcd(below)
-  if below == common { "{above / common}" } else { "{above / common}/{below / common}" }
+// Adds up the worlds that fit the observations and pass the test.
+pub fn observed_cases(worlds: [World], passes: fn(World) -> Bool) -> Nat {
+  cases_where(worlds, world => world.is_observed and passes(world))
+}
+
+pub fn difference(a: Nat, b: Nat) -> Nat { a.to_integer().sub(b.to_integer()).magnitude }
+
+fn divided(number: Nat, divisor: Nat) -> big.NatDivision {
+  number.long_div_rem(divisor) else panic("the divisor isn't zero")
+}
+
+// This has its own Euclid's algorithm, since the program relies on the library's unproved one.
+pub fn ratio_text(above: Nat, below: Nat) -> Text {
+  var common = copy below, rest = copy above
+  while not rest.is_zero() { (common, rest) = (rest, divided(common, rest).remainder) }
+  (top, bottom) = (divided(above, common).quotient, divided(below, common).quotient)
+  if below == common { "{top}" } else { "{top}/{bottom}" }
 }
 
 // Whether leaving out the rules that pass the test changes what holds in some world.

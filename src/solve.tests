@@ -1,6 +1,6 @@
 import random
 import ./helpers
-import ./samples { Sample, World, observed_cases, ratio_text }
+import ./samples { Numbers, Sample, World, cases_where, observed_cases, ratio_text }
 
 fn solved(text: Str, steps: Steps = 1_000_000) -> Solution {
   solve(helpers.checked(text), Settings { steps, explanations: 3, facts: 3 })
@@ -96,9 +96,12 @@ fn can_all_hold(worlds: [World], observations: [Observation]) -> Bool {
   worlds.any(world => observations.all(seen => world.holding.has(seen.atom.text()) == seen.holds))
 }
 
-test "every chance is the sum over all the ways that things can turn out" (seed: u64) {
+test "every chance is the sum over all the ways that things can turn out" (
+  seed: u64,
+  numbers: Numbers,
+) {
   set_time_limit(120s)
-  sample = Sample(seed)
+  sample = Sample(seed, numbers)
   worlds = sample.worlds()
   expect_exact_chances(sample, worlds)
   expect_exact_chances(sample.with_few_queries(), worlds)
@@ -107,7 +110,7 @@ test "every chance is the sum over all the ways that things can turn out" (seed:
 fn expect_exact_chances(sample: Sample, worlds: [World]) {
   observed = observed_cases(worlds, _ => true)
   solution = solved(sample.text()) catch Impossible(found) {
-    expect observed == 0 and not can_all_hold(worlds, found.observations)
+    expect observed.is_zero() and not can_all_hold(worlds, found.observations)
     for at in 0..found.observations.size {
       expect can_all_hold(worlds, found.observations[..at] + found.observations[at + 1..])
     }
@@ -115,10 +118,10 @@ fn expect_exact_chances(sample: Sample, worlds: [World]) {
     return
   }
 
-  expect observed > 0
+  expect not observed.is_zero()
   expect solution.answers.map(answer => answer.name) == sample.answer_names(worlds)
   expect solution.observed_chance.exact_text()
-    == ratio_text(observed, worlds.sum(world => world.cases))
+    == ratio_text(observed, cases_where(worlds, _ => true))
   for answer in solution.answers {
     holding = observed_cases(worlds, world => world.holding.has(answer.name))
     expect answer.chance.exact_text() == ratio_text(holding, observed)
@@ -156,4 +159,17 @@ test "many of the samples have uncertain answers, with observations too" {
   }
 
   expect uncertain >= 100 and 10 <= impossible <= 50
+}
+
+test "many of the long samples have numbers of several machine words in each part of an answer" {
+  var answers = List<Answer>()
+  for seed in 0..100 {
+    answers += solved(Sample(u64(seed), :long).text()).answers catch Impossible(_) { continue }
+  }
+
+  expect answers.count(answer => answer.chance.numerator.limbs.size > 2) >= 20
+  explanations = answers.flat_map(answer => answer.explanations)
+  expect explanations.count(each => each.chance.numerator.limbs.size > 2) >= 20
+  influences = answers.flat_map(answer => answer.influences)
+  expect influences.count(each => each.with_it.numerator.limbs.size > 2) >= 20
 }
