@@ -13,12 +13,28 @@ pub spec fn Fraction.equals(self, numerator: Int, denominator: Int) -> Bool {
   @numerator.value() * denominator == @denominator.value() * numerator
 }
 
-pub fn Fraction.is_zero(self) -> Bool { @numerator.is_zero() }
+// This fraction less the other, multiplied by both denominators.
+pub spec fn Fraction.surplus(self, other: Fraction) -> Int {
+  @numerator.value() * other.denominator.value() - other.numerator.value() * @denominator.value()
+}
 
-pub fn Fraction.is_one(self) -> Bool { @numerator == @denominator }
+pub fn Fraction.is_zero(self) -> Bool {
+  claim result == @equals(0, 1)
+
+  @numerator.is_zero()
+}
+
+pub fn Fraction.is_one(self) -> Bool {
+  claim result == @equals(1, 1)
+
+  proof @numerator.equals_by_value(@denominator)
+  @numerator == @denominator
+}
 
 // Returns -1, 0 or 1, as this fraction is less than, equal to or greater than the other.
 pub fn Fraction.compare(self, other: Fraction) -> Int {
+  claim result == @surplus(other).sign()
+
   if @denominator == other.denominator { return @numerator.compare(other.numerator) }
   @numerator.mul(other.denominator).compare(other.numerator.mul(@denominator))
 }
@@ -83,28 +99,81 @@ pub fn Fraction.exact_text(self) -> Text {
 const significant_digits = 4
 const max_plain_places = 12  // A percentage that needs more is written with an exponent.
 
-// Writes a chance as a percentage, and says so if that's rounded. Only 0 reads as 0%, and only 1
-// reads as 100%.
-pub fn Fraction.percent_text(self) -> Text {
+// `exactly` and `about` hold the percentage digits / 10^places.
+pub type Percentage =
+  | zero
+  | hundred
+  | nearly_hundred
+  | exactly(digits: Int, places: Int)
+  | about(digits: Int, places: Int)
+
+// How far digits / 10^places percent is above the chance, in units of its last digit over the
+// chance's denominator.
+spec fn Fraction.excess(self, digits: Int, places: Int) -> Int {
+  digits * @denominator.value() - @numerator.value() * big.power(10, places + 2)
+}
+
+pub fn Fraction.percentage(self) -> Percentage {
   require @numerator.compare(@denominator) <= 0
 
-  if @is_zero() { return "0%" }
-  if @is_one() { return "100%" }
-  if @compare(Fraction.of(9999, 10_000)) > 0 { return "over 99.99%" }
+  // Only 0 reads as 0%, and only 1 reads as 100%.
+  claim (result is :zero) == @equals(0, 1) and (result is :hundred) == @equals(1, 1)
+  claim if result is :exactly(digits, places) | :about(digits, places) {
+    places >= 2 and 0 < digits < big.power(10, places + 2)
+  }
+
+  // What it says is true, and a rounded one is off by at most half of its fourth digit.
+  claim if result is :nearly_hundred { @numerator.value() * 10_000 > @denominator.value() * 9999 }
+  claim if result is :exactly(digits, places) { @excess(digits, places) == 0 }
+  claim if result is :about(digits, places) {
+    digits >= 1000 and 0 < 2 * @excess(digits, places).abs() <= @denominator.value()
+  }
+
+  if @is_zero() { return :zero }
+  if @is_one() { return :hundred }
+  if @compare(Fraction.of(9999, 10_000)) > 0 { return :nearly_hundred }
 
   // The first guess at the places is never too many, since a bit is more than 0.301 of a digit.
   var places = 2 + max(@denominator.bit_length() - @numerator.bit_length() - 1, 0) * 301 / 1000
   loop {
+    invariant places >= 2 and big.power(10, places + 2) >= 10_000
+
     scaled = @numerator.mul(power_of_ten(places + 2))
     division = scaled.div_rem(@denominator) else panic("a denominator isn't zero")
     digits = Int(division.quotient.to_u64() else panic("there are only a few digits"))
     if digits >= 10.pow(significant_digits - 1) {
-      if division.remainder.is_zero() { return "{decimal_text(digits, places)}%" }
+      proof leaves_room_to_round_up(
+        @numerator.value(),
+        @denominator.value(),
+        big.power(10, places + 2),
+        digits,
+      )
+      if division.remainder.is_zero() { return :exactly(digits, places) }
       rounds_up = division.remainder.shl(1).compare(@denominator) >= 0
-      return "about {decimal_text(digits + Int(rounds_up), places)}%"
+      return :about(digits + Int(rounds_up), places)
     }
 
     places += 1
+  }
+}
+
+proof fn leaves_room_to_round_up(numerator: Int, denominator: Int, unit: Int, digits: Int) {
+  require denominator > 0 and 0 <= numerator * 10_000 <= denominator * 9999
+  require unit >= 10_000 and digits * denominator <= numerator * unit
+  claim digits + 1 < unit or (digits + 1 == unit and digits * denominator == numerator * unit)
+
+  prove numerator * 10_000 * unit <= denominator * 9999 * unit
+  prove digits * 10_000 <= 9999 * unit
+}
+
+// Writes a chance as a percentage, and says so if that's rounded.
+pub fn Fraction.percent_text(self) -> Text {
+  match @percentage() {
+    :zero => "0%"
+    :hundred => "100%"
+    :nearly_hundred => "over 99.99%"
+    :exactly(digits, places) => "{decimal_text(digits, places)}%"
+    :about(digits, places) => "about {decimal_text(digits, places)}%"
   }
 }
 

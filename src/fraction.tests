@@ -46,3 +46,38 @@ test "a percentage is close to its fraction" (above: u32, rest: u32) {
     and 0.0 < shown < 100.0
     and (shown - expected).abs() <= expected * 0.000501
 }
+
+// Reads a percentage back, and moves the point for an exponent.
+fn read_percent(text: Str) -> Fraction {
+  (digits, exponent) = text.trim_suffix("%").cut_text("e-")
+  shown = parse("{digits}%") else panic("{text} is a number")
+  shift = (exponent else "0").to_int() else panic("{text} has a whole exponent")
+  Fraction { ..shown, denominator: shown.denominator.mul(power_of_ten(shift)) }
+}
+
+test "a percentage is written as it was worked out, however long its numbers" (
+  above: u16,
+  rest: u16,
+  zeros: u8,
+  is_likely: Bool,
+) {
+  small = Nat.from_u64(u64(above) + 1)
+  large = Nat.from_u64(u64(rest) + 1).mul(power_of_ten(zeros))
+  chance = Fraction {
+    numerator: if is_likely { large } else { small },
+    denominator: small.add(large),
+  }
+
+  text = chance.percent_text()
+  if chance.percentage() is :exactly(digits, places) | :about(digits, places) {
+    expected = Fraction {
+      numerator: Nat.from_u64(u64(digits)),
+      denominator: power_of_ten(places + 2),
+    }
+
+    expect read_percent(text.trim_prefix("about ")).compare(expected) == 0
+    expect text.starts_with("about ") == (expected.compare(chance) != 0)
+  } else {
+    expect text == "over 99.99%"
+  }
+}
