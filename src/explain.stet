@@ -5,10 +5,10 @@
 import big { Nat }
 import ./budget { Budget }
 import ./causes { Causes, SetId, no_causes, only_empty }
-import ./diagram { Id, Level, no, yes }
+import ./diagram { Diagram, Id, Level, no, yes }
+import ./facts { Facts }
 import ./fraction { Fraction }
 import ./model
-import ./proofs { Proofs }
 import ./weights { Weights, product_steps }
 
 // `chance` is that of all the parts being true, given the observations.
@@ -43,7 +43,8 @@ type Search {
 // Returns at most `count` explanations, likeliest first, and none that the observations rule out.
 // The scale has to cover the facts of both conditions.
 pub fn leading(
-  edit proofs: Proofs,
+  edit diagram: Diagram,
+  facts: Facts,
   edit scale: Weights,
   condition: Id,
   observed: Id,
@@ -52,19 +53,19 @@ pub fn leading(
 ) -> List<Explanation> {
   if count == 0 or condition == yes { return [] }
   var search = Search {}, found = List<Explanation>()
-  all = search.causes.of(edit proofs.diagram, condition, edit budget)
+  all = search.causes.of(edit diagram, condition, edit budget)
   start = Candidate { last_part: none, weight: scale.whole, rest: all, observed }
-  search.offer(start, proofs, edit scale, edit budget)
+  search.offer(start, diagram, facts, edit scale, edit budget)
 
   // A bound is a product of two weights, so this has to be as well.
-  total = scale.whole.mul(scale.weigh(proofs.diagram, proofs.odds, observed, edit budget))
+  total = scale.whole.mul(scale.weigh(diagram, facts.odds, observed, edit budget))
   while found.size < count and search.queue.pop(is_ahead) is some(next) {
     if next.candidate.rest == only_empty {
-      parts = search.part_texts(next.candidate, proofs.fact_names, edit budget)
+      parts = search.part_texts(next.candidate, facts.names, edit budget)
       found.push(Explanation { parts, chance: weights.ratio(next.bound, total, edit budget) })
     } else {
-      for child in search.children(next.candidate, edit proofs, edit budget) {
-        search.offer(child, proofs, edit scale, edit budget)
+      for child in search.children(next.candidate, edit diagram, facts, edit budget) {
+        search.offer(child, diagram, facts, edit scale, edit budget)
       }
     }
   }
@@ -76,7 +77,8 @@ pub fn leading(
 fn Search.children(
   edit self,
   parent: Candidate,
-  edit proofs: Proofs,
+  edit diagram: Diagram,
+  facts: Facts,
   edit budget: Budget,
 ) -> List<Candidate> {
   split = @causes.splits[parent.rest]
@@ -86,9 +88,9 @@ fn Search.children(
     @parts.push(Part { level: split.level, happens, before: parent.last_part })
     children.push(Candidate {
       last_part: @parts.size - 1,
-      weight: proofs.odds[split.level].part(parent.weight, happens, edit budget),
+      weight: facts.odds[split.level].part(parent.weight, happens, edit budget),
       rest,
-      observed: proofs.diagram.given(parent.observed, split.level, happens, edit budget),
+      observed: diagram.given(parent.observed, split.level, happens, edit budget),
     })
   }
 
@@ -98,11 +100,12 @@ fn Search.children(
 fn Search.offer(
   edit self,
   take candidate: Candidate,
-  proofs: Proofs,
+  diagram: Diagram,
+  facts: Facts,
   edit scale: Weights,
   edit budget: Budget,
 ) {
-  best_rest = @bound(candidate.rest, candidate.observed, proofs, edit scale, edit budget)
+  best_rest = @bound(candidate.rest, candidate.observed, diagram, facts, edit scale, edit budget)
   if best_rest.is_zero() { return }
 
   budget.spend(4 + 2 * product_steps(candidate.weight, best_rest))
@@ -117,27 +120,28 @@ fn Search.bound(
   edit self,
   set: SetId,
   observed: Id,
-  proofs: Proofs,
+  diagram: Diagram,
+  facts: Facts,
   edit scale: Weights,
   edit budget: Budget,
 ) -> Nat {
   if set == no_causes or observed == no { return Nat.zero() }
   if set == only_empty {
-    return scale.weigh(proofs.diagram, proofs.odds, observed, edit budget)
+    return scale.weigh(diagram, facts.odds, observed, edit budget)
   }
 
   if @bounds.get((set, observed)) is some(known) { return known }
 
-  level = min(@causes.splits[set].level, proofs.diagram.level(observed))
+  level = min(@causes.splits[set].level, diagram.level(observed))
   split = @causes.split(set, level)
-  (low, high) = proofs.diagram.branches(observed, level)
-  silent_low = @bound(split.silent, low, proofs, edit scale, edit budget)
-  silent_high = @bound(split.silent, high, proofs, edit scale, edit budget)
-  var best = proofs.odds[level].mix(silent_low, silent_high, edit budget)
+  (low, high) = diagram.branches(observed, level)
+  silent_low = @bound(split.silent, low, diagram, facts, edit scale, edit budget)
+  silent_high = @bound(split.silent, high, diagram, facts, edit scale, edit budget)
+  var best = facts.odds[level].mix(silent_low, silent_high, edit budget)
   for (rest, branch, happens) in [(split.misses, low, false), (split.happens, high, true)] {
     if rest == no_causes { continue }
-    rest_bound = @bound(rest, branch, proofs, edit scale, edit budget)
-    weight = proofs.odds[level].part(rest_bound, happens, edit budget)
+    rest_bound = @bound(rest, branch, diagram, facts, edit scale, edit budget)
+    weight = facts.odds[level].part(rest_bound, happens, edit budget)
     if weight.compare(best) > 0 { best = weight }
   }
 

@@ -1,9 +1,9 @@
 // Finds the uncertain facts that make the most difference to an answer.
 import big { Integer, Nat }
 import ./budget { Budget }
-import ./diagram { Id, Level, yes }
+import ./diagram { Diagram, Id, Level, yes }
+import ./facts { Facts }
 import ./fraction { Fraction, divide_exactly }
-import ./proofs { Proofs }
 import ./weights { Weights, product_steps }
 
 // What the answer would be if the fact were known to happen, and if it were known not to.
@@ -19,7 +19,8 @@ fn Ranked.is_before(self, other: Ranked) -> Bool {
 // Returns at most `count` facts, widest gap first. It leaves out those that make no difference, and
 // those that the observations settle. `joint` is the condition that the query and `observed` hold.
 pub fn leading(
-  proofs: Proofs,
+  diagram: Diagram,
+  facts: Facts,
   edit scale: Weights,
   joint: Id,
   observed: Id,
@@ -27,8 +28,8 @@ pub fn leading(
   edit budget: Budget,
 ) -> List<Influence> {
   if count == 0 { return [] }
-  joint_weights = given_each_fact(proofs, edit scale, joint, edit budget)
-  observed_weights = given_each_fact(proofs, edit scale, observed, edit budget)
+  joint_weights = given_each_fact(diagram, facts, edit scale, joint, edit budget)
+  observed_weights = given_each_fact(diagram, facts, edit scale, observed, edit budget)
   var best = List<Ranked>()
   for at, level in scale.levels {
     (part, whole) = (joint_weights[at], observed_weights[at])
@@ -40,7 +41,7 @@ pub fn leading(
     without_it = Fraction { numerator: part.without_it, denominator: whole.without_it }
     ranked = Ranked {
       gap: with_it.distance(without_it),
-      influence: Influence { fact: proofs.fact_names[level], with_it, without_it },
+      influence: Influence { fact: facts.names[level], with_it, without_it },
     }
 
     if ranked.gap.is_zero() { continue }
@@ -60,19 +61,20 @@ type Split { with_it: Nat, without_it: Nat }
 
 // For each of the scale's facts, weighs the condition as if that fact were known each way.
 fn given_each_fact(
-  proofs: Proofs,
+  diagram: Diagram,
+  facts: Facts,
   edit scale: Weights,
   root: Id,
   edit budget: Budget,
 ) -> List<Split> {
-  weight = scale.weigh(proofs.diagram, proofs.odds, root, edit budget).to_integer()
-  slopes = slopes_of(proofs, edit scale, root, edit budget)
+  weight = scale.weigh(diagram, facts.odds, root, edit budget).to_integer()
+  slopes = slopes_of(diagram, facts, edit scale, root, edit budget)
   scale.levels.map(level => {
-    budget.spend(2 * product_steps(scale.whole, proofs.odds[level].total))
+    budget.spend(2 * product_steps(scale.whole, facts.odds[level].total))
     slope = slopes.get(level) else Integer.from_int(0)
 
     // The weight is `without_it`, plus the part of the slope in which the fact happens.
-    gained = proofs.odds[level].part(slope.magnitude, true, edit budget)
+    gained = facts.odds[level].part(slope.magnitude, true, edit budget)
     without_it = weight.sub(Integer.from_sign_and_magnitude(slope.negative, gained))
     Split { with_it: as_weight(without_it.add(slope)), without_it: as_weight(without_it) }
   })
@@ -86,20 +88,21 @@ fn as_weight(take number: Integer) -> Nat {
 // A fact's slope is the condition's weight with the fact, less its weight without. One pass finds
 // them all: each node adds the chance of arriving at it, times the difference between its branches.
 fn slopes_of(
-  proofs: Proofs,
+  diagram: Diagram,
+  facts: Facts,
   edit scale: Weights,
   root: Id,
   edit budget: Budget,
 ) -> Map<Level, Integer> {
   var arriving = Map.of_pairs([(root, scale.whole)]), slopes = Map<Level, Integer>()
-  for id in proofs.diagram.reachable([root], edit budget) {
-    node = proofs.diagram.nodes[id]
+  for id in diagram.reachable([root], edit budget) {
+    node = diagram.nodes[id]
     here = arriving.swap_remove(id) else panic("a node comes after those that lead to it")
-    low = scale.weigh(proofs.diagram, proofs.odds, node.low, edit budget).to_integer()
-    high = scale.weigh(proofs.diagram, proofs.odds, node.high, edit budget).to_integer()
+    low = scale.weigh(diagram, facts.odds, node.low, edit budget).to_integer()
+    high = scale.weigh(diagram, facts.odds, node.high, edit budget).to_integer()
     for (branch, happens) in [(node.low, false), (node.high, true)] {
       edit total = arriving.get_or_insert(branch, Nat.zero())
-      total = total.add(proofs.odds[node.level].part(here, happens, edit budget))
+      total = total.add(facts.odds[node.level].part(here, happens, edit budget))
     }
 
     budget.spend(product_steps(here, scale.whole))

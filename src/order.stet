@@ -19,6 +19,11 @@ pub data Order {
 
 // `needs` is the atoms' dependencies.
 pub fn choose(atoms: [GroundAtom], needs: graph.Graph, roots: [Int]) -> Order {
+  claim every atom in result.facts { 0 <= atom < atoms.size and atoms[atom].is_uncertain_fact() }
+  claim every j in 0..result.facts.size {
+    every i in 0..j { result.facts[i] != result.facts[j] }
+  }
+
   heights = heights_of(needs)
   is_network = find_network(atoms, needs, heights)
   outward = breadth_first(needs, roots.sorted_by(root => -heights[root]), is_network)
@@ -40,6 +45,14 @@ pub fn choose(atoms: [GroundAtom], needs: graph.Graph, roots: [Int]) -> Order {
   var is_placed = List.filled(atoms.size, false)
   var pending = (starts + roots).reversed()
   while pending.pop() is some(atom) {
+    invariant is_placed.size == atoms.size and every fact in facts {
+      0 <= fact < atoms.size and is_placed[fact] and atoms[fact].is_uncertain_fact()
+    }
+
+    invariant every j in 0..facts.size {
+      every i in 0..j { facts[i] != facts[j] }
+    }
+
     if is_placed[atom] { continue }
     is_placed[atom] = true
     if atoms[atom].is_uncertain_fact() { facts.push(atom) }

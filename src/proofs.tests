@@ -3,8 +3,10 @@ import ./helpers
 // Returns the conditions of the model's queries. Equal conditions have equal ids.
 fn conditions_in(text: Str) -> List<Id> {
   program = helpers.program(text)
-  var proofs = Proofs(program), budget = Budget(1_000_000)
-  program.queries.flat_map(query => query.atoms).map(atom => proofs.gather(atom, edit budget))
+  var proofs = Proofs(program), diagram = Diagram(), budget = Budget(1_000_000)
+  program.queries
+    .flat_map(query => query.atoms)
+    .map(atom => proofs.gather(atom, edit diagram, edit budget))
 }
 
 test "a fact that two proofs use is one event" {

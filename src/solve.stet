@@ -1,7 +1,7 @@
 // Answers a model's queries, given its observations.
 import ./budget { Budget, OutOfSteps, Steps }
 import ./checks { Checked }
-import ./diagram { Id, TooManyFacts, no, yes }
+import ./diagram { Diagram, Id, TooManyFacts, no, yes }
 import ./explain { Explanation }
 import ./fraction { Fraction }
 import ./ground { GroundQuery, Program }
@@ -50,7 +50,7 @@ pub fn solve(checked: Checked, settings: Settings) -> Solution {
   // impossible.
   var solver = Solver { proofs: Proofs(program), budget }
   seen = during(:observing, () => solver.gather_observations(program))
-  solver.observed = during(:observing, () => solver.proofs.diagram.all_of(seen, edit solver.budget))
+  solver.observed = during(:observing, () => solver.diagram.all_of(seen, edit solver.budget))
   observations = program.observations.map(each => each.observation)
   if solver.observed == no {
     // Narrowing them down is only a courtesy. They're impossible even if it's too much work.
@@ -82,18 +82,15 @@ fn during<T>(take task: Task, work: fn() -> T fails OutOfSteps | TooManyFacts) -
 
 type Solver {
   proofs: Proofs,
+  diagram: Diagram = Diagram(),
   budget: Budget,
   observed: Id = yes,  // The condition that all the observations are true.
 }
 
 fn Solver.gather_observations(edit self, program: Program) -> List<Id> {
   program.observations.map(seen => {
-    condition = @proofs.gather(seen.atom, edit @budget)
-    if seen.observation.holds {
-      condition
-    } else {
-      @proofs.diagram.opposite(condition, edit @budget)
-    }
+    condition = @proofs.gather(seen.atom, edit @diagram, edit @budget)
+    if seen.observation.holds { condition } else { @diagram.opposite(condition, edit @budget) }
   })
 }
 
@@ -101,27 +98,26 @@ fn Solver.gather_observations(edit self, program: Program) -> List<Id> {
 // one were left out. Each round finds the first that makes those before it impossible.
 fn Solver.smallest_conflict(edit self, conditions: [Id]) -> List<Int> {
   // As in `all_of`, starting with the lowest conditions avoids rebuilding the others.
-  positions = List
-    .filled_by(conditions.size, at => at)
-    .sorted_by(at => -Int(@proofs.diagram.level(conditions[at])))
+  positions =
+    List.filled_by(conditions.size, at => at).sorted_by(at => -Int(@diagram.level(conditions[at])))
   var culprits = List<Int>(), together = yes
   while together != no {
     var so_far = together, at = -1
     while so_far != no {
       at += 1
       @budget.spend(1)
-      so_far = @proofs.diagram.both(so_far, conditions[positions[at]], edit @budget)
+      so_far = @diagram.both(so_far, conditions[positions[at]], edit @budget)
     }
 
     culprits.push(positions[at])
-    together = @proofs.diagram.both(together, conditions[positions[at]], edit @budget)
+    together = @diagram.both(together, conditions[positions[at]], edit @budget)
   }
 
   culprits.sorted()
 }
 
 fn Solver.weigh_given(edit self, condition: Id, observed: Id) -> Weighed {
-  weights.weigh_given(edit @proofs.diagram, @proofs.odds, condition, observed, edit @budget)
+  weights.weigh_given(edit @diagram, @proofs.facts.odds, condition, observed, edit @budget)
 }
 
 // Returns the name and the condition of each instance of the query that can hold. If none can, the
@@ -130,7 +126,7 @@ fn Solver.instances(edit self, program: Program, query: GroundQuery) -> List<(Te
   var found = List<(Text, Id)>()
   for atom in query.atoms {
     name = program.atoms[atom].name
-    condition = during(:answering(name), () => @proofs.gather(atom, edit @budget))
+    condition = during(:answering(name), () => @proofs.gather(atom, edit @diagram, edit @budget))
     if condition != no { found.push((name, condition)) }
   }
 
@@ -141,7 +137,8 @@ fn Solver.answer(edit self, name: Str, condition: Id, settings: Settings) -> Ans
   var weighed = during(:answering(name), () => @weigh_given(condition, @observed))
   explanations = during(:explaining(name), () => {
     explain.leading(
-      edit @proofs,
+      edit @diagram,
+      @proofs.facts,
       edit weighed.scale,
       condition,
       @observed,
@@ -152,7 +149,8 @@ fn Solver.answer(edit self, name: Str, condition: Id, settings: Settings) -> Ans
 
   influences = during(:ranking(name), () => {
     influence.leading(
-      @proofs,
+      @diagram,
+      @proofs.facts,
       edit weighed.scale,
       weighed.joint,
       @observed,
