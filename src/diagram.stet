@@ -71,6 +71,19 @@ pub fn Diagram.new() -> Diagram {
   }
 }
 
+// Every id of the earlier diagram means the same in this one.
+pub spec fn Diagram.extends(self, earlier: Diagram) -> Bool {
+  earlier.nodes.is_prefix_of(@nodes) and earlier.trees.is_prefix_of(@trees)
+}
+
+pub spec fn Diagram.has_all(self, ids: Map<Int, Id>) -> Bool {
+  every _, id in ids { id < @nodes.size }
+}
+
+pub spec fn Diagram.is_true(self, id: Id, world: [Bool]) -> Bool {
+  id < @trees.size and holds(@trees[id], world)
+}
+
 pub fn Diagram.level(self, id: Id) -> Level { @nodes[id].level }
 
 // Returns what's left of a condition if the fact at `level` doesn't happen, and if it does. The

@@ -2,7 +2,10 @@
 // finds the least solution, so a loop proves nothing by itself.
 import ./budget { Budget }
 import ./diagram { Diagram, Id, no }
+import ./outcomes { Outcome }
 import ./worklist { Worklist }
+
+part elimination, iteration, lemmas/loops
 
 // One way for an atom to hold: the condition does, and so do all the unknowns, which are atoms.
 pub data Way { condition: Id, unknowns: List<Int> }
@@ -12,18 +15,106 @@ pub data Equation { atom: Int, ways: List<Way> }
 
 pub fn Equation.unknowns(self) -> List<Int> { @ways.flat_map(way => way.unknowns) }
 
+pub spec fn Equation.is_in(self, diagram: Diagram) -> Bool {
+  every way in @ways { way.condition < diagram.nodes.size }
+}
+
+// The atom holds just if one of its ways did before it, so a loop can't hold itself up.
+pub spec fn Equation.fits(self, diagram: Diagram, outcome: Outcome) -> Bool {
+  opaque
+  outcome.has(@atom) == any way in @ways {
+    diagram.is_true(way.condition, outcome.world)
+      and every unknown in way.unknowns { outcome.precedes(unknown, @atom) }
+  }
+}
+
+// The way holds in this world, if its unknowns have these values.
+pub spec fn Way.is_open(self, values: Map<Int, Id>, diagram: Diagram, world: [Bool]) -> Bool {
+  opaque
+  diagram.is_true(@condition, world) and every unknown in @unknowns {
+    values.get(unknown) is some(id) and diagram.is_true(id, world)
+  }
+}
+
+fn Way.evaluate(self, values: Map<Int, Id>, edit diagram: Diagram, edit budget: Budget) -> Id {
+  proved require @condition < diagram.nodes.size and diagram.has_all(values)
+  claim diagram.extends(old diagram)
+  claim if succeeds {
+    result < diagram.nodes.size and @unknowns.all(atom => values.has(atom))
+  }
+
+  claim if succeeds {
+    every world: [Bool] {
+      diagram.is_true(result, world) == @is_open(values, old diagram, world)
+    }
+  }
+
+  budget.spend(1 + @unknowns.size)
+  parts = @unknowns.map(atom => values[atom]) + [@condition]
+  prove parts[@unknowns.size] == @condition
+  prove every at, atom in @unknowns { values.get(atom) == parts[at] }
+  diagram.all_of(parts, edit budget)
+}
+
 pub fn Equation.evaluate(
   self,
-  value_of: fn(Int) -> Id,
+  values: Map<Int, Id>,
   edit diagram: Diagram,
   edit budget: Budget,
 ) -> Id {
-  conditions = @ways.map(way => {
-    budget.spend(1 + way.unknowns.size)
-    diagram.all_of(way.unknowns.map(atom => value_of(atom)) + [way.condition], edit budget)
-  })
+  proved require @is_in(diagram) and diagram.has_all(values)
+  claim diagram.extends(old diagram)
+  claim if succeeds { result < diagram.nodes.size and @is_known(values) }
+  claim if succeeds {
+    every world: [Bool] {
+      diagram.is_true(result, world) == @is_open(values, old diagram, world)
+    }
+  }
+
+  var conditions = List<Id>()
+  for at, way in @ways {
+    invariant diagram.extends(old diagram) and conditions.size == at
+    invariant every i in 0..at { conditions[i] < diagram.nodes.size }
+    invariant every i in 0..at { @ways[i].unknowns.all(atom => values.has(atom)) }
+    invariant every i in 0..at {
+      every world: [Bool] {
+        diagram.is_true(conditions[i], world) == @ways[i].is_open(values, old diagram, world)
+      }
+    }
+
+    proof way.stays_open(values, old diagram, diagram)
+    conditions.push(way.evaluate(values, edit diagram, edit budget))
+  }
 
   diagram.any_of(conditions, edit budget)
+}
+
+pub spec fn Equation.is_open(self, values: Map<Int, Id>, diagram: Diagram, world: [Bool]) -> Bool {
+  any way in @ways { way.is_open(values, diagram, world) }
+}
+
+pub spec fn Equation.is_known(self, values: Map<Int, Id>) -> Bool {
+  every way in @ways { way.unknowns.all(atom => values.has(atom)) }
+}
+
+pub spec fn all_in(equations: [Equation], diagram: Diagram) -> Bool {
+  every equation in equations { equation.is_in(diagram) }
+}
+
+pub spec fn all_fit(equations: [Equation], diagram: Diagram, outcome: Outcome) -> Bool {
+  every equation in equations { equation.fits(diagram, outcome) }
+}
+
+// Every outcome that fits the given equations fits these too.
+pub spec fn follow_from(
+  equations: [Equation],
+  diagram: Diagram,
+  given: [Equation],
+  earlier: Diagram,
+) -> Bool {
+  all_in(equations, diagram) and every outcome: Outcome {
+    if all_fit(given, earlier, outcome) { all_fit(equations, diagram, outcome) }
+  }
 }
 
 // Returns equations with the same least solution, in which an atom only depends on later ones. So
@@ -33,6 +124,10 @@ pub fn untangle(
   edit diagram: Diagram,
   edit budget: Budget,
 ) -> List<Equation> {
+  proved require all_in(equations, diagram)
+  claim diagram.extends(old diagram)
+  claim if succeeds { follow_from(result, diagram, equations, old diagram) }
+
   if equations.all(equation => equation.ways.all(way => way.unknowns.size <= 1)) {
     eliminate(equations, edit diagram, edit budget)
   } else {
@@ -40,85 +135,23 @@ pub fn untangle(
   }
 }
 
-// The condition that goes with each unknown of an equation, or with none.
-type Row = Map<Int?, Id>
-
-fn row_of(equation: Equation, edit diagram: Diagram, edit budget: Budget) -> Row {
-  var grouped = Map<Int?, List<Id>>(), row = Row()
-  for way in equation.ways {
-    grouped.get_or_insert(way.unknowns.first(), []).push(way.condition)
-  }
-
-  for unknown, conditions in grouped { row[unknown] = diagram.any_of(conditions, edit budget) }
-  row
-}
-
-// Gaussian elimination, for ways that have at most one unknown. It substitutes each equation into
-// the later ones. That's far cheaper than iterating, whose half-finished conditions can be huge.
-fn eliminate(equations: [Equation], edit diagram: Diagram, edit budget: Budget) -> List<Equation> {
-  var rows = Map<Int, Row>(), users = users_of(equations), solved = List<Equation>()
-  for equation in equations {
-    rows[equation.atom] = row_of(equation, edit diagram, edit budget)
-  }
-
-  for equation in equations {
-    atom = equation.atom
-    var row = rows.swap_remove(atom) else panic("each atom has one equation")
-    _ = row.swap_remove(atom)  // A way that needs the atom itself adds nothing.
-    for user in users.swap_remove(atom) else [] {
-      edit later = rows.get(user) else continue
-      factor = later.swap_remove(atom) else continue
-      for unknown, condition in row {
-        budget.spend(2)
-        if unknown is some(other) and not later.has(unknown) {
-          users.get_or_insert(other, []).push(user)
-        }
-
-        edit total = later.get_or_insert(unknown, no)
-        total = diagram.either(total, diagram.both(factor, condition, edit budget), edit budget)
-      }
-    }
-
-    ways = row.map((unknown, condition) => Way {
-      condition,
-      unknowns: if unknown is some(other) { [other] } else { [] },
-    })
-
-    solved.push(Equation { atom, ways })
-  }
-
-  solved
-}
-
-// The conditions start as `no` and grow until none changes.
-fn iterate(equations: [Equation], edit diagram: Diagram, edit budget: Budget) -> List<Equation> {
-  users = users_of(equations)
-  positions = Map.of_pairs(List.filled_by(equations.size, at => (equations[at].atom, at)))
-  var values = List.filled(equations.size, no), stale = Worklist()
-  for equation in equations { stale.add(equation.atom) }
-  while stale.next() is some(atom) {
-    stale.forget(atom)
-    at = positions[atom]
-    value = equations[at].evaluate(unknown => values[positions[unknown]], edit diagram, edit budget)
-    if value == values[at] { continue }
-
-    values[at] = value
-    affected = users.get(atom) else continue
-    budget.spend(affected.size)
-    for user in affected { stale.add(user) }
-  }
-
-  List.filled_by(equations.size, at => Equation {
-    atom: equations[at].atom,
-    ways: [Way { condition: values[at], unknowns: [] }],
-  })
-}
-
 // For each unknown, lists the atoms whose equations mention it.
 fn users_of(equations: [Equation]) -> Map<Int, List<Int>> {
+  claim every equation in equations { equation.is_listed_in(result) }
+
   var users = Map<Int, List<Int>>()
-  for equation in equations {
-    for unknown in equation.unknowns() { users.get_or_insert(unknown, []).push(equation.atom) }
+  for at, equation in equations {
+    invariant every done in equations[..at] { done.is_listed_in(users) }
+
+    unknowns = equation.unknowns()
+    for i, unknown in unknowns {
+      invariant every done in equations[..at] { done.is_listed_in(users) }
+      invariant every done in unknowns[..i] {
+        users.get(done) is some(atoms) and atoms.has(equation.atom)
+      }
+
+      users.get_or_insert(unknown, []).push(equation.atom)
+    }
   }
 
   users

@@ -2,7 +2,7 @@
 fn values_of(equations: [Equation], edit diagram: Diagram, edit budget: Budget) -> Map<Int, Id> {
   var values = Map<Int, Id>()
   for equation in reverse equations {
-    values[equation.atom] = equation.evaluate(atom => values[atom], edit diagram, edit budget)
+    values[equation.atom] = equation.evaluate(values, edit diagram, edit budget)
   }
 
   values

@@ -45,8 +45,7 @@ pub fn Proofs.gather(edit self, root: Int, edit diagram: Diagram, edit budget: B
     if not missing.is_empty() {
       pending += [atom] + missing
     } else if @equations.swap_remove(atom) is some(equation) {
-      @conditions[atom] =
-        equation.evaluate(unknown => @conditions[unknown], edit diagram, edit budget)
+      @conditions[atom] = equation.evaluate(@conditions, edit diagram, edit budget)
     } else {
       @untangle_loop(atom, edit diagram, edit budget)
       pending.push(atom)
