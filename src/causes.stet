@@ -48,6 +48,8 @@ fn Causes.join(edit self, split: Split) -> SetId {
 // A cause can be silent about the top fact if it guarantees both branches. Any other cause of a
 // branch needs that fact to go its way. The recursion is as deep as the condition has facts.
 pub fn Causes.of(edit self, edit diagram: Diagram, condition: Id, edit budget: Budget) -> SetId {
+  claim diagram.extends(old diagram)
+
   if condition == no { return no_causes }
   if condition == yes { return only_empty }
   if @found.get(condition) is some(set) { return set }

@@ -51,6 +51,8 @@ pub fn leading(
   count: Size,
   edit budget: Budget,
 ) -> List<Explanation> {
+  claim diagram.extends(old diagram)
+
   if count == 0 or condition == yes { return [] }
   var search = Search {}, found = List<Explanation>()
   all = search.causes.of(edit diagram, condition, edit budget)

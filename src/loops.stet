@@ -22,10 +22,12 @@ pub spec fn Equation.is_in(self, diagram: Diagram) -> Bool {
 // The atom holds just if one of its ways did before it, so a loop can't hold itself up.
 pub spec fn Equation.fits(self, diagram: Diagram, outcome: Outcome) -> Bool {
   opaque
-  outcome.has(@atom) == any way in @ways {
-    diagram.is_true(way.condition, outcome.world)
-      and every unknown in way.unknowns { outcome.precedes(unknown, @atom) }
-  }
+  outcome.has(@atom) == any way in @ways { way.leads_to(@atom, diagram, outcome) }
+}
+
+pub spec fn Way.leads_to(self, atom: Int, diagram: Diagram, outcome: Outcome) -> Bool {
+  diagram.is_true(@condition, outcome.world)
+    and every unknown in @unknowns { outcome.precedes(unknown, atom) }
 }
 
 // The way holds in this world, if its unknowns have these values.

@@ -1,9 +1,12 @@
 // What a model's rules mean. The claims use these definitions, and the program never runs them.
+import ./ground { Body, GroundAtom }
+import ./meaning { Tree, happens_in, holds }
 
 // One way that things can turn out.
 pub data Outcome {
-  world: List<Bool>,  // By level, whether each fact happens.
-  stages: List<Int>,  // By atom, when it comes to hold, counting from 1. It's 0 if it never does.
+  happened: List<Bool>,  // By atom, whether its own fact happens, if that's uncertain.
+  stages: List<Int>,     // By atom, when it comes to hold, from 1 on. It's 0 if it never does.
+  world: List<Bool>,     // What happened again, but by level, as the diagram sees it.
 }
 
 pub spec fn Outcome.stage(self, atom: Int) -> Int { @stages.get(atom) else 0 }
@@ -13,4 +16,40 @@ pub spec fn Outcome.has(self, atom: Int) -> Bool { @stage(atom) > 0 }
 // The atom holds, and does so before the other one, if that ever does.
 pub spec fn Outcome.precedes(self, atom: Int, other: Int) -> Bool {
   @has(atom) and (not @has(other) or @stage(atom) < @stage(other))
+}
+
+// The atom's own fact is certain, or it's uncertain and happened.
+pub spec fn Outcome.states(self, program: [GroundAtom], atom: Int) -> Bool {
+  program.get(atom) is some(found)
+    and (found.chance.equals(1, 1)
+      or (not found.chance.equals(0, 1) and happens_in(@happened, atom)))
+}
+
+pub spec fn Outcome.meets(self, body: Body, head: Int) -> Bool {
+  (every atom in body.needed { @precedes(atom, head) })
+    and every atom in body.denied { not @has(atom) }
+}
+
+// An atom holds just if its own fact says so, or one of its rules does. What the rule needs has to
+// hold first, so water can't come from nowhere. Logicians call this a stable model.
+pub spec fn Outcome.obeys(self, program: [GroundAtom]) -> Bool {
+  opaque
+  every atom, found in program {
+    @has(atom) == (@states(program, atom) or any body in found.bodies { @meets(body, atom) })
+  }
+}
+
+// `order` has the atom for each level. A fact that has no level may go either way.
+pub spec fn Outcome.is_of(self, program: [GroundAtom], order: [Int]) -> Bool {
+  opaque
+  @obeys(program)
+    and every level, atom in order { happens_in(@world, level) == happens_in(@happened, atom) }
+}
+
+// The condition holds just when the atom does, however things turn out.
+pub spec fn means(condition: Tree, atom: Int, program: [GroundAtom], order: [Int]) -> Bool {
+  opaque
+  every outcome: Outcome {
+    if outcome.is_of(program, order) { holds(condition, outcome.world) == outcome.has(atom) }
+  }
 }

@@ -86,6 +86,7 @@ type Solver {
   budget: Budget,
   observed: Id = yes,  // The condition that all the observations are true.
 }
+  claim @proofs.is_sound(@diagram)
 
 fn Solver.gather_observations(edit self, program: Program) -> List<Id> {
   program.observations.map(seen => {

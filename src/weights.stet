@@ -145,6 +145,7 @@ pub fn weigh_given(
   edit budget: Budget,
 ) -> Weighed {
   require observed != no
+  claim diagram.extends(old diagram)
   claim if succeeds {
     result.joint < diagram.nodes.size and every world: [Bool] {
       holds(diagram.trees[result.joint], world)

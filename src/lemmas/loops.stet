@@ -221,3 +221,14 @@ proof fn settled_values_miss_nothing(
     }
   }
 }
+
+pub proof fn Equation.opens_if_it_holds(
+  self,
+  values: Map<Int, Id>,
+  diagram: Diagram,
+  outcome: Outcome,
+) {
+  require @fits(diagram, outcome) and @is_known(values)
+  require every atom, id in values { diagram.is_true(id, outcome.world) == outcome.has(atom) }
+  claim @is_open(values, diagram, outcome.world) == outcome.has(@atom)
+}

@@ -1,0 +1,61 @@
+// Why the equations of a program's atoms mean what its rules do.
+part of proofs
+
+spec fn is_right(
+  equation: Equation,
+  diagram: Diagram,
+  program: [GroundAtom],
+  order: [Int],
+) -> Bool {
+  equation.is_in(diagram) and every outcome: Outcome {
+    if outcome.is_of(program, order) { equation.fits(diagram, outcome) }
+  }
+}
+
+pub proof fn Proofs.stays_sound(self, before: Diagram, after: Diagram) {
+  about @is_sound(before), after.extends(before)
+
+  require @is_sound(before) and after.extends(before)
+
+  claim @is_sound(after)
+}
+
+proof fn ways_fit(
+  equation: Equation,
+  own: Way,
+  ways: [Way],
+  diagram: Diagram,
+  program: [GroundAtom],
+  outcome: Outcome,
+) {
+  require 0 <= equation.atom < program.size and outcome.obeys(program)
+  require equation.ways == [own] + ways and ways.size == program[equation.atom].bodies.size
+  require own.leads_to(equation.atom, diagram, outcome) == outcome.states(program, equation.atom)
+  require every i, way in ways {
+    is_way_of(way, program[equation.atom].bodies[i], equation.atom, diagram, outcome)
+  }
+
+  claim equation.fits(diagram, outcome)
+
+  prove equation.ways[0] == own
+  prove every i, body in program[equation.atom].bodies {
+    is_way_of(equation.ways[i + 1], body, equation.atom, diagram, outcome)
+  }
+
+  prove every i in 1..equation.ways.size { equation.ways[i] == ways[i - 1] }
+}
+
+// The way doesn't ask that what's outside the loop holds before the head, so it can be weaker.
+spec fn is_way_of(way: Way, body: Body, head: Int, diagram: Diagram, outcome: Outcome) -> Bool {
+  if outcome.meets(body, head) {
+    way.leads_to(head, diagram, outcome)
+  } else {
+    outcome.has(head) or not way.leads_to(head, diagram, outcome)
+  }
+}
+
+spec fn Proofs.stands_for(self, way: Way, body: Body, head: Int, diagram: Diagram) -> Bool {
+  way.condition < diagram.nodes.size and every outcome: Outcome {
+    if outcome.is_of(@atoms, @facts.atoms) { is_way_of(way, body, head, diagram, outcome) }
+  }
+}
