@@ -44,6 +44,16 @@ pub fn dependencies(atoms: [GroundAtom]) -> graph.Graph {
   graph.Graph.of(atoms, (edges, atom) => edges.add_all(atom.conditions()))
 }
 
+// An atom only needs those in its own layer or a lower one, and only denies those in a lower one.
+pub fn is_layered(atoms: [GroundAtom], layers: [u32]) -> Bool {
+  layers.size == atoms.size and every at, atom in atoms {
+    atom.bodies.all(body => {
+      (body.needed.all(needed => layers.get(needed) is some(layer) and layer <= layers[at]))
+        and body.denied.all(denied => layers.get(denied) is some(layer) and layer < layers[at])
+    })
+  }
+}
+
 pub fn ground(checked: Checked, edit budget: Budget) -> Program {
   written = checked.model
   var grounder = Grounder {}

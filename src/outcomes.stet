@@ -1,6 +1,8 @@
 // What a model's rules mean. The claims use these definitions, and the program never runs them.
-import ./ground { Body, GroundAtom }
+import ./ground { Body, GroundAtom, is_layered }
 import ./meaning { Tree, happens_in, holds }
+
+part lemmas/outcomes
 
 // One way that things can turn out.
 pub data Outcome {
@@ -30,13 +32,16 @@ pub spec fn Outcome.meets(self, body: Body, head: Int) -> Bool {
     and every atom in body.denied { not @has(atom) }
 }
 
+pub spec fn Outcome.has_reason(self, program: [GroundAtom], atom: Int) -> Bool {
+  program.get(atom) is some(found)
+    and (@states(program, atom) or any body in found.bodies { @meets(body, atom) })
+}
+
 // An atom holds just if its own fact says so, or one of its rules does. What the rule needs has to
 // hold first, so water can't come from nowhere. Logicians call this a stable model.
 pub spec fn Outcome.obeys(self, program: [GroundAtom]) -> Bool {
   opaque
-  every atom, found in program {
-    @has(atom) == (@states(program, atom) or any body in found.bodies { @meets(body, atom) })
-  }
+  every atom in 0..program.size { @has(atom) == @has_reason(program, atom) }
 }
 
 // `order` has the atom for each level. A fact that has no level may go either way.
@@ -51,5 +56,52 @@ pub spec fn means(condition: Tree, atom: Int, program: [GroundAtom], order: [Int
   opaque
   every outcome: Outcome {
     if outcome.is_of(program, order) { holds(condition, outcome.world) == outcome.has(atom) }
+  }
+}
+
+// Every world has an outcome, so what's said of all outcomes isn't empty.
+pub spec fn covers_every_world(program: [GroundAtom], order: [Int]) -> Bool {
+  opaque
+  every world: [Bool] {
+    any outcome: Outcome { outcome.is_of(program, order) and outcome.world == world }
+  }
+}
+
+// How often a rule is written, and where, makes no difference to what can happen.
+pub proof fn repeating_rules_changes_nothing(
+  program: [GroundAtom],
+  repeated: [GroundAtom],
+  outcome: Outcome,
+) {
+  require repeated.size == program.size
+  require every atom, found in program {
+    repeated[atom].chance == found.chance
+      and (every body in found.bodies { repeated[atom].bodies.has(body) })
+      and every body in repeated[atom].bodies { found.bodies.has(body) }
+  }
+
+  claim outcome.obeys(repeated) == outcome.obeys(program)
+
+  prove every atom in 0..program.size {
+    outcome.has_reason(repeated, atom) == outcome.has_reason(program, atom)
+  }
+}
+
+// A loop proves nothing by itself: if every way to prove any of some atoms needs one of them, then
+// none of them holds.
+pub proof fn water_needs_a_source(program: [GroundAtom], ring: [Int], outcome: Outcome) {
+  require outcome.obeys(program)
+  require every atom in ring {
+    program.get(atom) is some(found)
+      and not outcome.states(program, atom)
+      and every body in found.bodies {
+        any needed in body.needed { ring.has(needed) }
+      }
+  }
+
+  claim every atom in ring { not outcome.has(atom) }
+
+  prove every atom in ring { not outcome.has(atom) } by {
+    dry_until(program, ring, outcome, outcome.stage(atom))
   }
 }

@@ -18,7 +18,7 @@ pub type Proofs {
   equations: Map<Int, Equation> = Map(),  // Those that are untangled, but not yet evaluated.
   conditions: Map<Int, Id> = Map(),
 }
-  claim @facts.belong_to(@atoms)
+  claim @facts.belong_to(@atoms) and outcomes.covers_every_world(@atoms, @facts.atoms)
   claim every method { identical(@facts, old @facts) and @atoms == old @atoms }
 
 // What's been worked out so far is right, and is in this diagram.
@@ -40,12 +40,11 @@ pub fn Proofs.new(program: Program) -> Proofs {
     program.queries.flat_map(query => query.atoms) + program.observations.map(seen => seen.atom)
   needs = ground.dependencies(atoms)
   Order { facts, steps } = order.choose(atoms, needs, roots)
-  Proofs {
-    facts: Facts(atoms, facts),
-    atoms,
-    steps,
-    components: needs.strongly_connected_components(),
-  }
+  components = needs.strongly_connected_components()
+  if not ground.is_layered(atoms, components.labels) { panic("a loop through \"not\" was refused") }
+  proof outcomes.layers_give_outcomes(atoms, components.labels, facts)
+
+  Proofs { facts: Facts(atoms, facts), atoms, steps, components }
 }
 
 // Returns the condition under which the atom holds. It only works on what that atom depends on.

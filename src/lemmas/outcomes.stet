@@ -1,0 +1,86 @@
+// Why every world has an outcome, and why a loop with no source stays dry.
+part of outcomes
+
+proof fn dry_until(program: [GroundAtom], ring: [Int], outcome: Outcome, stage: Int) {
+  require outcome.obeys(program)
+  require every atom in ring {
+    program.get(atom) is some(found)
+      and not outcome.states(program, atom)
+      and every body in found.bodies {
+        any needed in body.needed { ring.has(needed) }
+      }
+  }
+
+  decreases stage
+  claim every atom in ring { not (0 < outcome.stage(atom) <= stage) }
+
+  if stage > 0 { dry_until(program, ring, outcome, stage - 1) }
+}
+
+pub proof fn layers_give_outcomes(program: [GroundAtom], layers: [u32], order: [Int]) {
+  require is_layered(program, layers) and program.size <= Size.max_items()
+  require every atom in order { 0 <= atom < program.size }
+  require every j in 0..order.size {
+    every i in 0..j { order[i] != order[j] }
+  }
+
+  claim covers_every_world(program, order)
+
+  prove every world: [Bool] {
+    any outcome: Outcome { outcome.is_of(program, order) and outcome.world == world }
+  } by {
+    spec happened = range_list(0, program.size)
+      .map(atom => order.find(atom) is some(level) and happens_in(world, level))
+    spec start = Outcome { happened, stages: range_list(0, program.size).map(_ => 0), world }
+    prove every level, atom in order { happens_in(happened, atom) == happens_in(world, level) } by {
+      prove order.find(atom) == level
+    }
+
+    finish(program, layers, start, 0, 0)
+  }
+}
+
+// Each atom that holds has a reason, and the layers below this one are complete.
+spec fn Outcome.is_under_way(self, program: [GroundAtom], layers: [u32], layer: Int) -> Bool {
+  layers.size == program.size and every atom in 0..program.size {
+    if @has(atom) {
+      layers[atom] <= layer and @has_reason(program, atom)
+    } else {
+      layers[atom] >= layer or not @has_reason(program, atom)
+    }
+  }
+}
+
+// Makes one atom hold at a time, from the lowest layer up, until none is left that should.
+proof fn finish(program: [GroundAtom], layers: [u32], so_far: Outcome, layer: Int, time: Int) {
+  require is_layered(program, layers) and so_far.is_under_way(program, layers, layer)
+  require so_far.stages.size == program.size and every stage in so_far.stages { 0 <= stage <= time }
+  require 0 <= time <= program.size - so_far.stages.count(stage => stage == 0)
+    and 0 <= layer <= 1 << 32
+  decreases ((1 << 32) - layer, program.size - time)
+  claim any outcome: Outcome {
+    outcome.obeys(program) and outcome.happened == so_far.happened and outcome.world == so_far.world
+  }
+
+  if layer == 1 << 32 {
+    prove so_far.obeys(program)
+  } else if range_list(0, program.size).first_where(
+    each => layers[each] == layer and not so_far.has(each) and so_far.has_reason(program, each)
+  ) is some(atom) {
+    prove so_far.stages[atom] == 0 and so_far.stages.count(stage => stage == 0) > 0
+    spec next = Outcome { ..so_far, stages: so_far.stages.with_item_at(atom, time + 1) }
+    prove every other in 0..program.size {
+      if layers[other] < layer or so_far.has(other) or other == atom {
+        next.has_reason(program, other) == so_far.has_reason(program, other)
+      }
+    } by {
+      prove every body in program[other].bodies {
+        if so_far.meets(body, other) { next.meets(body, other) }
+      }
+    }
+
+    finish(program, layers, next, layer, time + 1)
+  } else {
+    finish(program, layers, so_far, layer + 1, time)
+  }
+}
