@@ -3,7 +3,7 @@ import graph
 import ./budget { Budget }
 import ./checks { Checked }
 import ./fraction { Fraction }
-import ./model { Atom, Mistake, Observation, Query, Rule }
+import ./model { Atom, Mistake, Observation, Rule }
 import ./patterns { Argument, Bindings, Group, Index, Instance, Pattern, Symbols }
 import ./worklist { Worklist }
 
@@ -27,7 +27,7 @@ pub fn GroundAtom.conditions(self) -> List<Int> {
   @bodies.flat_map(body => body.needed + body.denied)
 }
 
-pub data GroundQuery { query: Query, atoms: List<Int> }
+pub data GroundQuery { name: Text, atoms: List<Int> }
 
 pub data GroundObservation { observation: Observation, atom: Int }
 
@@ -67,7 +67,7 @@ pub fn ground(checked: Checked, edit budget: Budget) -> Program {
   index = grounder.apply_all(rules, edit budget)
   grounder.check_denials(written.rules)
   queries = written.queries.map(query => GroundQuery {
-    query,
+    name: query.atom.text(),
     atoms: grounder.instances_of(query.atom, index, edit budget),
   })
 

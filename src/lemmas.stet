@@ -22,6 +22,29 @@ pub proof fn everything_has_cases(odds: [Odds], start: [Bool]) {
   }
 }
 
+pub proof fn cases_come_from_a_world(tree: Tree, odds: [Odds], start: [Bool]) {
+  require start.size <= odds.size <= Size.max_items()
+  decreases odds.size - start.size
+  claim cases(tree, odds, start) == 0 or any world: [Bool] { holds(tree, world) }
+
+  if start.size < odds.size {
+    cases_come_from_a_world(tree, odds, start + [false])
+    cases_come_from_a_world(tree, odds, start + [true])
+  }
+}
+
+pub proof fn same_worlds_have_same_cases(a: Tree, b: Tree, odds: [Odds], start: [Bool]) {
+  require start.size <= odds.size <= Size.max_items()
+  require every world: [Bool] { holds(a, world) == holds(b, world) }
+  decreases odds.size - start.size
+  claim cases(a, odds, start) == cases(b, odds, start)
+
+  if start.size < odds.size {
+    same_worlds_have_same_cases(a, b, odds, start + [false])
+    same_worlds_have_same_cases(a, b, odds, start + [true])
+  }
+}
+
 proof fn holds_ignores_earlier_facts(tree: Tree, from: Int, a: [Bool], b: [Bool]) {
   require is_ordered(tree, from) and from >= 0 and a.size == b.size
   require every i in from..a.size { a[i] == b[i] }

@@ -1,4 +1,5 @@
 // What a condition means. The claims use these definitions, and the program never runs them.
+import ./fraction { Fraction }
 import ./weights { Odds }
 
 // A condition written out in full, as a tree of questions about the uncertain facts.
@@ -17,6 +18,18 @@ pub spec fn holds(tree: Tree, world: [Bool]) -> Bool {
     } else {
       holds(low, world)
     }
+  }
+}
+
+// The condition that both hold.
+pub spec fn conjunction(a: Tree, b: Tree) -> Tree {
+  claim every world: [Bool] {
+    holds(result, world) == (holds(a, world) and holds(b, world))
+  }
+
+  match a {
+    :leaf(value) => if value { b } else { a }
+    :ask(level, low, high) => :ask(level, conjunction(low, b), conjunction(high, b))
   }
 }
 
@@ -60,4 +73,9 @@ pub spec fn cases(tree: Tree, odds: [Odds], start: [Bool]) -> Int {
 // `part` out of `whole` is exactly the condition's chance.
 pub spec fn is_chance(part: Int, whole: Int, tree: Tree, odds: [Odds]) -> Bool {
   part * cases(:leaf(true), odds, []) == whole * cases(tree, odds, [])
+}
+
+// `whole` can happen, and the fraction is exactly the cases of `part` over those of `whole`.
+pub spec fn is_share(share: Fraction, part: Tree, whole: Tree, odds: [Odds]) -> Bool {
+  cases(whole, odds, []) > 0 and share.equals(cases(part, odds, []), cases(whole, odds, []))
 }

@@ -4,9 +4,16 @@ import ./checks { Checked }
 import ./diagram { Diagram, Id, TooManyFacts, no, yes }
 import ./explain { Explanation }
 import ./fraction { Fraction }
-import ./ground { GroundQuery, Program }
+import ./ground { GroundObservation, GroundQuery, Program }
 import ./influence { Influence }
+import ./lemmas
+import ./meaning { Tree, conjunction, is_share }
 import ./model { Observation }
+import ./outcomes { Outcome, means }
+import ./promises {
+  is_answer, is_answer_to, is_answered, is_conflict, is_instance, is_possible, is_solution,
+  means_observed, shows,
+}
 import ./proofs { Proofs }
 import ./weights { Weighed }
 
@@ -41,32 +48,57 @@ pub type Task = grounding | observing | answering(Text) | explaining(Text) | ran
 pub data TooLarge { limit: Limit, task: Task }
 
 pub fn solve(checked: Checked, settings: Settings) -> Solution {
+  claim if succeeds {
+    last ground.ground(given, _) returned program
+      and given == checked
+      and is_possible(program)
+      and is_solution(result, program)
+  }
+
+  claim if fails Impossible(found) {
+    last ground.ground(given, _) returned program
+      and given == checked
+      and not is_possible(program)
+      and is_conflict(found, program)
+  }
+
   var budget = Budget(settings.steps)
   program = ground.ground(checked, edit budget) catch OutOfSteps(_) {
     fail TooLarge { limit: :steps, task: :grounding }
   }
 
-  // The observations come first, so that a query that's too large can't hide that they're
-  // impossible.
+  solve_program(program, settings, budget)
+}
+
+fn solve_program(program: Program, settings: Settings, take budget: Budget) -> Solution {
+  claim if succeeds { is_possible(program) and is_solution(result, program) }
+  claim if fails Impossible(found) { not is_possible(program) and is_conflict(found, program) }
+
+  // The observations come first, so a query that's too large can't hide that they're impossible.
+  claim if fails TooLarge(too_large) { too_large.task is :observing or is_possible(program) }
+
   var solver = Solver { proofs: Proofs(program), budget }
-  seen = during(:observing, () => solver.gather_observations(program))
-  solver.observed = during(:observing, () => solver.diagram.all_of(seen, edit solver.budget))
-  observations = program.observations.map(each => each.observation)
-  if solver.observed == no {
-    // Narrowing them down is only a courtesy. They're impossible even if it's too much work.
-    culprits = solver.smallest_conflict(seen) catch _ { fail Impossible { observations } }
-    fail Impossible { observations: culprits.map(at => observations[at]) }
+  observed = solver.observe(program)
+  observed_chance = during(:observing, () => {
+    weights.chance_beforehand(
+      solver.diagram,
+      solver.proofs.facts.odds,
+      observed,
+      edit solver.budget,
+    )
+  })
+
+  spec tree = solver.diagram.trees[observed]
+  proof promises.cases_make_it_possible(tree, program, solver.proofs.facts)
+  answers = solver.answer_all(program, observed, settings)
+  solution = Solution {
+    observations: program.observations.map(each => each.observation),
+    observed_chance,
+    answers,
   }
 
-  observed_chance = during(:observing, () => solver.weigh_given(solver.observed, yes).chance)
-  var answers = Map<Text, Answer>()
-  for query in program.queries {
-    for (name, condition) in solver.instances(program, query) {
-      if not answers.has(name) { answers[name] = solver.answer(name, condition, settings) }
-    }
-  }
-
-  Solution { observations, observed_chance, answers: answers.values() }
+  prove promises.is_solution_by(solution, program, solver.proofs.facts, tree)
+  solution
 }
 
 fn during<T>(take task: Task, work: fn() -> T fails OutOfSteps | TooManyFacts) -> T {
@@ -80,31 +112,102 @@ fn during<T>(take task: Task, work: fn() -> T fails OutOfSteps | TooManyFacts) -
   }
 }
 
-type Solver {
-  proofs: Proofs,
-  diagram: Diagram = Diagram(),
-  budget: Budget,
-  observed: Id = yes,  // The condition that all the observations are true.
-}
+type Solver { proofs: Proofs, diagram: Diagram = Diagram(), budget: Budget }
   claim @proofs.is_sound(@diagram)
+  claim every method { @follows(old self) }
+
+spec fn Solver.follows(self, earlier: Solver) -> Bool {
+  @diagram.extends(earlier.diagram)
+    and identical(@proofs.facts, earlier.proofs.facts)
+    and @proofs.atoms == earlier.proofs.atoms
+}
+
+// Returns the condition that all the observations are true.
+fn Solver.observe(edit self, program: Program) -> Id {
+  proved require @proofs.atoms == program.atoms
+  claim if succeeds {
+    no < result < @diagram.nodes.size
+      and means_observed(@diagram.trees[result], program, @proofs.facts.atoms)
+  }
+
+  claim if fails Impossible(found) { not is_possible(program) and is_conflict(found, program) }
+  claim if fails TooLarge(too_large) { too_large.task is :observing }
+
+  seen = during(:observing, () => @gather_observations(program))
+  observed = during(:observing, () => @diagram.all_of(seen, edit @budget))
+  if observed != no { return observed }
+
+  // Narrowing them down is only a courtesy. They're impossible even if it's too much work.
+  culprits = @smallest_conflict(seen) catch _ { List.filled_by(seen.size, at => at) }
+  impossible = Impossible { observations: culprits.map(at => program.observations[at].observation) }
+  prove every world: [Bool] {
+    any at in culprits { not @diagram.is_true(seen[at], world) }
+  }
+
+  prove every at in culprits {
+    impossible.observations.has(program.observations[at].observation)
+  }
+
+  proof promises.conflict_holds_for_any_order(impossible, program, @proofs.facts.atoms)
+  fail impossible
+}
+
+spec fn Solver.tests(self, id: Id, seen: GroundObservation) -> Bool {
+  id < @diagram.nodes.size and every outcome: Outcome {
+    if outcome.is_of(@proofs.atoms, @proofs.facts.atoms) {
+      @diagram.is_true(id, outcome.world) == shows(outcome, seen)
+    }
+  }
+}
 
 fn Solver.gather_observations(edit self, program: Program) -> List<Id> {
-  program.observations.map(seen => {
+  claim if succeeds {
+    result.size == program.observations.size
+      and every at, id in result { @tests(id, program.observations[at]) }
+  }
+
+  var conditions = List<Id>()
+  for at, seen in program.observations {
+    invariant @proofs.is_sound(@diagram) and @follows(old self)
+    invariant conditions.size == at
+      and every i, id in conditions { @tests(id, program.observations[i]) }
+
     condition = @proofs.gather(seen.atom, edit @diagram, edit @budget)
-    if seen.observation.holds { condition } else { @diagram.opposite(condition, edit @budget) }
-  })
+    conditions.push(
+      if seen.observation.holds { condition } else { @diagram.opposite(condition, edit @budget) }
+    )
+  }
+
+  conditions
 }
 
 // Given conditions that can't all hold, returns the positions of some that can't, but could if any
 // one were left out. Each round finds the first that makes those before it impossible.
 fn Solver.smallest_conflict(edit self, conditions: [Id]) -> List<Int> {
+  proved require every id in conditions { id < @diagram.nodes.size }
+  claim if succeeds {
+    (every at in result { 0 <= at < conditions.size }) and every world: [Bool] {
+      any at in result { not @diagram.is_true(conditions[at], world) }
+    }
+  }
+
   // As in `all_of`, starting with the lowest conditions avoids rebuilding the others.
   positions =
     List.filled_by(conditions.size, at => at).sorted_by(at => -Int(@diagram.level(conditions[at])))
   var culprits = List<Int>(), together = yes
   while together != no {
+    invariant @diagram.extends(old @diagram) and together < @diagram.nodes.size
+    invariant every culprit in culprits { 0 <= culprit < conditions.size }
+    invariant every world: [Bool] {
+      @diagram.is_true(together, world)
+        or any culprit in culprits { not (old @diagram).is_true(conditions[culprit], world) }
+    }
+
+    spec before = @diagram
     var so_far = together, at = -1
     while so_far != no {
+      invariant @diagram.extends(before)
+
       at += 1
       @budget.spend(1)
       so_far = @diagram.both(so_far, conditions[positions[at]], edit @budget)
@@ -118,31 +221,128 @@ fn Solver.smallest_conflict(edit self, conditions: [Id]) -> List<Int> {
 }
 
 fn Solver.weigh_given(edit self, condition: Id, observed: Id) -> Weighed {
-  weights.weigh_given(edit @diagram, @proofs.facts.odds, condition, observed, edit @budget)
+  claim if succeeds {
+    is_share(
+      result.chance,
+      conjunction(@diagram.trees[condition], @diagram.trees[observed]),
+      @diagram.trees[observed],
+      @proofs.facts.odds,
+    )
+  }
+
+  weighed =
+    weights.weigh_given(edit @diagram, @proofs.facts.odds, condition, observed, edit @budget)
+  proof lemmas.same_worlds_have_same_cases(
+    @diagram.trees[weighed.joint],
+    conjunction(@diagram.trees[condition], @diagram.trees[observed]),
+    @proofs.facts.odds,
+    [],
+  )
+  weighed
+}
+
+fn Solver.answer_all(
+  edit self,
+  program: Program,
+  observed: Id,
+  settings: Settings,
+) -> List<Answer> {
+  proved require @proofs.atoms == program.atoms and observed < @diagram.nodes.size
+  claim if succeeds {
+    every answer in result {
+      is_answer(answer, program, @proofs.facts, @diagram.trees[observed])
+    }
+  }
+
+  claim if succeeds {
+    every query in program.queries {
+      is_answered(query, result.map(answer => answer.name), program.atoms, @proofs.facts.atoms)
+    }
+  }
+
+  var answers = Map<Text, Answer>()
+  for at, query in program.queries {
+    invariant @follows(old self)
+    invariant every name, answer in answers {
+      answer.name == name
+        and is_answer(answer, program, old @proofs.facts, (old @diagram).trees[observed])
+    }
+
+    invariant every done in program.queries[..at] {
+      is_answered(done, answers.keys(), program.atoms, old @proofs.facts.atoms)
+    }
+
+    instances = @instances(query)
+    spec start = self
+    spec earlier = answers
+    for i, (name, condition) in instances {
+      invariant @follows(start)
+      invariant every key, answer in answers {
+        answer.name == key
+          and is_answer(answer, program, old @proofs.facts, (old @diagram).trees[observed])
+      }
+
+      invariant (every key, _ in earlier { answers.has(key) })
+        and every done in instances[..i] { answers.has(done.0) }
+
+      if not answers.has(name) { answers[name] = @answer(name, condition, observed, settings) }
+    }
+  }
+
+  answers.values()
 }
 
 // Returns the name and the condition of each instance of the query that can hold. If none can, the
 // query itself stands for them.
-fn Solver.instances(edit self, program: Program, query: GroundQuery) -> List<(Text, Id)> {
+fn Solver.instances(edit self, query: GroundQuery) -> List<(Text, Id)> {
+  claim if succeeds {
+    every (name, id) in result {
+      id < @diagram.nodes.size
+        and is_instance(name, @diagram.trees[id], query, @proofs.atoms, @proofs.facts.atoms)
+    }
+  }
+
+  claim if succeeds {
+    is_answered(query, result.map(each => each.0), @proofs.atoms, @proofs.facts.atoms)
+  }
+
   var found = List<(Text, Id)>()
-  for atom in query.atoms {
-    name = program.atoms[atom].name
+  for at, atom in query.atoms {
+    invariant @proofs.is_sound(@diagram) and @follows(old self)
+    invariant every (name, id) in found {
+      id < @diagram.nodes.size
+        and is_instance(name, @diagram.trees[id], query, old @proofs.atoms, old @proofs.facts.atoms)
+    }
+
+    invariant every done in query.atoms[..at] {
+      means(:leaf(false), done, old @proofs.atoms, old @proofs.facts.atoms)
+        or ((old @proofs.atoms).get(done) is some(known)
+          and any each in found { each.0 == known.name })
+    }
+
+    name = copy @proofs.atoms[atom].name
     condition = during(:answering(name), () => @proofs.gather(atom, edit @diagram, edit @budget))
     if condition != no { found.push((name, condition)) }
   }
 
-  if found.is_empty() { [(query.query.atom.text(), no)] } else { found }
+  if found.is_empty() { [(query.name, no)] } else { found }
 }
 
-fn Solver.answer(edit self, name: Str, condition: Id, settings: Settings) -> Answer {
-  var weighed = during(:answering(name), () => @weigh_given(condition, @observed))
+fn Solver.answer(edit self, name: Str, condition: Id, observed: Id, settings: Settings) -> Answer {
+  proved require condition < @diagram.nodes.size and observed < @diagram.nodes.size
+  claim if succeeds { result.name == name }
+  claim if succeeds {
+    is_answer_to(result, @diagram.trees[condition], @diagram.trees[observed], @proofs.facts)
+  }
+
+  var weighed = during(:answering(name), () => @weigh_given(condition, observed))
   explanations = during(:explaining(name), () => {
     explain.leading(
       edit @diagram,
       @proofs.facts,
       edit weighed.scale,
       condition,
-      @observed,
+      observed,
       settings.explanations,
       edit @budget,
     )
@@ -154,7 +354,7 @@ fn Solver.answer(edit self, name: Str, condition: Id, settings: Settings) -> Ans
       @proofs.facts,
       edit weighed.scale,
       weighed.joint,
-      @observed,
+      observed,
       settings.facts,
       edit @budget,
     )

@@ -7,7 +7,7 @@ import ./budget { Budget }
 import ./diagram { Diagram, Id, Level, TooManyFacts, max_facts, no, yes }
 import ./fraction { Fraction, divide_exactly }
 import ./lemmas
-import ./meaning { cases, holds, is_chance }
+import ./meaning { cases, holds, is_chance, is_share }
 
 // A fact happens in `happens` out of every `total` cases, and doesn't in the other `misses`.
 pub type Odds { pub readonly happens: Nat, pub readonly misses: Nat, pub readonly total: Nat }
@@ -128,6 +128,20 @@ pub fn reduce(chance: Fraction, edit budget: Budget) -> Fraction {
 // Returns one weight over another in its lowest terms.
 pub fn ratio(take part: Nat, take whole: Nat, edit budget: Budget) -> Fraction {
   reduce(Fraction { numerator: part, denominator: whole }, edit budget)
+}
+
+// Works out the chance of a condition when nothing has been observed.
+pub fn chance_beforehand(diagram: Diagram, odds: [Odds], id: Id, edit budget: Budget) -> Fraction {
+  claim if succeeds {
+    id < diagram.nodes.size and is_share(result, diagram.trees[id], :leaf(true), odds)
+  }
+
+  claim if succeeds and id != no { cases(diagram.trees[id], odds, []) > 0 }
+
+  var scale = Weights(diagram, odds, [id], edit budget)
+  weight = scale.weigh(diagram, odds, id, edit budget)
+  proof lemmas.everything_has_cases(odds, [])
+  ratio(weight, scale.whole, edit budget)
 }
 
 pub data Weighed {
