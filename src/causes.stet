@@ -4,6 +4,15 @@
 // any part were left out. There can be exponentially many, so a set of them is kept as a diagram.
 import ./budget { Budget }
 import ./diagram { Diagram, Id, Level, bottom, no, yes }
+import ./lemmas
+import ./meaning {
+  Tree, fits, guarantees, happens_in, holds, is_minimal_cause, is_ordered, is_rising, never_asks,
+}
+
+part lemmas/causes
+
+// One thing that a cause says.
+pub data Part { level: Level, happens: Bool }
 
 // Stands for a set of causes. Equal sets have the same id.
 pub type SetId = u32
@@ -15,14 +24,99 @@ pub const only_empty: SetId = 1  // The set whose one cause asks for nothing.
 // its causes, without that fact.
 pub data Split { level: Level, silent: SetId, misses: SetId, happens: SetId }
 
+// A set of causes written out in full.
+pub spec type Family =
+  | nothing
+  | empty_cause
+  | split(level: Int, silent: Family, misses: Family, happens: Family)
+
+pub spec fn Family.has(self, cause: [Part]) -> Bool {
+  match self {
+    :nothing => false
+    :empty_cause => cause.size == 0
+    :split(level, silent, misses, happens) => if cause.size == 0 or cause[0].level != level {
+      silent.has(cause)
+    } else if cause[0].happens {
+      happens.has(cause[1..])
+    } else {
+      misses.has(cause[1..])
+    }
+  }
+}
+
 pub type Causes {
   pub readonly splits: List<Split>,
   ids: Map<Split, SetId> = Map(),
   found: Map<Id, SetId> = Map(),
   differences: Map<(SetId, SetId), SetId> = Map(),
+  pub readonly families: ProofOnly<List<Family>> = proof_only([:nothing, :empty_cause]),  // By id.
+}
+  claim @splits.size >= 2 and @families.size == @splits.size
+  claim @families[no_causes] == :nothing and @splits[no_causes] == all_silent(no_causes, bottom)
+  claim @families[only_empty] == :empty_cause
+    and @splits[only_empty] == all_silent(only_empty, bottom)
+  claim every set in 2..@splits.size {
+    is_above(@splits[set], @splits) and @families[set] == family_of(@splits[set], @families)
+  }
+  claim every set in 0..@splits.size { starts_at(@families[set], @splits[set].level) }
+  // What's saved is never stale.
+  claim every split, set in @ids { 2 <= set < @splits.size and @splits[set] == split }
+  claim every key, set in @differences {
+    set < @splits.size
+      and key.0 < @splits.size
+      and key.1 < @splits.size
+      and @splits[set].level >= @splits[key.0].level
+      and is_difference(@families[set], @families[key.0], @families[key.1])
+  }
+  // An id keeps its meaning.
+  claim every method {
+    (old @splits).is_prefix_of(@splits) and (old @families).is_prefix_of(@families)
+  }
+
+// Each of the split's parts is a set that only mentions later facts.
+pub spec fn is_above(split: Split, splits: [Split]) -> Bool {
+  split.silent < splits.size
+    and split.level < splits[split.silent].level
+    and split.misses < splits.size
+    and split.level < splits[split.misses].level
+    and split.happens < splits.size
+    and split.level < splits[split.happens].level
+}
+
+pub spec fn family_of(split: Split, families: [Family]) -> Family {
+  :split(
+    split.level,
+    families.get(split.silent) else :nothing,
+    families.get(split.misses) else :nothing,
+    families.get(split.happens) else :nothing,
+  )
+}
+
+pub spec fn starts_at(family: Family, level: Int) -> Bool {
+  every cause: [Part] {
+    if family.has(cause) { is_rising(cause, level) }
+  }
+}
+
+// The family has all the condition's minimal causes, and nothing else.
+pub spec fn lists_causes(family: Family, condition: Tree) -> Bool {
+  opaque
+  every cause: [Part] { family.has(cause) == is_minimal_cause(cause, condition) }
+}
+
+// The causes that were found are those of this diagram's conditions.
+pub spec fn Causes.is_sound(self, diagram: Diagram) -> Bool {
+  every id, set in @found {
+    id < diagram.nodes.size
+      and set < @splits.size
+      and @splits[set].level >= diagram.nodes[id].level
+      and lists_causes(@families[set], diagram.trees[id])
+  }
 }
 
 pub fn Causes.new() -> Causes {
+  claim every diagram: Diagram { result.is_sound(diagram) }
+
   Causes { splits: [all_silent(no_causes, bottom), all_silent(only_empty, bottom)] }
 }
 
@@ -32,15 +126,30 @@ fn all_silent(set: SetId, level: Level) -> Split {
 
 // The set mustn't mention any fact above `level`.
 pub fn Causes.split(self, set: SetId, level: Level) -> Split {
+  proved require set < @splits.size and level <= @splits[set].level and level < bottom
+  claim result.level == level and is_above(result, @splits)
+  claim every cause: [Part] {
+    family_of(result, @families).has(cause) == @families[set].has(cause)
+  }
+
   if @splits[set].level == level { @splits[set] } else { all_silent(set, level) }
 }
 
 fn Causes.join(edit self, split: Split) -> SetId {
+  proved require is_above(split, @splits)
+  claim identical(@found, old @found)
+  claim result < @splits.size and @splits[result].level >= split.level
+  claim if split.misses == no_causes and split.happens == no_causes { result == split.silent }
+  claim every cause: [Part] {
+    @families[result].has(cause) == family_of(split, old @families).has(cause)
+  }
+
   if split.misses == no_causes and split.happens == no_causes { return split.silent }
   if @ids.get(split) is some(set) { return set }
 
   set = u32(@splits.size)
   @splits.push(split)
+  @families = proof_only(@families + [family_of(split, @families)])
   @ids[split] = set
   set
 }
@@ -48,8 +157,16 @@ fn Causes.join(edit self, split: Split) -> SetId {
 // A cause can be silent about the top fact if it guarantees both branches. Any other cause of a
 // branch needs that fact to go its way. The recursion is as deep as the condition has facts.
 pub fn Causes.of(edit self, edit diagram: Diagram, condition: Id, edit budget: Budget) -> SetId {
+  proved require @is_sound(diagram) and condition < diagram.nodes.size
   claim diagram.extends(old diagram)
+  claim if succeeds {
+    @is_sound(diagram)
+      and result < @splits.size
+      and @splits[result].level >= diagram.nodes[condition].level
+      and lists_causes(@families[result], diagram.trees[condition])
+  }
 
+  proof causes_of_leaves()
   if condition == no { return no_causes }
   if condition == yes { return only_empty }
   if @found.get(condition) is some(set) { return set }
@@ -62,12 +179,38 @@ pub fn Causes.of(edit self, edit diagram: Diagram, condition: Id, edit budget: B
   high = @of(edit diagram, node.high, edit budget)
   misses = @without(low, silent, edit budget)
   happens = @without(high, silent, edit budget)
+  spec split = family_of(Split { level: node.level, silent, misses, happens }, @families)
   set = @join(Split { level: node.level, silent, misses, happens })
+  proof causes_of_a_question(
+    node.level,
+    diagram.trees[node.low],
+    diagram.trees[node.high],
+    diagram.trees[either_way],
+    @families[low],
+    @families[high],
+    @families[silent],
+    @families[misses],
+    @families[happens],
+  )
+  prove lists_causes(@families[set], diagram.trees[condition]) by {
+    prove lists_causes(split, diagram.trees[condition])
+  }
+
+  prove @is_sound(diagram)
   @found[condition] = set
   set
 }
 
 fn Causes.without(edit self, set: SetId, unwanted: SetId, edit budget: Budget) -> SetId {
+  proved require set < @splits.size and unwanted < @splits.size
+  claim identical(@found, old @found)
+  claim if succeeds {
+    result < @splits.size
+      and @splits[result].level >= @splits[set].level
+      and is_difference(@families[result], @families[set], @families[unwanted])
+      and (set != no_causes or result == no_causes)
+  }
+
   if set == no_causes or set == unwanted { return no_causes }
   if unwanted == no_causes { return set }
   if @differences.get((set, unwanted)) is some(difference) { return difference }

@@ -23,7 +23,7 @@ fn causes_of(truth_table: u16) -> List<Text> {
 
 fn is_set(bits: Int, at: Int) -> Bool { ((bits >> at) & 1) == 1 }
 
-fn guarantees(cause: Str, truth_table: u16) -> Bool {
+fn is_enough(cause: Str, truth_table: u16) -> Bool {
   every world in 0..16 {
     is_set(truth_table, world) or any at in 0..4 {
       cause[at] == if is_set(world, at) { '0' } else { '1' }
@@ -41,8 +41,8 @@ test "the causes are just those that guarantee the condition with nothing to spa
 ) {
   all = List.filled_by(81, n => [27, 9, 3, 1].map(unit => ["-", "0", "1"][n / unit % 3]).join(""))
   expected = all.filter(
-    cause => guarantees(cause, truth_table) and every at in 0..4 {
-      cause[at] == '-' or not guarantees("{cause[..at]}-{cause[at + 1..]}", truth_table)
+    cause => is_enough(cause, truth_table) and every at in 0..4 {
+      cause[at] == '-' or not is_enough("{cause[..at]}-{cause[at + 1..]}", truth_table)
     }
   )
   expect causes_of(truth_table) == expected

@@ -164,6 +164,8 @@ pub fn Diagram.both(edit self, a: Id, b: Id, edit budget: Budget) -> Id {
     }
   }
 
+  claim if succeeds { @level(result) >= min(@level(a), @level(b)) }
+
   if a == b { a } else { @choose(min(a, b), max(a, b), no, edit budget) }
 }
 

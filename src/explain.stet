@@ -15,7 +15,7 @@ import ./weights { Weights, product_steps }
 pub data Explanation { parts: List<Text>, chance: Fraction }
 
 // A part of a cause, linked to the one that was chosen before it.
-type Part { level: Level, happens: Bool, before: Int? }
+type Link { level: Level, happens: Bool, before: Int? }
 
 type Candidate {
   last_part: Int?,  // A position in the search's parts.
@@ -34,7 +34,7 @@ fn is_ahead(a: Queued, b: Queued) -> Bool {
 
 type Search {
   causes: Causes = Causes(),
-  parts: List<Part> = [],
+  parts: List<Link> = [],
   queue: Heap<Queued> = Heap(),
   turns: Int = 0,
   bounds: Map<(SetId, Id), Nat> = Map(),
@@ -51,6 +51,7 @@ pub fn leading(
   count: Size,
   edit budget: Budget,
 ) -> List<Explanation> {
+  proved require condition < diagram.nodes.size and observed < diagram.nodes.size
   claim diagram.extends(old diagram)
 
   if count == 0 or condition == yes { return [] }
@@ -87,7 +88,7 @@ fn Search.children(
   var children: List<Candidate> = [Candidate { ..parent, rest: split.silent }]
   for (rest, happens) in [(split.misses, false), (split.happens, true)] {
     if rest == no_causes { continue }
-    @parts.push(Part { level: split.level, happens, before: parent.last_part })
+    @parts.push(Link { level: split.level, happens, before: parent.last_part })
     children.push(Candidate {
       last_part: @parts.size - 1,
       weight: facts.odds[split.level].part(parent.weight, happens, edit budget),
@@ -158,7 +159,7 @@ fn Search.part_texts(
   fact_names: [Text],
   edit budget: Budget,
 ) -> List<Text> {
-  var parts = List<Part>(), next = candidate.last_part
+  var parts = List<Link>(), next = candidate.last_part
   while next is some(at) {
     budget.spend(2 + fact_names[@parts[at].level].size / 16)
     parts.push(@parts[at])

@@ -1,5 +1,5 @@
 // Why a condition can be weighed a node at a time, without going through the worlds.
-import ./meaning { Tree, cases, holds, is_chance, is_ordered }
+import ./meaning { Tree, cases, holds, is_chance, is_ordered, never_asks, happens_in }
 import ./weights { Odds }
 
 pub proof fn nothing_has_no_cases(odds: [Odds], start: [Bool]) {
@@ -42,6 +42,27 @@ pub proof fn same_worlds_have_same_cases(a: Tree, b: Tree, odds: [Odds], start: 
   if start.size < odds.size {
     same_worlds_have_same_cases(a, b, odds, start + [false])
     same_worlds_have_same_cases(a, b, odds, start + [true])
+  }
+}
+
+pub proof fn never_asks_above(tree: Tree, from: Int, level: Int) {
+  require is_ordered(tree, from) and level < from
+  claim never_asks(tree, level)
+
+  if tree is :ask(asked, low, high) {
+    never_asks_above(low, asked + 1, level)
+    never_asks_above(high, asked + 1, level)
+  }
+}
+
+pub proof fn holds_ignores(tree: Tree, level: Int, a: [Bool], b: [Bool]) {
+  require never_asks(tree, level)
+  require every i in 0..max(a.size, b.size) { i == level or happens_in(a, i) == happens_in(b, i) }
+  claim holds(tree, a) == holds(tree, b)
+
+  if tree is :ask(_, low, high) {
+    holds_ignores(low, level, a, b)
+    holds_ignores(high, level, a, b)
   }
 }
 

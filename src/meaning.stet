@@ -1,4 +1,5 @@
 // What a condition means. The claims use these definitions, and the program never runs them.
+import ./causes { Part }
 import ./fraction { Fraction }
 import ./weights { Odds }
 
@@ -55,6 +56,43 @@ pub spec fn is_ordered(tree: Tree, from: Int) -> Bool {
     :ask(level, low, high) =>
       from <= level and is_ordered(low, level + 1) and is_ordered(high, level + 1)
   }
+}
+
+pub spec fn never_asks(tree: Tree, level: Int) -> Bool {
+  match tree {
+    :leaf(_) => true
+    :ask(asked, low, high) => asked != level and never_asks(low, level) and never_asks(high, level)
+  }
+}
+
+// The cause's parts are in order, from `from` on, and so no two are about the same fact.
+pub spec fn is_rising(cause: [Part], from: Int) -> Bool {
+  claim if result {
+    every part in cause { part.level >= from }
+  }
+
+  cause.size == 0 or (cause[0].level >= from and is_rising(cause[1..], cause[0].level + 1))
+}
+
+// The world agrees with the cause, except perhaps about the fact at the level that's left out.
+pub spec fn fits(world: [Bool], cause: [Part], left_out: Int?) -> Bool {
+  every part in cause {
+    left_out == part.level or happens_in(world, part.level) == part.happens
+  }
+}
+
+pub spec fn guarantees(cause: [Part], tree: Tree, left_out: Int?) -> Bool {
+  every world: [Bool] {
+    if fits(world, cause, left_out) { holds(tree, world) }
+  }
+}
+
+// The cause guarantees the condition, and has nothing to spare.
+pub spec fn is_minimal_cause(cause: [Part], tree: Tree) -> Bool {
+  opaque
+  is_rising(cause, 0)
+    and guarantees(cause, tree, none)
+    and every part in cause { not guarantees(cause, tree, part.level) }
 }
 
 // Goes through every world that begins with `start`, and counts the equally likely cases in those
