@@ -3,6 +3,7 @@
 // It's a best-first search over causes that are partly chosen. Each has a bound that none of its
 // completions can beat, and a whole cause's bound is its real weight, so the best come out first.
 import big { Nat }
+import ./bounds { Bounds }
 import ./budget { Budget }
 import ./causes { Causes, SetId, no_causes, only_empty }
 import ./diagram { Diagram, Id, Level, no, yes }
@@ -37,7 +38,7 @@ type Search {
   parts: List<Link> = [],
   queue: Heap<Queued> = Heap(),
   turns: Int = 0,
-  bounds: Map<(SetId, Id), Nat> = Map(),
+  bounds: Bounds = Bounds(),
 }
 
 // Returns at most `count` explanations, likeliest first, and none that the observations rule out.
@@ -108,48 +109,20 @@ fn Search.offer(
   edit scale: Weights,
   edit budget: Budget,
 ) {
-  best_rest = @bound(candidate.rest, candidate.observed, diagram, facts, edit scale, edit budget)
+  best_rest = @bounds.of(
+    candidate.rest,
+    candidate.observed,
+    @causes,
+    diagram,
+    facts.odds,
+    edit scale,
+    edit budget,
+  )
   if best_rest.is_zero() { return }
 
   budget.spend(4 + 2 * product_steps(candidate.weight, best_rest))
   @turns += 1
   @queue.push(Queued { bound: candidate.weight.mul(best_rest), turn: @turns, candidate }, is_ahead)
-}
-
-// Returns a weight that no cause in the set exceeds together with the observations. It can be too
-// high, because where a cause is silent about a fact, it may take another cause for each outcome.
-// Without observations it's exact.
-fn Search.bound(
-  edit self,
-  set: SetId,
-  observed: Id,
-  diagram: Diagram,
-  facts: Facts,
-  edit scale: Weights,
-  edit budget: Budget,
-) -> Nat {
-  if set == no_causes or observed == no { return Nat.zero() }
-  if set == only_empty {
-    return scale.weigh(diagram, facts.odds, observed, edit budget)
-  }
-
-  if @bounds.get((set, observed)) is some(known) { return known }
-
-  level = min(@causes.splits[set].level, diagram.level(observed))
-  split = @causes.split(set, level)
-  (low, high) = diagram.branches(observed, level)
-  silent_low = @bound(split.silent, low, diagram, facts, edit scale, edit budget)
-  silent_high = @bound(split.silent, high, diagram, facts, edit scale, edit budget)
-  var best = facts.odds[level].mix(silent_low, silent_high, edit budget)
-  for (rest, branch, happens) in [(split.misses, low, false), (split.happens, high, true)] {
-    if rest == no_causes { continue }
-    rest_bound = @bound(rest, branch, diagram, facts, edit scale, edit budget)
-    weight = facts.odds[level].part(rest_bound, happens, edit budget)
-    if weight.compare(best) > 0 { best = weight }
-  }
-
-  @bounds[(set, observed)] = best
-  best
 }
 
 // Lists what happens and then what doesn't, each in alphabetical order.

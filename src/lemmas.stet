@@ -1,5 +1,9 @@
 // Why a condition can be weighed a node at a time, without going through the worlds.
-import ./meaning { Tree, cases, holds, is_chance, is_ordered, never_asks, happens_in }
+import ./causes { Part }
+import ./meaning {
+  Tree, agree_given, assuming, cases, cases_with, fits, happens_in, holds, is_chance, is_ordered,
+  never_asks,
+}
 import ./weights { Odds }
 
 pub proof fn nothing_has_no_cases(odds: [Odds], start: [Bool]) {
@@ -66,28 +70,17 @@ pub proof fn holds_ignores(tree: Tree, level: Int, a: [Bool], b: [Bool]) {
   }
 }
 
-proof fn holds_ignores_earlier_facts(tree: Tree, from: Int, a: [Bool], b: [Bool]) {
-  require is_ordered(tree, from) and from >= 0 and a.size == b.size
-  require every i in from..a.size { a[i] == b[i] }
-  claim holds(tree, a) == holds(tree, b)
-
-  if tree is :ask(level, low, high) {
-    holds_ignores_earlier_facts(low, level + 1, a, b)
-    holds_ignores_earlier_facts(high, level + 1, a, b)
-  }
-}
-
-proof fn cases_ignore_earlier_facts(tree: Tree, odds: [Odds], from: Int, a: [Bool], b: [Bool]) {
-  require is_ordered(tree, from) and from >= 0 and a.size == b.size
-  require every i in from..a.size { a[i] == b[i] }
+proof fn cases_ignore(tree: Tree, odds: [Odds], level: Int, a: [Bool], b: [Bool]) {
+  require never_asks(tree, level) and a.size == b.size
+  require every i in 0..a.size { i == level or a[i] == b[i] }
   decreases odds.size - a.size
   claim cases(tree, odds, a) == cases(tree, odds, b)
 
   if a.size >= odds.size {
-    holds_ignores_earlier_facts(tree, from, a, b)
+    holds_ignores(tree, level, a, b)
   } else {
-    cases_ignore_earlier_facts(tree, odds, from, a + [false], b + [false])
-    cases_ignore_earlier_facts(tree, odds, from, a + [true], b + [true])
+    cases_ignore(tree, odds, level, a + [false], b + [false])
+    cases_ignore(tree, odds, level, a + [true], b + [true])
   }
 }
 
@@ -104,9 +97,7 @@ proof fn decided_fact_picks_branch(level: Int, low: Tree, high: Tree, odds: [Odd
 }
 
 proof fn cases_of_a_question(level: Int, low: Tree, high: Tree, odds: [Odds], start: [Bool]) {
-  require start.size <= level < odds.size
-    and is_ordered(low, level + 1)
-    and is_ordered(high, level + 1)
+  require start.size <= level < odds.size and never_asks(low, level) and never_asks(high, level)
   decreases level - start.size
   claim odds[level].total.value() * cases(:ask(level, low, high), odds, start)
     == odds[level].misses.value() * cases(low, odds, start)
@@ -118,8 +109,8 @@ proof fn cases_of_a_question(level: Int, low: Tree, high: Tree, odds: [Odds], st
   } else {
     decided_fact_picks_branch(level, low, high, odds, start + [false])
     decided_fact_picks_branch(level, low, high, odds, start + [true])
-    cases_ignore_earlier_facts(low, odds, level + 1, start + [false], start + [true])
-    cases_ignore_earlier_facts(high, odds, level + 1, start + [false], start + [true])
+    cases_ignore(low, odds, level, start + [false], start + [true])
+    cases_ignore(high, odds, level, start + [false], start + [true])
   }
 }
 
@@ -140,6 +131,8 @@ pub proof fn mixing_gives_the_chance(
     is_chance(weight, whole, :ask(level, low, high), odds)
   }
 
+  never_asks_above(low, level + 1, level)
+  never_asks_above(high, level + 1, level)
   cases_of_a_question(level, low, high, odds, [])
   spec all = cases(:leaf(true), odds, [])
   spec total = odds[level].total.value()
@@ -148,5 +141,71 @@ pub proof fn mixing_gives_the_chance(
       == odds[level].misses.value() * (low_weight * all)
         + odds[level].happens.value() * (high_weight * all)
     prove total * (weight * all) == total * (whole * cases(:ask(level, low, high), odds, []))
+  }
+}
+
+pub proof fn assuming_adds_the_cause(cause: [Part], tree: Tree, level: Int) {
+  decreases cause.size
+  claim every world: [Bool] {
+    holds(assuming(cause, tree), world) == (fits(world, cause, none) and holds(tree, world))
+  }
+
+  claim if never_asks(tree, level) and every part in cause { part.level != level } {
+    never_asks(assuming(cause, tree), level)
+  }
+
+  if cause.size > 0 {
+    assuming_adds_the_cause(cause[1..], tree, level)
+    prove every i in 1..cause.size { cause[i] == cause[1..][i - 1] }
+  }
+}
+
+pub proof fn cases_of_a_silent_cause(
+  cause: [Part],
+  level: Int,
+  tree: Tree,
+  low: Tree,
+  high: Tree,
+  odds: [Odds],
+) {
+  require 0 <= level < odds.size <= Size.max_items() and every part in cause { part.level != level }
+  require agree_given(low, tree, level, false) and agree_given(high, tree, level, true)
+  require never_asks(low, level) and never_asks(high, level)
+  claim odds[level].total.value() * cases_with(cause, tree, odds)
+    == odds[level].misses.value() * cases_with(cause, low, odds)
+      + odds[level].happens.value() * cases_with(cause, high, odds)
+
+  assuming_adds_the_cause(cause, tree, level)
+  assuming_adds_the_cause(cause, low, level)
+  assuming_adds_the_cause(cause, high, level)
+  same_worlds_have_same_cases(
+    assuming(cause, tree),
+    :ask(level, assuming(cause, low), assuming(cause, high)),
+    odds,
+    [],
+  )
+  cases_of_a_question(level, assuming(cause, low), assuming(cause, high), odds, [])
+}
+
+// `rest` is what's left of the condition once the cause's first part is known.
+pub proof fn cases_of_a_first_part(cause: [Part], tree: Tree, rest: Tree, odds: [Odds]) {
+  require cause.size > 0 and cause[0].level < odds.size <= Size.max_items()
+  require every part in cause[1..] { part.level != cause[0].level }
+  require agree_given(rest, tree, cause[0].level, cause[0].happens)
+    and never_asks(rest, cause[0].level)
+  claim odds[cause[0].level].total.value() * cases_with(cause, tree, odds)
+    == odds[cause[0].level].share(cause[0].happens) * cases_with(cause[1..], rest, odds)
+
+  spec level = cause[0].level
+  spec branch = assuming(cause[1..], rest)
+  assuming_adds_the_cause(cause[1..], tree, level)
+  assuming_adds_the_cause(cause[1..], rest, level)
+  nothing_has_no_cases(odds, [])
+  if cause[0].happens {
+    same_worlds_have_same_cases(assuming(cause, tree), :ask(level, :leaf(false), branch), odds, [])
+    cases_of_a_question(level, :leaf(false), branch, odds, [])
+  } else {
+    same_worlds_have_same_cases(assuming(cause, tree), :ask(level, branch, :leaf(false)), odds, [])
+    cases_of_a_question(level, branch, :leaf(false), odds, [])
   }
 }

@@ -108,6 +108,21 @@ pub spec fn cases(tree: Tree, odds: [Odds], start: [Bool]) -> Int {
     + odds[start.size].happens.value() * cases(tree, odds, start + [true])
 }
 
+// The condition that the cause is true, and this condition is too.
+pub spec fn assuming(cause: [Part], tree: Tree) -> Tree {
+  if cause.size == 0 { return tree }
+  rest = assuming(cause[1..], tree)
+  if cause[0].happens {
+    :ask(cause[0].level, :leaf(false), rest)
+  } else {
+    :ask(cause[0].level, rest, :leaf(false))
+  }
+}
+
+pub spec fn cases_with(cause: [Part], tree: Tree, odds: [Odds]) -> Int {
+  cases(assuming(cause, tree), odds, [])
+}
+
 // `part` out of `whole` is exactly the condition's chance.
 pub spec fn is_chance(part: Int, whole: Int, tree: Tree, odds: [Odds]) -> Bool {
   part * cases(:leaf(true), odds, []) == whole * cases(tree, odds, [])

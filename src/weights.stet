@@ -22,9 +22,17 @@ pub fn Odds.of(chance: Fraction) -> Odds {
   Odds { happens: chance.numerator, misses, total: chance.denominator }
 }
 
+pub spec fn Odds.share(self, happens: Bool) -> Int {
+  if happens { @happens.value() } else { @misses.value() }
+}
+
 // Returns the part of a weight in which the fact happens, or doesn't. The weight has to be that of
 // something which doesn't depend on the fact.
 pub fn Odds.part(self, weight: Nat, happens: Bool, edit budget: Budget) -> Nat {
+  claim if succeeds {
+    result.value() * @total.value() == weight.value() * @share(happens)
+  }
+
   budget.spend(product_steps(weight, @total))
   divide_exactly(if happens { weight.mul(@happens) } else { weight.mul(@misses) }, @total)
 }
@@ -160,6 +168,7 @@ pub fn weigh_given(
 ) -> Weighed {
   require observed != no
   claim diagram.extends(old diagram)
+  claim if succeeds { result.scale.is_sound(diagram, odds) }
   claim if succeeds {
     result.joint < diagram.nodes.size and every world: [Bool] {
       holds(diagram.trees[result.joint], world)
