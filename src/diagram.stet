@@ -2,7 +2,8 @@
 // facts, and equal conditions have the same id. No path asks about a fact twice, which is what
 // makes a fact one event however many proofs use it.
 import ./budget { Budget }
-import ./meaning { Tree, agree_given, happens_in, holds, is_choice, is_ordered }
+import ./lemmas
+import ./meaning { Tree, agree_given, happens_in, holds, is_choice, is_ordered, never_asks }
 
 pub type Id = u32
 
@@ -59,6 +60,7 @@ pub type Diagram {
       and key.0 < @nodes.size
       and @nodes[id].level >= @nodes[key.0].level
       and agree_given(@trees[id], @trees[key.0], key.1, key.2)
+      and never_asks(@trees[id], key.1)
   }
   // An id keeps its meaning.
   claim every method {
@@ -100,6 +102,12 @@ fn Diagram.node(edit self, node: Node) -> Id {
   claim every world: [Bool] {
     holds(@trees[result], world)
       == holds(@trees[if happens_in(world, node.level) { node.high } else { node.low }], world)
+  }
+
+  claim every level: Level {
+    if never_asks(:ask(node.level, @trees[node.low], @trees[node.high]), level) {
+      never_asks(@trees[result], level)
+    }
   }
 
   if node.low == node.high { return node.low }
@@ -249,9 +257,11 @@ pub fn Diagram.given(edit self, id: Id, level: Level, happens: Bool, edit budget
     result < @nodes.size
       and @level(result) >= @level(id)
       and agree_given(@trees[result], @trees[id], level, happens)
+      and never_asks(@trees[result], level)
   }
 
   node = @nodes[id]
+  proof skips_earlier_levels(self, id, level)
   if node.level > level { return id }
   if node.level == level {
     return if happens { node.high } else { node.low }
@@ -265,6 +275,23 @@ pub fn Diagram.given(edit self, id: Id, level: Level, happens: Bool, edit budget
   remainder = @node(Node { level: node.level, low, high })
   @remainders[(id, level, happens)] = remainder
   remainder
+}
+
+proof fn skips_earlier_levels(diagram: Diagram, id: Id, level: Level) {
+  require id < diagram.nodes.size and level < bottom
+  claim if diagram.nodes[id].level > level { never_asks(diagram.trees[id], level) }
+  claim if diagram.nodes[id].level == level {
+    never_asks(diagram.trees[diagram.nodes[id].low], level)
+      and never_asks(diagram.trees[diagram.nodes[id].high], level)
+  }
+
+  spec node = diagram.nodes[id]
+  if node.level > level {
+    lemmas.never_asks_above(diagram.trees[id], node.level, level)
+  } else if node.level == level {
+    lemmas.never_asks_above(diagram.trees[node.low], diagram.nodes[node.low].level, level)
+    lemmas.never_asks_above(diagram.trees[node.high], diagram.nodes[node.high].level, level)
+  }
 }
 
 // Lists the nodes that ask about a fact and can be reached from the roots, each before those that

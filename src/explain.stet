@@ -1,44 +1,97 @@
 // Finds the minimal causes of a query that are likeliest given the observations.
-//
-// It's a best-first search over causes that are partly chosen. Each has a bound that none of its
-// completions can beat, and a whole cause's bound is its real weight, so the best come out first.
-import big { Nat }
-import ./bounds { Bounds }
 import ./budget { Budget }
-import ./causes { Causes, SetId, no_causes, only_empty }
-import ./diagram { Diagram, Id, Level, no, yes }
+import ./causes { Causes, Part, lists_causes }
+import ./diagram { Diagram, Id, yes }
 import ./facts { Facts }
 import ./fraction { Fraction }
+import ./lemmas
+import ./meaning { Tree, cases, cases_with, is_chance, is_minimal_cause }
 import ./model
-import ./weights { Weights, product_steps }
+import ./search { Goal, Search }
+import ./weights { Odds, Weights }
+
+part lemmas/explain
 
 // `chance` is that of all the parts being true, given the observations.
 pub data Explanation { parts: List<Text>, chance: Fraction }
 
-// A part of a cause, linked to the one that was chosen before it.
-type Link { level: Level, happens: Bool, before: Int? }
-
-type Candidate {
-  last_part: Int?,  // A position in the search's parts.
-  weight: Nat,      // The weight of the parts so far.
-  rest: SetId,      // The ways to complete them.
-  observed: Id,     // What's left of the observations, given the parts so far.
+// Each of the causes guarantees the condition, has nothing to spare and is possible, and none comes
+// twice. Every likelier one comes before it.
+pub spec fn are_likeliest(
+  listed: [List<Part>],
+  condition: Tree,
+  observed: Tree,
+  odds: [Odds],
+) -> Bool {
+  opaque
+  every at, cause in listed {
+    is_minimal_cause(cause, condition)
+      and cases_with(cause, observed, odds) > 0
+      and not listed[..at].has(cause)
+      and every other: [Part] {
+        if is_minimal_cause(other, condition)
+            and cases_with(other, observed, odds) > cases_with(cause, observed, odds) {
+          listed[..at].has(other)
+        }
+      }
+  }
 }
 
-type Queued { bound: Nat, turn: Int, candidate: Candidate }
-
-// On a tie the newest goes first, which finishes one cause before it starts on its many equals.
-fn is_ahead(a: Queued, b: Queued) -> Bool {
-  order = a.bound.compare(b.bound)
-  order > 0 or (order == 0 and a.turn > b.turn)
+// No possible cause is missing. The empty one, of a condition that always holds, doesn't count.
+pub spec fn are_all(listed: [List<Part>], condition: Tree, observed: Tree, odds: [Odds]) -> Bool {
+  every cause: [Part] {
+    if cause.size > 0
+        and is_minimal_cause(cause, condition)
+        and cases_with(cause, observed, odds) > 0 {
+      listed.has(cause)
+    }
+  }
 }
 
-type Search {
-  causes: Causes = Causes(),
-  parts: List<Link> = [],
-  queue: Heap<Queued> = Heap(),
-  turns: Int = 0,
-  bounds: Bounds = Bounds(),
+// The texts name the cause's parts, in some order.
+pub spec fn are_named(texts: [Text], cause: [Part], names: [Text]) -> Bool {
+  opaque
+  any parts: [Part] {
+    is_permutation(parts, cause) and texts.size == parts.size and every at, part in parts {
+      names.get(part.level) is some(name)
+        and texts[at].bytes == if part.happens { name.bytes } else { "not ".bytes + name.bytes }
+    }
+  }
+}
+
+pub spec fn Explanation.describes(self, cause: [Part], observed: Tree, facts: Facts) -> Bool {
+  opaque
+  are_named(@parts, cause, facts.names)
+    and @chance.equals(cases_with(cause, observed, facts.odds), cases(observed, facts.odds, []))
+}
+
+// The cause behind each explanation.
+pub spec data Listing { causes: List<List<Part>> }
+
+pub spec fn Listing.lists(
+  self,
+  found: [Explanation],
+  count: Int,
+  condition: Tree,
+  observed: Tree,
+  facts: Facts,
+) -> Bool {
+  @causes.size == found.size
+    and found.size <= count
+    and (every at, explanation in found { explanation.describes(@causes[at], observed, facts) })
+    and are_likeliest(@causes, condition, observed, facts.odds)
+    and (found.size == count or are_all(@causes, condition, observed, facts.odds))
+}
+
+pub spec fn are_leading(
+  found: [Explanation],
+  count: Int,
+  condition: Tree,
+  observed: Tree,
+  facts: Facts,
+) -> Bool {
+  opaque
+  any listing: Listing { listing.lists(found, count, condition, observed, facts) }
 }
 
 // Returns at most `count` explanations, likeliest first, and none that the observations rule out.
@@ -52,93 +105,64 @@ pub fn leading(
   count: Size,
   edit budget: Budget,
 ) -> List<Explanation> {
-  proved require condition < diagram.nodes.size and observed < diagram.nodes.size
+  proved require condition < diagram.nodes.size
+    and observed < diagram.nodes.size
+    and scale.is_sound(diagram, facts.odds)
   claim diagram.extends(old diagram)
-
-  if count == 0 or condition == yes { return [] }
-  var search = Search {}, found = List<Explanation>()
-  all = search.causes.of(edit diagram, condition, edit budget)
-  start = Candidate { last_part: none, weight: scale.whole, rest: all, observed }
-  search.offer(start, diagram, facts, edit scale, edit budget)
-
-  // A bound is a product of two weights, so this has to be as well.
-  total = scale.whole.mul(scale.weigh(diagram, facts.odds, observed, edit budget))
-  while found.size < count and search.queue.pop(is_ahead) is some(next) {
-    if next.candidate.rest == only_empty {
-      parts = search.part_texts(next.candidate, facts.names, edit budget)
-      found.push(Explanation { parts, chance: weights.ratio(next.bound, total, edit budget) })
-    } else {
-      for child in search.children(next.candidate, edit diagram, facts, edit budget) {
-        search.offer(child, diagram, facts, edit scale, edit budget)
-      }
-    }
+  claim if succeeds { scale.is_sound(diagram, facts.odds) }
+  claim if succeeds {
+    are_leading(result, count, diagram.trees[condition], diagram.trees[observed], facts)
   }
 
+  spec query = diagram.trees[condition]
+  spec seen = diagram.trees[observed]
+  if count == 0 or condition == yes {
+    proof nothing_to_list(count, query, seen, facts)
+    return []
+  }
+
+  var all_causes = Causes(), found = List<Explanation>()
+  set = all_causes.of(edit diagram, condition, edit budget)
+  var search = Search(all_causes, set, observed, diagram, facts.odds, edit scale, edit budget)
+
+  // A cause's weight is a product of two weights, so this has to be as well.
+  observed_weight = scale.weigh(diagram, facts.odds, observed, edit budget)
+  total = scale.whole.mul(observed_weight)
+  spec var listed: List<List<Part>> = []
+  while found.size < count {
+    invariant diagram.extends(old diagram)
+      and search.is_sound(diagram, facts.odds, scale)
+      and search.goal.observed == seen
+      and scale.whole == old scale.whole
+    invariant listed.size == found.size
+      and found.size <= count
+      and every at, each in found { each.describes(listed[at], seen, facts) }
+    invariant are_likeliest(listed, query, seen, facts.odds)
+    invariant every cause: [Part] {
+      if search.goal.cases(cause) > 0 {
+        search.waiting(cause) == Int(is_minimal_cause(cause, query) and not listed.has(cause))
+      }
+    }
+
+    (cause, weight) = search.next(edit diagram, facts.odds, edit scale, edit budget) else break
+    parts = part_texts(cause, facts.names, edit budget)
+    spec weighed = weight.value()
+    chance = weights.ratio(weight, total, edit budget)
+    proof weights_give_the_chance(chance, cause, weighed, observed_weight.value(), search.goal)
+    proof the_next_is_likeliest(listed, cause, query, seen, facts.odds)
+    found.push(Explanation { parts, chance })
+    spec listed = listed + [cause]
+  }
+
+  prove Listing { causes: listed }.lists(found, count, query, seen, facts)
   found
 }
 
-// Decides about the next fact, in each way that some cause does.
-fn Search.children(
-  edit self,
-  parent: Candidate,
-  edit diagram: Diagram,
-  facts: Facts,
-  edit budget: Budget,
-) -> List<Candidate> {
-  split = @causes.splits[parent.rest]
-  var children: List<Candidate> = [Candidate { ..parent, rest: split.silent }]
-  for (rest, happens) in [(split.misses, false), (split.happens, true)] {
-    if rest == no_causes { continue }
-    @parts.push(Link { level: split.level, happens, before: parent.last_part })
-    children.push(Candidate {
-      last_part: @parts.size - 1,
-      weight: facts.odds[split.level].part(parent.weight, happens, edit budget),
-      rest,
-      observed: diagram.given(parent.observed, split.level, happens, edit budget),
-    })
-  }
-
-  children
-}
-
-fn Search.offer(
-  edit self,
-  take candidate: Candidate,
-  diagram: Diagram,
-  facts: Facts,
-  edit scale: Weights,
-  edit budget: Budget,
-) {
-  best_rest = @bounds.of(
-    candidate.rest,
-    candidate.observed,
-    @causes,
-    diagram,
-    facts.odds,
-    edit scale,
-    edit budget,
-  )
-  if best_rest.is_zero() { return }
-
-  budget.spend(4 + 2 * product_steps(candidate.weight, best_rest))
-  @turns += 1
-  @queue.push(Queued { bound: candidate.weight.mul(best_rest), turn: @turns, candidate }, is_ahead)
-}
-
 // Lists what happens and then what doesn't, each in alphabetical order.
-fn Search.part_texts(
-  self,
-  candidate: Candidate,
-  fact_names: [Text],
-  edit budget: Budget,
-) -> List<Text> {
-  var parts = List<Link>(), next = candidate.last_part
-  while next is some(at) {
-    budget.spend(2 + fact_names[@parts[at].level].size / 16)
-    parts.push(@parts[at])
-    next = @parts[at].before
-  }
+fn part_texts(cause: [Part], names: [Text], edit budget: Budget) -> List<Text> {
+  claim if succeeds { are_named(result, cause, names) }
 
-  parts.sort_by(part => (not part.happens, fact_names[part.level][..]))
-  parts.map(part => model.signed_text(fact_names[part.level], part.happens))
+  budget.spend(cause.sum(part => names[part.level].size / 16))
+  parts = cause.sorted_by(part => (not part.happens, names[part.level][..]))
+  parts.map(part => model.signed_text(names[part.level], part.happens))
 }

@@ -1,10 +1,11 @@
 // What the solver promises about its results. The program never runs these definitions.
+import ./explain
 import ./facts { Facts }
 import ./lemmas
 import ./ground { GroundAtom, GroundObservation, GroundQuery, Program }
 import ./meaning { Tree, cases, conjunction, holds, is_share }
 import ./outcomes { Outcome, covers_every_world, means }
-import ./solve { Answer, Impossible, Solution }
+import ./solve { Answer, Impossible, Settings, Solution }
 
 part lemmas/promises
 
@@ -62,18 +63,31 @@ pub spec fn is_instance(
       and every atom in query.atoms { means(condition, atom, program, order) })
 }
 
-pub spec fn is_answer_to(answer: Answer, condition: Tree, observed: Tree, facts: Facts) -> Bool {
+pub spec fn is_answer_to(
+  answer: Answer,
+  condition: Tree,
+  observed: Tree,
+  facts: Facts,
+  settings: Settings,
+) -> Bool {
   opaque
   is_share(answer.chance, conjunction(condition, observed), observed, facts.odds)
+    and explain.are_leading(answer.explanations, settings.explanations, condition, observed, facts)
 }
 
 // The answer is the right one for an instance of one of the queries.
-pub spec fn is_answer(answer: Answer, program: Program, facts: Facts, observed: Tree) -> Bool {
+pub spec fn is_answer(
+  answer: Answer,
+  program: Program,
+  facts: Facts,
+  observed: Tree,
+  settings: Settings,
+) -> Bool {
   opaque
   any query in program.queries {
     any condition: Tree {
       is_instance(answer.name, condition, query, program.atoms, facts.atoms)
-        and is_answer_to(answer, condition, observed, facts)
+        and is_answer_to(answer, condition, observed, facts, settings)
     }
   }
 }
@@ -91,10 +105,10 @@ pub spec fn is_answered(
   }
 }
 
-pub spec fn is_solution(solution: Solution, program: Program) -> Bool {
+pub spec fn is_solution(solution: Solution, program: Program, settings: Settings) -> Bool {
   opaque
   any facts: Facts {
-    any observed: Tree { is_solution_by(solution, program, facts, observed) }
+    any observed: Tree { is_solution_by(solution, program, facts, observed, settings) }
   }
 }
 
@@ -104,12 +118,13 @@ pub spec fn is_solution_by(
   program: Program,
   facts: Facts,
   observed: Tree,
+  settings: Settings,
 ) -> Bool {
   facts.belong_to(program.atoms)
     and covers_every_world(program.atoms, facts.atoms)
     and means_observed(observed, program, facts.atoms)
     and is_share(solution.observed_chance, observed, :leaf(true), facts.odds)
-    and (every answer in solution.answers { is_answer(answer, program, facts, observed) })
+    and (every answer in solution.answers { is_answer(answer, program, facts, observed, settings) })
     and every query in program.queries {
       is_answered(query, solution.answers.map(answer => answer.name), program.atoms, facts.atoms)
     }

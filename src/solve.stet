@@ -52,7 +52,7 @@ pub fn solve(checked: Checked, settings: Settings) -> Solution {
     last ground.ground(given, _) returned program
       and given == checked
       and is_possible(program)
-      and is_solution(result, program)
+      and is_solution(result, program, settings)
   }
 
   claim if fails Impossible(found) {
@@ -71,7 +71,10 @@ pub fn solve(checked: Checked, settings: Settings) -> Solution {
 }
 
 fn solve_program(program: Program, settings: Settings, take budget: Budget) -> Solution {
-  claim if succeeds { is_possible(program) and is_solution(result, program) }
+  claim if succeeds {
+    is_possible(program) and is_solution(result, program, settings)
+  }
+
   claim if fails Impossible(found) { not is_possible(program) and is_conflict(found, program) }
 
   // The observations come first, so a query that's too large can't hide that they're impossible.
@@ -97,7 +100,7 @@ fn solve_program(program: Program, settings: Settings, take budget: Budget) -> S
     answers,
   }
 
-  prove promises.is_solution_by(solution, program, solver.proofs.facts, tree)
+  prove promises.is_solution_by(solution, program, solver.proofs.facts, tree, settings)
   solution
 }
 
@@ -221,6 +224,7 @@ fn Solver.smallest_conflict(edit self, conditions: [Id]) -> List<Int> {
 }
 
 fn Solver.weigh_given(edit self, condition: Id, observed: Id) -> Weighed {
+  claim if succeeds { result.scale.is_sound(@diagram, @proofs.facts.odds) }
   claim if succeeds {
     is_share(
       result.chance,
@@ -250,7 +254,7 @@ fn Solver.answer_all(
   proved require @proofs.atoms == program.atoms and observed < @diagram.nodes.size
   claim if succeeds {
     every answer in result {
-      is_answer(answer, program, @proofs.facts, @diagram.trees[observed])
+      is_answer(answer, program, @proofs.facts, @diagram.trees[observed], settings)
     }
   }
 
@@ -265,7 +269,7 @@ fn Solver.answer_all(
     invariant @follows(old self)
     invariant every name, answer in answers {
       answer.name == name
-        and is_answer(answer, program, old @proofs.facts, (old @diagram).trees[observed])
+        and is_answer(answer, program, old @proofs.facts, (old @diagram).trees[observed], settings)
     }
 
     invariant every done in program.queries[..at] {
@@ -279,7 +283,13 @@ fn Solver.answer_all(
       invariant @follows(start)
       invariant every key, answer in answers {
         answer.name == key
-          and is_answer(answer, program, old @proofs.facts, (old @diagram).trees[observed])
+          and is_answer(
+            answer,
+            program,
+            old @proofs.facts,
+            (old @diagram).trees[observed],
+            settings,
+          )
       }
 
       invariant (every key, _ in earlier { answers.has(key) })
@@ -332,7 +342,13 @@ fn Solver.answer(edit self, name: Str, condition: Id, observed: Id, settings: Se
   proved require condition < @diagram.nodes.size and observed < @diagram.nodes.size
   claim if succeeds { result.name == name }
   claim if succeeds {
-    is_answer_to(result, @diagram.trees[condition], @diagram.trees[observed], @proofs.facts)
+    is_answer_to(
+      result,
+      @diagram.trees[condition],
+      @diagram.trees[observed],
+      @proofs.facts,
+      settings,
+    )
   }
 
   var weighed = during(:answering(name), () => @weigh_given(condition, observed))

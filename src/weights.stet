@@ -70,6 +70,14 @@ pub spec fn Weights.is_sound(self, diagram: Diagram, odds: [Odds]) -> Bool {
   }
 }
 
+pub proof fn Weights.stays_sound(self, before: Diagram, after: Diagram, odds: [Odds]) {
+  about @is_sound(before, odds), after.extends(before)
+
+  require @is_sound(before, odds) and after.extends(before)
+
+  claim @is_sound(after, odds)
+}
+
 // Prepares to weigh conditions that only ask about facts that the roots do. `odds` is by level.
 pub fn Weights.new(diagram: Diagram, odds: [Odds], roots: [Id], edit budget: Budget) -> Weights {
   claim if succeeds { result.is_sound(diagram, odds) }

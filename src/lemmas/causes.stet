@@ -39,7 +39,7 @@ proof fn some_world_fits(cause: [Part], from: Int) {
   }
 }
 
-proof fn causes_of_leaves() {
+pub proof fn causes_of_leaves() {
   claim lists_causes(:nothing, :leaf(false)) and lists_causes(:empty_cause, :leaf(true))
 
   prove every cause: [Part] {
