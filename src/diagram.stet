@@ -297,13 +297,49 @@ proof fn skips_earlier_levels(diagram: Diagram, id: Id, level: Level) {
 // Lists the nodes that ask about a fact and can be reached from the roots, each before those that
 // it leads to.
 pub fn Diagram.reachable(self, roots: [Id], edit budget: Budget) -> List<Id> {
+  claim if succeeds {
+    @is_closed(result) and every root in roots { root <= yes or result.has(root) }
+  }
+
+  claim if succeeds {
+    every j in 0..result.size {
+      every i in 0..j { result[i] > result[j] }
+    }
+  }
+
   var seen = Set<Id>(), pending = copy roots
-  while pending.pop() is some(id) {
+  loop {
+    invariant every root in roots { root <= yes or seen.has(root) or pending.has(root) }
+    invariant every id in seen {
+      yes < id < @nodes.size
+        and (@nodes[id].low <= yes or seen.has(@nodes[id].low) or pending.has(@nodes[id].low))
+        and (@nodes[id].high <= yes or seen.has(@nodes[id].high) or pending.has(@nodes[id].high))
+    }
+
+    id = pending.pop() else break
     if id == no or id == yes or seen.has(id) { continue }
     budget.spend(1)
     seen.add(id)
     pending.extend([@nodes[id].low, @nodes[id].high])
   }
 
-  seen.keys().sorted().reversed()
+  newest_first(seen)
+}
+
+// The ids are of nodes that ask about a fact, and include each such node that they lead to.
+pub spec fn Diagram.is_closed(self, ids: [Id]) -> Bool {
+  every id in ids {
+    yes < id < @nodes.size
+      and (@nodes[id].low <= yes or ids.has(@nodes[id].low))
+      and (@nodes[id].high <= yes or ids.has(@nodes[id].high))
+  }
+}
+
+fn newest_first(ids: Set<Id>) -> List<Id> {
+  claim every id: Id { result.has(id) == ids.has(id) }
+  claim every j in 0..result.size {
+    every i in 0..j { result[i] > result[j] }
+  }
+
+  ids.keys().sorted().reversed()
 }

@@ -1,3 +1,4 @@
+import big { Nat }
 import ./helpers
 import ./samples { Numbers, Sample, World, difference, observed_cases, ratio_text }
 import ./solve { Impossible, Settings, Solution }

@@ -96,7 +96,7 @@ proof fn decided_fact_picks_branch(level: Int, low: Tree, high: Tree, odds: [Odd
   }
 }
 
-proof fn cases_of_a_question(level: Int, low: Tree, high: Tree, odds: [Odds], start: [Bool]) {
+pub proof fn cases_of_a_question(level: Int, low: Tree, high: Tree, odds: [Odds], start: [Bool]) {
   require start.size <= level < odds.size and never_asks(low, level) and never_asks(high, level)
   decreases level - start.size
   claim odds[level].total.value() * cases(:ask(level, low, high), odds, start)

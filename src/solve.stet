@@ -224,7 +224,10 @@ fn Solver.smallest_conflict(edit self, conditions: [Id]) -> List<Int> {
 }
 
 fn Solver.weigh_given(edit self, condition: Id, observed: Id) -> Weighed {
-  claim if succeeds { result.scale.is_sound(@diagram, @proofs.facts.odds) }
+  claim if succeeds {
+    result.scale.is_sound(@diagram, @proofs.facts.odds) and result.joint < @diagram.nodes.size
+  }
+
   claim if succeeds {
     is_share(
       result.chance,

@@ -59,7 +59,7 @@ pub type Weights {
   known: Map<Id, Nat> = Map(),
 }
   claim @whole.value() > 0
-  claim every method { @whole == old @whole }
+  claim every method { @whole == old @whole and @levels == old @levels }
 
 // Every saved weight is right.
 pub spec fn Weights.is_sound(self, diagram: Diagram, odds: [Odds]) -> Bool {

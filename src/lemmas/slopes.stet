@@ -1,0 +1,244 @@
+// Why one pass over the diagram finds every fact's slope.
+part of slopes
+
+proof fn keeps_balance(
+  slope: Int,
+  new_slope: Int,
+  pending_before: Int,
+  pending_after: Int,
+  here: Int,
+  rise: Int,
+  gain: Int,
+  whole: Int,
+  all: Int,
+) {
+  require new_slope == slope + here * rise and pending_before == pending_after + here * gain
+  require rise * all == whole * gain
+  claim new_slope * all + whole * pending_after == slope * all + whole * pending_before
+}
+
+// What's left of a condition once it's known whether the fact at `level` happens.
+spec fn fixed(tree: Tree, level: Int, happens: Bool) -> Tree {
+  claim never_asks(result, level) and agree_given(result, tree, level, happens)
+  claim if never_asks(tree, level) { result == tree }
+
+  match tree {
+    :leaf(_) => tree
+    :ask(asked, low, high) => if asked != level {
+      :ask(asked, fixed(low, level, happens), fixed(high, level, happens))
+    } else if happens {
+      fixed(high, level, happens)
+    } else {
+      fixed(low, level, happens)
+    }
+  }
+}
+
+proof fn fixing_asks_nothing_new(tree: Tree, level: Int, happens: Bool, other: Int) {
+  require never_asks(tree, other)
+  claim never_asks(fixed(tree, level, happens), other)
+
+  if tree is :ask(_, low, high) {
+    fixing_asks_nothing_new(low, level, happens, other)
+    fixing_asks_nothing_new(high, level, happens, other)
+  }
+}
+
+spec fn true_slope(tree: Tree, level: Int, odds: [Odds]) -> Int {
+  opaque
+
+  claim if tree is :leaf(_) { result == 0 }
+
+  cases(fixed(tree, level, true), odds, []) - cases(fixed(tree, level, false), odds, [])
+}
+
+spec fn slope_of(id: Id, level: Level, diagram: Diagram, odds: [Odds]) -> Int {
+  true_slope(diagram.trees.get(id) else :leaf(false), level, odds)
+}
+
+spec fn slope_at(slopes: Map<Level, Integer>, level: Level) -> Int {
+  if slopes.get(level) is some(slope) { slope.value() } else { 0 }
+}
+
+// What the nodes that have yet to be visited will add to a fact's slope.
+spec fn pending(arriving: Map<Id, Nat>, level: Level, diagram: Diagram, odds: [Odds]) -> Int {
+  opaque
+  arriving.entry_list()
+    .sum(entry => entry.value.value() * slope_of(entry.key, level, diagram, odds))
+}
+
+// What's been added to a fact's slope, and what's pending. Visiting a node doesn't change it.
+spec fn balance(
+  slopes: Map<Level, Integer>,
+  arriving: Map<Id, Nat>,
+  level: Level,
+  whole: Int,
+  diagram: Diagram,
+  odds: [Odds],
+) -> Int {
+  slope_at(slopes, level) * cases(:leaf(true), odds, [])
+    + whole * pending(arriving, level, diagram, odds)
+}
+
+proof fn passing_on(
+  asked: Level,
+  low: Tree,
+  high: Tree,
+  level: Level,
+  here: Int,
+  to_low: Int,
+  to_high: Int,
+  odds: [Odds],
+) {
+  require asked < odds.size and is_ordered(low, asked + 1) and is_ordered(high, asked + 1)
+  require to_low * odds[asked].total.value() == here * odds[asked].misses.value()
+  require to_high * odds[asked].total.value() == here * odds[asked].happens.value()
+  claim here * true_slope(:ask(asked, low, high), level, odds)
+    == to_low * true_slope(low, level, odds)
+      + to_high * true_slope(high, level, odds)
+      + if level == asked { here * (cases(high, odds, []) - cases(low, odds, [])) } else { 0 }
+
+  lemmas.never_asks_above(low, asked + 1, asked)
+  lemmas.never_asks_above(high, asked + 1, asked)
+  spec slope = true_slope(:ask(asked, low, high), level, odds)
+  if level == asked {
+    prove true_slope(low, level, odds) == 0 and true_slope(high, level, odds) == 0
+    prove slope == cases(high, odds, []) - cases(low, odds, [])
+  } else {
+    fixing_asks_nothing_new(low, level, true, asked)
+    fixing_asks_nothing_new(low, level, false, asked)
+    fixing_asks_nothing_new(high, level, true, asked)
+    fixing_asks_nothing_new(high, level, false, asked)
+    lemmas.cases_of_a_question(asked, fixed(low, level, true), fixed(high, level, true), odds, [])
+    lemmas.cases_of_a_question(asked, fixed(low, level, false), fixed(high, level, false), odds, [])
+    spec total = odds[asked].total.value()
+    prove total * slope
+      == odds[asked].misses.value() * true_slope(low, level, odds)
+        + odds[asked].happens.value() * true_slope(high, level, odds)
+    prove total * (here * slope)
+      == total * (to_low * true_slope(low, level, odds) + to_high * true_slope(high, level, odds))
+  }
+}
+
+proof fn slope_gives_both_weights(
+  split: Split,
+  weight: Int,
+  slope: Int,
+  tree: Tree,
+  level: Level,
+  whole: Int,
+  odds: [Odds],
+) {
+  require level < odds.size <= Size.max_items()
+    and whole > 0
+    and is_chance(weight, whole, tree, odds)
+  require slope * whole * cases(:leaf(true), odds, [])
+    == whole * (whole * true_slope(tree, level, odds))
+  require split.with_it.value() == split.without_it.value() + slope
+  require (weight - split.without_it.value()) * odds[level].total.value()
+    == slope * odds[level].happens.value()
+  claim split.is_of(tree, level, whole, odds)
+
+  spec all = cases(:leaf(true), odds, [])
+  spec total = odds[level].total.value()
+  spec low = cases(fixed(tree, level, false), odds, [])
+  spec high = cases(fixed(tree, level, true), odds, [])
+  lemmas.cases_of_a_silent_cause(
+    [],
+    level,
+    tree,
+    fixed(tree, level, false),
+    fixed(tree, level, true),
+    odds,
+  )
+  lemmas.cases_of_a_first_part(
+    [Part { level, happens: false }],
+    tree,
+    fixed(tree, level, false),
+    odds,
+  )
+  lemmas.cases_of_a_first_part(
+    [Part { level, happens: true }],
+    tree,
+    fixed(tree, level, true),
+    odds,
+  )
+  prove total * cases(tree, odds, [])
+    == odds[level].misses.value() * low + odds[level].happens.value() * high
+  prove total * cases_when(tree, level, false, odds) == odds[level].misses.value() * low
+  prove total * cases_when(tree, level, true, odds) == odds[level].happens.value() * high
+  prove slope * all == whole * (high - low)
+  prove total * (split.without_it.value() * all) == total * (whole * low)
+  prove split.without_it.value() * all == whole * low
+  prove split.with_it.value() * all == whole * high
+}
+
+// What arrived at a node, what went on to its branches, and what those weigh.
+spec data Amounts { here: Int, to_low: Int, to_high: Int, low: Int, high: Int }
+
+proof fn visiting_keeps_balance(
+  id: Id,
+  amounts: Amounts,
+  arrived: Map<Id, Nat>,
+  arriving: Map<Id, Nat>,
+  before: Map<Level, Integer>,
+  after: Map<Level, Integer>,
+  whole: Int,
+  diagram: Diagram,
+  odds: [Odds],
+) {
+  require yes < id < diagram.nodes.size and diagram.nodes[id].level < odds.size
+
+  spec node = diagram.nodes[id]
+
+  require is_chance(amounts.low, whole, diagram.trees[node.low], odds)
+    and is_chance(amounts.high, whole, diagram.trees[node.high], odds)
+  require amounts.to_low * odds[node.level].total.value()
+    == amounts.here * odds[node.level].misses.value()
+  require amounts.to_high * odds[node.level].total.value()
+    == amounts.here * odds[node.level].happens.value()
+  require every level: Level {
+    pending(arriving, level, diagram, odds)
+      == pending(arrived, level, diagram, odds)
+        - amounts.here * slope_of(id, level, diagram, odds)
+        + amounts.to_low * slope_of(node.low, level, diagram, odds)
+        + amounts.to_high * slope_of(node.high, level, diagram, odds)
+  }
+
+  require every level: Level {
+    slope_at(after, level)
+      == slope_at(before, level)
+        + if level == node.level { amounts.here * (amounts.high - amounts.low) } else { 0 }
+  }
+
+  claim every level: Level {
+    balance(after, arriving, level, whole, diagram, odds)
+      == balance(before, arrived, level, whole, diagram, odds)
+  }
+
+  spec low = diagram.trees[node.low]
+  spec high = diagram.trees[node.high]
+  prove every level: Level {
+    balance(after, arriving, level, whole, diagram, odds)
+      == balance(before, arrived, level, whole, diagram, odds)
+  } by {
+    spec was = pending(arrived, level, diagram, odds)
+    spec now = pending(arriving, level, diagram, odds)
+    spec gain = if level == node.level { cases(high, odds, []) - cases(low, odds, []) } else { 0 }
+    spec rise = if level == node.level { amounts.high - amounts.low } else { 0 }
+    passing_on(node.level, low, high, level, amounts.here, amounts.to_low, amounts.to_high, odds)
+    prove slope_of(id, level, diagram, odds) == true_slope(:ask(node.level, low, high), level, odds)
+    prove was == now + amounts.here * gain
+    keeps_balance(
+      slope_at(before, level),
+      slope_at(after, level),
+      was,
+      now,
+      amounts.here,
+      rise,
+      gain,
+      whole,
+      cases(:leaf(true), odds, []),
+    )
+  }
+}
