@@ -62,7 +62,7 @@ pub fn Bounds.of(
   proved require @is_sound(causes, diagram, odds, scale)
     and set < causes.splits.size
     and observed < diagram.nodes.size
-  claim scale.whole == old scale.whole
+  claim scale.is_like(old scale)
   claim if succeeds {
     @is_sound(causes, diagram, odds, scale)
       and is_bound(

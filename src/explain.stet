@@ -109,7 +109,10 @@ pub fn leading(
     and observed < diagram.nodes.size
     and scale.is_sound(diagram, facts.odds)
   claim diagram.extends(old diagram)
-  claim if succeeds { scale.is_sound(diagram, facts.odds) }
+  claim if succeeds {
+    scale.is_sound(diagram, facts.odds) and scale.is_like(old scale)
+  }
+
   claim if succeeds {
     are_leading(result, count, diagram.trees[condition], diagram.trees[observed], facts)
   }
@@ -133,7 +136,7 @@ pub fn leading(
     invariant diagram.extends(old diagram)
       and search.is_sound(diagram, facts.odds, scale)
       and search.goal.observed == seen
-      and scale.whole == old scale.whole
+      and scale.is_like(old scale)
     invariant listed.size == found.size
       and found.size <= count
       and every at, each in found { each.describes(listed[at], seen, facts) }

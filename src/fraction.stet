@@ -13,6 +13,15 @@ pub spec fn Fraction.equals(self, numerator: Int, denominator: Int) -> Bool {
   @numerator.value() * denominator == @denominator.value() * numerator
 }
 
+pub proof fn Fraction.equals_too(self, other: Fraction, numerator: Int, denominator: Int) {
+  require @equals(other.numerator.value(), other.denominator.value())
+    and other.equals(numerator, denominator)
+  claim @equals(numerator, denominator)
+
+  prove other.denominator.value() * (@numerator.value() * denominator)
+    == other.denominator.value() * (@denominator.value() * numerator)
+}
+
 // This fraction less the other, multiplied by both denominators.
 pub spec fn Fraction.surplus(self, other: Fraction) -> Int {
   @numerator.value() * other.denominator.value() - other.numerator.value() * @denominator.value()
@@ -41,6 +50,8 @@ pub fn Fraction.compare(self, other: Fraction) -> Int {
 
 // Returns the larger fraction less the smaller.
 pub fn Fraction.distance(self, other: Fraction) -> Fraction {
+  claim result.equals(@surplus(other).abs(), @denominator.value() * other.denominator.value())
+
   if @denominator == other.denominator {
     return Fraction { numerator: gap(@numerator, other.numerator), denominator: @denominator }
   }
@@ -52,6 +63,8 @@ pub fn Fraction.distance(self, other: Fraction) -> Fraction {
 }
 
 fn gap(a: Nat, b: Nat) -> Nat {
+  claim result.value() == (a.value() - b.value()).abs()
+
   a.checked_sub(b) else b.checked_sub(a) else panic("one is the larger")
 }
 

@@ -1,5 +1,6 @@
 // What a condition means. The claims use these definitions, and the program never runs them.
 import ./causes { Part }
+import ./diagram { Level }
 import ./fraction { Fraction }
 import ./weights { Odds }
 
@@ -26,6 +27,10 @@ pub spec fn holds(tree: Tree, world: [Bool]) -> Bool {
 pub spec fn conjunction(a: Tree, b: Tree) -> Tree {
   claim every world: [Bool] {
     holds(result, world) == (holds(a, world) and holds(b, world))
+  }
+
+  claim every level: Level {
+    if never_asks(a, level) and never_asks(b, level) { never_asks(result, level) }
   }
 
   match a {

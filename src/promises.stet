@@ -1,6 +1,7 @@
 // What the solver promises about its results. The program never runs these definitions.
 import ./explain
 import ./facts { Facts }
+import ./influence { Question }
 import ./lemmas
 import ./ground { GroundAtom, GroundObservation, GroundQuery, Program }
 import ./meaning { Tree, cases, conjunction, holds, is_share }
@@ -71,8 +72,15 @@ pub spec fn is_answer_to(
   settings: Settings,
 ) -> Bool {
   opaque
-  is_share(answer.chance, conjunction(condition, observed), observed, facts.odds)
+  joint = conjunction(condition, observed)
+  is_share(answer.chance, joint, observed, facts.odds)
     and explain.are_leading(answer.explanations, settings.explanations, condition, observed, facts)
+    and influence.are_leading(
+      answer.influences,
+      settings.facts,
+      Question { joint, observed, odds: facts.odds },
+      facts.names,
+    )
 }
 
 // The answer is the right one for an instance of one of the queries.

@@ -95,7 +95,7 @@ pub fn Search.new(
   proved require set < causes.splits.size
     and observed < diagram.nodes.size
     and scale.is_sound(diagram, odds)
-  claim scale.whole == old scale.whole
+  claim scale.is_like(old scale)
   claim if succeeds {
     result.is_sound(diagram, odds, scale) and result.goal.observed == diagram.trees[observed]
   }
@@ -137,7 +137,7 @@ pub fn Search.next(
   edit budget: Budget,
 ) -> (List<Part>, Nat)? {
   proved require @is_sound(diagram, odds, scale)
-  claim diagram.extends(old diagram) and scale.whole == old scale.whole
+  claim diagram.extends(old diagram) and scale.is_like(old scale)
   claim if succeeds { @is_sound(diagram, odds, scale) }
   claim if succeeds and result is none {
     every cause: [Part] {
@@ -156,7 +156,7 @@ pub fn Search.next(
 
   loop {
     invariant diagram.extends(old diagram)
-      and scale.whole == old scale.whole
+      and scale.is_like(old scale)
       and @is_sound(diagram, odds, scale)
     invariant identical(@causes, old @causes) and @goal == old @goal
     invariant every cause: [Part] {
@@ -213,7 +213,7 @@ fn Search.expand(
   proved require @is_sound(diagram, odds, scale)
     and parent.is_right(@links, @causes, diagram, @goal)
     and parent.rest != only_empty
-  claim diagram.extends(old diagram) and scale.whole == old scale.whole
+  claim diagram.extends(old diagram) and scale.is_like(old scale)
   claim if succeeds { @is_sound(diagram, odds, scale) }
   claim if succeeds {
     every cause: [Part] {
@@ -275,7 +275,7 @@ fn Search.offer_with(
   proved require rest < @causes.splits.size
     and parent.meaning.can_take(part, @causes.families[rest])
   claim diagram.extends(old diagram)
-    and scale.whole == old scale.whole
+    and scale.is_like(old scale)
     and (old @links).is_prefix_of(@links)
   claim if succeeds { @is_sound(diagram, odds, scale) }
   claim if succeeds {
@@ -320,7 +320,7 @@ fn Search.offer(
 ) {
   proved require @is_sound(diagram, odds, scale)
     and candidate.is_right(@links, @causes, diagram, @goal)
-  claim scale.whole == old scale.whole and identical(@links, old @links)
+  claim scale.is_like(old scale) and identical(@links, old @links)
   claim if succeeds { @is_sound(diagram, odds, scale) }
   claim if succeeds {
     every cause: [Part] {

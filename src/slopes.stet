@@ -48,7 +48,7 @@ pub fn given_each_fact(
   edit budget: Budget,
 ) -> List<Split> {
   proved require scale.is_sound(diagram, odds) and root < diagram.nodes.size
-  claim scale.whole == old scale.whole and scale.levels == old scale.levels
+  claim scale.is_like(old scale)
   claim if succeeds {
     scale.is_sound(diagram, odds)
       and result.size == scale.levels.size
@@ -124,7 +124,7 @@ fn slopes_of(
   edit budget: Budget,
 ) -> Map<Level, Integer> {
   proved require scale.is_sound(diagram, odds) and root < diagram.nodes.size
-  claim scale.whole == old scale.whole and scale.levels == old scale.levels
+  claim scale.is_like(old scale)
   claim if succeeds { scale.is_sound(diagram, odds) }
   claim if succeeds {
     every level: Level {
@@ -139,9 +139,7 @@ fn slopes_of(
   ids = diagram.reachable([root], edit budget)
   spec whole = scale.whole.value()
   for at, id in ids {
-    invariant scale.is_sound(diagram, odds)
-      and scale.whole == old scale.whole
-      and scale.levels == old scale.levels
+    invariant scale.is_sound(diagram, odds) and scale.is_like(old scale)
     invariant every next, _ in arriving { next <= yes or ids[at..].has(next) }
     invariant every level: Level {
       balance(slopes, arriving, level, whole, diagram, odds)
@@ -166,7 +164,7 @@ fn visit(
   edit budget: Budget,
 ) {
   proved require scale.is_sound(diagram, odds) and yes < id < diagram.nodes.size
-  claim scale.whole == old scale.whole and scale.levels == old scale.levels
+  claim scale.is_like(old scale)
   claim if succeeds {
     scale.is_sound(diagram, odds) and every next, _ in arriving {
       next == diagram.nodes[id].low

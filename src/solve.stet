@@ -5,7 +5,7 @@ import ./diagram { Diagram, Id, TooManyFacts, no, yes }
 import ./explain { Explanation }
 import ./fraction { Fraction }
 import ./ground { GroundObservation, GroundQuery, Program }
-import ./influence { Influence }
+import ./influence { Influence, Question }
 import ./lemmas
 import ./meaning { Tree, conjunction, is_share }
 import ./model { Observation }
@@ -15,7 +15,7 @@ import ./promises {
   means_observed, shows,
 }
 import ./proofs { Proofs }
-import ./weights { Weighed }
+import ./weights
 
 pub data Settings {
   steps: Steps,
@@ -223,31 +223,6 @@ fn Solver.smallest_conflict(edit self, conditions: [Id]) -> List<Int> {
   culprits.sorted()
 }
 
-fn Solver.weigh_given(edit self, condition: Id, observed: Id) -> Weighed {
-  claim if succeeds {
-    result.scale.is_sound(@diagram, @proofs.facts.odds) and result.joint < @diagram.nodes.size
-  }
-
-  claim if succeeds {
-    is_share(
-      result.chance,
-      conjunction(@diagram.trees[condition], @diagram.trees[observed]),
-      @diagram.trees[observed],
-      @proofs.facts.odds,
-    )
-  }
-
-  weighed =
-    weights.weigh_given(edit @diagram, @proofs.facts.odds, condition, observed, edit @budget)
-  proof lemmas.same_worlds_have_same_cases(
-    @diagram.trees[weighed.joint],
-    conjunction(@diagram.trees[condition], @diagram.trees[observed]),
-    @proofs.facts.odds,
-    [],
-  )
-  weighed
-}
-
 fn Solver.answer_all(
   edit self,
   program: Program,
@@ -354,7 +329,22 @@ fn Solver.answer(edit self, name: Str, condition: Id, observed: Id, settings: Se
     )
   }
 
-  var weighed = during(:answering(name), () => @weigh_given(condition, observed))
+  var weighed = during(
+    :answering(name),
+    () => weights.weigh_given(edit @diagram, @proofs.facts.odds, condition, observed, edit @budget),
+  )
+  spec question = Question {
+    joint: conjunction(@diagram.trees[condition], @diagram.trees[observed]),
+    observed: @diagram.trees[observed],
+    odds: @proofs.facts.odds,
+  }
+
+  proof lemmas.same_worlds_have_same_cases(
+    @diagram.trees[weighed.joint],
+    question.joint,
+    question.odds,
+    [],
+  )
   explanations = during(:explaining(name), () => {
     explain.leading(
       edit @diagram,
@@ -367,6 +357,7 @@ fn Solver.answer(edit self, name: Str, condition: Id, observed: Id, settings: Se
     )
   })
 
+  asked: ProofOnly<Question> = proof_only(question)
   influences = during(:ranking(name), () => {
     influence.leading(
       @diagram,
@@ -376,6 +367,7 @@ fn Solver.answer(edit self, name: Str, condition: Id, observed: Id, settings: Se
       observed,
       settings.facts,
       edit @budget,
+      asked,
     )
   })
 

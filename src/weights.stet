@@ -7,7 +7,7 @@ import ./budget { Budget }
 import ./diagram { Diagram, Id, Level, TooManyFacts, max_facts, no, yes }
 import ./fraction { Fraction, divide_exactly }
 import ./lemmas
-import ./meaning { cases, holds, is_chance, is_share }
+import ./meaning { Tree, cases, holds, is_chance, is_share, never_asks }
 
 // A fact happens in `happens` out of every `total` cases, and doesn't in the other `misses`.
 pub type Odds { pub readonly happens: Nat, pub readonly misses: Nat, pub readonly total: Nat }
@@ -59,7 +59,15 @@ pub type Weights {
   known: Map<Id, Nat> = Map(),
 }
   claim @whole.value() > 0
-  claim every method { @whole == old @whole and @levels == old @levels }
+  claim every j in 0..@levels.size {
+    every i in 0..j { @levels[i] != @levels[j] }
+  }
+  claim every method { @is_like(old self) }
+
+// Only the saved weights differ.
+pub spec fn Weights.is_like(self, other: Weights) -> Bool {
+  @whole == other.whole and @levels == other.levels
+}
 
 // Every saved weight is right.
 pub spec fn Weights.is_sound(self, diagram: Diagram, odds: [Odds]) -> Bool {
@@ -78,12 +86,50 @@ pub proof fn Weights.stays_sound(self, before: Diagram, after: Diagram, odds: [O
   claim @is_sound(after, odds)
 }
 
+// The condition asks about no facts but these.
+pub spec fn covers(levels: [Level], tree: Tree) -> Bool {
+  every level: Level { levels.has(level) or never_asks(tree, level) }
+}
+
+proof fn reachable_levels_cover(diagram: Diagram, ids: [Id], levels: [Level], id: Id) {
+  require diagram.is_closed(ids) and (id <= yes or ids.has(id))
+  require every each in ids { levels.has(diagram.nodes[each].level) }
+  decreases id
+  claim covers(levels, diagram.trees[id])
+
+  if id > yes {
+    reachable_levels_cover(diagram, ids, levels, diagram.nodes[id].low)
+    reachable_levels_cover(diagram, ids, levels, diagram.nodes[id].high)
+  }
+}
+
+fn levels_of(diagram: Diagram, ids: [Id]) -> List<Level> {
+  claim every id in ids {
+    id < diagram.nodes.size and result.has(diagram.nodes[id].level)
+  }
+
+  claim every j in 0..result.size {
+    every i in 0..j { result[i] != result[j] }
+  }
+
+  Set.of(ids.map(id => diagram.level(id))).keys().sorted()
+}
+
 // Prepares to weigh conditions that only ask about facts that the roots do. `odds` is by level.
 pub fn Weights.new(diagram: Diagram, odds: [Odds], roots: [Id], edit budget: Budget) -> Weights {
   claim if succeeds { result.is_sound(diagram, odds) }
+  claim if succeeds {
+    every root in roots {
+      root < diagram.nodes.size and covers(result.levels, diagram.trees[root])
+    }
+  }
 
-  levels =
-    Set.of(diagram.reachable(roots, edit budget).map(id => diagram.level(id))).keys().sorted()
+  ids = diagram.reachable(roots, edit budget)
+  levels = levels_of(diagram, ids)
+  prove every root in roots { covers(levels, diagram.trees[root]) } by {
+    reachable_levels_cover(diagram, ids, levels, root)
+  }
+
   if levels.size > max_facts { fail TooManyFacts {} }
 
   var whole = Nat.from_u64(1)
@@ -176,7 +222,12 @@ pub fn weigh_given(
 ) -> Weighed {
   require observed != no
   claim diagram.extends(old diagram)
-  claim if succeeds { result.scale.is_sound(diagram, odds) }
+  claim if succeeds {
+    result.scale.is_sound(diagram, odds)
+      and covers(result.scale.levels, diagram.trees[condition])
+      and covers(result.scale.levels, diagram.trees[observed])
+  }
+
   claim if succeeds {
     result.joint < diagram.nodes.size and every world: [Bool] {
       holds(diagram.trees[result.joint], world)
