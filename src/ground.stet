@@ -20,7 +20,11 @@ pub data GroundAtom {
   bodies: List<Body> = [],
 }
 
-pub fn GroundAtom.is_uncertain_fact(self) -> Bool { not @chance.is_zero() and not @chance.is_one() }
+pub fn GroundAtom.is_uncertain_fact(self) -> Bool {
+  claim result == (not @chance.equals(0, 1) and not @chance.equals(1, 1))
+
+  not @chance.is_zero() and not @chance.is_one()
+}
 
 // The atoms that the bodies mention, which may repeat.
 pub fn GroundAtom.conditions(self) -> List<Int> {

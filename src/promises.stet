@@ -1,9 +1,9 @@
 // What the solver promises about its results. The program never runs these definitions.
 import ./explain
 import ./facts { Facts }
+import ./ground { GroundAtom, GroundObservation, GroundQuery, Program }
 import ./influence { Question }
 import ./lemmas
-import ./ground { GroundAtom, GroundObservation, GroundQuery, Program }
 import ./meaning { Tree, cases, conjunction, holds, is_share }
 import ./outcomes { Outcome, covers_every_world, means }
 import ./solve { Answer, Impossible, Settings, Solution }
@@ -130,6 +130,7 @@ pub spec fn is_solution_by(
 ) -> Bool {
   facts.belong_to(program.atoms)
     and covers_every_world(program.atoms, facts.atoms)
+    and solution.observations == program.observations.map(seen => seen.observation)
     and means_observed(observed, program, facts.atoms)
     and is_share(solution.observed_chance, observed, :leaf(true), facts.odds)
     and (every answer in solution.answers { is_answer(answer, program, facts, observed, settings) })
