@@ -56,22 +56,17 @@ fn random_rule(edit rng: random.Rng) -> Rule {
   predicate = pick(edit rng, Predicate.all.filter(each => each.layer > 0))
   below = Predicate.all.filter(each => each.layer < predicate.layer)
   usable = Predicate.all.filter(each => each.layer <= predicate.layer)
-  needed = List.filled_by(pick(edit rng, [1, 1, 2, 2, 3, 3]), _ => random_atom(edit rng, usable, [
-    0,
-    3,
-    3,
-    4,
-    4,
-    5,
-    anything,
-  ]))
+  needed = List.filled_by(
+    pick(edit rng, [0, 1, 1, 2, 2, 3, 3]),
+    _ => random_atom(edit rng, usable, [0, 3, 3, 4, 4, 5, anything]),
+  )
 
   bound = needed.flat_map(atom => atom.terms).filter(term => term != anything) + [rng.below(3)]
   Rule {
     head: random_atom(edit rng, [predicate], bound),
     needed,
     denied: List.filled_by(
-      pick(edit rng, [0, 0, 1, 1, 2]),
+      if needed.is_empty() { 1 } else { pick(edit rng, [0, 0, 1, 1, 2]) },
       _ => random_atom(edit rng, below + [predicate, predicate], bound),
     ),
     distinct: List.filled_by(rng.below(4) / 3, _ => (pick(edit rng, bound), pick(edit rng, bound))),

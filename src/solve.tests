@@ -1,3 +1,4 @@
+import big { Nat }
 import random
 import ./helpers
 import ./samples { Numbers, Sample, World, cases_where, observed_cases, ratio_text }
@@ -37,6 +38,22 @@ test "observations change the chances" {
   expect chances("{two_pumps} observe not stopped(a). query stopped(P).")
     == ["stopped(a) 0", "stopped(b) 3/10"]
   expect solved("{two_pumps} observe flood.").observed_chance == Fraction.of(77, 500)
+}
+
+test "a river of 300 gates on three shared supplies has the chance that algebra gives" {
+  gates = List.filled_by(300, i => "0.97::jam({i}). next({i}, {i + 1}). supply({i}, {i % 3}).")
+  river = """
+    0.01::cut(0). 0.01::cut(1). 0.01::cut(2). wet(0). {gates.join(" ")}
+    open(X) :- jam(X).
+    open(X) :- supply(X, S), cut(S).
+    wet(Y) :- wet(X), next(X, Y), open(X).
+    query wet(300).
+    """
+
+  // For each supply, either it's cut or all of its 100 gates jam.
+  hundred = Nat.from_u64(100)
+  each_supply = hundred.pow(100).add(Nat.from_u64(99).mul(Nat.from_u64(97).pow(100)))
+  expect chances(river) == ["wet(300) {ratio_text(each_supply.pow(3), hundred.pow(303))}"]
 }
 
 test "a query that nothing can satisfy has a chance of 0" {
@@ -142,6 +159,17 @@ test "repeating rules, anywhere and with other variables, changes no answer" (se
   }
 
   expect solved(repeated) == once
+}
+
+test "a fact that's written twice is one event" (seed: u64, numbers: Numbers) {
+  set_time_limit(120s)
+  text = Sample(seed, numbers).text()
+  once = solved(text) catch Impossible(_) { return }
+  respelled = text.lines()
+    .filter(line => line.contains("::"))
+    .map(fact => fact.replace("/", "0/").replace("::", "0::"))
+
+  expect solved("{text} {respelled.join(" ")}") == once
 }
 
 test "many of the samples have uncertain answers, with observations too" {
