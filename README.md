@@ -58,10 +58,14 @@ Every chance is given the observations. The fraction is exact, and the percentag
 
 ## Too large
 
-A model is refused if it takes more than 20 million steps, which is about 5 seconds and under 2 GB.
-`--limit 100` allows 100 million, with time and memory to match. It's also refused if one answer
-depends on more than 10,000 uncertain facts. Shape matters more than size: a tree of 1,000
-tributaries takes a moment, while a grid fits up to about 12 by 12, or 6 by 6 if it flows both ways.
+A model is refused if it takes more than 20 million steps. How long those take depends on the model
+and the machine: the slowest that were measured took 7 to 13 seconds and up to 1.7 GB. `--limit 100`
+allows 100 million, with time and memory to match. It's also refused if one answer depends on more
+than 10,000 uncertain facts.
+
+Shape matters more than size. A tree of 1,000 tributaries takes a moment, while a grid fits up to
+about 12 by 12, or 6 by 6 if it flows both ways. Each cause that's shared all along a river doubles
+the work, so 300 districts fit with their gates spread over 10 power supplies, but not over 20.
 
 ## What's proved, and what's only tested
 

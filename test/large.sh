@@ -50,3 +50,12 @@ expect_result 0 'wet(24): about 97.56% ('
 awk 'BEGIN { for (i = 0; i < 900; i++) print "0.5::gate(" i % 30 ", " int(i / 30) ")." }' > model
 echo "$spreading query wet(5)." >> model
 expect_result 4 'it ran out of steps while answering wet(5)' --limit 2
+
+# A river of 300 districts whose gates share 20 power supplies uses up the default limit. It's among
+# the slowest ways to do so, and README.md's figures for time and memory come from such models.
+awk 'BEGIN {
+  for (i = 0; i < 20; i++) print "0.01::power_cut(" i ")."
+  for (i = 0; i < 300; i++) print "0.02::gate(" i ", " i + 1 "). feeds(" i % 20 ", " i ", " i + 1 ")."
+}' > model
+echo "gate(X, Y) :- feeds(S, X, Y), power_cut(S). $spreading query wet(300)." >> model
+expect_result 4 'it ran out of steps while answering wet(300)'
