@@ -288,9 +288,6 @@ proof fn skips_earlier_levels(diagram: Diagram, id: Id, level: Level) {
   spec node = diagram.nodes[id]
   if node.level > level {
     lemmas.never_asks_above(diagram.trees[id], node.level, level)
-  } else if node.level == level {
-    lemmas.never_asks_above(diagram.trees[node.low], diagram.nodes[node.low].level, level)
-    lemmas.never_asks_above(diagram.trees[node.high], diagram.nodes[node.high].level, level)
   }
 }
 

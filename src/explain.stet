@@ -119,10 +119,7 @@ pub fn leading(
 
   spec query = diagram.trees[condition]
   spec seen = diagram.trees[observed]
-  if count == 0 or condition == yes {
-    proof nothing_to_list(count, query, seen, facts)
-    return []
-  }
+  if count == 0 or condition == yes { return [] }
 
   var all_causes = Causes(), found = List<Explanation>()
   set = all_causes.of(edit diagram, condition, edit budget)
@@ -157,7 +154,6 @@ pub fn leading(
     spec listed = listed + [cause]
   }
 
-  prove Listing { causes: listed }.lists(found, count, query, seen, facts)
   found
 }
 

@@ -17,9 +17,6 @@ pub proof fn Fraction.equals_too(self, other: Fraction, numerator: Int, denomina
   require @equals(other.numerator.value(), other.denominator.value())
     and other.equals(numerator, denominator)
   claim @equals(numerator, denominator)
-
-  prove other.denominator.value() * (@numerator.value() * denominator)
-    == other.denominator.value() * (@denominator.value() * numerator)
 }
 
 // This fraction less the other, multiplied by both denominators.
@@ -174,9 +171,6 @@ proof fn leaves_room_to_round_up(numerator: Int, denominator: Int, unit: Int, di
   require denominator > 0 and 0 <= numerator * 10_000 <= denominator * 9999
   require unit >= 10_000 and digits * denominator <= numerator * unit
   claim digits + 1 < unit or (digits + 1 == unit and digits * denominator == numerator * unit)
-
-  prove numerator * 10_000 * unit <= denominator * 9999 * unit
-  prove digits * 10_000 <= 9999 * unit
 }
 
 // Writes a chance as a percentage, and says so if that's rounded.

@@ -108,25 +108,23 @@ pub fn leading(
     and weights.covers(scale.levels, question.observed)
   claim if succeeds { are_leading(result, count, question, facts.names) }
 
-  if count == 0 {
-    prove are_widest([], 0, question)
-    return []
-  }
+  if count == 0 { return [] }
 
   joint_weights = slopes.given_each_fact(diagram, facts.odds, edit scale, joint, edit budget)
   observed_weights = slopes.given_each_fact(diagram, facts.odds, edit scale, observed, edit budget)
   var best = List<Ranked>()
   spec var seen: List<Ranked> = []
   for at, level in scale.levels {
+    // `seen` has each fact so far that matters, and `best` has the widest of those.
     invariant is_best_of(best, seen, count)
-    invariant every ranked in seen {
-      ranked.is_right(question, facts.names) and scale.levels[..at].has(ranked.level)
-    }
-
     invariant every done in scale.levels[..at] {
       if question.matters(done) {
         any ranked in seen { ranked.level == done }
       }
+    }
+
+    invariant every ranked in seen {
+      ranked.is_right(question, facts.names) and scale.levels[..at].has(ranked.level)
     }
 
     (part, whole) = (joint_weights[at], observed_weights[at])
@@ -196,7 +194,5 @@ fn keep_best(
   at = best.partition_point(other => other.is_before(ranked))
   proof inserting_keeps_order(best, at, ranked)
   best.insert(at, ranked)
-  spec longer = best
   best.truncate(count)
-  proof truncating_keeps_best(old best, longer, best, at, seen, count)
 }

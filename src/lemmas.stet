@@ -131,6 +131,7 @@ pub proof fn mixing_gives_the_chance(
     is_chance(weight, whole, :ask(level, low, high), odds)
   }
 
+  // Neither branch asks about the fact again.
   never_asks_above(low, level + 1, level)
   never_asks_above(high, level + 1, level)
   cases_of_a_question(level, low, high, odds, [])
@@ -154,10 +155,7 @@ pub proof fn assuming_adds_the_cause(cause: [Part], tree: Tree, level: Int) {
     never_asks(assuming(cause, tree), level)
   }
 
-  if cause.size > 0 {
-    assuming_adds_the_cause(cause[1..], tree, level)
-    prove every i in 1..cause.size { cause[i] == cause[1..][i - 1] }
-  }
+  if cause.size > 0 { assuming_adds_the_cause(cause[1..], tree, level) }
 }
 
 pub proof fn cases_of_a_silent_cause(

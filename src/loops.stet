@@ -53,7 +53,6 @@ fn Way.evaluate(self, values: Map<Int, Id>, edit diagram: Diagram, edit budget: 
 
   budget.spend(1 + @unknowns.size)
   parts = @unknowns.map(atom => values[atom]) + [@condition]
-  prove parts[@unknowns.size] == @condition
   prove every at, atom in @unknowns { values.get(atom) == parts[at] }
   diagram.all_of(parts, edit budget)
 }

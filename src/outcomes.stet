@@ -81,10 +81,6 @@ pub proof fn repeating_rules_changes_nothing(
   }
 
   claim outcome.obeys(repeated) == outcome.obeys(program)
-
-  prove every atom in 0..program.size {
-    outcome.has_reason(repeated, atom) == outcome.has_reason(program, atom)
-  }
 }
 
 // A loop proves nothing by itself: if every way to prove any of some atoms needs one of them, then

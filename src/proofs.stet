@@ -116,19 +116,13 @@ fn Proofs.untangle_loop(edit self, atom: Int, edit diagram: Diagram, edit budget
 
   var equations = List<Equation>()
   for member in @loop_of(atom).sorted_by(member => -@steps[member]) {
-    invariant diagram.extends(old diagram) and @is_sound(diagram)
     invariant every equation in equations { is_right(equation, diagram, @atoms, @facts.atoms) }
 
     equations.push(@equation_of(member, edit diagram, edit budget))
   }
 
   untangled = loops.untangle(equations, edit diagram, edit budget)
-  prove every equation in untangled { is_right(equation, diagram, @atoms, @facts.atoms) }
-  for equation in untangled {
-    invariant @is_sound(diagram) and identical(@facts, old @facts) and @atoms == old @atoms
-
-    @equations[equation.atom] = equation
-  }
+  for equation in untangled { @equations[equation.atom] = equation }
 }
 
 fn Proofs.equation_of(self, atom: Int, edit diagram: Diagram, edit budget: Budget) -> Equation {

@@ -155,10 +155,6 @@ pub fn Search.next(
   }
 
   loop {
-    invariant diagram.extends(old diagram)
-      and scale.is_like(old scale)
-      and @is_sound(diagram, odds, scale)
-    invariant identical(@causes, old @causes) and @goal == old @goal
     invariant every cause: [Part] {
       if @goal.cases(cause) > 0 { @waiting(cause) == (old self).waiting(cause) }
     }

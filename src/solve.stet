@@ -94,14 +94,11 @@ fn solve_program(program: Program, settings: Settings, take budget: Budget) -> S
   spec tree = solver.diagram.trees[observed]
   proof promises.cases_make_it_possible(tree, program, solver.proofs.facts)
   answers = solver.answer_all(program, observed, settings)
-  solution = Solution {
+  Solution {
     observations: program.observations.map(each => each.observation),
     observed_chance,
     answers,
   }
-
-  prove promises.is_solution_by(solution, program, solver.proofs.facts, tree, settings)
-  solution
 }
 
 fn during<T>(take task: Task, work: fn() -> T fails OutOfSteps | TooManyFacts) -> T {
@@ -145,10 +142,6 @@ fn Solver.observe(edit self, program: Program) -> Id {
   impossible = Impossible { observations: culprits.map(at => program.observations[at].observation) }
   prove every world: [Bool] {
     any at in culprits { not @diagram.is_true(seen[at], world) }
-  }
-
-  prove every at in culprits {
-    impossible.observations.has(program.observations[at].observation)
   }
 
   proof promises.conflict_holds_for_any_order(impossible, program, @proofs.facts.atoms)
@@ -259,16 +252,6 @@ fn Solver.answer_all(
     spec earlier = answers
     for i, (name, condition) in instances {
       invariant @follows(start)
-      invariant every key, answer in answers {
-        answer.name == key
-          and is_answer(
-            answer,
-            program,
-            old @proofs.facts,
-            (old @diagram).trees[observed],
-            settings,
-          )
-      }
 
       invariant (every key, _ in earlier { answers.has(key) })
         and every done in instances[..i] { answers.has(done.0) }
@@ -296,12 +279,6 @@ fn Solver.instances(edit self, query: GroundQuery) -> List<(Text, Id)> {
 
   var found = List<(Text, Id)>()
   for at, atom in query.atoms {
-    invariant @proofs.is_sound(@diagram) and @follows(old self)
-    invariant every (name, id) in found {
-      id < @diagram.nodes.size
-        and is_instance(name, @diagram.trees[id], query, old @proofs.atoms, old @proofs.facts.atoms)
-    }
-
     invariant every done in query.atoms[..at] {
       means(:leaf(false), done, old @proofs.atoms, old @proofs.facts.atoms)
         or ((old @proofs.atoms).get(done) is some(known)

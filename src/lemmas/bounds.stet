@@ -28,10 +28,6 @@ proof fn part_is_within(
   require share > 0 and total > 0 and all > 0 and total * count == share * rest
   require rest * whole <= bound * all and bound * share <= best * total
   claim count * whole <= best * all
-
-  prove share * (rest * whole) <= share * (bound * all)
-  prove (bound * share) * all <= (best * total) * all
-  prove total * (count * whole) <= total * (best * all)
 }
 
 proof fn mix_is_within(
@@ -52,11 +48,9 @@ proof fn mix_is_within(
     <= best * odds.total.value()
   claim count * whole <= best * all
 
-  prove odds.misses.value() * (low * whole) <= odds.misses.value() * (low_bound * all)
   prove odds.happens.value() * (high * whole) <= odds.happens.value() * (high_bound * all)
   prove (low_bound * odds.misses.value() + high_bound * odds.happens.value()) * all
     <= (best * odds.total.value()) * all
-  prove odds.total.value() * (count * whole) <= odds.total.value() * (best * all)
 }
 
 proof fn bound_of_a_split(

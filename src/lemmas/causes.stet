@@ -25,9 +25,7 @@ proof fn some_world_fits(cause: [Part], from: Int) {
   decreases cause.size
   claim any world: [Bool] { fits(world, cause, none) }
 
-  if cause.size == 0 {
-    prove fits([], cause, none)
-  } else {
+  if cause.size > 0 {
     some_world_fits(cause[1..], cause[0].level + 1)
     prove every world: [Bool] {
       if fits(world, cause[1..], none) {
@@ -47,12 +45,6 @@ pub proof fn causes_of_leaves() {
   } by {
     some_world_fits(cause, 0)
   }
-
-  prove every cause: [Part] {
-    if cause.size > 0 { not is_minimal_cause(cause, :leaf(true)) }
-  } by {
-    prove guarantees(cause, :leaf(true), cause[0].level)
-  }
 }
 
 // If a cause guarantees a condition, then it does so whatever it says of a fact that's never asked.
@@ -65,15 +57,9 @@ proof fn unasked_part_is_spare(cause: [Part], tree: Tree) {
       if fits(world, cause, cause[0].level) { holds(tree, world) }
     } by {
       spec other = changed(world, cause[0].level, cause[0].happens)
-      prove every i in 1..cause.size {
-        cause[i] == cause[1..][i - 1] and cause[i].level != cause[0].level
-      }
 
-      prove fits(other, cause, none)
       lemmas.holds_ignores(tree, cause[0].level, world, other)
     }
-
-    prove guarantees(cause, tree, cause[0].level)
   }
 }
 
@@ -96,17 +82,6 @@ proof fn silence_needs_both(level: Level, low: Tree, high: Tree, cause: [Part], 
   }
 }
 
-proof fn first_part_fits(cause: [Part], left_out: Int?) {
-  require cause.size > 0
-  claim every world: [Bool] {
-    fits(world, cause, left_out)
-      == (fits(world, cause[1..], left_out)
-        and (left_out == cause[0].level or happens_in(world, cause[0].level) == cause[0].happens))
-  }
-
-  prove every i in 1..cause.size { cause[i] == cause[1..][i - 1] }
-}
-
 // One that says how it goes only has to guarantee that branch.
 proof fn a_part_picks_a_branch(low: Tree, high: Tree, cause: [Part], left_out: Int?) {
   require cause.size > 0 and is_rising(cause, 0) and left_out != cause[0].level
@@ -115,14 +90,11 @@ proof fn a_part_picks_a_branch(low: Tree, high: Tree, cause: [Part], left_out: I
     == guarantees(cause[1..], if cause[0].happens { high } else { low }, left_out)
 
   spec branch = if cause[0].happens { high } else { low }
-  first_part_fits(cause, left_out)
   if guarantees(cause, :ask(cause[0].level, low, high), left_out) {
     prove every world: [Bool] {
       if fits(world, cause[1..], left_out) { holds(branch, world) }
     } by {
       spec other = changed(world, cause[0].level, cause[0].happens)
-      prove fits(other, cause[1..], left_out)
-      prove fits(other, cause, left_out)
       lemmas.holds_ignores(branch, cause[0].level, world, other)
     }
   }
@@ -145,25 +117,15 @@ proof fn cause_with_the_top_fact(low: Tree, high: Tree, both: Tree, cause: [Part
   spec rest = cause[1..]
   spec tree: Tree = :ask(level, low, high)
   spec branch = if cause[0].happens { high } else { low }
-  prove is_rising(rest, 0)
   a_part_picks_a_branch(low, high, cause, none)
-  prove every part in rest {
-    guarantees(cause, tree, part.level) == guarantees(rest, branch, part.level)
-  } by {
-    a_part_picks_a_branch(low, high, cause, part.level)
-  }
 
   prove guarantees(cause, tree, level) == guarantees(rest, both, none) by {
-    first_part_fits(cause, level)
-    prove every world: [Bool] { fits(world, cause, level) == fits(world, rest, none) }
     silence_needs_both(level, low, high, rest, none)
   }
 
   prove every part in rest {
     if guarantees(rest, both, part.level) { guarantees(rest, branch, part.level) }
   }
-
-  prove every i in 1..cause.size { cause[i] == rest[i - 1] }
 }
 
 proof fn cause_without_the_top_fact(
@@ -183,21 +145,10 @@ proof fn cause_without_the_top_fact(
 
   spec tree: Tree = :ask(level, low, high)
   if cause.size > 0 and cause[0].level < level {
-    lemmas.never_asks_above(tree, level, cause[0].level)
     lemmas.never_asks_above(both, level, cause[0].level)
     unasked_part_is_spare(cause, tree)
-    unasked_part_is_spare(cause, both)
   } else if is_rising(cause, 0) {
-    prove is_rising(cause, level + 1)
-    lemmas.never_asks_above(low, level + 1, level)
-    lemmas.never_asks_above(high, level + 1, level)
     silence_needs_both(level, low, high, cause, none)
-    prove guarantees(cause, tree, none) == guarantees(cause, both, none)
-    prove every part in cause {
-      guarantees(cause, tree, part.level) == guarantees(cause, both, part.level)
-    } by {
-      silence_needs_both(level, low, high, cause, part.level)
-    }
   }
 }
 
@@ -221,8 +172,6 @@ proof fn causes_of_a_question(
   require is_difference(misses, of_low, silent) and is_difference(happens, of_high, silent)
   claim lists_causes(:split(level, silent, misses, happens), :ask(level, low, high))
 
-  lemmas.never_asks_above(low, level + 1, level)
-  lemmas.never_asks_above(high, level + 1, level)
   prove every cause: [Part] {
     Family.split(level, silent, misses, happens).has(cause)
       == is_minimal_cause(cause, :ask(level, low, high))
@@ -235,8 +184,6 @@ proof fn causes_of_a_question(
       spec branch = if cause[0].happens { high } else { low }
       lemmas.never_asks_above(branch, level + 1, cause[1].level)
       unasked_part_is_spare(cause[1..], branch)
-    } else {
-      prove not is_rising(cause[1..], 0)
     }
   }
 }

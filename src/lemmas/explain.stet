@@ -13,13 +13,9 @@ proof fn weights_give_the_chance(
   require chance.equals(weight, goal.whole * observed_weight)
   claim chance.equals(goal.cases(cause), cases(goal.observed, goal.odds, []))
 
-  spec all = cases(:leaf(true), goal.odds, [])
   spec square = goal.whole * goal.whole
   spec above = chance.numerator.value()
   spec below = chance.denominator.value()
-  prove square * (above * cases(goal.observed, goal.odds, []))
-    == above * (goal.whole * observed_weight) * all
-  prove square * (below * goal.cases(cause)) == below * weight * all
   prove square > 0
     and square * (above * cases(goal.observed, goal.odds, []))
       == square * (below * goal.cases(cause))
@@ -44,14 +40,4 @@ proof fn the_next_is_likeliest(
   }
 
   claim are_likeliest(listed + [next], condition, observed, odds)
-
-  prove every at in 0..=listed.size { (listed + [next])[..at] == listed[..at] }
-}
-
-proof fn nothing_to_list(count: Int, condition: Tree, observed: Tree, facts: Facts) {
-  require count == 0 or (count > 0 and condition == :leaf(true))
-  claim are_leading([], count, condition, observed, facts)
-
-  causes.causes_of_leaves()
-  prove Listing { causes: [] }.lists([], count, condition, observed, facts)
 }

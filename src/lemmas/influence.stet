@@ -14,8 +14,6 @@ proof fn at_least_is_transitive(a: Fraction, b: Fraction, c: Fraction) {
   claim is_at_least(a, c)
 
   prove a.surplus(b) * c.denominator.value() >= 0 and b.surplus(c) * a.denominator.value() >= 0
-  prove a.surplus(c) * b.denominator.value()
-    == a.surplus(b) * c.denominator.value() + b.surplus(c) * a.denominator.value()
 }
 
 spec fn is_in_order(best: [Ranked]) -> Bool {
@@ -45,52 +43,6 @@ proof fn inserting_keeps_order(best: [Ranked], at: Int, ranked: Ranked) {
   require at == 0 or is_at_least(best[at - 1].gap, ranked.gap)
   require at == best.size or is_at_least(ranked.gap, best[at].gap)
   claim is_in_order(best[..at] + [ranked] + best[at..])
-
-  prove every i in 0..at { is_at_least(best[i].gap, ranked.gap) } by {
-    prove i == at - 1 or is_at_least(best[i].gap, best[at - 1].gap)
-  }
-
-  prove every i in at..best.size { is_at_least(ranked.gap, best[i].gap) } by {
-    prove i == at or is_at_least(best[at].gap, best[i].gap)
-  }
-}
-
-proof fn truncating_keeps_best(
-  before: [Ranked],
-  longer: [Ranked],
-  best: [Ranked],
-  at: Int,
-  seen: [Ranked],
-  count: Int,
-) {
-  require is_best_of(before, seen, count)
-    and 0 <= at <= before.size
-    and longer.size == before.size + 1
-  require longer == before[..at] + [longer[at]] + before[at..] and is_in_order(longer)
-  require best == longer[..min(count, longer.size)]
-  claim is_best_of(best, seen + [longer[at]], count)
-
-  prove every i, kept in before {
-    longer[if i < at { i } else { i + 1 }] == kept
-  }
-
-  prove every i, kept in longer {
-    i == at or before[if i < at { i } else { i - 1 }] == kept
-  }
-
-  prove every kept in best { (seen + [longer[at]]).has(kept) }
-  prove every ranked in longer {
-    best.has(ranked)
-      or (best.size == count and every kept in best { is_at_least(kept.gap, ranked.gap) })
-  }
-
-  prove every ranked in seen {
-    if not before.has(ranked) {
-      best.size == count and every kept in best { is_at_least(kept.gap, ranked.gap) }
-    }
-  } by {
-    prove at == before.size or is_at_least(longer[at].gap, before[at].gap)
-  }
 }
 
 spec fn Ranked.is_right(self, question: Question, names: [Text]) -> Bool {
@@ -120,8 +72,6 @@ proof fn same_worlds_split_alike(
     cases_when(tree, level, happens, odds) == cases_when(same, level, happens, odds)
   } by {
     spec cause = [Part { level, happens }][..]
-    lemmas.assuming_adds_the_cause(cause, tree, level)
-    lemmas.assuming_adds_the_cause(cause, same, level)
     lemmas.same_worlds_have_same_cases(assuming(cause, tree), assuming(cause, same), odds, [])
   }
 }
@@ -139,9 +89,6 @@ proof fn in_proportion(
     and part * left == right * part_cases
     and whole * left == right * whole_cases
   claim part * whole_cases == whole * part_cases and (whole > 0) == (whole_cases > 0)
-
-  prove right * (part * whole_cases) == right * (whole * part_cases)
-  prove (whole > 0) == (whole * left > 0) and (whole_cases > 0) == (right * whole_cases > 0)
 }
 
 proof fn weights_give_answers(
@@ -223,10 +170,8 @@ proof fn gaps_compare_alike(a: Ranked, b: Ranked, question: Question) {
   spec below = a.gap.denominator.value() * b.gap.denominator.value()
   spec lead =
     question.gap(a.level) * question.unit(b.level) - question.gap(b.level) * question.unit(a.level)
-  prove question.unit(a.level) > 0 and question.unit(b.level) > 0
   prove units > 0 and below > 0
   prove a.gap.surplus(b.gap) * units == below * lead
-  prove (a.gap.surplus(b.gap) >= 0) == (lead >= 0)
 }
 
 proof fn unasked_fact_does_not_matter(level: Level, question: Question) {
@@ -261,14 +206,6 @@ proof fn unasked_fact_does_not_matter(level: Level, question: Question) {
     spec observed = cases(question.observed, question.odds, [])
     shares_of_one(question.part(level, true), question.part(level, false), joint, odds)
     shares_of_one(question.whole(level, true), question.whole(level, false), observed, odds)
-    in_proportion(
-      question.part(level, true),
-      question.whole(level, true),
-      question.part(level, false),
-      question.whole(level, false),
-      odds.share(false),
-      odds.share(true),
-    )
   }
 }
 
@@ -276,9 +213,6 @@ proof fn shares_of_one(with_it: Int, without_it: Int, count: Int, odds: Odds) {
   require odds.total.value() * with_it == odds.share(true) * count
     and odds.total.value() * without_it == odds.share(false) * count
   claim with_it * odds.share(false) == odds.share(true) * without_it
-
-  prove odds.total.value() * (with_it * odds.share(false))
-    == odds.total.value() * (odds.share(true) * without_it)
 }
 
 proof fn best_are_widest(
@@ -316,13 +250,11 @@ proof fn best_are_widest(
     gaps_compare_alike(kept, ranked, question)
   }
 
-  prove every kept in best { not question.is_wider(kept.level, kept.level) }
   prove every at, kept in best {
     every ranked in seen {
       if question.is_wider(ranked.level, kept.level) { listed[..at].has(ranked.level) }
     }
   } by {
     prove not is_at_least(kept.gap, ranked.gap) and best.has(ranked)
-    if best.find(ranked) is some(i) { prove i < at and listed[..at][i] == ranked.level }
   }
 }

@@ -63,11 +63,6 @@ proof fn same_ways_fit_alike(
   }
 
   claim row_fits(row, equation.atom, diagram, outcome) == equation.fits(earlier, outcome)
-
-  prove every way in equation.ways {
-    is_ready(way.unknowns.first(), equation.atom, outcome)
-      == every unknown in way.unknowns { outcome.precedes(unknown, equation.atom) }
-  }
 }
 
 spec fn is_ready(unknown: Int?, atom: Int, outcome: Outcome) -> Bool {
@@ -151,12 +146,6 @@ proof fn Equation.stays_settled(
   }
 
   claim @is_settled(later, after)
-
-  prove every way in @ways {
-    every world: [Bool] {
-      way.is_open(later, after, world) == way.is_open(values, before, world)
-    }
-  }
 }
 
 proof fn Equation.becomes_settled(
@@ -174,12 +163,6 @@ proof fn Equation.becomes_settled(
   }
 
   claim @is_settled(later, after)
-
-  prove every way in @ways {
-    every world: [Bool] {
-      way.is_open(later, after, world) == way.is_open(values, before, world)
-    }
-  }
 }
 
 proof fn Equation.opens_only_if_it_holds(
@@ -214,11 +197,6 @@ proof fn settled_values_miss_nothing(
 
   if stage > 0 {
     settled_values_miss_nothing(equations, values, diagram, outcome, stage - 1)
-    prove every equation in equations {
-      if equation.is_settled(values, diagram) and 0 < outcome.stage(equation.atom) <= stage {
-        equation.is_open(values, diagram, outcome.world)
-      }
-    }
   }
 }
 

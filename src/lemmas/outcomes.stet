@@ -32,9 +32,6 @@ pub proof fn layers_give_outcomes(program: [GroundAtom], layers: [u32], order: [
     spec happened = range_list(0, program.size)
       .map(atom => order.find(atom) is some(level) and happens_in(world, level))
     spec start = Outcome { happened, stages: range_list(0, program.size).map(_ => 0), world }
-    prove every level, atom in order { happens_in(happened, atom) == happens_in(world, level) } by {
-      prove order.find(atom) == level
-    }
 
     finish(program, layers, start, 0, 0)
   }

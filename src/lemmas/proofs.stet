@@ -36,13 +36,6 @@ proof fn ways_fit(
   }
 
   claim equation.fits(diagram, outcome)
-
-  prove equation.ways[0] == own
-  prove every i, body in program[equation.atom].bodies {
-    is_way_of(equation.ways[i + 1], body, equation.atom, diagram, outcome)
-  }
-
-  prove every i in 1..equation.ways.size { equation.ways[i] == ways[i - 1] }
 }
 
 // The way doesn't ask that what's outside the loop holds before the head, so it can be weaker.

@@ -90,19 +90,6 @@ proof fn Partial.splits_three_ways(
   claim Partial { ..self, rest: silent }.weighs(weight, goal)
   claim @can_take(Part { level, happens: false }, misses)
     and @can_take(Part { level, happens: true }, happens)
-
-  prove every cause: [Part] {
-    Int(@covers(cause))
-      == Int(Partial { ..self, rest: silent }.covers(cause))
-        + Int(@covers_with(Part { level, happens: false }, misses, cause))
-        + Int(@covers_with(Part { level, happens: true }, happens, cause))
-  } by {
-    if cause.size > @chosen.size {
-      spec tail = cause[@chosen.size..]
-      prove tail[1..] == cause[@chosen.size + 1..] and tail[0] == cause[@chosen.size]
-      prove if silent.has(tail) { tail[0].level != level }
-    }
-  }
 }
 
 proof fn Partial.taking_a_part(
@@ -130,8 +117,6 @@ proof fn Partial.taking_a_part(
     }
   } by {
     spec tail = cause[@chosen.size..]
-    prove @covers_with(part, child.rest, cause) and @covers(cause)
-    prove tail[1..] == cause[child.chosen.size..] and tail[0] == part
     lemmas.cases_of_a_first_part(tail, @observed, child.observed, goal.odds)
     moving_a_share(
       goal.odds[part.level].share(part.happens),
@@ -156,8 +141,6 @@ proof fn moving_a_share(
     and child_weight * total == weight * share
     and total * count == share * child_count
   claim weight * count == child_weight * child_count
-
-  prove total * (weight * count) == total * (child_weight * child_count)
 }
 
 proof fn Partial.bounding(self, weight: Int, rest_bound: Int, goal: Goal) {
@@ -179,18 +162,11 @@ proof fn Partial.bounding(self, weight: Int, rest_bound: Int, goal: Goal) {
     if @covers(cause) {
       goal.cases(cause) * (goal.whole * goal.whole) <= weight * rest_bound * all
     }
-  } by {
-    spec rest = cases_with(cause[@chosen.size..], @observed, goal.odds)
-    prove rest * goal.whole <= rest_bound * all
-    prove weight * (rest * goal.whole) <= weight * (rest_bound * all)
-    prove goal.cases(cause) * (goal.whole * goal.whole) == weight * (rest * goal.whole)
   }
 
-  prove goal.whole * goal.whole > 0
   if @rest == :empty_cause {
     prove @covers(@chosen)
     prove goal.cases(@chosen) * goal.whole == weight * cases(@observed, goal.odds, [])
-    prove goal.weighs(@chosen, weight * rest_bound)
   }
 }
 
@@ -200,7 +176,6 @@ proof fn whole_cause_leads(best: Partial, bound: Int, goal: Goal) {
   claim every cause: [Part] { best.covers(cause) == (cause == best.chosen) }
 
   lemmas.everything_has_cases(goal.odds, [])
-  prove bound * cases(:leaf(true), goal.odds, []) > 0 and goal.whole * goal.whole > 0
 }
 
 proof fn Search.none_waits_above(self, found: [Part], bound: Int) {
@@ -222,8 +197,6 @@ proof fn Search.none_waits_above(self, found: [Part], bound: Int) {
   } by {
     if @queue.items().first_where(each => each.candidate.meaning.covers(cause)) is some(queued) {
       prove @goal.cases(cause) * square <= queued.bound.value() * all
-      prove queued.bound.value() * all <= bound * all
-      prove square > 0 and @goal.cases(cause) * square <= @goal.cases(found) * square
     }
   }
 }

@@ -1,22 +1,6 @@
 // Why one pass over the diagram finds every fact's slope.
 part of slopes
 
-proof fn keeps_balance(
-  slope: Int,
-  new_slope: Int,
-  pending_before: Int,
-  pending_after: Int,
-  here: Int,
-  rise: Int,
-  gain: Int,
-  whole: Int,
-  all: Int,
-) {
-  require new_slope == slope + here * rise and pending_before == pending_after + here * gain
-  require rise * all == whole * gain
-  claim new_slope * all + whole * pending_after == slope * all + whole * pending_before
-}
-
 // What's left of a condition once it's known whether the fact at `level` happens.
 spec fn fixed(tree: Tree, level: Int, happens: Bool) -> Tree {
   claim never_asks(result, level) and agree_given(result, tree, level, happens)
@@ -101,10 +85,8 @@ proof fn passing_on(
   lemmas.never_asks_above(low, asked + 1, asked)
   lemmas.never_asks_above(high, asked + 1, asked)
   spec slope = true_slope(:ask(asked, low, high), level, odds)
-  if level == asked {
-    prove true_slope(low, level, odds) == 0 and true_slope(high, level, odds) == 0
-    prove slope == cases(high, odds, []) - cases(low, odds, [])
-  } else {
+  if level != asked {
+    // With this fact fixed either way, neither branch asks about the node's own.
     fixing_asks_nothing_new(low, level, true, asked)
     fixing_asks_nothing_new(low, level, false, asked)
     fixing_asks_nothing_new(high, level, true, asked)
@@ -115,8 +97,6 @@ proof fn passing_on(
     prove total * slope
       == odds[asked].misses.value() * true_slope(low, level, odds)
         + odds[asked].happens.value() * true_slope(high, level, odds)
-    prove total * (here * slope)
-      == total * (to_low * true_slope(low, level, odds) + to_high * true_slope(high, level, odds))
   }
 }
 
@@ -170,7 +150,6 @@ proof fn slope_gives_both_weights(
   prove slope * all == whole * (high - low)
   prove total * (split.without_it.value() * all) == total * (whole * low)
   prove split.without_it.value() * all == whole * low
-  prove split.with_it.value() * all == whole * high
 }
 
 // What arrived at a node, what went on to its branches, and what those weigh.
@@ -225,20 +204,8 @@ proof fn visiting_keeps_balance(
     spec was = pending(arrived, level, diagram, odds)
     spec now = pending(arriving, level, diagram, odds)
     spec gain = if level == node.level { cases(high, odds, []) - cases(low, odds, []) } else { 0 }
-    spec rise = if level == node.level { amounts.high - amounts.low } else { 0 }
     passing_on(node.level, low, high, level, amounts.here, amounts.to_low, amounts.to_high, odds)
     prove slope_of(id, level, diagram, odds) == true_slope(:ask(node.level, low, high), level, odds)
     prove was == now + amounts.here * gain
-    keeps_balance(
-      slope_at(before, level),
-      slope_at(after, level),
-      was,
-      now,
-      amounts.here,
-      rise,
-      gain,
-      whole,
-      cases(:leaf(true), odds, []),
-    )
   }
 }
