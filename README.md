@@ -69,17 +69,38 @@ the work, so 300 districts fit with their gates spread over 10 power supplies, b
 
 ## What's proved, and what's only tested
 
-Proved, for every call that returns (src/meaning.stet has the definitions):
-- The diagram's "and", "or" and "not" are right for every way that the facts can turn out, and no
-  path in it asks about a fact twice.
-- The chance that's worked out for a condition in the diagram, given the observations' condition,
-  is exactly the one from adding up all those ways, with each fact decided once. That the divisions
-  in it leave no remainder is checked on every call.
-- The diagram's "no" has a chance of 0, and any other condition that it weighs has more.
+The proofs start once a model's variables are filled in, and stop at the solver's results, before
+they're put into words. They're about the runs that get that far, and they rely on the claims of
+Stet's big integers and collections. src/promises.stet says what's promised, and src/outcomes.stet
+says what the rules mean.
+
+Proved:
+- An uncertain fact is decided once in each way that things can turn out, with its own chance.
+- An atom counts as holding just when its fact or one of its rules makes it, and a loop of rules
+  proves nothing by itself. How often a rule is listed makes no difference to what holds.
+- Each answer, and the chance of the observations, is exactly the fraction from adding up all the
+  ways that things can turn out. No instance of a query that can hold is skipped.
+- Observations are only reported as impossible if no way fits them, and only answered if one does.
+  Those that the report names can't all be true.
+- Each explanation guarantees its query, has nothing to spare, is possible, comes once and has its
+  exact chance. Every likelier one comes before it. Fewer than were asked for are listed only if
+  there are no more.
+- Each fact that matters has its exact chances with it and without it, comes once, and comes after
+  every fact with a wider gap. Fewer than were asked for are listed only if no other matters.
+- The percentage that's chosen for a chance is 0 or 100 only if the chance is 0 or 1. It's exact,
+  or over 99.99% and says so, or marked as rounded and off by at most half of its fourth digit.
+
+Checked on every run, which would stop instead of giving a wrong answer:
+- That the divisions leave no remainder, that each fact that's needed has a place in the diagram,
+  and that no loop through a `not` got past the check that refuses them.
 
 Only tested:
-- Turning a model into those conditions, and so that repeating a rule changes no answer and that a
-  loop proves nothing by itself. Random models are compared with a brute-force solver.
-- That observations are reported as impossible just when they are, which of them are named, the
-  explanations and the facts that matter most, against the same solver.
-- Parsing, the messages, the percentages, that fractions are in their lowest terms, and the limits.
+- Reading a model and filling in its variables. That includes that a fact written twice is one
+  fact, that a rule repeated with other variables is one rule, finding a query's instances, and
+  refusing a loop through a `not`. Random models, with every form of rule and with chances of up to
+  45 digits, are compared with a brute-force solver from end to end.
+- That the observations that are named as impossible have none to spare, that fractions are in their
+  lowest terms, that a query that can't hold is answered with 0, and the order of answers and ties.
+- Writing the report, including a percentage's digits, and the messages and exit codes.
+- That a run ends without a crash, and which models fit the limits. The proofs would allow any model
+  to be refused as too large. Time and memory were measured by hand.

@@ -55,7 +55,8 @@ expect_result 4 'it ran out of steps while answering wet(5)' --limit 2
 # the slowest ways to do so, and README.md's figures for time and memory come from such models.
 awk 'BEGIN {
   for (i = 0; i < 20; i++) print "0.01::power_cut(" i ")."
-  for (i = 0; i < 300; i++) print "0.02::gate(" i ", " i + 1 "). feeds(" i % 20 ", " i ", " i + 1 ")."
+  for (i = 0; i < 300; i++) print "0.02::gate(" i ", " i + 1 ")."
+  for (i = 0; i < 300; i++) print "feeds(" i % 20 ", " i ", " i + 1 ")."
 }' > model
 echo "gate(X, Y) :- feeds(S, X, Y), power_cut(S). $spreading query wet(300)." >> model
 expect_result 4 'it ran out of steps while answering wet(300)'
