@@ -62,6 +62,13 @@ test "observations can be in another part" with scenarios {
   })
 }
 
+test "a comment doesn't swallow the rest of a part whose lines end with CR" with scenarios {
+  with_tool(() => {
+    expect run_command("pumps - -e 0 -f 0", input: "# Today\robserve power_cut.\r").stdout
+      .ends_with("flood: 100% (1)\n")
+  })
+}
+
 test "impossible observations are listed, and nothing is answered" with scenarios {
   with_tool(() => {
     expect run_command(
