@@ -37,6 +37,18 @@ test "each kind of statement is read, with its line" {
 
 test "a file from Windows is read" { expect parsed("\u{feff}a.\r\nb.\r\n").facts.size == 2 }
 
+table LineEnd | written: Str {
+  unix        | "\n"
+  windows     | "\r\n"
+  old_mac     | "\r"
+}
+
+test "a model and its line numbers are the same however each line ends" (ends: [LineEnd; 7]) {
+  var text = ""
+  for at, line in every_part.lines() { text.add("{line}{ends[at].written}") }
+  expect parsed(text) == parsed(every_part)
+}
+
 test "a missing full stop is reported on its own line" {
   expect mistake_in(each("a.\nb\n\nc.", "a.\nb :- a\n\nc.", "a.\n0.5::b(x)\n# c\n"))
     == "m:2: expected \".\" at the end of the statement"
