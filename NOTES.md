@@ -36,5 +36,6 @@ SPEC.md is a brief, so these were decided without the owner.
   that's too large by then is refused without a verdict on them.
 - If any part of any answer is too large, even an explanation, no answer is printed.
 - A model needs at least one query or observation.
+- A line, and so a comment, ends with LF, CR LF or CR.
 - `not`, `query`, `observe` and `evidence` can't name a predicate. Numbers are just names, so `01`
   isn't `1`. A chance has at most 5,000 characters.

@@ -9,7 +9,9 @@ const chance_bytes = ascii_set("0123456789./%")
 
 // Adds the statements in `text` to the model. `source` names the text in messages.
 pub fn read_into(edit model: Model, source: Str, text: Str) {
-  var input = scan.new(text.trim_prefix("\u{feff}"), scan.Comments { line: "#" })
+  // The scanner only ends a line, and so a comment, at LF.
+  plain = text.trim_prefix("\u{feff}").replace("\r\n", "\n").replace("\r", "\n")
+  var input = scan.new(plain, scan.Comments { line: "#" })
   lines = scan.LineIndex.new(input.text)
   while input.skip_to_token() is not none {
     place = Place { source, line: lines.line_at(input.offset()) }
