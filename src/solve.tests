@@ -87,6 +87,17 @@ test "a query that's too large doesn't hide impossible observations" {
   expect conflict("{large} observe a(1). observe not some_a.", 50_000) == ["a(1)", "not some_a"]
 }
 
+test "a query that spoils the order of the facts doesn't hide impossible observations" {
+  gates = List.filled_by(30, i => "0.02::jammed({i}). 0.01::glitch({i}). observe alarm({i}).")
+  model = """
+    {gates.join(" ")}
+    alarm(G) :- jammed(G). alarm(G) :- glitch(G). trouble :- jammed(_).
+    observe not jammed(0). observe not glitch(0).
+    """
+  expect conflict("{model} {each("", "query trouble.")}")
+    == ["alarm(0)", "not jammed(0)", "not glitch(0)"]
+}
+
 test "repeating a rule doesn't make a model too large" {
   repeats = List.filled_by(1000, i => "stopped(P{i}) :- broken(P{i}).").join(" ")
   expect solved("{two_pumps} {repeats} query flood.", 1500)
