@@ -98,6 +98,28 @@ test "a query that spoils the order of the facts doesn't hide impossible observa
     == ["alarm(0)", "not jammed(0)", "not glitch(0)"]
 }
 
+fn is_found_impossible(program: Program, steps: Steps) -> Bool {
+  settings = Settings { steps, explanations: 0, facts: 0 }
+  _ = solve_program(program, settings, Budget(steps)) catch failure {
+    return failure is Impossible(_)
+  }
+
+  false
+}
+
+test "a limit that's enough to find observations impossible is enough with any queries" (
+  seed: u64,
+) {
+  set_time_limit(120s)
+  program = helpers.program(Sample(seed).text())
+  unasked = Program { ..program, queries: [] }
+  if not is_found_impossible(unasked, 1_000_000) { return }
+
+  var steps = 0
+  while not is_found_impossible(unasked, steps) { steps += 1 }
+  expect is_found_impossible(program, steps)
+}
+
 test "repeating a rule doesn't make a model too large" {
   repeats = List.filled_by(1000, i => "stopped(P{i}) :- broken(P{i}).").join(" ")
   expect solved("{two_pumps} {repeats} query flood.", 1500)
