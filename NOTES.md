@@ -33,7 +33,8 @@ SPEC.md is a brief, so these were decided without the owner.
 - Impossible observations are narrowed down to a set that has none to spare. If that's too much
   work, all the observations are listed.
 - Observations are judged before any query is, but after the rules' variables are filled in. A model
-  that's too large by then is refused without a verdict on them.
+  that's too large by then is refused without a verdict on them. If they're too much work in the
+  order that suits the queries, they get the same steps again alone, to see if they're impossible.
 - If any part of any answer is too large, even an explanation, no answer is printed.
 - A model needs at least one query or observation.
 - A line, and so a comment, ends with LF, CR LF or CR.

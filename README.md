@@ -61,7 +61,8 @@ Every chance is given the observations. The fraction is exact, and the percentag
 A model is refused if it takes more than 20 million steps. How long those take depends on the model
 and the machine: the slowest that were measured took 7 to 13 seconds and up to 1.7 GB. `--limit 100`
 allows 100 million, with time and memory to match. It's also refused if one answer depends on more
-than 10,000 uncertain facts.
+than 10,000 uncertain facts. A refusal can take twice as long if it's for the observations, since
+they get a second try without the queries, in case they're impossible.
 
 Shape matters more than size. A tree of 1,000 tributaries takes a moment, while a grid fits up to
 about 12 by 12, or 6 by 6 if it flows both ways. Each cause that's shared all along a river doubles

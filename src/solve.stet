@@ -70,7 +70,7 @@ pub fn solve(checked: Checked, settings: Settings) -> Solution {
   solve_program(program, settings, budget)
 }
 
-fn solve_program(program: Program, settings: Settings, take budget: Budget) -> Solution {
+fn solve_program(program: Program, settings: Settings, budget: Budget) -> Solution {
   claim if succeeds {
     is_possible(program) and is_solution(result, program, settings)
   }
@@ -78,6 +78,32 @@ fn solve_program(program: Program, settings: Settings, take budget: Budget) -> S
   claim if fails Impossible(found) { not is_possible(program) and is_conflict(found, program) }
 
   // The observations come first, so a query that's too large can't hide that they're impossible.
+  claim if fails TooLarge(too_large) { too_large.task is :observing or is_possible(program) }
+
+  solve_in_one_diagram(program, settings, budget) catch TooLarge(too_large) {
+    if too_large.task is :observing and not program.queries.is_empty() {
+      check_observations_alone(program, budget)
+    }
+
+    fail too_large
+  }
+}
+
+// The order of the facts suits the queries too, so the observations may fit if they have their own.
+fn check_observations_alone(program: Program, take budget: Budget) {
+  claim if fails Impossible(found) { not is_possible(program) and is_conflict(found, program) }
+
+  var solver = Solver { proofs: Proofs(Program { ..program, queries: [] }), budget }
+  _ = solver.observe(program) catch TooLarge(_) {}
+}
+
+fn solve_in_one_diagram(program: Program, settings: Settings, take budget: Budget) -> Solution {
+  claim if succeeds {
+    is_possible(program) and is_solution(result, program, settings)
+  }
+
+  claim if fails Impossible(found) { not is_possible(program) and is_conflict(found, program) }
+
   claim if fails TooLarge(too_large) { too_large.task is :observing or is_possible(program) }
 
   var solver = Solver { proofs: Proofs(program), budget }
