@@ -65,3 +65,17 @@ test "a chain of stages that's written out by hand" {
     numbers(0, 60).map(n => "0.5::a{n}. 0.5::b{n}. s{n + 1} :- s{n}, a{n}. s{n + 1} :- s{n}, b{n}.")
   expect_small("s0. {stages.join(" ")} query s60.")
 }
+
+fn sensors(links: [(Int, Int)]) -> Text {
+  parts = links.map(((from, to)) => "0.9::works({from}, {to}). 0.1::glitch({from}, {to}).")
+  "{parts.join(" ")} alarm(X, Y) :- jam(X, Y), works(X, Y). alarm(X, Y) :- glitch(X, Y)."
+}
+
+fn no_alarms(links: [(Int, Int)]) -> Text {
+  links.map(((from, to)) => "observe not alarm({from}, {to}).").join(" ")
+}
+
+test "a river of 30 gates, each with a sensor that's observed" {
+  links = grid(1, 31)
+  expect_small("{basin(links, [30])} {sensors(links)} {no_alarms(links)} query wet(0).")
+}
