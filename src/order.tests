@@ -1,4 +1,5 @@
 // Each of these shapes takes far more steps than it's given here if its facts are in a poor order.
+import random
 import ./helpers
 import ./solve { Settings }
 
@@ -78,4 +79,57 @@ fn no_alarms(links: [(Int, Int)]) -> Text {
 test "a river of 30 gates, each with a sensor that's observed" {
   links = grid(1, 31)
   expect_small("{basin(links, [30])} {sensors(links)} {no_alarms(links)} query wet(0).")
+}
+
+// Few channels cross any cut through these, so they should all fit. The mouth is place 0.
+type Narrow = river | tree | ladder
+
+fn Narrow.links(self) -> List<(Int, Int)> {
+  match self {
+    :river => grid(1, 40)
+    :tree => numbers(1, 63).map(at => (at, (at - 1) / 2))
+    :ladder => grid(2, 16)
+  }
+}
+
+// Real names say nothing of where places are, so this shuffles all but the mouth's, and the links.
+fn renamed(links: [(Int, Int)], seed: u64) -> List<(Int, Int)> {
+  var rng = random.new(seed), names = numbers(0, 1000)
+  rng.shuffle(edit names[1..])
+  var shuffled = links.map(((from, to)) => (names[from], names[to]))
+  rng.shuffle(edit shuffled)
+  shuffled
+}
+
+fn rainy_basin(links: [(Int, Int)]) -> Text { basin(links, links.map(link => link.0)) }
+
+test "a narrow basin with sensors fits, whatever is observed or asked" (shape: Narrow, seed: u64) {
+  set_time_limit(120s)
+  links = renamed(shape.links(), seed)
+  observed = each("", no_alarms(links))
+  asked = each(
+    "query wet(0).",
+    "query jam(_, _). query wet(0).",
+    "trouble :- jam(_, _). query trouble. query wet(0).",
+    "warned :- alarm(_, _). harm :- wet(0), not warned. query harm.",
+    "call_out :- alarm(_, _). call_out :- wet(0). query call_out.",
+    "raining :- rain(_). harm :- raining, wet(0). query harm.",
+  )
+
+  expect_small("{rainy_basin(links)} {sensors(links)} {observed} {asked}")
+}
+
+test "districts that share many supplies fit, whichever supply each has" (seed: u64) {
+  set_time_limit(120s)
+  var rng = random.new(seed)
+  supplies = numbers(0, 25).map(at => "0.1::cut({at}).")
+  districts =
+    numbers(0, 100).map(at => "0.1::rain({at}). 0.1::broken({at}). feeds({rng.below(25)}, {at}).")
+  expect_small("""
+    {supplies.join(" ")} {districts.join(" ")}
+    off(D) :- broken(D).
+    off(D) :- feeds(S, D), cut(S).
+    harm :- rain(D), off(D).
+    {each("", "query rain(_).", "raining :- rain(_). query raining.")} query harm.
+    """)
 }
