@@ -5,8 +5,10 @@
 // tells the network, which is the atoms that water passes through, from the support, such as gates,
 // pumps and their power. It sweeps the network from the queries outward, a branch at a time, and
 // puts each piece of support where it's first used, so a shared cause is above all its other uses.
+// pieces.stet fits in the support that the sweep doesn't use.
 import graph
 import ./ground { GroundAtom }
+import ./pieces { Support, few }
 import ./worklist { Worklist }
 
 // Rules that are chained this deep are taken for a network, even if they aren't recursive.
@@ -26,42 +28,50 @@ pub fn choose(atoms: [GroundAtom], needs: graph.Graph, roots: [Int]) -> Order {
 
   heights = heights_of(needs)
   is_network = find_network(atoms, needs, heights)
-  outward = breadth_first(needs, roots.sorted_by(root => -heights[root]), is_network)
-  links = outward.flat_map(atom => links_of(atom, atoms, is_network, heights))
+  is_uncertain = needs.ancestors(atoms.map(atom => atom.is_uncertain_fact()))
+  var supports = List.filled(atoms.size, Support {}), links_by_head = Map<Int, List<Link>>()
+
+  // allow(slow-guard): it goes over the roots once in a run
+  for atom, is_needed in needs.reached(roots) {
+    if not is_needed { continue }
+    for needed in needs.successors(atom) { supports[needed].uses += 1 }
+    var links = links_of(atom, atoms, is_network, is_uncertain, heights)
+    alternatives = links.filter(link => link.is_loose()).map(link => link.support)
+    if alternatives.size > few {
+      supports[atom].alternatives = alternatives
+      links.retain(link => not link.is_loose())
+    }
+
+    if is_network[atom] {
+      links_by_head[atom] = links
+    } else {
+      supports[atom].parts = links.flat_map(link => link.support)
+    }
+  }
+
+  highest_first = roots.sorted_by(root => -heights[root])
+  outward = breadth_first(needs, highest_first, is_network)
+  links = outward.flat_map(atom => links_by_head[atom])
   sweep = branch_by_branch(outward, links, atoms.size)
 
   // A link's support goes with the last of its ends.
-  var steps = List.filled(atoms.size, 0), supports = List.filled(sweep.size, List<Int>())
+  var steps = List.filled(atoms.size, 0), swept = List.filled(sweep.size, List<Int>())
   for step, atom in sweep { steps[atom] = step }
   for link in links {
     last = link.ends.map(end => steps[end]).max() else panic("a link's head is one of its ends")
-    supports[last].extend(link.support)
+    swept[last].extend(link.support)
   }
 
-  var starts = List<Int>()
-  for step, atom in sweep { starts += supports[step] + [atom] }
+  for step, atom in sweep { swept[step].push(atom) }
 
-  var facts = List<Int>()
-  var is_placed = List.filled(atoms.size, false)
-  var pending = (starts + roots).reversed()
-  while pending.pop() is some(atom) {
-    invariant is_placed.size == atoms.size and every fact in facts {
-      0 <= fact < atoms.size and is_placed[fact] and atoms[fact].is_uncertain_fact()
-    }
+  var facts = Set<Int>()
+  for atom in pieces.arrange(supports, swept, highest_first) {
+    invariant every fact in facts { 0 <= fact < atoms.size and atoms[fact].is_uncertain_fact() }
 
-    invariant every j in 0..facts.size {
-      every i in 0..j { facts[i] != facts[j] }
-    }
-
-    if is_placed[atom] { continue }
-    is_placed[atom] = true
-    if atoms[atom].is_uncertain_fact() { facts.push(atom) }
-    if not is_network[atom] {
-      pending.append(shallow_first(atoms[atom], heights).flat_map(body => body).reversed())
-    }
+    if atoms[atom].is_uncertain_fact() { facts.add(atom) }
   }
 
-  Order { facts, steps }
+  Order { facts: facts.keys(), steps }
 }
 
 // Returns about how long each atom's longest chain of conditions is. It's exact outside loops.
@@ -114,13 +124,23 @@ fn breadth_first(needs: graph.Graph, roots: [Int], is_network: [Bool]) -> List<I
   reached
 }
 
-// One body of a network atom. Its ends are that atom and its conditions in the network.
+// One body of an atom. Its ends are that atom and its conditions in the network, and its support is
+// the other conditions that aren't certain.
 type Link { ends: List<Int>, support: List<Int> }
 
-fn links_of(atom: Int, atoms: [GroundAtom], is_network: [Bool], heights: [Int]) -> List<Link> {
+// Only its own head ties it to a place.
+fn Link.is_loose(self) -> Bool { @ends.size == 1 and not @support.is_empty() }
+
+fn links_of(
+  atom: Int,
+  atoms: [GroundAtom],
+  is_network: [Bool],
+  is_uncertain: [Bool],
+  heights: [Int],
+) -> List<Link> {
   shallow_first(atoms[atom], heights).map(body => Link {
     ends: body.filter(at => is_network[at]) + [atom],
-    support: body.filter(at => not is_network[at]),
+    support: body.filter(at => is_uncertain[at] and not is_network[at]),
   })
 }
 

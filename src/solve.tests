@@ -79,15 +79,15 @@ test "very unlikely observations aren't impossible" {
 }
 
 test "a query that's too large doesn't hide impossible observations" {
-  facts = List.filled_by(20, i => "0.5::a({i}). 0.5::b({i}).").join(" ")
-
-  // The first query puts every a above every b, which is the worst order for the second.
-  large = "{facts} some_a :- a(_). pair :- a(X), b(X). query some_a. query pair."
-  expect solved(large, 50_000) fails TooLarge { limit: :steps, task: :answering("pair") }
-  expect conflict("{large} observe a(1). observe not some_a.", 50_000) == ["a(1)", "not some_a"]
+  // Twelve places that are all linked to each other are too many in any order.
+  gates = List.filled_by(144, i => "0.5::gate({i / 12}, {i % 12}).").join(" ")
+  large = "{gates} wet(0). wet(Y) :- wet(X), gate(X, Y). some :- gate(_, _). query wet(5)."
+  expect solved(large, 50_000) fails TooLarge { limit: :steps, task: :answering("wet(5)") }
+  expect conflict("{large} observe gate(1, 2). observe not some.", 50_000)
+    == ["gate(1, 2)", "not some"]
 }
 
-test "a query that spoils the order of the facts doesn't hide impossible observations" {
+test "a query about the same facts doesn't hide impossible observations" {
   gates = List.filled_by(30, i => "0.02::jammed({i}). 0.01::glitch({i}). observe alarm({i}).")
   model = """
     {gates.join(" ")}
