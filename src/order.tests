@@ -133,3 +133,13 @@ test "districts that share many supplies fit, whichever supply each has" (seed: 
     {each("", "query rain(_).", "raining :- rain(_). query raining.")} query harm.
     """)
 }
+
+fn walls(links: [(Int, Int)]) -> Text {
+  places = Set.of(links.flat_map(((from, to)) => [from, to])).keys()
+  places.map(at => "0.5::breach({at}).").join(" ")
+}
+
+test "harm to any district on a tree of tributaries, whose names don't follow the river" {
+  links = renamed(numbers(1, 255).map(at => (at, (at - 1) / 2)), 1)
+  expect_small("{rainy_basin(links)} {walls(links)} harm :- wet(X), breach(X). query harm.")
+}
