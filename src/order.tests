@@ -143,3 +143,19 @@ test "harm to any district on a tree of tributaries, whose names don't follow th
   links = renamed(numbers(1, 255).map(at => (at, (at - 1) / 2)), 1)
   expect_small("{rainy_basin(links)} {walls(links)} harm :- wet(X), breach(X). query harm.")
 }
+
+test "a rule about every district of a narrow basin fits, whatever they're called" (
+  shape: Narrow,
+  seed: u64,
+) {
+  set_time_limit(120s)
+  one_way = renamed(shape.links(), seed)
+  links = each(one_way, both_ways(one_way))
+  harm = each(
+    "harm :- wet(X), breach(X).",
+    "flooded(X) :- wet(X), breach(X). harm :- flooded(_).",
+    "flooded(X) :- wet(X), breach(X). flood :- flooded(_). harm :- storm, not flood.",
+  )
+
+  expect_small("{rainy_basin(links)} {walls(links)} {harm} query harm.")
+}
