@@ -49,8 +49,7 @@ pub fn choose(atoms: [GroundAtom], needs: graph.Graph, roots: [Int]) -> Order {
     }
   }
 
-  highest_first = roots.sorted_by(root => -heights[root])
-  outward = breadth_first(needs, highest_first, is_network)
+  outward = breadth_first(needs, links_by_head.keys(), roots, heights)
   links = outward.flat_map(atom => links_by_head[atom])
   sweep = branch_by_branch(outward, links, atoms.size)
 
@@ -65,7 +64,7 @@ pub fn choose(atoms: [GroundAtom], needs: graph.Graph, roots: [Int]) -> Order {
   for step, atom in sweep { swept[step].push(atom) }
 
   var facts = Set<Int>()
-  for atom in pieces.arrange(supports, swept, highest_first) {
+  for atom in pieces.arrange(supports, swept, highest_first(roots, heights)) {
     invariant every fact in facts { 0 <= fact < atoms.size and atoms[fact].is_uncertain_fact() }
 
     if atoms[atom].is_uncertain_fact() { facts.add(atom) }
@@ -109,15 +108,27 @@ fn shallow_first(atom: GroundAtom, heights: [Int]) -> List<List<Int>> {
   bodies.sorted_by(body => body.last().map(at => heights[at]) else 0)
 }
 
-// Lists the network atoms that each root in turn depends on, nearest first.
-fn breadth_first(needs: graph.Graph, roots: [Int], is_network: [Bool]) -> List<Int> {
+fn highest_first(atoms: [Int], heights: [Int]) -> List<Int> {
+  atoms.sorted_by(atom => -heights[atom])
+}
+
+// Lists the network atoms that each root in turn depends on, nearest first. A rule about every
+// district would make them all equally near, so its conditions count as roots instead.
+fn breadth_first(needs: graph.Graph, network: [Int], roots: [Int], heights: [Int]) -> List<Int> {
+  var starts = copy roots, neighbors = Map.of(network, atom => (atom, List<Int>()))
+  for atom in network {
+    conditions = Set.of(needs.successors(atom).map(needed => Int(needed))).keys()
+    onward = conditions.filter(needed => neighbors.has(needed))
+    if onward.size > few { starts.extend(onward) } else { neighbors[atom] = onward }
+  }
+
   var reached = List<Int>(), waiting = Worklist()
-  for root in roots {
-    waiting.add(root)
+  for start in highest_first(starts, heights) {
+    waiting.add(start)
     while waiting.next() is some(atom) {
-      if not is_network[atom] { continue }
+      onward = neighbors.get(atom) else continue
       reached.push(atom)
-      for needed in needs.successors(atom) { waiting.add(needed) }
+      waiting.add_all(onward)
     }
   }
 

@@ -38,13 +38,25 @@ expect_result 4 'explaining wet(10000), which --explanations 0 skips'
 expect_result 4 'ranking the facts for wet(10000), which --facts 0 skips' --explanations 0
 expect_result 0 'wet(10000): about 0.004517% (' --explanations 0 --facts 0
 
-# A 5 by 5 grid of canals. The chance is the known one for joining the corners of such a grid.
-awk 'BEGIN { for (i = 0; i < 25; i++) {
-  if (i % 5 < 4) print "0.9::canal(" i ", " i + 1 ")."
-  if (i < 20) print "0.9::canal(" i ", " i + 5 ")."
-} }' > model
-echo "gate(X, Y) :- canal(X, Y). gate(X, Y) :- canal(Y, X). $spreading query wet(24)." >> model
+# Writes a model with a $1 by $1 grid of canals, and the further rules $2.
+grid() {
+  awk -v n="$1" 'BEGIN { for (i = 0; i < n * n; i++) {
+    if (i % n < n - 1) print "0.9::canal(" i ", " i + 1 ")."
+    if (i < n * n - n) print "0.9::canal(" i ", " i + n ")."
+  } }'
+  echo "gate(X, Y) :- canal(X, Y). $2 $spreading query wet($(($1 * $1 - 1)))."
+}
+
+# The chance is the known one for joining the corners of such a grid.
+backflow='gate(X, Y) :- canal(Y, X).'
+grid 5 "$backflow" > model
 expect_result 0 'wet(24): about 97.56% ('
+
+# These are the largest grids that README.md says will fit.
+grid 6 "$backflow" > model
+expect_result 0 'wet(35): about 97.56% ('
+grid 12 '' > model
+expect_result 0 'wet(143): about 97.'
 
 # Thirty places that are all linked to each other are out of reach.
 awk 'BEGIN { for (i = 0; i < 900; i++) print "0.5::gate(" i % 30 ", " int(i / 30) ")." }' > model
