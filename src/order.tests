@@ -159,3 +159,24 @@ test "a rule about every district of a narrow basin fits, whatever they're calle
 
   expect_small("{rainy_basin(links)} {walls(links)} {harm} query harm.")
 }
+
+// Each district floods if it has rain and any of its walls is breached.
+fn walled_districts(districts: Size, walls: Size, wall_first: Bool) -> Text {
+  facts = numbers(0, districts).flat_map(district => {
+    breaches = numbers(0, walls).map(wall => {
+      if wall_first {
+        "0.1::breach({wall}, {district})."
+      } else {
+        "0.1::breach({district}, {wall})."
+      }
+    })
+
+    breaches + ["0.1::rain({district})."]
+  })
+
+  "{facts.join(" ")} harm :- rain(D), breach({if wall_first { "_, D" } else { "D, _" }}). query harm."
+}
+
+test "30 districts with 30 walls each, where a breach names its wall first" {
+  expect_small(walled_districts(30, 30, true))
+}
