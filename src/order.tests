@@ -180,3 +180,8 @@ fn walled_districts(districts: Size, walls: Size, wall_first: Bool) -> Text {
 test "30 districts with 30 walls each, where a breach names its wall first" {
   expect_small(walled_districts(30, 30, true))
 }
+
+test "districts and walls fit, whichever there are more of and whichever is named first" {
+  set_time_limit(120s)
+  expect_small(walled_districts(each(3, 20, 40), each(3, 20, 40), each(false, true)))
+}
