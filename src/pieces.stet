@@ -46,6 +46,10 @@ pub fn arrange(supports: [Support], sweep: [List<Int>], roots: [Int]) -> List<In
   layout.walk(supports)
 }
 
+fn Layout.owner(self, shared: Int) -> Int {
+  @owners[shared] else panic("a shared atom has an owner")
+}
+
 fn Layout.add(edit self, take atoms: List<Int>, supports: [Support]) -> Int {
   piece = @pieces.size
   var pending = copy atoms, size = 0, borrowed = List<(Int, Int)>()
@@ -85,10 +89,11 @@ fn Layout.add_alternatives(edit self, supports: [Support]) {
     added = @add_all(supports[atom].alternatives, supports)
 
     // If they stay together, the diagram has to remember each atom that they share. If they move,
-    // it has to remember each user of such an atom.
+    // it has to remember each user of such an atom. Moving next to a sibling costs nothing.
     shared_count = Set.of(added.filter_map(piece => @pieces[piece].shared)).size
     for piece in added {
-      if @pieces[piece].shared is some(shared) and supports[shared].uses < shared_count {
+      if @pieces[piece].shared is some(shared)
+          and (supports[shared].uses < shared_count or @owner(shared) >= added[0]) {
         @move(piece)
       } else {
         @pieces[piece].after = :atom(atom)
@@ -101,7 +106,7 @@ fn Layout.add_alternatives(edit self, supports: [Support]) {
 // that follow each other aren't entered, since a chain of them would all be half done at once.
 fn Layout.move(edit self, piece: Int) {
   shared = @pieces[piece].shared else return
-  owner = @owners[shared] else panic("a shared atom has an owner")
+  owner = @owner(shared)
   goes_inside =
     @pieces[owner].after is not some(:piece(_)) and @pieces[owner].size > 4 * @pieces[piece].size
   @pieces[piece].after = if goes_inside { :atom(shared) } else { :piece(owner) }
