@@ -8,6 +8,10 @@ SPEC.md is a brief, so these were decided without the owner.
   with the fact and without it, given the observations. How likely the fact is doesn't count.
 - **Is an uncertain fact that's written twice one event or two?** Here it's one, and two different
   chances for it are a mistake in the model.
+- **Should a name that's only used once be refused?** Here it isn't, since it can be meant. But in
+  the example, `broken(pmup)` silently gives 0.1% in place of 0.1196%, and `flooded(Form)` 0.496%.
+- **Should the chances be printed when only the explanations or the ranking are too large?** Here
+  nothing is, and the message names the option that leaves that part out.
 
 ## Rules that must always hold
 1. An uncertain fact is one event, however many proofs use it.

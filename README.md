@@ -47,7 +47,8 @@ write, 3 for impossible observations, and 4 for a model that's too large.
 - A variable in a rule's head, or with `not` or `!=`, has to be in a plain condition too. Nothing
   may depend on itself through a `not`.
 - A name that no fact or rule defines is refused as a likely typo. `0::jammed(spare).` defines one
-  without making it hold.
+  without making it hold. A typo in a fact, or in a variable, is often just a new name, and changes
+  the answer without a warning.
 
 ## Reading the answers
 
@@ -65,8 +66,12 @@ than 10,000 uncertain facts. A refusal can take twice as long if it's for the ob
 they get a second try without the queries, in case they're impossible.
 
 Shape matters more than size. A tree of 1,000 tributaries takes a moment, while a grid fits up to
-about 12 by 12, or 6 by 6 if it flows both ways. Each cause that's shared all along a river doubles
-the work, so 300 districts fit with their gates spread over 10 power supplies, but not over 20.
+about 12 by 12, or 5 by 5 if it flows both ways (6 by 6 if its places are numbered row by row). A
+sensor on each gate adds little. Each cause that's shared all along a river doubles the work, so 300
+districts fit with their gates spread over 10 power supplies, but not over 20.
+
+All the queries share one diagram, whose layout is a guess. So queries that are too large together
+may fit one at a time, and near the limit even the names of things can decide.
 
 ## What's proved, and what's only tested
 
@@ -80,7 +85,8 @@ Proved:
 - An atom counts as holding just when its fact or one of its rules makes it, and a loop of rules
   proves nothing by itself. How often a rule is listed makes no difference to what holds.
 - Each answer, and the chance of the observations, is exactly the fraction from adding up all the
-  ways that things can turn out. No instance of a query that can hold is skipped.
+  ways that things can turn out. Each instance that was found for a query is answered, unless it
+  can never hold.
 - Observations are only reported as impossible if no way fits them, and only answered if one does.
   Those that the report names can't all be true.
 - Each explanation guarantees its query, has nothing to spare, is possible, comes once and has its
@@ -100,8 +106,12 @@ Only tested:
   fact, that a rule repeated with other variables is one rule, finding a query's instances, and
   refusing a loop through a `not`. Random models, with every form of rule and with chances of up to
   45 digits, are compared with a brute-force solver from end to end.
-- That the observations that are named as impossible have none to spare, that fractions are in their
-  lowest terms, that a query that can't hold is answered with 0, and the order of answers and ties.
-- Writing the report, including a percentage's digits, and the messages and exit codes.
+- That the observations that are named as impossible have none to spare, unless narrowing them down
+  runs out of steps, when all are named. That a query can't turn that report into "too large", once
+  the variables are filled in.
+- That fractions are in their lowest terms, that a query that can't hold is answered with 0, and the
+  order of answers and ties.
+- Writing the report, including a percentage's digits, and the options, messages and exit codes.
 - That a run ends without a crash, and which models fit the limits. The proofs would allow any model
-  to be refused as too large. Time and memory were measured by hand.
+  to be refused as too large, even one whose observations are impossible. Time and memory were
+  measured by hand.
