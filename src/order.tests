@@ -1,11 +1,11 @@
 // Each of these shapes takes far more steps than it's given here if its facts are in a poor order.
 import random
+import ./budget { Steps }
 import ./helpers
 import ./solve { Settings }
 
-fn expect_small(text: Str) {
-  solution =
-    solve.solve(helpers.checked(text), Settings { steps: 500_000, explanations: 0, facts: 0 })
+fn expect_small(text: Str, steps: Steps = 500_000) {
+  solution = solve.solve(helpers.checked(text), Settings { steps, explanations: 0, facts: 0 })
   expect solution.answers.all(answer => not answer.chance.is_zero() and not answer.chance.is_one())
 }
 
@@ -103,8 +103,9 @@ fn renamed(links: [(Int, Int)], seed: u64) -> List<(Int, Int)> {
 
 fn rainy_basin(links: [(Int, Int)]) -> Text { basin(links, links.map(link => link.0)) }
 
-test "a narrow basin with sensors fits, whatever is observed or asked" (shape: Narrow, seed: u64) {
+test "a narrow basin with sensors fits, whatever is observed or asked" (seed: u64) {
   set_time_limit(120s)
+  shape = each(Narrow.all)
   links = renamed(shape.links(), seed)
   observed = each("", no_alarms(links))
   asked = each(
@@ -144,11 +145,9 @@ test "harm to any district on a tree of tributaries, whose names don't follow th
   expect_small("{rainy_basin(links)} {walls(links)} harm :- wet(X), breach(X). query harm.")
 }
 
-test "a rule about every district of a narrow basin fits, whatever they're called" (
-  shape: Narrow,
-  seed: u64,
-) {
+test "a rule about every district of a narrow basin fits, whatever they're called" (seed: u64) {
   set_time_limit(120s)
+  shape = each(Narrow.all)
   one_way = renamed(shape.links(), seed)
   links = each(one_way, both_ways(one_way))
   harm = each(
@@ -157,7 +156,9 @@ test "a rule about every district of a narrow basin fits, whatever they're calle
     "flooded(X) :- wet(X), breach(X). flood :- flooded(_). harm :- storm, not flood.",
   )
 
-  expect_small("{rainy_basin(links)} {walls(links)} {harm} query harm.")
+  // With backflow, each district depends on the whole tree, which takes about a million steps.
+  steps = if shape is :tree and links != one_way { 2_000_000 } else { 500_000 }
+  expect_small("{rainy_basin(links)} {walls(links)} {harm} query harm.", steps)
 }
 
 // Each district floods if it has rain and any of its walls is breached.
