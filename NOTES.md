@@ -1,17 +1,7 @@
 # Notes
 
 ## Open questions
-SPEC.md is a brief, so these were decided without the owner.
-- **What is a "leading explanation"?** Here it's a smallest set of uncertain facts, each happening
-  or not, that guarantees the query. Those that are likeliest given the observations lead.
-- **Which facts "matter most"?** Here they're those with the widest gap between the query's chance
-  with the fact and without it, given the observations. How likely the fact is doesn't count.
-- **Is an uncertain fact that's written twice one event or two?** Here it's one, and two different
-  chances for it are a mistake in the model.
-- **Should a name that's only used once be refused?** Here it isn't, since it can be meant. But in
-  the example, `broken(pmup)` silently gives 0.1% in place of 0.1196%, and `flooded(Form)` 0.496%.
-- **Should the chances be printed when only the explanations or the ranking are too large?** Here
-  nothing is, and the message names the option that leaves that part out.
+None.
 
 ## Rules that must always hold
 1. An uncertain fact is one event, however many proofs use it.
@@ -22,8 +12,13 @@ SPEC.md is a brief, so these were decided without the owner.
 5. Water can't come from nowhere: a loop of rules proves nothing by itself.
 6. An explanation really guarantees its query, has nothing to spare, and no likelier one is left out.
 7. A chance that isn't 0 or 1 never reads as 0% or 100%.
+8. A warning never changes an answer or an exit code.
+9. No rule is accepted with a variable that's written once, unless it starts with `_`.
+10. A refusal says that the chances alone fit just when they do.
 
 ## Other rules
+- An uncertain fact that's written twice is one event, and two different chances for it are a
+  mistake in the model.
 - A rule can't have a chance of its own, since repeating it would then be a second event.
 - An atom can be an uncertain fact and the head of rules too, and holds if either makes it. A query
   or an observation means the atom. An explanation or a fact that matters means the fact alone.
@@ -39,7 +34,14 @@ SPEC.md is a brief, so these were decided without the owner.
 - Observations are judged before any query is, but after the rules' variables are filled in. A model
   that's too large by then is refused without a verdict on them. If they're too much work in the
   order that suits the queries, they get the same steps again alone, to see if they're impossible.
-- If any part of any answer is too large, even an explanation, no answer is printed.
+- If any part of any answer is too large, even an explanation, no answer is printed. If the model
+  would fit with `--explanations 0 --facts 0`, the message ends by saying so, and never says "while
+  answering". Otherwise it's the message that a run with those options gives.
+- A variable that's written once is only reported if no other mistake is found, not even a loop
+  through a `not`. The first such rule is reported, even if the model is too large as well.
+- A warning gives the line of the name itself, which may be below the start of its statement. A name
+  counts wherever it's written, in a query or an observation too, and each time that its file is given.
+- Alphabetical order is ASCII's: digits, then capitals, `_` and small letters.
 - A model needs at least one query or observation.
 - A line, and so a comment, ends with LF, CR LF or CR.
 - `not`, `query`, `observe` and `evidence` can't name a predicate. Numbers are just names, so `01`
