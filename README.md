@@ -46,8 +46,10 @@ write, 3 for impossible observations, and 4 for a model that's too large.
 - Different uncertain facts are independent. To link two things, derive both from a shared fact.
 - A variable in a rule's head, or with `not` or `!=`, has to be in a plain condition too. Nothing
   may depend on itself through a `not`.
+- A variable that's written just once in a rule is refused as a likely typo, unless it starts with
+  `_`. Write `_` or `_From` if any value will do.
 - A name that no fact or rule defines is refused as a likely typo. `0::jammed(spare).` defines one
-  without making it hold. A typo in a fact, or in a variable, is often just a new name, and changes
+  without making it hold. A typo in a fact is often just a new name, and changes
   the answer without a warning.
 
 ## Reading the answers

@@ -62,6 +62,55 @@ fn check_variables(rule: Rule) {
   }
 }
 
+// Such a variable matches anything, which is seldom meant unless its name starts with _.
+pub spec fn is_lone_variable(term: Term, terms: [Term]) -> Bool {
+  term is :variable(name) and not name.starts_with("_") and terms.count(each => each == term) == 1
+}
+
+pub spec fn has_lone_variable(rule: Rule) -> Bool {
+  any term in rule.terms() { is_lone_variable(term, rule.terms()) }
+}
+
+// This isn't part of `check`, since a loop through "not" comes first, and only grounding finds one.
+pub fn check_lone_variables(rules: [Rule]) {
+  claim fails == any rule in rules { has_lone_variable(rule) }
+
+  for rule in rules {
+    names = lone_variables(rule.terms()).map(term => term.text())
+    last = names.last() else continue
+    subject = if names.size == 1 {
+      "{last} is"
+    } else {
+      "{names[..names.size - 1].join(", ")} and {last} are each"
+    }
+
+    fail Mistake {
+      place: rule.place,
+      message: "{subject} written only once in this rule: write _ if any value will do",
+    }
+  }
+}
+
+fn lone_variables(terms: [Term]) -> List<Term> {
+  claim every term in result { terms.has(term) and is_lone_variable(term, terms) }
+  claim every term in terms {
+    if is_lone_variable(term, terms) { result.has(term) }
+  }
+
+  var counts = Map<Term, Int>()
+  for at, term in terms {
+    invariant every other: Term {
+      (counts.get(other) else 0) == terms[..at].count(each => each == other)
+    }
+
+    counts.increment(term)
+  }
+
+  terms.filter(
+    term => term is :variable(name) and not name.starts_with("_") and counts.get(term) == 1
+  )
+}
+
 // What the facts and the heads of the rules speak of.
 type Names { predicates: Set<Text> = Set(), terms: Set<Term> = Set() }
 

@@ -108,6 +108,75 @@ test "mistakes in the model and on the command line" with scenarios {
 
 const basin: [u8] = embed "../examples/basin.chances"
 
+fn basin_with(right: Str, wrong: Str) -> Text { basin.utf8_lossy().replace(right, wrong) }
+
+fn lone(place: Str, subject: Str) -> CommandResult {
+  refusal(1, "{place}: {subject} written only once in this rule: write _ if any value will do")
+}
+
+test "a variable that's written once in a rule is a mistake" with scenarios {
+  with_tool(() => {
+    expect run_command("", input: basin_with("flooded(From)", "flooded(Form)"))
+      == lone("-:23", "Form and From are each")
+    expect run_command(
+      "",
+      input: "0.1::wet(docks).\n0.5::wet(meadow).\nalarm :- wet(Docks).\nquery alarm.\n",
+    ) == lone("-:3", "Docks is")
+    expect run_command("", input: "a(x, x).\nb(X) :- a(X, C),\n a(B, A).\nc :- a(D, D). query c.")
+      == lone("-:2", "C, B and A are each")
+  })
+}
+
+test "a variable may be written once if it starts with _, or is in a query" with scenarios {
+  model = """
+    0.1::link(gate1, gate2).
+    0.5::link(gate3, gate3).
+    fed(To) :- link(_From, To).
+    ring :- link(X, X).
+    query fed(Place).
+    query ring.
+    """
+  with_tool(() => {
+    expect run_command("-e 0 -f 0", input: model) == CommandResult {
+      stdout: "fed(gate2): 10% (1/10)\n\nfed(gate3): 50% (1/2)\n\nring: 50% (1/2)\n",
+    }
+  })
+}
+
+test "a variable counts wherever it's written in its rule" with scenarios {
+  rule = each(
+    "b(X) :- a(X).",
+    "b(y) :- a(X), not a(X).",
+    "b(y) :- a(X), X != y.",
+    "b(y) :- a(X), y != X.",
+  )
+  with_tool(() => {
+    expect run_command("", input: "a(x). {rule} query b(_).").exit_code == 0
+  })
+}
+
+test "other mistakes come before a variable that's written once" with scenarios {
+  (rules, message) = each(
+    ("b(Y) :- a(X).", "Y needs a value from a condition that has no \"not\" or \"!=\""),
+    ("b :- c(X).", "no fact or rule defines c with 1 argument"),
+    ("b :- a(X), a(y).", "y isn't in any fact, or in the head of any rule"),
+    ("b :- a(X), not b.", "b depends on itself through \"not b\""),
+    ("b :- a(X). c :- d.", "no fact or rule defines d with 0 arguments"),
+    ("b :- a(X). c :- not c.", "c depends on itself through \"not c\""),
+  )
+  with_tool(() => {
+    expect run_command("", input: "a(x). {rules} query a(x).") == refusal(1, "-:1: {message}")
+  })
+}
+
+test "a variable that's written once comes before \"impossible\" and \"too large\"" with scenarios {
+  digits = List.filled_by(10, digit => "d({digit}).").join(" ")
+  rest = each("observe not d(1).", "n(A, B, C, D, E) :- d(A), d(B), d(C), d(D), d(E). query d(1).")
+  with_tool(() => {
+    expect run_command("--limit 1", input: "{digits} {rest} b :- d(X).") == lone("-:1", "X is")
+  })
+}
+
 test "the example in README.md" with scenarios {
   with_tool(() => {
     expect run_command("-e 2 -f 1", input: basin.utf8_lossy()).stdout == """

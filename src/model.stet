@@ -47,6 +47,14 @@ pub data Rule {
   place: Place,
 }
 
+// The terms of the head and of all the conditions, as often as each is written.
+pub fn Rule.terms(self) -> List<Term> {
+  @head.terms
+    + @needed.flat_map(atom => atom.terms)
+    + @denied.flat_map(atom => atom.terms)
+    + @distinct.flat_map(((left, right)) => [left, right])
+}
+
 pub data Query { atom: Atom, place: Place }
 
 pub data Observation { atom: Atom, holds: Bool, place: Place }

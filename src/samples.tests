@@ -33,13 +33,22 @@ pub type Sample {
 
 fn term_text(term: Int) -> Text { term_texts[term] }
 
-fn Atom.text(self) -> Text {
+// The variables in `marked` are written with a _ in front.
+fn Atom.text(self, marked: [Int] = []) -> Text {
   name = @predicate.name
-  if @terms.is_empty() { name } else { "{name}({@terms.map(term => term_text(term)).join(", ")})" }
+  terms = @terms.map(term => if marked.has(term) { "_{term_text(term)}" } else { term_text(term) })
+  if terms.is_empty() { name } else { "{name}({terms.join(", ")})" }
+}
+
+// Only a needed atom can have one, since every other variable comes from those.
+fn Rule.lone_variables(self) -> List<Int> {
+  terms = ([@head] + @needed + @denied).flat_map(atom => atom.terms)
+    + @distinct.flat_map(((left, right)) => [left, right])
+  terms.filter(term => 3 <= term <= 5 and terms.count(each => each == term) == 1)
 }
 
 fn Rule.text(self) -> Text {
-  conditions = @needed.map(atom => atom.text())
+  conditions = @needed.map(atom => atom.text(@lone_variables()))
     + @denied.map(atom => "not {atom.text()}")
     + @distinct.map(((left, right)) => "{term_text(left)} != {term_text(right)}")
   "{@head.text()} :- {conditions.join(", ")}."

@@ -8,7 +8,7 @@ import ./ground { GroundObservation, GroundQuery, Program }
 import ./influence { Influence, Question }
 import ./lemmas
 import ./meaning { Tree, conjunction, is_share }
-import ./model { Observation }
+import ./model { Mistake, Observation }
 import ./outcomes { Outcome, means }
 import ./promises {
   is_answer, is_answer_to, is_answered, is_conflict, is_instance, is_possible, is_solution,
@@ -62,11 +62,13 @@ pub fn solve(checked: Checked, settings: Settings) -> Solution {
       and is_conflict(found, program)
   }
 
-  var budget = Budget(settings.steps)
-  program = ground.ground(checked, edit budget) catch OutOfSteps(_) {
-    fail TooLarge { limit: :steps, task: :grounding }
-  }
+  // A rule with a lone variable is always a mistake, even if the model is too large as well.
+  claim if any rule in checked.model.rules { checks.has_lone_variable(rule) } { fails Mistake(_) }
 
+  var budget = Budget(settings.steps)
+  grounded: Program? = ground.ground(checked, edit budget) catch OutOfSteps(_) { none }
+  checks.check_lone_variables(checked.model.rules)
+  program = grounded else fail TooLarge { limit: :steps, task: :grounding }
   solve_program(program, settings, budget)
 }
 
