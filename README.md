@@ -46,11 +46,27 @@ write, 3 for impossible observations, and 4 for a model that's too large.
 - Different uncertain facts are independent. To link two things, derive both from a shared fact.
 - A variable in a rule's head, or with `not` or `!=`, has to be in a plain condition too. Nothing
   may depend on itself through a `not`.
-- A variable that's written just once in a rule is refused as a likely typo, unless it starts with
-  `_`. Write `_` or `_From` if any value will do.
-- A name that no fact or rule defines is refused as a likely typo. `0::jammed(spare).` defines one
-  without making it hold. A typo in a fact is often just a new name, and changes
-  the answer without a warning.
+
+## Typos
+
+- A name that no fact or rule defines is refused. `0::jammed(spare).` defines one without making it
+  hold.
+- A variable that's written just once in a rule is refused, unless it starts with `_`. Write `_` or
+  `_From` if any value will do.
+- The name of a predicate or a constant gets a warning if it's written just once in the whole model,
+  and is one slip from another name of four or more characters. A slip is one character added,
+  dropped or changed, or two neighbors swapped, where none of them is a digit. The model is still
+  answered as it's written. If you meant the name, write it a second time, outside a comment, and
+  the warning goes away. Repeating its fact or rule does that, and changes no answer.
+
+      chances: basin:8: warning: pmup is written only here. Did you mean pump?
+
+These typos can still change an answer unnoticed:
+- One that's made twice, or that gives another name in the model, or another variable in the rule.
+- One in a name of fewer than four characters (`wte` for `wet`), one with a digit (`gate2` for
+  `gate1`), or two slips in one name (`pmpu` for `pump`).
+- A variable in a query, as in `query wet(Docks).`, or one that starts with `_`.
+- A wrong chance, arguments in the wrong order, or a fact or a rule's head with too many or too few.
 
 ## Reading the answers
 

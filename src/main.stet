@@ -8,6 +8,7 @@ import ./model { Mistake, Model }
 import ./parser
 import ./report
 import ./solve { Impossible, Settings, TooLarge }
+import ./typos
 
 const million = 1_000_000
 
@@ -56,8 +57,21 @@ fn run(options: Options) {
     facts: options.facts,
   }
 
-  text = report.solution_text(solve.solve(checks.check(written), settings))
+  checked = checks.check(written)
+  solution = solve.solve(checked, settings) catch failure {
+    // The solver finds some mistakes too, and a mistake gets no message but its own.
+    if failure is not Mistake(_) { warn_of_typos(checked.model) }
+    fail failure
+  }
+
+  warn_of_typos(checked.model)
+  text = report.solution_text(solution)
   io.with_stdout(add => add(text))
+}
+
+fn warn_of_typos(written: Model) {
+  lines = typos.find(written).map(typo => "chances: {typo.text()}")
+  if not lines.is_empty() { io.print_error(lines.join("\n")) }
 }
 
 fn stop(exit: Exit, message: Str) -> u8 {

@@ -194,3 +194,69 @@ test "the example in README.md" with scenarios {
       """
   })
 }
+
+fn warning(place: Str, name: Str, meant: Str) -> Text {
+  "chances: {place}: warning: {name} is written only here. Did you mean {meant}?\n"
+}
+
+test "a likely typo gets a warning, and the model is answered as it's written" with scenarios {
+  with_tool(() => {
+    expect run_command("", input: basin.utf8_lossy()).stderr == ""
+    expect run_command("-e 1 -f 0", input: basin_with("broken(pump)", "broken(pmup)"))
+      == CommandResult {
+        stdout: """
+          flooded(old_town): 0.1% (1/1000)
+            Leading explanations
+              1. generator_fails, mains_cut, storm
+                 chance:     0.1% (1/1000)
+
+          """,
+        stderr: warning("-:8", "pmup", "pump"),
+      }
+
+    headless = basin_with("fails(Defense) :- channel", "fail(Defense) :- channel")
+    expect run_command("-e 0 -f 0", input: headless) == CommandResult {
+      stdout: "flooded(old_town): 0.01976% (247/1250000)\n",
+      stderr: warning("-:18", "fail", "fails"),
+    }
+  })
+}
+
+test "warnings come before the message that observations are impossible" with scenarios {
+  model = """
+    0.1::storm.
+    flooded(docks) :- storm.
+    flooded(To) :- flooded(From), channel(From, To).
+    channel(dokcs, old_town).
+    observe flooded(old_town).
+    """
+  with_tool(() => {
+    expect run_command("", input: model) == CommandResult {
+      exit_code: 3,
+      stderr: warning("-:2", "docks", "dokcs")
+        + warning("-:4", "dokcs", "docks")
+        + "chances: this observation is impossible:\n  -:5: observe flooded(old_town).\n",
+    }
+  })
+}
+
+test "a warning is all that a likely typo adds, and a mistake gets none" with scenarios {
+  digits = List.filled_by(10, digit => "d({digit}).").join(" ")
+  (rest, exit_code) = each(
+    ("query d(1).", 0),
+    ("observe not d(1).", 3),
+    ("n(A, B, C, D, E) :- d(A), d(B), d(C), d(D), d(E). query d(1).", 4),
+    ("", 1),
+    ("query d(1)", 1),
+    ("query e.", 1),
+    ("a :- not a. query a.", 1),
+    ("a :- d(X). query a.", 1),
+  )
+  with_tool(() => {
+    silenced = run_command("--limit 1", input: "pump. pump. pmup. pmup. {digits} {rest}")
+    expect silenced.exit_code == exit_code and not silenced.stderr.contains("warning")
+    warnings = if exit_code == 1 { "" } else { warning("-:1", "pmup", "pump") }
+    expect run_command("--limit 1", input: "pump. pump. pmup. {digits} {rest}")
+      == CommandResult { ..silenced, stderr: warnings + silenced.stderr }
+  })
+}

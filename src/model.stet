@@ -65,9 +65,13 @@ pub fn signed_text(atom: Str, holds: Bool) -> Text {
   if holds { atom } else { "not {atom}" }
 }
 
+pub type Written = once(Place) | repeatedly
+
 pub data Model {
   facts: List<Fact> = [],
   rules: List<Rule> = [],
   queries: List<Query> = [],
   observations: List<Observation> = [],
+  // Of predicates and constants, in the order of their first use.
+  names: Map<Text, Written> = Map(),
 }

@@ -7,6 +7,13 @@ import ./model { Atom, Fact, Mistake, Model, Observation, Place, Query, Rule, Te
 const word_bytes = ascii_set_where(c => c is 'a'..='z' | 'A'..='Z' | '0'..='9' | '_')
 const chance_bytes = ascii_set("0123456789./%")
 
+// Where in the text the name of a predicate or a constant is.
+data Span { start: Size, end: Size }
+
+fn Span.just_read(word: Str, input: scan.Scanner) -> Span {
+  Span { start: input.offset() - word.size, end: input.offset() }
+}
+
 // Adds the statements in `text` to the model. `source` names the text in messages.
 pub fn read_into(edit model: Model, source: Str, text: Str) {
   // The scanner only ends a line, and so a comment, at LF.
@@ -15,28 +22,43 @@ pub fn read_into(edit model: Model, source: Str, text: Str) {
   lines = scan.LineIndex.new(input.text)
   while input.skip_to_token() is not none {
     place = Place { source, line: lines.line_at(input.offset()) }
-    read_statement(edit input, edit model, place) catch error {
+    var names = List<Span>()
+    read_statement(edit input, edit names, edit model, place) catch error {
       fail Mistake { place: Place { source, line: error.line }, message: error.message }
+    }
+
+    for Span { start, end } in names {
+      name = plain[start..end]
+      model.names[name] = if model.names.has(name) {
+        :repeatedly
+      } else {
+        :once(Place { source, line: lines.line_at(start) })
+      }
     }
   }
 }
 
-fn read_statement(edit input: scan.Scanner, edit model: Model, take place: Place) {
+fn read_statement(
+  edit input: scan.Scanner,
+  edit names: List<Span>,
+  edit model: Model,
+  take place: Place,
+) {
   if input.eat_keyword("query", word_bytes) {
-    model.queries.push(Query { atom: read_atom(edit input), place })
+    model.queries.push(Query { atom: read_atom(edit input, edit names), place })
   } else if input.eat_keyword("observe", word_bytes) {
     holds = not input.eat_keyword("not", word_bytes)
-    model.observations.push(Observation { atom: read_atom(edit input), holds, place })
+    model.observations.push(Observation { atom: read_atom(edit input, edit names), holds, place })
   } else if input.peek_byte() is some('0'..='9') {
     chance = read_chance(edit input)
-    model.facts.push(Fact { atom: read_atom(edit input), chance, place })
+    model.facts.push(Fact { atom: read_atom(edit input, edit names), chance, place })
     if next_is(input, ":-") {
       fail input.error("a rule can't have a chance: make an uncertain fact one of its conditions")
     }
   } else {
-    head = read_atom(edit input)
+    head = read_atom(edit input, edit names)
     if next_is(input, ":-") {
-      model.rules.push(read_rule(edit input, head, place))
+      model.rules.push(read_rule(edit input, edit names, head, place))
     } else {
       model.facts.push(Fact { atom: head, chance: Fraction.of(1, 1), place })
     }
@@ -68,18 +90,23 @@ fn read_chance(edit input: scan.Scanner) -> Fraction {
   fail input.error("a chance can't be more than 1, but this one is {written}")
 }
 
-fn read_rule(edit input: scan.Scanner, take head: Atom, take place: Place) -> Rule {
+fn read_rule(
+  edit input: scan.Scanner,
+  edit names: List<Span>,
+  take head: Atom,
+  take place: Place,
+) -> Rule {
   input.expect_token(":-")
   var rule = Rule { head, place }
   loop {
     if input.eat_keyword("not", word_bytes) {
-      rule.denied.push(read_atom(edit input))
+      rule.denied.push(read_atom(edit input, edit names))
     } else if is_at_comparison(input) {
-      left = read_term(edit input)
+      left = read_term(edit input, edit names)
       input.expect_token("!=")
-      rule.distinct.push((left, read_term(edit input)))
+      rule.distinct.push((left, read_term(edit input, edit names)))
     } else {
-      rule.needed.push(read_atom(edit input))
+      rule.needed.push(read_atom(edit input, edit names))
     }
 
     if not next_is(input, ",") { return rule }
@@ -92,7 +119,7 @@ fn is_at_comparison(take input: scan.Scanner) -> Bool {
   input.eat_token("!=")
 }
 
-fn read_atom(edit input: scan.Scanner) -> Atom {
+fn read_atom(edit input: scan.Scanner, edit names: List<Span>) -> Atom {
   name = input.eat_word(word_bytes)
   if name.get(0) is not some('a'..='z') {
     fail input.error("expected a name that starts with a small letter, as in open(gate1)")
@@ -105,20 +132,23 @@ fn read_atom(edit input: scan.Scanner) -> Atom {
     fail input.error("write an observation as \"observe storm.\" or \"observe not storm.\"")
   }
 
+  names.push(Span.just_read(name, input))
   var terms = List<Term>()
   if next_is(input, "(") {
     input.expect_token("(")
-    terms.push(read_term(edit input))
-    while input.eat_token(",") { terms.push(read_term(edit input)) }
+    terms.push(read_term(edit input, edit names))
+    while input.eat_token(",") { terms.push(read_term(edit input, edit names)) }
     if not input.eat_token(")") { fail input.error("expected \",\" or \")\"") }
   }
 
   Atom { name, terms }
 }
 
-fn read_term(edit input: scan.Scanner) -> Term {
+fn read_term(edit input: scan.Scanner, edit names: List<Span>) -> Term {
   word = input.eat_word(word_bytes)
   first = word.get(0) else fail input.error("expected a constant or a variable")
   if word == "_" { return :anything }
-  if first is 'A'..='Z' | '_' { :variable(word) } else { :constant(word) }
+  if first is 'A'..='Z' | '_' { return :variable(word) }
+  names.push(Span.just_read(word, input))
+  :constant(word)
 }

@@ -54,6 +54,7 @@ fn blurs(name: Str, place: Int) -> [Blur?; 3] {
 
 fn match_at(place: Int, names: [Str], start: Int, end: Int, edit found: List<Int?>) {
   var firsts = Map<Blur, Int>()
+  firsts.reserve(3 * (end - start))
   for at in start..end {
     if names[at].size < min_suggested_size { continue }
     for each in blurs(names[at], place) {

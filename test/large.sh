@@ -72,3 +72,13 @@ awk 'BEGIN {
 }' > model
 echo "gate(X, Y) :- feeds(S, X, Y), power_cut(S). $spreading query wet(300)." >> model
 expect_result 4 'it ran out of steps while answering wet(300)'
+
+# Each of these 100,000 names is one slip from dozens of others. Trying every pair would take minutes.
+awk 'BEGIN { for (i = 0; i < 100000; i++) {
+  printf "0.5::gate(north_%c%c%c%c).\n", 97 + int(i / 17576), 97 + int(i / 676) % 26, 97 + int(i / 26) % 26, 97 + i % 26
+} }' > model
+echo 'query gate(north_aaaa).' >> model
+started=$(date +%s)
+expect_result 0 'model:100000: warning: north_fryd is written only here. Did you mean north_aryd?'
+[ "$(grep -c warning out)" = 99999 ] || { echo 'expected 99,999 warnings'; exit 1; }
+[ $(($(date +%s) - started)) -le 10 ] || { echo 'looking for typos took too long'; exit 1; }
