@@ -94,6 +94,22 @@ test "a model that's too large is refused" with scenarios {
   })
 }
 
+test "a refusal doesn't blame the chances if it's the ranking that used up the steps"
+    with scenarios {
+  set_time_limit(120s)
+  gates = List.filled_by(500, i => "0.9::gate({i}, {i + 1}).\n").join("")
+  model = "{gates}wet(0).\nwet(Y) :- wet(X), gate(X, Y).\nquery wet(X).\n"
+  with_tool(() => {
+    expect run_command("--limit 1 -e 0 -f 0", input: model).exit_code == 0
+    expect run_command("--limit 1 -e 0", input: model) == refusal(
+      4,
+      "the model is too large to solve exactly: it ran out of steps while working out the "
+        + "explanations or the facts that matter most. A higher --limit may be enough. "
+        + "The chances alone fit: use --explanations 0 --facts 0.",
+    )
+  })
+}
+
 test "mistakes in the model and on the command line" with scenarios {
   with_tool(() => {
     expect run_command("pumps -", input: "\n0.2::power_cut.")
