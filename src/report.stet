@@ -50,9 +50,12 @@ pub fn impossible_text(impossible: Impossible) -> Text {
 }
 
 pub fn too_large_text(too_large: TooLarge) -> Text {
+  chances_fit = too_large.chances_alone is :fit
   task = match too_large.task {
     :grounding => "filling in the rules' variables"
     :observing => "weighing the observations"
+    // Those of the earlier answers left too little for this one.
+    :answering(_) if chances_fit => "working out the explanations or the facts that matter most"
     :answering(name) => "answering {name}"
     :explaining(name) => "explaining {name}, which --explanations 0 skips"
     :ranking(name) => "ranking the facts for {name}, which --facts 0 skips"
@@ -63,5 +66,6 @@ pub fn too_large_text(too_large: TooLarge) -> Text {
     :facts => "{task} involves more than {diagram.max_facts.with_commas()} uncertain facts"
   }
 
-  "the model is too large to solve exactly: {reason}."
+  advice = if chances_fit { " The chances alone fit: use --explanations 0 --facts 0." } else { "" }
+  "the model is too large to solve exactly: {reason}.{advice}"
 }

@@ -45,7 +45,11 @@ pub type Limit = steps | facts
 // What the solver was doing when it reached a limit.
 pub type Task = grounding | observing | answering(Text) | explaining(Text) | ranking(Text)
 
-pub data TooLarge { limit: Limit, task: Task }
+// What becomes of the chances at the same limit, without the details: the explanations and the
+// facts that matter most. `solve` never leaves them untried.
+pub type ChancesAlone = fit | too_large | untried
+
+pub data TooLarge { limit: Limit, task: Task, chances_alone: ChancesAlone = :too_large }
 
 pub fn solve(checked: Checked, settings: Settings) -> Solution {
   claim if succeeds {
@@ -69,7 +73,14 @@ pub fn solve(checked: Checked, settings: Settings) -> Solution {
   grounded: Program? = ground.ground(checked, edit budget) catch OutOfSteps(_) { none }
   checks.check_lone_variables(checked.model.rules)
   program = grounded else fail TooLarge { limit: :steps, task: :grounding }
-  solve_program(program, settings, budget)
+  solve_program(program, settings, budget) catch TooLarge(too_large) {
+    if too_large.chances_alone is not :untried { fail too_large }
+
+    // Counting the details' steps wouldn't do, since the chances reuse some of that work. If the
+    // chances don't fit either, this run's refusal is the one to give.
+    _ = solve_program(program, Settings { ..settings, explanations: 0, facts: 0 }, budget)
+    fail TooLarge { ..too_large, chances_alone: :fit }
+  }
 }
 
 fn solve_program(program: Program, settings: Settings, budget: Budget) -> Solution {
@@ -121,7 +132,12 @@ fn solve_in_one_diagram(program: Program, settings: Settings, take budget: Budge
 
   spec tree = solver.diagram.trees[observed]
   proof promises.cases_make_it_possible(tree, program, solver.proofs.facts)
-  answers = solver.answer_all(program, observed, settings)
+  answers = solver.answer_all(program, observed, settings) catch TooLarge(too_large) {
+    // Until it starts on details, a run is the same as one that asks for none.
+    if not solver.has_started_details { fail too_large }
+    fail TooLarge { ..too_large, chances_alone: :untried }
+  }
+
   Solution {
     observations: program.observations.map(each => each.observation),
     observed_chance,
@@ -140,7 +156,12 @@ fn during<T>(take task: Task, work: fn() -> T fails OutOfSteps | TooManyFacts) -
   }
 }
 
-type Solver { proofs: Proofs, diagram: Diagram = Diagram(), budget: Budget }
+type Solver {
+  proofs: Proofs,
+  diagram: Diagram = Diagram(),
+  budget: Budget,
+  has_started_details: Bool = false,
+}
   claim @proofs.is_sound(@diagram)
   claim every method { @follows(old self) }
 
@@ -350,6 +371,7 @@ fn Solver.answer(edit self, name: Str, condition: Id, observed: Id, settings: Se
     question.odds,
     [],
   )
+  @has_started_details = settings.explanations > 0 or settings.facts > 0
   explanations = during(:explaining(name), () => {
     explain.leading(
       edit @diagram,

@@ -82,7 +82,12 @@ test "a query that's too large doesn't hide impossible observations" {
   // Twelve places that are all linked to each other are too many in any order.
   gates = List.filled_by(144, i => "0.5::gate({i / 12}, {i % 12}).").join(" ")
   large = "{gates} wet(0). wet(Y) :- wet(X), gate(X, Y). some :- gate(_, _). query wet(5)."
-  expect solved(large, 50_000) fails TooLarge { limit: :steps, task: :answering("wet(5)") }
+  expect solved(large, 50_000) fails TooLarge {
+    limit: :steps,
+    task: :answering("wet(5)"),
+    chances_alone: :too_large,
+  }
+
   expect conflict("{large} observe gate(1, 2). observe not some.", 50_000)
     == ["gate(1, 2)", "not some"]
 }

@@ -34,8 +34,9 @@ expect_result 4 'answering wet(10001) involves more than 10,000 uncertain facts'
 
 # Long fractions use up the steps too, and the message says what to leave out.
 chain 10000 0.999 > model
-expect_result 4 'explaining wet(10000), which --explanations 0 skips'
-expect_result 4 'ranking the facts for wet(10000), which --facts 0 skips' --explanations 0
+advice='A higher --limit may be enough. The chances alone fit: use --explanations 0 --facts 0.'
+expect_result 4 "explaining wet(10000), which --explanations 0 skips. $advice"
+expect_result 4 "ranking the facts for wet(10000), which --facts 0 skips. $advice" --explanations 0
 expect_result 0 'wet(10000): about 0.004517% (' --explanations 0 --facts 0
 
 # Writes a model with a $1 by $1 grid of canals, and the further rules $2.
