@@ -23,6 +23,8 @@ pub data Settings {
   facts: Size,         // How many of the facts that matter most to find for each answer.
 }
 
+fn Settings.has_details(self) -> Bool { @explanations > 0 or @facts > 0 }
+
 // Every chance here is given the observations, and in its lowest terms.
 pub data Answer {
   name: Text,
@@ -51,6 +53,12 @@ pub type ChancesAlone = fit | too_large | untried
 
 pub data TooLarge { limit: Limit, task: Task, chances_alone: ChancesAlone = :too_large }
 
+// One run can't tell that the chances fit, and only leaves them untried if it was asked for
+// details.
+spec fn TooLarge.is_of_one_run(self, settings: Settings) -> Bool {
+  @chances_alone is :too_large or (@chances_alone is :untried and settings.has_details())
+}
+
 pub fn solve(checked: Checked, settings: Settings) -> Solution {
   claim if succeeds {
     last ground.ground(given, _) returned program
@@ -68,6 +76,16 @@ pub fn solve(checked: Checked, settings: Settings) -> Solution {
 
   // A rule with a lone variable is always a mistake, even if the model is too large as well.
   claim if any rule in checked.model.rules { checks.has_lone_variable(rule) } { fails Mistake(_) }
+
+  // The chances alone are said to fit just if a run for them alone succeeded, with the same steps.
+  claim if fails TooLarge(too_large) {
+    (too_large.chances_alone is :fit) == any solve_program(tried, asked, given) returned _ {
+      asked == Settings { ..settings, explanations: 0, facts: 0 }
+        and any ground.ground(_, left) returned program { tried == program and given == left }
+    }
+  }
+
+  claim if fails TooLarge(too_large) { too_large.chances_alone is not :untried }
 
   var budget = Budget(settings.steps)
   grounded: Program? = ground.ground(checked, edit budget) catch OutOfSteps(_) { none }
@@ -92,6 +110,7 @@ fn solve_program(program: Program, settings: Settings, budget: Budget) -> Soluti
 
   // The observations come first, so a query that's too large can't hide that they're impossible.
   claim if fails TooLarge(too_large) { too_large.task is :observing or is_possible(program) }
+  claim if fails TooLarge(too_large) { too_large.is_of_one_run(settings) }
 
   solve_in_one_diagram(program, settings, budget) catch TooLarge(too_large) {
     if too_large.task is :observing and not program.queries.is_empty() {
@@ -118,6 +137,7 @@ fn solve_in_one_diagram(program: Program, settings: Settings, take budget: Budge
   claim if fails Impossible(found) { not is_possible(program) and is_conflict(found, program) }
 
   claim if fails TooLarge(too_large) { too_large.task is :observing or is_possible(program) }
+  claim if fails TooLarge(too_large) { too_large.is_of_one_run(settings) }
 
   var solver = Solver { proofs: Proofs(program), budget }
   observed = solver.observe(program)
@@ -284,6 +304,9 @@ fn Solver.answer_all(
     }
   }
 
+  claim if fails TooLarge(too_large) { too_large.chances_alone is :too_large }
+  claim if @has_started_details { old @has_started_details or settings.has_details() }
+
   var answers = Map<Text, Answer>()
   for at, query in program.queries {
     invariant @follows(old self)
@@ -325,6 +348,8 @@ fn Solver.instances(edit self, query: GroundQuery) -> List<(Text, Id)> {
   claim if succeeds {
     is_answered(query, result.map(each => each.0), @proofs.atoms, @proofs.facts.atoms)
   }
+
+  claim if fails TooLarge(too_large) { too_large.chances_alone is :too_large }
 
   var found = List<(Text, Id)>()
   for at, atom in query.atoms {
@@ -371,7 +396,7 @@ fn Solver.answer(edit self, name: Str, condition: Id, observed: Id, settings: Se
     question.odds,
     [],
   )
-  @has_started_details = settings.explanations > 0 or settings.facts > 0
+  @has_started_details = settings.has_details()
   explanations = during(:explaining(name), () => {
     explain.leading(
       edit @diagram,
