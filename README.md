@@ -83,6 +83,10 @@ allows 100 million, with time and memory to match. It's also refused if one answ
 than 10,000 uncertain facts. A refusal can take twice as long if it's for the observations, since
 they get a second try without the queries, in case they're impossible.
 
+The explanations and the facts that matter most use up steps too. If a model would fit without them,
+the refusal ends with "The chances alone fit: use --explanations 0 --facts 0." If not, it says where
+the chances alone stop. Finding out may take a second try, and so up to twice as long.
+
 Shape matters more than size. A tree of 1,000 tributaries takes a moment, while a grid fits up to
 about 12 by 12, or 5 by 5 if it flows both ways (6 by 6 if its places are numbered row by row). A
 sensor on each gate adds little. Each cause that's shared all along a river doubles the work, so 300
@@ -93,12 +97,15 @@ may fit one at a time, and near the limit even the names of things can decide.
 
 ## What's proved, and what's only tested
 
-The proofs start once a model's variables are filled in, and stop at the solver's results, before
-they're put into words. They're about the runs that get that far, and they rely on the claims of
-Stet's big integers and collections. src/promises.stet says what's promised, and src/outcomes.stet
-says what the rules mean.
+Apart from the first below, the proofs start once a model's variables are filled in. They stop at
+the solver's results, before they're put into words. They're about the runs that get that far, and
+they rely on the claims of Stet's big integers and collections. src/promises.stet says what's
+promised, and src/outcomes.stet says what the rules mean.
 
 Proved:
+- A rule that was read with a variable that's written once, and doesn't start with `_`, gets its
+  model refused as a mistake. That check refuses nothing else.
+- The solver only finds that the chances alone fit after it has worked them out, with the same steps.
 - An uncertain fact is decided once in each way that things can turn out, with its own chance.
 - An atom counts as holding just when its fact or one of its rules makes it, and a loop of rules
   proves nothing by itself. How often a rule is listed makes no difference to what holds.
@@ -127,6 +134,9 @@ Only tested:
 - That the observations that are named as impossible have none to spare, unless narrowing them down
   runs out of steps, when all are named. That a query can't turn that report into "too large", once
   the variables are filled in.
+- Listing a rule's variables for the check above, which names get a warning, and that a warning
+  changes no answer or exit code. The search for slips is compared with trying every pair.
+- That a refusal always says so if the chances alone fit, and otherwise gives their message.
 - That fractions are in their lowest terms, that a query that can't hold is answered with 0, and the
   order of answers and ties.
 - Writing the report, including a percentage's digits, and the options, messages and exit codes.
