@@ -54,7 +54,7 @@ pub fn too_large_text(too_large: TooLarge) -> Text {
   task = match too_large.task {
     :grounding => "filling in the rules' variables"
     :observing => "weighing the observations"
-    // Those of the earlier answers left too little for this one.
+    // The details of the earlier answers left too few steps for this one.
     :answering(_) if chances_fit => "working out the explanations or the facts that matter most"
     :answering(name) => "answering {name}"
     :explaining(name) => "explaining {name}, which --explanations 0 skips"
