@@ -15,14 +15,23 @@ None.
 8. A warning never changes an answer or an exit code.
 9. No rule is accepted with a variable that's written once, unless it starts with `_`.
 10. A refusal says that the chances alone fit just when they do.
+11. Exactly one alternative of a choice happens, with its own chance, however often the choice is
+    written or used. Rules 3, 4 and 6 hold with choices too.
 
 ## Other rules
 - An uncertain fact that's written twice is one event, and two different chances for it are a
   mistake in the model.
 - A rule can't have a chance of its own, since repeating it would then be a second event.
 - An atom can be an uncertain fact and the head of rules too, and holds if either makes it. A query
-  or an observation means the atom. An explanation or a fact that matters means the fact alone.
-- A fact with a chance of 0 or 1 isn't uncertain, so it's in no explanation and never matters.
+  or an observation means the atom. An explanation or a fact that matters means the fact alone. The
+  same goes for an alternative, so rules can make the atoms of two alternatives hold together.
+- A fact or an alternative with a chance of 0 or 1 isn't uncertain, so it's in no explanation and
+  never matters.
+- Two choices are only the same if they have the same alternatives, even those with a chance of 0.
+- A mistake in an alternative is reported on that alternative's line, and a wrong total on the
+  choice's first line.
+- The lines of a choice that matters go from the highest answer to the lowest, with ties in
+  alphabetical order. Among equal gaps, the choice is placed by the alternative on its first line.
 - A fact that the observations settle, or that makes no difference, isn't listed as mattering. Those
   with equal gaps are in alphabetical order.
 - An explanation that the observations rule out isn't listed, and a query that always or never holds
