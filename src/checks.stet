@@ -1,13 +1,15 @@
 // Finds the mistakes in a model that parsing can't. A misspelled name would otherwise just never
 // hold, and a district would look safer than it is.
 import ./fraction { Fraction }
-import ./model { Atom, Fact, Mistake, Model, Place, Rule, Term }
+import ./model { Atom, Choice, Fact, Mistake, Model, Place, Rule, Term }
 
 // A model that has passed the checks.
 pub type Checked { pub readonly model: Model }
 
 pub fn check(take model: Model) -> Checked {
   check_facts(model.facts)
+  for choice in model.choices { check_choice(choice) }
+  check_overlaps(model.choices, model.facts)
   names = Names.defined_in(model)
   for rule in model.rules {
     check_variables(rule)
@@ -36,6 +38,59 @@ fn check_facts(facts: [Fact]) {
         message: "{name} has the chance {fact.chance.exact_text()} here, "
           + "but {chance.exact_text()} at {place.text()}",
       }
+    }
+  }
+}
+
+fn check_choice(choice: Choice) {
+  var places = Map<Atom, Place>(), total = Fraction.of(0, 1)
+  for Fact { atom, chance, place } in choice.alternatives {
+    check_has_no_variable("an alternative", atom, place)
+    if places.get(atom) is some(earlier) {
+      fail Mistake {
+        place,
+        message: "{atom.text()} is written twice in its choice: here, and at {earlier.text()}",
+      }
+    }
+
+    places[atom] = place
+    total = total.add(chance)
+  }
+
+  if not total.is_one() {
+    fail Mistake {
+      place: choice.place,
+      message: "the chances of this choice add up to {total.reduced().exact_text()}, and not to 1",
+    }
+  }
+}
+
+// Two choices are the same event if these are equal. A chance is read in its lowest terms.
+fn chances_in(choice: Choice) -> Map<Atom, Fraction> {
+  Map.of(choice.alternatives, fact => (fact.atom, fact.chance))
+}
+
+// An alternative belongs to one event, though that may be written many times.
+fn check_overlaps(choices: [Choice], facts: [Fact]) {
+  var first_uses = Map<Atom, (Int, Place)>()
+  for at, choice in choices {
+    for Fact { atom, place, .. } in choice.alternatives {
+      (first, earlier) = first_uses.get_or_insert(atom, (at, place))
+      if first == at { continue }
+      if chances_in(choices[first]) == chances_in(choice) { break }
+      fail Mistake {
+        place,
+        message: "{atom.text()} is also an alternative at {earlier.text()}, "
+          + "in a choice with other alternatives or chances",
+      }
+    }
+  }
+
+  for Fact { atom, place, .. } in facts {
+    (_, other) = first_uses.get(atom) else continue
+    fail Mistake {
+      place,
+      message: "{atom.text()} is a fact by itself here, but an alternative at {other.text()}",
     }
   }
 }
@@ -111,12 +166,15 @@ fn lone_variables(terms: [Term]) -> List<Term> {
   )
 }
 
-// What the facts and the heads of the rules speak of.
+// What the facts, the alternatives and the heads of the rules speak of.
 type Names { predicates: Set<Text> = Set(), terms: Set<Term> = Set() }
 
 fn Names.defined_in(model: Model) -> Names {
   var names = Names {}
-  for atom in model.facts.map(fact => fact.atom) + model.rules.map(rule => rule.head) {
+  defined = model.facts.map(fact => fact.atom)
+    + model.choices.flat_map(choice => choice.alternatives.map(fact => fact.atom))
+    + model.rules.map(rule => rule.head)
+  for atom in defined {
     names.predicates.add(atom.predicate())
     names.terms.extend(atom.terms)
   }

@@ -36,3 +36,52 @@ test "a misspelled constant is refused" {
   expect mistake_in("a(x).\n{statement}") == "m:2: y isn't in any fact, or in the head of any rule"
   expect mistake_in("a(x). 0::a(y). {statement}") == "no mistake"
 }
+
+test "a choice's chances add up to exactly 1" {
+  expect mistake_in(each("1/3::a; 2/3::b.", "1::a; 0::b.", "10%::a; 0.2::b; 7/10::c."))
+    == "no mistake"
+  (choice, total) = each(
+    ("0.25::a;\n0.25::b.", "1/2"),
+    ("0.333::a; 0.333::b; 1/3::c.", "1499/1500"),
+    ("1::a; 1::b.", "2"),
+    ("0::a; 0::b.", "0"),
+    ("1::a; 0.{"0".repeat(29)}1::b.", "1{"0".repeat(29)}1/1{"0".repeat(30)}"),
+  )
+  expect mistake_in("z.\n{choice}")
+    == "m:2: the chances of this choice add up to {total}, and not to 1"
+}
+
+test "an alternative has no variable" {
+  expect mistake_in("0.5::a(x);\n0.5::a({each("Y", "_")}).")
+    .starts_with("m:2: an alternative can't have a variable, but")
+}
+
+test "an alternative is written once in its choice" {
+  expect mistake_in(each("0.5::a(x);\n0.5::a( x ).", "0::a(x); 1::b;\n0::a(x)."))
+    == "m:2: a(x) is written twice in its choice: here, and at m:1"
+}
+
+test "an alternative isn't also a fact by itself" {
+  fact = each("0.5::a.", "0.1::a.", "a.", "0::a.")
+  expect mistake_in("0.5::b; 0.5::a.\n{fact}")
+    == "m:2: a is a fact by itself here, but an alternative at m:1"
+  expect mistake_in("{fact}\n1::b; 0::a.")
+    == "m:1: a is a fact by itself here, but an alternative at m:2"
+}
+
+test "a choice can be repeated, but only with the same alternatives and chances" {
+  choice = "0.25::a; 0.75::b; 0::c."
+  expect mistake_in("{choice} 0%::c; 6/8::b; 25%::a. {choice}") == "no mistake"
+  other = each(
+    "0.75::a; 0.25::b; 0::c.",
+    "0.25::a; 0.75::b.",
+    "0.25::a; 0.75::b; 0::c; 0::d.",
+    "0.75::d; 0.25::a; 0::c.",
+  )
+  expect mistake_in("{choice}\n{choice}\n{other}")
+    == "m:3: a is also an alternative at m:1, in a choice with other alternatives or chances"
+}
+
+test "an alternative defines its names, and may be the head of a rule" {
+  expect mistake_in("1::a(x); 0::b(y). a(x) :- b(y). query b(y). observe a(x).") == "no mistake"
+}

@@ -75,6 +75,20 @@ pub fn Fraction.reduced(self) -> Fraction {
   }
 }
 
+// Returns the least number that both divide.
+pub fn common_multiple(a: Nat, b: Nat) -> Nat { a.mul(divide_exactly(b, a.gcd(b))) }
+
+// Writes the same fraction over a multiple of its denominator.
+pub fn Fraction.over(self, take denominator: Nat) -> Fraction {
+  Fraction { numerator: @numerator.mul(divide_exactly(denominator, @denominator)), denominator }
+}
+
+pub fn Fraction.add(self, other: Fraction) -> Fraction {
+  denominator = common_multiple(@denominator, other.denominator)
+  numerator = @over(denominator).numerator.add(other.over(denominator).numerator)
+  Fraction { numerator, denominator }
+}
+
 pub fn divide_exactly(number: Nat, divisor: Nat) -> Nat {
   claim result.value() * divisor.value() == number.value()
 

@@ -37,6 +37,9 @@ pub fn Atom.predicate(self) -> Text { "{@name}/{@terms.size}" }
 // A fact that's written without a chance has a chance of 1.
 pub data Fact { atom: Atom, chance: Fraction, place: Place }
 
+// Exactly one of the alternatives happens. Each has the place where it's written itself.
+pub data Choice { alternatives: List<Fact>, place: Place }
+
 // The head holds if all that's `needed` does, nothing that's `denied` does, and the two terms of
 // each `distinct` pair differ.
 pub data Rule {
@@ -69,6 +72,7 @@ pub type Written = once(Place) | repeatedly
 
 pub data Model {
   facts: List<Fact> = [],
+  choices: List<Choice> = [],
   rules: List<Rule> = [],
   queries: List<Query> = [],
   observations: List<Observation> = [],

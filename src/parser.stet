@@ -2,10 +2,12 @@
 import big
 import scan
 import ./fraction { Fraction }
-import ./model { Atom, Fact, Mistake, Model, Observation, Place, Query, Rule, Term }
+import ./model { Atom, Choice, Fact, Mistake, Model, Observation, Place, Query, Rule, Term }
 
 const word_bytes = ascii_set_where(c => c is 'a'..='z' | 'A'..='Z' | '0'..='9' | '_')
 const chance_bytes = ascii_set("0123456789./%")
+
+const chance_needed = "each alternative of a choice needs a chance, as in 0.9::dry; 0.1::wet"
 
 // Where in the text the name of a predicate or a constant is.
 data Span { start: Size, end: Size }
@@ -23,7 +25,7 @@ pub fn read_into(edit model: Model, source: Str, text: Str) {
   while input.skip_to_token() is not none {
     place = Place { source, line: lines.line_at(input.offset()) }
     var names = List<Span>()
-    read_statement(edit input, edit names, edit model, place) catch error {
+    read_statement(edit input, edit names, edit model, place, lines) catch error {
       fail Mistake { place: Place { source, line: error.line }, message: error.message }
     }
 
@@ -43,6 +45,7 @@ fn read_statement(
   edit names: List<Span>,
   edit model: Model,
   take place: Place,
+  lines: scan.LineIndex,
 ) {
   if input.eat_keyword("query", word_bytes) {
     model.queries.push(Query { atom: read_atom(edit input, edit names), place })
@@ -50,15 +53,20 @@ fn read_statement(
     holds = not input.eat_keyword("not", word_bytes)
     model.observations.push(Observation { atom: read_atom(edit input, edit names), holds, place })
   } else if input.peek_byte() is some('0'..='9') {
-    chance = read_chance(edit input)
-    model.facts.push(Fact { atom: read_atom(edit input, edit names), chance, place })
-    if next_is(input, ":-") {
+    fact = read_uncertain_fact(edit input, edit names, place)
+    if next_is(input, ";") {
+      model.choices.push(read_choice(edit input, edit names, fact, lines))
+    } else if next_is(input, ":-") {
       fail input.error("a rule can't have a chance: make an uncertain fact one of its conditions")
+    } else {
+      model.facts.push(fact)
     }
   } else {
     head = read_atom(edit input, edit names)
     if next_is(input, ":-") {
       model.rules.push(read_rule(edit input, edit names, head, place))
+    } else if next_is(input, ";") {
+      fail input.error(chance_needed)
     } else {
       model.facts.push(Fact { atom: head, chance: Fraction.of(1, 1), place })
     }
@@ -74,6 +82,36 @@ fn read_statement(
 
 // Looks ahead, without passing over any blank lines or comments.
 fn next_is(take input: scan.Scanner, token: Str) -> Bool { input.eat_token(token) }
+
+fn read_uncertain_fact(
+  edit input: scan.Scanner,
+  edit names: List<Span>,
+  take place: Place,
+) -> Fact {
+  chance = read_chance(edit input)
+  Fact { atom: read_atom(edit input, edit names), chance, place }
+}
+
+fn read_choice(
+  edit input: scan.Scanner,
+  edit names: List<Span>,
+  take first: Fact,
+  lines: scan.LineIndex,
+) -> Choice {
+  var choice = Choice { place: first.place, alternatives: [first] }
+  while next_is(input, ";") {
+    input.expect_token(";")
+    if input.skip_to_token() is not some('0'..='9') { fail input.error(chance_needed) }
+    place = Place { source: choice.place.source, line: lines.line_at(input.offset()) }
+    choice.alternatives.push(read_uncertain_fact(edit input, edit names, place))
+  }
+
+  if next_is(input, ":-") {
+    fail input.error("a choice can't have \":-\": make its alternatives conditions of a rule")
+  }
+
+  choice
+}
 
 fn read_chance(edit input: scan.Scanner) -> Fraction {
   written = input.eat_while(chance_bytes)

@@ -35,6 +35,26 @@ test "each kind of statement is read, with its line" {
   expect model.queries.map(query => query.atom.text()) == ["wet(Where)"]
 }
 
+const choice_text = "90%::stage(low); 0.09::stage(high);  # A comment.\n  1/100::surge\n  ; 0::ice."
+
+test "a choice is read, with the line of each alternative" {
+  model = parsed("a.\n{choice_text}")
+  expect model.facts.size == 1 and model.choices.map(choice => choice.place.line) == [2]
+  expect model.choices[0].alternatives.map(
+    fact => "{fact.place.line} {fact.chance.exact_text()} {fact.atom.text()}"
+  ) == ["2 9/10 stage(low)", "2 9/100 stage(high)", "3 1/100 surge", "4 0 ice"]
+}
+
+test "each alternative needs a chance, and a choice has no conditions" {
+  expect mistake_in(each("\na; 1::b.", "1::a;\nb.", "\na; b.", "\n1::a;.", "0::a; 1::b;\nc; 0::d."))
+    == "m:2: each alternative of a choice needs a chance, as in 0.9::dry; 0.1::wet"
+  expect mistake_in("0.5::a;\n0.5::b :- c.")
+    == "m:2: a choice can't have \":-\": make its alternatives conditions of a rule"
+  expect mistake_in("0.5::a :- c; 0.5::b.").contains("a rule can't have a chance")
+  expect mistake_in(each("a :- b; c.", "query a; b.", "0.5::a; 0.5::b"))
+    == "m:1: expected \".\" at the end of the statement"
+}
+
 test "a file from Windows is read" { expect parsed("\u{feff}a.\r\nb.\r\n").facts.size == 2 }
 
 table LineEnd | written: Str {
@@ -73,7 +93,7 @@ test "other mistakes say what was expected" {
 }
 
 test "damaged text is read or refused" (position: u16, new_byte: u8?) {
-  var text = copy every_part.bytes
+  var text = copy each(every_part, choice_text).bytes
   index = Int(position) % text.size
   if new_byte is some(byte) { text[index] = byte } else { text.truncate(index) }
   _ = tasks.isolated(
