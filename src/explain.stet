@@ -49,11 +49,11 @@ pub spec fn are_all(listed: [List<Part>], condition: Tree, observed: Tree, odds:
 }
 
 // The texts name the cause's parts, in some order.
-pub spec fn are_named(texts: [Text], cause: [Part], names: [Text]) -> Bool {
+pub spec fn are_named(texts: [Text], cause: [Part], names: Map<Part, Text>) -> Bool {
   opaque
   any parts: [Part] {
     is_permutation(parts, cause) and texts.size == parts.size and every at, part in parts {
-      names.get(part.level) is some(name)
+      names.get(Part { level: part.level, happens: true }) is some(name)
         and texts[at].bytes == if part.happens { name.bytes } else { "not ".bytes + name.bytes }
     }
   }
@@ -158,10 +158,10 @@ pub fn leading(
 }
 
 // Lists what happens and then what doesn't, each in alphabetical order.
-fn part_texts(cause: [Part], names: [Text], edit budget: Budget) -> List<Text> {
+fn part_texts(cause: [Part], names: Map<Part, Text>, edit budget: Budget) -> List<Text> {
   claim if succeeds { are_named(result, cause, names) }
 
-  budget.spend(cause.sum(part => names[part.level].size / 16))
-  parts = cause.sorted_by(part => (not part.happens, names[part.level][..]))
-  parts.map(part => model.signed_text(names[part.level], part.happens))
+  named = cause.map(part => (not part.happens, names[Part { level: part.level, happens: true }]))
+  budget.spend(named.sum(((_, name)) => name.size / 16))
+  named.sorted().map(((is_denied, name)) => model.signed_text(name, not is_denied))
 }

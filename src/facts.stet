@@ -1,56 +1,117 @@
-// Gives each uncertain fact its level in the diagram.
-import ./diagram { Level }
-import ./ground { GroundAtom }
+// Gives each uncertain fact its level in the diagram, and each choice its run of levels. Below, an
+// alternative counts as a fact too.
+import ./budget { Budget }
+import ./causes { Part }
+import ./diagram { Diagram, Id, no, yes }
+import ./events { Events }
+import ./fraction { Fraction }
+import ./ground { GroundAtom, are_rivals }
 import ./weights { Odds }
 
-// The lists are by level.
+// A fact happens in the worlds that pick its part.
 pub type Facts {
-  pub readonly atoms: List<Int>,
-  pub readonly names: List<Text>,
-  pub readonly odds: List<Odds>,
-  levels: Map<Int, Level>,
+  pub readonly events: Events = Events(),
+  pub readonly odds: List<Odds> = [],  // By level.
+  pub readonly parts: Map<Int, Part> = Map(),
+  pub readonly names: Map<Part, Text> = Map(),
 }
-  claim @names.size == @atoms.size and @odds.size == @atoms.size
-  // No fact has two levels, so it's one event.
-  claim every level, atom in @atoms { @levels.get(atom) is some(found) and found == level }
-  claim every atom, level in @levels { level < @atoms.size and @atoms[level] == atom }
+  claim @events.firsts.size == @odds.size
+  // A choice's next level divides up the cases that are left.
+  claim every level, first in @events.firsts {
+    first == level or @odds[level].total == @odds[level - 1].misses
+  }
 
-// Each level is that of one of the program's uncertain facts, and has its name and its chance.
+// Each part is that of one of the program's uncertain facts, and has its name and its chance.
 pub spec fn Facts.belong_to(self, program: [GroundAtom]) -> Bool {
-  every level, atom in @atoms {
+  every atom, part in @parts {
     0 <= atom < program.size
       and program[atom].is_uncertain_fact()
-      and @names[level] == program[atom].name
-      and @odds[level].happens == program[atom].chance.numerator
-      and @odds[level].total == program[atom].chance.denominator
+      and @names.get(part) == program[atom].name
   }
 }
 
-// `order` lists some of the program's atoms, top first.
-pub fn Facts.new(program: [GroundAtom], take order: List<Int>) -> Facts {
+// `order` lists some of the program's atoms, top first. A choice goes where any of its alternatives
+// is first listed.
+pub fn Facts.new(program: [GroundAtom], order: [Int]) -> Facts {
   proved require every atom in order {
     0 <= atom < program.size and program[atom].is_uncertain_fact()
   }
 
-  proved require every j in 0..order.size {
-    every i in 0..j { order[i] != order[j] }
+  claim result.belong_to(program)
+
+  choices = alternatives_by_choice(program)
+  var facts = Facts {}
+  for atom in order {
+    if facts.parts.has(atom) { continue }
+    if program[atom].choice is some(choice) {
+      facts.add(program, choices[choice])
+    } else {
+      facts.add(program, [atom])
+    }
   }
 
-  claim result.atoms == order and result.belong_to(program)
-
-  var levels = Map<Int, Level>()
-  for level, atom in order { levels[atom] = u32(level) }
-
-  Facts {
-    names: order.map(atom => program[atom].name),
-    odds: order.map(atom => Odds.of(program[atom].chance)),
-    atoms: order,
-    levels,
-  }
+  facts
 }
 
-pub fn Facts.level_of(self, atom: Int) -> Level {
-  claim @atoms.get(result) == atom
+fn alternatives_by_choice(program: [GroundAtom]) -> Map<Int, List<Int>> {
+  var choices = Map<Int, List<Int>>()
+  for at, atom in program {
+    if atom.choice is some(choice) { choices.get_or_insert(choice, []).push(at) }
+  }
 
-  @levels.get(atom) else panic("every fact that a root depends on has a level")
+  choices
+}
+
+// The event is one fact, or all the alternatives of a choice.
+fn Facts.add(edit self, program: [GroundAtom], event: [Int]) {
+  first = @odds.size
+  odds = odds_of(program, event)
+  for at, atom in event {
+    part = Part { level: u32(first + min(at, odds.size - 1)), happens: at < odds.size }
+    @parts[atom] = part
+    @names[part] = program[atom].name
+  }
+
+  @events.add(odds.size)
+  @odds.append(odds)
+}
+
+// Returns the odds of each of the event's levels, given that none of the earlier ones happens.
+fn odds_of(program: [GroundAtom], event: [Int]) -> List<Odds> {
+  first = program[event[0]]
+  var odds: List<Odds> = [Odds.of(first.chance)]
+  if first.choice is none { return odds }
+
+  for at in 1..event.size - 1 {
+    numerator = program[event[at]].chance.numerator
+    odds.push(Odds.of(Fraction { numerator, denominator: odds[at - 1].misses }))
+  }
+
+  if event.size < 2
+      or event.any(atom => program[atom].chance.denominator != first.chance.denominator)
+      or program[event[event.size - 1]].chance.numerator != odds[odds.size - 1].misses {
+    panic("a choice's chances have one denominator, and add up to 1")
+  }
+
+  odds
+}
+
+// Returns the condition that the atom's own fact happens.
+pub fn Facts.condition_of(self, atom: Int, edit diagram: Diagram, edit budget: Budget) -> Id {
+  claim diagram.extends(old diagram)
+  claim if succeeds {
+    result < diagram.nodes.size
+      and @parts.get(atom) is some(part)
+      and every world: [Bool] { diagram.is_true(result, world) == @events.picks(world, part) }
+  }
+
+  part = @parts.get(atom) else panic("every fact that a root depends on has a level")
+  var id = diagram.fact(part.level)
+  if not part.happens { id = diagram.opposite(id, edit budget) }
+  for level in reverse @events.first(part.level)..part.level {
+    earlier = diagram.fact(level)
+    id = diagram.choose(earlier, no, id, edit budget)
+  }
+
+  id
 }

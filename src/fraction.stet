@@ -79,7 +79,7 @@ pub fn Fraction.reduced(self) -> Fraction {
 pub fn common_multiple(a: Nat, b: Nat) -> Nat { a.mul(divide_exactly(b, a.gcd(b))) }
 
 // Writes the same fraction over a multiple of its denominator.
-pub fn Fraction.over(self, take denominator: Nat) -> Fraction {
+pub fn Fraction.over(self, denominator: Nat) -> Fraction {
   Fraction { numerator: @numerator.mul(divide_exactly(denominator, @denominator)), denominator }
 }
 

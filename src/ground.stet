@@ -1,10 +1,12 @@
 // Replaces the variables in a model's rules with every value for which a rule might apply.
+import big { Nat }
 import graph
 import ./budget { Budget }
 import ./checks { Checked }
 import ./fraction { Fraction }
-import ./model { Atom, Mistake, Observation, Rule }
+import ./model { Atom, Choice, Mistake, Observation, Rule }
 import ./patterns { Argument, Bindings, Group, Index, Instance, Pattern, Symbols }
+import ./weights { product_steps }
 import ./worklist { Worklist }
 
 // One way to prove an atom. The numbers are positions in a Program's atoms.
@@ -17,7 +19,16 @@ pub data GroundAtom {
   name: Text,
   predicate: Int,
   chance: Fraction = Fraction.of(0, 1),  // This is 0 if no fact states it.
+  choice: Int? = none,  // If its fact is an uncertain alternative, the choice's number.
   bodies: List<Body> = [],
+}
+
+// Both are alternatives of one choice.
+pub spec fn are_rivals(program: [GroundAtom], a: Int, b: Int) -> Bool {
+  0 <= a < program.size
+    and 0 <= b < program.size
+    and program[a].choice is not none
+    and program[a].choice == program[b].choice
 }
 
 pub fn GroundAtom.is_uncertain_fact(self) -> Bool {
@@ -61,11 +72,8 @@ pub fn is_layered(atoms: [GroundAtom], layers: [u32]) -> Bool {
 pub fn ground(checked: Checked, edit budget: Budget) -> Program {
   written = checked.model
   var grounder = Grounder {}
-  for fact in written.facts {
-    atom = grounder.number_atom(fact.atom, edit budget)
-    grounder.atoms[atom].chance = fact.chance
-    if not fact.chance.is_zero() { grounder.possible.add(atom) }
-  }
+  for fact in written.facts { _ = grounder.add_fact(fact.atom, fact.chance, edit budget) }
+  for number, choice in written.choices { grounder.add_choice(choice, number, edit budget) }
 
   rules = distinct_rules(written.rules, edit grounder.symbols)
   index = grounder.apply_all(rules, edit budget)
@@ -150,6 +158,28 @@ fn Grounder.number(edit self, take instance: Instance, edit budget: Budget) -> I
 fn Grounder.number_atom(edit self, atom: Atom, edit budget: Budget) -> Int {
   var variables = Symbols()
   @number(@symbols.pattern(atom, edit variables).instance([]), edit budget)
+}
+
+fn Grounder.add_fact(edit self, written: Atom, chance: Fraction, edit budget: Budget) -> Int {
+  atom = @number_atom(written, edit budget)
+  @atoms[atom].chance = chance
+  if not chance.is_zero() { @possible.add(atom) }
+  atom
+}
+
+// Puts the chances over one denominator. A repeat of a choice just gives it another number.
+fn Grounder.add_choice(edit self, choice: Choice, number: Int, edit budget: Budget) {
+  var denominator = Nat.from_u64(1)
+  for fact in choice.alternatives {
+    budget.spend(4 * product_steps(denominator, fact.chance.denominator))
+    denominator = fraction.common_multiple(denominator, fact.chance.denominator)
+  }
+
+  for fact in choice.alternatives {
+    budget.spend(8 * product_steps(denominator, fact.chance.denominator))
+    atom = @add_fact(fact.atom, fact.chance.over(denominator), edit budget)
+    if @atoms[atom].is_uncertain_fact() { @atoms[atom].choice = number }
+  }
 }
 
 // Applies the rules until nothing new is possible, and returns an index of all that is. Each atom

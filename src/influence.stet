@@ -44,9 +44,14 @@ pub spec fn Question.is_wider(self, level: Level, other: Level) -> Bool {
   @gap(level) * @unit(other) > @gap(other) * @unit(level)
 }
 
-pub spec fn Influence.describes(self, level: Level, question: Question, names: [Text]) -> Bool {
+pub spec fn Influence.describes(
+  self,
+  level: Level,
+  question: Question,
+  names: Map<Part, Text>,
+) -> Bool {
   opaque
-  names.get(level) == @fact
+  names.get(Part { level, happens: true }) == @fact
     and @with_it.equals(question.part(level, true), question.whole(level, true))
     and @without_it.equals(question.part(level, false), question.whole(level, false))
 }
@@ -66,7 +71,12 @@ pub spec fn are_widest(levels: [Level], count: Int, question: Question) -> Bool 
     })
 }
 
-pub spec fn are_leading(found: [Influence], count: Int, question: Question, names: [Text]) -> Bool {
+pub spec fn are_leading(
+  found: [Influence],
+  count: Int,
+  question: Question,
+  names: Map<Part, Text>,
+) -> Bool {
   opaque
   any levels: [Level] {
     are_widest(levels, count, question)
@@ -150,7 +160,11 @@ pub fn leading(
     ranked = Ranked {
       level,
       gap,
-      influence: Influence { fact: facts.names[level], with_it, without_it },
+      influence: Influence {
+        fact: facts.names[Part { level, happens: true }],
+        with_it,
+        without_it,
+      },
     }
 
     spec earlier = seen

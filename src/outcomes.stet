@@ -1,5 +1,6 @@
 // What a model's rules mean. The claims use these definitions, and the program never runs them.
-import ./ground { Body, GroundAtom, is_layered }
+import ./facts { Facts }
+import ./ground { Body, GroundAtom, are_rivals, is_layered }
 import ./meaning { Tree, happens_in, holds }
 
 part lemmas/outcomes
@@ -37,33 +38,49 @@ pub spec fn Outcome.has_reason(self, program: [GroundAtom], atom: Int) -> Bool {
     and (@states(program, atom) or any body in found.bodies { @meets(body, atom) })
 }
 
+// Exactly one alternative of each choice happens.
+pub spec fn has_one_of_each(happened: [Bool], program: [GroundAtom]) -> Bool {
+  opaque
+  every atom, found in program {
+    if found.choice is not none {
+      any picked in 0..program.size {
+        are_rivals(program, atom, picked) and every other in 0..program.size {
+          if are_rivals(program, atom, other) { happens_in(happened, other) == (other == picked) }
+        }
+      }
+    }
+  }
+}
+
 // An atom holds just if its own fact says so, or one of its rules does. What the rule needs has to
 // hold first, so water can't come from nowhere. Logicians call this a stable model.
 pub spec fn Outcome.obeys(self, program: [GroundAtom]) -> Bool {
   opaque
-  every atom in 0..program.size { @has(atom) == @has_reason(program, atom) }
+  has_one_of_each(@happened, program)
+    and every atom in 0..program.size { @has(atom) == @has_reason(program, atom) }
 }
 
-// `order` has the atom for each level. A fact that has no level may go either way.
-pub spec fn Outcome.is_of(self, program: [GroundAtom], order: [Int]) -> Bool {
+// The world picks just the facts that happened. A fact that has no level may go either way.
+pub spec fn Outcome.is_of(self, program: [GroundAtom], facts: Facts) -> Bool {
   opaque
-  @obeys(program)
-    and every level, atom in order { happens_in(@world, level) == happens_in(@happened, atom) }
+  @obeys(program) and every atom, part in facts.parts {
+    facts.events.picks(@world, part) == happens_in(@happened, atom)
+  }
 }
 
 // The condition holds just when the atom does, however things turn out.
-pub spec fn means(condition: Tree, atom: Int, program: [GroundAtom], order: [Int]) -> Bool {
+pub spec fn means(condition: Tree, atom: Int, program: [GroundAtom], facts: Facts) -> Bool {
   opaque
   every outcome: Outcome {
-    if outcome.is_of(program, order) { holds(condition, outcome.world) == outcome.has(atom) }
+    if outcome.is_of(program, facts) { holds(condition, outcome.world) == outcome.has(atom) }
   }
 }
 
 // Every world has an outcome, so what's said of all outcomes isn't empty.
-pub spec fn covers_every_world(program: [GroundAtom], order: [Int]) -> Bool {
+pub spec fn covers_every_world(program: [GroundAtom], facts: Facts) -> Bool {
   opaque
   every world: [Bool] {
-    any outcome: Outcome { outcome.is_of(program, order) and outcome.world == world }
+    any outcome: Outcome { outcome.is_of(program, facts) and outcome.world == world }
   }
 }
 
@@ -76,6 +93,7 @@ pub proof fn repeating_rules_changes_nothing(
   require repeated.size == program.size
   require every atom, found in program {
     repeated[atom].chance == found.chance
+      and repeated[atom].choice == found.choice
       and (every body in found.bodies { repeated[atom].bodies.has(body) })
       and every body in repeated[atom].bodies { found.bodies.has(body) }
   }

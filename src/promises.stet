@@ -35,10 +35,10 @@ pub spec fn is_conflict(impossible: Impossible, program: Program) -> Bool {
 }
 
 // The condition holds just when all the observations are true.
-pub spec fn means_observed(observed: Tree, program: Program, order: [Int]) -> Bool {
+pub spec fn means_observed(observed: Tree, program: Program, facts: Facts) -> Bool {
   opaque
   every outcome: Outcome {
-    if outcome.is_of(program.atoms, order) {
+    if outcome.is_of(program.atoms, facts) {
       holds(observed, outcome.world) == every seen in program.observations { shows(outcome, seen) }
     }
   }
@@ -51,17 +51,17 @@ pub spec fn is_instance(
   condition: Tree,
   query: GroundQuery,
   program: [GroundAtom],
-  order: [Int],
+  facts: Facts,
 ) -> Bool {
   opaque
   (any atom in query.atoms {
     program.get(atom) is some(found)
       and found.name == name
-      and means(condition, atom, program, order)
+      and means(condition, atom, program, facts)
   })
     or (name == query.name
       and condition == :leaf(false)
-      and every atom in query.atoms { means(condition, atom, program, order) })
+      and every atom in query.atoms { means(condition, atom, program, facts) })
 }
 
 pub spec fn is_answer_to(
@@ -94,7 +94,7 @@ pub spec fn is_answer(
   opaque
   any query in program.queries {
     any condition: Tree {
-      is_instance(answer.name, condition, query, program.atoms, facts.atoms)
+      is_instance(answer.name, condition, query, program.atoms, facts)
         and is_answer_to(answer, condition, observed, facts, settings)
     }
   }
@@ -105,10 +105,10 @@ pub spec fn is_answered(
   query: GroundQuery,
   names: [Text],
   program: [GroundAtom],
-  order: [Int],
+  facts: Facts,
 ) -> Bool {
   every atom in query.atoms {
-    means(:leaf(false), atom, program, order)
+    means(:leaf(false), atom, program, facts)
       or (program.get(atom) is some(found) and names.has(found.name))
   }
 }
@@ -129,12 +129,12 @@ pub spec fn is_solution_by(
   settings: Settings,
 ) -> Bool {
   facts.belong_to(program.atoms)
-    and covers_every_world(program.atoms, facts.atoms)
+    and covers_every_world(program.atoms, facts)
     and solution.observations == program.observations.map(seen => seen.observation)
-    and means_observed(observed, program, facts.atoms)
+    and means_observed(observed, program, facts)
     and is_share(solution.observed_chance, observed, :leaf(true), facts.odds)
     and (every answer in solution.answers { is_answer(answer, program, facts, observed, settings) })
     and every query in program.queries {
-      is_answered(query, solution.answers.map(answer => answer.name), program.atoms, facts.atoms)
+      is_answered(query, solution.answers.map(answer => answer.name), program.atoms, facts)
     }
 }

@@ -18,16 +18,16 @@ pub type Proofs {
   equations: Map<Int, Equation> = Map(),  // Those that are untangled, but not yet evaluated.
   conditions: Map<Int, Id> = Map(),
 }
-  claim @facts.belong_to(@atoms) and outcomes.covers_every_world(@atoms, @facts.atoms)
+  claim @facts.belong_to(@atoms) and outcomes.covers_every_world(@atoms, @facts)
   claim every method { identical(@facts, old @facts) and @atoms == old @atoms }
 
 // What's been worked out so far is right, and is in this diagram.
 pub spec fn Proofs.is_sound(self, diagram: Diagram) -> Bool {
   (every atom, id in @conditions {
-    id < diagram.nodes.size and means(diagram.trees[id], atom, @atoms, @facts.atoms)
+    id < diagram.nodes.size and means(diagram.trees[id], atom, @atoms, @facts)
   })
     and every atom, equation in @equations {
-      equation.atom == atom and is_right(equation, diagram, @atoms, @facts.atoms)
+      equation.atom == atom and is_right(equation, diagram, @atoms, @facts)
     }
 }
 
@@ -39,12 +39,13 @@ pub fn Proofs.new(program: Program) -> Proofs {
   roots =
     program.queries.flat_map(query => query.atoms) + program.observations.map(seen => seen.atom)
   needs = ground.dependencies(atoms)
-  Order { facts, steps } = order.choose(atoms, needs, roots)
+  Order { facts: top_first, steps } = order.choose(atoms, needs, roots)
+  facts = Facts(atoms, top_first)
   components = needs.strongly_connected_components()
   if not ground.is_layered(atoms, components.labels) { panic("a loop through \"not\" was refused") }
   proof outcomes.layers_give_outcomes(atoms, components.labels, facts)
 
-  Proofs { facts: Facts(atoms, facts), atoms, steps, components }
+  Proofs { facts, atoms, steps, components }
 }
 
 // Returns the condition under which the atom holds. It only works on what that atom depends on.
@@ -52,7 +53,7 @@ pub fn Proofs.gather(edit self, root: Int, edit diagram: Diagram, edit budget: B
   proved require @is_sound(diagram)
   claim diagram.extends(old diagram) and @is_sound(diagram)
   claim if succeeds {
-    result < diagram.nodes.size and means(diagram.trees[result], root, @atoms, @facts.atoms)
+    result < diagram.nodes.size and means(diagram.trees[result], root, @atoms, @facts)
   }
 
   var pending: List<Int> = [root]
@@ -76,16 +77,15 @@ pub fn Proofs.gather(edit self, root: Int, edit diagram: Diagram, edit budget: B
 }
 
 fn Proofs.evaluate(self, equation: Equation, edit diagram: Diagram, edit budget: Budget) -> Id {
-  proved require @is_sound(diagram) and is_right(equation, diagram, @atoms, @facts.atoms)
+  proved require @is_sound(diagram) and is_right(equation, diagram, @atoms, @facts)
   claim diagram.extends(old diagram)
   claim if succeeds {
-    result < diagram.nodes.size
-      and means(diagram.trees[result], equation.atom, @atoms, @facts.atoms)
+    result < diagram.nodes.size and means(diagram.trees[result], equation.atom, @atoms, @facts)
   }
 
   id = equation.evaluate(@conditions, edit diagram, edit budget)
   prove every outcome: Outcome {
-    if outcome.is_of(@atoms, @facts.atoms) {
+    if outcome.is_of(@atoms, @facts) {
       diagram.is_true(id, outcome.world) == outcome.has(equation.atom)
     }
   } by {
@@ -116,7 +116,7 @@ fn Proofs.untangle_loop(edit self, atom: Int, edit diagram: Diagram, edit budget
 
   var equations = List<Equation>()
   for member in @loop_of(atom).sorted_by(member => -@steps[member]) {
-    invariant every equation in equations { is_right(equation, diagram, @atoms, @facts.atoms) }
+    invariant every equation in equations { is_right(equation, diagram, @atoms, @facts) }
 
     equations.push(@equation_of(member, edit diagram, edit budget))
   }
@@ -128,7 +128,7 @@ fn Proofs.untangle_loop(edit self, atom: Int, edit diagram: Diagram, edit budget
 fn Proofs.equation_of(self, atom: Int, edit diagram: Diagram, edit budget: Budget) -> Equation {
   proved require @is_sound(diagram)
   claim diagram.extends(old diagram)
-  claim if succeeds { is_right(result, diagram, @atoms, @facts.atoms) }
+  claim if succeeds { is_right(result, diagram, @atoms, @facts) }
 
   own = Way { condition: @own_fact(atom, edit diagram, edit budget), unknowns: [] }
   var ways = List<Way>()
@@ -145,7 +145,7 @@ fn Proofs.equation_of(self, atom: Int, edit diagram: Diagram, edit budget: Budge
   spec rest = ways
   equation = Equation { atom, ways: [own] + ways }
   prove every outcome: Outcome {
-    if outcome.is_of(@atoms, @facts.atoms) { equation.fits(diagram, outcome) }
+    if outcome.is_of(@atoms, @facts) { equation.fits(diagram, outcome) }
   } by {
     ways_fit(equation, first, rest, diagram, @atoms, outcome)
   }
@@ -176,7 +176,7 @@ fn Proofs.condition_of(
   claim diagram.extends(old diagram)
   claim if succeeds {
     result < diagram.nodes.size and every outcome: Outcome {
-      if outcome.is_of(@atoms, @facts.atoms) {
+      if outcome.is_of(@atoms, @facts) {
         diagram.is_true(result, outcome.world)
           == ((every atom in needed { outcome.has(atom) })
             and every atom in denied { not outcome.has(atom) })
@@ -189,7 +189,7 @@ fn Proofs.condition_of(
     invariant diagram.extends(old diagram) and parts.size == needed.size + at
     invariant every part in parts { part < diagram.nodes.size }
     invariant every outcome: Outcome {
-      if outcome.is_of(@atoms, @facts.atoms) {
+      if outcome.is_of(@atoms, @facts) {
         (every part in parts { diagram.is_true(part, outcome.world) })
           == ((every done in needed { outcome.has(done) })
             and every done in denied[..at] { not outcome.has(done) })
@@ -207,7 +207,7 @@ fn Proofs.own_fact(self, atom: Int, edit diagram: Diagram, edit budget: Budget) 
   claim diagram.extends(old diagram)
   claim if succeeds {
     0 <= atom < @atoms.size and result < diagram.nodes.size and every outcome: Outcome {
-      if outcome.is_of(@atoms, @facts.atoms) {
+      if outcome.is_of(@atoms, @facts) {
         diagram.is_true(result, outcome.world) == outcome.states(@atoms, atom)
       }
     }
@@ -218,5 +218,5 @@ fn Proofs.own_fact(self, atom: Int, edit diagram: Diagram, edit budget: Budget) 
     return if @atoms[atom].chance.is_one() { yes } else { no }
   }
 
-  diagram.fact(@facts.level_of(atom))
+  @facts.condition_of(atom, edit diagram, edit budget)
 }

@@ -26,6 +26,7 @@ data Fact { atom: Atom, happens: Nat, total: Nat }
 
 pub type Sample {
   facts: List<Fact>,
+  choices: List<List<Fact>> = [],  // The alternatives of each have one total.
   rules: List<Rule>,
   observations: List<(Atom, Bool)>,
   queries: List<Atom>,
@@ -39,6 +40,8 @@ fn Atom.text(self, marked: [Int] = []) -> Text {
   terms = @terms.map(term => if marked.has(term) { "_{term_text(term)}" } else { term_text(term) })
   if terms.is_empty() { name } else { "{name}({terms.join(", ")})" }
 }
+
+fn Fact.text(self) -> Text { "{@happens}/{@total}::{@atom.text()}" }
 
 // Only a needed atom can have one, since every other variable comes from those.
 fn Rule.lone_variables(self) -> List<Int> {
@@ -130,8 +133,12 @@ fn random_chance(edit rng: random.Rng, numbers: Numbers) -> (Nat, Nat) {
 
 // Returns a sample in which nothing depends on itself through a "not".
 pub fn Sample.new(seed: u64, numbers: Numbers = :short) -> Sample {
-  var sample = Sample.unchecked(seed, numbers)
-  for rule in replace(edit sample.rules, []) {
+  Sample.unchecked(seed, numbers).without_denial_loops()
+}
+
+fn Sample.without_denial_loops(self) -> Sample {
+  var sample = Sample { ..self, rules: [] }
+  for rule in @rules {
     sample.rules.push(rule)
     if sample.has_denial_loop() { _ = sample.rules.pop() }
   }
@@ -162,6 +169,32 @@ pub fn Sample.unchecked(seed: u64, numbers: Numbers = :short) -> Sample {
   Sample { facts, rules, observations, queries: queries + ground_atoms() }
 }
 
+// Returns the sample with one or two choices. Most alternatives were facts of their own before.
+pub fn Sample.with_choices(seed: u64, numbers: Numbers = :short) -> Sample {
+  var sample = Sample.unchecked(seed, numbers), rng = random.new(~seed)
+  for _ in 0..=rng.below(2) {
+    var atoms = List<Atom>()
+    for _ in 0..pick(edit rng, [2, 3, 3, 4, 5]) {
+      fresh = random_atom(edit rng, [:link, :spill, :cut, :wet, :safe], [0, 1, 2])
+      atom = if rng.below(4) == 0 { fresh } else { sample.facts.pop()?.atom else fresh }
+      if not sample.all_facts().any(fact => fact.atom == atom) { atoms.push_unique(atom) }
+    }
+
+    var shares = atoms.map(_ => random_chance(edit rng, numbers).0), total = Nat.zero()
+    for share in shares { total = total.add(share) }
+    if atoms.size < 2 or total.is_zero() { continue }
+    sample.choices.push(List.filled_by(atoms.size, at => Fact {
+      atom: atoms[at],
+      happens: shares[at],
+      total,
+    }))
+  }
+
+  sample.without_denial_loops()
+}
+
+fn Sample.all_facts(self) -> List<Fact> { @facts + @choices.flat_map(choice => choice) }
+
 fn ground_atoms() -> List<Atom> {
   Predicate.all.flat_map(predicate => List.filled_by(3.pow(predicate.arity), n => {
     Atom { predicate, terms: copy [n % 3, n / 3][..predicate.arity] }
@@ -179,7 +212,8 @@ pub fn Sample.with_few_queries(self) -> Sample { Sample { ..self, queries: copy 
 pub fn Sample.text(self) -> Text {
   lines = ground_atoms().map(atom => "{atom.text()} :- {atom.text()}.")
     + @queries.map(atom => "query {atom.text()}.")
-    + @facts.map(fact => "{fact.happens}/{fact.total}::{fact.atom.text()}.")
+    + @facts.map(fact => "{fact.text()}.")
+    + @choices.map(choice => "{choice.map(fact => fact.text()).join("; ")}.")
     + @rule_texts()
     + @observations.map(
       ((atom, holds)) => "observe {if holds { "" } else { "not " }}{atom.text()}."
@@ -200,14 +234,21 @@ pub fn Sample.worlds(self) -> List<World> {
   var worlds = List<World>()
   uses = @uses()
   names = ground_atoms().map(atom => (atom.bit(), atom.text()))
-  for bits in 0..(1 << @facts.size) {
-    var cases = Nat.from_u64(1), happened = List<Atom>()
-    for at, fact in @facts {
-      happens = ((bits >> at) & 1) == 1
-      cases = cases.mul(if happens { fact.happens } else { difference(fact.total, fact.happens) })
-      if happens { happened.push(fact.atom) }
-    }
+  var ways: List<(Nat, List<Atom>)> = [(Nat.from_u64(1), [])]
+  for fact in @facts {
+    ways = ways.flat_map(((cases, happened)) => [
+      (cases.mul(difference(fact.total, fact.happens)), happened),
+      (cases.mul(fact.happens), happened + [fact.atom]),
+    ])
+  }
 
+  for choice in @choices {
+    ways = ways.flat_map(
+      ((cases, happened)) => choice.map(fact => (cases.mul(fact.happens), happened + [fact.atom]))
+    )
+  }
+
+  for (cases, happened) in ways {
     if cases.is_zero() { continue }
     holds = consequences(set_of(happened), uses)
     worlds.push(World {
@@ -284,7 +325,7 @@ fn Rule.uses(self, values: [Int]) -> List<Use> {
 // held.
 fn Sample.uses(self) -> List<Use> {
   all = @rules.flat_map(rule => assignments().flat_map(values => rule.uses(values)))
-  facts = set_of(@facts.filter(fact => not fact.happens.is_zero()).map(fact => fact.atom))
+  facts = set_of(@all_facts().filter(fact => not fact.happens.is_zero()).map(fact => fact.atom))
   possible = derived(facts, all, 0)
   Set.of(all.filter(use => includes(possible, use.needed))).keys()
 }

@@ -196,7 +196,7 @@ fn Solver.observe(edit self, program: Program) -> Id {
   proved require @proofs.atoms == program.atoms
   claim if succeeds {
     no < result < @diagram.nodes.size
-      and means_observed(@diagram.trees[result], program, @proofs.facts.atoms)
+      and means_observed(@diagram.trees[result], program, @proofs.facts)
   }
 
   claim if fails Impossible(found) { not is_possible(program) and is_conflict(found, program) }
@@ -213,13 +213,13 @@ fn Solver.observe(edit self, program: Program) -> Id {
     any at in culprits { not @diagram.is_true(seen[at], world) }
   }
 
-  proof promises.conflict_holds_for_any_order(impossible, program, @proofs.facts.atoms)
+  proof promises.conflict_holds_for_any_order(impossible, program, @proofs.facts)
   fail impossible
 }
 
 spec fn Solver.tests(self, id: Id, seen: GroundObservation) -> Bool {
   id < @diagram.nodes.size and every outcome: Outcome {
-    if outcome.is_of(@proofs.atoms, @proofs.facts.atoms) {
+    if outcome.is_of(@proofs.atoms, @proofs.facts) {
       @diagram.is_true(id, outcome.world) == shows(outcome, seen)
     }
   }
@@ -300,7 +300,7 @@ fn Solver.answer_all(
 
   claim if succeeds {
     every query in program.queries {
-      is_answered(query, result.map(answer => answer.name), program.atoms, @proofs.facts.atoms)
+      is_answered(query, result.map(answer => answer.name), program.atoms, @proofs.facts)
     }
   }
 
@@ -316,7 +316,7 @@ fn Solver.answer_all(
     }
 
     invariant every done in program.queries[..at] {
-      is_answered(done, answers.keys(), program.atoms, old @proofs.facts.atoms)
+      is_answered(done, answers.keys(), program.atoms, old @proofs.facts)
     }
 
     instances = @instances(query)
@@ -341,12 +341,12 @@ fn Solver.instances(edit self, query: GroundQuery) -> List<(Text, Id)> {
   claim if succeeds {
     every (name, id) in result {
       id < @diagram.nodes.size
-        and is_instance(name, @diagram.trees[id], query, @proofs.atoms, @proofs.facts.atoms)
+        and is_instance(name, @diagram.trees[id], query, @proofs.atoms, @proofs.facts)
     }
   }
 
   claim if succeeds {
-    is_answered(query, result.map(each => each.0), @proofs.atoms, @proofs.facts.atoms)
+    is_answered(query, result.map(each => each.0), @proofs.atoms, @proofs.facts)
   }
 
   claim if fails TooLarge(too_large) { too_large.chances_alone is :too_large }
@@ -354,7 +354,7 @@ fn Solver.instances(edit self, query: GroundQuery) -> List<(Text, Id)> {
   var found = List<(Text, Id)>()
   for at, atom in query.atoms {
     invariant every done in query.atoms[..at] {
-      means(:leaf(false), done, old @proofs.atoms, old @proofs.facts.atoms)
+      means(:leaf(false), done, old @proofs.atoms, old @proofs.facts)
         or ((old @proofs.atoms).get(done) is some(known)
           and any each in found { each.0 == known.name })
     }

@@ -40,6 +40,35 @@ test "observations change the chances" {
   expect solved("{two_pumps} observe flood.").observed_chance == Fraction.of(77, 500)
 }
 
+const stages = "90%::stage(low); 9%::stage(high); 1%::stage(extreme)."
+
+test "exactly one alternative happens, with its own chance" {
+  rules = "two :- stage(A), stage(B), A != B. one :- stage(_)."
+  expect chances("{stages} {rules} query stage(_). query two. query one.")
+    == ["stage(extreme) 1/100", "stage(high) 9/100", "stage(low) 9/10", "two 0", "one 1"]
+  expect chances("1::a; 0::b. 0::c; 1/3::d; 2/3::e. query a. query b. query c. query e.")
+    == ["a 1", "b 0", "c 0", "e 2/3"]
+}
+
+test "ruling out an alternative leaves the others in proportion" {
+  expect chances("{stages} observe not stage(low). query stage(_).")
+    == ["stage(extreme) 1/10", "stage(high) 9/10", "stage(low) 0"]
+}
+
+test "two alternatives, or none, are impossible" {
+  expect conflict("{stages} observe stage(high). observe stage(low).")
+    == ["stage(high)", "stage(low)"]
+  expect conflict(
+    "{stages} observe not stage(low). observe not stage(high). observe not stage(extreme)."
+  ) == ["not stage(low)", "not stage(high)", "not stage(extreme)"]
+}
+
+test "a rule can make an alternative's atom hold beside another's" {
+  model = "{stages} 0.5::breach. stage(extreme) :- breach."
+  expect chances("{model} observe stage(low). observe stage(extreme). query breach.")
+    == ["breach 1"]
+}
+
 test "a river of 300 gates on three shared supplies has the chance that algebra gives" {
   gates = List.filled_by(300, i => "0.97::jam({i}). next({i}, {i + 1}). supply({i}, {i % 3}).")
   river = """
@@ -162,6 +191,17 @@ test "every chance is the sum over all the ways that things can turn out" (
   expect_exact_chances(sample.with_few_queries(), worlds)
 }
 
+test "with choices too, every chance is the sum over all the ways that things can turn out" (
+  seed: u64,
+  numbers: Numbers,
+) {
+  set_time_limit(120s)
+  sample = Sample.with_choices(seed, numbers)
+  worlds = sample.worlds()
+  expect_exact_chances(sample, worlds)
+  expect_exact_chances(sample.with_few_queries(), worlds)
+}
+
 fn expect_exact_chances(sample: Sample, worlds: [World]) {
   observed = observed_cases(worlds, _ => true)
   solution = solved(sample.text()) catch Impossible(found) {
@@ -208,6 +248,24 @@ test "a fact that's written twice is one event" (seed: u64, numbers: Numbers) {
     .map(fact => fact.replace("/", "0/").replace("::", "0::"))
 
   expect solved("{text} {respelled.join(" ")}") == once
+}
+
+test "a choice that's written again, in any order, is one event" (seed: u64, numbers: Numbers) {
+  set_time_limit(120s)
+  var rng = random.new(seed)
+  text = Sample.with_choices(seed, numbers).text()
+  once = solved(text) catch Impossible(_) { return }
+  respelled = text.lines().filter(line => line.contains(";")).reversed().map(choice => {
+    var facts = choice.trim_suffix(".")
+      .replace("/", "0/")
+      .replace("::", "0::")
+      .split(';')
+      .map(fact => "{fact}")
+    rng.shuffle(edit facts)
+    "{facts.join(";")}."
+  })
+
+  expect solved("{respelled.join(" ")} {text} {respelled.join(" ")}") == once
 }
 
 test "many of the samples have uncertain answers, with observations too" {

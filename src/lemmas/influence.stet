@@ -45,7 +45,7 @@ proof fn inserting_keeps_order(best: [Ranked], at: Int, ranked: Ranked) {
   claim is_in_order(best[..at] + [ranked] + best[at..])
 }
 
-spec fn Ranked.is_right(self, question: Question, names: [Text]) -> Bool {
+spec fn Ranked.is_right(self, question: Question, names: Map<Part, Text>) -> Bool {
   question.matters(@level)
     and is_gap(@gap, @level, question)
     and @influence.describes(@level, question, names)
@@ -221,7 +221,7 @@ proof fn best_are_widest(
   count: Int,
   levels: [Level],
   question: Question,
-  names: [Text],
+  names: Map<Part, Text>,
 ) {
   require is_best_of(best, seen, count) and question.odds.size <= Size.max_items()
   require every ranked in seen { ranked.is_right(question, names) }

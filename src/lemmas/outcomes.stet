@@ -17,20 +17,16 @@ proof fn dry_until(program: [GroundAtom], ring: [Int], outcome: Outcome, stage: 
   if stage > 0 { dry_until(program, ring, outcome, stage - 1) }
 }
 
-pub proof fn layers_give_outcomes(program: [GroundAtom], layers: [u32], order: [Int]) {
+pub proof fn layers_give_outcomes(program: [GroundAtom], layers: [u32], facts: Facts) {
   require is_layered(program, layers) and program.size <= Size.max_items()
-  require every atom in order { 0 <= atom < program.size }
-  require every j in 0..order.size {
-    every i in 0..j { order[i] != order[j] }
-  }
-
-  claim covers_every_world(program, order)
+  require facts.belong_to(program)
+  claim covers_every_world(program, facts)
 
   prove every world: [Bool] {
-    any outcome: Outcome { outcome.is_of(program, order) and outcome.world == world }
+    any outcome: Outcome { outcome.is_of(program, facts) and outcome.world == world }
   } by {
     spec happened = range_list(0, program.size)
-      .map(atom => order.find(atom) is some(level) and happens_in(world, level))
+      .map(atom => facts.parts.get(atom) is some(part) and facts.events.picks(world, part))
     spec start = Outcome { happened, stages: range_list(0, program.size).map(_ => 0), world }
 
     finish(program, layers, start, 0, 0)

@@ -2,28 +2,25 @@
 part of promises
 
 // Each level of an outcome's world can be filled in from what happened.
-proof fn has_a_world(outcome: Outcome, program: [GroundAtom], order: [Int]) {
-  require outcome.obeys(program) and order.size <= Size.max_items()
+proof fn has_a_world(outcome: Outcome, program: [GroundAtom], facts: Facts) {
+  require outcome.obeys(program) and facts.belong_to(program)
   claim any other: Outcome {
-    other.is_of(program, order) and other.stages == outcome.stages
+    other.is_of(program, facts) and other.stages == outcome.stages
   }
 
-  spec other = Outcome {
-    ..outcome,
-    world: order.map(atom => meaning.happens_in(outcome.happened, atom)),
-  }
+  spec other = Outcome { ..outcome, world: [] }
 
   prove every atom in 0..program.size {
     other.has_reason(program, atom) == outcome.has_reason(program, atom)
   }
 
-  prove other.is_of(program, order)
+  prove other.is_of(program, facts)
 }
 
-pub proof fn conflict_holds_for_any_order(impossible: Impossible, program: Program, order: [Int]) {
-  require order.size <= Size.max_items()
+pub proof fn conflict_holds_for_any_order(impossible: Impossible, program: Program, facts: Facts) {
+  require facts.belong_to(program.atoms)
   require every outcome: Outcome {
-    if outcome.is_of(program.atoms, order) {
+    if outcome.is_of(program.atoms, facts) {
       any seen in program.observations {
         impossible.observations.has(seen.observation) and not shows(outcome, seen)
       }
@@ -39,13 +36,12 @@ pub proof fn conflict_holds_for_any_order(impossible: Impossible, program: Progr
       }
     }
   } by {
-    has_a_world(outcome, program.atoms, order)
+    has_a_world(outcome, program.atoms, facts)
   }
 }
 
 pub proof fn cases_make_it_possible(observed: Tree, program: Program, facts: Facts) {
-  require covers_every_world(program.atoms, facts.atoms)
-    and means_observed(observed, program, facts.atoms)
+  require covers_every_world(program.atoms, facts) and means_observed(observed, program, facts)
   require cases(observed, facts.odds, []) > 0
   claim is_possible(program)
 

@@ -5,10 +5,10 @@ spec fn is_right(
   equation: Equation,
   diagram: Diagram,
   program: [GroundAtom],
-  order: [Int],
+  facts: Facts,
 ) -> Bool {
   equation.is_in(diagram) and every outcome: Outcome {
-    if outcome.is_of(program, order) { equation.fits(diagram, outcome) }
+    if outcome.is_of(program, facts) { equation.fits(diagram, outcome) }
   }
 }
 
@@ -49,6 +49,6 @@ spec fn is_way_of(way: Way, body: Body, head: Int, diagram: Diagram, outcome: Ou
 
 spec fn Proofs.stands_for(self, way: Way, body: Body, head: Int, diagram: Diagram) -> Bool {
   way.condition < diagram.nodes.size and every outcome: Outcome {
-    if outcome.is_of(@atoms, @facts.atoms) { is_way_of(way, body, head, diagram, outcome) }
+    if outcome.is_of(@atoms, @facts) { is_way_of(way, body, head, diagram, outcome) }
   }
 }

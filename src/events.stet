@@ -1,0 +1,45 @@
+// Says which levels of the diagram decide the same event.
+//
+// An uncertain fact has one level. A choice has a run of them, with one for each alternative but
+// the last, and the first level that happens picks its alternative. If none does, the last is
+// picked.
+import ./causes { Part }
+import ./diagram { Level }
+import ./meaning { happens_in }
+
+pub type Events { pub readonly firsts: List<Level> = [] }  // By level, the first one of its event.
+  claim every level, first in @firsts {
+    first <= level and every between in first..level { @firsts[between] == first }
+  }
+
+pub fn Events.new() -> Events { Events {} }
+
+// Adds an event with this many levels, below all the others.
+pub fn Events.add(edit self, count: Size) {
+  claim @firsts.size == old @firsts.size + count
+  claim every level, first in @firsts {
+    first == if level < old @firsts.size { (old @firsts)[level] } else { old @firsts.size }
+  }
+
+  first = u32(@firsts.size)
+  @firsts.grow_by(count, first)
+}
+
+// An event goes by its first level. A level that was never added is an event by itself.
+pub fn Events.first(self, level: Level) -> Level { @firsts.get(level) else level }
+
+pub fn Events.is_first(self, level: Level) -> Bool { @first(level) == level }
+
+pub fn Events.is_last(self, level: Level) -> Bool { @firsts.get(Int(level) + 1) != @first(level) }
+
+// Once the part's level has been reached, and goes this way, its event is decided.
+pub fn Events.is_final(self, part: Part) -> Bool { part.happens or @is_last(part.level) }
+
+// None of the event's earlier levels happens.
+pub spec fn Events.reaches(self, world: [Bool], level: Level) -> Bool {
+  every earlier in @first(level)..level { not happens_in(world, earlier) }
+}
+
+pub spec fn Events.picks(self, world: [Bool], part: Part) -> Bool {
+  @reaches(world, part.level) and happens_in(world, part.level) == part.happens
+}
