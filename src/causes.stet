@@ -1,13 +1,14 @@
 // Finds every minimal cause of a condition, which logicians call its prime implicants.
 //
 // A cause says that some facts happen and some don't. It guarantees the condition, and wouldn't if
-// any part were left out. There can be exponentially many, so a set of them is kept as a diagram.
+// any part were left out. Of a choice, it picks one alternative or says nothing, and the levels
+// that it takes to pick one are only left out together. There can be exponentially many, so a set
+// of them is kept as a diagram.
 import ./budget { Budget }
 import ./diagram { Diagram, Id, Level, bottom, no, yes }
+import ./events { Events }
 import ./lemmas
-import ./meaning {
-  Tree, fits, guarantees, happens_in, holds, is_minimal_cause, is_ordered, is_rising, never_asks,
-}
+import ./meaning { Tree, is_minimal_cause, is_rising }
 
 part lemmas/causes
 
@@ -99,23 +100,27 @@ pub spec fn starts_at(family: Family, level: Int) -> Bool {
 }
 
 // The family has all the condition's minimal causes, and nothing else.
-pub spec fn lists_causes(family: Family, condition: Tree) -> Bool {
+pub spec fn lists_causes(family: Family, condition: Tree, events: Events) -> Bool {
   opaque
-  every cause: [Part] { family.has(cause) == is_minimal_cause(cause, condition) }
+  every cause: [Part] {
+    family.has(cause) == is_minimal_cause(cause, condition, events)
+  }
 }
 
 // The causes that were found are those of this diagram's conditions.
-pub spec fn Causes.is_sound(self, diagram: Diagram) -> Bool {
+pub spec fn Causes.is_sound(self, diagram: Diagram, events: Events) -> Bool {
   every id, set in @found {
     id < diagram.nodes.size
       and set < @splits.size
       and @splits[set].level >= diagram.nodes[id].level
-      and lists_causes(@families[set], diagram.trees[id])
+      and lists_causes(@families[set], diagram.trees[id], events)
   }
 }
 
 pub fn Causes.new() -> Causes {
-  claim every diagram: Diagram { result.is_sound(diagram) }
+  claim every diagram: Diagram {
+    every events: Events { result.is_sound(diagram, events) }
+  }
 
   Causes { splits: [all_silent(no_causes, bottom), all_silent(only_empty, bottom)] }
 }
@@ -154,51 +159,80 @@ fn Causes.join(edit self, split: Split) -> SetId {
   set
 }
 
-// A cause can be silent about the top fact if it guarantees both branches. Any other cause of a
-// branch needs that fact to go its way. The recursion is as deep as the condition has facts.
-pub fn Causes.of(edit self, edit diagram: Diagram, condition: Id, edit budget: Budget) -> SetId {
-  proved require @is_sound(diagram) and condition < diagram.nodes.size
+// A cause can be silent about the top event if it guarantees every branch. Any other cause of a
+// branch needs that event to go its way. The recursion is as deep as the condition has levels.
+pub fn Causes.of(
+  edit self,
+  edit diagram: Diagram,
+  events: Events,
+  condition: Id,
+  edit budget: Budget,
+) -> SetId {
+  proved require @is_sound(diagram, events) and condition < diagram.nodes.size
   claim diagram.extends(old diagram)
   claim if succeeds {
-    @is_sound(diagram)
+    @is_sound(diagram, events)
       and result < @splits.size
       and @splits[result].level >= diagram.nodes[condition].level
-      and lists_causes(@families[result], diagram.trees[condition])
+      and lists_causes(@families[result], diagram.trees[condition], events)
   }
 
-  proof causes_of_leaves()
   if condition == no { return no_causes }
   if condition == yes { return only_empty }
   if @found.get(condition) is some(set) { return set }
 
-  budget.spend(1)
-  node = diagram.nodes[condition]
-  either_way = diagram.both(node.low, node.high, edit budget)
-  silent = @of(edit diagram, either_way, edit budget)
-  low = @of(edit diagram, node.low, edit budget)
-  high = @of(edit diagram, node.high, edit budget)
-  misses = @without(low, silent, edit budget)
-  happens = @without(high, silent, edit budget)
-  spec split = family_of(Split { level: node.level, silent, misses, happens }, @families)
-  set = @join(Split { level: node.level, silent, misses, happens })
-  proof causes_of_a_question(
-    node.level,
-    diagram.trees[node.low],
-    diagram.trees[node.high],
-    diagram.trees[either_way],
-    @families[low],
-    @families[high],
-    @families[silent],
-    @families[misses],
-    @families[happens],
-  )
-  prove lists_causes(@families[set], diagram.trees[condition]) by {
-    prove lists_causes(split, diagram.trees[condition])
+  level = diagram.level(condition)
+  if not events.is_first(level) {
+    panic("a condition asks about a choice from its first level")
   }
 
-  prove @is_sound(diagram)
+  any_way = regardless(edit diagram, events, condition, level, edit budget)
+  silent = @of(edit diagram, events, any_way, edit budget)
+  (misses, happens) = @deciding(edit diagram, events, condition, level, silent, edit budget)
+  set = @join(Split { level, silent, misses, happens })
   @found[condition] = set
   set
+}
+
+// Returns the condition that this one holds however its event goes, from `level` on.
+fn regardless(
+  edit diagram: Diagram,
+  events: Events,
+  condition: Id,
+  level: Level,
+  edit budget: Budget,
+) -> Id {
+  var (low, high) = diagram.branches(condition, level)
+  if not events.is_last(level) {
+    low = regardless(edit diagram, events, low, level + 1, edit budget)
+  }
+
+  diagram.both(low, high, edit budget)
+}
+
+// Of the causes that decide the event, returns the rest of those in which `level` misses, and of
+// those in which it happens. The `silent` causes are enough without the event.
+fn Causes.deciding(
+  edit self,
+  edit diagram: Diagram,
+  events: Events,
+  condition: Id,
+  level: Level,
+  silent: SetId,
+  edit budget: Budget,
+) -> (SetId, SetId) {
+  budget.spend(1)
+  (low, high) = diagram.branches(condition, level)
+  misses = if events.is_last(level) {
+    of_low = @of(edit diagram, events, low, edit budget)
+    @without(of_low, silent, edit budget)
+  } else {
+    next = @deciding(edit diagram, events, low, level + 1, silent, edit budget)
+    @join(Split { level: level + 1, silent: no_causes, misses: next.0, happens: next.1 })
+  }
+
+  of_high = @of(edit diagram, events, high, edit budget)
+  (misses, @without(of_high, silent, edit budget))
 }
 
 fn Causes.without(edit self, set: SetId, unwanted: SetId, edit budget: Budget) -> SetId {

@@ -18,7 +18,7 @@ fn causes_of(truth_table: u16) -> List<Text> {
     ids = List.filled_by(half, at => diagram.choose(fact, ids[half + at], ids[at], edit budget))
   }
 
-  causes.spell(causes.of(edit diagram, ids[0], edit budget))
+  causes.spell(causes.of(edit diagram, Events(), ids[0], edit budget))
 }
 
 fn is_set(bits: Int, at: Int) -> Bool { ((bits >> at) & 1) == 1 }

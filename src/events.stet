@@ -35,6 +35,27 @@ pub fn Events.is_last(self, level: Level) -> Bool { @firsts.get(Int(level) + 1) 
 // Once the part's level has been reached, and goes this way, its event is decided.
 pub fn Events.is_final(self, part: Part) -> Bool { part.happens or @is_last(part.level) }
 
+// Lists all the levels of the events that these belong to, in order.
+pub fn Events.all_levels(self, levels: [Level]) -> List<Level> {
+  claim every level in levels { result.has(level) }
+  claim every j in 0..result.size {
+    every i in 0..j { result[i] != result[j] }
+  }
+
+  var all = Set<Level>()
+  for level in levels {
+    if all.has(level) { continue }
+    var next = @first(level)
+    all.add(next)
+    while not @is_last(next) {
+      next += 1
+      all.add(next)
+    }
+  }
+
+  all.keys().sorted()
+}
+
 // None of the event's earlier levels happens.
 pub spec fn Events.reaches(self, world: [Bool], level: Level) -> Bool {
   every earlier in @first(level)..level { not happens_in(world, earlier) }

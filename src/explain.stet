@@ -8,7 +8,7 @@ import ./lemmas
 import ./meaning { Tree, cases, cases_with, is_chance, is_minimal_cause }
 import ./model
 import ./search { Goal, Search }
-import ./weights { Odds, Weights }
+import ./weights { Weights }
 
 part lemmas/explain
 
@@ -21,16 +21,16 @@ pub spec fn are_likeliest(
   listed: [List<Part>],
   condition: Tree,
   observed: Tree,
-  odds: [Odds],
+  facts: Facts,
 ) -> Bool {
   opaque
   every at, cause in listed {
-    is_minimal_cause(cause, condition)
-      and cases_with(cause, observed, odds) > 0
+    is_minimal_cause(cause, condition, facts.events)
+      and cases_with(cause, observed, facts.odds) > 0
       and not listed[..at].has(cause)
       and every other: [Part] {
-        if is_minimal_cause(other, condition)
-            and cases_with(other, observed, odds) > cases_with(cause, observed, odds) {
+        if is_minimal_cause(other, condition, facts.events)
+            and cases_with(other, observed, facts.odds) > cases_with(cause, observed, facts.odds) {
           listed[..at].has(other)
         }
       }
@@ -38,30 +38,37 @@ pub spec fn are_likeliest(
 }
 
 // No possible cause is missing. The empty one, of a condition that always holds, doesn't count.
-pub spec fn are_all(listed: [List<Part>], condition: Tree, observed: Tree, odds: [Odds]) -> Bool {
+pub spec fn are_all(listed: [List<Part>], condition: Tree, observed: Tree, facts: Facts) -> Bool {
   every cause: [Part] {
     if cause.size > 0
-        and is_minimal_cause(cause, condition)
-        and cases_with(cause, observed, odds) > 0 {
+        and is_minimal_cause(cause, condition, facts.events)
+        and cases_with(cause, observed, facts.odds) > 0 {
       listed.has(cause)
     }
   }
 }
 
-// The texts name the cause's parts, in some order.
-pub spec fn are_named(texts: [Text], cause: [Part], names: Map<Part, Text>) -> Bool {
+// The text is the name of the fact or the alternative that the part picks. Or the part picks none,
+// and the text denies the fact at its level.
+pub spec fn is_name_of(text: Str, part: Part, facts: Facts) -> Bool {
+  if facts.names.get(part) is some(name) { return text == name }
+  facts.names.get(Part { level: part.level, happens: true }) is some(name)
+    and text.bytes == "not ".bytes + name.bytes
+}
+
+// The texts name the parts that decide the cause's events, in some order.
+pub spec fn are_named(texts: [Text], cause: [Part], facts: Facts) -> Bool {
   opaque
   any parts: [Part] {
-    is_permutation(parts, cause) and texts.size == parts.size and every at, part in parts {
-      names.get(Part { level: part.level, happens: true }) is some(name)
-        and texts[at].bytes == if part.happens { name.bytes } else { "not ".bytes + name.bytes }
-    }
+    is_permutation(parts, cause.filter(part => facts.events.is_final(part)))
+      and texts.size == parts.size
+      and every at, part in parts { is_name_of(texts[at], part, facts) }
   }
 }
 
 pub spec fn Explanation.describes(self, cause: [Part], observed: Tree, facts: Facts) -> Bool {
   opaque
-  are_named(@parts, cause, facts.names)
+  are_named(@parts, cause, facts)
     and @chance.equals(cases_with(cause, observed, facts.odds), cases(observed, facts.odds, []))
 }
 
@@ -79,8 +86,8 @@ pub spec fn Listing.lists(
   @causes.size == found.size
     and found.size <= count
     and (every at, explanation in found { explanation.describes(@causes[at], observed, facts) })
-    and are_likeliest(@causes, condition, observed, facts.odds)
-    and (found.size == count or are_all(@causes, condition, observed, facts.odds))
+    and are_likeliest(@causes, condition, observed, facts)
+    and (found.size == count or are_all(@causes, condition, observed, facts))
 }
 
 pub spec fn are_leading(
@@ -122,7 +129,7 @@ pub fn leading(
   if count == 0 or condition == yes { return [] }
 
   var all_causes = Causes(), found = List<Explanation>()
-  set = all_causes.of(edit diagram, condition, edit budget)
+  set = all_causes.of(edit diagram, facts.events, condition, edit budget)
   var search = Search(all_causes, set, observed, diagram, facts.odds, edit scale, edit budget)
 
   // A cause's weight is a product of two weights, so this has to be as well.
@@ -137,19 +144,20 @@ pub fn leading(
     invariant listed.size == found.size
       and found.size <= count
       and every at, each in found { each.describes(listed[at], seen, facts) }
-    invariant are_likeliest(listed, query, seen, facts.odds)
+    invariant are_likeliest(listed, query, seen, facts)
     invariant every cause: [Part] {
       if search.goal.cases(cause) > 0 {
-        search.waiting(cause) == Int(is_minimal_cause(cause, query) and not listed.has(cause))
+        search.waiting(cause)
+          == Int(is_minimal_cause(cause, query, facts.events) and not listed.has(cause))
       }
     }
 
     (cause, weight) = search.next(edit diagram, facts.odds, edit scale, edit budget) else break
-    parts = part_texts(cause, facts.names, edit budget)
+    parts = part_texts(cause, facts, edit budget)
     spec weighed = weight.value()
     chance = weights.ratio(weight, total, edit budget)
     proof weights_give_the_chance(chance, cause, weighed, observed_weight.value(), search.goal)
-    proof the_next_is_likeliest(listed, cause, query, seen, facts.odds)
+    proof the_next_is_likeliest(listed, cause, query, seen, facts)
     found.push(Explanation { parts, chance })
     spec listed = listed + [cause]
   }
@@ -158,10 +166,11 @@ pub fn leading(
 }
 
 // Lists what happens and then what doesn't, each in alphabetical order.
-fn part_texts(cause: [Part], names: Map<Part, Text>, edit budget: Budget) -> List<Text> {
-  claim if succeeds { are_named(result, cause, names) }
+fn part_texts(cause: [Part], facts: Facts, edit budget: Budget) -> List<Text> {
+  claim if succeeds { are_named(result, cause, facts) }
 
-  named = cause.map(part => (not part.happens, names[Part { level: part.level, happens: true }]))
-  budget.spend(named.sum(((_, name)) => name.size / 16))
-  named.sorted().map(((is_denied, name)) => model.signed_text(name, not is_denied))
+  final = cause.filter(part => facts.events.is_final(part))
+  budget.spend(final.sum(part => facts.name_of(part).size / 16))
+  parts = final.sorted_by(part => (not facts.names.has(part), facts.name_of(part)))
+  parts.map(part => model.signed_text(facts.name_of(part), facts.names.has(part)))
 }

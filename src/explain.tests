@@ -36,6 +36,25 @@ test "what always or never holds has no explanation" {
   expect explanations("0.5::a. q :- a, not a. query q.").is_empty()
 }
 
+const river = "0.6::stage(low); 0.3::stage(high); 0.1::stage(extreme); 0::stage(biblical)."
+
+test "an explanation names an alternative that happens, and never one that doesn't" {
+  expect explanations("{river} 0.5::wall. q :- not stage(extreme), not wall. query q.")
+    == ["stage(low), not wall: 3/10", "stage(high), not wall: 3/20"]
+  expect explanations("0.25::a; 0.75::b. 0.5::c. q :- not a, c. query q.") == ["b, c: 3/8"]
+}
+
+test "what's enough at every stage that can happen is one explanation, with no stage in it" {
+  model = "{river} 0.5::jam. q :- stage(S), S != biblical, jam. query q."
+  expect explanations(model) == ["jam: 1/2"]
+  expect explanations("1::a; 0::b. 0.5::jam. q :- a, jam. query q.") == ["jam: 1/2"]
+}
+
+test "ruling out a stage doesn't take the others out of the explanations" {
+  model = "{river} 0.5::jam. q :- not stage(low), jam. query q. observe not stage(low)."
+  expect explanations(model) == ["jam, stage(high): 3/8", "jam, stage(extreme): 1/8"]
+}
+
 test "a few of 2^40 equal explanations are found quickly" {
   stages = List.filled_by(40, i => "0.5::a({i}). 0.5::b({i}). next({i}, {i + 1}).").join(" ")
   rules = "at(0). at(J) :- at(I), next(I, J), a(I). at(J) :- at(I), next(I, J), b(I)."
@@ -51,14 +70,18 @@ fn fits(world: World, cause: Cause) -> Bool {
 }
 
 // Tries every cause, and returns the cases and the text of each minimal one.
-fn expected_explanations(facts: [Text], worlds: [World], query: Str) -> List<(Nat, Text)> {
+fn expected_explanations(sample: Sample, worlds: [World], query: Str) -> List<(Nat, Text)> {
   dry = worlds.filter(world => not world.holding.has(query))
   if dry.size == 0 or dry.size == worlds.size { return [] }
 
   // A cause comes after all those that it contains.
   var all: List<Cause> = [[]], minimal = List<Cause>()
-  for fact in facts {
+  for fact in sample.fact_names() {
     all += all.flat_map(cause => [cause + [(fact, true)], cause + [(fact, false)]])
+  }
+
+  for choice in sample.choice_names() {
+    all += all.flat_map(cause => choice.map(alternative => cause + [(alternative, true)]))
   }
 
   for cause in all {
@@ -70,7 +93,7 @@ fn expected_explanations(facts: [Text], worlds: [World], query: Str) -> List<(Na
     cases = observed_cases(worlds, world => fits(world, cause))
     if cases.is_zero() { return none }
     parts = cause
-      .sorted_by(((_, happens)) => not happens)
+      .sorted_by(((fact, happens)) => (not happens, fact[..]))
       .map(((fact, happens)) => if happens { fact } else { "not {fact}" })
     (cases, "{parts.join(", ")}: {ratio_text(cases, observed_cases(worlds, _ => true))}")
   })
@@ -82,12 +105,23 @@ test "the leading explanations are those that brute force finds" (
   few: Bool,
 ) {
   set_time_limit(120s)
-  sample = Sample(seed, numbers)
-  count = if few { 2 } else { 9999 }
+  expect_leading(Sample(seed, numbers), if few { 2 } else { 9999 })
+}
+
+test "with choices too, the leading explanations are those that brute force finds" (
+  seed: u64,
+  numbers: Numbers,
+  few: Bool,
+) {
+  set_time_limit(120s)
+  expect_leading(Sample.with_choices(seed, numbers), if few { 2 } else { 9999 })
+}
+
+fn expect_leading(sample: Sample, count: Size) {
   solution = solved(sample.text(), count) catch Impossible(_) { return }
   worlds = sample.worlds()
   for answer in solution.answers {
-    var expected = expected_explanations(sample.fact_names(), worlds, answer.name)
+    var expected = expected_explanations(sample, worlds, answer.name)
     expected.sort_with((a, b) => a.0.compare(b.0) > 0)
     found = answer.explanations.map(each => each.text())
     cases = found.filter_map(text => expected.first_where(each => each.1 == text)?.0)

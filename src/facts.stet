@@ -96,6 +96,11 @@ fn odds_of(program: [GroundAtom], event: [Int]) -> List<Odds> {
   odds
 }
 
+// Returns the name of the fact that a final part picks, or else of the one that it denies.
+pub fn Facts.name_of(self, part: Part) -> Str {
+  @names.get(part) else @names[Part { level: part.level, happens: true }]
+}
+
 // Returns the condition that the atom's own fact happens.
 pub fn Facts.condition_of(self, atom: Int, edit diagram: Diagram, edit budget: Budget) -> Id {
   claim diagram.extends(old diagram)

@@ -148,7 +148,7 @@ pub proof fn mixing_gives_the_chance(
 pub proof fn assuming_adds_the_cause(cause: [Part], tree: Tree, level: Int) {
   decreases cause.size
   claim every world: [Bool] {
-    holds(assuming(cause, tree), world) == (fits(world, cause, none) and holds(tree, world))
+    holds(assuming(cause, tree), world) == (fits(world, cause) and holds(tree, world))
   }
 
   claim if never_asks(tree, level) and every part in cause { part.level != level } {

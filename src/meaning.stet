@@ -1,6 +1,7 @@
 // What a condition means. The claims use these definitions, and the program never runs them.
 import ./causes { Part }
 import ./diagram { Level }
+import ./events { Events }
 import ./fraction { Fraction }
 import ./weights { Odds }
 
@@ -79,25 +80,42 @@ pub spec fn is_rising(cause: [Part], from: Int) -> Bool {
   cause.size == 0 or (cause[0].level >= from and is_rising(cause[1..], cause[0].level + 1))
 }
 
-// The world agrees with the cause, except perhaps about the fact at the level that's left out.
-pub spec fn fits(world: [Bool], cause: [Part], left_out: Int?) -> Bool {
+pub spec fn fits(world: [Bool], cause: [Part]) -> Bool {
+  every part in cause { happens_in(world, part.level) == part.happens }
+}
+
+// The world agrees with the cause, except perhaps about the event that's left out.
+pub spec fn fits_but(world: [Bool], cause: [Part], events: Events, left_out: Level?) -> Bool {
   every part in cause {
-    left_out == part.level or happens_in(world, part.level) == part.happens
+    left_out == events.first(part.level) or happens_in(world, part.level) == part.happens
   }
 }
 
-pub spec fn guarantees(cause: [Part], tree: Tree, left_out: Int?) -> Bool {
+pub spec fn guarantees(cause: [Part], tree: Tree, events: Events, left_out: Level?) -> Bool {
   every world: [Bool] {
-    if fits(world, cause, left_out) { holds(tree, world) }
+    if fits_but(world, cause, events, left_out) { holds(tree, world) }
   }
 }
 
-// The cause guarantees the condition, and has nothing to spare.
-pub spec fn is_minimal_cause(cause: [Part], tree: Tree) -> Bool {
+// The cause goes through each event that it mentions from the first level on, until that event is
+// decided. So it picks one alternative of a choice, or says nothing of it. `due` is the level that
+// has to come next, if an event is still undecided.
+pub spec fn is_whole(cause: [Part], events: Events, due: Int?) -> Bool {
+  if cause.size == 0 { return due is none }
+  level = cause[0].level
+  (if due is some(next) { level == next } else { events.is_first(level) })
+    and is_whole(cause[1..], events, if events.is_final(cause[0]) { none } else { level + 1 })
+}
+
+// The cause guarantees the condition, and has no event to spare.
+pub spec fn is_minimal_cause(cause: [Part], tree: Tree, events: Events) -> Bool {
   opaque
   is_rising(cause, 0)
-    and guarantees(cause, tree, none)
-    and every part in cause { not guarantees(cause, tree, part.level) }
+    and is_whole(cause, events, none)
+    and guarantees(cause, tree, events, none)
+    and every part in cause {
+      not guarantees(cause, tree, events, events.first(part.level))
+    }
 }
 
 // Goes through every world that begins with `start`, and counts the equally likely cases in those

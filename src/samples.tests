@@ -205,6 +205,10 @@ pub fn Sample.rule_texts(self) -> List<Text> { @rules.map(rule => rule.text()) }
 
 pub fn Sample.fact_names(self) -> List<Text> { @facts.map(fact => fact.atom.text()).sorted() }
 
+pub fn Sample.choice_names(self) -> List<List<Text>> {
+  @choices.map(choice => choice.map(fact => fact.atom.text()).sorted())
+}
+
 // A sample queries every atom. Without that, the solver can leave some facts and rules out.
 pub fn Sample.with_few_queries(self) -> Sample { Sample { ..self, queries: copy @queries[..3] } }
 

@@ -144,6 +144,7 @@ fn solve_in_one_diagram(program: Program, settings: Settings, take budget: Budge
   observed_chance = during(:observing, () => {
     weights.chance_beforehand(
       solver.diagram,
+      solver.proofs.facts.events,
       solver.proofs.facts.odds,
       observed,
       edit solver.budget,
@@ -382,7 +383,14 @@ fn Solver.answer(edit self, name: Str, condition: Id, observed: Id, settings: Se
 
   var weighed = during(
     :answering(name),
-    () => weights.weigh_given(edit @diagram, @proofs.facts.odds, condition, observed, edit @budget),
+    () => weights.weigh_given(
+      edit @diagram,
+      @proofs.facts.events,
+      @proofs.facts.odds,
+      condition,
+      observed,
+      edit @budget,
+    ),
   )
   spec question = Question {
     joint: conjunction(@diagram.trees[condition], @diagram.trees[observed]),

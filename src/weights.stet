@@ -5,6 +5,7 @@
 import big { Nat }
 import ./budget { Budget }
 import ./diagram { Diagram, Id, Level, TooManyFacts, max_facts, no, yes }
+import ./events { Events }
 import ./fraction { Fraction, divide_exactly }
 import ./lemmas
 import ./meaning { Tree, cases, holds, is_chance, is_share, never_asks }
@@ -103,7 +104,7 @@ proof fn reachable_levels_cover(diagram: Diagram, ids: [Id], levels: [Level], id
   }
 }
 
-fn levels_of(diagram: Diagram, ids: [Id]) -> List<Level> {
+fn levels_of(diagram: Diagram, events: Events, ids: [Id]) -> List<Level> {
   claim every id in ids {
     id < diagram.nodes.size and result.has(diagram.nodes[id].level)
   }
@@ -112,11 +113,17 @@ fn levels_of(diagram: Diagram, ids: [Id]) -> List<Level> {
     every i in 0..j { result[i] != result[j] }
   }
 
-  Set.of(ids.map(id => diagram.level(id))).keys().sorted()
+  events.all_levels(ids.map(id => diagram.level(id)))
 }
 
-// Prepares to weigh conditions that only ask about facts that the roots do. `odds` is by level.
-pub fn Weights.new(diagram: Diagram, odds: [Odds], roots: [Id], edit budget: Budget) -> Weights {
+// Prepares to weigh conditions that only ask about events that the roots do. `odds` is by level.
+pub fn Weights.new(
+  diagram: Diagram,
+  events: Events,
+  odds: [Odds],
+  roots: [Id],
+  edit budget: Budget,
+) -> Weights {
   claim if succeeds { result.is_sound(diagram, odds) }
   claim if succeeds {
     every root in roots {
@@ -125,7 +132,7 @@ pub fn Weights.new(diagram: Diagram, odds: [Odds], roots: [Id], edit budget: Bud
   }
 
   ids = diagram.reachable(roots, edit budget)
-  levels = levels_of(diagram, ids)
+  levels = levels_of(diagram, events, ids)
   prove every root in roots { covers(levels, diagram.trees[root]) } by {
     reachable_levels_cover(diagram, ids, levels, root)
   }
@@ -193,14 +200,20 @@ pub fn ratio(take part: Nat, take whole: Nat, edit budget: Budget) -> Fraction {
 }
 
 // Works out the chance of a condition when nothing has been observed.
-pub fn chance_beforehand(diagram: Diagram, odds: [Odds], id: Id, edit budget: Budget) -> Fraction {
+pub fn chance_beforehand(
+  diagram: Diagram,
+  events: Events,
+  odds: [Odds],
+  id: Id,
+  edit budget: Budget,
+) -> Fraction {
   claim if succeeds {
     id < diagram.nodes.size and is_share(result, diagram.trees[id], :leaf(true), odds)
   }
 
   claim if succeeds and id != no { cases(diagram.trees[id], odds, []) > 0 }
 
-  var scale = Weights(diagram, odds, [id], edit budget)
+  var scale = Weights(diagram, events, odds, [id], edit budget)
   weight = scale.weigh(diagram, odds, id, edit budget)
   proof lemmas.everything_has_cases(odds, [])
   ratio(weight, scale.whole, edit budget)
@@ -215,6 +228,7 @@ pub data Weighed {
 // Works out the chance of a condition, given that `observed` holds.
 pub fn weigh_given(
   edit diagram: Diagram,
+  events: Events,
   odds: [Odds],
   condition: Id,
   observed: Id,
@@ -245,7 +259,7 @@ pub fn weigh_given(
   }
 
   joint = diagram.both(condition, observed, edit budget)
-  var scale = Weights(diagram, odds, [condition, observed], edit budget)
+  var scale = Weights(diagram, events, odds, [condition, observed], edit budget)
   joint_weight = scale.weigh(diagram, odds, joint, edit budget)
   observed_weight = scale.weigh(diagram, odds, observed, edit budget)
   chance = reduce(Fraction { numerator: joint_weight, denominator: observed_weight }, edit budget)

@@ -1,5 +1,5 @@
 fn chance_of(diagram: Diagram, odds: [Odds], id: Id) -> Text {
-  var budget = Budget(100_000_000), weights = Weights(diagram, odds, [id], edit budget)
+  var budget = Budget(100_000_000), weights = Weights(diagram, Events(), odds, [id], edit budget)
   ratio(weights.weigh(diagram, odds, id, edit budget), weights.whole, edit budget).exact_text()
 }
 

@@ -26,18 +26,18 @@ proof fn the_next_is_likeliest(
   next: [Part],
   condition: Tree,
   observed: Tree,
-  odds: [Odds],
+  facts: Facts,
 ) {
-  require are_likeliest(listed, condition, observed, odds)
-  require is_minimal_cause(next, condition)
-    and cases_with(next, observed, odds) > 0
+  require are_likeliest(listed, condition, observed, facts)
+  require is_minimal_cause(next, condition, facts.events)
+    and cases_with(next, observed, facts.odds) > 0
     and not listed.has(next)
   require every other: [Part] {
-    if is_minimal_cause(other, condition)
-        and cases_with(other, observed, odds) > cases_with(next, observed, odds) {
+    if is_minimal_cause(other, condition, facts.events)
+        and cases_with(other, observed, facts.odds) > cases_with(next, observed, facts.odds) {
       listed.has(other)
     }
   }
 
-  claim are_likeliest(listed + [next], condition, observed, odds)
+  claim are_likeliest(listed + [next], condition, observed, facts)
 }
