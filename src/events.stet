@@ -5,7 +5,8 @@
 // picked.
 import ./causes { Part }
 import ./diagram { Level }
-import ./meaning { happens_in }
+import ./meaning { Tree, cases_with, fits, happens_in, holds }
+import ./weights { Odds }
 
 pub type Events { pub readonly firsts: List<Level> = [] }  // By level, the first one of its event.
   claim every level, first in @firsts {
@@ -63,4 +64,34 @@ pub spec fn Events.reaches(self, world: [Bool], level: Level) -> Bool {
 
 pub spec fn Events.picks(self, world: [Bool], part: Part) -> Bool {
   @reaches(world, part.level) and happens_in(world, part.level) == part.happens
+}
+
+// The parts that a world has to fit to reach the level, from the bottom up.
+pub spec fn Events.lead_up(self, level: Level) -> [Part] {
+  decreases level
+  claim every world: [Bool] { fits(world, result) == @reaches(world, level) }
+  claim every part in result { @first(level) <= part.level < level }
+
+  if @is_first(level) {
+    []
+  } else {
+    [Part { level: level - 1, happens: false }] + @lead_up(level - 1)
+  }
+}
+
+// The cases in which the condition holds and the part is picked.
+pub spec fn Events.cases_when(self, tree: Tree, part: Part, odds: [Odds]) -> Int {
+  cases_with([part] + @lead_up(part.level), tree, odds)
+}
+
+// The condition doesn't care about the levels that come after a choice has been decided.
+pub spec fn Events.suit(self, tree: Tree) -> Bool {
+  opaque
+  every a: [Bool] {
+    every b: [Bool] {
+      if every part: Part { @picks(a, part) == @picks(b, part) } {
+        holds(tree, a) == holds(tree, b)
+      }
+    }
+  }
 }

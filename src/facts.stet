@@ -2,7 +2,7 @@
 // alternative counts as a fact too.
 import ./budget { Budget }
 import ./causes { Part }
-import ./diagram { Diagram, Id, no, yes }
+import ./diagram { Diagram, Id, Level, no }
 import ./events { Events }
 import ./fraction { Fraction }
 import ./ground { GroundAtom, are_rivals }
@@ -94,6 +94,11 @@ fn odds_of(program: [GroundAtom], event: [Int]) -> List<Odds> {
   }
 
   odds
+}
+
+// Whether the event with this first level is a choice.
+pub fn Facts.is_choice(self, event: Level) -> Bool {
+  not @events.is_last(event) or @names.has(Part { level: event, happens: false })
 }
 
 // Returns the name of the fact that a final part picks, or else of the one that it denies.

@@ -1,101 +1,146 @@
-// Finds the uncertain facts that make the most difference to an answer.
+// Finds the uncertain facts and the choices that make the most difference to an answer.
 import ./budget { Budget }
 import ./causes { Part }
 import ./diagram { Diagram, Id, Level, yes }
+import ./events { Events }
 import ./facts { Facts }
 import ./fraction { Fraction }
-import ./lemmas
-import ./meaning { Tree, assuming, cases, holds, never_asks }
-import ./slopes { Split, cases_when }
+import ./meaning { Tree, holds }
+import ./slopes { Split }
 import ./weights { Odds, Weights, product_steps }
 
 part lemmas/influence
 
-// What the answer would be if the fact were known to happen, and if it were known not to.
-pub data Influence { fact: Text, with_it: Fraction, without_it: Fraction }
+// What the answer would be if a fact were known to happen, and if it were known not to. Or what it
+// would be with each alternative of a choice that can happen, highest first.
+pub type Influence = fact(name: Text, with_it: Fraction, without_it: Fraction) | choice(List<Line>)
+
+pub data Line { alternative: Text, answer: Fraction }
 
 // The answer is the chance of `joint`, which is the query and the observations, given `observed`.
-pub spec data Question { joint: Tree, observed: Tree, odds: List<Odds> }
+pub spec data Question { joint: Tree, observed: Tree, events: Events, odds: List<Odds> }
 
-// The answer, if the fact at `level` went the given way, is `part` over `whole`.
-pub spec fn Question.part(self, level: Level, happens: Bool) -> Int {
-  cases_when(@joint, level, happens, @odds)
+// The answer, if an event went this way, is `part` over `whole`.
+pub spec fn Question.part(self, way: Part) -> Int { @events.cases_when(@joint, way, @odds) }
+
+pub spec fn Question.whole(self, way: Part) -> Int { @events.cases_when(@observed, way, @odds) }
+
+// The event can go this way, given the observations.
+pub spec fn Question.allows(self, event: Level, way: Part) -> Bool {
+  way.level < @odds.size
+    and @events.first(way.level) == event
+    and @events.is_final(way)
+    and @whole(way) > 0
 }
 
-pub spec fn Question.whole(self, level: Level, happens: Bool) -> Int {
-  cases_when(@observed, level, happens, @odds)
-}
+// Two ways for an event to go: with a fact and without it, or with two alternatives.
+pub data Contrast { event: Level, one: Part, other: Part }
 
-// The gap between the answers with a fact and without it is `gap` over `unit`.
-pub spec fn Question.gap(self, level: Level) -> Int {
+// The gap between the two answers is `gap` over `unit`.
+pub spec fn Question.gap(self, contrast: Contrast) -> Int {
   opaque
-  (@part(level, true) * @whole(level, false) - @part(level, false) * @whole(level, true)).abs()
+  (
+    @part(contrast.one) * @whole(contrast.other) - @part(contrast.other) * @whole(contrast.one)
+  ).abs()
 }
 
-pub spec fn Question.unit(self, level: Level) -> Int { @whole(level, true) * @whole(level, false) }
-
-// The observations don't settle the fact, and it makes a difference.
-pub spec fn Question.matters(self, level: Level) -> Bool {
-  level < @odds.size and @whole(level, true) > 0 and @whole(level, false) > 0 and @gap(level) > 0
+pub spec fn Question.unit(self, contrast: Contrast) -> Int {
+  @whole(contrast.one) * @whole(contrast.other)
 }
 
-pub spec fn Question.is_wider(self, level: Level, other: Level) -> Bool {
+// The observations allow both ways, and it makes a difference.
+pub spec fn Question.matters(self, contrast: Contrast) -> Bool {
+  @allows(contrast.event, contrast.one)
+    and @allows(contrast.event, contrast.other)
+    and @gap(contrast) > 0
+}
+
+pub spec fn Question.is_wider(self, contrast: Contrast, other: Contrast) -> Bool {
   opaque
-  @gap(level) * @unit(other) > @gap(other) * @unit(level)
+  @gap(contrast) * @unit(other) > @gap(other) * @unit(contrast)
 }
 
-pub spec fn Influence.describes(
-  self,
-  level: Level,
+pub spec fn Question.gives(self, way: Part, answer: Fraction) -> Bool {
+  answer.equals(@part(way), @whole(way))
+}
+
+// There's one line for each alternative that can happen, with its name and its answer.
+pub spec fn are_lines_of(
+  lines: [Line],
+  ways: [Part],
+  event: Level,
   question: Question,
-  names: Map<Part, Text>,
+  facts: Facts,
 ) -> Bool {
-  opaque
-  names.get(Part { level, happens: true }) == @fact
-    and @with_it.equals(question.part(level, true), question.whole(level, true))
-    and @without_it.equals(question.part(level, false), question.whole(level, false))
+  lines.size == ways.size
+    and (every way: Part { ways.has(way) == question.allows(event, way) })
+    and every at, way in ways {
+      not ways[..at].has(way)
+        and facts.names.get(way) == lines[at].alternative
+        and question.gives(way, lines[at].answer)
+    }
 }
 
-// Each fact matters, comes once, and comes after every fact with a wider gap. If there are fewer
-// than `count`, then no other fact matters.
-pub spec fn are_widest(levels: [Level], count: Int, question: Question) -> Bool {
+pub spec fn Influence.describes(self, event: Level, question: Question, facts: Facts) -> Bool {
   opaque
-  levels.size <= count
-    and (every at, level in levels {
-      question.matters(level) and not levels[..at].has(level) and every other: Level {
-        if question.matters(other) and question.is_wider(other, level) { levels[..at].has(other) }
-      }
-    })
-    and (levels.size == count or every level: Level {
-      if question.matters(level) { levels.has(level) }
-    })
-}
-
-pub spec fn are_leading(
-  found: [Influence],
-  count: Int,
-  question: Question,
-  names: Map<Part, Text>,
-) -> Bool {
-  opaque
-  any levels: [Level] {
-    are_widest(levels, count, question)
-      and found.size == levels.size
-      and every at, influence in found { influence.describes(levels[at], question, names) }
+  match self {
+    :fact(name, with_it, without_it) => not facts.is_choice(event)
+      and facts.names.get(Part { level: event, happens: true }) == name
+      and question.gives(Part { level: event, happens: true }, with_it)
+      and question.gives(Part { level: event, happens: false }, without_it)
+    :choice(lines) => facts.is_choice(event)
+      and any ways: [Part] { are_lines_of(lines, ways, event, question, facts) }
   }
 }
 
-type Ranked { level: Level, gap: Fraction, influence: Influence }
+pub spec fn has_event(contrasts: [Contrast], event: Level) -> Bool {
+  any contrast in contrasts { contrast.event == event }
+}
+
+// Each event matters, comes once, and comes after every event with a wider gap. So it has no wider
+// gap itself. If there are fewer than `count`, then no other event matters.
+pub spec fn are_widest(listed: [Contrast], count: Int, question: Question) -> Bool {
+  opaque
+  listed.size <= count
+    and (every at, contrast in listed {
+      question.matters(contrast)
+        and not has_event(listed[..at], contrast.event)
+        and every other: Contrast {
+          if question.matters(other) and question.is_wider(other, contrast) {
+            has_event(listed[..at], other.event)
+          }
+        }
+    })
+    and (listed.size == count or every contrast: Contrast {
+      if question.matters(contrast) { has_event(listed, contrast.event) }
+    })
+}
+
+pub spec fn are_leading(found: [Influence], count: Int, question: Question, facts: Facts) -> Bool {
+  opaque
+  any listed: [Contrast] {
+    are_widest(listed, count, question)
+      and found.size == listed.size
+      and every at, influence in found { influence.describes(listed[at].event, question, facts) }
+  }
+}
+
+// A way that an event can go, and what the answer would then be.
+type Way { part: Part, answer: Fraction }
+
+// The gap is between the first way and the last, and the name is that of the first.
+type Ranked { event: Level, name: Text, gap: Fraction, ways: List<Way> }
 
 fn Ranked.is_before(self, other: Ranked) -> Bool {
   claim if result { is_at_least(@gap, other.gap) } else { is_at_least(other.gap, @gap) }
 
   order = @gap.compare(other.gap)
-  order > 0 or (order == 0 and @influence.fact < other.influence.fact)
+  order > 0 or (order == 0 and @name < other.name)
 }
 
-// Returns at most `count` facts, widest gap first. It leaves out those that make no difference, and
-// those that the observations settle. `joint` is the condition that the query and `observed` hold.
+// Returns at most `count` events, widest gap first. It leaves out those that make no difference,
+// and those that the observations settle. `joint` is the condition that the query and `observed`
+// hold.
 pub fn leading(
   diagram: Diagram,
   facts: Facts,
@@ -116,84 +161,75 @@ pub fn leading(
 
   proved require weights.covers(scale.levels, question.joint)
     and weights.covers(scale.levels, question.observed)
-  claim if succeeds { are_leading(result, count, question, facts.names) }
+  claim if succeeds { are_leading(result, count, question, facts) }
 
   if count == 0 { return [] }
 
-  joint_weights = slopes.given_each_fact(diagram, facts.odds, edit scale, joint, edit budget)
-  observed_weights = slopes.given_each_fact(diagram, facts.odds, edit scale, observed, edit budget)
+  joint_weights = slopes.given_each_fact(diagram, facts, edit scale, joint, edit budget)
+  observed_weights = slopes.given_each_fact(diagram, facts, edit scale, observed, edit budget)
   var best = List<Ranked>()
   spec var seen: List<Ranked> = []
-  for at, level in scale.levels {
-    // `seen` has each fact so far that matters, and `best` has the widest of those.
-    invariant is_best_of(best, seen, count)
-    invariant every done in scale.levels[..at] {
-      if question.matters(done) {
-        any ranked in seen { ranked.level == done }
-      }
-    }
-
-    invariant every ranked in seen {
-      ranked.is_right(question, facts.names) and scale.levels[..at].has(ranked.level)
-    }
-
-    (part, whole) = (joint_weights[at], observed_weights[at])
-    proof same_worlds_split_alike(
-      part,
-      diagram.trees[joint],
-      question.joint,
-      level,
-      scale.whole.value(),
-      facts.odds,
-    )
-    proof weights_give_answers(part, whole, level, scale.whole.value(), question)
-    if whole.with_it.is_zero() or whole.without_it.is_zero() { continue }
+  for event in scale.levels {
+    if not facts.events.is_first(event) { continue }
+    ways = ways_of(event, facts.events, joint_weights, observed_weights)
+    if ways.size < 2 { continue }
 
     // Without observations, all the denominators are the same and nothing has to be multiplied.
-    if observed != yes { budget.spend(16 * product_steps(scale.whole, scale.whole)) }
-    with_it = Fraction { numerator: part.with_it, denominator: whole.with_it }
-    without_it = Fraction { numerator: part.without_it, denominator: whole.without_it }
-    gap = with_it.distance(without_it)
-    proof distance_is_the_gap(gap, with_it, without_it, level, question)
-    if gap.is_zero() { continue }
-
-    ranked = Ranked {
-      level,
-      gap,
-      influence: Influence {
-        fact: facts.names[Part { level, happens: true }],
-        with_it,
-        without_it,
-      },
+    if observed != yes {
+      budget.spend(16 * (ways.size - 1) * product_steps(scale.whole, scale.whole))
     }
+
+    ranked = Ranked.of(event, ways, facts)
+    if ranked.gap.is_zero() { continue }
 
     spec earlier = seen
     spec seen = seen + [ranked]
     keep_best(edit best, ranked, count, proof_only(earlier))
   }
 
-  proof best_are_widest(best, seen, count, scale.levels, question, facts.names)
-  var found = List<Influence>()
-  for at, ranked in best {
-    invariant found.size == at
-      and every i, influence in found { influence.describes(best[i].level, question, facts.names) }
+  best.map(ranked => ranked.influence(facts, edit budget))
+}
 
-    with_it = weights.reduce(ranked.influence.with_it, edit budget)
-    without_it = weights.reduce(ranked.influence.without_it, edit budget)
-    proof with_it.equals_too(
-      ranked.influence.with_it,
-      question.part(ranked.level, true),
-      question.whole(ranked.level, true),
-    )
-    proof without_it.equals_too(
-      ranked.influence.without_it,
-      question.part(ranked.level, false),
-      question.whole(ranked.level, false),
-    )
-    found.push(Influence { fact: ranked.influence.fact, with_it, without_it })
+// Lists the ways that the observations allow. A fact happens in the first, and doesn't in the last.
+fn ways_of(
+  event: Level,
+  events: Events,
+  joint: Map<Level, Split>,
+  observed: Map<Level, Split>,
+) -> List<Way> {
+  var ways = List<Way>(), part = Part { level: event, happens: true }
+  loop {
+    denominator = observed[part.level].weight(part.happens)
+    if not denominator.is_zero() {
+      numerator = joint[part.level].weight(part.happens)
+      ways.push(Way { part, answer: Fraction { numerator, denominator } })
+    }
+
+    if not part.happens { return ways }
+    if events.is_last(part.level) { part.happens = false } else { part.level += 1 }
+  }
+}
+
+fn Ranked.of(event: Level, take ways: List<Way>, facts: Facts) -> Ranked {
+  if facts.is_choice(event) {
+    ways.sort_by(way => facts.names[way.part][..])
+    ways.sort_with((a, b) => a.answer.compare(b.answer) > 0)
   }
 
-  found
+  gap = ways[0].answer.distance(ways[ways.size - 1].answer)
+  Ranked { event, name: facts.names[ways[0].part], gap, ways }
+}
+
+fn Ranked.influence(self, facts: Facts, edit budget: Budget) -> Influence {
+  if not facts.is_choice(@event) {
+    with_it = weights.reduce(@ways[0].answer, edit budget)
+    return :fact(@name, with_it, weights.reduce(@ways[1].answer, edit budget))
+  }
+
+  :choice(@ways.map(way => Line {
+    alternative: facts.names[way.part],
+    answer: weights.reduce(way.answer, edit budget),
+  }))
 }
 
 fn keep_best(
@@ -202,7 +238,7 @@ fn keep_best(
   count: Size,
   seen: ProofOnly<List<Ranked>>,
 ) {
-  proved require is_best_of(best, seen, count) and every each in seen { each.level != ranked.level }
+  proved require is_best_of(best, seen, count) and every each in seen { each.event != ranked.event }
   claim is_best_of(best, seen + [old ranked], count)
 
   at = best.partition_point(other => other.is_before(ranked))

@@ -78,8 +78,8 @@ pub spec fn is_answer_to(
     and influence.are_leading(
       answer.influences,
       settings.facts,
-      Question { joint, observed, odds: facts.odds },
-      facts.names,
+      Question { joint, observed, events: facts.events, odds: facts.odds },
+      facts,
     )
 }
 

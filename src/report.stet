@@ -27,9 +27,19 @@ fn answer_text(answer: Answer) -> Text {
 
   if not answer.influences.is_empty() { text.add("  Facts that matter most\n") }
   for at, influence in answer.influences {
-    text.add("    {at + 1}. {influence.fact}\n")
-    text.add("       with it:    {chance_text(influence.with_it)}\n")
-    text.add("       without it: {chance_text(influence.without_it)}\n")
+    match influence {
+      :fact(name, with_it, without_it) => {
+        text.add("    {at + 1}. {name}\n")
+        text.add("       with it:    {chance_text(with_it)}\n")
+        text.add("       without it: {chance_text(without_it)}\n")
+      }
+      :choice(lines) => {
+        text.add("    {at + 1}. one of these\n")
+        for line in lines {
+          text.add("       with {line.alternative}: {chance_text(line.answer)}\n")
+        }
+      }
+    }
   }
 
   text

@@ -3,6 +3,8 @@ import big { Integer, Nat }
 import ./budget { Budget }
 import ./causes { Part }
 import ./diagram { Diagram, Id, Level, yes }
+import ./events { Events }
+import ./facts { Facts }
 import ./fraction { divide_exactly }
 import ./lemmas
 import ./meaning {
@@ -12,59 +14,69 @@ import ./weights { Odds, Weights, product_steps }
 
 part lemmas/slopes
 
+// At a choice's level, both suppose that none of its earlier levels happens.
 pub data Split { with_it: Nat, without_it: Nat }
 
-// The cases in which the condition holds and the fact at `level` goes the given way.
-pub spec fn cases_when(tree: Tree, level: Level, happens: Bool, odds: [Odds]) -> Int {
-  cases_with([Part { level, happens }], tree, odds)
+pub fn Split.weight(self, happens: Bool) -> read Nat {
+  if happens { @with_it } else { @without_it }
 }
 
-// `weight` in `whole` is the condition's chance, given that the fact goes this way.
+// `weight` in `whole` is the condition's chance, given that the part is picked.
 pub spec fn is_chance_when(
   weight: Int,
   whole: Int,
   tree: Tree,
-  level: Level,
-  happens: Bool,
+  part: Part,
+  events: Events,
   odds: [Odds],
 ) -> Bool {
-  level < odds.size
-    and weight * (odds[level].share(happens) * cases(:leaf(true), odds, []))
-      == (whole * odds[level].total.value()) * cases_when(tree, level, happens, odds)
+  part.level < odds.size
+    and weight * (odds[part.level].share(part.happens) * cases(:leaf(true), odds, []))
+      == (whole * odds[events.first(part.level)].total.value())
+        * events.cases_when(tree, part, odds)
 }
 
-pub spec fn Split.is_of(self, tree: Tree, level: Level, whole: Int, odds: [Odds]) -> Bool {
+pub spec fn Split.is_of(
+  self,
+  tree: Tree,
+  level: Level,
+  whole: Int,
+  events: Events,
+  odds: [Odds],
+) -> Bool {
   opaque
-  is_chance_when(@with_it.value(), whole, tree, level, true, odds)
-    and is_chance_when(@without_it.value(), whole, tree, level, false, odds)
+  is_chance_when(@with_it.value(), whole, tree, Part { level, happens: true }, events, odds)
+    and is_chance_when(
+      @without_it.value(),
+      whole,
+      tree,
+      Part { level, happens: false },
+      events,
+      odds,
+    )
 }
 
-// For each of the scale's facts, weighs the condition as if that fact were known each way.
+// For each of the scale's levels, weighs the condition as if that level were known each way.
 pub fn given_each_fact(
   diagram: Diagram,
-  odds: [Odds],
+  facts: Facts,
   edit scale: Weights,
   root: Id,
   edit budget: Budget,
-) -> List<Split> {
-  proved require scale.is_sound(diagram, odds) and root < diagram.nodes.size
+) -> Map<Level, Split> {
+  proved require scale.is_sound(diagram, facts.odds) and root < diagram.nodes.size
   claim scale.is_like(old scale)
   claim if succeeds {
-    scale.is_sound(diagram, odds)
-      and result.size == scale.levels.size
-      and every at, split in result {
-        split.is_of(diagram.trees[root], scale.levels[at], scale.whole.value(), odds)
-      }
+    scale.is_sound(diagram, facts.odds) and every level, split in result {
+      split.is_of(diagram.trees[root], level, scale.whole.value(), facts.events, facts.odds)
+    }
   }
 
+  odds = facts.odds
   weight = scale.weigh(diagram, odds, root, edit budget).to_integer()
   slopes = slopes_of(diagram, odds, edit scale, root, edit budget)
-  var splits = List<Split>()
-  for at, level in scale.levels {
-    invariant splits.size == at and every i, split in splits {
-      split.is_of(diagram.trees[root], scale.levels[i], scale.whole.value(), odds)
-    }
-
+  var splits = Map<Level, Split>()
+  for level in scale.levels {
     budget.spend(2 * product_steps(scale.whole, odds[level].total))
     var slope = Integer.from_int(0)
     if slopes.get(level) is some(product) {
@@ -76,21 +88,31 @@ pub fn given_each_fact(
       )
     }
 
-    prove slope.value() * scale.whole.value() == slope_at(slopes, level)
-    split = Split.of(weight, slope, odds[level], edit budget)
-    proof slope_gives_both_weights(
-      split,
-      weight.value(),
-      slope.value(),
-      diagram.trees[root],
-      level,
-      scale.whole.value(),
-      odds,
-    )
-    splits.push(split)
+    first = facts.events.first(level)
+    split = if first == level {
+      Split.of(weight, slope, odds[level], edit budget)
+    } else {
+      reached = splits[level - 1].without_it.to_integer()
+      steeper = once_reached(slope, odds[first], odds[level], edit budget)
+      Split.of(reached, steeper, odds[level], edit budget)
+    }
+
+    splits[level] = split
   }
 
   splits
+}
+
+// A choice's later level only makes a difference in the cases that reach it. Returns its slope
+// among those cases alone.
+fn once_reached(slope: Integer, first: Odds, later: Odds, edit budget: Budget) -> Integer {
+  claim if succeeds {
+    result.value() * later.total.value() == slope.value() * first.total.value()
+  }
+
+  budget.spend(2 * product_steps(slope.magnitude, first.total))
+  magnitude = divide_exactly(slope.magnitude.mul(first.total), later.total)
+  Integer.from_sign_and_magnitude(slope.negative, magnitude)
 }
 
 fn Split.of(weight: Integer, slope: Integer, odds: Odds, edit budget: Budget) -> Split {

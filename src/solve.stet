@@ -395,6 +395,7 @@ fn Solver.answer(edit self, name: Str, condition: Id, observed: Id, settings: Se
   spec question = Question {
     joint: conjunction(@diagram.trees[condition], @diagram.trees[observed]),
     observed: @diagram.trees[observed],
+    events: @proofs.facts.events,
     odds: @proofs.facts.odds,
   }
 

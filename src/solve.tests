@@ -295,5 +295,6 @@ test "many of the long samples have numbers of several machine words in each par
   explanations = answers.flat_map(answer => answer.explanations)
   expect explanations.count(each => each.chance.numerator.limbs.size > 2) >= 20
   influences = answers.flat_map(answer => answer.influences)
-  expect influences.count(each => each.with_it.numerator.limbs.size > 2) >= 20
+  expect influences.count(each => each is :fact(_, with_it, _) and with_it.numerator.limbs.size > 2)
+    >= 20
 }

@@ -100,58 +100,6 @@ proof fn passing_on(
   }
 }
 
-proof fn slope_gives_both_weights(
-  split: Split,
-  weight: Int,
-  slope: Int,
-  tree: Tree,
-  level: Level,
-  whole: Int,
-  odds: [Odds],
-) {
-  require level < odds.size <= Size.max_items()
-    and whole > 0
-    and is_chance(weight, whole, tree, odds)
-  require slope * whole * cases(:leaf(true), odds, [])
-    == whole * (whole * true_slope(tree, level, odds))
-  require split.with_it.value() == split.without_it.value() + slope
-  require (weight - split.without_it.value()) * odds[level].total.value()
-    == slope * odds[level].happens.value()
-  claim split.is_of(tree, level, whole, odds)
-
-  spec all = cases(:leaf(true), odds, [])
-  spec total = odds[level].total.value()
-  spec low = cases(fixed(tree, level, false), odds, [])
-  spec high = cases(fixed(tree, level, true), odds, [])
-  lemmas.cases_of_a_silent_cause(
-    [],
-    level,
-    tree,
-    fixed(tree, level, false),
-    fixed(tree, level, true),
-    odds,
-  )
-  lemmas.cases_of_a_first_part(
-    [Part { level, happens: false }],
-    tree,
-    fixed(tree, level, false),
-    odds,
-  )
-  lemmas.cases_of_a_first_part(
-    [Part { level, happens: true }],
-    tree,
-    fixed(tree, level, true),
-    odds,
-  )
-  prove total * cases(tree, odds, [])
-    == odds[level].misses.value() * low + odds[level].happens.value() * high
-  prove total * cases_when(tree, level, false, odds) == odds[level].misses.value() * low
-  prove total * cases_when(tree, level, true, odds) == odds[level].happens.value() * high
-  prove slope * all == whole * (high - low)
-  prove total * (split.without_it.value() * all) == total * (whole * low)
-  prove split.without_it.value() * all == whole * low
-}
-
 // What arrived at a node, what went on to its branches, and what those weigh.
 spec data Amounts { here: Int, to_low: Int, to_high: Int, low: Int, high: Int }
 
