@@ -7,8 +7,10 @@
 import ./budget { Budget }
 import ./diagram { Diagram, Id, Level, bottom, no, yes }
 import ./events { Events }
+import ./facts { Facts }
 import ./lemmas
 import ./meaning { Tree, is_minimal_cause, is_rising }
+import ./weights { Weights }
 
 part lemmas/causes
 
@@ -164,17 +166,18 @@ fn Causes.join(edit self, split: Split) -> SetId {
 pub fn Causes.of(
   edit self,
   edit diagram: Diagram,
-  events: Events,
+  facts: Facts,
+  edit scale: Weights,
   condition: Id,
   edit budget: Budget,
 ) -> SetId {
-  proved require @is_sound(diagram, events) and condition < diagram.nodes.size
+  proved require @is_sound(diagram, facts.events) and condition < diagram.nodes.size
   claim diagram.extends(old diagram)
   claim if succeeds {
-    @is_sound(diagram, events)
+    @is_sound(diagram, facts.events)
       and result < @splits.size
       and @splits[result].level >= diagram.nodes[condition].level
-      and lists_causes(@families[result], diagram.trees[condition], events)
+      and lists_causes(@families[result], diagram.trees[condition], facts.events)
   }
 
   if condition == no { return no_causes }
@@ -182,32 +185,51 @@ pub fn Causes.of(
   if @found.get(condition) is some(set) { return set }
 
   level = diagram.level(condition)
-  if not events.is_first(level) {
+  if not facts.events.is_first(level) {
     panic("a condition asks about a choice from its first level")
   }
 
-  any_way = regardless(edit diagram, events, condition, level, edit budget)
-  silent = @of(edit diagram, events, any_way, edit budget)
-  (misses, happens) = @deciding(edit diagram, events, condition, level, silent, edit budget)
+  any_way = regardless(edit diagram, facts, edit scale, condition, edit budget)
+  silent = @of(edit diagram, facts, edit scale, any_way, edit budget)
+  (misses, happens) =
+    @deciding(edit diagram, facts, edit scale, condition, level, silent, edit budget)
   set = @join(Split { level, silent, misses, happens })
   @found[condition] = set
   set
 }
 
-// Returns the condition that this one holds however its event goes, from `level` on.
+// Returns the condition that this one holds however its top event goes.
 fn regardless(
   edit diagram: Diagram,
-  events: Events,
+  facts: Facts,
+  edit scale: Weights,
   condition: Id,
-  level: Level,
   edit budget: Budget,
 ) -> Id {
-  var (low, high) = diagram.branches(condition, level)
-  if not events.is_last(level) {
-    low = regardless(edit diagram, events, low, level + 1, edit budget)
+  node = diagram.nodes[condition]
+  if facts.events.is_last(node.level) { return diagram.both(node.low, node.high, edit budget) }
+
+  // One branch often implies all the others, as a calm river's floods happen at any stage. Starting
+  // with that one, which is the least likely, avoids the far larger conjunctions of the rest.
+  var branches = branches_of(diagram, facts.events, condition, node.level)
+    .map(id => (id, scale.weigh(diagram, facts.odds, id, edit budget)))
+  branches.sort_with((a, b) => a.1.compare(b.1) < 0)
+  var all = yes
+  for (id, _) in branches { all = diagram.both(all, id, edit budget) }
+  all
+}
+
+// Returns what's left of the condition for each way that its event can go, from `level` on.
+fn branches_of(diagram: Diagram, events: Events, condition: Id, level: Level) -> List<Id> {
+  (low, high) = diagram.branches(condition, level)
+  var ids: List<Id> = if events.is_last(level) {
+    [low]
+  } else {
+    branches_of(diagram, events, low, level + 1)
   }
 
-  diagram.both(low, high, edit budget)
+  ids.push(high)
+  ids
 }
 
 // Of the causes that decide the event, returns the rest of those in which `level` misses, and of
@@ -215,7 +237,8 @@ fn regardless(
 fn Causes.deciding(
   edit self,
   edit diagram: Diagram,
-  events: Events,
+  facts: Facts,
+  edit scale: Weights,
   condition: Id,
   level: Level,
   silent: SetId,
@@ -223,15 +246,15 @@ fn Causes.deciding(
 ) -> (SetId, SetId) {
   budget.spend(1)
   (low, high) = diagram.branches(condition, level)
-  misses = if events.is_last(level) {
-    of_low = @of(edit diagram, events, low, edit budget)
+  misses = if facts.events.is_last(level) {
+    of_low = @of(edit diagram, facts, edit scale, low, edit budget)
     @without(of_low, silent, edit budget)
   } else {
-    next = @deciding(edit diagram, events, low, level + 1, silent, edit budget)
+    next = @deciding(edit diagram, facts, edit scale, low, level + 1, silent, edit budget)
     @join(Split { level: level + 1, silent: no_causes, misses: next.0, happens: next.1 })
   }
 
-  of_high = @of(edit diagram, events, high, edit budget)
+  of_high = @of(edit diagram, facts, edit scale, high, edit budget)
   (misses, @without(of_high, silent, edit budget))
 }
 

@@ -1,3 +1,5 @@
+import ./helpers
+
 // Spells each cause with a character for each of four facts: 1, 0, or - if it's silent.
 fn Causes.spell(self, set: SetId, level: Level = 0) -> List<Text> {
   if set == no_causes { return [] }
@@ -18,7 +20,9 @@ fn causes_of(truth_table: u16) -> List<Text> {
     ids = List.filled_by(half, at => diagram.choose(fact, ids[half + at], ids[at], edit budget))
   }
 
-  causes.spell(causes.of(edit diagram, Events(), ids[0], edit budget))
+  facts = Facts(helpers.program("0.5::a. 0.5::b. 0.5::c. 0.5::d.").atoms, [0, 1, 2, 3])
+  var scale = Weights(diagram, facts.events, facts.odds, ids, edit budget)
+  causes.spell(causes.of(edit diagram, facts, edit scale, ids[0], edit budget))
 }
 
 fn is_set(bits: Int, at: Int) -> Bool { ((bits >> at) & 1) == 1 }

@@ -129,7 +129,7 @@ pub fn leading(
   if count == 0 or condition == yes { return [] }
 
   var all_causes = Causes(), found = List<Explanation>()
-  set = all_causes.of(edit diagram, facts.events, condition, edit budget)
+  set = all_causes.of(edit diagram, facts, edit scale, condition, edit budget)
   var search = Search(all_causes, set, observed, diagram, facts.odds, edit scale, edit budget)
 
   // A cause's weight is a product of two weights, so this has to be as well.

@@ -131,3 +131,24 @@ fn expect_leading(sample: Sample, count: Size) {
     expect Set.of(found).size == cases.size and found.size == cases.size
   }
 }
+
+test "a basin with five stages is explained, whatever the calm one is called" {
+  calm = each("calm", "s25", "zero")
+  links = List.filled_by(24, i => (i / 2, i / 2 + 1 + i % 2))
+  gates = links.map(((from, to)) => {
+    breaks = List.filled_by(4, s => "0.0{s + 1}::breaks({from}, {to}, s{s + 1}).")
+    "0.05::jammed({from}, {to}). {breaks.join(" ")}"
+  })
+
+  model = """
+    0.6::stage({calm}); 0.2::stage(s1); 0.1::stage(s2); 0.06::stage(s3); 0.04::stage(s4).
+    {gates.join(" ")} 0.1::wet(0).
+    fails(X, Y) :- jammed(X, Y).
+    fails(X, Y) :- stage(S), breaks(X, Y, S).
+    wet(Y) :- wet(X), fails(X, Y).
+    query wet(12).
+    """
+  solution =
+    solve.solve(helpers.checked(model), Settings { steps: 60_000, explanations: 1, facts: 0 })
+  expect solution.answers[0].explanations[0].chance == Fraction.of(1, 640_000_000)
+}
