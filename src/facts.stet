@@ -39,7 +39,7 @@ pub fn Facts.new(program: [GroundAtom], order: [Int]) -> Facts {
 
   claim result.belong_to(program)
 
-  choices = alternatives_by_choice(program)
+  choices = ground.alternatives_by_choice(program)
   var facts = Facts {}
   for atom in order {
     if facts.parts.has(atom) { continue }
@@ -51,15 +51,6 @@ pub fn Facts.new(program: [GroundAtom], order: [Int]) -> Facts {
   }
 
   facts
-}
-
-fn alternatives_by_choice(program: [GroundAtom]) -> Map<Int, List<Int>> {
-  var choices = Map<Int, List<Int>>()
-  for at, atom in program {
-    if atom.choice is some(choice) { choices.get_or_insert(choice, []).push(at) }
-  }
-
-  choices
 }
 
 // The event is one fact, or all the alternatives of a choice.

@@ -54,6 +54,15 @@ pub data Program {
   observations: List<GroundObservation>,
 }
 
+pub fn alternatives_by_choice(program: [GroundAtom]) -> Map<Int, List<Int>> {
+  var choices = Map<Int, List<Int>>()
+  for at, atom in program {
+    if atom.choice is some(choice) { choices.get_or_insert(choice, []).push(at) }
+  }
+
+  choices
+}
+
 // A graph in which each atom leads to its conditions.
 pub fn dependencies(atoms: [GroundAtom]) -> graph.Graph {
   graph.Graph.of(atoms, (edges, atom) => edges.add_all(atom.conditions()))

@@ -49,6 +49,7 @@ pub fn choose(atoms: [GroundAtom], needs: graph.Graph, roots: [Int]) -> Order {
     }
   }
 
+  add_choices(edit supports, atoms)
   outward = breadth_first(needs, links_by_head.keys(), roots, heights)
   links = outward.flat_map(atom => links_by_head[atom])
   sweep = branch_by_branch(outward, links, atoms.size)
@@ -67,10 +68,19 @@ pub fn choose(atoms: [GroundAtom], needs: graph.Graph, roots: [Int]) -> Order {
   for atom in pieces.arrange(supports, swept, highest_first(roots, heights)) {
     invariant every fact in facts { 0 <= fact < atoms.size and atoms[fact].is_uncertain_fact() }
 
-    if atoms[atom].is_uncertain_fact() { facts.add(atom) }
+    if atom < atoms.size and atoms[atom].is_uncertain_fact() { facts.add(atom) }
   }
 
   Order { facts: facts.keys(), steps }
+}
+
+// Adds a support for each choice, after those of the atoms. All its alternatives need it, so pieces
+// that use different ones are seen to share it.
+fn add_choices(edit supports: List<Support>, atoms: [GroundAtom]) {
+  for _, alternatives in ground.alternatives_by_choice(atoms) {
+    for atom in alternatives { supports[atom].parts.push(supports.size) }
+    supports.push(Support { uses: alternatives.sum(atom => supports[atom].uses) })
+  }
 }
 
 // Returns about how long each atom's longest chain of conditions is. It's exact outside loops.

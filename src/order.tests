@@ -186,3 +186,38 @@ test "districts and walls fit, whichever there are more of and whichever is name
   set_time_limit(120s)
   expect_small(walled_districts(each(3, 20, 40), each(3, 20, 40), each(false, true)))
 }
+
+test "gates with a choice of states fit, though their sensors use another state than the water" (
+  seed: u64,
+) {
+  set_time_limit(120s)
+  links = renamed(each(Narrow.all).links(), seed)
+  gates = links.map(((from, to)) => {
+    gate = "{from}, {to}"
+    "0.2::jam({gate}); 0.3::slow({gate}); 0.5::shut({gate}). 0.1::glitch({gate}). 0.5::rain({from})."
+  })
+
+  expect_small("""
+    {gates.join(" ")} {no_alarms(links)}
+    wet(X) :- rain(X).
+    wet(Y) :- wet(X), jam(X, Y).
+    alarm(X, Y) :- slow(X, Y), glitch(X, Y).
+    query wet(0).
+    """)
+}
+
+test "a choice of many levels goes above the walls that break at each, whatever they're called" (
+  seed: u64,
+) {
+  set_time_limit(120s)
+  links = renamed(grid(1, 40), seed)
+  levels = Set.of(links.flat_map(((from, to)) => [from, to])).keys()
+  expect_small("""
+    {levels.map(at => "1/40::level({at})").join("; ")}. {walls(links)}
+    {links.map(((from, to)) => "next({from}, {to}).").join(" ")}
+    weak(L) :- breach(L).
+    weak(M) :- weak(L), next(L, M).
+    flood :- level(L), {each("breach(L)", "weak(L)")}.
+    {each("", "observe weak(0).", "query breach(_).")} query flood.
+    """)
+}
