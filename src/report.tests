@@ -31,9 +31,13 @@ fn steps_needed(checked: Checked, settings: Settings) -> Steps {
   enough
 }
 
-test "a refusal says that the chances alone fit if they do, and else why they don't" (seed: u64) {
+test "a refusal says that the chances alone fit if they do, and else why they don't" (
+  seed: u64,
+  has_choices: Bool,
+) {
   set_time_limit(120s)
-  checked = helpers.checked(Sample(seed).text())
+  sample = if has_choices { Sample.with_choices(seed) } else { Sample(seed) }
+  checked = helpers.checked(sample.text())
   var rng = random.new(seed)
   (explanations, facts) = [(3, 3), (3, 0), (0, 3)][rng.below(3)]
   asked = Settings { steps: 0, explanations, facts }

@@ -10,6 +10,8 @@ test "a name counts wherever it's written, as a predicate or a constant" {
   statement = each(
     "pmup.",
     "0.5::a(x, pmup).",
+    "0.5::pmup; 0.5::b.",
+    "0.5::b; 0.5::a(x, pmup).",
     "pmup :- a.",
     "a(pmup) :- b.",
     "a :- pmup.",
