@@ -4,11 +4,14 @@
 // the last, and the first level that happens picks its alternative. If none does, the last is
 // picked.
 import ./causes { Part }
-import ./diagram { Level }
+import ./diagram { Level, bottom }
 import ./meaning { Tree, cases_with, fits, happens_in, holds }
 import ./weights { Odds }
 
+part lemmas/events
+
 pub type Events { pub readonly firsts: List<Level> = [] }  // By level, the first one of its event.
+  claim @firsts.size <= bottom
   claim every level, first in @firsts {
     first <= level and every between in first..level { @firsts[between] == first }
   }
@@ -17,6 +20,7 @@ pub fn Events.new() -> Events { Events {} }
 
 // Adds an event with this many levels, below all the others.
 pub fn Events.add(edit self, count: Size) {
+  require count <= bottom - @firsts.size
   claim @firsts.size == old @firsts.size + count
   claim every level, first in @firsts {
     first == if level < old @firsts.size { (old @firsts)[level] } else { old @firsts.size }
@@ -38,15 +42,15 @@ pub fn Events.is_final(self, part: Part) -> Bool { part.happens or @is_last(part
 
 // Lists all the levels of the events that these belong to, in order.
 pub fn Events.all_levels(self, levels: [Level]) -> List<Level> {
-  claim every level in levels { result.has(level) }
+  claim every level in levels { result.has(@first(level)) }
   claim every j in 0..result.size {
     every i in 0..j { result[i] != result[j] }
   }
 
   var all = Set<Level>()
   for level in levels {
-    if all.has(level) { continue }
     var next = @first(level)
+    if all.has(next) { continue }
     all.add(next)
     while not @is_last(next) {
       next += 1

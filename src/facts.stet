@@ -6,7 +6,11 @@ import ./diagram { Diagram, Id, Level, no }
 import ./events { Events }
 import ./fraction { Fraction }
 import ./ground { GroundAtom, are_rivals }
+import ./lemmas
+import ./meaning { Tree, cases, cases_with, happens_in, never_asks }
 import ./weights { Odds }
+
+part lemmas/facts
 
 // A fact happens in the worlds that pick its part.
 pub type Facts {
@@ -21,13 +25,97 @@ pub type Facts {
     first == level or @odds[level].total == @odds[level - 1].misses
   }
 
-// Each part is that of one of the program's uncertain facts, and has its name and its chance.
-pub spec fn Facts.belong_to(self, program: [GroundAtom]) -> Bool {
+// The part is that of one of the program's uncertain facts, and has its name and its chance.
+pub spec fn Facts.is_part_of(self, part: Part, atom: Int, program: [GroundAtom]) -> Bool {
+  0 <= atom < program.size
+    and program[atom].is_uncertain_fact()
+    and part.level < @odds.size
+    and @is_used(part)
+    and @is_choice(@events.first(part.level)) == (program[atom].choice is not none)
+    and @names.get(part) == program[atom].name
+    and program[atom].chance.numerator.value() == @odds[part.level].share(part.happens)
+    and program[atom].chance.denominator == @odds[@events.first(part.level)].total
+}
+
+// No two facts have the same part. Those with the same event are all the alternatives of a choice.
+pub spec fn Facts.keep_events_apart(self, program: [GroundAtom]) -> Bool {
+  opaque
   every atom, part in @parts {
-    0 <= atom < program.size
-      and program[atom].is_uncertain_fact()
-      and @names.get(part) == program[atom].name
+    (every rival: Int {
+      if are_rivals(program, atom, rival) { @parts.has(rival) }
+    })
+      and every other, its_part in @parts {
+        other == atom
+          or (its_part != part
+            and (@events.first(its_part.level) == @events.first(part.level))
+              == are_rivals(program, atom, other))
+      }
   }
+}
+
+// The part stands for something: a level that happens, or a choice's last level that doesn't.
+pub spec fn Facts.is_used(self, part: Part) -> Bool {
+  part.level < @odds.size
+    and (part.happens or (@events.is_last(part.level) and @is_choice(@events.first(part.level))))
+}
+
+// Each such part has a fact, and no other has a name.
+pub spec fn Facts.name_every_part(self) -> Bool {
+  opaque
+  (every part: Part {
+    if @is_used(part) { @names.has(part) }
+  })
+    and every part, _ in @names {
+      any _, each in @parts { each == part }
+    }
+}
+
+pub spec fn Facts.belong_to(self, program: [GroundAtom]) -> Bool {
+  opaque
+  (every atom, part in @parts { @is_part_of(part, atom, program) })
+    and @keep_events_apart(program)
+    and @name_every_part()
+}
+
+// Whatever else is so of the other events, a part is picked in just its share of the cases.
+pub proof fn Facts.pick_by_shares(self, part: Part, other: Tree) {
+  require part.level < @odds.size
+  require every level: Level {
+    if @events.first(level) == @events.first(part.level) { never_asks(other, level) }
+  }
+
+  decreases part.level
+  claim @odds[@events.first(part.level)].total.value() * @events.cases_when(other, part, @odds)
+    == @odds[part.level].share(part.happens) * cases(other, @odds, [])
+
+  spec lead = @events.lead_up(part.level)
+  prove ([part] + lead)[1..] == lead
+  lemmas.cases_of_a_first_part([part] + lead, other, other, @odds)
+  if not @events.is_first(part.level) {
+    @pick_by_shares(Part { level: part.level - 1, happens: false }, other)
+    prove @odds[@events.first(part.level)].total.value() * cases_with(lead, other, @odds)
+      == @odds[part.level].total.value() * cases(other, @odds, [])
+  }
+}
+
+// A fact or an alternative happens with its own chance, independently of all the other events.
+pub proof fn Facts.keep_their_chances(
+  self,
+  program: [GroundAtom],
+  atom: Int,
+  part: Part,
+  other: Tree,
+) {
+  require @belong_to(program) and @parts.get(atom) == part
+  require every level: Level {
+    if @events.first(level) == @events.first(part.level) { never_asks(other, level) }
+  }
+
+  claim program[atom].chance.equals(@events.cases_when(other, part, @odds), cases(other, @odds, []))
+
+  prove @is_part_of(part, atom, program)
+
+  @pick_by_shares(part, other)
 }
 
 // `order` lists some of the program's atoms, top first. A choice goes where any of its alternatives
@@ -42,12 +130,15 @@ pub fn Facts.new(program: [GroundAtom], order: [Int]) -> Facts {
   choices = ground.alternatives_by_choice(program)
   var facts = Facts {}
   for atom in order {
+    invariant facts.belong_to(program)
+
     if facts.parts.has(atom) { continue }
-    if program[atom].choice is some(choice) {
-      facts.add(program, choices[choice])
-    } else {
-      facts.add(program, [atom])
-    }
+    event: List<Int> = if program[atom].choice is some(choice) { choices[choice] } else { [atom] }
+    prove event.has(atom) and is_event(event, program)
+    prove every each in event { not facts.parts.has(each) }
+    spec earlier = facts
+    facts.add(program, event)
+    proof adding_keeps_belonging(earlier, facts, event, program)
   }
 
   facts
@@ -55,33 +146,65 @@ pub fn Facts.new(program: [GroundAtom], order: [Int]) -> Facts {
 
 // The event is one fact, or all the alternatives of a choice.
 fn Facts.add(edit self, program: [GroundAtom], event: [Int]) {
+  proved require is_event(event, program) and every part, _ in @names { part.level < @odds.size }
+  claim @add_to(old self, event, program)
+
   first = @odds.size
   odds = odds_of(program, event)
   for at, atom in event {
+    invariant every other: Int {
+      event[..at].has(other) or @parts.get(other) == (old @parts).get(other)
+    }
+
+    invariant every i in 0..at {
+      @parts.get(event[i]) is some(done)
+        and is_part_at(done, i, first, first + odds.size)
+        and @names.get(done) == program[event[i]].name
+    }
+
+    invariant every done, name in old @names { @names.get(done) == name }
+    invariant every done, _ in @names {
+      (old @names).has(done) or any i in 0..at { @parts.get(event[i]) == done }
+    }
+
     part = Part { level: u32(first + min(at, odds.size - 1)), happens: at < odds.size }
     @parts[atom] = part
     @names[part] = program[atom].name
   }
 
   @events.add(odds.size)
+  spec added = odds
   @odds.append(odds)
+  prove @odds[first..] == added
 }
 
 // Returns the odds of each of the event's levels, given that none of the earlier ones happens.
 fn odds_of(program: [GroundAtom], event: [Int]) -> List<Odds> {
+  proved require is_event(event, program)
+  claim are_odds_of(result, event, program)
+
   first = program[event[0]]
+  prove if first.choice is none { event.size == 1 } by {
+    if event.size > 1 { prove event.has(event[1]) }
+  }
+
   var odds: List<Odds> = [Odds.of(first.chance)]
   if first.choice is none { return odds }
 
   for at in 1..event.size - 1 {
+    invariant odds.size == at and odds[0].total == first.chance.denominator
+    invariant every i in 0..at { odds[i].happens == program[event[i]].chance.numerator }
+    invariant every i in 1..at { odds[i].total == odds[i - 1].misses }
+
     numerator = program[event[at]].chance.numerator
     odds.push(Odds.of(Fraction { numerator, denominator: odds[at - 1].misses }))
   }
 
   if event.size < 2
+      or event.any(atom => not program[atom].is_uncertain_fact())
       or event.any(atom => program[atom].chance.denominator != first.chance.denominator)
       or program[event[event.size - 1]].chance.numerator != odds[odds.size - 1].misses {
-    panic("a choice's chances have one denominator, and add up to 1")
+    panic("a choice's chances are uncertain, have one denominator and add up to 1")
   }
 
   odds
@@ -110,6 +233,13 @@ pub fn Facts.condition_of(self, atom: Int, edit diagram: Diagram, edit budget: B
   var id = diagram.fact(part.level)
   if not part.happens { id = diagram.opposite(id, edit budget) }
   for level in reverse @events.first(part.level)..part.level {
+    invariant diagram.extends(old diagram) and id < diagram.nodes.size
+    invariant every world: [Bool] {
+      diagram.is_true(id, world)
+        == (happens_in(world, part.level) == part.happens
+          and every done in level..part.level { not happens_in(world, done) })
+    }
+
     earlier = diagram.fact(level)
     id = diagram.choose(earlier, no, id, edit budget)
   }

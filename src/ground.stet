@@ -54,9 +54,26 @@ pub data Program {
   observations: List<GroundObservation>,
 }
 
+// These are all the choice's alternatives, in order.
+pub spec fn lists_choice(atoms: [Int], choice: Int, program: [GroundAtom]) -> Bool {
+  (every j in 0..atoms.size {
+    every i in 0..j { atoms[i] < atoms[j] }
+  })
+    and every atom: Int {
+      atoms.has(atom) == (0 <= atom < program.size and program[atom].choice == choice)
+    }
+}
+
 pub fn alternatives_by_choice(program: [GroundAtom]) -> Map<Int, List<Int>> {
+  claim every choice, atoms in result { lists_choice(atoms, choice, program) }
+
   var choices = Map<Int, List<Int>>()
   for at, atom in program {
+    invariant every choice, atoms in choices { lists_choice(atoms, choice, program[..at]) }
+    invariant every done in 0..at {
+      if program[done].choice is some(choice) { choices.has(choice) }
+    }
+
     if atom.choice is some(choice) { choices.get_or_insert(choice, []).push(at) }
   }
 

@@ -159,8 +159,8 @@ pub fn leading(
     holds(question.joint, world) == holds(diagram.trees[joint], world)
   }
 
-  proved require weights.covers(scale.levels, question.joint)
-    and weights.covers(scale.levels, question.observed)
+  proved require weights.covers(scale.levels, question.joint, facts.events)
+    and weights.covers(scale.levels, question.observed, facts.events)
   claim if succeeds { are_leading(result, count, question, facts) }
 
   if count == 0 { return [] }

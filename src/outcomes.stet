@@ -38,16 +38,19 @@ pub spec fn Outcome.has_reason(self, program: [GroundAtom], atom: Int) -> Bool {
     and (@states(program, atom) or any body in found.bodies { @meets(body, atom) })
 }
 
+// Of the alternatives of this atom's choice, just the one that's picked happens.
+pub spec fn is_only_one(picked: Int, atom: Int, happened: [Bool], program: [GroundAtom]) -> Bool {
+  are_rivals(program, atom, picked) and every other in 0..program.size {
+    if are_rivals(program, atom, other) { happens_in(happened, other) == (other == picked) }
+  }
+}
+
 // Exactly one alternative of each choice happens.
 pub spec fn has_one_of_each(happened: [Bool], program: [GroundAtom]) -> Bool {
   opaque
   every atom, found in program {
     if found.choice is not none {
-      any picked in 0..program.size {
-        are_rivals(program, atom, picked) and every other in 0..program.size {
-          if are_rivals(program, atom, other) { happens_in(happened, other) == (other == picked) }
-        }
-      }
+      any picked in 0..program.size { is_only_one(picked, atom, happened, program) }
     }
   }
 }

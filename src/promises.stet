@@ -1,11 +1,13 @@
 // What the solver promises about its results. The program never runs these definitions.
+import ./causes { Part }
+import ./diagram { Level }
 import ./explain
 import ./facts { Facts }
-import ./ground { GroundAtom, GroundObservation, GroundQuery, Program }
+import ./ground { GroundAtom, GroundObservation, GroundQuery, Program, are_rivals }
 import ./influence { Question }
 import ./lemmas
-import ./meaning { Tree, cases, conjunction, holds, is_share }
-import ./outcomes { Outcome, covers_every_world, means }
+import ./meaning { Tree, cases, conjunction, happens_in, holds, is_share }
+import ./outcomes { Outcome, covers_every_world, has_one_of_each, means }
 import ./solve { Answer, Impossible, Settings, Solution }
 
 part lemmas/promises

@@ -87,26 +87,32 @@ pub proof fn Weights.stays_sound(self, before: Diagram, after: Diagram, odds: [O
   claim @is_sound(after, odds)
 }
 
-// The condition asks about no facts but these.
-pub spec fn covers(levels: [Level], tree: Tree) -> Bool {
-  every level: Level { levels.has(level) or never_asks(tree, level) }
+// The condition asks about no events but those that begin at these levels.
+pub spec fn covers(levels: [Level], tree: Tree, events: Events) -> Bool {
+  every level: Level { levels.has(events.first(level)) or never_asks(tree, level) }
 }
 
-proof fn reachable_levels_cover(diagram: Diagram, ids: [Id], levels: [Level], id: Id) {
+proof fn reachable_levels_cover(
+  diagram: Diagram,
+  events: Events,
+  ids: [Id],
+  levels: [Level],
+  id: Id,
+) {
   require diagram.is_closed(ids) and (id <= yes or ids.has(id))
-  require every each in ids { levels.has(diagram.nodes[each].level) }
+  require every each in ids { levels.has(events.first(diagram.nodes[each].level)) }
   decreases id
-  claim covers(levels, diagram.trees[id])
+  claim covers(levels, diagram.trees[id], events)
 
   if id > yes {
-    reachable_levels_cover(diagram, ids, levels, diagram.nodes[id].low)
-    reachable_levels_cover(diagram, ids, levels, diagram.nodes[id].high)
+    reachable_levels_cover(diagram, events, ids, levels, diagram.nodes[id].low)
+    reachable_levels_cover(diagram, events, ids, levels, diagram.nodes[id].high)
   }
 }
 
 fn levels_of(diagram: Diagram, events: Events, ids: [Id]) -> List<Level> {
   claim every id in ids {
-    id < diagram.nodes.size and result.has(diagram.nodes[id].level)
+    id < diagram.nodes.size and result.has(events.first(diagram.nodes[id].level))
   }
 
   claim every j in 0..result.size {
@@ -127,14 +133,14 @@ pub fn Weights.new(
   claim if succeeds { result.is_sound(diagram, odds) }
   claim if succeeds {
     every root in roots {
-      root < diagram.nodes.size and covers(result.levels, diagram.trees[root])
+      root < diagram.nodes.size and covers(result.levels, diagram.trees[root], events)
     }
   }
 
   ids = diagram.reachable(roots, edit budget)
   levels = levels_of(diagram, events, ids)
-  prove every root in roots { covers(levels, diagram.trees[root]) } by {
-    reachable_levels_cover(diagram, ids, levels, root)
+  prove every root in roots { covers(levels, diagram.trees[root], events) } by {
+    reachable_levels_cover(diagram, events, ids, levels, root)
   }
 
   if levels.size > max_facts { fail TooManyFacts {} }
@@ -238,8 +244,8 @@ pub fn weigh_given(
   claim diagram.extends(old diagram)
   claim if succeeds {
     result.scale.is_sound(diagram, odds)
-      and covers(result.scale.levels, diagram.trees[condition])
-      and covers(result.scale.levels, diagram.trees[observed])
+      and covers(result.scale.levels, diagram.trees[condition], events)
+      and covers(result.scale.levels, diagram.trees[observed], events)
   }
 
   claim if succeeds {

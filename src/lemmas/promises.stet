@@ -1,6 +1,82 @@
 // Why the observations' condition is `no` just when they're impossible.
 part of promises
 
+// Each level happens just if its own atom does.
+spec fn has_levels_of(world: [Bool], happened: [Bool], facts: Facts) -> Bool {
+  every atom, part in facts.parts {
+    if part.happens { happens_in(world, part.level) == happens_in(happened, atom) }
+  }
+}
+
+proof fn what_happened_is_picked(
+  atom: Int,
+  part: Part,
+  happened: [Bool],
+  world: [Bool],
+  program: [GroundAtom],
+  facts: Facts,
+) {
+  require facts.belong_to(program)
+    and has_one_of_each(happened, program)
+    and has_levels_of(world, happened, facts)
+  require facts.parts.get(atom) == part and happens_in(happened, atom)
+  claim facts.events.picks(world, part)
+
+  prove facts.is_part_of(part, atom, program)
+  prove every level: Level {
+    if facts.events.first(part.level) <= level <= part.level
+        and Part { level, happens: true } != part {
+      not happens_in(world, level)
+    }
+  } by {
+    spec earlier = Part { level, happens: true }
+    prove facts.is_used(earlier) and facts.names.has(earlier)
+    prove every other, its_part in facts.parts {
+      if its_part == earlier { not happens_in(happened, other) }
+    } by {
+      prove are_rivals(program, atom, other) and are_rivals(program, atom, atom)
+    }
+  }
+
+  prove every level in facts.events.first(part.level)..part.level {
+    not happens_in(world, level)
+  } by {
+    prove Part { level: u32(level), happens: true } != part
+  }
+}
+
+proof fn levels_pick_what_happened(
+  happened: [Bool],
+  world: [Bool],
+  program: [GroundAtom],
+  facts: Facts,
+) {
+  require facts.belong_to(program)
+    and has_one_of_each(happened, program)
+    and has_levels_of(world, happened, facts)
+  claim every atom, part in facts.parts {
+    facts.events.picks(world, part) == happens_in(happened, atom)
+  }
+
+  prove every atom, part in facts.parts {
+    facts.events.picks(world, part) == happens_in(happened, atom)
+  } by {
+    prove facts.is_part_of(part, atom, program)
+    if happens_in(happened, atom) {
+      what_happened_is_picked(atom, part, happened, world, program, facts)
+    } else if program[atom].choice is not none and facts.events.picks(world, part) {
+      prove every picked in 0..program.size {
+        if are_rivals(program, atom, picked) and happens_in(happened, picked) { picked == atom }
+      } by {
+        prove facts.parts.has(picked)
+        prove facts.is_part_of(facts.parts[picked], picked, program)
+        what_happened_is_picked(picked, facts.parts[picked], happened, world, program, facts)
+        facts.events.picks_at_most_one(world, part, facts.parts[picked])
+      }
+    }
+  }
+}
+
 // Each level of an outcome's world can be filled in from what happened.
 proof fn has_a_world(outcome: Outcome, program: [GroundAtom], facts: Facts) {
   require outcome.obeys(program) and facts.belong_to(program)
@@ -8,7 +84,22 @@ proof fn has_a_world(outcome: Outcome, program: [GroundAtom], facts: Facts) {
     other.is_of(program, facts) and other.stages == outcome.stages
   }
 
-  spec other = Outcome { ..outcome, world: [] }
+  spec world = range_list(0, facts.odds.size).map(level => {
+    any atom, part in facts.parts {
+      part.level == level and part.happens and happens_in(outcome.happened, atom)
+    }
+  })
+
+  prove every atom, part in facts.parts {
+    if part.happens {
+      happens_in(world, part.level) == happens_in(outcome.happened, atom)
+    }
+  } by {
+    prove facts.is_part_of(part, atom, program)
+  }
+
+  levels_pick_what_happened(outcome.happened, world, program, facts)
+  spec other = Outcome { ..outcome, world }
 
   prove every atom in 0..program.size {
     other.has_reason(program, atom) == outcome.has_reason(program, atom)

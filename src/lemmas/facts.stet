@@ -1,0 +1,125 @@
+// Why adding an event keeps each fact in one place, with its own chance.
+part of facts
+
+// The atoms are one uncertain fact, or all the alternatives of a choice, each once.
+spec fn is_event(event: [Int], program: [GroundAtom]) -> Bool {
+  event.size > 0
+    and (every atom in event { 0 <= atom < program.size })
+    and (every j in 0..event.size {
+      every i in 0..j { event[i] != event[j] }
+    })
+    and every atom: Int {
+      event.has(atom) == (atom == event[0] or are_rivals(program, event[0], atom))
+    }
+}
+
+// Each level has the cases of one atom, and the last level misses those of the last alternative.
+spec fn are_odds_of(odds: [Odds], event: [Int], program: [GroundAtom]) -> Bool {
+  event.size > 0
+    and (every atom in event { 0 <= atom < program.size })
+    and odds.size > 0
+    and odds.size == (if program[event[0]].choice is none { event.size } else { event.size - 1 })
+    and (every at in 1..odds.size { odds[at].total == odds[at - 1].misses })
+    and every at, atom in event {
+      program[atom].is_uncertain_fact()
+        and program[atom].chance.denominator == odds[0].total
+        and program[atom].chance.numerator
+          == if at < odds.size { odds[at].happens } else { odds[odds.size - 1].misses }
+    }
+}
+
+// The part picks the event's atom at this position. The event's levels are from `first` to `end`.
+spec fn is_part_at(part: Part, at: Int, first: Int, end: Int) -> Bool {
+  part.level == min(first + at, end - 1) and part.happens == (first + at < end)
+}
+
+// These are the earlier facts, with the event below them.
+spec fn Facts.add_to(self, earlier: Facts, event: [Int], program: [GroundAtom]) -> Bool {
+  first = earlier.odds.size
+  earlier.odds.is_prefix_of(@odds)
+    and are_odds_of(@odds[first..], event, program)
+    and (every level: Level {
+      @events.first(level)
+        == if first <= level < @odds.size { first } else { earlier.events.first(level) }
+    })
+    and (every atom: Int {
+      event.has(atom) or @parts.get(atom) == earlier.parts.get(atom)
+    })
+    and (every at, atom in event {
+      @parts.get(atom) is some(part)
+        and is_part_at(part, at, first, @odds.size)
+        and @names.get(part) == program[atom].name
+    })
+    and (every part, name in earlier.names { @names.get(part) == name })
+    and every part, _ in @names {
+      earlier.names.has(part) or any atom in event { @parts.get(atom) == part }
+    }
+}
+
+proof fn adding_keeps_belonging(earlier: Facts, facts: Facts, event: [Int], program: [GroundAtom]) {
+  require earlier.belong_to(program) and facts.add_to(earlier, event, program)
+  require is_event(event, program) and every atom in event { not earlier.parts.has(atom) }
+  claim facts.belong_to(program)
+
+  spec first = earlier.odds.size
+  spec end = facts.odds.size
+  prove every level: Level {
+    if level < first { facts.events.is_last(level) == earlier.events.is_last(level) }
+  }
+
+  prove every level: Level {
+    if first <= level < end { facts.events.is_last(level) == (level == end - 1) }
+  }
+
+  prove every part, _ in earlier.names { part.level < first }
+  prove every part: Part {
+    if part.level < first { facts.names.has(part) == earlier.names.has(part) }
+  }
+
+  prove facts.is_choice(u32(first)) == (event.size > 1) by {
+    if event.size == 2 {
+      prove facts.parts.get(event[1]) == Part { level: u32(first), happens: false }
+    }
+  }
+
+  prove every atom, part in facts.parts { facts.is_part_of(part, atom, program) } by {
+    if event.find(atom) is some(at) {
+      prove is_part_at(part, at, first, end)
+      prove facts.odds[first..][part.level - first] == facts.odds[part.level]
+      prove facts.odds[first..][0] == facts.odds[first]
+      prove facts.is_choice(u32(first)) == (program[atom].choice is not none)
+    } else {
+      prove earlier.is_part_of(part, atom, program)
+      prove facts.is_choice(facts.events.first(part.level))
+        == earlier.is_choice(earlier.events.first(part.level))
+    }
+  }
+
+  prove every atom, part in facts.parts { event.has(atom) == (part.level >= first) }
+  prove every a in event {
+    every b in event {
+      a == b or (facts.parts.get(a) != facts.parts.get(b) and are_rivals(program, a, b))
+    }
+  }
+
+  prove every a in event {
+    every b: Int {
+      if are_rivals(program, a, b) { event.has(b) }
+    }
+  }
+
+  prove earlier.keep_events_apart(program)
+  prove facts.keep_events_apart(program)
+  prove every part: Part {
+    if facts.is_used(part) { facts.names.has(part) }
+  } by {
+    if part.level >= first {
+      spec at = if part.happens { part.level - first } else { end - first }
+      prove facts.parts.get(event[at]) == part
+    } else {
+      prove earlier.is_used(part)
+    }
+  }
+
+  prove facts.name_every_part()
+}
