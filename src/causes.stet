@@ -9,7 +9,10 @@ import ./diagram { Diagram, Id, Level, bottom, no, yes }
 import ./events { Events }
 import ./facts { Facts }
 import ./lemmas
-import ./meaning { Tree, is_minimal_cause, is_rising }
+import ./meaning {
+  Tree, agree_given, fits, fits_but, guarantees, happens_in, holds, is_minimal_cause, is_ordered,
+  is_rising, is_whole,
+}
 import ./weights { Weights }
 
 part lemmas/causes
@@ -172,14 +175,17 @@ pub fn Causes.of(
   edit budget: Budget,
 ) -> SetId {
   proved require @is_sound(diagram, facts.events) and condition < diagram.nodes.size
-  claim diagram.extends(old diagram)
+  proved require scale.is_sound(diagram, facts.odds)
+  claim diagram.extends(old diagram) and scale.is_like(old scale)
   claim if succeeds {
     @is_sound(diagram, facts.events)
+      and scale.is_sound(diagram, facts.odds)
       and result < @splits.size
       and @splits[result].level >= diagram.nodes[condition].level
       and lists_causes(@families[result], diagram.trees[condition], facts.events)
   }
 
+  proof causes_of_leaves(facts.events)
   if condition == no { return no_causes }
   if condition == yes { return only_empty }
   if @found.get(condition) is some(set) { return set }
@@ -191,9 +197,27 @@ pub fn Causes.of(
 
   any_way = regardless(edit diagram, facts, edit scale, condition, edit budget)
   silent = @of(edit diagram, facts, edit scale, any_way, edit budget)
+  tree: ProofOnly<Tree> = proof_only(diagram.trees[any_way])
+  prove is_regardless(tree, diagram.trees[condition], level, facts.events)
+  prove is_enough_for(tree, diagram.trees[condition], level, facts.events)
   (misses, happens) =
-    @deciding(edit diagram, facts, edit scale, condition, level, silent, edit budget)
+    @deciding(edit diagram, facts, edit scale, condition, level, silent, edit budget, tree)
+  proof causes_of_an_event(
+    level,
+    diagram.trees[condition],
+    tree,
+    @families[silent],
+    @families[misses],
+    @families[happens],
+    facts.events,
+  )
+  spec split = family_of(Split { level, silent, misses, happens }, @families)
   set = @join(Split { level, silent, misses, happens })
+  prove lists_causes(@families[set], diagram.trees[condition], facts.events) by {
+    prove lists_causes(split, diagram.trees[condition], facts.events)
+  }
+
+  prove @is_sound(diagram, facts.events)
   @found[condition] = set
   set
 }
@@ -206,28 +230,73 @@ fn regardless(
   condition: Id,
   edit budget: Budget,
 ) -> Id {
+  proved require yes < condition < diagram.nodes.size and scale.is_sound(diagram, facts.odds)
+  proved require facts.events.is_first(diagram.level(condition))
+  claim diagram.extends(old diagram) and scale.is_like(old scale)
+  claim if succeeds {
+    scale.is_sound(diagram, facts.odds)
+      and result < diagram.nodes.size
+      and diagram.level(result) > diagram.level(condition)
+      and is_regardless(
+        diagram.trees[result],
+        diagram.trees[condition],
+        diagram.level(condition),
+        facts.events,
+      )
+  }
+
   node = diagram.nodes[condition]
-  if facts.events.is_last(node.level) { return diagram.both(node.low, node.high, edit budget) }
+  if facts.events.is_last(node.level) {
+    either_way = diagram.both(node.low, node.high, edit budget)
+    proof both_branches_are_regardless(
+      node.level,
+      diagram.trees[node.low],
+      diagram.trees[node.high],
+      diagram.trees[either_way],
+      facts.events,
+    )
+    return either_way
+  }
 
   // One branch often implies all the others, as a calm river's floods happen at any stage. Starting
   // with that one, which is the least likely, avoids the far larger conjunctions of the rest.
-  var branches = branches_of(diagram, facts.events, condition, node.level)
-    .map(id => (id, scale.weigh(diagram, facts.odds, id, edit budget)))
-  branches.sort_with((a, b) => a.1.compare(b.1) < 0)
-  var all = yes
-  for (id, _) in branches { all = diagram.both(all, id, edit budget) }
+  branches = branches_of(diagram, facts.events, condition, node.level)
+  sorted = scale.least_likely_first(diagram, facts.odds, branches, edit budget)
+  all = diagram.all_in_turn(sorted, edit budget)
+  proof all_branches_are_regardless(
+    branches,
+    old diagram,
+    diagram.trees[condition],
+    diagram.trees[all],
+    node.level,
+    facts.events,
+  )
   all
 }
 
 // Returns what's left of the condition for each way that its event can go, from `level` on.
 fn branches_of(diagram: Diagram, events: Events, condition: Id, level: Level) -> List<Id> {
+  proved require condition < diagram.nodes.size
+    and level <= diagram.level(condition)
+    and level < bottom
+  claim every id in result { id < diagram.nodes.size and diagram.level(id) > level }
+  claim are_branches(result, diagram, diagram.trees[condition], events.first(level), events)
+
   (low, high) = diagram.branches(condition, level)
+  proof silence_needs_both(
+    diagram.trees[condition],
+    level,
+    diagram.trees[low],
+    diagram.trees[high],
+    events,
+  )
   var ids: List<Id> = if events.is_last(level) {
     [low]
   } else {
     branches_of(diagram, events, low, level + 1)
   }
 
+  prove are_branches(ids, diagram, diagram.trees[low], events.first(level), events)
   ids.push(high)
   ids
 }
@@ -243,19 +312,93 @@ fn Causes.deciding(
   level: Level,
   silent: SetId,
   edit budget: Budget,
+  any_way: ProofOnly<Tree>,
 ) -> (SetId, SetId) {
-  budget.spend(1)
-  (low, high) = diagram.branches(condition, level)
-  misses = if facts.events.is_last(level) {
-    of_low = @of(edit diagram, facts, edit scale, low, edit budget)
-    @without(of_low, silent, edit budget)
-  } else {
-    next = @deciding(edit diagram, facts, edit scale, low, level + 1, silent, edit budget)
-    @join(Split { level: level + 1, silent: no_causes, misses: next.0, happens: next.1 })
+  proved require @is_sound(diagram, facts.events) and scale.is_sound(diagram, facts.odds)
+  proved require condition < diagram.nodes.size
+    and level <= diagram.level(condition)
+    and level < bottom
+  proved require silent < @splits.size and lists_causes(@families[silent], any_way, facts.events)
+  proved require is_enough_for(
+    any_way,
+    diagram.trees[condition],
+    facts.events.first(level),
+    facts.events,
+  )
+  claim diagram.extends(old diagram) and scale.is_like(old scale)
+  claim if succeeds {
+    @is_sound(diagram, facts.events) and scale.is_sound(diagram, facts.odds)
   }
 
+  claim if succeeds {
+    @are_rests(
+      result.0,
+      Part { level, happens: false },
+      diagram.trees[condition],
+      any_way,
+      facts.events,
+    )
+      and @are_rests(
+        result.1,
+        Part { level, happens: true },
+        diagram.trees[condition],
+        any_way,
+        facts.events,
+      )
+  }
+
+  budget.spend(1)
+  (low, high) = diagram.branches(condition, level)
+  spec tree = diagram.trees[condition]
+  spec low_tree = diagram.trees[low]
+  spec high_tree = diagram.trees[high]
+  proof enough_for_both(any_way, tree, level, low_tree, high_tree, facts.events)
+  misses = if facts.events.is_last(level) {
+    of_low = @of(edit diagram, facts, edit scale, low, edit budget)
+    rests = @without(of_low, silent, edit budget)
+    proof rests_of_a_final_part(
+      Part { level, happens: false },
+      tree,
+      low_tree,
+      any_way,
+      @families[of_low],
+      @families[silent],
+      @families[rests],
+      facts.events,
+    )
+    rests
+  } else {
+    next = @deciding(edit diagram, facts, edit scale, low, level + 1, silent, edit budget, any_way)
+    rests = @join(Split { level: level + 1, silent: no_causes, misses: next.0, happens: next.1 })
+    proof rests_of_a_miss(
+      level,
+      level + 1,
+      tree,
+      low_tree,
+      any_way,
+      @families[next.0],
+      @families[next.1],
+      @families[rests],
+      facts.events,
+    )
+    rests
+  }
+
+  prove @are_rests(misses, Part { level, happens: false }, tree, any_way, facts.events)
+  prove @is_sound(diagram, facts.events)
   of_high = @of(edit diagram, facts, edit scale, high, edit budget)
-  (misses, @without(of_high, silent, edit budget))
+  happens = @without(of_high, silent, edit budget)
+  proof rests_of_a_final_part(
+    Part { level, happens: true },
+    tree,
+    high_tree,
+    any_way,
+    @families[of_high],
+    @families[silent],
+    @families[happens],
+    facts.events,
+  )
+  (misses, happens)
 }
 
 fn Causes.without(edit self, set: SetId, unwanted: SetId, edit budget: Budget) -> SetId {

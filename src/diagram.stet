@@ -207,12 +207,30 @@ pub fn Diagram.all_of(edit self, ids: [Id], edit budget: Budget) -> Id {
     }
   }
 
+  @all_in_turn(@lowest_first(ids), edit budget)
+}
+
+// Does the same, but takes the conditions in the order that's given.
+pub fn Diagram.all_in_turn(edit self, ids: [Id], edit budget: Budget) -> Id {
+  require ids.all(id => id < @nodes.size)
+  claim if succeeds {
+    result < @nodes.size and every world: [Bool] {
+      holds(@trees[result], world) == every id in ids { holds(@trees[id], world) }
+    }
+  }
+
+  claim if succeeds {
+    every level: Level {
+      if level < bottom and every id in ids { @level(id) > level } { @level(result) > level }
+    }
+  }
+
   var all = yes
-  sorted = @lowest_first(ids)
-  for at, id in sorted {
-    invariant all < @nodes.size and (old @trees).is_prefix_of(@trees)
+  for at, id in ids {
+    invariant all < @nodes.size and @extends(old self)
+    invariant all == yes or any done in ids { @level(all) >= (old self).level(done) }
     invariant every world: [Bool] {
-      holds(@trees[all], world) == every done in sorted[..at] { holds((old @trees)[done], world) }
+      holds(@trees[all], world) == every done in ids[..at] { holds((old @trees)[done], world) }
     }
 
     all = @both(id, all, edit budget)

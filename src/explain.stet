@@ -1,11 +1,13 @@
 // Finds the minimal causes of a query that are likeliest given the observations.
 import ./budget { Budget }
 import ./causes { Causes, Part, lists_causes }
-import ./diagram { Diagram, Id, yes }
+import ./diagram { Diagram, Id, Level, yes }
+import ./events { Events }
 import ./facts { Facts }
 import ./fraction { Fraction }
+import ./ground { GroundAtom }
 import ./lemmas
-import ./meaning { Tree, cases, cases_with, is_chance, is_minimal_cause }
+import ./meaning { Tree, cases, cases_with, is_chance, is_minimal_cause, is_rising, is_whole }
 import ./model
 import ./search { Goal, Search }
 import ./weights { Weights }
@@ -63,6 +65,47 @@ pub spec fn are_named(texts: [Text], cause: [Part], facts: Facts) -> Bool {
     is_permutation(parts, cause.filter(part => facts.events.is_final(part)))
       and texts.size == parts.size
       and every at, part in parts { is_name_of(texts[at], part, facts) }
+  }
+}
+
+// A cause is true just when the parts that it's named by are picked. It names at most one
+// alternative of a choice, and never denies one.
+pub proof fn names_say_it_all(cause: [Part], condition: Tree, facts: Facts, program: [GroundAtom]) {
+  require is_minimal_cause(cause, condition, facts.events) and facts.belong_to(program)
+  claim every world: [Bool] {
+    meaning.fits(world, cause) == picks_all(world, cause, facts.events)
+  }
+
+  claim has_one_name_each(cause, facts.events)
+  claim every part in cause {
+    if part.level < facts.odds.size
+        and facts.events.is_final(part)
+        and facts.is_choice(facts.events.first(part.level)) {
+      facts.names.has(part)
+    }
+  }
+
+  prove every world: [Bool] {
+    meaning.fits(world, cause) == picks_all(world, cause, facts.events)
+  } by {
+    whole_cause_fits(cause, facts.events, none, world)
+  }
+
+  whole_cause_decides_once(cause, facts.events, 0, none)
+}
+
+pub spec fn picks_all(world: [Bool], cause: [Part], events: Events) -> Bool {
+  every part in cause {
+    if events.is_final(part) { events.picks(world, part) }
+  }
+}
+
+// Nothing more is said of an event after its final part.
+pub spec fn has_one_name_each(cause: [Part], events: Events) -> Bool {
+  every j in 0..cause.size {
+    every i in 0..j {
+      if events.is_final(cause[i]) { events.first(cause[i].level) < events.first(cause[j].level) }
+    }
   }
 }
 

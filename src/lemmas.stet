@@ -1,5 +1,6 @@
 // Why a condition can be weighed a node at a time, without going through the worlds.
 import ./causes { Part }
+import ./diagram { Level }
 import ./meaning {
   Tree, agree_given, assuming, cases, cases_with, fits, happens_in, holds, is_chance, is_ordered,
   never_asks,
@@ -57,6 +58,19 @@ pub proof fn never_asks_above(tree: Tree, from: Int, level: Int) {
     never_asks_above(low, asked + 1, level)
     never_asks_above(high, asked + 1, level)
   }
+}
+
+// The same world, but for the fact at `level`.
+pub spec fn changed(world: [Bool], level: Level, happens: Bool) -> [Bool] {
+  opaque
+
+  claim result.size == max(world.size, level + 1)
+  claim every i: Int {
+    happens_in(result, i) == if i == level { happens } else { happens_in(world, i) }
+  }
+
+  range_list(0, max(world.size, level + 1))
+    .map(i => if i == level { happens } else { happens_in(world, i) })
 }
 
 pub proof fn holds_ignores(tree: Tree, level: Int, a: [Bool], b: [Bool]) {

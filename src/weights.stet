@@ -191,6 +191,28 @@ pub fn Weights.weigh(
   weight
 }
 
+pub fn Weights.least_likely_first(
+  edit self,
+  diagram: Diagram,
+  odds: [Odds],
+  ids: [Id],
+  edit budget: Budget,
+) -> List<Id> {
+  proved require @is_sound(diagram, odds)
+  claim if succeeds { @is_sound(diagram, odds) and is_permutation(result, ids) }
+
+  var weights = Map<Id, Nat>()
+  for id in ids {
+    invariant @is_sound(diagram, odds) and @is_like(old self)
+
+    weights[id] = @weigh(diagram, odds, id, edit budget)
+  }
+
+  var sorted = copy ids
+  sorted.sort_with((a, b) => weights[a].compare(weights[b]) < 0)
+  sorted
+}
+
 pub fn reduce(chance: Fraction, edit budget: Budget) -> Fraction {
   claim if succeeds {
     result.equals(chance.numerator.value(), chance.denominator.value())

@@ -41,3 +41,48 @@ proof fn the_next_is_likeliest(
 
   claim are_likeliest(listed + [next], condition, observed, facts)
 }
+
+proof fn whole_cause_fits(cause: [Part], events: Events, due: Int?, world: [Bool]) {
+  require is_whole(cause, events, due)
+  decreases cause.size
+  claim picks_all(world, cause, events)
+    == (meaning.fits(world, cause) and (cause.size == 0 or events.reaches(world, cause[0].level)))
+
+  if cause.size > 0 {
+    spec rest = cause[1..]
+    whole_cause_fits(
+      rest,
+      events,
+      if events.is_final(cause[0]) { none } else { cause[0].level + 1 },
+      world,
+    )
+    prove meaning.fits(world, cause)
+      == (meaning.fits(world, cause[..1]) and meaning.fits(world, rest))
+    prove picks_all(world, cause, events)
+      == (picks_all(world, cause[..1], events) and picks_all(world, rest, events))
+    if events.is_final(cause[0]) {
+      prove rest.size == 0 or events.is_first(rest[0].level)
+    } else {
+      prove rest.size > 0 and rest[0].level == cause[0].level + 1
+      prove events.reaches(world, rest[0].level) == events.picks(world, cause[0])
+    }
+  }
+}
+
+proof fn whole_cause_decides_once(cause: [Part], events: Events, from: Int, due: Int?) {
+  require is_rising(cause, from) and is_whole(cause, events, due)
+  decreases cause.size
+  claim has_one_name_each(cause, events)
+
+  if cause.size > 0 {
+    spec level = cause[0].level
+    whole_cause_decides_once(
+      cause[1..],
+      events,
+      level + 1,
+      if events.is_final(cause[0]) { none } else { level + 1 },
+    )
+    if events.is_final(cause[0]) { causes.later_cause_is_silent(cause[1..], level, events) }
+    prove every i in 1..cause.size { cause[i] == cause[1..][i - 1] }
+  }
+}
