@@ -5,7 +5,8 @@ import ./diagram { Diagram, Id, Level, yes }
 import ./events { Events }
 import ./facts { Facts }
 import ./fraction { Fraction }
-import ./meaning { Tree, holds }
+import ./lemmas
+import ./meaning { Tree, assuming, cases, holds, never_asks }
 import ./slopes { Split }
 import ./weights { Odds, Weights, product_steps }
 
@@ -19,6 +20,10 @@ pub data Line { alternative: Text, answer: Fraction }
 
 // The answer is the chance of `joint`, which is the query and the observations, given `observed`.
 pub spec data Question { joint: Tree, observed: Tree, events: Events, odds: List<Odds> }
+
+pub spec fn Question.is_about(self, facts: Facts) -> Bool {
+  @events == facts.events and @odds == facts.odds
+}
 
 // The answer, if an event went this way, is `part` over `whole`.
 pub spec fn Question.part(self, way: Part) -> Int { @events.cases_when(@joint, way, @odds) }
@@ -154,7 +159,8 @@ pub fn leading(
   proved require joint < diagram.nodes.size
     and observed < diagram.nodes.size
     and scale.is_sound(diagram, facts.odds)
-  proved require question.observed == diagram.trees[observed] and question.odds == facts.odds
+  proved require question.observed == diagram.trees[observed] and question.is_about(facts)
+  proved require facts.events.suit(question.joint) and facts.events.suit(question.observed)
   proved require every world: [Bool] {
     holds(question.joint, world) == holds(diagram.trees[joint], world)
   }
@@ -165,13 +171,35 @@ pub fn leading(
 
   if count == 0 { return [] }
 
+  prove facts.events.suit(diagram.trees[joint])
   joint_weights = slopes.given_each_fact(diagram, facts, edit scale, joint, edit budget)
   observed_weights = slopes.given_each_fact(diagram, facts, edit scale, observed, edit budget)
+  proof weights_give_answers(
+    joint_weights,
+    observed_weights,
+    diagram.trees[joint],
+    scale.whole.value(),
+    question,
+  )
   var best = List<Ranked>()
   spec var seen: List<Ranked> = []
-  for event in scale.levels {
+  for at, event in scale.levels {
+    // `seen` has each event so far that matters, and `best` has the widest of those.
+    invariant is_best_of(best, seen, count)
+    invariant every done in scale.levels[..at] {
+      question.ignores(done) or any ranked in seen { ranked.event == done }
+    }
+
+    invariant every ranked in seen {
+      ranked.is_right(question, facts)
+        and question.matters(ranked.contrast())
+        and scale.levels[..at].has(ranked.event)
+    }
+
+    proof later_level_is_no_event(event, question)
     if not facts.events.is_first(event) { continue }
-    ways = ways_of(event, facts.events, joint_weights, observed_weights)
+    ways = ways_of(event, facts.events, joint_weights, observed_weights, question)
+    proof one_way_does_not_matter(ways, event, question)
     if ways.size < 2 { continue }
 
     // Without observations, all the denominators are the same and nothing has to be multiplied.
@@ -179,7 +207,8 @@ pub fn leading(
       budget.spend(16 * (ways.size - 1) * product_steps(scale.whole, scale.whole))
     }
 
-    ranked = Ranked.of(event, ways, facts)
+    ranked = Ranked.of(event, ways, facts, question)
+    proof gap_says_if_it_matters(ranked, question, facts)
     if ranked.gap.is_zero() { continue }
 
     spec earlier = seen
@@ -187,7 +216,18 @@ pub fn leading(
     keep_best(edit best, ranked, count, proof_only(earlier))
   }
 
-  best.map(ranked => ranked.influence(facts, edit budget))
+  proof best_are_widest(best, seen, count, scale.levels, question, facts)
+  spec listed = best.map(ranked => ranked.contrast())
+  var found = List<Influence>()
+  for at, ranked in best {
+    invariant found.size == at
+      and every i, influence in found { influence.describes(best[i].event, question, facts) }
+
+    found.push(ranked.influence(facts, edit budget, question))
+  }
+
+  prove every at, influence in found { influence.describes(listed[at].event, question, facts) }
+  found
 }
 
 // Lists the ways that the observations allow. A fact happens in the first, and doesn't in the last.
@@ -196,13 +236,37 @@ fn ways_of(
   events: Events,
   joint: Map<Level, Split>,
   observed: Map<Level, Split>,
+  question: ProofOnly<Question>,
 ) -> List<Way> {
+  proved require question.events == events
+    and events.is_first(event)
+    and are_weights_of(joint, observed, question)
+  claim are_ways_of(result, event, question)
+  claim every at in 1..result.size { result[at - 1].part.happens }
+
   var ways = List<Way>(), part = Part { level: event, happens: true }
   loop {
+    invariant events.first(part.level) == event and events.is_final(part)
+    invariant every way in ways {
+      way.is_right(event, question) and way.part.happens and comes_before(way.part, part)
+    }
+
+    invariant are_distinct(ways)
+    invariant every done: Part {
+      if question.allows(event, done) and comes_before(done, part) {
+        any way in ways { way.part == done }
+      }
+    }
+
     denominator = observed[part.level].weight(part.happens)
+    numerator = joint[part.level].weight(part.happens)
+    prove question.is_weighed(part, numerator.value(), denominator.value())
     if not denominator.is_zero() {
-      numerator = joint[part.level].weight(part.happens)
       ways.push(Way { part, answer: Fraction { numerator, denominator } })
+    }
+
+    prove every other: Part {
+      if question.allows(event, other) and events.is_last(part.level) { other.level <= part.level }
     }
 
     if not part.happens { return ways }
@@ -210,26 +274,86 @@ fn ways_of(
   }
 }
 
-fn Ranked.of(event: Level, take ways: List<Way>, facts: Facts) -> Ranked {
+fn Ranked.of(
+  event: Level,
+  take ways: List<Way>,
+  facts: Facts,
+  question: ProofOnly<Question>,
+) -> Ranked {
+  proved require question.is_about(facts) and ways.size >= 2 and are_ways_of(ways, event, question)
+  proved require every at in 1..ways.size { ways[at - 1].part.happens }
+  claim result.event == event and result.is_right(question, facts)
+
+  spec given = ways
   if facts.is_choice(event) {
-    ways.sort_by(way => facts.names[way.part][..])
-    ways.sort_with((a, b) => a.answer.compare(b.answer) > 0)
+    ways = sorted_by_answer(ways.sorted_by(way => facts.names[way.part][..]))
+    proof any_order_has_the_ways(given, ways, event, question)
+  } else {
+    proof a_fact_has_two_ways(ways, event, question)
   }
 
   gap = ways[0].answer.distance(ways[ways.size - 1].answer)
+  proof ends_give_the_gap(gap, ways, event, question)
   Ranked { event, name: facts.names[ways[0].part], gap, ways }
 }
 
-fn Ranked.influence(self, facts: Facts, edit budget: Budget) -> Influence {
-  if not facts.is_choice(@event) {
-    with_it = weights.reduce(@ways[0].answer, edit budget)
-    return :fact(@name, with_it, weights.reduce(@ways[1].answer, edit budget))
+// The highest goes first, and ties keep their order.
+fn sorted_by_answer(ways: [Way]) -> List<Way> {
+  claim is_permutation(result, ways) and result.size == ways.size and is_falling(result)
+
+  var sorted = List<Way>()
+  for done, way in ways {
+    invariant is_permutation(sorted, ways[..done]) and sorted.size == done and is_falling(sorted)
+
+    at = place_among(sorted, way)
+    proof inserting_keeps_falling(sorted, at, way)
+    sorted.insert(at, way)
   }
 
-  :choice(@ways.map(way => Line {
-    alternative: facts.names[way.part],
-    answer: weights.reduce(way.answer, edit budget),
-  }))
+  sorted
+}
+
+fn place_among(sorted: [Way], way: Way) -> Int {
+  claim 0 <= result <= sorted.size
+  claim result == 0 or is_at_least(sorted[result - 1].answer, way.answer)
+  claim result == sorted.size or is_at_least(way.answer, sorted[result].answer)
+
+  sorted.partition_point(other => other.is_as_high(way))
+}
+
+fn Way.is_as_high(self, other: Way) -> Bool {
+  claim if result { is_at_least(@answer, other.answer) } else { is_at_least(other.answer, @answer) }
+
+  @answer.compare(other.answer) >= 0
+}
+
+fn Ranked.influence(
+  self,
+  facts: Facts,
+  edit budget: Budget,
+  question: ProofOnly<Question>,
+) -> Influence {
+  proved require @is_right(question, facts)
+  claim if succeeds { result.describes(@event, question, facts) }
+
+  var answers = List<Fraction>()
+  for at, way in @ways {
+    invariant answers.size == at
+      and every i, answer in answers { question.gives(@ways[i].part, answer) }
+
+    answer = weights.reduce(way.answer, edit budget)
+    proof answer.equals_too(way.answer, question.part(way.part), question.whole(way.part))
+    answers.push(answer)
+  }
+
+  if not facts.is_choice(@event) { return :fact(@name, answers[0], answers[1]) }
+  lines = List.filled_by(answers.size, at => Line {
+    alternative: facts.names[@ways[at].part],
+    answer: answers[at],
+  })
+
+  prove are_lines_of(lines, @ways.map(way => way.part), @event, question, facts)
+  :choice(lines)
 }
 
 fn keep_best(

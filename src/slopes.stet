@@ -8,7 +8,8 @@ import ./facts { Facts }
 import ./fraction { divide_exactly }
 import ./lemmas
 import ./meaning {
-  Tree, agree_given, cases, cases_with, happens_in, holds, is_chance, is_ordered, never_asks,
+  Tree, agree_given, assuming, cases, cases_with, happens_in, holds, is_chance, is_ordered,
+  never_asks,
 }
 import ./weights { Odds, Weights, product_steps }
 
@@ -65,6 +66,7 @@ pub fn given_each_fact(
   edit budget: Budget,
 ) -> Map<Level, Split> {
   proved require scale.is_sound(diagram, facts.odds) and root < diagram.nodes.size
+  proved require facts.events.suit(diagram.trees[root])
   claim scale.is_like(old scale)
   claim if succeeds {
     scale.is_sound(diagram, facts.odds) and every level, split in result {
@@ -76,7 +78,11 @@ pub fn given_each_fact(
   weight = scale.weigh(diagram, odds, root, edit budget).to_integer()
   slopes = slopes_of(diagram, odds, edit scale, root, edit budget)
   var splits = Map<Level, Split>()
+  spec tree = diagram.trees[root]
+  spec whole = scale.whole.value()
   for level in scale.levels {
+    invariant every done, split in splits { split.is_of(tree, done, whole, facts.events, odds) }
+
     budget.spend(2 * product_steps(scale.whole, odds[level].total))
     var slope = Integer.from_int(0)
     if slopes.get(level) is some(product) {
@@ -88,15 +94,32 @@ pub fn given_each_fact(
       )
     }
 
+    prove slope.value() * whole == slope_at(slopes, level)
+    prove slope.value() * whole * cases(:leaf(true), odds, [])
+      == whole * (whole * true_slope(tree, level, odds))
     first = facts.events.first(level)
-    split = if first == level {
-      Split.of(weight, slope, odds[level], edit budget)
-    } else {
+    var reached = copy weight
+    spec flat = slope.value()
+    if first != level {
       reached = splits[level - 1].without_it.to_integer()
-      steeper = once_reached(slope, odds[first], odds[level], edit budget)
-      Split.of(reached, steeper, odds[level], edit budget)
+      slope = once_reached(slope, odds[first], odds[level], edit budget)
+      proof missing_reaches_the_next(splits[level - 1], tree, level, whole, facts)
+    } else {
+      proof first_level_is_reached(weight.value(), tree, level, whole, facts)
     }
 
+    split = Split.of(reached, slope, odds[level], edit budget)
+    proof slope_gives_both_weights(
+      split,
+      reached.value(),
+      flat,
+      slope.value(),
+      tree,
+      level,
+      whole,
+      facts.events,
+      odds,
+    )
     splits[level] = split
   }
 

@@ -153,6 +153,7 @@ fn solve_in_one_diagram(program: Program, settings: Settings, take budget: Budge
 
   spec tree = solver.diagram.trees[observed]
   proof promises.cases_make_it_possible(tree, program, solver.proofs.facts)
+  proof promises.observations_suit(tree, program, solver.proofs.facts)
   answers = solver.answer_all(program, observed, settings) catch TooLarge(too_large) {
     // Until it starts on details, a run is the same as one that asks for none.
     if not solver.has_started_details { fail too_large }
@@ -293,6 +294,7 @@ fn Solver.answer_all(
   settings: Settings,
 ) -> List<Answer> {
   proved require @proofs.atoms == program.atoms and observed < @diagram.nodes.size
+  proved require @proofs.facts.events.suit(@diagram.trees[observed])
   claim if succeeds {
     every answer in result {
       is_answer(answer, program, @proofs.facts, @diagram.trees[observed], settings)
@@ -329,6 +331,13 @@ fn Solver.answer_all(
       invariant (every key, _ in earlier { answers.has(key) })
         and every done in instances[..i] { answers.has(done.0) }
 
+      proof promises.instances_suit(
+        name,
+        @diagram.trees[condition],
+        query,
+        @proofs.atoms,
+        @proofs.facts,
+      )
       if not answers.has(name) { answers[name] = @answer(name, condition, observed, settings) }
     }
   }
@@ -370,6 +379,8 @@ fn Solver.instances(edit self, query: GroundQuery) -> List<(Text, Id)> {
 
 fn Solver.answer(edit self, name: Str, condition: Id, observed: Id, settings: Settings) -> Answer {
   proved require condition < @diagram.nodes.size and observed < @diagram.nodes.size
+  proved require @proofs.facts.events.suit(@diagram.trees[condition])
+    and @proofs.facts.events.suit(@diagram.trees[observed])
   claim if succeeds { result.name == name }
   claim if succeeds {
     is_answer_to(
@@ -418,6 +429,7 @@ fn Solver.answer(edit self, name: Str, condition: Id, observed: Id, settings: Se
     )
   })
 
+  prove @proofs.facts.events.suit(question.joint)
   asked: ProofOnly<Question> = proof_only(question)
   influences = during(:ranking(name), () => {
     influence.leading(

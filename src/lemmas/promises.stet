@@ -138,3 +138,65 @@ pub proof fn cases_make_it_possible(observed: Tree, program: Program, facts: Fac
 
   lemmas.cases_come_from_a_world(observed, facts.odds, [])
 }
+
+// The levels that come after a choice has been decided aren't part of how things turn out.
+proof fn alike_world_will_do(outcome: Outcome, world: [Bool], program: [GroundAtom], facts: Facts) {
+  require outcome.is_of(program, facts)
+  require every part: Part {
+    facts.events.picks(outcome.world, part) == facts.events.picks(world, part)
+  }
+
+  claim Outcome { ..outcome, world }.is_of(program, facts)
+
+  prove every atom in 0..program.size {
+    Outcome { ..outcome, world }.has_reason(program, atom) == outcome.has_reason(program, atom)
+  }
+}
+
+// The condition only depends on which atoms hold.
+spec fn is_about_atoms(tree: Tree, program: [GroundAtom], facts: Facts) -> Bool {
+  every a: Outcome {
+    every b: Outcome {
+      if a.is_of(program, facts) and b.is_of(program, facts) and a.stages == b.stages {
+        holds(tree, a.world) == holds(tree, b.world)
+      }
+    }
+  }
+}
+
+proof fn conditions_of_atoms_suit(tree: Tree, program: [GroundAtom], facts: Facts) {
+  require covers_every_world(program, facts) and is_about_atoms(tree, program, facts)
+  claim facts.events.suit(tree)
+
+  prove every outcome: Outcome {
+    every world: [Bool] {
+      if outcome.is_of(program, facts) and every part: Part {
+        facts.events.picks(outcome.world, part) == facts.events.picks(world, part)
+      } {
+        holds(tree, outcome.world) == holds(tree, world)
+      }
+    }
+  } by {
+    alike_world_will_do(outcome, world, program, facts)
+  }
+}
+
+pub proof fn observations_suit(observed: Tree, program: Program, facts: Facts) {
+  require covers_every_world(program.atoms, facts) and means_observed(observed, program, facts)
+  claim facts.events.suit(observed)
+
+  conditions_of_atoms_suit(observed, program.atoms, facts)
+}
+
+pub proof fn instances_suit(
+  name: Str,
+  condition: Tree,
+  query: GroundQuery,
+  program: [GroundAtom],
+  facts: Facts,
+) {
+  require covers_every_world(program, facts) and is_instance(name, condition, query, program, facts)
+  claim facts.events.suit(condition)
+
+  conditions_of_atoms_suit(condition, program, facts)
+}

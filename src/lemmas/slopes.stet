@@ -100,6 +100,254 @@ proof fn passing_on(
   }
 }
 
+// `weight` in `whole` is the condition's chance, given that the level is reached.
+spec fn is_chance_at(
+  weight: Int,
+  whole: Int,
+  tree: Tree,
+  level: Level,
+  events: Events,
+  odds: [Odds],
+) -> Bool {
+  level < odds.size
+    and weight * (odds[level].total.value() * cases(:leaf(true), odds, []))
+      == (whole * odds[events.first(level)].total.value())
+        * cases_with(events.lead_up(level), tree, odds)
+}
+
+proof fn first_level_is_reached(weight: Int, tree: Tree, level: Level, whole: Int, facts: Facts) {
+  require level < facts.odds.size
+    and facts.events.is_first(level)
+    and is_chance(weight, whole, tree, facts.odds)
+  claim is_chance_at(weight, whole, tree, level, facts.events, facts.odds)
+
+  prove cases_with(facts.events.lead_up(level), tree, facts.odds) == cases(tree, facts.odds, [])
+}
+
+proof fn missing_reaches_the_next(
+  before: Split,
+  tree: Tree,
+  level: Level,
+  whole: Int,
+  facts: Facts,
+) {
+  require 0 < level < facts.odds.size and not facts.events.is_first(level)
+  require before.is_of(tree, level - 1, whole, facts.events, facts.odds)
+  claim is_chance_at(before.without_it.value(), whole, tree, level, facts.events, facts.odds)
+
+  spec miss = Part { level: level - 1, happens: false }
+  prove facts.events.first(level - 1) == facts.events.first(level)
+  prove facts.odds[level].total == facts.odds[level - 1].misses
+  prove facts.events.cases_when(tree, miss, facts.odds)
+    == cases_with(facts.events.lead_up(level), tree, facts.odds)
+  prove is_chance_when(before.without_it.value(), whole, tree, miss, facts.events, facts.odds)
+}
+
+proof fn unreached_level_is_ignored(tree: Tree, level: Level, events: Events, world: [Bool]) {
+  require events.suit(tree) and not events.reaches(world, level)
+  claim holds(fixed(tree, level, true), world) == holds(fixed(tree, level, false), world)
+
+  spec with_it = lemmas.changed(world, level, true)
+  spec without_it = lemmas.changed(world, level, false)
+  prove every part: Part {
+    events.picks(with_it, part) == events.picks(without_it, part)
+  } by {
+    if events.first(part.level) <= level <= part.level {
+      prove events.first(part.level) == events.first(level)
+      prove not events.reaches(with_it, part.level) and not events.reaches(without_it, part.level)
+    }
+  }
+
+  prove holds(tree, with_it) == holds(tree, without_it)
+  lemmas.holds_ignores(fixed(tree, level, true), level, world, with_it)
+  lemmas.holds_ignores(fixed(tree, level, false), level, world, without_it)
+}
+
+proof fn same_differences_have_same_cases(
+  a: Tree,
+  b: Tree,
+  c: Tree,
+  d: Tree,
+  odds: [Odds],
+  start: [Bool],
+) {
+  require start.size <= odds.size <= Size.max_items()
+  require every world: [Bool] {
+    Int(holds(a, world)) - Int(holds(b, world)) == Int(holds(c, world)) - Int(holds(d, world))
+  }
+
+  decreases odds.size - start.size
+  claim cases(a, odds, start) - cases(b, odds, start)
+    == cases(c, odds, start) - cases(d, odds, start)
+
+  if start.size < odds.size {
+    same_differences_have_same_cases(a, b, c, d, odds, start + [false])
+    same_differences_have_same_cases(a, b, c, d, odds, start + [true])
+  }
+}
+
+// All of a level's slope comes from the cases that reach it.
+proof fn slope_is_where_reached(tree: Tree, level: Level, events: Events, odds: [Odds]) {
+  require events.suit(tree) and odds.size <= Size.max_items()
+  claim true_slope(tree, level, odds)
+    == cases_with(events.lead_up(level), fixed(tree, level, true), odds)
+      - cases_with(events.lead_up(level), fixed(tree, level, false), odds)
+
+  spec lead = events.lead_up(level)
+  spec low = fixed(tree, level, false)
+  spec high = fixed(tree, level, true)
+  lemmas.assuming_adds_the_cause(lead, low, level)
+  lemmas.assuming_adds_the_cause(lead, high, level)
+  prove every world: [Bool] {
+    events.reaches(world, level) or holds(high, world) == holds(low, world)
+  } by {
+    if not events.reaches(world, level) { unreached_level_is_ignored(tree, level, events, world) }
+  }
+
+  same_differences_have_same_cases(high, low, assuming(lead, high), assuming(lead, low), odds, [])
+}
+
+// A weight that's in proportion to a branch's cases is the chance given that branch's part.
+proof fn branch_gives_its_weight(
+  weight: Int,
+  tree: Tree,
+  part: Part,
+  whole: Int,
+  events: Events,
+  odds: [Odds],
+) {
+  require part.level < odds.size <= Size.max_items()
+  require is_chance_at(
+    weight,
+    whole,
+    fixed(tree, part.level, part.happens),
+    part.level,
+    events,
+    odds,
+  )
+  claim is_chance_when(weight, whole, tree, part, events, odds)
+
+  spec lead = events.lead_up(part.level)
+  spec branch = fixed(tree, part.level, part.happens)
+  prove ([part] + lead)[1..] == lead
+  lemmas.cases_of_a_first_part([part] + lead, tree, branch, odds)
+  in_the_same_share(
+    weight,
+    cases(:leaf(true), odds, []),
+    whole * odds[events.first(part.level)].total.value(),
+    odds[part.level].share(part.happens),
+    odds[part.level].total.value(),
+    cases_with(lead, branch, odds),
+    events.cases_when(tree, part, odds),
+  )
+}
+
+proof fn in_the_same_share(
+  weight: Int,
+  all: Int,
+  unit: Int,
+  share: Int,
+  total: Int,
+  count: Int,
+  part: Int,
+) {
+  require total > 0 and weight * (total * all) == unit * count and total * part == share * count
+  claim weight * (share * all) == unit * part
+
+  prove total * (weight * (share * all)) == total * (unit * part)
+}
+
+proof fn mix_and_gap_give_both(
+  with_it: Int,
+  without_it: Int,
+  mix: Int,
+  gap: Int,
+  low: Int,
+  high: Int,
+  mixed: Int,
+  unit: Int,
+  size: Int,
+  odds: Odds,
+) {
+  require with_it == without_it + gap
+    and (mix - without_it) * odds.total.value() == gap * odds.happens.value()
+  require odds.total.value() * mixed == odds.misses.value() * low + odds.happens.value() * high
+  require mix * size == unit * mixed and gap * size == unit * (high - low)
+  claim without_it * size == unit * low and with_it * size == unit * high
+
+  prove odds.total.value() * (without_it * size)
+    == odds.total.value() * (mix * size) - odds.happens.value() * (gap * size)
+  prove odds.total.value() * (without_it * size) == odds.total.value() * (unit * low)
+}
+
+proof fn slope_gives_both_weights(
+  split: Split,
+  reached: Int,
+  slope: Int,
+  steeper: Int,
+  tree: Tree,
+  level: Level,
+  whole: Int,
+  events: Events,
+  odds: [Odds],
+) {
+  require level < odds.size <= Size.max_items() and whole > 0 and events.suit(tree)
+  require is_chance_at(reached, whole, tree, level, events, odds)
+  require slope * whole * cases(:leaf(true), odds, [])
+    == whole * (whole * true_slope(tree, level, odds))
+  require steeper * odds[level].total.value() == slope * odds[events.first(level)].total.value()
+  require split.with_it.value() == split.without_it.value() + steeper
+  require (reached - split.without_it.value()) * odds[level].total.value()
+    == steeper * odds[level].happens.value()
+  claim split.is_of(tree, level, whole, events, odds)
+
+  spec lead = events.lead_up(level)
+  spec all = cases(:leaf(true), odds, [])
+  spec size = odds[level].total.value() * all
+  spec unit = whole * odds[events.first(level)].total.value()
+  spec low = cases_with(lead, fixed(tree, level, false), odds)
+  spec high = cases_with(lead, fixed(tree, level, true), odds)
+  slope_is_where_reached(tree, level, events, odds)
+  lemmas.cases_of_a_silent_cause(
+    lead,
+    level,
+    tree,
+    fixed(tree, level, false),
+    fixed(tree, level, true),
+    odds,
+  )
+  prove slope * all == whole * (high - low)
+  prove steeper * size == unit * (high - low)
+  mix_and_gap_give_both(
+    split.with_it.value(),
+    split.without_it.value(),
+    reached,
+    steeper,
+    low,
+    high,
+    cases_with(lead, tree, odds),
+    unit,
+    size,
+    odds[level],
+  )
+  branch_gives_its_weight(
+    split.with_it.value(),
+    tree,
+    Part { level, happens: true },
+    whole,
+    events,
+    odds,
+  )
+  branch_gives_its_weight(
+    split.without_it.value(),
+    tree,
+    Part { level, happens: false },
+    whole,
+    events,
+    odds,
+  )
+}
+
 // What arrived at a node, what went on to its branches, and what those weigh.
 spec data Amounts { here: Int, to_low: Int, to_high: Int, low: Int, high: Int }
 
