@@ -211,13 +211,9 @@ pub fn Causes.of(
     @families[happens],
     facts.events,
   )
-  spec split = family_of(Split { level, silent, misses, happens }, @families)
   set = @join(Split { level, silent, misses, happens })
-  prove lists_causes(@families[set], diagram.trees[condition], facts.events) by {
-    prove lists_causes(split, diagram.trees[condition], facts.events)
-  }
+  prove lists_causes(@families[set], diagram.trees[condition], facts.events)
 
-  prove @is_sound(diagram, facts.events)
   @found[condition] = set
   set
 }
@@ -296,7 +292,6 @@ fn branches_of(diagram: Diagram, events: Events, condition: Id, level: Level) ->
     branches_of(diagram, events, low, level + 1)
   }
 
-  prove are_branches(ids, diagram, diagram.trees[low], events.first(level), events)
   ids.push(high)
   ids
 }
@@ -385,7 +380,6 @@ fn Causes.deciding(
   }
 
   prove @are_rests(misses, Part { level, happens: false }, tree, any_way, facts.events)
-  prove @is_sound(diagram, facts.events)
   of_high = @of(edit diagram, facts, edit scale, high, edit budget)
   happens = @without(of_high, silent, edit budget)
   proof rests_of_a_final_part(

@@ -228,7 +228,6 @@ pub fn Diagram.all_in_turn(edit self, ids: [Id], edit budget: Budget) -> Id {
   var all = yes
   for at, id in ids {
     invariant all < @nodes.size and @extends(old self)
-    invariant all == yes or any done in ids { @level(all) >= (old self).level(done) }
     invariant every world: [Bool] {
       holds(@trees[all], world) == every done in ids[..at] { holds((old @trees)[done], world) }
     }

@@ -77,27 +77,6 @@ pub spec fn Facts.belong_to(self, program: [GroundAtom]) -> Bool {
     and @name_every_part()
 }
 
-// Whatever else is so of the other events, a part is picked in just its share of the cases.
-pub proof fn Facts.pick_by_shares(self, part: Part, other: Tree) {
-  require part.level < @odds.size
-  require every level: Level {
-    if @events.first(level) == @events.first(part.level) { never_asks(other, level) }
-  }
-
-  decreases part.level
-  claim @odds[@events.first(part.level)].total.value() * @events.cases_when(other, part, @odds)
-    == @odds[part.level].share(part.happens) * cases(other, @odds, [])
-
-  spec lead = @events.lead_up(part.level)
-  prove ([part] + lead)[1..] == lead
-  lemmas.cases_of_a_first_part([part] + lead, other, other, @odds)
-  if not @events.is_first(part.level) {
-    @pick_by_shares(Part { level: part.level - 1, happens: false }, other)
-    prove @odds[@events.first(part.level)].total.value() * cases_with(lead, other, @odds)
-      == @odds[part.level].total.value() * cases(other, @odds, [])
-  }
-}
-
 // A fact or an alternative happens with its own chance, independently of all the other events.
 pub proof fn Facts.keep_their_chances(
   self,
@@ -135,7 +114,6 @@ pub fn Facts.new(program: [GroundAtom], order: [Int]) -> Facts {
     if facts.parts.has(atom) { continue }
     event: List<Int> = if program[atom].choice is some(choice) { choices[choice] } else { [atom] }
     prove event.has(atom) and is_event(event, program)
-    prove every each in event { not facts.parts.has(each) }
     spec earlier = facts
     facts.add(program, event)
     proof adding_keeps_belonging(earlier, facts, event, program)
@@ -184,9 +162,6 @@ fn odds_of(program: [GroundAtom], event: [Int]) -> List<Odds> {
   claim are_odds_of(result, event, program)
 
   first = program[event[0]]
-  prove if first.choice is none { event.size == 1 } by {
-    if event.size > 1 { prove event.has(event[1]) }
-  }
 
   var odds: List<Odds> = [Odds.of(first.chance)]
   if first.choice is none { return odds }

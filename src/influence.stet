@@ -171,7 +171,6 @@ pub fn leading(
 
   if count == 0 { return [] }
 
-  prove facts.events.suit(diagram.trees[joint])
   joint_weights = slopes.given_each_fact(diagram, facts, edit scale, joint, edit budget)
   observed_weights = slopes.given_each_fact(diagram, facts, edit scale, observed, edit budget)
   proof weights_give_answers(
@@ -196,7 +195,6 @@ pub fn leading(
         and scale.levels[..at].has(ranked.event)
     }
 
-    proof later_level_is_no_event(event, question)
     if not facts.events.is_first(event) { continue }
     ways = ways_of(event, facts.events, joint_weights, observed_weights, question)
     proof one_way_does_not_matter(ways, event, question)
@@ -217,7 +215,6 @@ pub fn leading(
   }
 
   proof best_are_widest(best, seen, count, scale.levels, question, facts)
-  spec listed = best.map(ranked => ranked.contrast())
   var found = List<Influence>()
   for at, ranked in best {
     invariant found.size == at
@@ -226,7 +223,6 @@ pub fn leading(
     found.push(ranked.influence(facts, edit budget, question))
   }
 
-  prove every at, influence in found { influence.describes(listed[at].event, question, facts) }
   found
 }
 
@@ -265,10 +261,6 @@ fn ways_of(
       ways.push(Way { part, answer: Fraction { numerator, denominator } })
     }
 
-    prove every other: Part {
-      if question.allows(event, other) and events.is_last(part.level) { other.level <= part.level }
-    }
-
     if not part.happens { return ways }
     if events.is_last(part.level) { part.happens = false } else { part.level += 1 }
   }
@@ -302,13 +294,7 @@ fn sorted_by_answer(ways: [Way]) -> List<Way> {
   claim is_permutation(result, ways) and result.size == ways.size and is_falling(result)
 
   var sorted = List<Way>()
-  for done, way in ways {
-    invariant is_permutation(sorted, ways[..done]) and sorted.size == done and is_falling(sorted)
-
-    at = place_among(sorted, way)
-    proof inserting_keeps_falling(sorted, at, way)
-    sorted.insert(at, way)
-  }
+  for way in ways { sorted.insert(place_among(sorted, way), way) }
 
   sorted
 }

@@ -429,7 +429,6 @@ fn Solver.answer(edit self, name: Str, condition: Id, observed: Id, settings: Se
     )
   })
 
-  prove @proofs.facts.events.suit(question.joint)
   asked: ProofOnly<Question> = proof_only(question)
   influences = during(:ranking(name), () => {
     influence.leading(

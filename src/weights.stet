@@ -202,11 +202,7 @@ pub fn Weights.least_likely_first(
   claim if succeeds { @is_sound(diagram, odds) and is_permutation(result, ids) }
 
   var weights = Map<Id, Nat>()
-  for id in ids {
-    invariant @is_sound(diagram, odds) and @is_like(old self)
-
-    weights[id] = @weigh(diagram, odds, id, edit budget)
-  }
+  for id in ids { weights[id] = @weigh(diagram, odds, id, edit budget) }
 
   var sorted = copy ids
   sorted.sort_with((a, b) => weights[a].compare(weights[b]) < 0)

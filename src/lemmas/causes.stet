@@ -126,9 +126,6 @@ pub proof fn causes_of_leaves(events: Events) {
     if is_rising(cause, 0) { not guarantees(cause, :leaf(false), events, none) }
   } by {
     some_world_fits(cause, 0)
-    prove every world: [Bool] {
-      if fits(world, cause) { fits_but(world, cause, events, none) }
-    }
   }
 }
 
@@ -172,7 +169,6 @@ proof fn earlier_event_is_spare(cause: [Part], tree: Tree, event: Level, events:
       prove every world: [Bool] {
         if fits_but(world, cause, events, spare) { holds(tree, world) }
       } by {
-        prove fits_but(spliced(fitting, world, event), cause, events, none)
         holds_ignores_above(tree, event, fitting, world, event)
       }
     }
@@ -234,24 +230,15 @@ proof fn a_part_picks_a_branch(
       if fits_but(world, cause[1..], events, left_out) { holds(branch, world) }
     } by {
       spec other = lemmas.changed(world, cause[0].level, cause[0].happens)
-      prove fits_but(other, cause, events, left_out)
       lemmas.holds_ignores(branch, cause[0].level, world, other)
-    }
-  } else {
-    prove every world: [Bool] {
-      if fits_but(world, cause, events, left_out) { fits_but(world, cause[1..], events, left_out) }
     }
   }
 }
 
 // A whole cause that begins below a level doesn't go back to that level's event.
-pub proof fn later_cause_is_silent(cause: [Part], level: Level, events: Events) {
+proof fn later_cause_is_silent(cause: [Part], level: Level, events: Events) {
   require is_rising(cause, level + 1) and is_whole(cause, events, none)
   claim every part in cause { events.first(part.level) > level }
-
-  if cause.size > 0 {
-    prove is_rising(cause, cause[0].level) and events.is_first(cause[0].level)
-  }
 }
 
 // After a final part comes a cause of its branch, which wouldn't be enough without it.
@@ -280,14 +267,8 @@ proof fn rests_of_a_final_part(
     }
   } by {
     spec rest = cause[1..]
-    prove of_branch.has(rest) == is_minimal_cause(rest, branch, events)
-      and silent.has(rest) == is_minimal_cause(rest, any_way, events)
     if is_rising(rest, part.level + 1) and is_whole(rest, events, none) {
-      later_cause_is_silent(rest, part.level, events)
       cause_with_a_final_part(cause, tree, branch, any_way, events)
-    } else {
-      prove not of_branch.has(rest)
-      prove not decides(cause, part.level, tree, any_way, events)
     }
   }
 }
@@ -311,30 +292,9 @@ proof fn cause_with_a_final_part(
 
   spec rest = cause[1..]
   spec event = events.first(cause[0].level)
-  prove is_rising(rest, 0)
-    and is_rising(cause, cause[0].level)
-    and is_whole(cause, events, cause[0].level)
   a_part_picks_a_branch(cause, tree, branch, events, none)
-  prove every world: [Bool] {
-    fits_but(world, cause, events, event) == fits_but(world, rest, events, none)
-  }
 
   prove guarantees(cause, any_way, events, event) == guarantees(rest, any_way, events, none)
-  prove every part in rest {
-    guarantees(cause, tree, events, events.first(part.level))
-      == guarantees(rest, branch, events, events.first(part.level))
-  } by {
-    a_part_picks_a_branch(cause, tree, branch, events, events.first(part.level))
-  }
-
-  prove every part in rest {
-    if guarantees(rest, any_way, events, events.first(part.level)) {
-      guarantees(rest, branch, events, events.first(part.level))
-    }
-  }
-
-  prove decides(cause, cause[0].level, tree, any_way, events)
-    == (is_minimal_cause(rest, branch, events) and not guarantees(rest, any_way, events, none))
 }
 
 proof fn cause_that_goes_on(
@@ -355,26 +315,7 @@ proof fn cause_that_goes_on(
     == decides(cause[1..], next, low, any_way, events)
 
   spec rest = cause[1..]
-  spec event = events.first(level)
-  prove events.first(next) == event
-  prove is_rising(cause, level) == is_rising(rest, next)
-    and is_whole(cause, events, level) == is_whole(rest, events, next)
-  if is_rising(rest, next) {
-    a_part_picks_a_branch(cause, tree, low, events, none)
-    prove every world: [Bool] {
-      fits_but(world, cause, events, event) == fits_but(world, rest, events, event)
-    }
-
-    prove guarantees(cause, any_way, events, event) == guarantees(rest, any_way, events, event)
-    prove every part in rest {
-      if events.first(part.level) != event {
-        guarantees(cause, tree, events, events.first(part.level))
-          == guarantees(rest, low, events, events.first(part.level))
-      }
-    } by {
-      a_part_picks_a_branch(cause, tree, low, events, events.first(part.level))
-    }
-  }
+  if is_rising(rest, next) { a_part_picks_a_branch(cause, tree, low, events, none) }
 }
 
 // After any other part, the cause goes on to the event's next level.
@@ -406,16 +347,7 @@ proof fn rests_of_a_miss(
       rests.has(cause[1..]) == decides(cause, level, tree, any_way, events)
     }
   } by {
-    spec rest = cause[1..]
     cause_that_goes_on(cause, level, next, tree, low, any_way, events)
-    prove Family.split(next, :nothing, misses, happens).has(rest)
-        == decides(rest, next, low, any_way, events) by {
-      if rest.size > 0 and rest[0].level == next {
-        prove rest[0] == Part { level: next, happens: rest[0].happens }
-      } else {
-        prove not is_whole(rest, events, next)
-      }
-    }
   }
 }
 
@@ -437,26 +369,10 @@ proof fn causes_of_an_event(
   prove every cause: [Part] {
     Family.split(event, silent, misses, happens).has(cause) == is_minimal_cause(cause, tree, events)
   } by {
-    if cause.size > 0 and cause[0].level == event {
-      prove cause[0] == Part { level: event, happens: cause[0].happens }
-      cause_with_the_top_event(cause, tree, any_way, events)
-    } else {
+    if cause.size == 0 or cause[0].level != event {
       cause_without_the_top_event(cause, event, tree, any_way, events)
     }
   }
-}
-
-proof fn cause_with_the_top_event(cause: [Part], tree: Tree, any_way: Tree, events: Events) {
-  require cause.size > 0
-    and events.is_first(cause[0].level)
-    and is_regardless(any_way, tree, cause[0].level, events)
-  claim is_minimal_cause(cause, tree, events)
-    == decides(cause, cause[0].level, tree, any_way, events)
-
-  spec event = cause[0].level
-  prove is_rising(cause, 0) == is_rising(cause, event)
-    and is_whole(cause, events, none) == is_whole(cause, events, event)
-  prove guarantees(cause, tree, events, event) == guarantees(cause, any_way, events, event)
 }
 
 proof fn cause_without_the_top_event(
@@ -472,13 +388,12 @@ proof fn cause_without_the_top_event(
   claim is_minimal_cause(cause, tree, events) == is_minimal_cause(cause, any_way, events)
 
   if cause.size > 0 and cause[0].level < event {
+    // It's minimal for neither.
     earlier_event_is_spare(cause, tree, event, events)
     earlier_event_is_spare(cause, any_way, event, events)
   } else if is_rising(cause, 0) and is_whole(cause, events, none) {
+    // It's silent about the event, so it guarantees both or neither.
     later_cause_is_silent(cause, event, events)
-    prove every left_out: Level? {
-      guarantees(cause, tree, events, left_out) == guarantees(cause, any_way, events, left_out)
-    }
   }
 }
 
@@ -512,13 +427,6 @@ proof fn all_branches_are_regardless(
   }
 
   claim is_regardless(any_way, tree, event, events)
-
-  prove every cause: [Part] {
-    every left_out: Level? {
-      guarantees(cause, any_way, events, left_out)
-        == every id in ids { guarantees(cause, diagram.trees[id], events, left_out) }
-    }
-  }
 }
 
 proof fn both_branches_are_regardless(
@@ -536,10 +444,4 @@ proof fn both_branches_are_regardless(
   claim is_regardless(any_way, :ask(level, low, high), events.first(level), events)
 
   silence_needs_both(:ask(level, low, high), level, low, high, events)
-  prove every cause: [Part] {
-    every left_out: Level? {
-      guarantees(cause, any_way, events, left_out)
-        == (guarantees(cause, low, events, left_out) and guarantees(cause, high, events, left_out))
-    }
-  }
 }

@@ -56,16 +56,6 @@ proof fn whole_cause_fits(cause: [Part], events: Events, due: Int?, world: [Bool
       if events.is_final(cause[0]) { none } else { cause[0].level + 1 },
       world,
     )
-    prove meaning.fits(world, cause)
-      == (meaning.fits(world, cause[..1]) and meaning.fits(world, rest))
-    prove picks_all(world, cause, events)
-      == (picks_all(world, cause[..1], events) and picks_all(world, rest, events))
-    if events.is_final(cause[0]) {
-      prove rest.size == 0 or events.is_first(rest[0].level)
-    } else {
-      prove rest.size > 0 and rest[0].level == cause[0].level + 1
-      prove events.reaches(world, rest[0].level) == events.picks(world, cause[0])
-    }
   }
 }
 
@@ -82,7 +72,5 @@ proof fn whole_cause_decides_once(cause: [Part], events: Events, from: Int, due:
       level + 1,
       if events.is_final(cause[0]) { none } else { level + 1 },
     )
-    if events.is_final(cause[0]) { causes.later_cause_is_silent(cause[1..], level, events) }
-    prove every i in 1..cause.size { cause[i] == cause[1..][i - 1] }
   }
 }

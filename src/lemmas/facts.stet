@@ -123,3 +123,23 @@ proof fn adding_keeps_belonging(earlier: Facts, facts: Facts, event: [Int], prog
 
   prove facts.name_every_part()
 }
+
+// Whatever else is so of the other events, a part is picked in just its share of the cases.
+pub proof fn Facts.pick_by_shares(self, part: Part, other: Tree) {
+  require part.level < @odds.size
+  require every level: Level {
+    if @events.first(level) == @events.first(part.level) { never_asks(other, level) }
+  }
+
+  decreases part.level
+  claim @odds[@events.first(part.level)].total.value() * @events.cases_when(other, part, @odds)
+    == @odds[part.level].share(part.happens) * cases(other, @odds, [])
+
+  spec lead = @events.lead_up(part.level)
+  lemmas.cases_of_a_first_part([part] + lead, other, other, @odds)
+  if not @events.is_first(part.level) {
+    @pick_by_shares(Part { level: part.level - 1, happens: false }, other)
+    prove @odds[@events.first(part.level)].total.value() * cases_with(lead, other, @odds)
+      == @odds[part.level].total.value() * cases(other, @odds, [])
+  }
+}

@@ -103,17 +103,6 @@ spec fn is_falling(ways: [Way]) -> Bool {
   }
 }
 
-proof fn inserting_keeps_falling(ways: [Way], at: Int, way: Way) {
-  require is_falling(ways) and 0 <= at <= ways.size
-  require at == 0 or is_at_least(ways[at - 1].answer, way.answer)
-  require at == ways.size or is_at_least(way.answer, ways[at].answer)
-  claim is_falling(ways[..at] + [way] + ways[at..])
-
-  prove is_at_least(way.answer, way.answer)
-  prove every i in 0..at { is_at_least(ways[i].answer, way.answer) }
-  prove every i in at..ways.size { is_at_least(way.answer, ways[i].answer) }
-}
-
 spec fn ends_of(ways: [Way], event: Level) -> Contrast {
   spec nothing = Part { level: event, happens: true }
   Contrast { event, one: ways.first()?.part else nothing, other: ways.last()?.part else nothing }
@@ -235,7 +224,6 @@ proof fn weights_give_answers(
       question.is_weighed(way, part.weight(way.happens).value(), whole.weight(way.happens).value())
     }
   } by {
-    prove way == Part { level: way.level, happens: way.happens }
     weights_give_an_answer(
       parts[way.level].weight(way.happens).value(),
       wholes[way.level].weight(way.happens).value(),
@@ -247,19 +235,9 @@ proof fn weights_give_answers(
   }
 }
 
-proof fn later_level_is_no_event(level: Level, question: Question) {
-  claim question.events.is_first(level) or question.ignores(level)
-}
-
 proof fn one_way_does_not_matter(ways: [Way], event: Level, question: Question) {
   require are_ways_of(ways, event, question)
   claim ways.size >= 2 or question.ignores(event)
-
-  prove every contrast: Contrast {
-    if ways.size < 2 and contrast.event == event and question.matters(contrast) {
-      contrast.one == contrast.other
-    }
-  }
 }
 
 proof fn a_fact_has_two_ways(ways: [Way], event: Level, question: Question) {
@@ -267,19 +245,12 @@ proof fn a_fact_has_two_ways(ways: [Way], event: Level, question: Question) {
   require every at in 1..ways.size { ways[at - 1].part.happens }
   claim is_with_and_without(ways, event)
 
-  prove every way in ways { way.part.level == event }
   prove ways[0].part.happens and not ways[1].part.happens
-
-  if ways.size > 2 { prove ways[2 - 1].part.happens }
 }
 
 proof fn any_order_has_the_ways(ways: [Way], sorted: [Way], event: Level, question: Question) {
   require are_ways_of(ways, event, question) and is_permutation(sorted, ways)
   claim are_ways_of(sorted, event, question)
-
-  prove every way in ways { sorted.has(way) }
-  prove every way in sorted { ways.has(way) }
-  prove are_distinct(sorted)
 }
 
 // The first answer less the second, in units of both denominators.
@@ -316,7 +287,6 @@ proof fn distance_is_the_gap(gap: Fraction, a: Way, b: Way, event: Level, questi
   prove a.answer.surplus(b.answer).abs() * unit == below * question.gap(contrast)
   prove below * (gap.numerator.value() * unit)
     == below * (gap.denominator.value() * question.gap(contrast))
-  prove gap.numerator.value() * unit == gap.denominator.value() * question.gap(contrast)
 }
 
 proof fn nested_gap_is_narrower(high: Part, a: Part, b: Part, low: Part, question: Question) {
@@ -330,7 +300,6 @@ proof fn nested_gap_is_narrower(high: Part, a: Part, b: Part, low: Part, questio
 
   spec above = question.surplus(high, a) * (question.whole(b) * question.whole(low))
   spec beneath = question.surplus(b, low) * (question.whole(a) * question.whole(high))
-  prove above >= 0 and beneath >= 0
   prove question.surplus(high, low) * (question.whole(a) * question.whole(b))
     == question.surplus(a, b) * (question.whole(high) * question.whole(low)) + above + beneath
 }
@@ -394,13 +363,10 @@ proof fn ends_give_the_gap(gap: Fraction, ways: [Way], event: Level, question: Q
 
   claim is_gap(gap, ends_of(ways, event), question) and is_widest(ends_of(ways, event), question)
 
-  prove ends_of(ways, event) == Contrast { event, one: first.part, other: last.part }
   distance_is_the_gap(gap, first, last, event, question)
-  prove is_at_least(first.answer, first.answer) and is_at_least(last.answer, last.answer)
   if is_at_least(first.answer, last.answer) {
     extremes_are_widest(ways, first, last, ends_of(ways, event), question)
   } else {
-    prove is_at_least(last.answer, first.answer)
     extremes_are_widest(ways, last, first, ends_of(ways, event), question)
   }
 }
@@ -414,7 +380,6 @@ proof fn gap_says_if_it_matters(ranked: Ranked, question: Question, facts: Facts
   }
 
   spec contrast = ranked.contrast()
-  prove is_widest(contrast, question) and is_gap(ranked.gap, contrast, question)
   prove question.unit(contrast) > 0 and question.gap(contrast) >= 0
   prove ranked.gap.equals(0, 1) == (question.gap(contrast) == 0)
   prove every other: Contrast {
@@ -440,7 +405,6 @@ proof fn gaps_compare_alike(
   spec units = question.unit(one) * question.unit(other)
   spec below = a.denominator.value() * b.denominator.value()
   spec lead = question.gap(one) * question.unit(other) - question.gap(other) * question.unit(one)
-  prove question.unit(one) > 0 and question.unit(other) > 0
   prove units > 0 and below > 0
   prove a.surplus(b) * units == below * lead
 }
@@ -449,14 +413,6 @@ proof fn wider_is_transitive(a: Contrast, b: Contrast, c: Contrast, question: Qu
   require question.matters(a) and question.matters(b) and question.matters(c)
   require not question.is_wider(b, a) and question.is_wider(b, c)
   claim question.is_wider(a, c)
-
-  prove question.unit(a) > 0 and question.unit(b) > 0 and question.unit(c) > 0
-  prove (question.gap(a) * question.unit(b) - question.gap(b) * question.unit(a)) * question.unit(c)
-    >= 0
-  prove (question.gap(b) * question.unit(c) - question.gap(c) * question.unit(b)) * question.unit(a)
-    > 0
-  prove (question.gap(a) * question.unit(c) - question.gap(c) * question.unit(a)) * question.unit(b)
-    > 0
 }
 
 proof fn unasked_event_does_not_matter(contrast: Contrast, question: Question, facts: Facts) {
@@ -507,7 +463,6 @@ proof fn same_shares_have_no_surplus(
     == (one * joint) * (other * observed)
   prove (total * question.part(contrast.other)) * (total * question.whole(contrast.one))
     == (other * joint) * (one * observed)
-  prove total * total > 0 and (total * total) * question.surplus(contrast.one, contrast.other) == 0
 }
 
 proof fn best_are_widest(
@@ -553,16 +508,8 @@ proof fn best_are_widest(
     }
   } by {
     prove seen.has(kept)
-    prove is_widest(ranked.contrast(), question)
     wider_is_transitive(ranked.contrast(), other, kept.contrast(), question)
     gaps_compare_alike(kept.gap, ranked.gap, kept.contrast(), ranked.contrast(), question)
     prove not is_at_least(kept.gap, ranked.gap) and best.has(ranked)
-    if best.find(ranked) is some(i) { prove i < at and listed[..at][i].event == other.event }
   }
-
-  prove every at, contrast in listed {
-    question.matters(contrast) and not has_event(listed[..at], contrast.event)
-  }
-
-  prove every ranked in best { has_event(listed, ranked.event) }
 }

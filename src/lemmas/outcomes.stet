@@ -39,7 +39,6 @@ proof fn picks_one_of_each(happened: [Bool], world: [Bool], program: [GroundAtom
   } by {
     if facts.parts.get(atom) is some(part) {
       spec final = facts.events.picked(world, facts.events.first(part.level))
-      prove facts.is_part_of(part, atom, program)
       prove facts.is_used(final) and facts.names.has(final)
       prove every picked, its_part in facts.parts {
         if its_part == final { is_only_one(picked, atom, happened, program) }
@@ -50,6 +49,8 @@ proof fn picks_one_of_each(happened: [Bool], world: [Bool], program: [GroundAtom
         } by {
           prove facts.parts.has(other)
           prove facts.is_part_of(facts.parts[other], other, program)
+
+          // Both happen, so the world picks both their parts.
           facts.events.picks_at_most_one(world, final, facts.parts[other])
         }
       }
@@ -73,9 +74,6 @@ pub proof fn layers_give_outcomes(program: [GroundAtom], layers: [u32], facts: F
   } by {
     spec happened =
       range_list(0, program.size).map(atom => happens_for(atom, world, program, facts))
-    prove every atom in 0..program.size {
-      happens_in(happened, atom) == happens_for(atom, world, program, facts)
-    }
 
     picks_one_of_each(happened, world, program, facts)
     spec start = Outcome { happened, stages: range_list(0, program.size).map(_ => 0), world }

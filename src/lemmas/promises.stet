@@ -22,7 +22,6 @@ proof fn what_happened_is_picked(
   require facts.parts.get(atom) == part and happens_in(happened, atom)
   claim facts.events.picks(world, part)
 
-  prove facts.is_part_of(part, atom, program)
   prove every level: Level {
     if facts.events.first(part.level) <= level <= part.level
         and Part { level, happens: true } != part {
@@ -33,15 +32,7 @@ proof fn what_happened_is_picked(
     prove facts.is_used(earlier) and facts.names.has(earlier)
     prove every other, its_part in facts.parts {
       if its_part == earlier { not happens_in(happened, other) }
-    } by {
-      prove are_rivals(program, atom, other) and are_rivals(program, atom, atom)
     }
-  }
-
-  prove every level in facts.events.first(part.level)..part.level {
-    not happens_in(world, level)
-  } by {
-    prove Part { level: u32(level), happens: true } != part
   }
 }
 
@@ -61,17 +52,11 @@ proof fn levels_pick_what_happened(
   prove every atom, part in facts.parts {
     facts.events.picks(world, part) == happens_in(happened, atom)
   } by {
-    prove facts.is_part_of(part, atom, program)
     if happens_in(happened, atom) {
       what_happened_is_picked(atom, part, happened, world, program, facts)
     } else if program[atom].choice is not none and facts.events.picks(world, part) {
       prove every picked in 0..program.size {
         if are_rivals(program, atom, picked) and happens_in(happened, picked) { picked == atom }
-      } by {
-        prove facts.parts.has(picked)
-        prove facts.is_part_of(facts.parts[picked], picked, program)
-        what_happened_is_picked(picked, facts.parts[picked], happened, world, program, facts)
-        facts.events.picks_at_most_one(world, part, facts.parts[picked])
       }
     }
   }
@@ -90,20 +75,8 @@ proof fn has_a_world(outcome: Outcome, program: [GroundAtom], facts: Facts) {
     }
   })
 
-  prove every atom, part in facts.parts {
-    if part.happens {
-      happens_in(world, part.level) == happens_in(outcome.happened, atom)
-    }
-  } by {
-    prove facts.is_part_of(part, atom, program)
-  }
-
   levels_pick_what_happened(outcome.happened, world, program, facts)
   spec other = Outcome { ..outcome, world }
-
-  prove every atom in 0..program.size {
-    other.has_reason(program, atom) == outcome.has_reason(program, atom)
-  }
 
   prove other.is_of(program, facts)
 }
@@ -147,10 +120,6 @@ proof fn alike_world_will_do(outcome: Outcome, world: [Bool], program: [GroundAt
   }
 
   claim Outcome { ..outcome, world }.is_of(program, facts)
-
-  prove every atom in 0..program.size {
-    Outcome { ..outcome, world }.has_reason(program, atom) == outcome.has_reason(program, atom)
-  }
 }
 
 // The condition only depends on which atoms hold.

@@ -120,8 +120,6 @@ proof fn first_level_is_reached(weight: Int, tree: Tree, level: Level, whole: In
     and facts.events.is_first(level)
     and is_chance(weight, whole, tree, facts.odds)
   claim is_chance_at(weight, whole, tree, level, facts.events, facts.odds)
-
-  prove cases_with(facts.events.lead_up(level), tree, facts.odds) == cases(tree, facts.odds, [])
 }
 
 proof fn missing_reaches_the_next(
@@ -136,10 +134,6 @@ proof fn missing_reaches_the_next(
   claim is_chance_at(before.without_it.value(), whole, tree, level, facts.events, facts.odds)
 
   spec miss = Part { level: level - 1, happens: false }
-  prove facts.events.first(level - 1) == facts.events.first(level)
-  prove facts.odds[level].total == facts.odds[level - 1].misses
-  prove facts.events.cases_when(tree, miss, facts.odds)
-    == cases_with(facts.events.lead_up(level), tree, facts.odds)
   prove is_chance_when(before.without_it.value(), whole, tree, miss, facts.events, facts.odds)
 }
 
@@ -229,7 +223,6 @@ proof fn branch_gives_its_weight(
 
   spec lead = events.lead_up(part.level)
   spec branch = fixed(tree, part.level, part.happens)
-  prove ([part] + lead)[1..] == lead
   lemmas.cases_of_a_first_part([part] + lead, tree, branch, odds)
   in_the_same_share(
     weight,
@@ -253,8 +246,6 @@ proof fn in_the_same_share(
 ) {
   require total > 0 and weight * (total * all) == unit * count and total * part == share * count
   claim weight * (share * all) == unit * part
-
-  prove total * (weight * (share * all)) == total * (unit * part)
 }
 
 proof fn mix_and_gap_give_both(
@@ -274,10 +265,6 @@ proof fn mix_and_gap_give_both(
   require odds.total.value() * mixed == odds.misses.value() * low + odds.happens.value() * high
   require mix * size == unit * mixed and gap * size == unit * (high - low)
   claim without_it * size == unit * low and with_it * size == unit * high
-
-  prove odds.total.value() * (without_it * size)
-    == odds.total.value() * (mix * size) - odds.happens.value() * (gap * size)
-  prove odds.total.value() * (without_it * size) == odds.total.value() * (unit * low)
 }
 
 proof fn slope_gives_both_weights(
@@ -317,7 +304,6 @@ proof fn slope_gives_both_weights(
     odds,
   )
   prove slope * all == whole * (high - low)
-  prove steeper * size == unit * (high - low)
   mix_and_gap_give_both(
     split.with_it.value(),
     split.without_it.value(),
