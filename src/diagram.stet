@@ -200,7 +200,7 @@ pub fn Diagram.opposite(edit self, id: Id, edit budget: Budget) -> Id {
 // This and `any_of` start with the lowest conditions, because putting a condition on top of another
 // is quick, and putting it underneath rebuilds the other.
 pub fn Diagram.all_of(edit self, ids: [Id], edit budget: Budget) -> Id {
-  require ids.all(id => id < @nodes.size)
+  proved require ids.all(id => id < @nodes.size)
   claim if succeeds {
     result < @nodes.size and every world: [Bool] {
       holds(@trees[result], world) == every id in ids { holds(@trees[id], world) }
@@ -212,7 +212,7 @@ pub fn Diagram.all_of(edit self, ids: [Id], edit budget: Budget) -> Id {
 
 // Does the same, but takes the conditions in the order that's given.
 pub fn Diagram.all_in_turn(edit self, ids: [Id], edit budget: Budget) -> Id {
-  require ids.all(id => id < @nodes.size)
+  proved require ids.all(id => id < @nodes.size)
   claim if succeeds {
     result < @nodes.size and every world: [Bool] {
       holds(@trees[result], world) == every id in ids { holds(@trees[id], world) }

@@ -78,6 +78,7 @@ pub fn given_each_fact(
   weight = scale.weigh(diagram, odds, root, edit budget).to_integer()
   slopes = slopes_of(diagram, odds, edit scale, root, edit budget)
   var splits = Map<Level, Split>()
+  splits.reserve(scale.levels.size)
   spec tree = diagram.trees[root]
   spec whole = scale.whole.value()
   for level in scale.levels {
@@ -98,20 +99,22 @@ pub fn given_each_fact(
     prove slope.value() * whole * cases(:leaf(true), odds, [])
       == whole * (whole * true_slope(tree, level, odds))
     first = facts.events.first(level)
-    var reached = copy weight
     spec flat = slope.value()
-    if first != level {
-      reached = splits[level - 1].without_it.to_integer()
-      slope = once_reached(slope, odds[first], odds[level], edit budget)
-      proof missing_reaches_the_next(splits[level - 1], tree, level, whole, facts)
+    spec var start = weight.value()
+    split = if first == level {
+      proof first_level_is_reached(start, tree, level, whole, facts)
+      Split.of(weight, slope, odds[level], edit budget)
     } else {
-      proof first_level_is_reached(weight.value(), tree, level, whole, facts)
+      reached = splits[level - 1].without_it.to_integer()
+      spec start = reached.value()
+      proof missing_reaches_the_next(splits[level - 1], tree, level, whole, facts)
+      slope = once_reached(slope, odds[first], odds[level], edit budget)
+      Split.of(reached, slope, odds[level], edit budget)
     }
 
-    split = Split.of(reached, slope, odds[level], edit budget)
     proof slope_gives_both_weights(
       split,
-      reached.value(),
+      start,
       flat,
       slope.value(),
       tree,
