@@ -36,6 +36,7 @@ write, 3 for impossible observations, and 4 for a model that's too large.
     channel(river, docks).          # A certain fact.
     0.1::storm.                     # An uncertain fact. 1/10 and 10% mean the same.
     0.97::holds(docks).
+    0.8::ebb; 0.2::high_tide.       # A choice: exactly one of these happens.
     flooded(river) :- storm.        # A rule. Rules can be recursive, and water can go in circles.
     flooded(To) :- flooded(From), channel(From, To), From != To, not holds(To).
     observe storm.                  # Or: observe not storm.
@@ -46,6 +47,32 @@ write, 3 for impossible observations, and 4 for a model that's too large.
 - Different uncertain facts are independent. To link two things, derive both from a shared fact.
 - A variable in a rule's head, or with `not` or `!=`, has to be in a plain condition too. Nothing
   may depend on itself through a `not`.
+
+## Choices
+
+A choice is two or more alternatives, separated by `;`, of which exactly one happens. Each is a fact
+with a chance and no variables, and the chances add up to exactly 1. This is from
+[another example](examples/town.chances):
+
+    90%::stage(low); 9%::stage(high); 1%::stage(extreme).
+
+- A choice is independent of other choices and facts. Written again, in any order or file, it's
+  still one event. But an alternative can't be written twice in its choice, or also as a fact by
+  itself, or also in a choice with other alternatives or chances.
+- Rules, queries, observations and typo warnings treat an alternative like any fact, and a rule can
+  make its atom hold too. One with a chance of 0 never happens, and one with 1 is certain.
+- `observe not stage(low).` leaves 90% for high and 10% for extreme. Ruling out all three stages is
+  impossible, and so is observing two, unless a rule can make one of them hold.
+- An explanation names at most one alternative of each choice, and never with `not`. So if a jammed
+  gate floods the town at two stages, that's two explanations. If it does so at every stage whose
+  chance isn't 0, that's one, with no stage in it.
+- A choice takes one place among the facts that matter most, with a line for each alternative that
+  the observations allow. Its gap is its highest answer minus its lowest.
+
+      1. one of these
+         with stage(extreme): 31.4% (157/500)
+         with stage(high): 2% (1/50)
+         with stage(low): 0% (0)
 
 ## Typos
 
@@ -80,8 +107,9 @@ Every chance is given the observations. The fraction is exact, and the percentag
 A model is refused if it takes more than 20 million steps. How long those take depends on the model
 and the machine: the slowest that were measured took 7 to 13 seconds and up to 1.7 GB. `--limit 100`
 allows 100 million, with time and memory to match. It's also refused if one answer depends on more
-than 10,000 uncertain facts. A refusal can take twice as long if it's for the observations, since
-they get a second try without the queries, in case they're impossible.
+than 10,000 uncertain facts, where a choice counts as one fewer than its alternatives that can
+happen. A refusal can take twice as long if it's for the observations, since they get a second try
+without the queries, in case they're impossible.
 
 The explanations and the facts that matter most use up steps too. If a model would fit without them,
 the refusal ends with "The chances alone fit: use --explanations 0 --facts 0." If not, it says where
@@ -91,6 +119,11 @@ Shape matters more than size. A tree of 1,000 tributaries takes a moment, while 
 about 12 by 12, or 5 by 5 if it flows both ways (6 by 6 if its places are numbered row by row). A
 sensor on each gate adds little. Each cause that's shared all along a river doubles the work, so 300
 districts fit with their gates spread over 10 power supplies, but not over 20.
+
+With choices, each of these takes about a second or less: 100 districts whose gates can break at
+four of five river stages, 5,000 gates in a row with three states each, and a wall that can break at
+each of 1,000 levels. The explanations are far more work if no stage is calm, so that each has its
+own ways to flood every district. Those 100 districts then only fit with `--explanations 0`.
 
 All the queries share one diagram, whose layout is a guess. So queries that are too large together
 may fit one at a time, and near the limit even the names of things can decide.
@@ -107,6 +140,9 @@ Proved:
   model refused as a mistake. That check refuses nothing else.
 - The solver only finds that the chances alone fit after it has worked them out, with the same steps.
 - An uncertain fact is decided once in each way that things can turn out, with its own chance.
+- Exactly one alternative of a choice happens in each way that things can turn out. Each happens
+  with its own chance, independently of other choices and facts. All that follows holds with
+  choices too.
 - An atom counts as holding just when its fact or one of its rules makes it, and a loop of rules
   proves nothing by itself. How often a rule is listed makes no difference to what holds.
 - Each answer, and the chance of the observations, is exactly the fraction from adding up all the
@@ -116,21 +152,27 @@ Proved:
   Those that the report names can't all be true.
 - Each explanation guarantees its query, has nothing to spare, is possible, comes once and has its
   exact chance. Every likelier one comes before it. Fewer than were asked for are listed only if
-  there are no more.
-- Each fact that matters has its exact chances with it and without it, comes once, and comes after
-  every fact with a wider gap. Fewer than were asked for are listed only if no other matters.
+  there are no more. It names at most one alternative of each choice, and never with `not`.
+- Each fact that matters has its exact chances with it and without it. Each choice that matters has
+  one line, with the exact chance, for each alternative that can happen. Both come once, and after
+  every fact or choice with a wider gap. Fewer than were asked for are listed only if no other
+  matters.
 - The percentage that's chosen for a chance is 0 or 100 only if the chance is 0 or 1. It's exact,
   or over 99.99% and says so, or marked as rounded and off by at most half of its fourth digit.
 
 Checked on every run, which would stop instead of giving a wrong answer:
 - That the divisions leave no remainder, that each fact that's needed has a place in the diagram,
   and that no loop through a `not` got past the check that refuses them.
+- That the chances of each choice that's needed add up to 1, and that the diagram asks about a
+  choice from its start.
 
 Only tested:
 - Reading a model and filling in its variables. That includes that a fact written twice is one
   fact, that a rule repeated with other variables is one rule, finding a query's instances, and
-  refusing a loop through a `not`. Random models, with every form of rule and with chances of up to
-  45 digits, are compared with a brute-force solver from end to end.
+  refusing a loop through a `not`. It also includes which alternatives make up a choice, that one
+  written twice is one event, and refusing the mistakes in a choice. Random models, with and without
+  choices, with every form of rule and with chances of up to 45 digits, are compared with a
+  brute-force solver from end to end.
 - That the observations that are named as impossible have none to spare, unless narrowing them down
   runs out of steps, when all are named. That a query can't turn that report into "too large", once
   the variables are filled in.
@@ -138,7 +180,7 @@ Only tested:
   changes no answer or exit code. The search for slips is compared with trying every pair.
 - That a refusal always says so if the chances alone fit, and otherwise gives their message.
 - That fractions are in their lowest terms, that a query that can't hold is answered with 0, and the
-  order of answers and ties.
+  order of answers, of ties and of a choice's lines.
 - Writing the report, including a percentage's digits, and the options, messages and exit codes.
 - That a run ends without a crash, and which models fit the limits. The proofs would allow any model
   to be refused as too large, even one whose observations are impossible. Time and memory were
