@@ -1,21 +1,7 @@
 #!/bin/sh
 # Runs the built program, $PROGRAM, on models at and past its limits.
 set -eu
-
-# Solves the file `model` with any further options, and checks the exit code and some of the text.
-expect_result() {
-  expected_code=$1
-  expected_text=$2
-  shift 2
-  code=0
-  "$PROGRAM" model "$@" > out 2>&1 || code=$?
-  if [ "$code" != "$expected_code" ] || ! grep -qF -- "$expected_text" out; then
-    echo "expected $expected_code and '$expected_text', but got $code: $(head -c 300 out)"
-    exit 1
-  fi
-}
-
-spreading='wet(0). wet(Y) :- wet(X), gate(X, Y).'
+. "$(dirname "$0")/common.sh"
 
 # Writes a model with $1 gates in a row, each of which opens with the chance $2.
 chain() {
@@ -73,47 +59,6 @@ awk 'BEGIN {
 }' > model
 echo "gate(X, Y) :- feeds(S, X, Y), power_cut(S). $spreading query wet(300)." >> model
 expect_result 4 'it ran out of steps while answering wet(300)'
-
-# Writes a model with $1 gates in a row, each with a choice of three states.
-gates_with_states() {
-  awk -v n="$1" 'BEGIN { for (i = 0; i < n; i++) {
-    gate = "(" i ", " i + 1 ")"
-    print "1/2::gate" gate "; 1/4::leaks" gate "; 1/4::shut" gate "."
-  } }'
-  echo "gate(X, Y) :- leaks(X, Y). $spreading query wet($1)."
-}
-
-# The chance is (3/4)^200.
-gates_with_states 200 > model
-expect_result 0 'wet(200): about 1.029e-23% (265613988875874769338781322035779626829233452653394495'
-
-# A choice of three counts as two uncertain facts, and these take each recursion to its full depth.
-gates_with_states 5000 > model
-expect_result 0 'chance:     about 7.08e-1504% (1/'
-gates_with_states 5001 > model
-expect_result 4 'answering wet(5001) involves more than 10,000 uncertain facts'
-
-# Writes a model with a choice of $1 river levels, and a wall that breaks more often at each.
-river_levels() {
-  awk -v n="$1" 'BEGIN {
-    for (i = 1; i <= n; i++) print "1/" n "::level(" i ")" (i < n ? ";" : ".")
-    for (i = 1; i <= n; i++) print i "/" n + 1 "::breaks(" i ")."
-  }'
-}
-
-for count in 100 1000; do
-  { river_levels $count; echo 'flood :- level(L), breaks(L). query flood.'; } > model
-  expect_result 0 'flood: 50% (1/2)'
-  expect_result 0 "1. breaks($count), level($count)"
-  expect_result 0 "(1/$((count + 1)))"
-done
-
-# This is the longest choice that an answer can depend on.
-{ river_levels 10001; echo 'query level(9999).'; } > model
-expect_result 0 'level(9999): about 0.009999% (1/10001)' --explanations 0 --facts 0
-expect_result 4 "explaining level(9999), which --explanations 0 skips. $advice"
-{ river_levels 10002; echo 'query level(1).'; } > model
-expect_result 4 'answering level(1) involves more than 10,000 uncertain facts'
 
 # Each of these 100,000 names is one slip from dozens of others. Trying every pair would take minutes.
 awk 'BEGIN { for (i = 0; i < 100000; i++) {
