@@ -17,6 +17,10 @@ None.
 10. A refusal says that the chances alone fit just when they do.
 11. Exactly one alternative of a choice happens, with its own chance, however often the choice is
     written or used. Rules 3, 4 and 6 hold with choices too.
+12. With `--set`, every answer is exact for the chances that I set, and for the rest as written.
+13. A setting is never silently ignored: it's used and has its line in the report, or the run fails.
+14. Without `--set`, every answer is the one for the model as it's written.
+15. A setting doesn't mend a mistake in the model.
 
 ## Other rules
 - An uncertain fact that's written twice is one event, and two different chances for it are a
@@ -50,6 +54,18 @@ None.
   through a `not`. The first such rule is reported, even if the model is too large as well.
 - A warning gives the line of the name itself, which may be below the start of its statement. A name
   counts wherever it's written, in a query or an observation too, and each time that its file is given.
+- An alternative can be set like any fact. The others in its choice stay as they're written, so
+  settings that leave the choice's total at anything but 1 can't be used.
+- A setting changes its fact or choice everywhere that it's written, in any file.
+- A setting may have spaces around `/` and before `%`, but not inside a number or a name. It has no
+  comment and no full stop.
+- A setting that can't be read, or is for a fact that's set already, is refused before the model is
+  read. Otherwise any mistake in the model comes first, with the message that it gets without
+  `--set`. Neither comes with typo warnings.
+- A loop through a `not` is a mistake even if a setting of 0 would break it. One that only arises
+  once a chance of 0 is raised is a wrong option, and the message names each setting that raises one.
+- Looking for such a loop in the model as it's written gets the same steps again. If they run out,
+  the model is still answered if it fits with the settings, and has no loop with them.
 - Alphabetical order is ASCII's: digits, then capitals, `_` and small letters.
 - A model needs at least one query or observation.
 - A line, and so a comment, ends with LF, CR LF or CR.
