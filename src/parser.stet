@@ -6,6 +6,7 @@ import ./model { Atom, Choice, Fact, Mistake, Model, Observation, Place, Query, 
 
 const word_bytes = ascii_set_where(c => c is 'a'..='z' | 'A'..='Z' | '0'..='9' | '_')
 const chance_bytes = ascii_set("0123456789./%")
+const number_bytes = ascii_set("0123456789.")
 
 const chance_needed = "each alternative of a choice needs a chance, as in 0.9::dry; 0.1::wet"
 
@@ -115,17 +116,42 @@ fn read_choice(
 
 fn read_chance(edit input: scan.Scanner) -> Fraction {
   written = input.eat_while(chance_bytes)
-  if written.size > big.max_decimal_digits {
+  check_length(written, input)
+  chance = fraction.parse(written)
+  if chance is some(known) and input.eat_token("::") { return at_most_one(known, written, input) }
+  fail input.error("expected a chance and \"::\", as in 0.02::, 1/50:: or 2%::")
+}
+
+fn check_length(chance: Str, input: scan.Scanner) {
+  if chance.size > big.max_decimal_digits {
     fail input.error("a chance can have at most {big.max_decimal_digits} characters")
   }
+}
 
-  chance = fraction.parse(written)
-  if chance is none or not input.eat_token("::") {
-    fail input.error("expected a chance and \"::\", as in 0.02::, 1/50:: or 2%::")
+fn at_most_one(take chance: Fraction, written: Str, input: scan.Scanner) -> Fraction {
+  if chance.compare(Fraction.of(1, 1)) <= 0 { return chance }
+  fail input.error("a chance can't be more than 1, but this one is {written}")
+}
+
+// Reads FACT=CHANCE. It can't have a comment, which could swallow a second setting.
+pub fn read_setting(text: Str) -> (Atom, Fraction) {
+  var input = scan.new(text), uncounted_names = List<Span>()
+  atom = read_atom(edit input, edit uncounted_names)
+  if not input.eat_token("=") {
+    fail input.error("expected \"=\" and a chance after the fact")
   }
 
-  if chance is some(known) and known.compare(Fraction.of(1, 1)) <= 0 { return known }
-  fail input.error("a chance can't be more than 1, but this one is {written}")
+  // Spaces can come between a chance's parts, but "1 0%" mustn't read as 10%.
+  var written = "{input.eat_word(number_bytes)}"
+  if input.eat_token("/") { written.add("/{input.eat_word(number_bytes)}") }
+  if input.eat_token("%") { written.add("%") }
+  check_length(written, input)
+  chance = fraction.parse(written)
+  if chance is some(known) and input.skip_to_token() is none {
+    return (atom, at_most_one(known, written, input))
+  }
+
+  fail input.error("expected just a chance after \"=\", as in 0.02, 1/50 or 2%")
 }
 
 fn read_rule(

@@ -101,3 +101,40 @@ test "damaged text is read or refused" (position: u16, new_byte: u8?) {
     () => mistake_in(text.utf8_lossy()),
   )
 }
+
+// Returns the setting written out again, or else what's wrong with it.
+fn setting(text: Str) -> Text {
+  (atom, chance) = read_setting(text) catch error { return error.message }
+  "{atom.text()} {chance.exact_text()}"
+}
+
+test "a setting is read, with any spaces around its parts" {
+  fact = each("link(a,2)", " link ( a , 2 ) ", "\tlink(a,\n2)")
+  chance = each("0.25", "25%", "2/8", " 0.250 ", " 25 % ", " 1 / 4 ")
+  expect setting("{fact}={chance}") == "link(a, 2) 1/4"
+}
+
+test "a setting is a fact, \"=\" and a chance, and nothing more" {
+  expect setting(each("", "=1", "Storm=1", "0.5::a=1", "# a=1")).starts_with("expected a name")
+  expect setting(each("a", "a 0.5", "a b=1", "a.=1", "a, b=1", "a :- b=1"))
+    == "expected \"=\" and a chance after the fact"
+  chance =
+    each("", "=1", "-1", "1/0", "1e-3", "0,5", "1 0%", "0. 5", "1/2%", "1.", "1 b=0", "1 # b=0")
+  expect setting("a={chance}") == "expected just a chance after \"=\", as in 0.02, 1/50 or 2%"
+}
+
+test "a setting's chance has the limits of one in a model" {
+  expect setting("a=101%") == "a chance can't be more than 1, but this one is 101%"
+  expect setting("a=0.{"0".repeat(4998)}") == "a 0"
+  expect setting("a=0.{"0".repeat(4999)}") == "a chance can have at most 5000 characters"
+}
+
+test "a setting takes just the chances that a model does" (picks: [u8; 5], size: u8) {
+  chance = picks[..size % 6].map(pick => ["0", "1", "5", ".", "/", "%"][pick % 6]).join("")
+  model = parsed("{chance}::a.") catch _ {
+    expect read_setting("a={chance}") fails scan.ParseError { .. }
+    return
+  }
+
+  expect read_setting("a={chance}") == (model.facts[0].atom, model.facts[0].chance)
+}
