@@ -5,6 +5,7 @@ import cli
 import io
 import ./checks
 import ./model { Mistake, Model }
+import ./overrides { Unusable }
 import ./parser
 import ./report
 import ./solve { Impossible, Settings, TooLarge }
@@ -20,20 +21,23 @@ data Options {
   explanations: Size = 3,       // list the N leading explanations of each answer
   facts: Size = 3,              // list the N facts that matter most to each answer
   limit: Millions = 20,         // refuse a model that takes more than N million steps
+  set: List<cli.AnyText>,       // give a fact another chance for this run, as in 'storm=0.5%'
 }
 
 Options is cli.Cli {
   files as "FILE",
   explanations as "-e --explanations N",
   facts as "-f --facts N",
-  limit as "--limit N"
+  limit as "--limit N",
+  set as "--set FACT=CHANCE"
 }
 
-table Exit   | code: u8 {
-  mistake    | 1
-  io_failed  | 2
-  impossible | 3
-  too_large  | 4
+table Exit     | code: u8 {
+  mistake      | 1
+  io_failed    | 2
+  wrong_option | 2
+  impossible   | 3
+  too_large    | 4
 }
 
 data NothingAsked {}
@@ -46,6 +50,7 @@ fn read_part(edit written: Model, path: Path?, source: Str) {
 }
 
 fn run(options: Options) {
+  overridden = overrides.read(options.set.map(setting => setting.text()))
   var written = Model {}
   if options.files.is_empty() { read_part(edit written, none, "-") }
   for file in options.files { read_part(edit written, file.path(), file.text()) }
@@ -57,7 +62,7 @@ fn run(options: Options) {
     facts: options.facts,
   }
 
-  checked = checks.check(written)
+  (checked, changes) = overrides.apply(overridden, checks.check(written))
   solution = solve.solve(checked, settings) catch failure {
     // The solver finds some mistakes too, and a mistake gets no message but its own.
     if failure is not Mistake(_) { warn_of_typos(checked.model) }
@@ -65,7 +70,7 @@ fn run(options: Options) {
   }
 
   warn_of_typos(checked.model)
-  text = report.solution_text(solution)
+  text = report.solution_text(changes, solution)
   io.with_stdout(add => add(text))
 }
 
@@ -85,6 +90,7 @@ fn main() -> u8 {
     return match failure {
       io.Error(error) => stop(:io_failed, error.unquoted())
       Mistake(mistake) => stop(:mistake, mistake.text())
+      Unusable(unusable) => stop(:wrong_option, report.unusable_text(unusable))
       NothingAsked(_) => stop(:mistake, "the model asks nothing: add a line like \"query flood.\"")
       Impossible(impossible) => stop(:impossible, report.impossible_text(impossible))
       TooLarge(too_large) => stop(:too_large, report.too_large_text(too_large))

@@ -492,3 +492,200 @@ test "a basin of 100 districts and five stages is answered in full" with scenari
       == CommandResult { stdout: stages_report.utf8_lossy() }
   })
 }
+
+const docks = """
+  10%::storm.
+  5%::mains_cut.
+  20%::generator_fails.
+  2%::jammed(north_gate).
+  0::jammed(spare_gate).
+  channel(river, docks, north_gate).
+  channel(river, docks, spare_gate).
+  jammed(north_gate) :- mains_cut, generator_fails.
+  flooded(river) :- storm.
+  flooded(To) :- flooded(From), channel(From, To, Gate), jammed(Gate).
+  query flooded(docks).
+  """
+
+fn with_docks(scene: fn()) {
+  scenarios.run(main, autostart: false, files: [("basin", docks)], scene)
+}
+
+test "a setting gives a fact another chance, and the report starts by saying so" with scenarios {
+  with_town(() => {
+    expect run_command("town --set 'jammed(gate)=0.5%'") == CommandResult {
+      stdout: """
+        Set: jammed(gate) to 0.5% (1/200), from 2% (1/50)
+
+        flood: 0.3485% (697/200000)
+          Leading explanations
+            1. stage(extreme), wall_breaks
+               chance:     0.3% (3/1000)
+            2. jammed(gate), stage(high)
+               chance:     0.045% (9/20000)
+            3. jammed(gate), stage(extreme)
+               chance:     0.005% (1/20000)
+          Facts that matter most
+            1. one of these
+               with stage(extreme): 30.35% (607/2000)
+               with stage(high): 0.5% (1/200)
+               with stage(low): 0% (0)
+            2. jammed(gate)
+               with it:    10% (1/10)
+               without it: 0.3% (3/1000)
+            3. wall_breaks
+               with it:    1.045% (209/20000)
+               without it: 0.05% (1/2000)
+
+        """,
+    }
+  })
+}
+
+test "the observations use the new chances, and a setting that changes nothing has its line"
+    with scenarios {
+  with_docks(() => {
+    expect run_command(
+      "basin - --set storm=0.1 --set generator_fails=1/20 -e 1 -f 1",
+      input: "observe flooded(docks).\nquery mains_cut.\n",
+    )
+      == CommandResult {
+        stdout: """
+          Set: storm to 10% (1/10), from 10% (1/10)
+          Set: generator_fails to 5% (1/20), from 20% (1/5)
+
+          Given: flooded(docks)
+            The chance of observing that was 0.2245% (449/200000)
+
+          flooded(docks): 100% (1)
+            Leading explanations
+              1. jammed(north_gate), storm
+                 chance:     about 89.09% (400/449)
+
+          mains_cut: about 15.37% (69/449)
+            Leading explanations
+              1. mains_cut
+                 chance:     about 15.37% (69/449)
+            Facts that matter most
+              1. mains_cut
+                 with it:    100% (1)
+                 without it: 0% (0)
+
+          """,
+      }
+  })
+}
+
+test "a rule still makes an atom hold if its fact is set to 0" with scenarios {
+  with_docks(() => {
+    expect run_command("basin --set 'jammed(north_gate)=0' -f 1") == CommandResult {
+      stdout: """
+        Set: jammed(north_gate) to 0% (0), from 2% (1/50)
+
+        flooded(docks): 0.1% (1/1000)
+          Leading explanations
+            1. generator_fails, mains_cut, storm
+               chance:     0.1% (1/1000)
+          Facts that matter most
+            1. mains_cut
+               with it:    2% (1/50)
+               without it: 0% (0)
+
+        """,
+    }
+  })
+}
+
+test "a certain fact can be set, and so can one that never happens" with scenarios {
+  with_docks(() => {
+    expect run_command(
+      "basin --set ' channel( river,docks , spare_gate ) = 1/4' --set 'jammed(spare_gate)=100%' -f 1"
+    )
+      == CommandResult {
+        stdout: """
+          Set: channel(river, docks, spare_gate) to 25% (1/4), from 100% (1)
+          Set: jammed(spare_gate) to 100% (1), from 0% (0)
+
+          flooded(docks): about 2.724% (5447/200000)
+            Leading explanations
+              1. channel(river, docks, spare_gate), storm
+                 chance:     2.5% (1/40)
+              2. jammed(north_gate), storm
+                 chance:     0.2% (1/500)
+              3. generator_fails, mains_cut, storm
+                 chance:     0.1% (1/1000)
+            Facts that matter most
+              1. storm
+                 with it:    about 27.24% (5447/20000)
+                 without it: 0% (0)
+
+          """,
+      }
+  })
+}
+
+test "a setting can make the observations impossible, or possible" with scenarios {
+  with_docks(() => {
+    expect run_command("basin - --set storm=0", input: "observe flooded(docks).\n")
+      == refusal(3, "this observation is impossible:\n  -:1: observe flooded(docks).")
+    expect run_command("--set a=0.1", input: "0::a. observe a.").stdout == """
+      Set: a to 10% (1/10), from 0% (0)
+
+      Given: a
+        The chance of observing that was 10% (1/10)
+
+      """
+  })
+}
+
+test "a fact is set wherever it's written, and even if no query depends on it" with scenarios {
+  with_tool(() => {
+    expect run_command(
+      "pumps - pumps -e 0 -f 0 --set unused=0 --set power_cut=0",
+      input: "1/10::power_cut. unused.",
+    ).stdout == """
+      Set: unused to 0% (0), from 100% (1)
+      Set: power_cut to 0% (0), from 10% (1/10)
+
+      flood: 6% (3/50)
+
+      """
+  })
+}
+
+test "a setting that can't be used is named, with the reason" with scenarios {
+  (setting, reason) = each(
+    ("storm=1.5", "a chance can't be more than 1, but this one is 1.5"),
+    ("storm", "expected \"=\" and a chance after the fact"),
+    ("storm=0,mains_cut=0", "expected just a chance after \"=\", as in 0.02, 1/50 or 2%"),
+    ("", "expected a name that starts with a small letter, as in open(gate1)"),
+    ("-storm=1", "expected a name that starts with a small letter, as in open(gate1)"),
+    ("jammed(Gate)=0", "a fact can't have a variable, but Gate is one"),
+    ("jammed(_)=0", "a fact can't have a variable, but _ is one"),
+    ("flooded(river)=1", "the model doesn't state flooded(river) as a fact"),
+    ("jammed( docks )=0", "the model doesn't state jammed(docks) as a fact"),
+    ("jammed=0", "the model doesn't state jammed as a fact"),
+  )
+  with_docks(() => {
+    expect run_command("basin --set generator_fails=0 --set '{setting}'")
+      == refusal(2, "--set '{setting}': {reason}")
+  })
+}
+
+test "a fact can't be set twice, even to the same chance" with scenarios {
+  again = each("wall_breaks=0.1", "wall_breaks=10%", " wall_breaks = 1")
+  with_town(() => {
+    expect run_command("town --set wall_breaks=10% --set 'jammed(gate)=0' --set '{again}'")
+      == refusal(2, "--set 'wall_breaks=10%' --set '{again}': wall_breaks is set twice")
+  })
+}
+
+test "a setting doesn't count as writing a name" with scenarios {
+  with_tool(() => {
+    expect run_command("-e 0 -f 0 --set pmup=0", input: "0.1::pump. pmup. query pump.")
+      == CommandResult {
+        stdout: "Set: pmup to 0% (0), from 100% (1)\n\npump: 10% (1/10)\n",
+        stderr: warning("-:1", "pmup", "pump"),
+      }
+  })
+}

@@ -1,10 +1,12 @@
 // Puts the solver's results into words.
 import ./diagram
 import ./fraction { Fraction }
+import ./overrides { Change, Unusable }
 import ./solve { Answer, Impossible, Solution, TooLarge }
 
-pub fn solution_text(solution: Solution) -> Text {
+pub fn solution_text(changes: [Change], solution: Solution) -> Text {
   var sections = List<Text>()
+  if not changes.is_empty() { sections.push(changes.map(change => change_text(change)).join("")) }
   if not solution.observations.is_empty() {
     observed = solution.observations.map(seen => seen.text()).join(", ")
     sections.push(
@@ -15,6 +17,10 @@ pub fn solution_text(solution: Solution) -> Text {
   for answer in solution.answers { sections.push(answer_text(answer)) }
 
   sections.join("\n")
+}
+
+fn change_text(change: Change) -> Text {
+  "Set: {change.fact.text()} to {chance_text(change.after)}, from {chance_text(change.before)}\n"
 }
 
 fn answer_text(answer: Answer) -> Text {
@@ -47,6 +53,10 @@ fn answer_text(answer: Answer) -> Text {
 
 // The percentage goes first, since the fraction can run to many lines.
 fn chance_text(chance: Fraction) -> Text { "{chance.percent_text()} ({chance.exact_text()})" }
+
+pub fn unusable_text(unusable: Unusable) -> Text {
+  "{unusable.settings.map(typed => "--set '{typed}'").join(" ")}: {unusable.reason}"
+}
 
 pub fn impossible_text(impossible: Impossible) -> Text {
   lines = impossible.observations.map(seen => "\n  {seen.place.text()}: observe {seen.text()}.")

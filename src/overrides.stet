@@ -1,0 +1,77 @@
+// Gives facts other chances for one run. Each override is what a user calls a setting: one --set.
+import ./checks { Checked }
+import ./fraction { Fraction }
+import ./model { Atom, Fact, Model }
+import ./parser
+
+// `typed` is the whole setting, as it was given.
+pub data Override { typed: Text, chance: Fraction }
+
+// By fact, in the order in which they were given.
+pub type Overrides = Map<Atom, Override>
+
+// These settings, as they were typed, can't be used.
+pub data Unusable { settings: List<Text>, reason: Text }
+
+// What an override does to the model.
+pub data Change { fact: Atom, before: Fraction, after: Fraction }
+
+pub fn read(settings: [Text]) -> Overrides {
+  var overrides = Overrides()
+  for typed in settings {
+    (fact, chance) = parser.read_setting(typed) catch error {
+      fail Unusable { settings: [typed], reason: error.message }
+    }
+
+    if fact.terms.first_where(term => term is not :constant(_)) is some(variable) {
+      fail Unusable {
+        settings: [typed],
+        reason: "a fact can't have a variable, but {variable.text()} is one",
+      }
+    }
+
+    if overrides.get(fact) is some(earlier) {
+      fail Unusable { settings: [earlier.typed, typed], reason: "{fact.text()} is set twice" }
+    }
+
+    overrides[fact] = Override { typed, chance }
+  }
+
+  overrides
+}
+
+// Returns the model as if the chances had been edited in it, and what each override changed.
+pub fn apply(overrides: Overrides, take written: Checked) -> (Checked, List<Change>) {
+  if overrides.is_empty() { return (written, []) }
+
+  changes = changes_to(written.model, overrides)
+  var model = copy written.model
+  set_chances(edit model.facts, overrides)
+  (checks.check(model) catch _ { panic("new chances make no mistake") }, changes)
+}
+
+fn changes_to(model: Model, overrides: Overrides) -> List<Change> {
+  var stated = Map<Atom, Fraction>()
+  for fact in model.facts {
+    if overrides.has(fact.atom) { stated[fact.atom] = fact.chance }
+  }
+
+  var changes = List<Change>()
+  for fact, override in overrides {
+    before = stated.get(fact) else fail Unusable {
+      settings: [override.typed],
+      reason: "the model doesn't state {fact.text()} as a fact",
+    }
+
+    changes.push(Change { fact, before, after: override.chance })
+  }
+
+  changes
+}
+
+// A fact can be written many times, and each of them gets the new chance.
+fn set_chances(edit facts: List<Fact>, overrides: Overrides) {
+  for edit fact in facts {
+    if overrides.get(fact.atom) is some(override) { fact.chance = override.chance }
+  }
+}
