@@ -43,8 +43,8 @@ fn check_facts(facts: [Fact]) {
 }
 
 fn check_choice(choice: Choice) {
-  var places = Map<Atom, Place>(), total = Fraction.of(0, 1)
-  for Fact { atom, chance, place } in choice.alternatives {
+  var places = Map<Atom, Place>()
+  for Fact { atom, place, .. } in choice.alternatives {
     check_has_no_variable("an alternative", atom, place)
     if places.get(atom) is some(earlier) {
       fail Mistake {
@@ -54,9 +54,9 @@ fn check_choice(choice: Choice) {
     }
 
     places[atom] = place
-    total = total.add(chance)
   }
 
+  total = choice.total()
   if not total.is_one() {
     fail Mistake {
       place: choice.place,

@@ -662,9 +662,9 @@ test "a setting that can't be used is named, with the reason" with scenarios {
     ("-storm=1", "expected a name that starts with a small letter, as in open(gate1)"),
     ("jammed(Gate)=0", "a fact can't have a variable, but Gate is one"),
     ("jammed(_)=0", "a fact can't have a variable, but _ is one"),
-    ("flooded(river)=1", "the model doesn't state flooded(river) as a fact"),
-    ("jammed( docks )=0", "the model doesn't state jammed(docks) as a fact"),
-    ("jammed=0", "the model doesn't state jammed as a fact"),
+    ("flooded(river)=1", "the model doesn't state flooded(river) as a fact or an alternative"),
+    ("jammed( docks )=0", "the model doesn't state jammed(docks) as a fact or an alternative"),
+    ("jammed=0", "the model doesn't state jammed as a fact or an alternative"),
   )
   with_docks(() => {
     expect run_command("basin --set generator_fails=0 --set '{setting}'")
@@ -687,5 +687,48 @@ test "a setting doesn't count as writing a name" with scenarios {
         stdout: "Set: pmup to 0% (0), from 100% (1)\n\npump: 10% (1/10)\n",
         stderr: warning("-:1", "pmup", "pump"),
       }
+  })
+}
+
+test "alternatives can be set together, and the rest of their choice stays as it is"
+    with scenarios {
+  again = "1/100::stage(extreme); 0.9::stage(low); 9%::stage(high)."
+  edited = town.utf8_lossy().replace("90%", "80%").replace("9%", "19%")
+  with_town(() => {
+    expect run_command("town - --set 'stage(high)=19%' --set 'stage(low)=0.8'", input: again)
+      == CommandResult {
+        stdout: "Set: stage(high) to 19% (19/100), from 9% (9/100)\n"
+          + "Set: stage(low) to 80% (4/5), from 90% (9/10)\n\n"
+          + run_command("", input: edited).stdout,
+      }
+
+    expect run_command("town --set 'stage(high)=0.09'").stdout
+      == "Set: stage(high) to 9% (9/100), from 9% (9/100)\n\n" + run_command("town").stdout
+  })
+}
+
+test "a setting can settle a choice, or open up one that's settled" with scenarios {
+  model = "1::a; 0::b; 0::c. both :- a, b. query b. query both."
+  with_tool(() => {
+    expect run_command("-e 0 -f 0 --set a=1/3 --set b=2/3", input: model).stdout
+      .ends_with("\n\nb: about 66.67% (2/3)\n\nboth: 0% (0)\n")
+    expect run_command("--set a=0 --set b=1", input: "0.5::a; 0.5::b. query b.").stdout
+      .ends_with("\n\nb: 100% (1)\n")
+  })
+}
+
+test "settings that leave a choice's total at anything but 1 can't be used" with scenarios {
+  (settings, total) = each(
+    ("--set 'stage(high)=20%'", "111/100"),
+    ("--set 'stage(low)=0'", "1/10"),
+    ("--set 'stage(low)=1'", "11/10"),
+    ("--set 'stage(low)=0.5' --set 'stage(high)=0.5'", "101/100"),
+  )
+  with_town(() => {
+    expect run_command("town --set wall_breaks=0 {settings}") == refusal(
+      2,
+      "{settings}: the chances of the choice at town:1 would add up to {total}, and not to 1. "
+        + "Set its alternatives so that they do",
+    )
   })
 }

@@ -40,6 +40,13 @@ pub data Fact { atom: Atom, chance: Fraction, place: Place }
 // Exactly one of the alternatives happens. Each has the place where it's written itself.
 pub data Choice { alternatives: List<Fact>, place: Place }
 
+// Adds up the alternatives' chances.
+pub fn Choice.total(self) -> Fraction {
+  var total = Fraction.of(0, 1)
+  for fact in @alternatives { total = total.add(fact.chance) }
+  total
+}
+
 // The head holds if all that's `needed` does, nothing that's `denied` does, and the two terms of
 // each `distinct` pair differ.
 pub data Rule {

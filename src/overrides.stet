@@ -1,7 +1,7 @@
 // Gives facts other chances for one run. Each override is what a user calls a setting: one --set.
 import ./checks { Checked }
 import ./fraction { Fraction }
-import ./model { Atom, Fact, Model }
+import ./model { Atom, Choice, Fact, Model }
 import ./parser
 
 // `typed` is the whole setting, as it was given.
@@ -47,12 +47,17 @@ pub fn apply(overrides: Overrides, take written: Checked) -> (Checked, List<Chan
   changes = changes_to(written.model, overrides)
   var model = copy written.model
   set_chances(edit model.facts, overrides)
+  for edit choice in model.choices {
+    set_chances(edit choice.alternatives, overrides)
+    check_total(choice, overrides)
+  }
+
   (checks.check(model) catch _ { panic("new chances make no mistake") }, changes)
 }
 
 fn changes_to(model: Model, overrides: Overrides) -> List<Change> {
   var stated = Map<Atom, Fraction>()
-  for fact in model.facts {
+  for fact in model.facts + model.choices.flat_map(choice => choice.alternatives) {
     if overrides.has(fact.atom) { stated[fact.atom] = fact.chance }
   }
 
@@ -60,7 +65,7 @@ fn changes_to(model: Model, overrides: Overrides) -> List<Change> {
   for fact, override in overrides {
     before = stated.get(fact) else fail Unusable {
       settings: [override.typed],
-      reason: "the model doesn't state {fact.text()} as a fact",
+      reason: "the model doesn't state {fact.text()} as a fact or an alternative",
     }
 
     changes.push(Change { fact, before, after: override.chance })
@@ -69,9 +74,23 @@ fn changes_to(model: Model, overrides: Overrides) -> List<Change> {
   changes
 }
 
-// A fact can be written many times, and each of them gets the new chance.
+// A fact or a choice can be written many times, and each of them gets the new chance.
 fn set_chances(edit facts: List<Fact>, overrides: Overrides) {
   for edit fact in facts {
     if overrides.get(fact.atom) is some(override) { fact.chance = override.chance }
+  }
+}
+
+// The other alternatives stay as they're written, so the overrides have to balance each other.
+fn check_total(choice: Choice, overrides: Overrides) {
+  settings = choice.alternatives.filter_map(fact => overrides.get(fact.atom)?.typed)
+  if settings.is_empty() { return }
+
+  total = choice.total()
+  if total.is_one() { return }
+  fail Unusable {
+    settings,
+    reason: "the chances of the choice at {choice.place.text()} would add up to "
+      + "{total.reduced().exact_text()}, and not to 1. Set its alternatives so that they do",
   }
 }
