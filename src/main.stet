@@ -62,8 +62,12 @@ fn run(options: Options) {
     facts: options.facts,
   }
 
-  (checked, changes) = overrides.apply(overridden, checks.check(written))
+  (checked, changes) = overrides.apply(overridden, checks.check(written), settings.steps)
   solution = solve.solve(checked, settings) catch failure {
+    if failure is Mistake(mistake) and overrides.blame(changes, mistake) is some(unusable) {
+      fail unusable
+    }
+
     // The solver finds some mistakes too, and a mistake gets no message but its own.
     if failure is not Mistake(_) { warn_of_typos(checked.model) }
     fail failure

@@ -732,3 +732,52 @@ test "settings that leave a choice's total at anything but 1 can't be used" with
     )
   })
 }
+
+test "a setting doesn't mend or hide a mistake in the model" with scenarios {
+  model = each(
+    "0.5::a. 0.2::a.",
+    "0.5::a; 0.9::b.",
+    "0.5::a. 0.5::a; 0.5::b.",
+    "0.5::a; 0.5::b. 0.1::a; 0.9::b.",
+    "0.5::a. b :- c.",
+    "0.5::a. c(x). b :- a, c(X).",
+    "0.5::a. b :- a, not b.",
+    "0.5::a; 0.5::b. c :- a, not c.",
+    "0::a. c(x). b :- a, c(X), not b.",
+    "0::a. b :- a, not b. c :- not c.",
+  )
+  settings = each("--set a=0", "--set a=0.1", "--set a=0 --set b=1", "--set unstated=1")
+  with_tool(() => {
+    mistake = run_command("", input: "{model} query a.")
+    expect mistake.exit_code == 1
+    expect run_command(settings, input: "{model} query a.") == mistake
+  })
+}
+
+test "a setting can't be used if it makes a loop through \"not\"" with scenarios {
+  model = "0::a. 0.5::c. 0::d. 0::e. pump. pump. pmup.\nb :- a, c, not b. query b."
+  with_tool(() => {
+    expect run_command("--set d=1 --set c=1", input: model).exit_code == 0
+    expect run_command("--set a=0.5 --set c=1 --set d=1 --set e=0", input: model) == refusal(
+      2,
+      "--set 'a=0.5' --set 'd=1': that would make a mistake at -:2: "
+        + "b depends on itself through \"not b\"",
+    )
+  })
+}
+
+test "a setting can make a model fit, or make it too large" with scenarios {
+  digits = List.filled_by(10, digit => "d({digit}).").join(" ")
+  model = """
+    {digits} 0.5::calm. query d(1).
+    ready(A) :- storm, d(A), not calm.
+    n(A, B, C, D, E) :- ready(A), ready(B), ready(C), ready(D), ready(E).
+    """
+  with_tool(() => {
+    too_large = run_command("--limit 1", input: "0.1::storm. {model}")
+    expect too_large.exit_code == 4
+    expect run_command("--limit 1 --set storm=0.1", input: "0::storm. {model}") == too_large
+    expect run_command("--limit 1 --set storm=0", input: "0.1::storm. {model}")
+      == CommandResult { stdout: "Set: storm to 0% (0), from 10% (1/10)\n\nd(1): 100% (1)\n" }
+  })
+}

@@ -1,7 +1,9 @@
 // Gives facts other chances for one run. Each override is what a user calls a setting: one --set.
+import ./budget { Budget, OutOfSteps, Steps }
 import ./checks { Checked }
 import ./fraction { Fraction }
-import ./model { Atom, Choice, Fact, Model }
+import ./ground
+import ./model { Atom, Choice, Fact, Mistake, Model }
 import ./parser
 
 // `typed` is the whole setting, as it was given.
@@ -14,7 +16,7 @@ pub type Overrides = Map<Atom, Override>
 pub data Unusable { settings: List<Text>, reason: Text }
 
 // What an override does to the model.
-pub data Change { fact: Atom, before: Fraction, after: Fraction }
+pub data Change { typed: Text, fact: Atom, before: Fraction, after: Fraction }
 
 pub fn read(settings: [Text]) -> Overrides {
   var overrides = Overrides()
@@ -41,9 +43,10 @@ pub fn read(settings: [Text]) -> Overrides {
 }
 
 // Returns the model as if the chances had been edited in it, and what each override changed.
-pub fn apply(overrides: Overrides, take written: Checked) -> (Checked, List<Change>) {
+pub fn apply(overrides: Overrides, take written: Checked, steps: Steps) -> (Checked, List<Change>) {
   if overrides.is_empty() { return (written, []) }
 
+  check_rules(written, steps)
   changes = changes_to(written.model, overrides)
   var model = copy written.model
   set_chances(edit model.facts, overrides)
@@ -53,6 +56,30 @@ pub fn apply(overrides: Overrides, take written: Checked) -> (Checked, List<Chan
   }
 
   (checks.check(model) catch _ { panic("new chances make no mistake") }, changes)
+}
+
+// The solver only finds a loop through "not" among the facts that can happen, so a chance of 0
+// could hide one from it. This finds the mistakes that it would in the model as it's written.
+fn check_rules(written: Checked, steps: Steps) {
+  if written.model.rules.any(rule => not rule.denied.is_empty()) {
+    var budget = Budget(steps)
+
+    // Being too large isn't a mistake, and the new chances may fit.
+    _ = ground.ground(written, edit budget) catch OutOfSteps(_) {}
+  }
+
+  checks.check_lone_variables(written.model.rules)
+}
+
+// Given a mistake that the solver found with the new chances, returns the settings to blame, if
+// any. Only one that lets a fact happen can make a new loop.
+pub fn blame(changes: [Change], mistake: Mistake) -> Unusable? {
+  raised = changes.filter(change => change.before.is_zero() and not change.after.is_zero())
+  if raised.is_empty() { return none }
+  Unusable {
+    settings: raised.map(change => change.typed),
+    reason: "that would make a mistake at {mistake.text()}",
+  }
 }
 
 fn changes_to(model: Model, overrides: Overrides) -> List<Change> {
@@ -68,7 +95,7 @@ fn changes_to(model: Model, overrides: Overrides) -> List<Change> {
       reason: "the model doesn't state {fact.text()} as a fact or an alternative",
     }
 
-    changes.push(Change { fact, before, after: override.chance })
+    changes.push(Change { typed: override.typed, fact, before, after: override.chance })
   }
 
   changes
