@@ -1,5 +1,6 @@
 // These tests run the real main on a simulated machine.
 import server/scenarios { CommandResult, run_command }
+import ./samples { Numbers, Sample }
 
 const pumps = """
   0.1::power_cut. 0.2::broken(a). 0.3::broken(b).
@@ -779,5 +780,36 @@ test "a setting can make a model fit, or make it too large" with scenarios {
     expect run_command("--limit 1 --set storm=0.1", input: "0::storm. {model}") == too_large
     expect run_command("--limit 1 --set storm=0", input: "0.1::storm. {model}")
       == CommandResult { stdout: "Set: storm to 0% (0), from 10% (1/10)\n\nd(1): 100% (1)\n" }
+  })
+}
+
+test "settings give the report of a copy that's edited, unless there's a loop through \"not\"" (
+  seed: u64,
+  has_choices: Bool,
+  numbers: Numbers,
+) with scenarios {
+  set_time_limit(120s)
+  written = if has_choices {
+    Sample.with_choices(seed, numbers)
+  } else {
+    Sample.unchecked(seed, numbers)
+  }
+
+  (edited, settings) = written.with_other_chances(seed, numbers)
+  with_tool(() => {
+    found = run_command(settings.map(each => "--set '{each}'").join(" "), input: written.text())
+    expected = run_command("", input: edited.text())
+    if written.has_denial_loop() {
+      expect found.exit_code == 1 and found == run_command("", input: written.text())
+    } else if edited.has_denial_loop() {
+      expect found.exit_code == 2 and found.stdout == ""
+      expect found.stderr.ends_with(expected.stderr.trim_prefix("chances:"))
+    } else if expected.exit_code != 0 or settings.is_empty() {
+      expect found == expected
+    } else {
+      (lines, rest) = found.stdout.cut_text("\n\n")
+      expect lines.lines().size == settings.size and rest == expected.stdout
+      expect found.exit_code == 0 and found.stderr == expected.stderr
+    }
   })
 }

@@ -193,6 +193,31 @@ pub fn Sample.with_choices(seed: u64, numbers: Numbers = :short) -> Sample {
   sample.without_denial_loops()
 }
 
+// Returns the sample with other chances for some of its facts and alternatives, and the settings
+// that ask for them.
+pub fn Sample.with_other_chances(self, seed: u64, numbers: Numbers) -> (Sample, List<Text>) {
+  var sample = copy self, rng = random.new(seed ^ 1), changed = List<Fact>()
+  for edit fact in sample.facts {
+    if not fact.happens.is_zero() and rng.below(2) == 0 { continue }
+    (fact.happens, fact.total) = random_chance(edit rng, numbers)
+    if rng.below(4) == 0 { fact.happens = Nat.zero() }
+    changed.push(fact)
+  }
+
+  // One alternative takes over all of its neighbor's share, or they swap.
+  for edit choice in sample.choices {
+    if rng.below(4) == 0 { continue }
+    at = rng.below(choice.size - 1)
+    (first, second) = (copy choice[at].happens, copy choice[at + 1].happens)
+    (choice[at].happens, choice[at + 1].happens) =
+      pick(edit rng, [(first.add(second), Nat.zero()), (second, first)])
+    changed.extend(choice[at..at + 2])
+  }
+
+  rng.shuffle(edit changed)
+  (sample, changed.map(fact => "{fact.atom.text()}={fact.happens}/{fact.total}"))
+}
+
 fn Sample.all_facts(self) -> List<Fact> { @facts + @choices.flat_map(choice => choice) }
 
 fn ground_atoms() -> List<Atom> {

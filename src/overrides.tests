@@ -1,0 +1,45 @@
+import ./helpers
+import ./samples { Numbers, Sample, cases_where, observed_cases, ratio_text }
+import ./solve { Impossible, Settings }
+
+test "with settings, every chance is the sum over all the ways that things can then turn out" (
+  seed: u64,
+  numbers: Numbers,
+) {
+  set_time_limit(120s)
+  written = Sample.with_choices(seed, numbers)
+  (edited, settings) = written.with_other_chances(seed, numbers)
+  if edited.has_denial_loop() { return }
+
+  // Each fact and choice is written twice.
+  text = "{written.text()}\n{written.text()}"
+  (checked, changes) = apply(read(settings), helpers.checked(text), 1_000_000)
+  expect changes.map(change => change.typed) == settings
+
+  worlds = edited.worlds()
+  observed = observed_cases(worlds, _ => true)
+  asked = Settings { steps: 1_000_000, explanations: 0, facts: 0 }
+  solution = solve.solve(checked, asked) catch Impossible(_) {
+    expect observed.is_zero()
+    return
+  }
+
+  expect solution.answers.map(answer => answer.name) == edited.answer_names(worlds)
+  expect solution.observed_chance.exact_text()
+    == ratio_text(observed, cases_where(worlds, _ => true))
+  for answer in solution.answers {
+    holding = observed_cases(worlds, world => world.holding.has(answer.name))
+    expect answer.chance.exact_text() == ratio_text(holding, observed)
+  }
+}
+
+test "the samples' settings sometimes break a loop through \"not\", and sometimes make one" {
+  set_time_limit(120s)
+  loops = List.filled_by(300, seed => {
+    written = Sample.unchecked(u64(seed))
+    (written.has_denial_loop(), written.with_other_chances(u64(seed), :short).0.has_denial_loop())
+  })
+
+  expect loops.count(each => each == (true, false)) >= 10
+  expect loops.has((false, true))
+}

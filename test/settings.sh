@@ -1,0 +1,21 @@
+#!/bin/sh
+# Runs the built program, $PROGRAM, on the largest models with a setting for every chance.
+set -euf
+. "$(dirname "$0")/common.sh"
+
+# No gate opens as it's written, and 10,000 are the most that one answer can depend on.
+awk 'BEGIN { for (i = 0; i < 10000; i++) print "0::gate(" i ", " i + 1 ")." }' > model
+echo "$spreading dry :- not wet(10000). query wet(10000)." >> model
+settings=$(awk 'BEGIN { for (i = 0; i < 10000; i++) print "--set=gate(" i "," i + 1 ")=50%" }')
+expect_result 0 'wet(10000): about 5.012e-3009% (1/19950631168807583848' $settings
+[ "$(grep -c '^Set: gate(.*) to 50% (1/2), from 0% (0)$' out)" = 10000 ] || {
+  echo 'expected a line for each of 10,000 settings'
+  exit 1
+}
+
+# This is the longest choice that an answer can depend on, and each alternative gets another chance.
+awk 'BEGIN { for (i = 1; i <= 10001; i++) print "1/10001::level(" i ")" (i < 10001 ? ";" : ".") }' > model
+echo 'query level(9999).' >> model
+settings=$(awk 'BEGIN { for (i = 1; i <= 10001; i++) print "--set=level(" i ")=" i "/50015001" }')
+expect_result 0 'level(9999): about 0.01999% (3333/16671667)' -e 0 -f 0 $settings
+expect_result 2 'would add up to 10000/10001, and not to 1' --set 'level(1)=0'
