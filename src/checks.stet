@@ -7,6 +7,8 @@ import ./model { Atom, Choice, Fact, Mistake, Model, Place, Rule, Term }
 pub type Checked { pub readonly model: Model }
 
 pub fn check(take model: Model) -> Checked {
+  claim if succeeds { identical(result.model, old model) }
+
   check_facts(model.facts)
   for choice in model.choices { check_choice(choice) }
   check_overlaps(model.choices, model.facts)

@@ -50,6 +50,17 @@ fn read_part(edit written: Model, path: Path?, source: Str) {
 }
 
 fn run(options: Options) {
+  // The model that's solved has the settings' chances, and the report is given their changes.
+  claim before overrides.read(given) { given == options.set.map(setting => setting.text()) }
+  claim before overrides.apply(given, _, _) {
+    last overrides.read returned all and identical(given, all)
+  }
+
+  claim before solve.solve(given, _) { last overrides.apply returned (tried, _) and given == tried }
+  claim before report.solution_text(given, _) {
+    last overrides.apply returned (_, made) and given == made
+  }
+
   overridden = overrides.read(options.set.map(setting => setting.text()))
   var written = Model {}
   if options.files.is_empty() { read_part(edit written, none, "-") }

@@ -19,8 +19,13 @@ pub data Unusable { settings: List<Text>, reason: Text }
 pub data Change { typed: Text, fact: Atom, before: Fraction, after: Fraction }
 
 pub fn read(settings: [Text]) -> Overrides {
+  // No setting is dropped, or replaced by a later one.
+  claim if succeeds { result.values().map(override => override.typed) == settings }
+
   var overrides = Overrides()
-  for typed in settings {
+  for at, typed in settings {
+    invariant overrides.values().map(override => override.typed) == settings[..at]
+
     (fact, chance) = parser.read_setting(typed) catch error {
       fail Unusable { settings: [typed], reason: error.message }
     }
@@ -42,8 +47,62 @@ pub fn read(settings: [Text]) -> Overrides {
   overrides
 }
 
+// The facts are the same, and each has its override's chance, or else the one that's written.
+spec fn are_overridden(facts: [Fact], written: [Fact], overrides: Overrides) -> Bool {
+  facts.size == written.size and every at, fact in facts {
+    fact.atom == written[at].atom
+      and fact.chance == (overrides.get(fact.atom)?.chance else written[at].chance)
+  }
+}
+
+spec fn is_overridden(model: Model, written: Model, overrides: Overrides) -> Bool {
+  identical(model, Model { ..written, facts: model.facts, choices: model.choices })
+    and are_overridden(model.facts, written.facts, overrides)
+    and model.choices.size == written.choices.size
+    and every at, choice in model.choices {
+      are_overridden(choice.alternatives, written.choices[at].alternatives, overrides)
+    }
+}
+
+spec fn states(model: Model, atom: Atom, chance: Fraction) -> Bool {
+  (any fact in model.facts { fact.atom == atom and fact.chance == chance })
+    or any choice in model.choices {
+      any fact in choice.alternatives { fact.atom == atom and fact.chance == chance }
+    }
+}
+
+// Each override has its change, in order, from a chance that the model gives its fact.
+spec fn are_changes(changes: [Change], written: Model, overrides: Overrides) -> Bool {
+  changes.map(change => change.fact) == overrides.keys() and every change in changes {
+    overrides.get(change.fact)?.chance == change.after
+      and states(written, change.fact, change.before)
+  }
+}
+
 // Returns the model as if the chances had been edited in it, and what each override changed.
 pub fn apply(overrides: Overrides, take written: Checked, steps: Steps) -> (Checked, List<Change>) {
+  claim if succeeds {
+    is_overridden(result.0.model, (old written).model, overrides)
+  }
+
+  claim if succeeds { are_changes(result.1, (old written).model, overrides) }
+  claim if overrides.is_empty() { succeeds and identical(result.0, old written) }
+
+  claim if not overrides.is_empty()
+      and any rule in (old written).model.rules { checks.has_lone_variable(rule) } {
+    fails Mistake(_)
+  }
+
+  // Settings that are all for facts by themselves are never what's refused.
+  claim if fails Unusable(_) {
+    (any atom, _ in overrides {
+      not any fact in (old written).model.facts { fact.atom == atom }
+    })
+      or any choice in (old written).model.choices {
+        any fact in choice.alternatives { overrides.has(fact.atom) }
+      }
+  }
+
   if overrides.is_empty() { return (written, []) }
 
   check_rules(written, steps)
@@ -83,8 +142,21 @@ pub fn blame(changes: [Change], mistake: Mistake) -> Unusable? {
 }
 
 fn changes_to(model: Model, overrides: Overrides) -> List<Change> {
+  claim if succeeds { are_changes(result, model, overrides) }
+  claim if fails {
+    any atom, _ in overrides {
+      not any fact in model.facts { fact.atom == atom }
+    }
+  }
+
   var stated = Map<Atom, Fraction>()
-  for fact in model.facts + model.choices.flat_map(choice => choice.alternatives) {
+  facts = model.facts + model.choices.flat_map(choice => choice.alternatives)
+  for at, fact in facts {
+    invariant every atom, chance in stated { states(model, atom, chance) }
+    invariant every done in facts[..at] {
+      if overrides.has(done.atom) { stated.has(done.atom) }
+    }
+
     if overrides.has(fact.atom) { stated[fact.atom] = fact.chance }
   }
 
@@ -103,6 +175,8 @@ fn changes_to(model: Model, overrides: Overrides) -> List<Change> {
 
 // A fact or a choice can be written many times, and each of them gets the new chance.
 fn set_chances(edit facts: List<Fact>, overrides: Overrides) {
+  claim are_overridden(facts, old facts, overrides)
+
   for edit fact in facts {
     if overrides.get(fact.atom) is some(override) { fact.chance = override.chance }
   }

@@ -6,7 +6,10 @@ import ./solve { Answer, Impossible, Solution, TooLarge }
 
 pub fn solution_text(changes: [Change], solution: Solution) -> Text {
   var sections = List<Text>()
-  if not changes.is_empty() { sections.push(changes.map(change => change_text(change)).join("")) }
+  if not changes.is_empty() {
+    sections.push(changes.map(change => change_text(change)).join(""))
+  }
+
   if not solution.observations.is_empty() {
     observed = solution.observations.map(seen => seen.text()).join(", ")
     sections.push(
