@@ -23,9 +23,7 @@ pub fn read(settings: [Text]) -> Overrides {
   claim if succeeds { result.values().map(override => override.typed) == settings }
 
   var overrides = Overrides()
-  for at, typed in settings {
-    invariant overrides.values().map(override => override.typed) == settings[..at]
-
+  for typed in settings {
     (fact, chance) = parser.read_setting(typed) catch error {
       fail Unusable { settings: [typed], reason: error.message }
     }
