@@ -74,6 +74,30 @@ with a chance and no variables, and the chances add up to exactly 1. This is fro
          with stage(high): 2% (1/50)
          with stage(low): 0% (0)
 
+## Trying another chance
+
+`--set FACT=CHANCE` gives a fact another chance for one run, and can be given several times. The
+report starts with a line for each setting. The rest is what a copy of the model would give if that
+chance were edited in it, wherever it's written.
+
+    $ out/chances examples/town.chances --set 'jammed(gate)=0.5%' -e 0 -f 0
+    Set: jammed(gate) to 0.5% (1/200), from 2% (1/50)
+
+    flood: 0.3485% (697/200000)
+
+- The fact and the chance are written as in a model, and spaces around their parts don't matter.
+- Any fact that the model states can be set, even a certain one or one with a chance of 0. A rule
+  that makes its atom hold still does.
+- So can an alternative. The others stay as they're written, so set enough of them that the choice
+  still adds up to 1: `--set 'stage(low)=80%' --set 'stage(high)=19%'`.
+- A setting that can't be used is a wrong option, and the message names it and says why. That's one
+  that can't be read, has a variable or a chance over 1, is for a fact that the model doesn't state
+  or that's set already, leaves a choice's total at anything but 1, or raises a chance from 0 so
+  that something depends on itself through a `not`.
+- A setting doesn't mend a mistake in the model, and doesn't count as writing a name for the typo
+  warnings. To find its mistakes, a model with a `not` in a rule has its variables filled in twice:
+  as it's written, and with the settings. Each time can take all the steps that `--limit` allows.
+
 ## Typos
 
 - A name that no fact or rule defines is refused. `0::jammed(spare).` defines one without making it
@@ -130,7 +154,7 @@ may fit one at a time, and near the limit even the names of things can decide.
 
 ## What's proved, and what's only tested
 
-Apart from the first below, the proofs start once a model's variables are filled in. They stop at
+Apart from the first three below, the proofs start once a model's variables are filled in. They stop at
 the solver's results, before they're put into words. They're about the runs that get that far, and
 they rely on the claims of Stet's big integers and collections. src/promises.stet says what's
 promised, and src/outcomes.stet says what the rules mean.
@@ -138,6 +162,13 @@ promised, and src/outcomes.stet says what the rules mean.
 Proved:
 - A rule that was read with a variable that's written once, and doesn't start with `_`, gets its
   model refused as a mistake. That check refuses nothing else.
+- The solver is given the model with each setting's chance, wherever its fact or alternative is
+  written. Every other chance, and the rest of the model, is as it was read. Without `--set`, all
+  of it is.
+- No setting is dropped. Unless the run fails, each is for a fact or an alternative that the model
+  states, and is handed to the report in its turn, with that fact's old and new chance. Settings
+  that were read, and are all for stated facts outside any choice, aren't refused as a wrong option
+  before the solver starts.
 - The solver only finds that the chances alone fit after it has worked them out, with the same steps.
 - An uncertain fact is decided once in each way that things can turn out, with its own chance.
 - Exactly one alternative of a choice happens in each way that things can turn out. Each happens
@@ -165,6 +196,7 @@ Checked on every run, which would stop instead of giving a wrong answer:
   and that no loop through a `not` got past the check that refuses them.
 - That the chances of each choice that's needed add up to 1, and that the diagram asks about a
   choice from its start.
+- That the model passes the checks of its facts, choices and names again with the settings' chances.
 
 Only tested:
 - Reading a model and filling in its variables. That includes that a fact written twice is one
@@ -173,6 +205,9 @@ Only tested:
   written twice is one event, and refusing the mistakes in a choice. Random models, with and without
   choices, with every form of rule and with chances of up to 45 digits, are compared with a
   brute-force solver from end to end.
+- Reading a setting, which settings are refused for a choice or a loop through a `not`, and that a
+  setting hides no mistake in the model and silences no warning. Random models with random settings
+  are compared with the brute-force solver, and with the report for an edited copy.
 - That the observations that are named as impossible have none to spare, unless narrowing them down
   runs out of steps, when all are named. That a query can't turn that report into "too large", once
   the variables are filled in.

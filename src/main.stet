@@ -21,7 +21,10 @@ data Options {
   explanations: Size = 3,       // list the N leading explanations of each answer
   facts: Size = 3,              // list the N facts that matter most to each answer
   limit: Millions = 20,         // refuse a model that takes more than N million steps
-  set: List<cli.AnyText>,       // give a fact another chance for this run, as in 'storm=0.5%'
+
+  // give a fact or an alternative another chance for this run, as in --set 'jammed(gate)=0.5%'.
+  // All other chances stay as written, and each choice still has to add up to 1
+  set: List<cli.AnyText>,
 }
 
 Options is cli.Cli {
@@ -50,10 +53,12 @@ fn read_part(edit written: Model, path: Path?, source: Str) {
 }
 
 fn run(options: Options) {
-  // The model that's solved has the settings' chances, and the report is given their changes.
+  // The written model is solved with the settings' chances, and the report is given their changes.
   claim before overrides.read(given) { given == options.set.map(setting => setting.text()) }
-  claim before overrides.apply(given, _, _) {
-    last overrides.read returned all and identical(given, all)
+  claim before overrides.apply(given, model, _) {
+    (last overrides.read returned all and identical(given, all))
+      and last checks.check returned as_written
+      and model == as_written
   }
 
   claim before solve.solve(given, _) { last overrides.apply returned (tried, _) and given == tried }

@@ -120,6 +120,7 @@ test "mistakes in the model and on the command line" with scenarios {
     expect run_command("missing") == refusal(2, "missing: no such file or folder")
     expect run_command("pumps --limit 0").exit_code == 2
     expect run_command("--help").stdout.contains("usage")
+    expect run_command("--help").stdout.contains("--set FACT=CHANCE")
   })
 }
 

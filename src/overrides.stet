@@ -91,7 +91,7 @@ pub fn apply(overrides: Overrides, take written: Checked, steps: Steps) -> (Chec
     fails Mistake(_)
   }
 
-  // Settings that are all for facts by themselves are never what's refused.
+  // Settings are only refused here if one of them isn't for a fact that's stated by itself.
   claim if fails Unusable(_) {
     (any atom, _ in overrides {
       not any fact in (old written).model.facts { fact.atom == atom }

@@ -1,4 +1,4 @@
-# What large.sh and choices.sh share.
+# What large.sh, choices.sh and settings.sh share.
 
 # Solves the file `model` with any further options, and checks the exit code and some of the text.
 expect_result() {
