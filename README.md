@@ -97,6 +97,7 @@ chance were edited in it, wherever it's written.
 - A setting doesn't mend a mistake in the model, and doesn't count as writing a name for the typo
   warnings. To find its mistakes, a model with a `not` in a rule has its variables filled in twice:
   as it's written, and with the settings. Each time can take all the steps that `--limit` allows.
+  If the steps run out the first time, a loop through a `not` that a setting of 0 breaks is missed.
 
 ## Typos
 
@@ -154,69 +155,76 @@ may fit one at a time, and near the limit even the names of things can decide.
 
 ## What's proved, and what's only tested
 
-Apart from the first three below, the proofs start once a model's variables are filled in. They stop at
-the solver's results, before they're put into words. They're about the runs that get that far, and
-they rely on the claims of Stet's big integers and collections. src/promises.stet says what's
+A run reads the model, applies the settings, fills in the variables, works out the results and
+writes the report. The proofs cover applying the settings and working out the results. They leave
+two gaps, which all the rules below share:
+- Reading, filling in and writing are only tested. So a result is proved right for the filled-in
+  model. That this has the rules and chances that you wrote or set is only tested, and so is that
+  the report shows the result faithfully.
+- Nothing proves that a model gets an answer. The proofs would allow a crash or a needless refusal,
+  even "too large" for observations that are impossible.
+
+They also rely on the claims of Stet's big integers and collections. src/promises.stet says what's
 promised, and src/outcomes.stet says what the rules mean.
 
-Proved:
-- A rule that was read with a variable that's written once, and doesn't start with `_`, gets its
-  model refused as a mistake. That check refuses nothing else.
-- The solver is given the model with each setting's chance, wherever its fact or alternative is
-  written. Every other chance, and the rest of the model, is as it was read. Without `--set`, all
-  of it is.
+Proved about the model and the settings:
+- A rule with a variable that's written once, and doesn't start with `_`, gets its model refused as
+  a mistake. That check refuses nothing else.
+- A setting replaces the chance of its fact or alternative, wherever that's written. Nothing else in
+  the model changes, and without `--set` nothing does at all.
 - No setting is dropped. Unless the run fails, each is for a fact or an alternative that the model
-  states, and is handed to the report in its turn, with that fact's old and new chance. Settings
-  that were read, and are all for stated facts outside any choice, aren't refused as a wrong option
-  before the solver starts.
-- The solver only finds that the chances alone fit after it has worked them out, with the same steps.
-- An uncertain fact is decided once in each way that things can turn out, with its own chance.
-- Exactly one alternative of a choice happens in each way that things can turn out. Each happens
-  with its own chance, independently of other choices and facts. All that follows holds with
-  choices too.
-- An atom counts as holding just when its fact or one of its rules makes it, and a loop of rules
-  proves nothing by itself. How often a rule is listed makes no difference to what holds.
+  states, and is passed to the report in the order given, with the old chance and the new.
+
+Proved about the results:
+- An uncertain fact is one event, with its own chance, however many proofs use it.
+- Exactly one alternative of a choice happens. Each has its own chance, independently of other
+  choices and facts. All that follows holds with choices too.
+- An atom holds just when its fact or one of its rules makes it, and a loop of rules proves nothing
+  by itself. Repeating a rule makes no difference to what holds.
 - Each answer, and the chance of the observations, is exactly the fraction from adding up all the
   ways that things can turn out. Each instance that was found for a query is answered, unless it
   can never hold.
-- Observations are only reported as impossible if no way fits them, and only answered if one does.
-  Those that the report names can't all be true.
-- Each explanation guarantees its query, has nothing to spare, is possible, comes once and has its
-  exact chance. Every likelier one comes before it. Fewer than were asked for are listed only if
-  there are no more. It names at most one alternative of each choice, and never with `not`.
-- Each fact that matters has its exact chances with it and without it. Each choice that matters has
-  one line, with the exact chance, for each alternative that can happen. Both come once, and after
-  every fact or choice with a wider gap. Fewer than were asked for are listed only if no other
-  matters.
-- The percentage that's chosen for a chance is 0 or 100 only if the chance is 0 or 1. It's exact,
-  or over 99.99% and says so, or marked as rounded and off by at most half of its fourth digit.
+- Observations are only reported as impossible if they can't all be true, and then neither can those
+  that are named. Impossible observations never get an answer.
+- Each explanation guarantees its query, has nothing to spare, comes once and has its exact chance.
+  It names at most one alternative of each choice, and never with `not`.
+- The likeliest explanations come first. You get as many as you asked for, or all that there are.
+  Those that the observations rule out don't count, and a query that always holds has none.
+- Each fact that matters has the exact answer with it and without it. Each choice that matters has
+  the exact answer with each alternative that the observations allow. "Without it" takes away only
+  the fact, so a gate that a rule can also jam may still jam.
+- The facts and choices with the widest gaps come first, each once. You get as many as you asked
+  for, or all that make a difference. Those that the observations settle don't count.
+- A percentage is only 0 or 100 if the chance is 0 or 1. Up to 99.99%, it's off by at most half of
+  its fourth digit. Printing it, with "about" or "over" if it isn't exact, is only tested.
+- A refusal only says that the chances alone fit if they were worked out within the same limit.
 
 Checked on every run, which would stop instead of giving a wrong answer:
-- That the divisions leave no remainder, that each fact that's needed has a place in the diagram,
-  and that no loop through a `not` got past the check that refuses them.
-- That the chances of each choice that's needed add up to 1, and that the diagram asks about a
-  choice from its start.
-- That the model passes the checks of its facts, choices and names again with the settings' chances.
+- That the divisions leave no remainder, and that the diagram has a proper place for each fact and
+  choice that's needed.
+- That no loop through a `not` is left in the filled-in model, and that the chances of each choice
+  that's needed add up to 1.
+- With `--set`, that the model's facts, choices and names still have no mistake with the new chances.
 
 Only tested:
-- Reading a model and filling in its variables. That includes that a fact written twice is one
-  fact, that a rule repeated with other variables is one rule, finding a query's instances, and
-  refusing a loop through a `not`. It also includes which alternatives make up a choice, that one
-  written twice is one event, and refusing the mistakes in a choice. Random models, with and without
-  choices, with every form of rule and with chances of up to 45 digits, are compared with a
-  brute-force solver from end to end.
+- Reading a model and filling in its variables. That includes which alternatives make up a choice,
+  that a fact or a choice written twice is one event, that a rule repeated with other variables is
+  one rule, finding a query's instances, and refusing a loop through a `not` or a mistake in a
+  choice. Random models, with and without choices, with every form of rule and with chances of up to
+  45 digits, are compared with a brute-force solver from end to end.
 - Reading a setting, which settings are refused for a choice or a loop through a `not`, and that a
-  setting hides no mistake in the model and silences no warning. Random models with random settings
-  are compared with the brute-force solver, and with the report for an edited copy.
-- That the observations that are named as impossible have none to spare, unless narrowing them down
-  runs out of steps, when all are named. That a query can't turn that report into "too large", once
-  the variables are filled in.
-- Listing a rule's variables for the check above, which names get a warning, and that a warning
-  changes no answer or exit code. The search for slips is compared with trying every pair.
-- That a refusal always says so if the chances alone fit, and otherwise gives their message.
+  setting silences no warning and hides no mistake, apart from
+  [the missed loop above](#trying-another-chance). Random models with random settings are compared
+  with the brute-force solver, and with the report for an edited copy.
+- That the observations that are named as impossible have none to spare. If narrowing them down
+  runs out of steps, all are named.
+- That once the variables are filled in, a query can't turn "impossible" into "too large".
+- Listing a rule's variables, to find those that are written once.
+- Which names get a typo warning, and that a warning changes no answer or exit code. The search for
+  slips is compared with trying every pair.
+- That a refusal always says so if the chances alone fit, and otherwise says where they stop.
 - That fractions are in their lowest terms, that a query that can't hold is answered with 0, and the
   order of answers, of ties and of a choice's lines.
-- Writing the report, including a percentage's digits, and the options, messages and exit codes.
-- That a run ends without a crash, and which models fit the limits. The proofs would allow any model
-  to be refused as too large, even one whose observations are impossible. Time and memory were
-  measured by hand.
+- Writing the report, and the options, messages and exit codes.
+- That a run ends without a crash, and which models fit the limits. Time and memory were measured by
+  hand.
