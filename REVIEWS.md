@@ -56,3 +56,59 @@ I saw each of these too. None breaks a rule outright, and most look deliberate.
 6. **The order of arguments can decide what fits.** 5,000 lines like `1/2::state(g1, broken).
    fails(g1) :- state(g1, broken).`, with only `query fails(g1).`, are refused while filling in
    variables. With `state(broken, g1)` they're answered at once. `--limit 30` is enough too.
+
+## 2027-01-09, at e2d1f3b
+
+A second look at the same code. I found one more needless refusal, and saw no wrong chance and no
+crash. The bug above is still open.
+
+### What I tried
+- 10,000 random models with up to 14 layers of rules, up to 20 rules for an atom and long lists of
+  conditions, against truth tables of my own. Each printed fraction and percentage was right, and
+  repeating and shuffling the rules changed no byte of a report.
+- About 22,000 one-character typos in the two examples and a third model, looking for those that
+  change an answer with no message.
+- About 220 larger models: README.md's trees, sensors and power supplies written in other ways,
+  weather from day to day, counting broken pumps, chains of 300,000 rules and 100,000 explanations.
+  At the default limit, each ended within 10 seconds.
+
+### Bug: a river of 25 gates is refused as too large if their sensors are grouped
+```sh
+{ awk 'BEGIN { for (i = 1; i <= 25; i++) print "2%::jammed(" i "). 95%::works(" i ").",
+    "1%::rain(" i "). next(" i ", " i + 1 "). zone(" i ", " int((i - 1) / 5) ")." }'
+  echo 'wet(X) :- rain(X). wet(Y) :- wet(X), next(X, Y), jammed(X). query wet(26).'
+  echo 'alarm(G) :- jammed(G), works(G). siren(Z) :- zone(G, Z), alarm(G).'
+  echo 'warned :- siren(_). observe not warned.'
+} | tmp/main
+```
+**The right answer** is `wet(26): about 0.00102%`, at once. This is one straight river with no shared
+cause, where each five gates have a siren and none has sounded. README.md says that "a sensor on each
+gate adds little". With `warned :- alarm(_).`, which means the same, the program gives that answer in
+0.1 s, and I checked its fraction by another method. It also answers the very same rules in about
+0.1 s if the river is longer, with 41 or 300 gates.
+
+**The program** exits with 4 after 6 s and 1.6 GB: "it ran out of steps while weighing the
+observations". So it does with `-e 0 -f 0`, and with 40 gates. With 20 it's refused while ranking the
+facts. With 30, even `--limit 100 -e 0 -f 0` is refused, after 36 s. Two other ways to say that no
+alarm has sounded are refused at 25 gates too:
+- `quiet :- not alarm(1), not alarm(2), …, not alarm(25). observe quiet.`
+- `heard(Y) :- next(X, Y), alarm(X). heard(Y) :- heard(X), next(X, Y). observe not heard(26).`
+
+### For the owner to decide
+I saw each of these too. None breaks a rule. The first three change an answer with no warning, and
+README.md's list of unnoticed typos doesn't have them. examples/basin.chances gives about 0.1196%.
+
+7. **A comma for a full stop, or the reverse, can change an answer many times over.** In the basin,
+   end `no_power :- mains_cut, generator_fails` with a comma. The next fact, after a blank line and a
+   comment, becomes a condition, and the answer is 0.012%. Write `channel(_, _, Defense). no_power.`
+   in the first `fails` rule, and `no_power` becomes certain, so the answer is 10%.
+8. **An observation that's written like a fact is ignored.** Adding `observe storm.` to the basin
+   gives about 1.196%. `observed(storm).` and `observe_storm.` leave it at 0.1196%, and only the
+   missing "Given" line shows it. `evidence(storm).` is refused for just this reason.
+9. **A full stop for a choice's `;` makes two independent facts.** `0.8::ebb; 0.2::high_tide.
+   flood :- high_tide, not ebb. query flood.` gives 20%, and with `ebb.` it gives 4%.
+10. **A comma in a name drops a fact.** `3%::jammed(south,gate).` in the basin gives about 0.1079%,
+    with no warning, though nothing else uses `jammed` with two arguments. README.md names this gap.
+11. **Each answer pays for every observation, even an unrelated one.** Take 1,000 independent gates,
+    each with a sensor that's been observed, and `query jammed(G).` Each answer depends on three
+    facts, but the model is refused, even with `-e 0 -f 0`. With 300 gates only the chances fit.
