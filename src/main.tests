@@ -814,3 +814,47 @@ test "settings give the report of a copy that's edited, unless there's a loop th
     }
   })
 }
+
+const river_report: [u8] = embed "../test/river.expected"
+
+test "a river of 25 gates is answered if each five of them share a siren" with scenarios {
+  set_time_limit(120s)
+  gates = List.filled_by(25, at => {
+    i = at + 1
+    "2%::jammed({i}). 95%::works({i}). 1%::rain({i}). next({i}, {i + 1}). zone({i}, {at / 5})."
+  })
+
+  model = """
+    {gates.join("\n")}
+    wet(X) :- rain(X).
+    wet(Y) :- wet(X), next(X, Y), jammed(X).
+    alarm(G) :- jammed(G), works(G).
+    siren(Z) :- zone(G, Z), alarm(G).
+    warned :- siren(_).
+    observe not warned.
+    query wet(26).
+    """
+  with_tool(() => {
+    expect run_command("-e 3 -f 3", input: model)
+      == CommandResult { stdout: river_report.utf8_lossy() }
+  })
+}
+
+const tree_report: [u8] = embed "../test/tree.expected"
+
+test "a tree of 100 tributaries is answered if its paths grow at the far end" with scenarios {
+  set_time_limit(120s)
+  tributaries =
+    List.filled_by(100, at => "1%::rain({at + 1}). 90%::open({at + 1}, {(at + 1) / 2}).")
+  model = """
+    {tributaries.join("\n")}
+    reach(X, Y) :- open(X, Y).
+    reach(X, Z) :- reach(X, Y), open(Y, Z).
+    flood :- rain(X), reach(X, 0).
+    query flood.
+    """
+  with_tool(() => {
+    expect run_command("-e 1 -f 3", input: model)
+      == CommandResult { stdout: tree_report.utf8_lossy() }
+  })
+}
