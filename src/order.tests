@@ -221,3 +221,56 @@ test "a choice of many levels goes above the walls that break at each, whatever 
     {each("", "observe weak(0).", "query breach(_).")} query flood.
     """)
 }
+
+type Gates = Int where 1 <= it <= 60
+type GatesToASiren = Int where 1 <= it <= 12
+
+test "a river's sensors add little, however they're grouped and their silence is spelled" (
+  seed: u64,
+  gates: Gates,
+  to_a_siren: GatesToASiren,
+) {
+  set_time_limit(120s)
+  links = renamed(grid(1, gates + 1), seed)
+  var zones = List<Text>(), place = 0
+  while links.first_where(link => link.1 == place) is some((from, to)) {
+    zones.push("zone({from}, {to}, {zones.size / to_a_siren}).")
+    place = from
+  }
+
+  sirens = "siren(Z) :- zone(X, Y, Z), alarm(X, Y)."
+  silence = each(
+    "warned :- alarm(_, _). observe not warned.",
+    "{sirens} warned :- siren(_). observe not warned.",
+    "{sirens} observe not siren(0). warned :- siren(_). harm :- wet(0), not warned. query harm.",
+    "quiet :- {links.map(((from, to)) => "not alarm({from}, {to})").join(", ")}. observe quiet.",
+    "heard(Y) :- alarm(_, Y). heard(Y) :- heard(X), link(X, Y). observe not heard(0).",
+  )
+
+  expect_small("{rainy_basin(links)} {sensors(links)} {zones.join(" ")} {silence} query wet(0).")
+}
+
+type Tributaries = Int where 1 <= it <= 120
+
+test "a branching tree fits, at whichever end its paths grow" (seed: u64, count: Tributaries) {
+  set_time_limit(120s)
+  var rng = random.new(seed)
+  forks = 2 + rng.below(3)
+  tree = each(
+    numbers(1, count + 1).map(at => (at, (at - 1) / forks)),
+    numbers(1, count + 1).map(at => (at, Int(rng.below(at)))),
+  )
+
+  facts = renamed(tree, seed).map(((from, to)) => "0.1::rain({from}). 0.9::open({from}, {to}).")
+  path = each("open(X, Y), reach(Y, Z)", "reach(X, Y), open(Y, Z)", "reach(X, Y), reach(Y, Z)")
+  expect_small(
+    """
+      {facts.join(" ")}
+      reach(X, Y) :- open(X, Y).
+      reach(X, Z) :- {path}.
+      flood :- rain(X), reach(X, 0).
+      query flood.
+      """,
+    1_000_000,
+  )
+}
