@@ -142,8 +142,10 @@ the chances alone stop. Finding out may take a second try, and so up to twice as
 
 Shape matters more than size. A tree of 1,000 tributaries takes a moment, while a grid fits up to
 about 12 by 12, or 5 by 5 if it flows both ways (6 by 6 if its places are numbered row by row). A
-sensor on each gate adds little. Each cause that's shared all along a river doubles the work, so 300
-districts fit with their gates spread over 10 power supplies, but not over 20.
+sensor on each gate adds little, even if the sensors are grouped under sirens or summed up in one
+rule, and a tree's paths may be written from either end or from both. Each cause that's shared all
+along a river doubles the work, so 300 districts fit with their gates spread over 10 power supplies,
+but not over 20.
 
 With choices, each of these takes about a second or less: 100 districts whose gates can break at
 four of five river stages, 5,000 gates in a row with three states each, and a wall that can break at
@@ -151,7 +153,9 @@ each of 1,000 levels. The explanations are far more work if no stage is calm, so
 own ways to flood every district. Those 100 districts then only fit with `--explanations 0`.
 
 All the queries share one diagram, whose layout is a guess. So queries that are too large together
-may fit one at a time, and near the limit even the names of things can decide.
+may fit one at a time, and near the limit even the names of things can decide. If a second layout
+looks far better, the first gets a short try, the second a quarter of the steps, and then the first
+all of them. So the second can only help a model to fit, but a run can take a third longer.
 
 ## What's proved, and what's only tested
 

@@ -6,9 +6,13 @@
 // pumps and their power. It sweeps the network from the queries outward, a branch at a time, and
 // puts each piece of support where it's first used, so a shared cause is above all its other uses.
 // pieces.stet fits in the support that the sweep doesn't use.
+//
+// The sweep follows the way that the rules are written, so it can pull apart what belongs together.
+// If ties.stet finds that it has, there's a second order, which only goes by the ties.
 import graph
-import ./ground { GroundAtom }
+import ./ground { GroundAtom, Program }
 import ./pieces { Support, few }
+import ./ties { Ties }
 import ./worklist { Worklist }
 
 // Rules that are chained this deep are taken for a network, even if they aren't recursive.
@@ -19,9 +23,46 @@ pub data Order {
   steps: List<Int>,  // For each atom in the network, when the sweep reaches it.
 }
 
+pub spec fn Order.is_of(self, atoms: [GroundAtom]) -> Bool {
+  every atom in @facts { 0 <= atom < atoms.size and atoms[atom].is_uncertain_fact() }
+}
+
+// Returns the sweep's order for the queries and the observations, and any that looks far narrower.
+pub fn choose(program: Program) -> (Order, Order?) {
+  claim result.0.is_of(program.atoms)
+  claim if result.1 is some(other) { other.is_of(program.atoms) }
+
+  roots =
+    program.queries.flat_map(query => query.atoms) + program.observations.map(seen => seen.atom)
+  needs = ground.dependencies(program.atoms)
+  swept = by_sweep(program.atoms, needs, roots)
+  narrower = by_ties(swept, program.atoms, needs, roots)
+  (swept, narrower)
+}
+
+// Rearranges an order so that what's tied stays together, if that's narrower by more than a few.
+fn by_ties(given: Order, atoms: [GroundAtom], needs: graph.Graph, roots: [Int]) -> Order? {
+  claim if given.is_of(atoms) and result is some(order) { order.is_of(atoms) }
+
+  if given.facts.size <= few { return none }
+  events = given.facts.group_by(fact => atoms[fact].choice else (-1 - fact)).values()
+  tied = Ties(atoms, needs, roots, events)
+  width = tied.width(List.filled_by(events.size, event => event))
+  if width <= few { return none }
+
+  outward = try tied.outward()
+  links = outward.flat_map(event => {
+    tied.neighbors[event].map(other => Link { ends: [event, other], support: [] })
+  })
+
+  arranged = branch_by_branch(outward, links, events.size)
+  if tied.width(arranged) >= width - few { return none }
+  Order { ..given, facts: arranged.flat_map(event => events[event]) }
+}
+
 // `needs` is the atoms' dependencies.
-pub fn choose(atoms: [GroundAtom], needs: graph.Graph, roots: [Int]) -> Order {
-  claim every atom in result.facts { 0 <= atom < atoms.size and atoms[atom].is_uncertain_fact() }
+fn by_sweep(atoms: [GroundAtom], needs: graph.Graph, roots: [Int]) -> Order {
+  claim result.is_of(atoms)
   claim every j in 0..result.facts.size {
     every i in 0..j { result.facts[i] != result.facts[j] }
   }

@@ -32,20 +32,17 @@ pub spec fn Proofs.is_sound(self, diagram: Diagram) -> Bool {
 }
 
 // Prepares to gather the proofs of the program's observations and queries.
-pub fn Proofs.new(program: Program) -> Proofs {
+pub fn Proofs.new(program: Program, order: Order) -> Proofs {
+  proved require order.is_of(program.atoms)
   claim result.atoms == program.atoms and every diagram: Diagram { result.is_sound(diagram) }
 
   atoms = program.atoms
-  roots =
-    program.queries.flat_map(query => query.atoms) + program.observations.map(seen => seen.atom)
-  needs = ground.dependencies(atoms)
-  Order { facts: top_first, steps } = order.choose(atoms, needs, roots)
-  facts = Facts(atoms, top_first)
-  components = needs.strongly_connected_components()
+  facts = Facts(atoms, order.facts)
+  components = ground.dependencies(atoms).strongly_connected_components()
   if not ground.is_layered(atoms, components.labels) { panic("a loop through \"not\" was refused") }
   proof outcomes.layers_give_outcomes(atoms, components.labels, facts)
 
-  Proofs { facts, atoms, steps, components }
+  Proofs { facts, atoms, steps: order.steps, components }
 }
 
 // Returns the condition under which the atom holds. It only works on what that atom depends on.

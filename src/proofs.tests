@@ -1,9 +1,12 @@
 import ./helpers
+import ./order
 
 // Returns the conditions of the model's queries. Equal conditions have equal ids.
 fn conditions_in(text: Str) -> List<Id> {
   program = helpers.program(text)
-  var proofs = Proofs(program), diagram = Diagram(), budget = Budget(1_000_000)
+  var proofs = Proofs(program, order.choose(program).0)
+  var diagram = Diagram()
+  var budget = Budget(1_000_000)
   program.queries
     .flat_map(query => query.atoms)
     .map(atom => proofs.gather(atom, edit diagram, edit budget))

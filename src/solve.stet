@@ -9,6 +9,7 @@ import ./influence { Influence, Question }
 import ./lemmas
 import ./meaning { Tree, conjunction, is_share }
 import ./model { Mistake, Observation }
+import ./order { Order }
 import ./outcomes { Outcome, means }
 import ./promises {
   is_answer, is_answer_to, is_answered, is_conflict, is_instance, is_possible, is_solution,
@@ -112,24 +113,60 @@ fn solve_program(program: Program, settings: Settings, budget: Budget) -> Soluti
   claim if fails TooLarge(too_large) { too_large.task is :observing or is_possible(program) }
   claim if fails TooLarge(too_large) { too_large.is_of_one_run(settings) }
 
-  solve_in_one_diagram(program, settings, budget) catch TooLarge(too_large) {
-    if too_large.task is :observing and not program.queries.is_empty() {
-      check_observations_alone(program, budget)
-    }
+  var refusal: TooLarge? = none
+  for attempt in attempts(program, budget) {
+    return solve_in_one_diagram(program, settings, attempt) catch TooLarge(too_large) {
+      // If any attempt got as far as the details, the chances alone may fit.
+      if too_large.chances_alone is :untried or refusal?.chances_alone != :untried {
+        refusal = too_large
+      }
 
-    fail too_large
+      continue
+    }
   }
+
+  too_large = refusal else panic("there's always an attempt")
+  if too_large.task is :observing and not program.queries.is_empty() {
+    check_observations_alone(program, budget)
+  }
+
+  fail too_large
+}
+
+// A try at a model in one diagram, with some of the steps that the limit allows.
+type Attempt { order: Order, steps: Steps, held_back: Steps }
+
+fn Attempt.new(take order: Order, steps: Steps, budget: Budget) -> Attempt {
+  Attempt { order, steps, held_back: budget.left - steps }
+}
+
+// An order that looks narrower may not be. So the sweep's has a short try before it, and has all
+// the steps after it, and a wrong guess only costs a little time.
+fn attempts(program: Program, budget: Budget) -> List<Attempt> {
+  claim every attempt in result { attempt.order.is_of(program.atoms) }
+
+  (swept, other) = order.choose(program)
+  narrower = other else return [Attempt(swept, budget.left, budget)]
+  [
+    Attempt(swept, budget.left / 32, budget),
+    Attempt(narrower, budget.left / 4, budget),
+    Attempt(swept, budget.left, budget),
+  ]
 }
 
 // The order of the facts suits the queries too, so the observations may fit if they have their own.
-fn check_observations_alone(program: Program, take budget: Budget) {
+fn check_observations_alone(program: Program, budget: Budget) {
   claim if fails Impossible(found) { not is_possible(program) and is_conflict(found, program) }
 
-  var solver = Solver { proofs: Proofs(Program { ..program, queries: [] }), budget }
-  _ = solver.observe(program) catch TooLarge(_) {}
+  for attempt in attempts(Program { ..program, queries: [] }, budget) {
+    var solver = Solver(program, attempt)
+    _ = solver.observe(program) catch TooLarge(_) { continue }
+    return
+  }
 }
 
-fn solve_in_one_diagram(program: Program, settings: Settings, take budget: Budget) -> Solution {
+fn solve_in_one_diagram(program: Program, settings: Settings, attempt: Attempt) -> Solution {
+  proved require attempt.order.is_of(program.atoms)
   claim if succeeds {
     is_possible(program) and is_solution(result, program, settings)
   }
@@ -139,7 +176,7 @@ fn solve_in_one_diagram(program: Program, settings: Settings, take budget: Budge
   claim if fails TooLarge(too_large) { too_large.task is :observing or is_possible(program) }
   claim if fails TooLarge(too_large) { too_large.is_of_one_run(settings) }
 
-  var solver = Solver { proofs: Proofs(program), budget }
+  var solver = Solver(program, attempt)
   observed = solver.observe(program)
   observed_chance = during(:observing, () => {
     weights.chance_beforehand(
@@ -182,10 +219,22 @@ type Solver {
   proofs: Proofs,
   diagram: Diagram = Diagram(),
   budget: Budget,
+  held_back: Steps,  // The further steps that the limit allows, but this attempt wasn't given.
   has_started_details: Bool = false,
 }
   claim @proofs.is_sound(@diagram)
   claim every method { @follows(old self) }
+
+fn Solver.new(program: Program, attempt: Attempt) -> Solver {
+  proved require attempt.order.is_of(program.atoms)
+  claim result.proofs.atoms == program.atoms and not result.has_started_details
+
+  Solver {
+    proofs: Proofs(program, attempt.order),
+    budget: Budget(attempt.steps),
+    held_back: attempt.held_back,
+  }
+}
 
 spec fn Solver.follows(self, earlier: Solver) -> Bool {
   @diagram.extends(earlier.diagram)
@@ -209,6 +258,7 @@ fn Solver.observe(edit self, program: Program) -> Id {
   if observed != no { return observed }
 
   // Narrowing them down is only a courtesy. They're impossible even if it's too much work.
+  @budget = Budget(@budget.left + replace(edit @held_back, 0))
   culprits = @smallest_conflict(seen) catch _ { List.filled_by(seen.size, at => at) }
   impossible = Impossible { observations: culprits.map(at => program.observations[at].observation) }
   prove every world: [Bool] {

@@ -298,3 +298,87 @@ test "many of the long samples have numbers of several machine words in each par
   expect influences.count(each => each is :fact(_, with_it, _) and with_it.numerator.limbs.size > 2)
     >= 20
 }
+
+// Says that none of these alarms has sounded, in a way that the sweep doesn't take apart.
+fn quiet(alarms: Size) -> Text {
+  "quiet :- {List.filled_by(alarms, at => "not alarm({at})").join(", ")}."
+}
+
+fn quiet_river(gates: Size) -> Text {
+  facts = List.filled_by(gates, i => {
+    "2%::jammed({i}). 95%::works({i}). 1%::rain({i}). next({i}, {i + 1})."
+  })
+
+  """
+    {facts.join(" ")} {quiet(gates)} observe quiet.
+    wet(X) :- rain(X). wet(Y) :- wet(X), next(X, Y), jammed(X).
+    alarm(G) :- jammed(G), works(G).
+    query wet({gates}).
+    """
+}
+
+test "what fits in the sweep's order is answered, even if a worse one looks narrower" {
+  set_time_limit(120s)
+  places = List.filled_by(64, i => {
+    (if i % 8 < 7 { "0.9::canal({i}, {i + 1}). " } else { "" })
+      + (if i < 56 { "0.9::canal({i}, {i + 8}). " } else { "" })
+      + "0.1::glitch({i}). zone({i}, {i % 3})."
+  })
+
+  program = helpers.program("""
+    {places.join(" ")} {quiet(64)}
+    wet(0). wet(Y) :- wet(X), canal(X, Y).
+    alarm(X) :- glitch(X). alarm(X) :- canal(X, _), zone(X, 0).
+    query wet(63). query quiet.
+    """)
+  settings = Settings { steps: 100_000, explanations: 0, facts: 0 }
+  budget = Budget(settings.steps)
+  expect attempts(program, budget) is [_, _, full]
+    and full.steps == settings.steps
+    and solve_program(program, settings, budget) == solve_in_one_diagram(program, settings, full)
+  for attempt in attempts(program, budget)[..2] {
+    expect solve_in_one_diagram(program, settings, attempt) fails TooLarge { .. }
+  }
+}
+
+test "both orders give the same chances, explanations and facts that matter" {
+  set_time_limit(120s)
+  program = helpers.program(quiet_river(12))
+  settings = Settings { steps: 4_000_000, explanations: 3, facts: 3 }
+  expect attempts(program, Budget(settings.steps)) is [_, narrower, full]
+    and solve_in_one_diagram(program, settings, narrower)
+      == solve_in_one_diagram(program, settings, full)
+}
+
+test "with two orders too, a refusal says that the chances alone fit just when they do" {
+  set_time_limit(120s)
+  checked = helpers.checked(quiet_river(20))
+  var fitting = 0
+  for steps in 6000..30_000 by 500 {
+    _ = solve(checked, Settings { steps, explanations: 3, facts: 3 }) catch TooLarge(too_large) {
+      alone = Settings { steps, explanations: 0, facts: 0 }
+      if too_large.chances_alone is :fit {
+        expect solve(checked, alone) succeeds
+        fitting += 1
+      } else {
+        expect solve(checked, alone) fails TooLarge(same) and same == too_large
+      }
+
+      continue
+    }
+  }
+
+  expect fitting > 0
+}
+
+test "a conflict that's found in a short attempt is narrowed down with all the steps" {
+  program = helpers.program("{two_pumps} observe broken(b). observe power_cut. observe not flood.")
+  for steps in 0..100 {
+    var solver = Solver(program, Attempt(order.choose(program).0, steps, Budget(1000)))
+    _ = solver.observe(program) catch failure {
+      if failure is Impossible(found) {
+        expect found.observations.map(seen => seen.text()) == ["power_cut", "not flood"]
+      }
+    }
+  }
+}

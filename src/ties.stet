@@ -97,21 +97,22 @@ pub fn Ties.width(self, order: [Int]) -> Int {
 
 // Lists the events from the core outward, unless that's too much work. It keeps peeling off the
 // last of those with the fewest ties, and ties that one's neighbors to each other.
-pub fn Ties.outward(take self) -> List<Int>? {
-  var waiting = Heap<(Int, Int)>(), peeled = Set<Int>(), budget = Budget(peeling_steps)
-  for event, others in @neighbors { waiting.push((-others.size, event), (a, b) => a > b) }
+pub fn Ties.outward(self) -> List<Int>? {
+  var left = copy self, waiting = Heap<(Int, Int)>(), peeled = Set<Int>()
+  var budget = Budget(peeling_steps)
+  for event, others in left.neighbors { waiting.push((-others.size, event), (a, b) => a > b) }
   while waiting.pop((a, b) => a > b) is some((rank, event)) {
-    if peeled.has(event) or rank != -@neighbors[event].size { continue }
-    others = @neighbors[event].keys()
+    if peeled.has(event) or rank != -left.neighbors[event].size { continue }
+    others = left.neighbors[event].keys()
     peeled.add(event)
     for at, other in others {
       budget.spend(at) catch _ { return none }
-      _ = @neighbors[other].swap_remove(event)
-      for earlier in others[..at] { @add(earlier, other) }
+      _ = left.neighbors[other].swap_remove(event)
+      for earlier in others[..at] { left.add(earlier, other) }
     }
 
     for other in others {
-      waiting.push((-@neighbors[other].size, other), (a, b) => a > b)
+      waiting.push((-left.neighbors[other].size, other), (a, b) => a > b)
     }
   }
 
