@@ -858,3 +858,41 @@ test "a tree of 100 tributaries is answered if its paths grow at the far end" wi
       == CommandResult { stdout: tree_report.utf8_lossy() }
   })
 }
+
+// Twenty places that are all linked, which are too many to work out whether one of them is wet.
+fn marsh(rest: Str) -> Text {
+  gates = List
+    .filled_by(400, at => (at / 20, at % 20))
+    .filter(((from, to)) => from != to)
+    .map(((from, to)) => "0.5::open({from}, {to}).")
+  "{gates.join(" ")} wet(0). wet(Y) :- wet(X), open(X, Y).\n{rest}"
+}
+
+fn impossible_together(first: Str, second: Str) -> CommandResult {
+  refusal(3, "these observations are impossible together:\n  {first}\n  {second}")
+}
+
+test "a fact that's observed both ways is impossible, beside an observation that's too large"
+    with scenarios {
+  set_time_limit(120s)
+  model = marsh("0.1::storm.\nobserve storm.\nobserve not storm.\nobserve wet(5).")
+  with_tool(() => {
+    expect run_command("", input: model)
+      == impossible_together("-:3: observe storm.", "-:4: observe not storm.")
+  })
+}
+
+test "two alternatives are impossible, after an observation that's too large" with scenarios {
+  set_time_limit(120s)
+  model = marsh("""
+    0.9::stage(low); 0.1::stage(high).
+    observe wet(5).
+    observe stage(low).
+    observe stage(high).
+    query wet(7).
+    """)
+  with_tool(() => {
+    expect run_command("", input: model)
+      == impossible_together("-:4: observe stage(low).", "-:5: observe stage(high).")
+  })
+}
