@@ -1,6 +1,7 @@
 // Answers a model's queries, given its observations.
 import ./budget { Budget, OutOfSteps, Steps }
 import ./checks { Checked }
+import ./contradictions
 import ./diagram { Diagram, Id, TooManyFacts, no, yes }
 import ./explain { Explanation }
 import ./fraction { Fraction }
@@ -42,6 +43,11 @@ pub data Solution {
 
 // These observations can't all be true.
 pub data Impossible { observations: List<Observation> }
+
+// Names the observations at these positions.
+fn Impossible.at(culprits: [Int], program: Program) -> Impossible {
+  Impossible { observations: culprits.map(at => program.observations[at].observation) }
+}
 
 pub type Limit = steps | facts
 
@@ -92,6 +98,7 @@ pub fn solve(checked: Checked, settings: Settings) -> Solution {
   grounded: Program? = ground.ground(checked, edit budget) catch OutOfSteps(_) { none }
   checks.check_lone_variables(checked.model.rules)
   program = grounded else fail TooLarge { limit: :steps, task: :grounding }
+  check_plain_contradictions(program)
   solve_program(program, settings, budget) catch TooLarge(too_large) {
     if too_large.chances_alone is not :untried { fail too_large }
 
@@ -100,6 +107,12 @@ pub fn solve(checked: Checked, settings: Settings) -> Solution {
     _ = solve_program(program, Settings { ..settings, explanations: 0, facts: 0 }, budget)
     fail TooLarge { ..too_large, chances_alone: :fit }
   }
+}
+
+fn check_plain_contradictions(program: Program) {
+  claim if fails Impossible(found) { not is_possible(program) and is_conflict(found, program) }
+
+  if contradictions.among_facts(program) is some(culprits) { fail Impossible.at(culprits, program) }
 }
 
 fn solve_program(program: Program, settings: Settings, budget: Budget) -> Solution {
@@ -260,7 +273,7 @@ fn Solver.observe(edit self, program: Program) -> Id {
   // Narrowing them down is only a courtesy. They're impossible even if it's too much work.
   @budget = Budget(@budget.left + replace(edit @held_back, 0))
   culprits = @smallest_conflict(seen) catch _ { List.filled_by(seen.size, at => at) }
-  impossible = Impossible { observations: culprits.map(at => program.observations[at].observation) }
+  impossible = Impossible.at(culprits, program)
   prove every world: [Bool] {
     any at in culprits { not @diagram.is_true(seen[at], world) }
   }
