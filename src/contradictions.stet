@@ -70,6 +70,21 @@ pub fn among_facts(program: Program) -> List<Int>? {
   none
 }
 
+pub spec fn has_both_ways(observations: [GroundObservation]) -> Bool {
+  any a in observations {
+    any b in observations { a.atom == b.atom and a.observation.holds != b.observation.holds }
+  }
+}
+
+// Returns the positions of two observations that say opposite things of one atom, if there are any.
+// One of them may be impossible by itself.
+pub fn both_ways(program: Program) -> List<Int>? {
+  claim (result is not none) == has_both_ways(program.observations)
+  claim if result is some(culprits) { clash(culprits, program) }
+
+  opposites(firsts_of(program.observations))
+}
+
 fn opposites(firsts: Firsts) -> List<Int>? {
   for (atom, holds), at in firsts {
     if firsts.get((atom, not holds)) is some(other) { return [at, other] }

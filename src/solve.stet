@@ -17,7 +17,11 @@ import ./promises {
   means_observed, shows,
 }
 import ./proofs { Proofs }
+import ./settled
 import ./weights
+
+// An atom that's observed both ways is reported at once, so narrowing that down gets few steps.
+const steps_for_a_pair = 1_000_000
 
 pub data Settings {
   steps: Steps,
@@ -81,6 +85,13 @@ pub fn solve(checked: Checked, settings: Settings) -> Solution {
       and is_conflict(found, program)
   }
 
+  // An atom that's observed both ways is never too large, once the variables are filled in.
+  claim if fails TooLarge(_) {
+    every ground.ground(_, _) returned program {
+      not contradictions.has_both_ways(program.observations)
+    }
+  }
+
   // A rule with a lone variable is always a mistake, even if the model is too large as well.
   claim if any rule in checked.model.rules { checks.has_lone_variable(rule) } { fails Mistake(_) }
 
@@ -111,8 +122,20 @@ pub fn solve(checked: Checked, settings: Settings) -> Solution {
 
 fn check_plain_contradictions(program: Program) {
   claim if fails Impossible(found) { not is_possible(program) and is_conflict(found, program) }
+  claim if contradictions.has_both_ways(program.observations) { fails }
 
   if contradictions.among_facts(program) is some(culprits) { fail Impossible.at(culprits, program) }
+  pair = contradictions.both_ways(program) else return
+
+  // If the atom always holds, or never does, one of the two is to spare.
+  observations = pair.map(at => program.observations[at])
+  always = settled.verdict(observations[0].atom, program.atoms, Budget(steps_for_a_pair))
+  if always is none {
+    check_observations_alone(Program { ..program, observations }, Budget(steps_for_a_pair))
+  }
+
+  culprits = pair.filter(at => always != program.observations[at].observation.holds)
+  fail Impossible.at(culprits, program)
 }
 
 fn solve_program(program: Program, settings: Settings, budget: Budget) -> Solution {
