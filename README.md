@@ -136,6 +136,11 @@ than 10,000 uncertain facts, where a choice counts as one fewer than its alterna
 happen. A refusal can take twice as long if it's for the observations, since they get a second try
 without the queries, in case they're impossible.
 
+Once the rules' variables are filled in, a plain contradiction is reported as impossible at once,
+whatever else is observed or asked. That's an atom that's observed both ways, or observations that
+can't all be true and are only of facts or alternatives that no rule can make hold. A deeper
+contradiction, which takes the rules to see, can still be refused as too large.
+
 The explanations and the facts that matter most use up steps too. If a model would fit without them,
 the refusal ends with "The chances alone fit: use --explanations 0 --facts 0." If not, it says where
 the chances alone stop. Finding out may take a second try, and so up to twice as long.

@@ -72,7 +72,9 @@ pub fn among_facts(program: Program) -> List<Int>? {
 
 pub spec fn has_both_ways(observations: [GroundObservation]) -> Bool {
   any a in observations {
-    any b in observations { a.atom == b.atom and a.observation.holds != b.observation.holds }
+    any b in observations {
+      a.atom == b.atom and a.observation.holds != b.observation.holds
+    }
   }
 }
 

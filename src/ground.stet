@@ -1,7 +1,7 @@
 // Replaces the variables in a model's rules with every value for which a rule might apply.
 import big { Nat }
 import graph
-import ./budget { Budget }
+import ./budget { Budget, OutOfSteps }
 import ./checks { Checked }
 import ./fraction { Fraction }
 import ./model { Atom, Choice, Mistake, Observation, Rule }
@@ -52,6 +52,7 @@ pub data Program {
   atoms: List<GroundAtom>,
   queries: List<GroundQuery>,
   observations: List<GroundObservation>,
+  lacks_queries: Bool,  // The steps ran out while finding their instances, so there are none.
 }
 
 // These are all the choice's alternatives, in order.
@@ -104,15 +105,17 @@ pub fn ground(checked: Checked, edit budget: Budget) -> Program {
   rules = distinct_rules(written.rules, edit grounder.symbols)
   index = grounder.apply_all(rules, edit budget)
   grounder.check_denials(written.rules)
-  queries = written.queries.map(query => GroundQuery {
-    name: query.atom.text(),
-    atoms: grounder.instances_of(query.atom, index, edit budget),
-  })
-
   observations = written.observations.map(observation => GroundObservation {
     observation,
     atom: grounder.number_atom(observation.atom, edit budget),
   })
+
+  queries: List<GroundQuery>? = written.queries.map(query => GroundQuery {
+    name: query.atom.text(),
+    atoms: grounder.instances_of(query.atom, index, edit budget),
+  }) catch OutOfSteps(_) {
+    none
+  }
 
   sorted_program(take grounder.atoms, queries, observations)
 }
@@ -277,9 +280,11 @@ fn Grounder.instances_of(edit self, atom: Atom, index: Index, edit budget: Budge
 
 fn sorted_program(
   take atoms: List<GroundAtom>,
-  take queries: List<GroundQuery>,
+  take asked: List<GroundQuery>?,
   take observations: List<GroundObservation>,
 ) -> Program {
+  lacks_queries = asked is none
+  var queries: List<GroundQuery> = asked else []
   var by_name = List.filled_by(atoms.size, atom => atom), positions = List.filled(atoms.size, 0)
   by_name.sort_by(atom => atoms[atom].name[..])
   for position, atom in by_name { positions[atom] = position }
@@ -298,7 +303,7 @@ fn sorted_program(
   for edit query in queries { renumber(edit query.atoms, positions) }
   for edit observation in observations { observation.atom = positions[observation.atom] }
 
-  Program { atoms, queries, observations }
+  Program { atoms, queries, observations, lacks_queries }
 }
 
 fn renumber(edit atoms: List<Int>, positions: [Int]) {

@@ -74,6 +74,7 @@ pub fn solve(checked: Checked, settings: Settings) -> Solution {
   claim if succeeds {
     last ground.ground(given, _) returned program
       and given == checked
+      and not program.lacks_queries
       and is_possible(program)
       and is_solution(result, program, settings)
   }
@@ -110,6 +111,8 @@ pub fn solve(checked: Checked, settings: Settings) -> Solution {
   checks.check_lone_variables(checked.model.rules)
   program = grounded else fail TooLarge { limit: :steps, task: :grounding }
   check_plain_contradictions(program)
+  if program.lacks_queries { fail TooLarge { limit: :steps, task: :grounding } }
+
   solve_program(program, settings, budget) catch TooLarge(too_large) {
     if too_large.chances_alone is not :untried { fail too_large }
 
