@@ -896,3 +896,43 @@ test "two alternatives are impossible, after an observation that's too large" wi
       == impossible_together("-:4: observe stage(low).", "-:5: observe stage(high).")
   })
 }
+
+// With a storm, filling in the variables takes more than a million steps.
+fn stormy(rest: Str) -> Text {
+  numbers = List.filled_by(200, n => "n({n}).").join(" ")
+  "{numbers} 0.5::storm. pair(X, Y) :- storm, n(X), n(Y). query flood. {rest}"
+}
+
+test "a model that's too large to look for its loop is refused as it is without settings"
+    with scenarios {
+  set_time_limit(120s)
+  (rules, settings) = each(
+    ("flood :- storm, not flood.", "--set storm=0"),
+    ("flood :- not flood. 0::spare.", "--set storm=0 --set spare=1"),
+    ("flood :- storm, not flood. pump. pump. pmup.", "--set storm=0 --set unstated=1"),
+  )
+  with_tool(() => {
+    as_written = run_command("--limit 1", input: stormy(rules))
+    expect as_written.exit_code == 4
+    expect run_command("--limit 1 {settings}", input: stormy(rules)) == as_written
+  })
+}
+
+test "a setting can make a model fit if no predicate depends on itself through a \"not\""
+    with scenarios {
+  set_time_limit(120s)
+  model = stormy("0.2::burst_main. flood :- burst_main, not storm.")
+  with_tool(() => {
+    expect run_command("--limit 1 --set storm=0 -e 0 -f 0", input: model)
+      == CommandResult { stdout: "Set: storm to 0% (0), from 50% (1/2)\n\nflood: 20% (1/5)\n" }
+  })
+}
+
+test "a variable that's written once comes before being too large to look for a loop"
+    with scenarios {
+  set_time_limit(120s)
+  model = stormy("flood :- n(X), not flood.")
+  with_tool(() => {
+    expect run_command("--limit 1 --set storm=0", input: model) == lone("-:1", "X is")
+  })
+}
