@@ -1,6 +1,6 @@
 // Finds that an atom always holds, or never does, from the certain facts alone. It misses what
 // takes a look at the cases, as `a, not a` does, but it needs no diagram.
-import ./budget { Budget }
+import ./budget { Budget, Steps }
 import ./ground { Body, GroundAtom }
 import ./outcomes { Outcome }
 
@@ -17,13 +17,13 @@ spec fn are_right(known: Verdicts, atoms: [GroundAtom]) -> Bool {
   every atom, holds in known { is_always(holds, atom, atoms) }
 }
 
-// Returns whether the root holds, if it finds within the budget that this is always the same.
-pub fn verdict(root: Int, atoms: [GroundAtom], take budget: Budget) -> Bool? {
+// Returns whether the root holds, if it finds in that many steps that this is always the same.
+pub fn verdict(root: Int, atoms: [GroundAtom], steps: Steps) -> Bool? {
   claim if result is some(holds) { is_always(holds, root, atoms) }
 
   // allow(slow-guard): there's one root
   needed = ground.dependencies(atoms).postorder([root])
-  var known = Verdicts()
+  var known = Verdicts(), budget = Budget(steps)
   loop {
     invariant are_right(known, atoms)
 

@@ -7,7 +7,7 @@ test "an atom that's found to be settled is the same however things turn out" (s
   worlds = sample.worlds()
   atoms = helpers.program(sample.text()).atoms
   for at, atom in atoms {
-    holds = verdict(at, atoms, Budget(1_000_000)) else continue
+    holds = verdict(at, atoms, 1_000_000) else continue
     expect worlds.all(world => world.holding.has(atom.name) == holds)
   }
 }
@@ -17,7 +17,7 @@ test "certain water is followed around a loop, wherever it enters" {
   atoms = helpers.program("{ring} wet({each(0..3)}).").atoms
   var found = List<Bool?>()
   for at, atom in atoms {
-    if atom.name.starts_with("wet") { found.push(verdict(at, atoms, Budget(1000))) }
+    if atom.name.starts_with("wet") { found.push(verdict(at, atoms, 1000)) }
   }
 
   expect found == [true, true, true, none]

@@ -132,7 +132,7 @@ fn check_plain_contradictions(program: Program) {
 
   // If the atom always holds, or never does, one of the two is to spare.
   observations = pair.map(at => program.observations[at])
-  always = settled.verdict(observations[0].atom, program.atoms, Budget(steps_for_a_pair))
+  always = settled.verdict(observations[0].atom, program.atoms, steps_for_a_pair)
   if always is none {
     check_observations_alone(Program { ..program, observations }, Budget(steps_for_a_pair))
   }
