@@ -43,3 +43,25 @@ test "the samples' settings sometimes break a loop through \"not\", and sometime
   expect loops.count(each => each == (true, false)) >= 10
   expect loops.has((false, true))
 }
+
+test "with any limit, settings are only applied to a model that's written without a loop" (
+  seed: u64,
+) {
+  set_time_limit(120s)
+  written = Sample.unchecked(seed)
+  overrides = read(written.with_other_chances(seed, :short).1)
+  if overrides.is_empty() { return }
+
+  // The queries have no say in whether there's a loop, however many steps they take.
+  checked = helpers.checked("{written.text()} {"query link(_, _). ".repeat(2000)}")
+  var budget = Budget(1_000_000)
+  _ = ground.ground(helpers.checked(written.text()), edit budget) catch _ {}
+  enough = 1_000_000 - budget.left
+  for steps in [0, enough / 4, enough / 2, enough] {
+    if written.has_denial_loop() {
+      expect apply(overrides, checked, steps) fails _
+    } else if steps == enough or not written.has_predicate_that_denies_itself() {
+      expect apply(overrides, checked, steps) succeeds
+    }
+  }
+}

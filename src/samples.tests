@@ -400,6 +400,21 @@ pub fn Sample.has_denial_loop(self) -> Bool {
   })
 }
 
+// Goes by the rules as they're written, whatever their arguments and the facts are.
+pub fn Sample.has_predicate_that_denies_itself(self) -> Bool {
+  @rules.any(denying => {
+    var reached = Set.of(denying.denied.map(atom => atom.predicate))
+    for _ in Predicate.all {
+      for rule in @rules {
+        if not reached.has(rule.head.predicate) { continue }
+        reached.extend((rule.needed + rule.denied).map(atom => atom.predicate))
+      }
+    }
+
+    reached.has(denying.head.predicate)
+  })
+}
+
 pub fn cases_where(worlds: [World], passes: fn(World) -> Bool) -> Nat {
   var total = Nat.zero()
   for world in worlds {
