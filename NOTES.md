@@ -20,7 +20,7 @@ None.
 12. With `--set`, every answer is exact for the chances that I set, and for the rest as written.
 13. A setting is never silently ignored: it's used and has its line in the report, or the run fails.
 14. Without `--set`, every answer is the one for the model as it's written.
-15. A setting doesn't mend a mistake in the model.
+15. A setting never mends or hides a mistake in the model, or takes the blame for one.
 16. Once the rules' variables are filled in, a plain contradiction is reported as impossible, however
     hard the other observations and the queries are.
 
@@ -72,7 +72,8 @@ None.
 - A loop through a `not` is a mistake even if a setting of 0 would break it. One that only arises
   once a chance of 0 is raised is a wrong option, and the message names each setting that raises one.
 - Looking for such a loop in the model as it's written gets the same steps again. If they run out,
-  the model is still answered if it fits with the settings, and has no loop with them.
+  the run fails as it would without `--set`, typo warnings and all, even if a setting is for a fact
+  that the model doesn't state. There's no search if no predicate depends on itself through a `not`.
 - Alphabetical order is ASCII's: digits, then capitals, `_` and small letters.
 - A model needs at least one query or observation.
 - A line, and so a comment, ends with LF, CR LF or CR.

@@ -95,9 +95,10 @@ chance were edited in it, wherever it's written.
   or that's set already, leaves a choice's total at anything but 1, or raises a chance from 0 so
   that something depends on itself through a `not`.
 - A setting doesn't mend a mistake in the model, and doesn't count as writing a name for the typo
-  warnings. To find its mistakes, a model with a `not` in a rule has its variables filled in twice:
-  as it's written, and with the settings. Each time can take all the steps that `--limit` allows.
-  If the steps run out the first time, a loop through a `not` that a setting of 0 breaks is missed.
+  warnings. If a predicate depends on itself through a `not`, as in `on(spare) :- not on(main).`,
+  there may be a loop, so the variables are filled in twice: as the model is written, and with the
+  settings. Each time can take all the steps that `--limit` allows. If they run out the first time,
+  the model is refused as too large, as it is without `--set`.
 
 ## Typos
 
@@ -222,9 +223,8 @@ Only tested:
   choice. Random models, with and without choices, with every form of rule and with chances of up to
   45 digits, are compared with a brute-force solver from end to end.
 - Reading a setting, which settings are refused for a choice or a loop through a `not`, and that a
-  setting silences no warning and hides no mistake, apart from
-  [the missed loop above](#trying-another-chance). Random models with random settings are compared
-  with the brute-force solver, and with the report for an edited copy.
+  setting silences no warning, hides no mistake and isn't blamed for one. Random models with random
+  settings are compared with the brute-force solver, and with the report for an edited copy.
 - That the observations that are named as impossible have none to spare. If narrowing them down
   runs out of steps, all are named.
 - That once the variables are filled in, a query can't turn "impossible" into "too large".

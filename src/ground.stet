@@ -4,7 +4,7 @@ import graph
 import ./budget { Budget, OutOfSteps }
 import ./checks { Checked }
 import ./fraction { Fraction }
-import ./model { Atom, Choice, Mistake, Observation, Rule }
+import ./model { Atom, Choice, Mistake, Model, Observation, Rule }
 import ./patterns { Argument, Bindings, Group, Index, Instance, Pattern, Symbols }
 import ./weights { product_steps }
 import ./worklist { Worklist }
@@ -99,12 +99,7 @@ pub fn is_layered(atoms: [GroundAtom], layers: [u32]) -> Bool {
 pub fn ground(checked: Checked, edit budget: Budget) -> Program {
   written = checked.model
   var grounder = Grounder {}
-  for fact in written.facts { _ = grounder.add_fact(fact.atom, fact.chance, edit budget) }
-  for number, choice in written.choices { grounder.add_choice(choice, number, edit budget) }
-
-  rules = distinct_rules(written.rules, edit grounder.symbols)
-  index = grounder.apply_all(rules, edit budget)
-  grounder.check_denials(written.rules)
+  index = grounder.fill_in(written, edit budget)
   observations = written.observations.map(observation => GroundObservation {
     observation,
     atom: grounder.number_atom(observation.atom, edit budget),
@@ -118,6 +113,25 @@ pub fn ground(checked: Checked, edit budget: Budget) -> Program {
   }
 
   sorted_program(take grounder.atoms, queries, observations)
+}
+
+// Fails as `ground` would for a loop through "not". It takes no steps if the rules can't make one.
+pub fn look_for_denial_loop(checked: Checked, edit budget: Budget) {
+  if not has_predicate_that_denies_itself(checked.model.rules) { return }
+  var grounder = Grounder {}
+  _ = grounder.fill_in(checked.model, edit budget)
+}
+
+fn has_predicate_that_denies_itself(written: [Rule]) -> Bool {
+  var symbols = Symbols()
+  rules = distinct_rules(written, edit symbols)
+  edges = rules.flat_map(rule => {
+    (rule.needed + rule.denied).map(condition => (rule.head.predicate, condition.predicate))
+  })
+
+  uses = graph.Graph.from_edges(symbols.count(), edges) else panic("each predicate is a symbol")
+  loops = uses.strongly_connected_components().labels
+  rules.any(rule => rule.denied.any(each => loops[each.predicate] == loops[rule.head.predicate]))
 }
 
 type NumberedRule {
@@ -170,6 +184,17 @@ type Grounder {
 // The steps that an atom and a body are charged for their memory, apart from their contents.
 const atom_steps = 24
 const body_steps = 6
+
+// Adds the facts and all that the rules make of them, and returns an index of what's possible.
+fn Grounder.fill_in(edit self, written: Model, edit budget: Budget) -> Index {
+  for fact in written.facts { _ = @add_fact(fact.atom, fact.chance, edit budget) }
+  for number, choice in written.choices { @add_choice(choice, number, edit budget) }
+
+  rules = distinct_rules(written.rules, edit @symbols)
+  index = @apply_all(rules, edit budget)
+  @check_denials(written.rules)
+  index
+}
 
 fn Grounder.number(edit self, take instance: Instance, edit budget: Budget) -> Int {
   budget.spend(1 + instance.constants.size)

@@ -9,7 +9,7 @@ import ./overrides { Unusable }
 import ./parser
 import ./report
 import ./solve { Impossible, Settings, TooLarge }
-import ./typos
+import ./typos { Typo }
 
 const million = 1_000_000
 
@@ -57,8 +57,8 @@ fn run(options: Options) {
   claim before overrides.read(given) { given == options.set.map(setting => setting.text()) }
   claim before overrides.apply(given, model, _) {
     (last overrides.read returned all and identical(given, all))
-      and last checks.check returned as_written
-      and model == as_written
+      and last checks.check returned passed
+      and model == passed
   }
 
   claim before solve.solve(given, _) { last overrides.apply returned (tried, _) and given == tried }
@@ -78,24 +78,32 @@ fn run(options: Options) {
     facts: options.facts,
   }
 
-  (checked, changes) = overrides.apply(overridden, checks.check(written), settings.steps)
+  as_written = checks.check(written)
+  likely_typos = typos.find(as_written.model)
+  (checked, changes) = overrides.apply(
+    overridden, as_written, settings.steps,
+  ) catch TooLarge(too_large) {
+    warn_of(likely_typos)
+    fail too_large
+  }
+
   solution = solve.solve(checked, settings) catch failure {
     if failure is Mistake(mistake) and overrides.blame(changes, mistake) is some(unusable) {
       fail unusable
     }
 
     // The solver finds some mistakes too, and a mistake gets no message but its own.
-    if failure is not Mistake(_) { warn_of_typos(checked.model) }
+    if failure is not Mistake(_) { warn_of(likely_typos) }
     fail failure
   }
 
-  warn_of_typos(checked.model)
+  warn_of(likely_typos)
   text = report.solution_text(changes, solution)
   io.with_stdout(add => add(text))
 }
 
-fn warn_of_typos(written: Model) {
-  lines = typos.find(written).map(typo => "chances: {typo.text()}")
+fn warn_of(likely_typos: [Typo]) {
+  lines = likely_typos.map(typo => "chances: {typo.text()}")
   if not lines.is_empty() { io.print_error(lines.join("\n")) }
 }
 

@@ -5,6 +5,7 @@ import ./fraction { Fraction }
 import ./ground
 import ./model { Atom, Choice, Fact, Mistake, Model }
 import ./parser
+import ./solve { TooLarge }
 
 // `typed` is the whole setting, as it was given.
 pub data Override { typed: Text, chance: Fraction }
@@ -91,6 +92,12 @@ pub fn apply(overrides: Overrides, take written: Checked, steps: Steps) -> (Chec
     fails Mistake(_)
   }
 
+  // Settings are only applied once the model as it's written is found to have no loop through
+  // "not".
+  claim if succeeds and not overrides.is_empty() {
+    last ground.look_for_denial_loop(given, _) returned _ and identical(given, old written)
+  }
+
   // Settings are only refused here if one of them isn't for a fact that's stated by itself.
   claim if fails Unusable(_) {
     (any atom, _ in overrides {
@@ -118,11 +125,11 @@ pub fn apply(overrides: Overrides, take written: Checked, steps: Steps) -> (Chec
 // The solver only finds a loop through "not" among the facts that can happen, so a chance of 0
 // could hide one from it. This finds the mistakes that it would in the model as it's written.
 fn check_rules(written: Checked, steps: Steps) {
-  if written.model.rules.any(rule => not rule.denied.is_empty()) {
-    var budget = Budget(steps)
-
-    // Being too large isn't a mistake, and the new chances may fit.
-    _ = ground.ground(written, edit budget) catch OutOfSteps(_) {}
+  var budget = Budget(steps)
+  ground.look_for_denial_loop(written, edit budget) catch OutOfSteps(_) {
+    // There may be a loop, so this fails as the solver would without the settings.
+    checks.check_lone_variables(written.model.rules)
+    fail TooLarge { limit: :steps, task: :grounding }
   }
 
   checks.check_lone_variables(written.model.rules)

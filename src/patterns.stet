@@ -62,6 +62,8 @@ pub type Symbols { numbers: Map<Text, Int> = Map(), names: List<Text> = [] }
 
 pub fn Symbols.new() -> Symbols { Symbols {} }
 
+pub fn Symbols.count(self) -> Size { @names.size }
+
 // Returns bindings with an empty slot for each of these names.
 pub fn Symbols.unbound(self) -> Bindings { List<Int?>.filled(@names.size, none) }
 
