@@ -936,3 +936,16 @@ test "a variable that's written once comes before being too large to look for a 
     expect run_command("--limit 1 --set storm=0", input: model) == lone("-:1", "X is")
   })
 }
+
+test "1,200 rules that share their last argument are answered" with scenarios {
+  set_time_limit(120s)
+  lines = List.filled_by(1200, at => {
+    gate = "g{at + 1}"
+    "1/2::state({gate}, broken). fails({gate}) :- state({gate}, broken).\n"
+  })
+
+  with_tool(() => {
+    expect run_command("--limit 1 -e 0 -f 0", input: "{lines.join("")}query fails(g1).\n")
+      == CommandResult { stdout: "fails(g1): 50% (1/2)\n" }
+  })
+}
