@@ -69,3 +69,38 @@ test "a model is refused just when it has a loop through \"not\"" (seed: u64) {
     expect helpers.program(sample.text()) succeeds
   }
 }
+
+// What a position holds, in a fact and in the rule for that fact.
+type Column = own_name | shared_name | one_of_two | variable
+type Columns = List<Column> where it.size <= 4
+
+fn steps_to_fill_in(columns: [Column], lines: Size) -> Int {
+  model = List.filled_by(lines, line => {
+    terms = columns.map(column => match column {
+      :own_name => "g{line}"
+      :shared_name | :variable => "broken"
+      :one_of_two => "side{line % 2}"
+    })
+
+    pattern =
+      List.filled_by(terms.size, at => if columns[at] is :variable { "_" } else { terms[at] })
+    "1/2::state({terms.join(", ")}). fails(g{line}) :- state({pattern.join(", ")})."
+  })
+
+  var budget = Budget(1_000_000)
+  _ = ground(helpers.checked(model.join(" ")), edit budget)
+  1_000_000 - budget.left
+}
+
+test "a rule for each fact takes the same few steps, whatever the order of the arguments" (
+  before: Columns,
+  after: Columns,
+) {
+  set_time_limit(120s)
+  columns = before + [:own_name] + after
+  steps = steps_to_fill_in(columns, 50)
+  expect steps_to_fill_in(columns.reversed(), 50) == steps
+
+  // A longer name can take one step more.
+  expect steps_to_fill_in(columns, 100) <= 2 * steps + 100
+}
