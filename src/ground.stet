@@ -5,7 +5,7 @@ import ./budget { Budget, OutOfSteps }
 import ./checks { Checked }
 import ./fraction { Fraction }
 import ./model { Atom, Choice, Mistake, Model, Observation, Rule }
-import ./patterns { Argument, Bindings, Group, Index, Instance, Pattern, Symbols }
+import ./patterns { Argument, Bindings, Catalog, Index, Instance, Pattern, Symbols }
 import ./weights { product_steps }
 import ./worklist { Worklist }
 
@@ -239,27 +239,21 @@ fn Grounder.add_choice(edit self, choice: Choice, number: Int, edit budget: Budg
 // Applies the rules until nothing new is possible, and returns an index of all that is. Each atom
 // is joined with those before it, so each use of a rule is found when its last condition is.
 fn Grounder.apply_all(edit self, rules: [NumberedRule], edit budget: Budget) -> Index {
-  var index = Index(), waiting = Map<Group, List<(Int, Int)>>()
+  var index = Index(), waiting = Catalog()
   for number, rule in rules {
     if rule.needed.is_empty() { @apply(rule, rule.unbound, edit budget) }
-    for position, pattern in rule.needed {
-      group = pattern.groups(rule.unbound).last() else panic("there's always one group")
-      waiting.get_or_insert(group, []).push((number, position))
-    }
+    for position, pattern in rule.needed { waiting.add(pattern, rule.unbound, (number, position)) }
   }
 
   while @possible.next() is some(atom) {
     instance = copy @instances[atom]
     index.add(copy instance)
-    for group in instance.groups() {
-      conditions = waiting.get(group) else continue
-      for (number, position) in conditions {
-        rule = rules[number]
-        budget.spend(1 + rule.unbound.size)
-        start = rule.needed[position].unify(instance, copy rule.unbound) else continue
-        for bindings in index.join(rule.needed, start, edit budget) {
-          @apply(rule, bindings, edit budget)
-        }
+    for (number, position) in waiting.find(instance, edit budget) {
+      rule = rules[number]
+      budget.spend(1 + rule.unbound.size)
+      start = rule.needed[position].unify(instance, copy rule.unbound) else continue
+      for bindings in index.join(rule.needed, start, edit budget) {
+        @apply(rule, bindings, edit budget)
       }
     }
   }

@@ -37,16 +37,16 @@ pub fn Pattern.instance(self, bindings: Bindings) -> Instance {
 }
 
 // A group of instances: all those of a predicate, or those that have a constant at a position.
-pub type Group = whole(predicate: Int) | having(predicate: Int, position: Int, constant: Int)
+type Group = whole(predicate: Int) | having(predicate: Int, position: Int, constant: Int)
 
-pub fn Instance.groups(self) -> List<Group> {
+fn Instance.groups(self) -> List<Group> {
   var groups: List<Group> = [:whole(@predicate)]
   for position, constant in @constants { groups.push(:having(@predicate, position, constant)) }
   groups
 }
 
 // Returns some groups, each of which has every instance that matches the pattern.
-pub fn Pattern.groups(self, bindings: Bindings) -> List<Group> {
+fn Pattern.groups(self, bindings: Bindings) -> List<Group> {
   var groups: List<Group> = [:whole(@predicate)]
   for position, argument in @arguments {
     if argument.value(bindings) is some(constant) {
@@ -152,4 +152,52 @@ fn Index.narrowest(
   }
 
   best
+}
+
+// A pattern with its variables left blank.
+type Outline { predicate: Int, constants: List<Int?> }
+
+// Which of a pattern's arguments are constants.
+type Shape = List<Bool>
+
+// A set of patterns, each with a label, that can be searched by instance.
+pub type Catalog {
+  labels: Map<Outline, List<(Int, Int)>> = Map(),
+  shapes: Map<Group, Set<Shape>> = Map(),  // A pattern's is under its last constant, if it has one.
+}
+
+pub fn Catalog.new() -> Catalog { Catalog {} }
+
+pub fn Catalog.add(edit self, pattern: Pattern, unbound: Bindings, label: (Int, Int)) {
+  constants = pattern.arguments.map(argument => argument.value(unbound))
+  group = pattern.groups(unbound).last() else panic("there's always one group")
+  @shapes.get_or_insert(group, Set()).add(constants.map(constant => constant is not none))
+  @labels.get_or_insert(Outline { predicate: pattern.predicate, constants }, []).push(label)
+}
+
+// Returns the labels of the patterns whose constants all match the instance's, in order for each
+// group. It only charges for the lookups that find none.
+pub fn Catalog.find(self, instance: Instance, edit budget: Budget) -> List<(Int, Int)> {
+  var found = List<(Int, Int)>()
+  for group in instance.groups() {
+    shapes = @shapes.get(group) else continue
+    start = found.size
+    for shape in shapes {
+      constants = List<Int?>.filled_by(shape.size, at => if shape[at] {
+        instance.constants[at]
+      } else {
+        none
+      })
+
+      if @labels.get(Outline { predicate: instance.predicate, constants }) is some(labels) {
+        found.extend(labels)
+      } else {
+        budget.spend(1)
+      }
+    }
+
+    found[start..].sort()
+  }
+
+  found
 }

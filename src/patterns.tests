@@ -39,3 +39,27 @@ test "a join stops when it runs out of steps" {
     steps: 500,
   ) fails budget.OutOfSteps {}
 }
+
+// A term of 2 is a variable.
+type Small = Int where 0 <= it <= 2
+
+test "a catalog finds just the patterns whose constants match" (
+  terms: List<[Small; 3]>,
+  bits: [Bool; 3],
+) {
+  instance = Instance { predicate: 0, constants: bits.map(bit => if bit { 1 } else { 0 }) }
+  unbound: Bindings = [none, none, none]
+  var catalog = Catalog(), matching = List<(Int, Int)>(), budget = Budget(terms.size)
+  for number, each in terms {
+    arguments =
+      List<Argument>.filled_by(3, at => if each[at] == 2 { :slot(at) } else { :constant(each[at]) })
+    pattern = Pattern { predicate: 0, arguments }
+    catalog.add(pattern, unbound, (number, 0))
+    if pattern.unify(instance, unbound) is not none { matching.push((number, 0)) }
+  }
+
+  expect catalog.find(instance, edit budget).sorted() == matching
+
+  // It never takes more steps than trying the others would.
+  expect budget.left >= matching.size
+}
