@@ -16,10 +16,15 @@ pub spec fn clash(culprits: [Int], program: Program) -> Bool {
 // By atom and by whether it's said to hold, the first observation that says so.
 type Firsts = Map<(Int, Bool), Int>
 
-spec fn are_firsts(firsts: Firsts, observations: [GroundObservation]) -> Bool {
-  (every (atom, holds), at in firsts {
+spec fn point_to(firsts: Firsts, observations: [GroundObservation]) -> Bool {
+  every (atom, holds), at in firsts {
     observations.get(at) is some(seen) and seen.atom == atom and seen.observation.holds == holds
-  }) and every seen in observations { firsts.has((seen.atom, seen.observation.holds)) }
+  }
+}
+
+spec fn are_firsts(firsts: Firsts, observations: [GroundObservation]) -> Bool {
+  point_to(firsts, observations)
+    and every seen in observations { firsts.has((seen.atom, seen.observation.holds)) }
 }
 
 fn firsts_of(observations: [GroundObservation]) -> Firsts {
@@ -35,13 +40,15 @@ fn firsts_of(observations: [GroundObservation]) -> Firsts {
   firsts
 }
 
-// No rule can make the atom hold, so it holds just if its own fact happens.
-fn is_plain(atom: Int, atoms: [GroundAtom]) -> Bool {
-  claim if result {
-    every outcome: Outcome {
-      if outcome.obeys(atoms) { outcome.has(atom) == outcome.states(atoms, atom) }
-    }
+spec fn follows_its_fact(atom: Int, atoms: [GroundAtom]) -> Bool {
+  every outcome: Outcome {
+    if outcome.obeys(atoms) { outcome.has(atom) == outcome.states(atoms, atom) }
   }
+}
+
+// No rule can make the atom hold.
+fn is_plain(atom: Int, atoms: [GroundAtom]) -> Bool {
+  claim if result { follows_its_fact(atom, atoms) }
 
   atoms[atom].bodies.all(body => body.needed.has(atom))
 }
@@ -60,14 +67,28 @@ pub fn among_facts(program: Program) -> List<Int>? {
 
   if opposites(plain) is some(pair) { return pair }
 
-  for _, alternatives in ground.alternatives_by_choice(atoms) {
-    picked = alternatives.filter_map(atom => plain.get((atom, true)))
-    if picked.size > 1 { return copy picked.sorted()[..2] }
-    denied = alternatives.filter_map(atom => plain.get((atom, false)))
-    if denied.size == alternatives.size { return denied.sorted() }
+  for choice, alternatives in ground.alternatives_by_choice(atoms) {
+    if within_choice(choice, alternatives, plain, program) is some(culprits) { return culprits }
   }
 
   none
+}
+
+// Finds two alternatives that are both observed, or else that they're all ruled out.
+fn within_choice(choice: Int, alternatives: [Int], plain: Firsts, program: Program) -> List<Int>? {
+  proved require ground.lists_choice(alternatives, choice, program.atoms) and alternatives.size > 0
+  proved require point_to(plain, program.observations)
+  proved require every (atom, _), _ in plain { follows_its_fact(atom, program.atoms) }
+  claim if result is some(culprits) { clash(culprits, program) }
+
+  if alternatives.any(atom => not program.atoms[atom].is_uncertain_fact()) {
+    panic("only an uncertain alternative has its choice's number")
+  }
+
+  picked = alternatives.filter(atom => plain.has((atom, true)))
+  if picked is [first, second, ..] { return [plain[(first, true)], plain[(second, true)]] }
+  if alternatives.any(atom => not plain.has((atom, false))) { return none }
+  alternatives.map(atom => plain[(atom, false)])
 }
 
 pub spec fn has_both_ways(observations: [GroundObservation]) -> Bool {

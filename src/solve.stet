@@ -127,7 +127,10 @@ fn check_plain_contradictions(program: Program) {
   claim if fails Impossible(found) { not is_possible(program) and is_conflict(found, program) }
   claim if contradictions.has_both_ways(program.observations) { fails }
 
-  if contradictions.among_facts(program) is some(culprits) { fail Impossible.at(culprits, program) }
+  if contradictions.among_facts(program) is some(culprits) {
+    fail Impossible.at(culprits.sorted(), program)
+  }
+
   pair = contradictions.both_ways(program) else return
 
   // If the atom always holds, or never does, one of the two is to spare.
@@ -151,6 +154,18 @@ fn solve_program(program: Program, settings: Settings, budget: Budget) -> Soluti
   // The observations come first, so a query that's too large can't hide that they're impossible.
   claim if fails TooLarge(too_large) { too_large.task is :observing or is_possible(program) }
   claim if fails TooLarge(too_large) { too_large.is_of_one_run(settings) }
+
+  // No other order costs a model its answer: before a refusal, the sweep's has had all the steps.
+  claim if fails TooLarge(_) {
+    any order.choose(ordered) returned (swept, _) {
+      ordered == program and any solve_in_one_diagram(tried, asked, attempt) failed TooLarge(_) {
+        tried == program
+          and asked == settings
+          and attempt.order == swept
+          and attempt.steps == budget.left
+      }
+    }
+  }
 
   var refusal: TooLarge? = none
   for attempt in attempts(program, budget) {
