@@ -161,7 +161,7 @@ own ways to flood every district. Those 100 districts then only fit with `--expl
 All the queries share one diagram, whose layout is a guess. So queries that are too large together
 may fit one at a time, and near the limit even the names of things can decide. If a second layout
 looks far better, the first gets a short try, the second a quarter of the steps, and then the first
-all of them. So the second can only help a model to fit, but a run can take a third longer.
+all of them. So the second can only help a model to fit, though a wrong guess wastes a second or two.
 
 ## What's proved, and what's only tested
 
@@ -172,7 +172,7 @@ two gaps, which all the rules below share:
   model. That this has the rules and chances that you wrote or set is only tested, and so is that
   the report shows the result faithfully.
 - Nothing proves that a model gets an answer. The proofs would allow a crash or a needless refusal,
-  even "too large" for observations that are impossible.
+  even "too large" for observations that are impossible, unless an atom is observed both ways.
 
 They also rely on the claims of Stet's big integers and collections. src/promises.stet says what's
 promised, and src/outcomes.stet says what the rules mean.
@@ -182,6 +182,8 @@ Proved about the model and the settings:
   a mistake. That check refuses nothing else.
 - A setting replaces the chance of its fact or alternative, wherever that's written. Nothing else in
   the model changes, and without `--set` nothing does at all.
+- Settings are only applied once a search for a loop through a `not`, in the model as it's written,
+  has finished and found none. That the search finds every loop is only tested.
 - No setting is dropped. Unless the run fails, each is for a fact or an alternative that the model
   states, and is passed to the report in the order given, with the old chance and the new.
 
@@ -196,6 +198,9 @@ Proved about the results:
   can never hold.
 - Observations are only reported as impossible if they can't all be true, and then neither can those
   that are named. Impossible observations never get an answer.
+- Once the variables are filled in, an atom that's observed both ways is never called too large.
+- A second layout never costs a model its answer. Once the variables are filled in, a model is only
+  refused after the first layout has had all the steps that were left.
 - Each explanation guarantees its query, has nothing to spare, comes once and has its exact chance.
   It names at most one alternative of each choice, and never with `not`.
 - The likeliest explanations come first. You get as many as you asked for, or all that there are.
@@ -213,7 +218,7 @@ Checked on every run, which would stop instead of giving a wrong answer:
 - That the divisions leave no remainder, and that the diagram has a proper place for each fact and
   choice that's needed.
 - That no loop through a `not` is left in the filled-in model, and that the chances of each choice
-  that's needed add up to 1.
+  that's needed add up to 1. That only uncertain alternatives are counted as part of a choice.
 - With `--set`, that the model's facts, choices and names still have no mistake with the new chances.
 
 Only tested:
@@ -226,7 +231,8 @@ Only tested:
   setting silences no warning, hides no mistake and isn't blamed for one. Random models with random
   settings are compared with the brute-force solver, and with the report for an edited copy.
 - That the observations that are named as impossible have none to spare. If narrowing them down
-  runs out of steps, all are named.
+  runs out of steps, all are named, or both if an atom is observed both ways.
+- That every plain contradiction among facts and alternatives is found.
 - That once the variables are filled in, a query can't turn "impossible" into "too large".
 - Listing a rule's variables, to find those that are written once.
 - Which names get a typo warning, and that a warning changes no answer or exit code. The search for
@@ -236,4 +242,5 @@ Only tested:
   order of answers, of ties and of a choice's lines.
 - Writing the report, and the options, messages and exit codes.
 - That a run ends without a crash, and which models fit the limits. Time and memory were measured by
-  hand.
+  hand. slow/every_size.sh tries a river of up to 300 gates and a tree of up to 1,000 tributaries
+  at every size, in each of their spellings.

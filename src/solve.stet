@@ -50,6 +50,11 @@ pub data Impossible { observations: List<Observation> }
 
 // Names the observations at these positions.
 fn Impossible.at(culprits: [Int], program: Program) -> Impossible {
+  claim result.observations == culprits.map(at => program.observations[at].observation)
+  claim if contradictions.clash(culprits, program) {
+    not is_possible(program) and is_conflict(result, program)
+  }
+
   Impossible { observations: culprits.map(at => program.observations[at].observation) }
 }
 
@@ -141,6 +146,9 @@ fn check_plain_contradictions(program: Program) {
   }
 
   culprits = pair.filter(at => always != program.observations[at].observation.holds)
+
+  // What's left out is always true, so the rest still can't be.
+  prove contradictions.clash(culprits, program)
   fail Impossible.at(culprits, program)
 }
 
