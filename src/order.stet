@@ -18,6 +18,9 @@ import ./worklist { Worklist }
 // Rules that are chained this deep are taken for a network, even if they aren't recursive.
 const network_height = 8
 
+// Widths are rough, so a second order is only worth a try if it's narrower by more than this.
+const width_margin = 4
+
 pub data Order {
   facts: List<Int>,  // The atoms with an uncertain fact that the roots depend on, top first.
   steps: List<Int>,  // For each atom in the network, when the sweep reaches it.
@@ -40,7 +43,7 @@ pub fn choose(program: Program) -> (Order, Order?) {
   (swept, narrower)
 }
 
-// Rearranges an order so that what's tied stays together, if that's narrower by more than a few.
+// Rearranges an order so that what's tied stays together, if that's clearly narrower.
 fn by_ties(given: Order, atoms: [GroundAtom], needs: graph.Graph, roots: [Int]) -> Order? {
   claim if given.is_of(atoms) and result is some(order) { order.is_of(atoms) }
 
@@ -56,7 +59,7 @@ fn by_ties(given: Order, atoms: [GroundAtom], needs: graph.Graph, roots: [Int]) 
   })
 
   arranged = branch_by_branch(outward, links, events.size)
-  if tied.width(arranged) >= width - few { return none }
+  if tied.width(arranged) >= width - width_margin { return none }
   Order { ..given, facts: arranged.flat_map(event => events[event]) }
 }
 

@@ -231,6 +231,14 @@ test "a river's sensors add little, however they're grouped and their silence is
   to_a_siren: GatesToASiren,
 ) {
   set_time_limit(120s)
+  expect_small_river(seed, gates, to_a_siren)
+}
+
+test "a river of 14 gates fits, though the sweep's order is only a little too wide" {
+  expect_small_river(0, 14, 3)
+}
+
+fn expect_small_river(seed: u64, gates: Gates, to_a_siren: GatesToASiren) {
   links = renamed(grid(1, gates + 1), seed)
   var zones = List<Text>(), place = 0
   while links.first_where(link => link.1 == place) is some((from, to)) {
