@@ -21,8 +21,8 @@ None.
 13. A setting is never silently ignored: it's used and has its line in the report, or the run fails.
 14. Without `--set`, every answer is the one for the model as it's written.
 15. A setting never mends or hides a mistake in the model, or takes the blame for one.
-16. Once the rules' variables are filled in, a plain contradiction is reported as impossible, however
-    hard the other observations and the queries are.
+16. Once the rules' variables are filled in, a plain contradiction is reported as impossible,
+    however hard the other observations and the queries are.
 
 ## Other rules
 - An uncertain fact that's written twice is one event, and two different chances for it are a
@@ -50,7 +50,7 @@ None.
   comes first. For that, a rule can make an atom hold if all that it needs could hold, whatever it
   denies, and it doesn't need the atom itself.
 - If an atom is observed both ways but always holds, or never does, only the false observation is
-  named. Finding that out gets two million steps, whatever the limit, and after those both are named.
+  named. Finding that out gets two million steps, whatever the limit, and then both are named.
 - Observations are judged before any query is, but after the rules' variables are filled in. A model
   that's too large by then is refused without a verdict on them. If they're too much work in the
   order that suits the queries, they get the same steps again alone, to see if they're impossible.

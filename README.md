@@ -161,7 +161,7 @@ own ways to flood every district. Those 100 districts then only fit with `--expl
 All the queries share one diagram, whose layout is a guess. So queries that are too large together
 may fit one at a time, and near the limit even the names of things can decide. If a second layout
 looks far better, the first gets a short try, the second a quarter of the steps, and then the first
-all of them. So the second can only help a model to fit, though a wrong guess wastes a second or two.
+all of them. So the second can only help a model to fit, but a wrong guess costs a second or two.
 
 ## What's proved, and what's only tested
 

@@ -196,6 +196,7 @@ pub fn Catalog.find(self, instance: Instance, edit budget: Budget) -> List<(Int,
       }
     }
 
+    // The order decides which of several loops through "not" is reported.
     found[start..].sort()
   }
 
