@@ -949,3 +949,116 @@ test "1,200 rules that share their last argument are answered" with scenarios {
       == CommandResult { stdout: "fails(g1): 50% (1/2)\n" }
   })
 }
+
+test "a chance that's nearly 1 or nearly 0 doesn't read as 100% or 0%" with scenarios {
+  model = """
+    99.999%::wall_holds. 1/3000000::quake. 1/1000000::dam_cracks.
+    surge :- quake, dam_cracks.
+    query wall_holds. query surge.
+    """
+  with_tool(() => {
+    expect run_command("-e 0 -f 0", input: model) == CommandResult {
+      stdout: "wall_holds: over 99.99% (99999/100000)\n\nsurge: about 3.333e-11% (1/3000000000000)\n",
+    }
+  })
+}
+
+test "a ring with no source stays dry, and a query that can't hold is answered with 0"
+    with scenarios {
+  model = """
+    0.1::spill(a). 0.5::open(a, b). 0.4::open(b, a). 0.9::open(c, d). 0.8::open(d, c).
+    wet(X) :- spill(X).
+    wet(Y) :- wet(X), open(X, Y).
+    stranded(X) :- wet(X), open(X, d).
+    query wet(Place). query wet(c). query stranded(Place).
+    """
+  with_tool(() => {
+    expect run_command("-e 2 -f 1", input: model) == CommandResult {
+      stdout: """
+        wet(a): 10% (1/10)
+          Leading explanations
+            1. spill(a)
+               chance:     10% (1/10)
+          Facts that matter most
+            1. spill(a)
+               with it:    100% (1)
+               without it: 0% (0)
+
+        wet(b): 5% (1/20)
+          Leading explanations
+            1. open(a, b), spill(a)
+               chance:     5% (1/20)
+          Facts that matter most
+            1. spill(a)
+               with it:    50% (1/2)
+               without it: 0% (0)
+
+        wet(c): 0% (0)
+
+        stranded(Place): 0% (0)
+
+        """,
+    }
+  })
+}
+
+test "the explanations and the choice's lines use the alternatives' new chances" with scenarios {
+  with_town(() => {
+    expect run_command("town --set 'stage(high)=19%' --set 'stage(low)=80%' -e 1 -f 1")
+      == CommandResult {
+        stdout: """
+          Set: stage(high) to 19% (19/100), from 9% (9/100)
+          Set: stage(low) to 80% (4/5), from 90% (9/10)
+
+          flood: 0.694% (347/50000)
+            Leading explanations
+              1. jammed(gate), stage(high)
+                 chance:     0.38% (19/5000)
+            Facts that matter most
+              1. one of these
+                 with stage(extreme): 31.4% (157/500)
+                 with stage(high): 2% (1/50)
+                 with stage(low): 0% (0)
+
+          """,
+      }
+  })
+}
+
+test "one setting that leaves a choice's total wrong, or makes a loop, is named alone"
+    with scenarios {
+  model = "0::spare.\n0.1::storm.\nflood :- storm, spare, not flood.\nquery flood.\n"
+  with_town(() => {
+    expect run_command("town --set 'stage(high)=20%'") == refusal(
+      2,
+      "--set 'stage(high)=20%': the chances of the choice at town:1 would add up to 111/100, and "
+        + "not to 1. Set its alternatives so that they do",
+    )
+    expect run_command("--set spare=0.5", input: model) == refusal(
+      2,
+      "--set 'spare=0.5': that would make a mistake at -:3: "
+        + "flood depends on itself through \"not flood\"",
+    )
+  })
+}
+
+test "a model that's too large to look for its loop still gets its typo warnings" with scenarios {
+  set_time_limit(120s)
+  model = stormy("flood :- storm, not flood. pump. pump. pmup.")
+  with_tool(() => {
+    found = run_command("--limit 1 --set storm=0", input: model)
+    expect found.exit_code == 4 and found.stdout == ""
+    expect found.stderr.starts_with(warning("-:1", "pmup", "pump"))
+  })
+}
+
+test "a plain contradiction comes before queries whose instances use up the steps" with scenarios {
+  set_time_limit(120s)
+  numbers = List.filled_by(600, n => "n({n}).").join(" ")
+  model = "{numbers} 0.1::storm. {"query n(_). ".repeat(600)}\nobserve storm."
+  with_tool(() => {
+    expect run_command("--limit 1", input: model).exit_code == 4
+    expect run_command("--limit 1", input: "{model}\nobserve not storm.")
+      == impossible_together("-:2: observe storm.", "-:3: observe not storm.")
+  })
+}
