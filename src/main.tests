@@ -1,15 +1,9 @@
 // These tests run the real main on a simulated machine.
 import server/scenarios { CommandResult, run_command }
+import ./command/tool {
+  basin, basin_with, impossible_together, lone, pumps, refusal, town, warning, with_tool,
+}
 import ./samples { Numbers, Sample }
-
-const pumps = """
-  0.1::power_cut. 0.2::broken(a). 0.3::broken(b).
-  stopped(a) :- power_cut.
-  stopped(b) :- power_cut.
-  stopped(P) :- broken(P).
-  flood :- stopped(a), stopped(b).
-  query flood.
-  """
 
 const pumps_report = """
   flood: 15.4% (77/500)
@@ -31,16 +25,8 @@ const pumps_report = """
 
   """
 
-fn with_tool(scene: fn()) {
-  scenarios.run(main, autostart: false, files: [("pumps", pumps)], scene)
-}
-
-fn refusal(exit_code: u8, message: Str) -> CommandResult {
-  CommandResult { exit_code, stderr: "chances: {message}\n" }
-}
-
 test "a model comes from a file or from standard input" with scenarios {
-  with_tool(() => {
+  with_tool([("pumps", pumps)], () => {
     expected = CommandResult { stdout: pumps_report }
     expect run_command("pumps") == expected
     expect run_command("", input: pumps) == expected
@@ -49,7 +35,7 @@ test "a model comes from a file or from standard input" with scenarios {
 }
 
 test "observations can be in another part" with scenarios {
-  with_tool(() => {
+  with_tool([("pumps", pumps)], () => {
     expect run_command("pumps - -e 0 -f 0", input: "observe stopped(a). query power_cut.").stdout
       == """
         Given: stopped(a)
@@ -64,14 +50,14 @@ test "observations can be in another part" with scenarios {
 }
 
 test "a comment doesn't swallow the rest of a part whose lines end with CR" with scenarios {
-  with_tool(() => {
+  with_tool([("pumps", pumps)], () => {
     expect run_command("pumps - -e 0 -f 0", input: "# Today\robserve power_cut.\r").stdout
       .ends_with("flood: 100% (1)\n")
   })
 }
 
 test "impossible observations are listed, and nothing is answered" with scenarios {
-  with_tool(() => {
+  with_tool([("pumps", pumps)], () => {
     expect run_command(
       "pumps -",
       input: "observe power_cut.\nobserve broken(a).\nobserve not flood.",
@@ -112,7 +98,7 @@ test "a refusal doesn't blame the chances if it's the ranking that used up the s
 }
 
 test "mistakes in the model and on the command line" with scenarios {
-  with_tool(() => {
+  with_tool([("pumps", pumps)], () => {
     expect run_command("pumps -", input: "\n0.2::power_cut.")
       == refusal(1, "-:2: power_cut has the chance 1/5 here, but 1/10 at pumps:1")
     expect run_command("", input: "")
@@ -122,14 +108,6 @@ test "mistakes in the model and on the command line" with scenarios {
     expect run_command("--help").stdout.contains("usage")
     expect run_command("--help").stdout.contains("--set FACT=CHANCE")
   })
-}
-
-const basin: [u8] = embed "../examples/basin.chances"
-
-fn basin_with(right: Str, wrong: Str) -> Text { basin.utf8_lossy().replace(right, wrong) }
-
-fn lone(place: Str, subject: Str) -> CommandResult {
-  refusal(1, "{place}: {subject} written only once in this rule: write _ if any value will do")
 }
 
 test "a variable that's written once in a rule is a mistake" with scenarios {
@@ -213,10 +191,6 @@ test "the example in README.md" with scenarios {
   })
 }
 
-fn warning(place: Str, name: Str, meant: Str) -> Text {
-  "chances: {place}: warning: {name} is written only here. Did you mean {meant}?\n"
-}
-
 test "a likely typo gets a warning, and the model is answered as it's written" with scenarios {
   with_tool(() => {
     expect run_command("", input: basin.utf8_lossy()).stderr == ""
@@ -279,14 +253,8 @@ test "a warning is all that a likely typo adds, and a mistake gets none" with sc
   })
 }
 
-const town: [u8] = embed "../examples/town.chances"
-
-fn with_town(scene: fn()) {
-  scenarios.run(main, autostart: false, files: [("town", town.utf8_lossy())], scene)
-}
-
 test "a choice's alternatives are in the explanations, and it matters as one" with scenarios {
-  with_town(() => {
+  with_tool([("town", town)], () => {
     expect run_command("town") == CommandResult {
       stdout: """
         flood: 0.494% (247/50000)
@@ -320,7 +288,7 @@ test "an alternative can be observed and queried" with scenarios {
     observe flood.
     query stage(S).
     """
-  with_town(() => {
+  with_tool([("town", town)], () => {
     expect run_command("town - -e 1 -f 1", input: model) == CommandResult {
       stdout: """
         Given: not stage(low), flood
@@ -368,7 +336,7 @@ test "a repeated choice is one event, and an alternative with a chance of 0 neve
     0%::tide(tsunami); 2/12::tide(spring);
       50%::tide(ebb); 1/3::tide(neap).
     """
-  with_town(() => {
+  with_tool(() => {
     expect run_command("-e 9", input: model) == CommandResult {
       stdout: """
         wet: 11.8% (59/500)
@@ -409,7 +377,7 @@ test "there can be several choices, and a rule can make an alternative's atom ho
     query flood.
     query both.
     """
-  with_town(() => {
+  with_tool(() => {
     expect run_command("-e 9 -f 9", input: model) == CommandResult {
       stdout: """
         flood: 2.379% (2379/100000)
@@ -460,14 +428,14 @@ test "there can be several choices, and a rule can make an alternative's atom ho
 
 test "a choice can be repeated in another file" with scenarios {
   again = "1/100::stage(extreme); 0.9::stage(low); 9%::stage(high)."
-  with_town(() => {
+  with_tool([("town", town)], () => {
     expect run_command("- town town", input: again) == run_command("town")
   })
 }
 
 test "observing two alternatives is impossible" with scenarios {
   today = "observe stage(high).\nobserve jammed(gate).\nobserve stage(low).\n"
-  with_town(() => {
+  with_tool([("town", town)], () => {
     expect run_command("town -", input: today) == refusal(
       3,
       "these observations are impossible together:\n  -:1: observe stage(high).\n  -:3: observe stage(low).",
@@ -476,7 +444,7 @@ test "observing two alternatives is impossible" with scenarios {
 }
 
 test "mistakes in a choice" with scenarios {
-  with_town(() => {
+  with_tool([("town", town)], () => {
     expect run_command("", input: town.utf8_lossy().replace("9%", "8%"))
       == refusal(1, "-:1: the chances of this choice add up to 99/100, and not to 1")
     expect run_command("town -", input: "9%::stage(high).\n")
@@ -509,12 +477,8 @@ const docks = """
   query flooded(docks).
   """
 
-fn with_docks(scene: fn()) {
-  scenarios.run(main, autostart: false, files: [("basin", docks)], scene)
-}
-
 test "a setting gives a fact another chance, and the report starts by saying so" with scenarios {
-  with_town(() => {
+  with_tool([("town", town)], () => {
     expect run_command("town --set 'jammed(gate)=0.5%'") == CommandResult {
       stdout: """
         Set: jammed(gate) to 0.5% (1/200), from 2% (1/50)
@@ -546,9 +510,9 @@ test "a setting gives a fact another chance, and the report starts by saying so"
 
 test "the observations use the new chances, and a setting that changes nothing has its line"
     with scenarios {
-  with_docks(() => {
+  with_tool([("docks", docks)], () => {
     expect run_command(
-      "basin - --set storm=0.1 --set generator_fails=1/20 -e 1 -f 1",
+      "docks - --set storm=0.1 --set generator_fails=1/20 -e 1 -f 1",
       input: "observe flooded(docks).\nquery mains_cut.\n",
     )
       == CommandResult {
@@ -579,8 +543,8 @@ test "the observations use the new chances, and a setting that changes nothing h
 }
 
 test "a rule still makes an atom hold if its fact is set to 0" with scenarios {
-  with_docks(() => {
-    expect run_command("basin --set 'jammed(north_gate)=0' -f 1") == CommandResult {
+  with_tool([("docks", docks)], () => {
+    expect run_command("docks --set 'jammed(north_gate)=0' -f 1") == CommandResult {
       stdout: """
         Set: jammed(north_gate) to 0% (0), from 2% (1/50)
 
@@ -599,9 +563,9 @@ test "a rule still makes an atom hold if its fact is set to 0" with scenarios {
 }
 
 test "a certain fact can be set, and so can one that never happens" with scenarios {
-  with_docks(() => {
+  with_tool([("docks", docks)], () => {
     expect run_command(
-      "basin --set ' channel( river,docks , spare_gate ) = 1/4' --set 'jammed(spare_gate)=100%' -f 1"
+      "docks --set ' channel( river,docks , spare_gate ) = 1/4' --set 'jammed(spare_gate)=100%' -f 1"
     )
       == CommandResult {
         stdout: """
@@ -627,8 +591,8 @@ test "a certain fact can be set, and so can one that never happens" with scenari
 }
 
 test "a setting can make the observations impossible, or possible" with scenarios {
-  with_docks(() => {
-    expect run_command("basin - --set storm=0", input: "observe flooded(docks).\n")
+  with_tool([("docks", docks)], () => {
+    expect run_command("docks - --set storm=0", input: "observe flooded(docks).\n")
       == refusal(3, "this observation is impossible:\n  -:1: observe flooded(docks).")
     expect run_command("--set a=0.1", input: "0::a. observe a.").stdout == """
       Set: a to 10% (1/10), from 0% (0)
@@ -641,7 +605,7 @@ test "a setting can make the observations impossible, or possible" with scenario
 }
 
 test "a fact is set wherever it's written, and even if no query depends on it" with scenarios {
-  with_tool(() => {
+  with_tool([("pumps", pumps)], () => {
     expect run_command(
       "pumps - pumps -e 0 -f 0 --set unused=0 --set power_cut=0",
       input: "1/10::power_cut. unused.",
@@ -668,15 +632,15 @@ test "a setting that can't be used is named, with the reason" with scenarios {
     ("jammed( docks )=0", "the model doesn't state jammed(docks) as a fact or an alternative"),
     ("jammed=0", "the model doesn't state jammed as a fact or an alternative"),
   )
-  with_docks(() => {
-    expect run_command("basin --set generator_fails=0 --set '{setting}'")
+  with_tool([("docks", docks)], () => {
+    expect run_command("docks --set generator_fails=0 --set '{setting}'")
       == refusal(2, "--set '{setting}': {reason}")
   })
 }
 
 test "a fact can't be set twice, even to the same chance" with scenarios {
   again = each("wall_breaks=0.1", "wall_breaks=10%", " wall_breaks = 1")
-  with_town(() => {
+  with_tool([("town", town)], () => {
     expect run_command("town --set wall_breaks=10% --set 'jammed(gate)=0' --set '{again}'")
       == refusal(2, "--set 'wall_breaks=10%' --set '{again}': wall_breaks is set twice")
   })
@@ -696,7 +660,7 @@ test "alternatives can be set together, and the rest of their choice stays as it
     with scenarios {
   again = "1/100::stage(extreme); 0.9::stage(low); 9%::stage(high)."
   edited = town.utf8_lossy().replace("90%", "80%").replace("9%", "19%")
-  with_town(() => {
+  with_tool([("town", town)], () => {
     expect run_command("town - --set 'stage(high)=19%' --set 'stage(low)=0.8'", input: again)
       == CommandResult {
         stdout: "Set: stage(high) to 19% (19/100), from 9% (9/100)\n"
@@ -726,7 +690,7 @@ test "settings that leave a choice's total at anything but 1 can't be used" with
     ("--set 'stage(low)=1'", "11/10"),
     ("--set 'stage(low)=0.5' --set 'stage(high)=0.5'", "101/100"),
   )
-  with_town(() => {
+  with_tool([("town", town)], () => {
     expect run_command("town --set wall_breaks=0 {settings}") == refusal(
       2,
       "{settings}: the chances of the choice at town:1 would add up to {total}, and not to 1. "
@@ -868,10 +832,6 @@ fn marsh(rest: Str) -> Text {
   "{gates.join(" ")} wet(0). wet(Y) :- wet(X), open(X, Y).\n{rest}"
 }
 
-fn impossible_together(first: Str, second: Str) -> CommandResult {
-  refusal(3, "these observations are impossible together:\n  {first}\n  {second}")
-}
-
 test "a fact that's observed both ways is impossible, beside an observation that's too large"
     with scenarios {
   set_time_limit(120s)
@@ -1003,7 +963,7 @@ test "a ring with no source stays dry, and a query that can't hold is answered w
 }
 
 test "the explanations and the choice's lines use the alternatives' new chances" with scenarios {
-  with_town(() => {
+  with_tool([("town", town)], () => {
     expect run_command("town --set 'stage(high)=19%' --set 'stage(low)=80%' -e 1 -f 1")
       == CommandResult {
         stdout: """
@@ -1028,7 +988,7 @@ test "the explanations and the choice's lines use the alternatives' new chances"
 test "one setting that leaves a choice's total wrong, or makes a loop, is named alone"
     with scenarios {
   model = "0::spare.\n0.1::storm.\nflood :- storm, spare, not flood.\nquery flood.\n"
-  with_town(() => {
+  with_tool([("town", town)], () => {
     expect run_command("town --set 'stage(high)=20%'") == refusal(
       2,
       "--set 'stage(high)=20%': the chances of the choice at town:1 would add up to 111/100, and "
