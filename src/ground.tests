@@ -1,4 +1,5 @@
 import ./helpers
+import ./models { digits, five_digits }
 import ./samples { Sample }
 
 // Writes out the rules without their variables.
@@ -39,10 +40,7 @@ test "a query stands for its possible instances, in order" {
 }
 
 test "too many instances run out of steps" {
-  digits = List.filled_by(10, digit => "d({digit}).").join(" ")
-  expect helpers.program(
-    "{digits} n(A, B, C, D, E) :- d(A), d(B), d(C), d(D), d(E)."
-  ) fails budget.OutOfSteps {}
+  expect helpers.program("{digits} {five_digits}") fails budget.OutOfSteps {}
 }
 
 test "nothing may depend on itself through a \"not\"" {

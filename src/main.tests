@@ -3,6 +3,7 @@ import server/scenarios { CommandResult, run_command }
 import ./command/tool {
   basin, basin_with, impossible_together, lone, pumps, refusal, town, warning, with_tool,
 }
+import ./models { bog, digits, five_digits }
 import ./samples { Numbers, Sample }
 
 const pumps_report = """
@@ -72,8 +73,7 @@ test "impossible observations are listed, and nothing is answered" with scenario
 }
 
 test "a model that's too large is refused" with scenarios {
-  digits = List.filled_by(10, digit => "d({digit}).").join(" ")
-  model = "{digits} n(A, B, C, D, E) :- d(A), d(B), d(C), d(D), d(E). query d(1)."
+  model = "{digits} {five_digits} query d(1)."
   message = "the model is too large to solve exactly: it ran out of steps while filling in the "
     + "rules' variables. A higher --limit may be enough."
   with_tool(() => {
@@ -166,8 +166,7 @@ test "other mistakes come before a variable that's written once" with scenarios 
 }
 
 test "a variable that's written once comes before \"impossible\" and \"too large\"" with scenarios {
-  digits = List.filled_by(10, digit => "d({digit}).").join(" ")
-  rest = each("observe not d(1).", "n(A, B, C, D, E) :- d(A), d(B), d(C), d(D), d(E). query d(1).")
+  rest = each("observe not d(1).", "{five_digits} query d(1).")
   with_tool(() => {
     expect run_command("--limit 1", input: "{digits} {rest} b :- d(X).") == lone("-:1", "X is")
   })
@@ -233,11 +232,10 @@ test "warnings come before the message that observations are impossible" with sc
 }
 
 test "a warning is all that a likely typo adds, and a mistake gets none" with scenarios {
-  digits = List.filled_by(10, digit => "d({digit}).").join(" ")
   (rest, exit_code) = each(
     ("query d(1).", 0),
     ("observe not d(1).", 3),
-    ("n(A, B, C, D, E) :- d(A), d(B), d(C), d(D), d(E). query d(1).", 4),
+    ("{five_digits} query d(1).", 4),
     ("", 1),
     ("query d(1)", 1),
     ("query e.", 1),
@@ -733,7 +731,6 @@ test "a setting can't be used if it makes a loop through \"not\"" with scenarios
 }
 
 test "a setting can make a model fit, or make it too large" with scenarios {
-  digits = List.filled_by(10, digit => "d({digit}).").join(" ")
   model = """
     {digits} 0.5::calm. query d(1).
     ready(A) :- storm, d(A), not calm.
@@ -823,19 +820,10 @@ test "a tree of 100 tributaries is answered if its paths grow at the far end" wi
   })
 }
 
-// Twenty places that are all linked, which are too many to work out whether one of them is wet.
-fn marsh(rest: Str) -> Text {
-  gates = List
-    .filled_by(400, at => (at / 20, at % 20))
-    .filter(((from, to)) => from != to)
-    .map(((from, to)) => "0.5::open({from}, {to}).")
-  "{gates.join(" ")} wet(0). wet(Y) :- wet(X), open(X, Y).\n{rest}"
-}
-
 test "a fact that's observed both ways is impossible, beside an observation that's too large"
     with scenarios {
   set_time_limit(120s)
-  model = marsh("0.1::storm.\nobserve storm.\nobserve not storm.\nobserve wet(5).")
+  model = "{bog(20)}\n0.1::storm.\nobserve storm.\nobserve not storm.\nobserve bog(5)."
   with_tool(() => {
     expect run_command("", input: model)
       == impossible_together("-:3: observe storm.", "-:4: observe not storm.")
@@ -844,13 +832,14 @@ test "a fact that's observed both ways is impossible, beside an observation that
 
 test "two alternatives are impossible, after an observation that's too large" with scenarios {
   set_time_limit(120s)
-  model = marsh("""
+  model = """
+    {bog(20)}
     0.9::stage(low); 0.1::stage(high).
-    observe wet(5).
+    observe bog(5).
     observe stage(low).
     observe stage(high).
-    query wet(7).
-    """)
+    query bog(7).
+    """
   with_tool(() => {
     expect run_command("", input: model)
       == impossible_together("-:4: observe stage(low).", "-:5: observe stage(high).")

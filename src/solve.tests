@@ -1,6 +1,7 @@
 import big { Nat }
 import random
 import ./helpers
+import ./models { bog }
 import ./samples { Numbers, Sample, World, cases_where, observed_cases, ratio_text }
 
 fn solved(text: Str, steps: Steps = 1_000_000) -> Solution {
@@ -108,12 +109,10 @@ test "very unlikely observations aren't impossible" {
 }
 
 test "a query that's too large doesn't hide impossible observations" {
-  // Twelve places that are all linked to each other are too many in any order.
-  gates = List.filled_by(144, i => "0.5::gate({i / 12}, {i % 12}).").join(" ")
-  large = "{gates} wet(0). wet(Y) :- wet(X), gate(X, Y). some :- gate(_, _). query wet(5)."
+  large = "{bog(12)} some :- gate(_, _). query bog(5)."
   expect solved(large, 50_000) fails TooLarge {
     limit: :steps,
-    task: :answering("wet(5)"),
+    task: :answering("bog(5)"),
     chances_alone: :too_large,
   }
 
@@ -383,12 +382,6 @@ test "a conflict that's found in a short attempt is narrowed down with all the s
   }
 }
 
-// Whether bog(5) holds is too much work in any order.
-fn bog() -> Text {
-  gates = List.filled_by(144, i => "0.5::gate({i / 12}, {i % 12}).")
-  "{gates.join(" ")} bog(0). bog(Y) :- bog(X), gate(X, Y)."
-}
-
 // No rule of a sample can make these hold.
 fn is_plain(name: Str) -> Bool {
   ["link", "spill", "cut"].any(start => name.starts_with(start))
@@ -410,7 +403,7 @@ test "a plain contradiction is named with none to spare, whatever else is observ
 
   added.push("bog(5)")
   rng.shuffle(edit added)
-  text = "{bog()} query bog(7). {added.map(seen => "observe {seen}.").join(" ")} {sample.text()}"
+  text = "{bog(12)} query bog(7). {added.map(seen => "observe {seen}.").join(" ")} {sample.text()}"
   observations = helpers.checked(text).model.observations
   is_both_ways =
     observations.any(a => observations.any(b => a.atom == b.atom and a.holds != b.holds))
@@ -441,7 +434,7 @@ test "an atom that's too large to work out can't be observed both ways either" {
     ("never :- gate(1, 2), not gate(1, 2).", "never", "never"),
   )
   observed = "observe bog(7). observe {atom}. observe not {atom}. observe {atom}."
-  expect conflict("{bog()} {rules} {observed}", 100_000).join(", ") == named
+  expect conflict("{bog(12)} {rules} {observed}", 100_000).join(", ") == named
 }
 
 test "a query with too many instances doesn't hide a plain contradiction" {

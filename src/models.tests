@@ -1,0 +1,13 @@
+// Models that the tests of several modules use.
+
+pub const digits = "d(0). d(1). d(2). d(3). d(4). d(5). d(6). d(7). d(8). d(9)."
+
+// With the digits, filling in this rule takes more than a million steps.
+pub const five_digits = "n(A, B, C, D, E) :- d(A), d(B), d(C), d(D), d(E)."
+
+// One line of places that are all linked. With twelve or more, whether bog(5) holds is too much
+// work in any order.
+pub fn bog(places: Size) -> Text {
+  gates = List.filled_by(places * places, at => "0.5::gate({at / places}, {at % places}).")
+  "{gates.join(" ")} bog(0). bog(Y) :- bog(X), gate(X, Y)."
+}
