@@ -1,16 +1,12 @@
 import big { Nat }
-import ./helpers
+import ./helpers { solved }
 import ./samples { Numbers, Sample, World, observed_cases, ratio_text }
-import ./solve { Impossible, Settings, Solution }
-
-fn solved(text: Str, explanations: Size) -> Solution {
-  solve.solve(helpers.checked(text), Settings { steps: 1_000_000, explanations, facts: 0 })
-}
+import ./solve { Impossible }
 
 fn Explanation.text(self) -> Text { "{@parts.join(", ")}: {@chance.exact_text()}" }
 
 fn explanations(text: Str) -> List<Text> {
-  solved(text, 9).answers[0].explanations.map(each => each.text())
+  solved(text, explanations: 9, facts: 0).answers[0].explanations.map(each => each.text())
 }
 
 const town = """
@@ -58,7 +54,8 @@ test "ruling out a stage doesn't take the others out of the explanations" {
 test "a few of 2^40 equal explanations are found quickly" {
   stages = List.filled_by(40, i => "0.5::a({i}). 0.5::b({i}). next({i}, {i + 1}).").join(" ")
   rules = "at(0). at(J) :- at(I), next(I, J), a(I). at(J) :- at(I), next(I, J), b(I)."
-  found = solved("{stages} {rules} query at(40).", 3).answers[0].explanations
+  found =
+    solved("{stages} {rules} query at(40).", explanations: 3, facts: 0).answers[0].explanations
   expect found.size == 3 and found.all(each => each.chance == Fraction.of(1, 1 << 40))
 }
 
@@ -118,7 +115,7 @@ test "with choices too, the leading explanations are those that brute force find
 }
 
 fn expect_leading(sample: Sample, count: Size) {
-  solution = solved(sample.text(), count) catch Impossible(_) { return }
+  solution = solved(sample.text(), explanations: count, facts: 0) catch Impossible(_) { return }
   worlds = sample.worlds()
   for answer in solution.answers {
     var expected = expected_explanations(sample, worlds, answer.name)
@@ -148,7 +145,6 @@ test "a basin with five stages is explained, whatever the calm one is called" {
     wet(Y) :- wet(X), fails(X, Y).
     query wet(12).
     """
-  solution =
-    solve.solve(helpers.checked(model), Settings { steps: 60_000, explanations: 1, facts: 0 })
+  solution = solved(model, 60_000, explanations: 1, facts: 0)
   expect solution.answers[0].explanations[0].chance == Fraction.of(1, 640_000_000)
 }

@@ -1,8 +1,11 @@
-import ./budget { Budget }
+// Short ways to call the program, and the checks that the tests of several modules make.
+import ./budget { Budget, Steps }
 import ./checks { Checked }
 import ./ground { Program }
-import ./model { Model }
+import ./model { Model, Observation }
 import ./parser
+import ./samples { Sample, World, cases_where, observed_cases, ratio_text }
+import ./solve { Impossible, Settings, Solution }
 
 pub fn checked(text: Str) -> Checked {
   var model = Model {}
@@ -13,4 +16,43 @@ pub fn checked(text: Str) -> Checked {
 pub fn program(text: Str) -> Program {
   var budget = Budget(1_000_000)
   ground.ground(checked(text), edit budget)
+}
+
+pub fn solved(
+  text: Str,
+  steps: Steps = 1_000_000,
+  explanations: Size = 3,
+  facts: Size = 3,
+) -> Solution {
+  solve.solve(checked(text), Settings { steps, explanations, facts })
+}
+
+pub fn can_all_hold(worlds: [World], observations: [Observation]) -> Bool {
+  worlds.any(world => observations.all(seen => world.holding.has(seen.atom.text()) == seen.holds))
+}
+
+// The observations can't all be true, but could if any one were left out.
+pub fn is_smallest_conflict(worlds: [World], observations: [Observation]) -> Bool {
+  not can_all_hold(worlds, observations) and every at in 0..observations.size {
+    can_all_hold(worlds, observations[..at] + observations[at + 1..])
+  }
+}
+
+// Solves a model that means the same as the sample, and compares that with adding up its worlds.
+pub fn expect_exact_chances(model: Checked, sample: Sample, worlds: [World]) {
+  observed = observed_cases(worlds, _ => true)
+  asked = Settings { steps: 1_000_000, explanations: 3, facts: 3 }
+  solution = solve.solve(model, asked) catch Impossible(found) {
+    expect observed.is_zero() and is_smallest_conflict(worlds, found.observations)
+    return
+  }
+
+  expect not observed.is_zero()
+  expect solution.answers.map(answer => answer.name) == sample.answer_names(worlds)
+  expect solution.observed_chance.exact_text()
+    == ratio_text(observed, cases_where(worlds, _ => true))
+  for answer in solution.answers {
+    holding = observed_cases(worlds, world => world.holding.has(answer.name))
+    expect answer.chance.exact_text() == ratio_text(holding, observed)
+  }
 }

@@ -1,11 +1,7 @@
 import big { Nat }
-import ./helpers
+import ./helpers { solved }
 import ./samples { Numbers, Sample, World, difference, observed_cases, ratio_text }
-import ./solve { Impossible, Settings, Solution }
-
-fn solved(text: Str, facts: Size) -> Solution {
-  solve.solve(helpers.checked(text), Settings { steps: 1_000_000, explanations: 0, facts })
-}
+import ./solve { Impossible }
 
 fn Influence.text(self) -> Text {
   match self {
@@ -15,7 +11,7 @@ fn Influence.text(self) -> Text {
 }
 
 fn influences(text: Str) -> List<Text> {
-  solved(text, 9).answers[0].influences.map(each => each.text())
+  solved(text, explanations: 0, facts: 9).answers[0].influences.map(each => each.text())
 }
 
 test "a fact that protects can matter most" {
@@ -103,7 +99,7 @@ test "the choices and facts that matter most are those that brute force finds" (
 }
 
 fn expect_leading(sample: Sample, count: Size) {
-  solution = solved(sample.text(), count) catch Impossible(_) { return }
+  solution = solved(sample.text(), explanations: 0, facts: count) catch Impossible(_) { return }
   worlds = sample.worlds()
   for answer in solution.answers {
     expect answer.influences.map(each => each.text())
@@ -114,7 +110,14 @@ fn expect_leading(sample: Sample, count: Size) {
 test "many of the samples have a choice of three or more that matters, given observations" {
   var count = 0
   for seed in 0..100 {
-    solution = solved(Sample.with_choices(u64(seed)).text(), 9) catch Impossible(_) { continue }
+    solution = solved(
+      Sample.with_choices(u64(seed)).text(),
+      explanations: 0,
+      facts: 9,
+    ) catch Impossible(_) {
+      continue
+    }
+
     if solution.observed_chance.is_one() { continue }
     all = solution.answers.flat_map(answer => answer.influences)
     count += all.count(each => each is :choice(lines) and lines.size >= 3)

@@ -2,10 +2,9 @@
 import random
 import ./budget { Steps }
 import ./helpers
-import ./solve { Settings }
 
 fn expect_small(text: Str, steps: Steps = 500_000) {
-  solution = solve.solve(helpers.checked(text), Settings { steps, explanations: 0, facts: 0 })
+  solution = helpers.solved(text, steps, explanations: 0, facts: 0)
   expect solution.answers.all(answer => not answer.chance.is_zero() and not answer.chance.is_one())
 }
 

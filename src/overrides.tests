@@ -1,6 +1,5 @@
 import ./helpers
-import ./samples { Numbers, Sample, cases_where, observed_cases, ratio_text }
-import ./solve { Impossible, Settings }
+import ./samples { Numbers, Sample }
 
 test "with settings, every chance is the sum over all the ways that things can then turn out" (
   seed: u64,
@@ -15,22 +14,7 @@ test "with settings, every chance is the sum over all the ways that things can t
   text = "{written.text()}\n{written.text()}"
   (checked, changes) = apply(read(settings), helpers.checked(text), 1_000_000)
   expect changes.map(change => change.typed) == settings
-
-  worlds = edited.worlds()
-  observed = observed_cases(worlds, _ => true)
-  asked = Settings { steps: 1_000_000, explanations: 0, facts: 0 }
-  solution = solve.solve(checked, asked) catch Impossible(_) {
-    expect observed.is_zero()
-    return
-  }
-
-  expect solution.answers.map(answer => answer.name) == edited.answer_names(worlds)
-  expect solution.observed_chance.exact_text()
-    == ratio_text(observed, cases_where(worlds, _ => true))
-  for answer in solution.answers {
-    holding = observed_cases(worlds, world => world.holding.has(answer.name))
-    expect answer.chance.exact_text() == ratio_text(holding, observed)
-  }
+  helpers.expect_exact_chances(checked, edited, edited.worlds())
 }
 
 test "the samples' settings sometimes break a loop through \"not\", and sometimes make one" {

@@ -1,12 +1,8 @@
 import big { Nat }
 import random
-import ./helpers
+import ./helpers { can_all_hold, expect_exact_chances, is_smallest_conflict, solved }
 import ./models { bog }
-import ./samples { Numbers, Sample, World, cases_where, observed_cases, ratio_text }
-
-fn solved(text: Str, steps: Steps = 1_000_000) -> Solution {
-  solve(helpers.checked(text), Settings { steps, explanations: 3, facts: 3 })
-}
+import ./samples { Numbers, Sample, ratio_text }
 
 fn chances(text: Str) -> List<Text> {
   solved(text).answers.map(answer => "{answer.name} {answer.chance.exact_text()}")
@@ -175,10 +171,6 @@ test "with any limit, the answer is exact or the model is refused" {
   expect 0 < refusals < 1500
 }
 
-fn can_all_hold(worlds: [World], observations: [Observation]) -> Bool {
-  worlds.any(world => observations.all(seen => world.holding.has(seen.atom.text()) == seen.holds))
-}
-
 test "every chance is the sum over all the ways that things can turn out" (
   seed: u64,
   numbers: Numbers,
@@ -186,8 +178,9 @@ test "every chance is the sum over all the ways that things can turn out" (
   set_time_limit(120s)
   sample = Sample(seed, numbers)
   worlds = sample.worlds()
-  expect_exact_chances(sample, worlds)
-  expect_exact_chances(sample.with_few_queries(), worlds)
+  for asked in [sample, sample.with_few_queries()] {
+    expect_exact_chances(helpers.checked(asked.text()), asked, worlds)
+  }
 }
 
 test "with choices too, every chance is the sum over all the ways that things can turn out" (
@@ -197,28 +190,8 @@ test "with choices too, every chance is the sum over all the ways that things ca
   set_time_limit(120s)
   sample = Sample.with_choices(seed, numbers)
   worlds = sample.worlds()
-  expect_exact_chances(sample, worlds)
-  expect_exact_chances(sample.with_few_queries(), worlds)
-}
-
-fn expect_exact_chances(sample: Sample, worlds: [World]) {
-  observed = observed_cases(worlds, _ => true)
-  solution = solved(sample.text()) catch Impossible(found) {
-    expect observed.is_zero() and not can_all_hold(worlds, found.observations)
-    for at in 0..found.observations.size {
-      expect can_all_hold(worlds, found.observations[..at] + found.observations[at + 1..])
-    }
-
-    return
-  }
-
-  expect not observed.is_zero()
-  expect solution.answers.map(answer => answer.name) == sample.answer_names(worlds)
-  expect solution.observed_chance.exact_text()
-    == ratio_text(observed, cases_where(worlds, _ => true))
-  for answer in solution.answers {
-    holding = observed_cases(worlds, world => world.holding.has(answer.name))
-    expect answer.chance.exact_text() == ratio_text(holding, observed)
+  for asked in [sample, sample.with_few_queries()] {
+    expect_exact_chances(helpers.checked(asked.text()), asked, worlds)
   }
 }
 
@@ -413,15 +386,8 @@ test "a plain contradiction is named with none to spare, whatever else is observ
   }
 
   expect solved(text, 100_000) fails Impossible(found)
+    and found.observations.all(seen => seen.atom.name != "bog")
     and is_smallest_conflict(worlds, found.observations)
-}
-
-fn is_smallest_conflict(worlds: [World], observations: [Observation]) -> Bool {
-  observations.all(seen => seen.atom.name != "bog")
-    and not can_all_hold(worlds, observations)
-    and every at in 0..observations.size {
-      can_all_hold(worlds, observations[..at] + observations[at + 1..])
-    }
 }
 
 test "an atom that's too large to work out can't be observed both ways either" {
