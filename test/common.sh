@@ -1,16 +1,31 @@
 # What the scripts share.
 
-# Solves the file `model` with any further options, and checks the exit code and some of the text.
-expect_result() {
+# Runs a command, saves what it prints in the files out and err, and checks its exit code.
+expect_exit() {
   expected_code=$1
-  expected_text=$2
-  shift 2
+  shift
   code=0
-  "$PROGRAM" model "$@" > out 2>&1 || code=$?
-  if [ "$code" != "$expected_code" ] || ! grep -qF -- "$expected_text" out; then
-    echo "expected $expected_code and '$expected_text', but got $code: $(head -c 300 out)"
+  "$@" > out 2> err || code=$?
+  if [ "$code" != "$expected_code" ]; then
+    echo "expected exit code $expected_code, but got $code: $(cat err out | head -c 300)"
     exit 1
   fi
+}
+
+# Checks that the file $1 has the text $2.
+expect_text() {
+  grep -qF -- "$2" "$1" || { echo "expected '$2' in $1, but got: $(head -c 300 "$1")"; exit 1; }
+}
+
+# Solves the file `model` with any further options, and checks the exit code $1. The text $2 has to
+# be in the report, or in the message if the run fails.
+expect_result() {
+  result_code=$1
+  result_text=$2
+  shift 2
+  expect_exit "$result_code" "$PROGRAM" model "$@"
+  if [ "$result_code" = 0 ]; then stream=out; else stream=err; fi
+  expect_text $stream "$result_text"
 }
 
 spreading='wet(0). wet(Y) :- wet(X), gate(X, Y).'

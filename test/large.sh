@@ -66,15 +66,16 @@ awk 'BEGIN { for (i = 0; i < 100000; i++) {
 } }' > model
 echo 'query gate(north_aaaa).' >> model
 started=$(date +%s)
-expect_result 0 'model:100000: warning: north_fryd is written only here. Did you mean north_aryd?'
-[ "$(grep -c warning out)" = 99999 ] || { echo 'expected 99,999 warnings'; exit 1; }
+expect_exit 0 "$PROGRAM" model
+expect_text err 'model:100000: warning: north_fryd is written only here. Did you mean north_aryd?'
+[ "$(grep -c warning err)" = 99999 ] || { echo 'expected 99,999 warnings'; exit 1; }
 [ $(($(date +%s) - started)) -le 10 ] || { echo 'looking for typos took too long'; exit 1; }
 
 # A plain contradiction takes no diagram, even in a choice that's too long for one.
 awk 'BEGIN { for (i = 1; i <= 50000; i++) print "1/50000::level(" i ")" (i < 50000 ? ";" : ".")
   for (i = 1; i <= 50000; i++) print "observe not level(" i ")." }' > model
 expect_result 3 'model:100000: observe not level(50000).'
-[ "$(grep -c 'observe not' out)" = 50000 ] || { echo 'expected every level to be named'; exit 1; }
+[ "$(grep -c 'observe not' err)" = 50000 ] || { echo 'expected every level to be named'; exit 1; }
 
 # Each gate has a rule of its own, and all of those share their first argument or their last.
 for state in 'state(g&, broken)' 'state(broken, g&)'; do
