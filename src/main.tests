@@ -1,7 +1,6 @@
 // The command's input, options and report. The tests of its other subjects are in command/.
 import server/scenarios { CommandResult, run_command }
 import ./models { bog, digits, five_digits }
-import ./samples { Numbers, Sample }
 import ./command/tool { basin, impossible_together, lone, pumps, refusal, town, warning, with_tool }
 
 const pumps_report = """
@@ -206,232 +205,6 @@ test "a basin of 100 districts and five stages is answered in full" with scenari
   })
 }
 
-const docks = """
-  10%::storm.
-  5%::mains_cut.
-  20%::generator_fails.
-  2%::jammed(north_gate).
-  0::jammed(spare_gate).
-  channel(river, docks, north_gate).
-  channel(river, docks, spare_gate).
-  jammed(north_gate) :- mains_cut, generator_fails.
-  flooded(river) :- storm.
-  flooded(To) :- flooded(From), channel(From, To, Gate), jammed(Gate).
-  query flooded(docks).
-  """
-
-test "a setting gives a fact another chance, and the report starts by saying so" with scenarios {
-  with_tool([("town", town)], () => {
-    expect run_command("town --set 'jammed(gate)=0.5%'") == CommandResult {
-      stdout: """
-        Set: jammed(gate) to 0.5% (1/200), from 2% (1/50)
-
-        flood: 0.3485% (697/200000)
-          Leading explanations
-            1. stage(extreme), wall_breaks
-               chance:     0.3% (3/1000)
-            2. jammed(gate), stage(high)
-               chance:     0.045% (9/20000)
-            3. jammed(gate), stage(extreme)
-               chance:     0.005% (1/20000)
-          Facts that matter most
-            1. one of these
-               with stage(extreme): 30.35% (607/2000)
-               with stage(high): 0.5% (1/200)
-               with stage(low): 0% (0)
-            2. jammed(gate)
-               with it:    10% (1/10)
-               without it: 0.3% (3/1000)
-            3. wall_breaks
-               with it:    1.045% (209/20000)
-               without it: 0.05% (1/2000)
-
-        """,
-    }
-  })
-}
-
-test "the observations use the new chances, and a setting that changes nothing has its line"
-    with scenarios {
-  with_tool([("docks", docks)], () => {
-    expect run_command(
-      "docks - --set storm=0.1 --set generator_fails=1/20 -e 1 -f 1",
-      input: "observe flooded(docks).\nquery mains_cut.\n",
-    )
-      == CommandResult {
-        stdout: """
-          Set: storm to 10% (1/10), from 10% (1/10)
-          Set: generator_fails to 5% (1/20), from 20% (1/5)
-
-          Given: flooded(docks)
-            The chance of observing that was 0.2245% (449/200000)
-
-          flooded(docks): 100% (1)
-            Leading explanations
-              1. jammed(north_gate), storm
-                 chance:     about 89.09% (400/449)
-
-          mains_cut: about 15.37% (69/449)
-            Leading explanations
-              1. mains_cut
-                 chance:     about 15.37% (69/449)
-            Facts that matter most
-              1. mains_cut
-                 with it:    100% (1)
-                 without it: 0% (0)
-
-          """,
-      }
-  })
-}
-
-test "a rule still makes an atom hold if its fact is set to 0" with scenarios {
-  with_tool([("docks", docks)], () => {
-    expect run_command("docks --set 'jammed(north_gate)=0' -f 1") == CommandResult {
-      stdout: """
-        Set: jammed(north_gate) to 0% (0), from 2% (1/50)
-
-        flooded(docks): 0.1% (1/1000)
-          Leading explanations
-            1. generator_fails, mains_cut, storm
-               chance:     0.1% (1/1000)
-          Facts that matter most
-            1. mains_cut
-               with it:    2% (1/50)
-               without it: 0% (0)
-
-        """,
-    }
-  })
-}
-
-test "a certain fact can be set, and so can one that never happens" with scenarios {
-  with_tool([("docks", docks)], () => {
-    expect run_command(
-      "docks --set ' channel( river,docks , spare_gate ) = 1/4' --set 'jammed(spare_gate)=100%' -f 1"
-    )
-      == CommandResult {
-        stdout: """
-          Set: channel(river, docks, spare_gate) to 25% (1/4), from 100% (1)
-          Set: jammed(spare_gate) to 100% (1), from 0% (0)
-
-          flooded(docks): about 2.724% (5447/200000)
-            Leading explanations
-              1. channel(river, docks, spare_gate), storm
-                 chance:     2.5% (1/40)
-              2. jammed(north_gate), storm
-                 chance:     0.2% (1/500)
-              3. generator_fails, mains_cut, storm
-                 chance:     0.1% (1/1000)
-            Facts that matter most
-              1. storm
-                 with it:    about 27.24% (5447/20000)
-                 without it: 0% (0)
-
-          """,
-      }
-  })
-}
-
-test "a setting can make the observations impossible, or possible" with scenarios {
-  with_tool([("docks", docks)], () => {
-    expect run_command("docks - --set storm=0", input: "observe flooded(docks).\n")
-      == refusal(3, "this observation is impossible:\n  -:1: observe flooded(docks).")
-    expect run_command("--set a=0.1", input: "0::a. observe a.").stdout == """
-      Set: a to 10% (1/10), from 0% (0)
-
-      Given: a
-        The chance of observing that was 10% (1/10)
-
-      """
-  })
-}
-
-test "a fact is set wherever it's written, and even if no query depends on it" with scenarios {
-  with_tool([("pumps", pumps)], () => {
-    expect run_command(
-      "pumps - pumps -e 0 -f 0 --set unused=0 --set power_cut=0",
-      input: "1/10::power_cut. unused.",
-    ).stdout == """
-      Set: unused to 0% (0), from 100% (1)
-      Set: power_cut to 0% (0), from 10% (1/10)
-
-      flood: 6% (3/50)
-
-      """
-  })
-}
-
-test "a setting that can't be used is named, with the reason" with scenarios {
-  (setting, reason) = each(
-    ("storm=1.5", "a chance can't be more than 1, but this one is 1.5"),
-    ("storm", "expected \"=\" and a chance after the fact"),
-    ("storm=0,mains_cut=0", "expected just a chance after \"=\", as in 0.02, 1/50 or 2%"),
-    ("", "expected a name that starts with a small letter, as in open(gate1)"),
-    ("-storm=1", "expected a name that starts with a small letter, as in open(gate1)"),
-    ("jammed(Gate)=0", "a fact can't have a variable, but Gate is one"),
-    ("jammed(_)=0", "a fact can't have a variable, but _ is one"),
-    ("flooded(river)=1", "the model doesn't state flooded(river) as a fact or an alternative"),
-    ("jammed( docks )=0", "the model doesn't state jammed(docks) as a fact or an alternative"),
-    ("jammed=0", "the model doesn't state jammed as a fact or an alternative"),
-  )
-  with_tool([("docks", docks)], () => {
-    expect run_command("docks --set generator_fails=0 --set '{setting}'")
-      == refusal(2, "--set '{setting}': {reason}")
-  })
-}
-
-test "a fact can't be set twice, even to the same chance" with scenarios {
-  again = each("wall_breaks=0.1", "wall_breaks=10%", " wall_breaks = 1")
-  with_tool([("town", town)], () => {
-    expect run_command("town --set wall_breaks=10% --set 'jammed(gate)=0' --set '{again}'")
-      == refusal(2, "--set 'wall_breaks=10%' --set '{again}': wall_breaks is set twice")
-  })
-}
-
-test "alternatives can be set together, and the rest of their choice stays as it is"
-    with scenarios {
-  again = "1/100::stage(extreme); 0.9::stage(low); 9%::stage(high)."
-  edited = town.utf8_lossy().replace("90%", "80%").replace("9%", "19%")
-  with_tool([("town", town)], () => {
-    expect run_command("town - --set 'stage(high)=19%' --set 'stage(low)=0.8'", input: again)
-      == CommandResult {
-        stdout: "Set: stage(high) to 19% (19/100), from 9% (9/100)\n"
-          + "Set: stage(low) to 80% (4/5), from 90% (9/10)\n\n"
-          + run_command("", input: edited).stdout,
-      }
-
-    expect run_command("town --set 'stage(high)=0.09'").stdout
-      == "Set: stage(high) to 9% (9/100), from 9% (9/100)\n\n" + run_command("town").stdout
-  })
-}
-
-test "a setting can settle a choice, or open up one that's settled" with scenarios {
-  model = "1::a; 0::b; 0::c. both :- a, b. query b. query both."
-  with_tool(() => {
-    expect run_command("-e 0 -f 0 --set a=1/3 --set b=2/3", input: model).stdout
-      .ends_with("\n\nb: about 66.67% (2/3)\n\nboth: 0% (0)\n")
-    expect run_command("--set a=0 --set b=1", input: "0.5::a; 0.5::b. query b.").stdout
-      .ends_with("\n\nb: 100% (1)\n")
-  })
-}
-
-test "settings that leave a choice's total at anything but 1 can't be used" with scenarios {
-  (settings, total) = each(
-    ("--set 'stage(high)=20%'", "111/100"),
-    ("--set 'stage(low)=0'", "1/10"),
-    ("--set 'stage(low)=1'", "11/10"),
-    ("--set 'stage(low)=0.5' --set 'stage(high)=0.5'", "101/100"),
-  )
-  with_tool([("town", town)], () => {
-    expect run_command("town --set wall_breaks=0 {settings}") == refusal(
-      2,
-      "{settings}: the chances of the choice at town:1 would add up to {total}, and not to 1. "
-        + "Set its alternatives so that they do",
-    )
-  })
-}
-
 test "a setting doesn't mend or hide a mistake in the model" with scenarios {
   model = each(
     "0.5::a. 0.2::a.",
@@ -453,18 +226,6 @@ test "a setting doesn't mend or hide a mistake in the model" with scenarios {
   })
 }
 
-test "a setting can't be used if it makes a loop through \"not\"" with scenarios {
-  model = "0::a. 0.5::c. 0::d. 0::e. pump. pump. pmup.\nb :- a, c, not b. query b."
-  with_tool(() => {
-    expect run_command("--set d=1 --set c=1", input: model).exit_code == 0
-    expect run_command("--set a=0.5 --set c=1 --set d=1 --set e=0", input: model) == refusal(
-      2,
-      "--set 'a=0.5' --set 'd=1': that would make a mistake at -:2: "
-        + "b depends on itself through \"not b\"",
-    )
-  })
-}
-
 test "a setting can make a model fit, or make it too large" with scenarios {
   model = """
     {digits} 0.5::calm. query d(1).
@@ -477,37 +238,6 @@ test "a setting can make a model fit, or make it too large" with scenarios {
     expect run_command("--limit 1 --set storm=0.1", input: "0::storm. {model}") == too_large
     expect run_command("--limit 1 --set storm=0", input: "0.1::storm. {model}")
       == CommandResult { stdout: "Set: storm to 0% (0), from 10% (1/10)\n\nd(1): 100% (1)\n" }
-  })
-}
-
-test "settings give the report of a copy that's edited, unless there's a loop through \"not\"" (
-  seed: u64,
-  has_choices: Bool,
-  numbers: Numbers,
-) with scenarios {
-  set_time_limit(120s)
-  written = if has_choices {
-    Sample.with_choices(seed, numbers)
-  } else {
-    Sample.unchecked(seed, numbers)
-  }
-
-  (edited, settings) = written.with_other_chances(seed, numbers)
-  with_tool(() => {
-    found = run_command(settings.map(each => "--set '{each}'").join(" "), input: written.text())
-    expected = run_command("", input: edited.text())
-    if written.has_denial_loop() {
-      expect found.exit_code == 1 and found == run_command("", input: written.text())
-    } else if edited.has_denial_loop() {
-      expect found.exit_code == 2 and found.stdout == ""
-      expect found.stderr.ends_with(expected.stderr.trim_prefix("chances:"))
-    } else if expected.exit_code != 0 or settings.is_empty() {
-      expect found == expected
-    } else {
-      (lines, rest) = found.stdout.cut_text("\n\n")
-      expect lines.lines().size == settings.size and rest == expected.stdout
-      expect found.exit_code == 0 and found.stderr == expected.stderr
-    }
   })
 }
 
@@ -683,46 +413,6 @@ test "a ring with no source stays dry, and a query that can't hold is answered w
 
         """,
     }
-  })
-}
-
-test "the explanations and the choice's lines use the alternatives' new chances" with scenarios {
-  with_tool([("town", town)], () => {
-    expect run_command("town --set 'stage(high)=19%' --set 'stage(low)=80%' -e 1 -f 1")
-      == CommandResult {
-        stdout: """
-          Set: stage(high) to 19% (19/100), from 9% (9/100)
-          Set: stage(low) to 80% (4/5), from 90% (9/10)
-
-          flood: 0.694% (347/50000)
-            Leading explanations
-              1. jammed(gate), stage(high)
-                 chance:     0.38% (19/5000)
-            Facts that matter most
-              1. one of these
-                 with stage(extreme): 31.4% (157/500)
-                 with stage(high): 2% (1/50)
-                 with stage(low): 0% (0)
-
-          """,
-      }
-  })
-}
-
-test "one setting that leaves a choice's total wrong, or makes a loop, is named alone"
-    with scenarios {
-  model = "0::spare.\n0.1::storm.\nflood :- storm, spare, not flood.\nquery flood.\n"
-  with_tool([("town", town)], () => {
-    expect run_command("town --set 'stage(high)=20%'") == refusal(
-      2,
-      "--set 'stage(high)=20%': the chances of the choice at town:1 would add up to 111/100, and "
-        + "not to 1. Set its alternatives so that they do",
-    )
-    expect run_command("--set spare=0.5", input: model) == refusal(
-      2,
-      "--set 'spare=0.5': that would make a mistake at -:3: "
-        + "flood depends on itself through \"not flood\"",
-    )
   })
 }
 

@@ -16,6 +16,20 @@ pub const pumps = """
   query flood.
   """
 
+pub const docks = """
+  10%::storm.
+  5%::mains_cut.
+  20%::generator_fails.
+  2%::jammed(north_gate).
+  0::jammed(spare_gate).
+  channel(river, docks, north_gate).
+  channel(river, docks, spare_gate).
+  jammed(north_gate) :- mains_cut, generator_fails.
+  flooded(river) :- storm.
+  flooded(To) :- flooded(From), channel(From, To, Gate), jammed(Gate).
+  query flooded(docks).
+  """
+
 pub const town: [u8] = embed "../../examples/town.chances"
 pub const basin: [u8] = embed "../../examples/basin.chances"
 
