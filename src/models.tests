@@ -11,3 +11,9 @@ pub fn bog(places: Size) -> Text {
   gates = List.filled_by(places * places, at => "0.5::gate({at / places}, {at % places}).")
   "{gates.join(" ")} bog(0). bog(Y) :- bog(X), gate(X, Y)."
 }
+
+// With a storm, filling in the variables takes more than a million steps.
+pub fn stormy(rest: Str) -> Text {
+  numbers = List.filled_by(200, n => "n({n}).").join(" ")
+  "{numbers} 0.5::storm. pair(X, Y) :- storm, n(X), n(Y). query flood. {rest}"
+}
