@@ -5,7 +5,7 @@ import ./ground { Program }
 import ./model { Model, Observation }
 import ./parser
 import ./samples { Sample, World, cases_where, observed_cases, ratio_text }
-import ./solve { Impossible, Settings, Solution }
+import ./solve { Impossible, Request, Solution }
 
 pub fn checked(text: Str) -> Checked {
   var model = Model {}
@@ -24,7 +24,7 @@ pub fn solved(
   explanations: Size = 3,
   facts: Size = 3,
 ) -> Solution {
-  solve.solve(checked(text), Settings { steps, explanations, facts })
+  solve.solve(checked(text), Request { steps, explanations, facts })
 }
 
 pub fn can_all_hold(worlds: [World], observations: [Observation]) -> Bool {
@@ -41,7 +41,7 @@ pub fn is_smallest_conflict(worlds: [World], observations: [Observation]) -> Boo
 // Solves a model that means the same as the sample, and compares that with adding up its worlds.
 pub fn expect_exact_chances(model: Checked, sample: Sample, worlds: [World]) {
   observed = observed_cases(worlds, _ => true)
-  asked = Settings { steps: 1_000_000, explanations: 3, facts: 3 }
+  asked = Request { steps: 1_000_000, explanations: 3, facts: 3 }
   solution = solve.solve(model, asked) catch Impossible(found) {
     expect observed.is_zero() and is_smallest_conflict(worlds, found.observations)
     return

@@ -8,7 +8,7 @@ import ./model { Mistake, Model }
 import ./overrides { Unusable }
 import ./parser
 import ./report
-import ./solve { Impossible, Settings, TooLarge }
+import ./solve { Impossible, Request, TooLarge }
 import ./typos { Typo }
 
 const million = 1_000_000
@@ -72,7 +72,7 @@ fn run(options: Options) {
   for file in options.files { read_part(edit written, file.path(), file.text()) }
   if written.queries.is_empty() and written.observations.is_empty() { fail NothingAsked {} }
 
-  settings = Settings {
+  request = Request {
     steps: options.limit * million,
     explanations: options.explanations,
     facts: options.facts,
@@ -81,13 +81,13 @@ fn run(options: Options) {
   as_written = checks.check(written)
   likely_typos = typos.find(as_written.model)
   (checked, changes) = overrides.apply(
-    overridden, as_written, settings.steps,
+    overridden, as_written, request.steps,
   ) catch TooLarge(too_large) {
     warn_of(likely_typos)
     fail too_large
   }
 
-  solution = solve.solve(checked, settings) catch failure {
+  solution = solve.solve(checked, request) catch failure {
     if failure is Mistake(mistake) and overrides.blame(changes, mistake) is some(unusable) {
       fail unusable
     }

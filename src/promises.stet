@@ -8,7 +8,7 @@ import ./influence { Question }
 import ./lemmas
 import ./meaning { Tree, cases, conjunction, happens_in, holds, is_share }
 import ./outcomes { Outcome, covers_every_world, has_one_of_each, means }
-import ./solve { Answer, Impossible, Settings, Solution }
+import ./solve { Answer, Impossible, Request, Solution }
 
 part lemmas/promises
 
@@ -71,15 +71,15 @@ pub spec fn is_answer_to(
   condition: Tree,
   observed: Tree,
   facts: Facts,
-  settings: Settings,
+  request: Request,
 ) -> Bool {
   opaque
   joint = conjunction(condition, observed)
   is_share(answer.chance, joint, observed, facts.odds)
-    and explain.are_leading(answer.explanations, settings.explanations, condition, observed, facts)
+    and explain.are_leading(answer.explanations, request.explanations, condition, observed, facts)
     and influence.are_leading(
       answer.influences,
-      settings.facts,
+      request.facts,
       Question { joint, observed, events: facts.events, odds: facts.odds },
       facts,
     )
@@ -91,13 +91,13 @@ pub spec fn is_answer(
   program: Program,
   facts: Facts,
   observed: Tree,
-  settings: Settings,
+  request: Request,
 ) -> Bool {
   opaque
   any query in program.queries {
     any condition: Tree {
       is_instance(answer.name, condition, query, program.atoms, facts)
-        and is_answer_to(answer, condition, observed, facts, settings)
+        and is_answer_to(answer, condition, observed, facts, request)
     }
   }
 }
@@ -115,10 +115,10 @@ pub spec fn is_answered(
   }
 }
 
-pub spec fn is_solution(solution: Solution, program: Program, settings: Settings) -> Bool {
+pub spec fn is_solution(solution: Solution, program: Program, request: Request) -> Bool {
   opaque
   any facts: Facts {
-    any observed: Tree { is_solution_by(solution, program, facts, observed, settings) }
+    any observed: Tree { is_solution_by(solution, program, facts, observed, request) }
   }
 }
 
@@ -128,14 +128,14 @@ pub spec fn is_solution_by(
   program: Program,
   facts: Facts,
   observed: Tree,
-  settings: Settings,
+  request: Request,
 ) -> Bool {
   facts.belong_to(program.atoms)
     and covers_every_world(program.atoms, facts)
     and solution.observations == program.observations.map(seen => seen.observation)
     and means_observed(observed, program, facts)
     and is_share(solution.observed_chance, observed, :leaf(true), facts.odds)
-    and (every answer in solution.answers { is_answer(answer, program, facts, observed, settings) })
+    and (every answer in solution.answers { is_answer(answer, program, facts, observed, request) })
     and every query in program.queries {
       is_answered(query, solution.answers.map(answer => answer.name), program.atoms, facts)
     }

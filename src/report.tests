@@ -3,13 +3,13 @@ import ./budget { Steps }
 import ./checks { Checked }
 import ./helpers
 import ./samples { Sample }
-import ./solve { Settings }
+import ./solve { Request }
 
 const advice = " The chances alone fit: use --explanations 0 --facts 0."
 
 // Returns the message if the model is too large.
-fn refusal(checked: Checked, settings: Settings) -> Text? {
-  _ = solve.solve(checked, settings) catch failure {
+fn refusal(checked: Checked, request: Request) -> Text? {
+  _ = solve.solve(checked, request) catch failure {
     return if failure is TooLarge(too_large) { too_large_text(too_large) } else { none }
   }
 
@@ -17,11 +17,11 @@ fn refusal(checked: Checked, settings: Settings) -> Text? {
 }
 
 // Returns a limit at which the model fits, but wouldn't with one step less.
-fn steps_needed(checked: Checked, settings: Settings) -> Steps {
+fn steps_needed(checked: Checked, request: Request) -> Steps {
   var too_few = 0, enough = 1_000_000
   while enough - too_few > 1 {
     steps = (too_few + enough) / 2
-    if refusal(checked, Settings { ..settings, steps }) is none {
+    if refusal(checked, Request { ..request, steps }) is none {
       enough = steps
     } else {
       too_few = steps
@@ -40,12 +40,12 @@ test "a refusal says that the chances alone fit if they do, and else why they do
   checked = helpers.checked(sample.text())
   var rng = random.new(seed)
   (explanations, facts) = [(3, 3), (3, 0), (0, 3)][rng.below(3)]
-  asked = Settings { steps: 0, explanations, facts }
-  alone = Settings { steps: 0, explanations: 0, facts: 0 }
+  asked = Request { steps: 0, explanations, facts }
+  alone = Request { steps: 0, explanations: 0, facts: 0 }
   (least, most) = (steps_needed(checked, alone), steps_needed(checked, asked))
   for steps in [least - 1, least, most - 1] + List.filled_by(20, _ => rng.below(most)) {
-    message = refusal(checked, Settings { ..asked, steps }) else continue
-    if refusal(checked, Settings { ..alone, steps }) is some(expected) {
+    message = refusal(checked, Request { ..asked, steps }) else continue
+    if refusal(checked, Request { ..alone, steps }) is some(expected) {
       expect message == expected and not message.contains("alone")
     } else {
       expect message.ends_with(advice) and not message.contains("while answering")

@@ -23,13 +23,14 @@ import ./weights
 // An atom that's observed both ways is reported at once, so narrowing that down gets few steps.
 const steps_for_a_pair = 1_000_000
 
-pub data Settings {
+// How much work to allow, and which details to give with each chance.
+pub data Request {
   steps: Steps,
   explanations: Size,  // How many to find for each answer.
   facts: Size,         // How many of the facts that matter most to find for each answer.
 }
 
-fn Settings.has_details(self) -> Bool { @explanations > 0 or @facts > 0 }
+fn Request.has_details(self) -> Bool { @explanations > 0 or @facts > 0 }
 
 // Every chance here is given the observations, and in its lowest terms.
 pub data Answer {
@@ -71,17 +72,17 @@ pub data TooLarge { limit: Limit, task: Task, chances_alone: ChancesAlone = :too
 
 // One run can't tell that the chances fit, and only leaves them untried if it was asked for
 // details.
-spec fn TooLarge.is_of_one_run(self, settings: Settings) -> Bool {
-  @chances_alone is :too_large or (@chances_alone is :untried and settings.has_details())
+spec fn TooLarge.is_of_one_run(self, request: Request) -> Bool {
+  @chances_alone is :too_large or (@chances_alone is :untried and request.has_details())
 }
 
-pub fn solve(checked: Checked, settings: Settings) -> Solution {
+pub fn solve(checked: Checked, request: Request) -> Solution {
   claim if succeeds {
     last ground.ground(given, _) returned program
       and given == checked
       and not program.lacks_queries
       and is_possible(program)
-      and is_solution(result, program, settings)
+      and is_solution(result, program, request)
   }
 
   claim if fails Impossible(found) {
@@ -104,26 +105,26 @@ pub fn solve(checked: Checked, settings: Settings) -> Solution {
   // The chances alone are said to fit just if a run for them alone succeeded, with the same steps.
   claim if fails TooLarge(too_large) {
     (too_large.chances_alone is :fit) == any solve_program(tried, asked, given) returned _ {
-      asked == Settings { ..settings, explanations: 0, facts: 0 }
+      asked == Request { ..request, explanations: 0, facts: 0 }
         and any ground.ground(_, left) returned program { tried == program and given == left }
     }
   }
 
   claim if fails TooLarge(too_large) { too_large.chances_alone is not :untried }
 
-  var budget = Budget(settings.steps)
+  var budget = Budget(request.steps)
   grounded: Program? = ground.ground(checked, edit budget) catch OutOfSteps(_) { none }
   checks.check_lone_variables(checked.model.rules)
   program = grounded else fail TooLarge { limit: :steps, task: :grounding }
   check_plain_contradictions(program)
   if program.lacks_queries { fail TooLarge { limit: :steps, task: :grounding } }
 
-  solve_program(program, settings, budget) catch TooLarge(too_large) {
+  solve_program(program, request, budget) catch TooLarge(too_large) {
     if too_large.chances_alone is not :untried { fail too_large }
 
     // Counting the details' steps wouldn't do, since the chances reuse some of that work. If the
     // chances don't fit either, this run's refusal is the one to give.
-    _ = solve_program(program, Settings { ..settings, explanations: 0, facts: 0 }, budget)
+    _ = solve_program(program, Request { ..request, explanations: 0, facts: 0 }, budget)
     fail TooLarge { ..too_large, chances_alone: :fit }
   }
 }
@@ -152,23 +153,23 @@ fn check_plain_contradictions(program: Program) {
   fail Impossible.at(culprits, program)
 }
 
-fn solve_program(program: Program, settings: Settings, budget: Budget) -> Solution {
+fn solve_program(program: Program, request: Request, budget: Budget) -> Solution {
   claim if succeeds {
-    is_possible(program) and is_solution(result, program, settings)
+    is_possible(program) and is_solution(result, program, request)
   }
 
   claim if fails Impossible(found) { not is_possible(program) and is_conflict(found, program) }
 
   // The observations come first, so a query that's too large can't hide that they're impossible.
   claim if fails TooLarge(too_large) { too_large.task is :observing or is_possible(program) }
-  claim if fails TooLarge(too_large) { too_large.is_of_one_run(settings) }
+  claim if fails TooLarge(too_large) { too_large.is_of_one_run(request) }
 
   // No other order costs a model its answer: before a refusal, the sweep's has had all the steps.
   claim if fails TooLarge(_) {
     any order.choose(ordered) returned (swept, _) {
       ordered == program and any solve_in_one_diagram(tried, asked, attempt) failed TooLarge(_) {
         tried == program
-          and asked == settings
+          and asked == request
           and attempt.order == swept
           and attempt.steps == budget.left
       }
@@ -177,7 +178,7 @@ fn solve_program(program: Program, settings: Settings, budget: Budget) -> Soluti
 
   var refusal: TooLarge? = none
   for attempt in attempts(program, budget) {
-    return solve_in_one_diagram(program, settings, attempt) catch TooLarge(too_large) {
+    return solve_in_one_diagram(program, request, attempt) catch TooLarge(too_large) {
       // If any attempt got as far as the details, the chances alone may fit.
       if too_large.chances_alone is :untried or refusal?.chances_alone != :untried {
         refusal = too_large
@@ -227,16 +228,16 @@ fn check_observations_alone(program: Program, budget: Budget) {
   }
 }
 
-fn solve_in_one_diagram(program: Program, settings: Settings, attempt: Attempt) -> Solution {
+fn solve_in_one_diagram(program: Program, request: Request, attempt: Attempt) -> Solution {
   proved require attempt.order.is_of(program.atoms)
   claim if succeeds {
-    is_possible(program) and is_solution(result, program, settings)
+    is_possible(program) and is_solution(result, program, request)
   }
 
   claim if fails Impossible(found) { not is_possible(program) and is_conflict(found, program) }
 
   claim if fails TooLarge(too_large) { too_large.task is :observing or is_possible(program) }
-  claim if fails TooLarge(too_large) { too_large.is_of_one_run(settings) }
+  claim if fails TooLarge(too_large) { too_large.is_of_one_run(request) }
 
   var solver = Solver(program, attempt)
   observed = solver.observe(program)
@@ -253,7 +254,7 @@ fn solve_in_one_diagram(program: Program, settings: Settings, attempt: Attempt) 
   spec tree = solver.diagram.trees[observed]
   proof promises.cases_make_it_possible(tree, program, solver.proofs.facts)
   proof promises.observations_suit(tree, program, solver.proofs.facts)
-  answers = solver.answer_all(program, observed, settings) catch TooLarge(too_large) {
+  answers = solver.answer_all(program, observed, request) catch TooLarge(too_large) {
     // Until it starts on details, a run is the same as one that asks for none.
     if not solver.has_started_details { fail too_large }
     fail TooLarge { ..too_large, chances_alone: :untried }
@@ -399,17 +400,12 @@ fn Solver.smallest_conflict(edit self, conditions: [Id]) -> List<Int> {
   culprits.sorted()
 }
 
-fn Solver.answer_all(
-  edit self,
-  program: Program,
-  observed: Id,
-  settings: Settings,
-) -> List<Answer> {
+fn Solver.answer_all(edit self, program: Program, observed: Id, request: Request) -> List<Answer> {
   proved require @proofs.atoms == program.atoms and observed < @diagram.nodes.size
   proved require @proofs.facts.events.suit(@diagram.trees[observed])
   claim if succeeds {
     every answer in result {
-      is_answer(answer, program, @proofs.facts, @diagram.trees[observed], settings)
+      is_answer(answer, program, @proofs.facts, @diagram.trees[observed], request)
     }
   }
 
@@ -420,14 +416,14 @@ fn Solver.answer_all(
   }
 
   claim if fails TooLarge(too_large) { too_large.chances_alone is :too_large }
-  claim if @has_started_details { old @has_started_details or settings.has_details() }
+  claim if @has_started_details { old @has_started_details or request.has_details() }
 
   var answers = Map<Text, Answer>()
   for at, query in program.queries {
     invariant @follows(old self)
     invariant every name, answer in answers {
       answer.name == name
-        and is_answer(answer, program, old @proofs.facts, (old @diagram).trees[observed], settings)
+        and is_answer(answer, program, old @proofs.facts, (old @diagram).trees[observed], request)
     }
 
     invariant every done in program.queries[..at] {
@@ -450,7 +446,7 @@ fn Solver.answer_all(
         @proofs.atoms,
         @proofs.facts,
       )
-      if not answers.has(name) { answers[name] = @answer(name, condition, observed, settings) }
+      if not answers.has(name) { answers[name] = @answer(name, condition, observed, request) }
     }
   }
 
@@ -489,7 +485,7 @@ fn Solver.instances(edit self, query: GroundQuery) -> List<(Text, Id)> {
   if found.is_empty() { [(query.name, no)] } else { found }
 }
 
-fn Solver.answer(edit self, name: Str, condition: Id, observed: Id, settings: Settings) -> Answer {
+fn Solver.answer(edit self, name: Str, condition: Id, observed: Id, request: Request) -> Answer {
   proved require condition < @diagram.nodes.size and observed < @diagram.nodes.size
   proved require @proofs.facts.events.suit(@diagram.trees[condition])
     and @proofs.facts.events.suit(@diagram.trees[observed])
@@ -500,7 +496,7 @@ fn Solver.answer(edit self, name: Str, condition: Id, observed: Id, settings: Se
       @diagram.trees[condition],
       @diagram.trees[observed],
       @proofs.facts,
-      settings,
+      request,
     )
   }
 
@@ -528,7 +524,7 @@ fn Solver.answer(edit self, name: Str, condition: Id, observed: Id, settings: Se
     question.odds,
     [],
   )
-  @has_started_details = settings.has_details()
+  @has_started_details = request.has_details()
   explanations = during(:explaining(name), () => {
     explain.leading(
       edit @diagram,
@@ -536,7 +532,7 @@ fn Solver.answer(edit self, name: Str, condition: Id, observed: Id, settings: Se
       edit weighed.scale,
       condition,
       observed,
-      settings.explanations,
+      request.explanations,
       edit @budget,
     )
   })
@@ -549,7 +545,7 @@ fn Solver.answer(edit self, name: Str, condition: Id, observed: Id, settings: Se
       edit weighed.scale,
       weighed.joint,
       observed,
-      settings.facts,
+      request.facts,
       edit @budget,
       asked,
     )

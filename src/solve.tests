@@ -128,8 +128,8 @@ test "a query about the same facts doesn't hide impossible observations" {
 }
 
 fn is_found_impossible(program: Program, steps: Steps) -> Bool {
-  settings = Settings { steps, explanations: 0, facts: 0 }
-  _ = solve_program(program, settings, Budget(steps)) catch failure {
+  request = Request { steps, explanations: 0, facts: 0 }
+  _ = solve_program(program, request, Budget(steps)) catch failure {
     return failure is Impossible(_)
   }
 
@@ -303,23 +303,23 @@ test "what fits in the sweep's order is answered, even if a worse one looks narr
     alarm(X) :- glitch(X). alarm(X) :- canal(X, _), zone(X, 0).
     query wet(63). query quiet.
     """)
-  settings = Settings { steps: 100_000, explanations: 0, facts: 0 }
-  budget = Budget(settings.steps)
+  request = Request { steps: 100_000, explanations: 0, facts: 0 }
+  budget = Budget(request.steps)
   expect attempts(program, budget) is [_, _, full]
-    and full.steps == settings.steps
-    and solve_program(program, settings, budget) == solve_in_one_diagram(program, settings, full)
+    and full.steps == request.steps
+    and solve_program(program, request, budget) == solve_in_one_diagram(program, request, full)
   for attempt in attempts(program, budget)[..2] {
-    expect solve_in_one_diagram(program, settings, attempt) fails TooLarge { .. }
+    expect solve_in_one_diagram(program, request, attempt) fails TooLarge { .. }
   }
 }
 
 test "both orders give the same chances, explanations and facts that matter" {
   set_time_limit(120s)
   program = helpers.program(quiet_river(12))
-  settings = Settings { steps: 4_000_000, explanations: 3, facts: 3 }
-  expect attempts(program, Budget(settings.steps)) is [_, narrower, full]
-    and solve_in_one_diagram(program, settings, narrower)
-      == solve_in_one_diagram(program, settings, full)
+  request = Request { steps: 4_000_000, explanations: 3, facts: 3 }
+  expect attempts(program, Budget(request.steps)) is [_, narrower, full]
+    and solve_in_one_diagram(program, request, narrower)
+      == solve_in_one_diagram(program, request, full)
 }
 
 test "with two orders too, a refusal says that the chances alone fit just when they do" {
@@ -327,8 +327,8 @@ test "with two orders too, a refusal says that the chances alone fit just when t
   checked = helpers.checked(quiet_river(20))
   var fitting = 0
   for steps in 6000..30_000 by 500 {
-    _ = solve(checked, Settings { steps, explanations: 3, facts: 3 }) catch TooLarge(too_large) {
-      alone = Settings { steps, explanations: 0, facts: 0 }
+    _ = solve(checked, Request { steps, explanations: 3, facts: 3 }) catch TooLarge(too_large) {
+      alone = Request { steps, explanations: 0, facts: 0 }
       if too_large.chances_alone is :fit {
         expect solve(checked, alone) succeeds
         fitting += 1
