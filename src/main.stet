@@ -5,7 +5,7 @@ import cli
 import io
 import ./checks
 import ./model { Mistake, Model }
-import ./overrides { Unusable }
+import ./settings { Unusable }
 import ./parser
 import ./report
 import ./solve { Impossible, Request, TooLarge }
@@ -54,19 +54,19 @@ fn read_part(edit written: Model, path: Path?, source: Str) {
 
 fn run(options: Options) {
   // The written model is solved with the settings' chances, and the report is given their changes.
-  claim before overrides.read(given) { given == options.set.map(setting => setting.text()) }
-  claim before overrides.apply(given, model, _) {
-    (last overrides.read returned all and identical(given, all))
+  claim before settings.read(given) { given == options.set.map(typed => typed.text()) }
+  claim before settings.apply(given, model, _) {
+    (last settings.read returned all and identical(given, all))
       and last checks.check returned passed
       and model == passed
   }
 
-  claim before solve.solve(given, _) { last overrides.apply returned (tried, _) and given == tried }
+  claim before solve.solve(given, _) { last settings.apply returned (tried, _) and given == tried }
   claim before report.solution_text(given, _) {
-    last overrides.apply returned (_, made) and given == made
+    last settings.apply returned (_, made) and given == made
   }
 
-  overridden = overrides.read(options.set.map(setting => setting.text()))
+  given_settings = settings.read(options.set.map(typed => typed.text()))
   var written = Model {}
   if options.files.is_empty() { read_part(edit written, none, "-") }
   for file in options.files { read_part(edit written, file.path(), file.text()) }
@@ -80,15 +80,15 @@ fn run(options: Options) {
 
   as_written = checks.check(written)
   likely_typos = typos.find(as_written.model)
-  (checked, changes) = overrides.apply(
-    overridden, as_written, request.steps,
+  (checked, changes) = settings.apply(
+    given_settings, as_written, request.steps,
   ) catch TooLarge(too_large) {
     warn_of(likely_typos)
     fail too_large
   }
 
   solution = solve.solve(checked, request) catch failure {
-    if failure is Mistake(mistake) and overrides.blame(changes, mistake) is some(unusable) {
+    if failure is Mistake(mistake) and settings.blame(changes, mistake) is some(unusable) {
       fail unusable
     }
 

@@ -1,7 +1,7 @@
 // Puts the solver's results into words.
 import ./diagram
 import ./fraction { Fraction }
-import ./overrides { Change, Unusable }
+import ./settings { Change, Unusable }
 import ./solve { Answer, Impossible, Solution, TooLarge }
 
 pub fn solution_text(changes: [Change], solution: Solution) -> Text {
@@ -58,7 +58,7 @@ fn answer_text(answer: Answer) -> Text {
 fn chance_text(chance: Fraction) -> Text { "{chance.percent_text()} ({chance.exact_text()})" }
 
 pub fn unusable_text(unusable: Unusable) -> Text {
-  "{unusable.settings.map(typed => "--set '{typed}'").join(" ")}: {unusable.reason}"
+  "{unusable.typed.map(typed => "--set '{typed}'").join(" ")}: {unusable.reason}"
 }
 
 pub fn impossible_text(impossible: Impossible) -> Text {

@@ -7,13 +7,13 @@ test "with settings, every chance is the sum over all the ways that things can t
 ) {
   set_time_limit(120s)
   written = Sample.with_choices(seed, numbers)
-  (edited, settings) = written.with_other_chances(seed, numbers)
+  (edited, typed) = written.with_other_chances(seed, numbers)
   if edited.has_denial_loop() { return }
 
   // Each fact and choice is written twice.
   text = "{written.text()}\n{written.text()}"
-  (checked, changes) = apply(read(settings), helpers.checked(text), 1_000_000)
-  expect changes.map(change => change.typed) == settings
+  (checked, changes) = apply(read(typed), helpers.checked(text), 1_000_000)
+  expect changes.map(change => change.typed) == typed
   helpers.expect_exact_chances(checked, edited, edited.worlds())
 }
 
@@ -33,8 +33,8 @@ test "with any limit, settings are only applied to a model that's written withou
 ) {
   set_time_limit(120s)
   written = Sample.unchecked(seed)
-  overrides = read(written.with_other_chances(seed, :short).1)
-  if overrides.is_empty() { return }
+  settings = read(written.with_other_chances(seed, :short).1)
+  if settings.is_empty() { return }
 
   // The queries have no say in whether there's a loop, however many steps they take.
   checked = helpers.checked("{written.text()} {"query link(_, _). ".repeat(2000)}")
@@ -43,9 +43,9 @@ test "with any limit, settings are only applied to a model that's written withou
   enough = 1_000_000 - budget.left
   for steps in [0, enough / 4, enough / 2, enough] {
     if written.has_denial_loop() {
-      expect apply(overrides, checked, steps) fails _
+      expect apply(settings, checked, steps) fails _
     } else if steps == enough or not written.has_predicate_that_denies_itself() {
-      expect apply(overrides, checked, steps) succeeds
+      expect apply(settings, checked, steps) succeeds
     }
   }
 }

@@ -1,4 +1,4 @@
-// Gives facts other chances for one run. Each override is what a user calls a setting: one --set.
+// Gives facts other chances for one run. Each setting is one --set.
 import ./budget { Budget, OutOfSteps, Steps }
 import ./checks { Checked }
 import ./fraction { Fraction }
@@ -8,58 +8,58 @@ import ./parser
 import ./solve { TooLarge }
 
 // `typed` is the whole setting, as it was given.
-pub data Override { typed: Text, chance: Fraction }
+pub data Setting { typed: Text, chance: Fraction }
 
 // By fact, in the order in which they were given.
-pub type Overrides = Map<Atom, Override>
+pub type Settings = Map<Atom, Setting>
 
 // These settings, as they were typed, can't be used.
-pub data Unusable { settings: List<Text>, reason: Text }
+pub data Unusable { typed: List<Text>, reason: Text }
 
-// What an override does to the model.
+// What a setting does to the model.
 pub data Change { typed: Text, fact: Atom, before: Fraction, after: Fraction }
 
-pub fn read(settings: [Text]) -> Overrides {
+pub fn read(all_typed: [Text]) -> Settings {
   // No setting is dropped, or replaced by a later one.
-  claim if succeeds { result.values().map(override => override.typed) == settings }
+  claim if succeeds { result.values().map(setting => setting.typed) == all_typed }
 
-  var overrides = Overrides()
-  for typed in settings {
+  var settings = Settings()
+  for typed in all_typed {
     (fact, chance) = parser.read_setting(typed) catch error {
-      fail Unusable { settings: [typed], reason: error.message }
+      fail Unusable { typed: [typed], reason: error.message }
     }
 
     if fact.terms.first_where(term => term is not :constant(_)) is some(variable) {
       fail Unusable {
-        settings: [typed],
+        typed: [typed],
         reason: "a fact can't have a variable, but {variable.text()} is one",
       }
     }
 
-    if overrides.get(fact) is some(earlier) {
-      fail Unusable { settings: [earlier.typed, typed], reason: "{fact.text()} is set twice" }
+    if settings.get(fact) is some(earlier) {
+      fail Unusable { typed: [earlier.typed, typed], reason: "{fact.text()} is set twice" }
     }
 
-    overrides[fact] = Override { typed, chance }
+    settings[fact] = Setting { typed, chance }
   }
 
-  overrides
+  settings
 }
 
-// The facts are the same, and each has its override's chance, or else the one that's written.
-spec fn are_overridden(facts: [Fact], written: [Fact], overrides: Overrides) -> Bool {
+// The facts are the same, and each has its setting's chance, or else the one that's written.
+spec fn are_set(facts: [Fact], written: [Fact], settings: Settings) -> Bool {
   facts.size == written.size and every at, fact in facts {
     fact.atom == written[at].atom
-      and fact.chance == (overrides.get(fact.atom)?.chance else written[at].chance)
+      and fact.chance == (settings.get(fact.atom)?.chance else written[at].chance)
   }
 }
 
-spec fn is_overridden(model: Model, written: Model, overrides: Overrides) -> Bool {
+spec fn is_set(model: Model, written: Model, settings: Settings) -> Bool {
   identical(model, Model { ..written, facts: model.facts, choices: model.choices })
-    and are_overridden(model.facts, written.facts, overrides)
+    and are_set(model.facts, written.facts, settings)
     and model.choices.size == written.choices.size
     and every at, choice in model.choices {
-      are_overridden(choice.alternatives, written.choices[at].alternatives, overrides)
+      are_set(choice.alternatives, written.choices[at].alternatives, settings)
     }
 }
 
@@ -70,53 +70,51 @@ spec fn states(model: Model, atom: Atom, chance: Fraction) -> Bool {
     }
 }
 
-// Each override has its change, in order, from a chance that the model gives its fact.
-spec fn are_changes(changes: [Change], written: Model, overrides: Overrides) -> Bool {
-  changes.map(change => change.fact) == overrides.keys() and every change in changes {
-    overrides.get(change.fact)?.chance == change.after
+// Each setting has its change, in order, from a chance that the model gives its fact.
+spec fn are_changes(changes: [Change], written: Model, settings: Settings) -> Bool {
+  changes.map(change => change.fact) == settings.keys() and every change in changes {
+    settings.get(change.fact)?.chance == change.after
       and states(written, change.fact, change.before)
   }
 }
 
-// Returns the model as if the chances had been edited in it, and what each override changed.
-pub fn apply(overrides: Overrides, take written: Checked, steps: Steps) -> (Checked, List<Change>) {
-  claim if succeeds {
-    is_overridden(result.0.model, (old written).model, overrides)
-  }
+// Returns the model as if the chances had been edited in it, and what each setting changed.
+pub fn apply(settings: Settings, take written: Checked, steps: Steps) -> (Checked, List<Change>) {
+  claim if succeeds { is_set(result.0.model, (old written).model, settings) }
 
-  claim if succeeds { are_changes(result.1, (old written).model, overrides) }
-  claim if overrides.is_empty() { succeeds and identical(result.0, old written) }
+  claim if succeeds { are_changes(result.1, (old written).model, settings) }
+  claim if settings.is_empty() { succeeds and identical(result.0, old written) }
 
-  claim if not overrides.is_empty()
+  claim if not settings.is_empty()
       and any rule in (old written).model.rules { checks.has_lone_variable(rule) } {
     fails Mistake(_)
   }
 
   // Settings are only applied once the model as it's written is found to have no loop through
   // "not".
-  claim if succeeds and not overrides.is_empty() {
+  claim if succeeds and not settings.is_empty() {
     last ground.look_for_denial_loop(given, _) returned _ and identical(given, old written)
   }
 
   // Settings are only refused here if one of them isn't for a fact that's stated by itself.
   claim if fails Unusable(_) {
-    (any atom, _ in overrides {
+    (any atom, _ in settings {
       not any fact in (old written).model.facts { fact.atom == atom }
     })
       or any choice in (old written).model.choices {
-        any fact in choice.alternatives { overrides.has(fact.atom) }
+        any fact in choice.alternatives { settings.has(fact.atom) }
       }
   }
 
-  if overrides.is_empty() { return (written, []) }
+  if settings.is_empty() { return (written, []) }
 
   check_rules(written, steps)
-  changes = changes_to(written.model, overrides)
+  changes = changes_to(written.model, settings)
   var model = copy written.model
-  set_chances(edit model.facts, overrides)
+  set_chances(edit model.facts, settings)
   for edit choice in model.choices {
-    set_chances(edit choice.alternatives, overrides)
-    check_total(choice, overrides)
+    set_chances(edit choice.alternatives, settings)
+    check_total(choice, settings)
   }
 
   (checks.check(model) catch _ { panic("new chances make no mistake") }, changes)
@@ -141,15 +139,15 @@ pub fn blame(changes: [Change], mistake: Mistake) -> Unusable? {
   raised = changes.filter(change => change.before.is_zero() and not change.after.is_zero())
   if raised.is_empty() { return none }
   Unusable {
-    settings: raised.map(change => change.typed),
+    typed: raised.map(change => change.typed),
     reason: "that would make a mistake at {mistake.text()}",
   }
 }
 
-fn changes_to(model: Model, overrides: Overrides) -> List<Change> {
-  claim if succeeds { are_changes(result, model, overrides) }
+fn changes_to(model: Model, settings: Settings) -> List<Change> {
+  claim if succeeds { are_changes(result, model, settings) }
   claim if fails {
-    any atom, _ in overrides {
+    any atom, _ in settings {
       not any fact in model.facts { fact.atom == atom }
     }
   }
@@ -159,43 +157,43 @@ fn changes_to(model: Model, overrides: Overrides) -> List<Change> {
   for at, fact in facts {
     invariant every atom, chance in stated { states(model, atom, chance) }
     invariant every done in facts[..at] {
-      if overrides.has(done.atom) { stated.has(done.atom) }
+      if settings.has(done.atom) { stated.has(done.atom) }
     }
 
-    if overrides.has(fact.atom) { stated[fact.atom] = fact.chance }
+    if settings.has(fact.atom) { stated[fact.atom] = fact.chance }
   }
 
   var changes = List<Change>()
-  for fact, override in overrides {
+  for fact, setting in settings {
     before = stated.get(fact) else fail Unusable {
-      settings: [override.typed],
+      typed: [setting.typed],
       reason: "the model doesn't state {fact.text()} as a fact or an alternative",
     }
 
-    changes.push(Change { typed: override.typed, fact, before, after: override.chance })
+    changes.push(Change { typed: setting.typed, fact, before, after: setting.chance })
   }
 
   changes
 }
 
 // A fact or a choice can be written many times, and each of them gets the new chance.
-fn set_chances(edit facts: List<Fact>, overrides: Overrides) {
-  claim are_overridden(facts, old facts, overrides)
+fn set_chances(edit facts: List<Fact>, settings: Settings) {
+  claim are_set(facts, old facts, settings)
 
   for edit fact in facts {
-    if overrides.get(fact.atom) is some(override) { fact.chance = override.chance }
+    if settings.get(fact.atom) is some(setting) { fact.chance = setting.chance }
   }
 }
 
-// The other alternatives stay as they're written, so the overrides have to balance each other.
-fn check_total(choice: Choice, overrides: Overrides) {
-  settings = choice.alternatives.filter_map(fact => overrides.get(fact.atom)?.typed)
-  if settings.is_empty() { return }
+// The other alternatives stay as they're written, so the settings have to balance each other.
+fn check_total(choice: Choice, settings: Settings) {
+  typed = choice.alternatives.filter_map(fact => settings.get(fact.atom)?.typed)
+  if typed.is_empty() { return }
 
   total = choice.total()
   if total.is_one() { return }
   fail Unusable {
-    settings,
+    typed,
     reason: "the chances of the choice at {choice.place.text()} would add up to "
       + "{total.reduced().exact_text()}, and not to 1. Set its alternatives so that they do",
   }
