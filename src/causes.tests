@@ -17,7 +17,10 @@ fn causes_of(truth_table: u16) -> List<Text> {
   for level in reverse 0..4 {
     half = ids.size / 2
     fact = diagram.fact(u32(level))
-    ids = List.filled_by(half, at => diagram.choose(fact, ids[half + at], ids[at], edit budget))
+    ids = List.filled_by(
+      half,
+      at => diagram.if_then_else(fact, ids[half + at], ids[at], edit budget),
+    )
   }
 
   facts = Facts(helpers.program("0.5::a. 0.5::b. 0.5::c. 0.5::d.").atoms, [0, 1, 2, 3])

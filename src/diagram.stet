@@ -3,7 +3,7 @@
 // makes a fact one event however many proofs use it.
 import ./budget { Budget }
 import ./lemmas
-import ./meaning { Tree, agree_given, happens_in, holds, is_choice, is_ordered, never_asks }
+import ./meaning { Tree, agree_given, happens_in, holds, is_if_then_else, is_ordered, never_asks }
 
 pub type Id = u32
 
@@ -27,7 +27,7 @@ pub data Node { level: Level, low: Id, high: Id }
 pub type Diagram {
   pub readonly nodes: List<Node>,
   ids: Map<Node, Id> = Map(),
-  choices: Map<(Id, Id, Id), Id> = Map(),
+  combined: Map<(Id, Id, Id), Id> = Map(),  // What `if_then_else` has returned.
   remainders: Map<(Id, Level, Bool), Id> = Map(),
   pub readonly trees: ProofOnly<List<Tree>> = proof_only([:leaf(false), :leaf(true)]),  // By id.
 }
@@ -46,12 +46,12 @@ pub type Diagram {
   claim every id in 0..@nodes.size { is_ordered(@trees[id], @nodes[id].level) }
   // What's saved is never stale.
   claim every node, id in @ids { 2 <= id < @nodes.size and @nodes[id] == node }
-  claim every key, id in @choices {
+  claim every key, id in @combined {
     id < @nodes.size
       and key.0 < @nodes.size
       and key.1 < @nodes.size
       and key.2 < @nodes.size
-      and is_choice(@trees[id], @trees[key.0], @trees[key.1], @trees[key.2])
+      and is_if_then_else(@trees[id], @trees[key.0], @trees[key.1], @trees[key.2])
       and @nodes[id].level
         >= min(@nodes[key.0].level, min(@nodes[key.1].level, @nodes[key.2].level))
   }
@@ -130,7 +130,7 @@ pub fn Diagram.fact(edit self, level: Level) -> Id {
 }
 
 // Returns the condition that is `then` where `test` holds, and `otherwise` where it doesn't.
-pub fn Diagram.choose(
+pub fn Diagram.if_then_else(
   edit self,
   test: Id,
   then: Id,
@@ -141,14 +141,14 @@ pub fn Diagram.choose(
   require test < @nodes.size and then < @nodes.size and otherwise < @nodes.size
   claim if succeeds {
     result < @nodes.size
-      and is_choice(@trees[result], @trees[test], @trees[then], @trees[otherwise])
+      and is_if_then_else(@trees[result], @trees[test], @trees[then], @trees[otherwise])
       and @level(result) >= min(@level(test), min(@level(then), @level(otherwise)))
   }
 
   if test == yes or then == otherwise { return then }
   if test == no { return otherwise }
   if then == yes and otherwise == no { return test }
-  if @choices.get((test, then, otherwise)) is some(id) { return id }
+  if @combined.get((test, then, otherwise)) is some(id) { return id }
 
   if depth >= max_facts { fail TooManyFacts {} }
   budget.spend(1)
@@ -156,14 +156,14 @@ pub fn Diagram.choose(
   (test_low, test_high) = @branches(test, level)
   (then_low, then_high) = @branches(then, level)
   (otherwise_low, otherwise_high) = @branches(otherwise, level)
-  low = @choose(test_low, then_low, otherwise_low, edit budget, depth + 1)
-  high = @choose(test_high, then_high, otherwise_high, edit budget, depth + 1)
+  low = @if_then_else(test_low, then_low, otherwise_low, edit budget, depth + 1)
+  high = @if_then_else(test_high, then_high, otherwise_high, edit budget, depth + 1)
   id = @node(Node { level, low, high })
-  @choices[(test, then, otherwise)] = id
+  @combined[(test, then, otherwise)] = id
   id
 }
 
-// This and `either` put their operands in order, so that both orders share one saved choice.
+// This and `either` put their operands in order, so that both orders share one saved result.
 pub fn Diagram.both(edit self, a: Id, b: Id, edit budget: Budget) -> Id {
   require a < @nodes.size and b < @nodes.size
   claim if succeeds {
@@ -174,7 +174,7 @@ pub fn Diagram.both(edit self, a: Id, b: Id, edit budget: Budget) -> Id {
 
   claim if succeeds { @level(result) >= min(@level(a), @level(b)) }
 
-  if a == b { a } else { @choose(min(a, b), max(a, b), no, edit budget) }
+  if a == b { a } else { @if_then_else(min(a, b), max(a, b), no, edit budget) }
 }
 
 pub fn Diagram.either(edit self, a: Id, b: Id, edit budget: Budget) -> Id {
@@ -185,7 +185,7 @@ pub fn Diagram.either(edit self, a: Id, b: Id, edit budget: Budget) -> Id {
     }
   }
 
-  if a == b { a } else { @choose(min(a, b), yes, max(a, b), edit budget) }
+  if a == b { a } else { @if_then_else(min(a, b), yes, max(a, b), edit budget) }
 }
 
 pub fn Diagram.opposite(edit self, id: Id, edit budget: Budget) -> Id {
@@ -194,7 +194,7 @@ pub fn Diagram.opposite(edit self, id: Id, edit budget: Budget) -> Id {
       and every world: [Bool] { holds(@trees[result], world) != holds(@trees[id], world) }
   }
 
-  @choose(id, no, yes, edit budget)
+  @if_then_else(id, no, yes, edit budget)
 }
 
 // This and `any_of` start with the lowest conditions, because putting a condition on top of another

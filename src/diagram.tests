@@ -15,7 +15,7 @@ fn Diagram.truth_table(self, root: Id) -> u16 {
 }
 
 // The operands are positions among the conditions that have been made so far.
-type Step = both(u8, u8) | either(u8, u8) | opposite(u8) | choose(u8, u8, u8)
+type Step = both(u8, u8) | either(u8, u8) | opposite(u8) | if_then_else(u8, u8, u8)
 
 test "conditions follow their truth tables, and equal ones share an id" (steps: List<Step>) {
   var diagram = Diagram(), budget = Budget(1_000_000)
@@ -29,8 +29,8 @@ test "conditions follow their truth tables, and equal ones share an id" (steps: 
       :either(a, b) =>
         (diagram.either(ids[a % n], ids[b % n], edit budget), tables[a % n] | tables[b % n])
       :opposite(a) => (diagram.opposite(ids[a % n], edit budget), ~tables[a % n])
-      :choose(a, b, c) => (
-        diagram.choose(ids[a % n], ids[b % n], ids[c % n], edit budget),
+      :if_then_else(a, b, c) => (
+        diagram.if_then_else(ids[a % n], ids[b % n], ids[c % n], edit budget),
         (tables[a % n] & tables[b % n]) | (~tables[a % n] & tables[c % n]),
       )
     }

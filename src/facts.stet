@@ -216,7 +216,7 @@ pub fn Facts.condition_of(self, atom: Int, edit diagram: Diagram, edit budget: B
     }
 
     earlier = diagram.fact(level)
-    id = diagram.choose(earlier, no, id, edit budget)
+    id = diagram.if_then_else(earlier, no, id, edit budget)
   }
 
   id

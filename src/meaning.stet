@@ -40,10 +40,10 @@ pub spec fn conjunction(a: Tree, b: Tree) -> Tree {
   }
 }
 
-// In every world, `chosen` is `then` if `test` holds, and `otherwise` if it doesn't.
-pub spec fn is_choice(chosen: Tree, test: Tree, then: Tree, otherwise: Tree) -> Bool {
+// In every world, `whole` is `then` if `test` holds, and `otherwise` if it doesn't.
+pub spec fn is_if_then_else(whole: Tree, test: Tree, then: Tree, otherwise: Tree) -> Bool {
   every world: [Bool] {
-    holds(chosen, world)
+    holds(whole, world)
       == if holds(test, world) { holds(then, world) } else { holds(otherwise, world) }
   }
 }

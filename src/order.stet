@@ -80,9 +80,9 @@ fn by_sweep(atoms: [GroundAtom], needs: graph.Graph, roots: [Int]) -> Order {
     if not is_needed { continue }
     for needed in needs.successors(atom) { supports[needed].uses += 1 }
     var links = links_of(atom, atoms, is_network, is_uncertain, heights)
-    alternatives = links.filter(link => link.is_loose()).map(link => link.support)
-    if alternatives.size > few {
-      supports[atom].alternatives = alternatives
+    bodies = links.filter(link => link.is_loose()).map(link => link.support)
+    if bodies.size > few {
+      supports[atom].bodies = bodies
       links.retain(link => not link.is_loose())
     }
 

@@ -10,9 +10,9 @@ pub const few = 8
 
 // What an atom needs, apart from the network.
 pub data Support {
-  parts: List<Int> = [],               // These belong to the same piece as the atom.
-  alternatives: List<List<Int>> = [],  // Each of these is a piece of its own.
-  uses: Int = 0,                       // How many times the atom is itself needed.
+  parts: List<Int> = [],         // These belong to the same piece as the atom.
+  bodies: List<List<Int>> = [],  // The support of each of these rule bodies is a piece of its own.
+  uses: Int = 0,                 // How many times the atom is itself needed.
 }
 
 // Something that a piece can be put after.
@@ -29,18 +29,18 @@ type Layout {
   pieces: List<Piece> = [],
   owners: List<Int?>,                  // By atom, the first piece to need it.
   first_sibling: Int = 0,              // The pieces from here on are from the same list.
-  waiting: Heap<(Int, Int)> = Heap(),  // Atoms with alternatives, each after how many it has.
+  waiting: Heap<(Int, Int)> = Heap(),  // Atoms with bodies, each after how many it has.
 }
 
 // Lists the atoms that the sweep's pieces and the roots lead to, top first. `supports` is by atom.
 pub fn arrange(supports: [Support], sweep: [List<Int>], roots: [Int]) -> List<Int> {
   var layout = Layout { owners: List<Int?>.filled(supports.size, none) }
   _ = layout.add_all(sweep, supports)
-  layout.add_alternatives(supports)
+  layout.add_bodies(supports)
   for root in roots {
     if layout.owners[root] is not none { continue }
     layout.move(layout.add([root], supports))
-    layout.add_alternatives(supports)
+    layout.add_bodies(supports)
   }
 
   layout.walk(supports)
@@ -62,7 +62,7 @@ fn Layout.add(edit self, take atoms: List<Int>, supports: [Support]) -> Int {
     @owners[atom] = piece
     size += 1
     pending.extend(supports[atom].parts)
-    count = supports[atom].alternatives.size
+    count = supports[atom].bodies.size
     if count > 0 { @waiting.push((count, atom), (a, b) => a < b) }
   }
 
@@ -83,10 +83,10 @@ fn Layout.add_all(edit self, siblings: [List<Int>], supports: [Support]) -> List
   added
 }
 
-// The fewer alternatives an atom has, the more it says about what belongs together, so it's first.
-fn Layout.add_alternatives(edit self, supports: [Support]) {
+// The fewer bodies an atom has, the more it says about what belongs together, so it's first.
+fn Layout.add_bodies(edit self, supports: [Support]) {
   while @waiting.pop((a, b) => a < b) is some((_, atom)) {
-    added = @add_all(supports[atom].alternatives, supports)
+    added = @add_all(supports[atom].bodies, supports)
 
     // If they stay together, the diagram has to remember each atom that they share. If they move,
     // it has to remember each user of such an atom. Moving next to a sibling costs nothing.

@@ -57,7 +57,7 @@ fn Rule.text(self) -> Text {
   "{@head.text()} :- {conditions.join(", ")}."
 }
 
-fn pick<T: Copy>(edit rng: random.Rng, choices: [T]) -> T { choices[rng.below(choices.size)] }
+fn pick<T: Copy>(edit rng: random.Rng, options: [T]) -> T { options[rng.below(options.size)] }
 
 fn random_atom(edit rng: random.Rng, predicates: [Predicate], terms: [Int]) -> Atom {
   predicate = pick(edit rng, predicates)
@@ -326,8 +326,8 @@ fn assignments() -> List<List<Int>> { List.filled_by(27, n => [0, 1, 2, n % 3, n
 fn Atom.instances(self, values: [Int]) -> List<Atom> {
   var found: List<List<Int>> = [[]]
   for term in @terms {
-    choices: List<Int> = if term == anything { [0, 1, 2] } else { [values[term]] }
-    found = found.flat_map(start => choices.map(constant => start + [constant]))
+    constants: List<Int> = if term == anything { [0, 1, 2] } else { [values[term]] }
+    found = found.flat_map(start => constants.map(constant => start + [constant]))
   }
 
   found.map(terms => Atom { predicate: @predicate, terms })
@@ -342,9 +342,9 @@ fn Rule.uses(self, values: [Int]) -> List<Use> {
   denied = set_of(@denied.flat_map(atom => atom.instances(values)))
   var found: List<Use> = [Use { head, needed: 0, denied }]
   for atom in @needed {
-    choices = atom.instances(values)
+    instances = atom.instances(values)
     found =
-      found.flat_map(use => choices.map(each => Use { ..use, needed: use.needed | each.bit() }))
+      found.flat_map(use => instances.map(each => Use { ..use, needed: use.needed | each.bit() }))
   }
 
   found
