@@ -70,8 +70,8 @@ pub spec fn are_named(texts: [Text], cause: [Part], facts: Facts) -> Bool {
 
 // A cause is true just when the parts that it's named by are picked. It names at most one
 // alternative of a choice, and never denies one.
-pub proof fn names_say_it_all(cause: [Part], condition: Tree, facts: Facts, program: [GroundAtom]) {
-  require is_minimal_cause(cause, condition, facts.events) and facts.belong_to(program)
+pub proof fn names_say_it_all(cause: [Part], condition: Tree, facts: Facts, atoms: [GroundAtom]) {
+  require is_minimal_cause(cause, condition, facts.events) and facts.belong_to(atoms)
   claim every world: [Bool] {
     meaning.fits(world, cause) == picks_all(world, cause, facts.events)
   }

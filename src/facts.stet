@@ -25,30 +25,30 @@ pub type Facts {
     first == level or @odds[level].total == @odds[level - 1].misses
   }
 
-// The part is that of one of the program's uncertain facts, and has its name and its chance.
-pub spec fn Facts.is_part_of(self, part: Part, atom: Int, program: [GroundAtom]) -> Bool {
-  0 <= atom < program.size
-    and program[atom].is_uncertain_fact()
+// The part is that of one of the atoms' uncertain facts, and has its name and its chance.
+pub spec fn Facts.is_part_of(self, part: Part, atom: Int, atoms: [GroundAtom]) -> Bool {
+  0 <= atom < atoms.size
+    and atoms[atom].is_uncertain_fact()
     and part.level < @odds.size
     and @is_used(part)
-    and @is_choice(@events.first(part.level)) == (program[atom].choice is not none)
-    and @names.get(part) == program[atom].name
-    and program[atom].chance.numerator.value() == @odds[part.level].share(part.happens)
-    and program[atom].chance.denominator == @odds[@events.first(part.level)].total
+    and @is_choice(@events.first(part.level)) == (atoms[atom].choice is not none)
+    and @names.get(part) == atoms[atom].name
+    and atoms[atom].chance.numerator.value() == @odds[part.level].share(part.happens)
+    and atoms[atom].chance.denominator == @odds[@events.first(part.level)].total
 }
 
 // No two facts have the same part. Those with the same event are all the alternatives of a choice.
-pub spec fn Facts.keep_events_apart(self, program: [GroundAtom]) -> Bool {
+pub spec fn Facts.keep_events_apart(self, atoms: [GroundAtom]) -> Bool {
   opaque
   every atom, part in @parts {
     (every rival: Int {
-      if are_rivals(program, atom, rival) { @parts.has(rival) }
+      if are_rivals(atoms, atom, rival) { @parts.has(rival) }
     })
       and every other, its_part in @parts {
         other == atom
           or (its_part != part
             and (@events.first(its_part.level) == @events.first(part.level))
-              == are_rivals(program, atom, other))
+              == are_rivals(atoms, atom, other))
       }
   }
 }
@@ -70,65 +70,63 @@ pub spec fn Facts.name_every_part(self) -> Bool {
     }
 }
 
-pub spec fn Facts.belong_to(self, program: [GroundAtom]) -> Bool {
+pub spec fn Facts.belong_to(self, atoms: [GroundAtom]) -> Bool {
   opaque
-  (every atom, part in @parts { @is_part_of(part, atom, program) })
-    and @keep_events_apart(program)
+  (every atom, part in @parts { @is_part_of(part, atom, atoms) })
+    and @keep_events_apart(atoms)
     and @name_every_part()
 }
 
 // A fact or an alternative happens with its own chance, independently of all the other events.
 pub proof fn Facts.keep_their_chances(
   self,
-  program: [GroundAtom],
+  atoms: [GroundAtom],
   atom: Int,
   part: Part,
   other: Tree,
 ) {
-  require @belong_to(program) and @parts.get(atom) == part
+  require @belong_to(atoms) and @parts.get(atom) == part
   require every level: Level {
     if @events.first(level) == @events.first(part.level) { never_asks(other, level) }
   }
 
-  claim program[atom].chance.equals(@events.cases_when(other, part, @odds), cases(other, @odds, []))
+  claim atoms[atom].chance.equals(@events.cases_when(other, part, @odds), cases(other, @odds, []))
 
-  prove @is_part_of(part, atom, program)
+  prove @is_part_of(part, atom, atoms)
 
   @pick_by_shares(part, other)
 }
 
-// `order` lists some of the program's atoms, top first. A choice goes where any of its alternatives
+// `order` lists some of the atoms, top first. A choice goes where any of its alternatives
 // is first listed.
-pub fn Facts.new(program: [GroundAtom], order: [Int]) -> Facts {
-  proved require every atom in order {
-    0 <= atom < program.size and program[atom].is_uncertain_fact()
-  }
+pub fn Facts.new(atoms: [GroundAtom], order: [Int]) -> Facts {
+  proved require every atom in order { 0 <= atom < atoms.size and atoms[atom].is_uncertain_fact() }
 
-  claim result.belong_to(program)
+  claim result.belong_to(atoms)
 
-  choices = ground.alternatives_by_choice(program)
+  choices = ground.alternatives_by_choice(atoms)
   var facts = Facts {}
   for atom in order {
-    invariant facts.belong_to(program)
+    invariant facts.belong_to(atoms)
 
     if facts.parts.has(atom) { continue }
-    event: List<Int> = if program[atom].choice is some(choice) { choices[choice] } else { [atom] }
-    prove event.has(atom) and is_event(event, program)
+    event: List<Int> = if atoms[atom].choice is some(choice) { choices[choice] } else { [atom] }
+    prove event.has(atom) and is_event(event, atoms)
     spec earlier = facts
-    facts.add(program, event)
-    proof adding_keeps_belonging(earlier, facts, event, program)
+    facts.add(atoms, event)
+    proof adding_keeps_belonging(earlier, facts, event, atoms)
   }
 
   facts
 }
 
 // The event is one fact, or all the alternatives of a choice.
-fn Facts.add(edit self, program: [GroundAtom], event: [Int]) {
-  proved require is_event(event, program) and every part, _ in @names { part.level < @odds.size }
-  claim @add_to(old self, event, program)
+fn Facts.add(edit self, atoms: [GroundAtom], event: [Int]) {
+  proved require is_event(event, atoms) and every part, _ in @names { part.level < @odds.size }
+  claim @add_to(old self, event, atoms)
 
   first = @odds.size
-  odds = odds_of(program, event)
+  odds = odds_of(atoms, event)
   for at, atom in event {
     invariant every other: Int {
       event[..at].has(other) or @parts.get(other) == (old @parts).get(other)
@@ -137,7 +135,7 @@ fn Facts.add(edit self, program: [GroundAtom], event: [Int]) {
     invariant every i in 0..at {
       @parts.get(event[i]) is some(done)
         and is_part_at(done, i, first, first + odds.size)
-        and @names.get(done) == program[event[i]].name
+        and @names.get(done) == atoms[event[i]].name
     }
 
     invariant every done, name in old @names { @names.get(done) == name }
@@ -147,7 +145,7 @@ fn Facts.add(edit self, program: [GroundAtom], event: [Int]) {
 
     part = Part { level: u32(first + min(at, odds.size - 1)), happens: at < odds.size }
     @parts[atom] = part
-    @names[part] = program[atom].name
+    @names[part] = atoms[atom].name
   }
 
   @events.add(odds.size)
@@ -157,28 +155,28 @@ fn Facts.add(edit self, program: [GroundAtom], event: [Int]) {
 }
 
 // Returns the odds of each of the event's levels, given that none of the earlier ones happens.
-fn odds_of(program: [GroundAtom], event: [Int]) -> List<Odds> {
-  proved require is_event(event, program)
-  claim are_odds_of(result, event, program)
+fn odds_of(atoms: [GroundAtom], event: [Int]) -> List<Odds> {
+  proved require is_event(event, atoms)
+  claim are_odds_of(result, event, atoms)
 
-  first = program[event[0]]
+  first = atoms[event[0]]
 
   var odds: List<Odds> = [Odds.of(first.chance)]
   if first.choice is none { return odds }
 
   for at in 1..event.size - 1 {
     invariant odds.size == at and odds[0].total == first.chance.denominator
-    invariant every i in 0..at { odds[i].happens == program[event[i]].chance.numerator }
+    invariant every i in 0..at { odds[i].happens == atoms[event[i]].chance.numerator }
     invariant every i in 1..at { odds[i].total == odds[i - 1].misses }
 
-    numerator = program[event[at]].chance.numerator
+    numerator = atoms[event[at]].chance.numerator
     odds.push(Odds.of(Fraction { numerator, denominator: odds[at - 1].misses }))
   }
 
   if event.size < 2
-      or event.any(atom => not program[atom].is_uncertain_fact())
-      or event.any(atom => program[atom].chance.denominator != first.chance.denominator)
-      or program[event[event.size - 1]].chance.numerator != odds[odds.size - 1].misses {
+      or event.any(atom => not atoms[atom].is_uncertain_fact())
+      or event.any(atom => atoms[atom].chance.denominator != first.chance.denominator)
+      or atoms[event[event.size - 1]].chance.numerator != odds[odds.size - 1].misses {
     panic("a choice's chances are uncertain, have one denominator and add up to 1")
   }
 

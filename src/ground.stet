@@ -24,11 +24,11 @@ pub data GroundAtom {
 }
 
 // Both are alternatives of one choice.
-pub spec fn are_rivals(program: [GroundAtom], a: Int, b: Int) -> Bool {
-  0 <= a < program.size
-    and 0 <= b < program.size
-    and program[a].choice is not none
-    and program[a].choice == program[b].choice
+pub spec fn are_rivals(atoms: [GroundAtom], a: Int, b: Int) -> Bool {
+  0 <= a < atoms.size
+    and 0 <= b < atoms.size
+    and atoms[a].choice is not none
+    and atoms[a].choice == atoms[b].choice
 }
 
 pub fn GroundAtom.is_uncertain_fact(self) -> Bool {
@@ -56,23 +56,26 @@ pub data Program {
 }
 
 // These are all the choice's alternatives, in order.
-pub spec fn lists_choice(atoms: [Int], choice: Int, program: [GroundAtom]) -> Bool {
-  (every j in 0..atoms.size {
-    every i in 0..j { atoms[i] < atoms[j] }
+pub spec fn lists_choice(alternatives: [Int], choice: Int, atoms: [GroundAtom]) -> Bool {
+  (every j in 0..alternatives.size {
+    every i in 0..j { alternatives[i] < alternatives[j] }
   })
     and every atom: Int {
-      atoms.has(atom) == (0 <= atom < program.size and program[atom].choice == choice)
+      alternatives.has(atom) == (0 <= atom < atoms.size and atoms[atom].choice == choice)
     }
 }
 
-pub fn alternatives_by_choice(program: [GroundAtom]) -> Map<Int, List<Int>> {
-  claim every choice, atoms in result { lists_choice(atoms, choice, program) }
+pub fn alternatives_by_choice(atoms: [GroundAtom]) -> Map<Int, List<Int>> {
+  claim every choice, alternatives in result { lists_choice(alternatives, choice, atoms) }
 
   var choices = Map<Int, List<Int>>()
-  for at, atom in program {
-    invariant every choice, atoms in choices { lists_choice(atoms, choice, program[..at]) }
+  for at, atom in atoms {
+    invariant every choice, alternatives in choices {
+      lists_choice(alternatives, choice, atoms[..at])
+    }
+
     invariant every done in 0..at {
-      if program[done].choice is some(choice) { choices.has(choice) }
+      if atoms[done].choice is some(choice) { choices.has(choice) }
     }
 
     if atom.choice is some(choice) { choices.get_or_insert(choice, []).push(at) }

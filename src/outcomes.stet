@@ -22,8 +22,8 @@ pub spec fn Outcome.precedes(self, atom: Int, other: Int) -> Bool {
 }
 
 // The atom's own fact is certain, or it's uncertain and happened.
-pub spec fn Outcome.states(self, program: [GroundAtom], atom: Int) -> Bool {
-  program.get(atom) is some(found)
+pub spec fn Outcome.states(self, atoms: [GroundAtom], atom: Int) -> Bool {
+  atoms.get(atom) is some(found)
     and (found.chance.equals(1, 1)
       or (not found.chance.equals(0, 1) and happens_in(@happened, atom)))
 }
@@ -33,84 +33,84 @@ pub spec fn Outcome.meets(self, body: Body, head: Int) -> Bool {
     and every atom in body.denied { not @has(atom) }
 }
 
-pub spec fn Outcome.has_reason(self, program: [GroundAtom], atom: Int) -> Bool {
-  program.get(atom) is some(found)
-    and (@states(program, atom) or any body in found.bodies { @meets(body, atom) })
+pub spec fn Outcome.has_reason(self, atoms: [GroundAtom], atom: Int) -> Bool {
+  atoms.get(atom) is some(found)
+    and (@states(atoms, atom) or any body in found.bodies { @meets(body, atom) })
 }
 
 // Of the alternatives of this atom's choice, just the one that's picked happens.
-pub spec fn is_only_one(picked: Int, atom: Int, happened: [Bool], program: [GroundAtom]) -> Bool {
-  are_rivals(program, atom, picked) and every other in 0..program.size {
-    if are_rivals(program, atom, other) { happens_in(happened, other) == (other == picked) }
+pub spec fn is_only_one(picked: Int, atom: Int, happened: [Bool], atoms: [GroundAtom]) -> Bool {
+  are_rivals(atoms, atom, picked) and every other in 0..atoms.size {
+    if are_rivals(atoms, atom, other) { happens_in(happened, other) == (other == picked) }
   }
 }
 
 // Exactly one alternative of each choice happens.
-pub spec fn has_one_of_each(happened: [Bool], program: [GroundAtom]) -> Bool {
+pub spec fn has_one_of_each(happened: [Bool], atoms: [GroundAtom]) -> Bool {
   opaque
-  every atom, found in program {
+  every atom, found in atoms {
     if found.choice is not none {
-      any picked in 0..program.size { is_only_one(picked, atom, happened, program) }
+      any picked in 0..atoms.size { is_only_one(picked, atom, happened, atoms) }
     }
   }
 }
 
 // An atom holds just if its own fact says so, or one of its rules does. What the rule needs has to
 // hold first, so water can't come from nowhere. Logicians call this a stable model.
-pub spec fn Outcome.obeys(self, program: [GroundAtom]) -> Bool {
+pub spec fn Outcome.obeys(self, atoms: [GroundAtom]) -> Bool {
   opaque
-  has_one_of_each(@happened, program)
-    and every atom in 0..program.size { @has(atom) == @has_reason(program, atom) }
+  has_one_of_each(@happened, atoms)
+    and every atom in 0..atoms.size { @has(atom) == @has_reason(atoms, atom) }
 }
 
 // The world picks just the facts that happened. A fact that has no level may go either way.
-pub spec fn Outcome.is_of(self, program: [GroundAtom], facts: Facts) -> Bool {
+pub spec fn Outcome.is_of(self, atoms: [GroundAtom], facts: Facts) -> Bool {
   opaque
-  @obeys(program) and every atom, part in facts.parts {
+  @obeys(atoms) and every atom, part in facts.parts {
     facts.events.picks(@world, part) == happens_in(@happened, atom)
   }
 }
 
 // The condition holds just when the atom does, however things turn out.
-pub spec fn means(condition: Tree, atom: Int, program: [GroundAtom], facts: Facts) -> Bool {
+pub spec fn means(condition: Tree, atom: Int, atoms: [GroundAtom], facts: Facts) -> Bool {
   opaque
   every outcome: Outcome {
-    if outcome.is_of(program, facts) { holds(condition, outcome.world) == outcome.has(atom) }
+    if outcome.is_of(atoms, facts) { holds(condition, outcome.world) == outcome.has(atom) }
   }
 }
 
 // Every world has an outcome, so what's said of all outcomes isn't empty.
-pub spec fn covers_every_world(program: [GroundAtom], facts: Facts) -> Bool {
+pub spec fn covers_every_world(atoms: [GroundAtom], facts: Facts) -> Bool {
   opaque
   every world: [Bool] {
-    any outcome: Outcome { outcome.is_of(program, facts) and outcome.world == world }
+    any outcome: Outcome { outcome.is_of(atoms, facts) and outcome.world == world }
   }
 }
 
 // How often a rule is written, and where, makes no difference to what can happen.
 pub proof fn repeating_rules_changes_nothing(
-  program: [GroundAtom],
+  atoms: [GroundAtom],
   repeated: [GroundAtom],
   outcome: Outcome,
 ) {
-  require repeated.size == program.size
-  require every atom, found in program {
+  require repeated.size == atoms.size
+  require every atom, found in atoms {
     repeated[atom].chance == found.chance
       and repeated[atom].choice == found.choice
       and (every body in found.bodies { repeated[atom].bodies.has(body) })
       and every body in repeated[atom].bodies { found.bodies.has(body) }
   }
 
-  claim outcome.obeys(repeated) == outcome.obeys(program)
+  claim outcome.obeys(repeated) == outcome.obeys(atoms)
 }
 
 // A loop proves nothing by itself: if every way to prove any of some atoms needs one of them, then
 // none of them holds.
-pub proof fn water_needs_a_source(program: [GroundAtom], ring: [Int], outcome: Outcome) {
-  require outcome.obeys(program)
+pub proof fn water_needs_a_source(atoms: [GroundAtom], ring: [Int], outcome: Outcome) {
+  require outcome.obeys(atoms)
   require every atom in ring {
-    program.get(atom) is some(found)
-      and not outcome.states(program, atom)
+    atoms.get(atom) is some(found)
+      and not outcome.states(atoms, atom)
       and every body in found.bodies {
         any needed in body.needed { ring.has(needed) }
       }
@@ -119,6 +119,6 @@ pub proof fn water_needs_a_source(program: [GroundAtom], ring: [Int], outcome: O
   claim every atom in ring { not outcome.has(atom) }
 
   prove every atom in ring { not outcome.has(atom) } by {
-    dry_until(program, ring, outcome, outcome.stage(atom))
+    dry_until(atoms, ring, outcome, outcome.stage(atom))
   }
 }

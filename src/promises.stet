@@ -52,18 +52,16 @@ pub spec fn is_instance(
   name: Str,
   condition: Tree,
   query: GroundQuery,
-  program: [GroundAtom],
+  atoms: [GroundAtom],
   facts: Facts,
 ) -> Bool {
   opaque
   (any atom in query.atoms {
-    program.get(atom) is some(found)
-      and found.name == name
-      and means(condition, atom, program, facts)
+    atoms.get(atom) is some(found) and found.name == name and means(condition, atom, atoms, facts)
   })
     or (name == query.name
       and condition == :leaf(false)
-      and every atom in query.atoms { means(condition, atom, program, facts) })
+      and every atom in query.atoms { means(condition, atom, atoms, facts) })
 }
 
 pub spec fn is_answer_to(
@@ -106,12 +104,12 @@ pub spec fn is_answer(
 pub spec fn is_answered(
   query: GroundQuery,
   names: [Text],
-  program: [GroundAtom],
+  atoms: [GroundAtom],
   facts: Facts,
 ) -> Bool {
   every atom in query.atoms {
-    means(:leaf(false), atom, program, facts)
-      or (program.get(atom) is some(found) and names.has(found.name))
+    means(:leaf(false), atom, atoms, facts)
+      or (atoms.get(atom) is some(found) and names.has(found.name))
   }
 }
 
@@ -122,7 +120,8 @@ pub spec fn is_solution(solution: Solution, program: Program, request: Request) 
   }
 }
 
-// Each fact has one level and its own chance, and every answer is added up over their worlds.
+// Each uncertain fact has one level, and each choice has a run of them that its alternatives share.
+// They all keep their own chances, and every answer is added up over their worlds.
 pub spec fn is_solution_by(
   solution: Solution,
   program: Program,

@@ -2,28 +2,28 @@
 part of facts
 
 // The atoms are one uncertain fact, or all the alternatives of a choice, each once.
-spec fn is_event(event: [Int], program: [GroundAtom]) -> Bool {
+spec fn is_event(event: [Int], atoms: [GroundAtom]) -> Bool {
   event.size > 0
-    and (every atom in event { 0 <= atom < program.size })
+    and (every atom in event { 0 <= atom < atoms.size })
     and (every j in 0..event.size {
       every i in 0..j { event[i] != event[j] }
     })
     and every atom: Int {
-      event.has(atom) == (atom == event[0] or are_rivals(program, event[0], atom))
+      event.has(atom) == (atom == event[0] or are_rivals(atoms, event[0], atom))
     }
 }
 
 // Each level has the cases of one atom, and the last level misses those of the last alternative.
-spec fn are_odds_of(odds: [Odds], event: [Int], program: [GroundAtom]) -> Bool {
+spec fn are_odds_of(odds: [Odds], event: [Int], atoms: [GroundAtom]) -> Bool {
   event.size > 0
-    and (every atom in event { 0 <= atom < program.size })
+    and (every atom in event { 0 <= atom < atoms.size })
     and odds.size > 0
-    and odds.size == (if program[event[0]].choice is none { event.size } else { event.size - 1 })
+    and odds.size == (if atoms[event[0]].choice is none { event.size } else { event.size - 1 })
     and (every at in 1..odds.size { odds[at].total == odds[at - 1].misses })
     and every at, atom in event {
-      program[atom].is_uncertain_fact()
-        and program[atom].chance.denominator == odds[0].total
-        and program[atom].chance.numerator
+      atoms[atom].is_uncertain_fact()
+        and atoms[atom].chance.denominator == odds[0].total
+        and atoms[atom].chance.numerator
           == if at < odds.size { odds[at].happens } else { odds[odds.size - 1].misses }
     }
 }
@@ -34,10 +34,10 @@ spec fn is_part_at(part: Part, at: Int, first: Int, end: Int) -> Bool {
 }
 
 // These are the earlier facts, with the event below them.
-spec fn Facts.add_to(self, earlier: Facts, event: [Int], program: [GroundAtom]) -> Bool {
+spec fn Facts.add_to(self, earlier: Facts, event: [Int], atoms: [GroundAtom]) -> Bool {
   first = earlier.odds.size
   earlier.odds.is_prefix_of(@odds)
-    and are_odds_of(@odds[first..], event, program)
+    and are_odds_of(@odds[first..], event, atoms)
     and (every level: Level {
       @events.first(level)
         == if first <= level < @odds.size { first } else { earlier.events.first(level) }
@@ -48,7 +48,7 @@ spec fn Facts.add_to(self, earlier: Facts, event: [Int], program: [GroundAtom]) 
     and (every at, atom in event {
       @parts.get(atom) is some(part)
         and is_part_at(part, at, first, @odds.size)
-        and @names.get(part) == program[atom].name
+        and @names.get(part) == atoms[atom].name
     })
     and (every part, name in earlier.names { @names.get(part) == name })
     and every part, _ in @names {
@@ -56,10 +56,10 @@ spec fn Facts.add_to(self, earlier: Facts, event: [Int], program: [GroundAtom]) 
     }
 }
 
-proof fn adding_keeps_belonging(earlier: Facts, facts: Facts, event: [Int], program: [GroundAtom]) {
-  require earlier.belong_to(program) and facts.add_to(earlier, event, program)
-  require is_event(event, program) and every atom in event { not earlier.parts.has(atom) }
-  claim facts.belong_to(program)
+proof fn adding_keeps_belonging(earlier: Facts, facts: Facts, event: [Int], atoms: [GroundAtom]) {
+  require earlier.belong_to(atoms) and facts.add_to(earlier, event, atoms)
+  require is_event(event, atoms) and every atom in event { not earlier.parts.has(atom) }
+  claim facts.belong_to(atoms)
 
   spec first = earlier.odds.size
   spec end = facts.odds.size
@@ -82,14 +82,14 @@ proof fn adding_keeps_belonging(earlier: Facts, facts: Facts, event: [Int], prog
     }
   }
 
-  prove every atom, part in facts.parts { facts.is_part_of(part, atom, program) } by {
+  prove every atom, part in facts.parts { facts.is_part_of(part, atom, atoms) } by {
     if event.find(atom) is some(at) {
       prove is_part_at(part, at, first, end)
       prove facts.odds[first..][part.level - first] == facts.odds[part.level]
       prove facts.odds[first..][0] == facts.odds[first]
-      prove facts.is_choice(u32(first)) == (program[atom].choice is not none)
+      prove facts.is_choice(u32(first)) == (atoms[atom].choice is not none)
     } else {
-      prove earlier.is_part_of(part, atom, program)
+      prove earlier.is_part_of(part, atom, atoms)
       prove facts.is_choice(facts.events.first(part.level))
         == earlier.is_choice(earlier.events.first(part.level))
     }
@@ -98,18 +98,18 @@ proof fn adding_keeps_belonging(earlier: Facts, facts: Facts, event: [Int], prog
   prove every atom, part in facts.parts { event.has(atom) == (part.level >= first) }
   prove every a in event {
     every b in event {
-      a == b or (facts.parts.get(a) != facts.parts.get(b) and are_rivals(program, a, b))
+      a == b or (facts.parts.get(a) != facts.parts.get(b) and are_rivals(atoms, a, b))
     }
   }
 
   prove every a in event {
     every b: Int {
-      if are_rivals(program, a, b) { event.has(b) }
+      if are_rivals(atoms, a, b) { event.has(b) }
     }
   }
 
-  prove earlier.keep_events_apart(program)
-  prove facts.keep_events_apart(program)
+  prove earlier.keep_events_apart(atoms)
+  prove facts.keep_events_apart(atoms)
   prove every part: Part {
     if facts.is_used(part) { facts.names.has(part) }
   } by {

@@ -13,11 +13,11 @@ proof fn what_happened_is_picked(
   part: Part,
   happened: [Bool],
   world: [Bool],
-  program: [GroundAtom],
+  atoms: [GroundAtom],
   facts: Facts,
 ) {
-  require facts.belong_to(program)
-    and has_one_of_each(happened, program)
+  require facts.belong_to(atoms)
+    and has_one_of_each(happened, atoms)
     and has_levels_of(world, happened, facts)
   require facts.parts.get(atom) == part and happens_in(happened, atom)
   claim facts.events.picks(world, part)
@@ -39,11 +39,11 @@ proof fn what_happened_is_picked(
 proof fn levels_pick_what_happened(
   happened: [Bool],
   world: [Bool],
-  program: [GroundAtom],
+  atoms: [GroundAtom],
   facts: Facts,
 ) {
-  require facts.belong_to(program)
-    and has_one_of_each(happened, program)
+  require facts.belong_to(atoms)
+    and has_one_of_each(happened, atoms)
     and has_levels_of(world, happened, facts)
   claim every atom, part in facts.parts {
     facts.events.picks(world, part) == happens_in(happened, atom)
@@ -53,21 +53,19 @@ proof fn levels_pick_what_happened(
     facts.events.picks(world, part) == happens_in(happened, atom)
   } by {
     if happens_in(happened, atom) {
-      what_happened_is_picked(atom, part, happened, world, program, facts)
-    } else if program[atom].choice is not none and facts.events.picks(world, part) {
-      prove every picked in 0..program.size {
-        if are_rivals(program, atom, picked) and happens_in(happened, picked) { picked == atom }
+      what_happened_is_picked(atom, part, happened, world, atoms, facts)
+    } else if atoms[atom].choice is not none and facts.events.picks(world, part) {
+      prove every picked in 0..atoms.size {
+        if are_rivals(atoms, atom, picked) and happens_in(happened, picked) { picked == atom }
       }
     }
   }
 }
 
 // Each level of an outcome's world can be filled in from what happened.
-proof fn has_a_world(outcome: Outcome, program: [GroundAtom], facts: Facts) {
-  require outcome.obeys(program) and facts.belong_to(program)
-  claim any other: Outcome {
-    other.is_of(program, facts) and other.stages == outcome.stages
-  }
+proof fn has_a_world(outcome: Outcome, atoms: [GroundAtom], facts: Facts) {
+  require outcome.obeys(atoms) and facts.belong_to(atoms)
+  claim any other: Outcome { other.is_of(atoms, facts) and other.stages == outcome.stages }
 
   spec world = range_list(0, facts.odds.size).map(level => {
     any atom, part in facts.parts {
@@ -75,10 +73,10 @@ proof fn has_a_world(outcome: Outcome, program: [GroundAtom], facts: Facts) {
     }
   })
 
-  levels_pick_what_happened(outcome.happened, world, program, facts)
+  levels_pick_what_happened(outcome.happened, world, atoms, facts)
   spec other = Outcome { ..outcome, world }
 
-  prove other.is_of(program, facts)
+  prove other.is_of(atoms, facts)
 }
 
 pub proof fn conflict_holds_for_any_order(impossible: Impossible, program: Program, facts: Facts) {
@@ -113,40 +111,40 @@ pub proof fn cases_make_it_possible(observed: Tree, program: Program, facts: Fac
 }
 
 // The levels that come after a choice has been decided aren't part of how things turn out.
-proof fn alike_world_will_do(outcome: Outcome, world: [Bool], program: [GroundAtom], facts: Facts) {
-  require outcome.is_of(program, facts)
+proof fn alike_world_will_do(outcome: Outcome, world: [Bool], atoms: [GroundAtom], facts: Facts) {
+  require outcome.is_of(atoms, facts)
   require every part: Part {
     facts.events.picks(outcome.world, part) == facts.events.picks(world, part)
   }
 
-  claim Outcome { ..outcome, world }.is_of(program, facts)
+  claim Outcome { ..outcome, world }.is_of(atoms, facts)
 }
 
 // The condition only depends on which atoms hold.
-spec fn is_about_atoms(tree: Tree, program: [GroundAtom], facts: Facts) -> Bool {
+spec fn is_about_atoms(tree: Tree, atoms: [GroundAtom], facts: Facts) -> Bool {
   every a: Outcome {
     every b: Outcome {
-      if a.is_of(program, facts) and b.is_of(program, facts) and a.stages == b.stages {
+      if a.is_of(atoms, facts) and b.is_of(atoms, facts) and a.stages == b.stages {
         holds(tree, a.world) == holds(tree, b.world)
       }
     }
   }
 }
 
-proof fn conditions_of_atoms_suit(tree: Tree, program: [GroundAtom], facts: Facts) {
-  require covers_every_world(program, facts) and is_about_atoms(tree, program, facts)
+proof fn conditions_of_atoms_suit(tree: Tree, atoms: [GroundAtom], facts: Facts) {
+  require covers_every_world(atoms, facts) and is_about_atoms(tree, atoms, facts)
   claim facts.events.suit(tree)
 
   prove every outcome: Outcome {
     every world: [Bool] {
-      if outcome.is_of(program, facts) and every part: Part {
+      if outcome.is_of(atoms, facts) and every part: Part {
         facts.events.picks(outcome.world, part) == facts.events.picks(world, part)
       } {
         holds(tree, outcome.world) == holds(tree, world)
       }
     }
   } by {
-    alike_world_will_do(outcome, world, program, facts)
+    alike_world_will_do(outcome, world, atoms, facts)
   }
 }
 
@@ -161,11 +159,11 @@ pub proof fn instances_suit(
   name: Str,
   condition: Tree,
   query: GroundQuery,
-  program: [GroundAtom],
+  atoms: [GroundAtom],
   facts: Facts,
 ) {
-  require covers_every_world(program, facts) and is_instance(name, condition, query, program, facts)
+  require covers_every_world(atoms, facts) and is_instance(name, condition, query, atoms, facts)
   claim facts.events.suit(condition)
 
-  conditions_of_atoms_suit(condition, program, facts)
+  conditions_of_atoms_suit(condition, atoms, facts)
 }

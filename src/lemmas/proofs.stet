@@ -1,14 +1,9 @@
 // Why the equations of a program's atoms mean what its rules do.
 part of proofs
 
-spec fn is_right(
-  equation: Equation,
-  diagram: Diagram,
-  program: [GroundAtom],
-  facts: Facts,
-) -> Bool {
+spec fn is_right(equation: Equation, diagram: Diagram, atoms: [GroundAtom], facts: Facts) -> Bool {
   equation.is_in(diagram) and every outcome: Outcome {
-    if outcome.is_of(program, facts) { equation.fits(diagram, outcome) }
+    if outcome.is_of(atoms, facts) { equation.fits(diagram, outcome) }
   }
 }
 
@@ -25,14 +20,14 @@ proof fn ways_fit(
   own: Way,
   ways: [Way],
   diagram: Diagram,
-  program: [GroundAtom],
+  atoms: [GroundAtom],
   outcome: Outcome,
 ) {
-  require 0 <= equation.atom < program.size and outcome.obeys(program)
-  require equation.ways == [own] + ways and ways.size == program[equation.atom].bodies.size
-  require own.leads_to(equation.atom, diagram, outcome) == outcome.states(program, equation.atom)
+  require 0 <= equation.atom < atoms.size and outcome.obeys(atoms)
+  require equation.ways == [own] + ways and ways.size == atoms[equation.atom].bodies.size
+  require own.leads_to(equation.atom, diagram, outcome) == outcome.states(atoms, equation.atom)
   require every i, way in ways {
-    is_way_of(way, program[equation.atom].bodies[i], equation.atom, diagram, outcome)
+    is_way_of(way, atoms[equation.atom].bodies[i], equation.atom, diagram, outcome)
   }
 
   claim equation.fits(diagram, outcome)
