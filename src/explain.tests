@@ -1,7 +1,7 @@
 import big { Nat }
 import ./helpers { solved }
+import ./results { Impossible }
 import ./samples { Numbers, Sample, World, observed_cases, ratio_text }
-import ./solve { Impossible }
 
 fn Explanation.text(self) -> Text { "{@parts.join(", ")}: {@chance.exact_text()}" }
 

@@ -4,8 +4,9 @@ import ./checks { Checked }
 import ./ground { Program }
 import ./model { Model, Observation }
 import ./parser
+import ./results { Impossible, Request, Solution }
 import ./samples { Sample, World, cases_where, observed_cases, ratio_text }
-import ./solve { Impossible, Request, Solution }
+import ./solve
 
 pub fn checked(text: Str) -> Checked {
   var model = Model {}

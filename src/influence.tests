@@ -1,7 +1,7 @@
 import big { Nat }
 import ./helpers { solved }
+import ./results { Impossible }
 import ./samples { Numbers, Sample, World, difference, observed_cases, ratio_text }
-import ./solve { Impossible }
 
 fn Influence.text(self) -> Text {
   match self {

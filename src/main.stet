@@ -5,10 +5,11 @@ import cli
 import io
 import ./checks
 import ./model { Mistake, Model }
+import ./results { Impossible, Request, TooLarge }
 import ./settings { Unusable }
 import ./parser
 import ./report
-import ./solve { Impossible, Request, TooLarge }
+import ./solve
 import ./typos { Typo }
 
 const million = 1_000_000

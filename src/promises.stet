@@ -8,7 +8,7 @@ import ./influence { Question }
 import ./lemmas
 import ./meaning { Tree, cases, conjunction, happens_in, holds, is_share }
 import ./outcomes { Outcome, covers_every_world, has_one_of_each, means }
-import ./solve { Answer, Impossible, Request, Solution }
+import ./results { Answer, Impossible, Request, Solution }
 
 part lemmas/promises
 

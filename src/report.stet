@@ -1,8 +1,8 @@
 // Puts the solver's results into words.
 import ./diagram
 import ./fraction { Fraction }
+import ./results { Answer, Impossible, Solution, TooLarge }
 import ./settings { Change, Unusable }
-import ./solve { Answer, Impossible, Solution, TooLarge }
 
 pub fn solution_text(changes: [Change], solution: Solution) -> Text {
   var sections = List<Text>()

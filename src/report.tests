@@ -2,8 +2,9 @@ import random
 import ./budget { Steps }
 import ./checks { Checked }
 import ./helpers
+import ./results { Request }
 import ./samples { Sample }
-import ./solve { Request }
+import ./solve
 
 const advice = " The chances alone fit: use --explanations 0 --facts 0."
 

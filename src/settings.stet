@@ -5,7 +5,7 @@ import ./fraction { Fraction }
 import ./ground
 import ./model { Atom, Choice, Fact, Mistake, Model }
 import ./parser
-import ./solve { TooLarge }
+import ./results { TooLarge }
 
 // `typed` is the whole setting, as it was given.
 pub data Setting { typed: Text, chance: Fraction }

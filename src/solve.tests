@@ -1,5 +1,6 @@
 import big { Nat }
 import random
+import ./fraction { Fraction }
 import ./helpers { can_all_hold, expect_exact_chances, is_smallest_conflict, solved }
 import ./models { bog }
 import ./samples { Numbers, Sample, ratio_text }

@@ -1,0 +1,62 @@
+// What a model is asked, and what can come of it.
+import ./budget { Steps }
+import ./contradictions
+import ./explain { Explanation }
+import ./fraction { Fraction }
+import ./ground { Program }
+import ./influence { Influence }
+import ./model { Observation }
+import ./promises { is_conflict, is_possible }
+
+// How much work to allow, and which details to give with each chance.
+pub data Request {
+  steps: Steps,
+  explanations: Size,  // How many to find for each answer.
+  facts: Size,         // How many of the facts that matter most to find for each answer.
+}
+
+pub fn Request.has_details(self) -> Bool { @explanations > 0 or @facts > 0 }
+
+// Every chance here is given the observations, and in its lowest terms.
+pub data Answer {
+  name: Text,
+  chance: Fraction,
+  explanations: List<Explanation>,
+  influences: List<Influence>,
+}
+
+pub data Solution {
+  observations: List<Observation>,
+  observed_chance: Fraction,  // How likely the observations were beforehand.
+  answers: List<Answer>,
+}
+
+// These observations can't all be true.
+pub data Impossible { observations: List<Observation> }
+
+// Names the observations at these positions.
+pub fn Impossible.at(culprits: [Int], program: Program) -> Impossible {
+  claim result.observations == culprits.map(at => program.observations[at].observation)
+  claim if contradictions.clash(culprits, program) {
+    not is_possible(program) and is_conflict(result, program)
+  }
+
+  Impossible { observations: culprits.map(at => program.observations[at].observation) }
+}
+
+pub type Limit = steps | facts
+
+// What the solver was doing when it reached a limit.
+pub type Task = grounding | observing | answering(Text) | explaining(Text) | ranking(Text)
+
+// What becomes of the chances at the same limit, without the details: the explanations and the
+// facts that matter most. `solve` never leaves them untried.
+pub type ChancesAlone = fit | too_large | untried
+
+pub data TooLarge { limit: Limit, task: Task, chances_alone: ChancesAlone = :too_large }
+
+// One run can't tell that the chances fit, and only leaves them untried if it was asked for
+// details.
+pub spec fn TooLarge.is_of_one_run(self, request: Request) -> Bool {
+  @chances_alone is :too_large or (@chances_alone is :untried and request.has_details())
+}
