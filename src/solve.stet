@@ -1,5 +1,5 @@
 // Answers a model's queries, given its observations.
-import ./budget { Budget, OutOfSteps, Steps }
+import ./budget { Budget, OutOfSteps }
 import ./checks { Checked }
 import ./contradictions
 import ./diagram { Diagram, Id, TooManyFacts, no, yes }
@@ -119,7 +119,7 @@ fn solve_program(program: Program, request: Request, budget: Budget) -> Solution
         tried == program
           and asked == request
           and attempt.order == swept
-          and attempt.steps == budget.left
+          and attempt.budget == budget
       }
     }
   }
@@ -145,11 +145,7 @@ fn solve_program(program: Program, request: Request, budget: Budget) -> Solution
 }
 
 // A try at a model in one diagram, with some of the steps that the limit allows.
-type Attempt { order: Order, steps: Steps, held_back: Steps }
-
-fn Attempt.new(take order: Order, steps: Steps, budget: Budget) -> Attempt {
-  Attempt { order, steps, held_back: budget.left - steps }
-}
+type Attempt { order: Order, budget: Budget }
 
 // An order that looks narrower may not be. So the sweep's has a short try before it, and has all
 // the steps after it, and a wrong guess only costs a little time.
@@ -157,11 +153,11 @@ fn attempts(program: Program, budget: Budget) -> List<Attempt> {
   claim every attempt in result { attempt.order.is_of(program.atoms) }
 
   (swept, other) = order.choose(program)
-  narrower = other else return [Attempt(swept, budget.left, budget)]
+  narrower = other else return [Attempt { order: swept, budget }]
   [
-    Attempt(swept, budget.left / 32, budget),
-    Attempt(narrower, budget.left / 4, budget),
-    Attempt(swept, budget.left, budget),
+    Attempt { order: swept, budget: budget.limited_to(budget.left / 32) },
+    Attempt { order: narrower, budget: budget.limited_to(budget.left / 4) },
+    Attempt { order: swept, budget },
   ]
 }
 
@@ -230,7 +226,6 @@ type Solver {
   proofs: Proofs,
   diagram: Diagram = Diagram(),
   budget: Budget,
-  held_back: Steps,  // The further steps that the limit allows, but this attempt wasn't given.
   has_started_details: Bool = false,
 }
   claim @proofs.is_sound(@diagram)
@@ -240,11 +235,7 @@ fn Solver.new(program: Program, attempt: Attempt) -> Solver {
   proved require attempt.order.is_of(program.atoms)
   claim result.proofs.atoms == program.atoms and not result.has_started_details
 
-  Solver {
-    proofs: Proofs(program, attempt.order),
-    budget: Budget(attempt.steps),
-    held_back: attempt.held_back,
-  }
+  Solver { proofs: Proofs(program, attempt.order), budget: attempt.budget }
 }
 
 spec fn Solver.follows(self, earlier: Solver) -> Bool {
@@ -269,7 +260,7 @@ fn Solver.observe(edit self, program: Program) -> Id {
   if observed != no { return observed }
 
   // Narrowing them down is only a courtesy. They're impossible even if it's too much work.
-  @budget = Budget(@budget.left + replace(edit @held_back, 0))
+  @budget.release_reserve()
   culprits = @smallest_conflict(seen) catch _ { List.filled_by(seen.size, at => at) }
   impossible = Impossible.at(culprits, program)
   prove every world: [Bool] {

@@ -1,5 +1,6 @@
 import big { Nat }
 import random
+import ./budget { Steps }
 import ./fraction { Fraction }
 import ./helpers { can_all_hold, expect_exact_chances, is_smallest_conflict, solved }
 import ./models { bog }
@@ -307,7 +308,7 @@ test "what fits in the sweep's order is answered, even if a worse one looks narr
   request = Request { steps: 100_000, explanations: 0, facts: 0 }
   budget = Budget(request.steps)
   expect attempts(program, budget) is [_, _, full]
-    and full.steps == request.steps
+    and full.budget.left == request.steps
     and solve_program(program, request, budget) == solve_in_one_diagram(program, request, full)
   for attempt in attempts(program, budget)[..2] {
     expect solve_in_one_diagram(program, request, attempt) fails TooLarge { .. }
@@ -347,7 +348,8 @@ test "with two orders too, a refusal says that the chances alone fit just when t
 test "a conflict that's found in a short attempt is narrowed down with all the steps" {
   program = helpers.program("{two_pumps} observe broken(b). observe power_cut. observe not flood.")
   for steps in 0..100 {
-    var solver = Solver(program, Attempt(order.choose(program).0, steps, Budget(1000)))
+    attempt = Attempt { order: order.choose(program).0, budget: Budget(1000).limited_to(steps) }
+    var solver = Solver(program, attempt)
     _ = solver.observe(program) catch failure {
       if failure is Impossible(found) {
         expect found.observations.map(seen => seen.text()) == ["power_cut", "not flood"]
