@@ -260,7 +260,7 @@ test "many of the samples have uncertain answers, with observations too" {
 }
 
 test "many of the long samples have numbers of several machine words in each part of an answer" {
-  var answers = List<Answer>()
+  var answers = List<results.Answer>()
   for seed in 0..100 {
     answers += solved(Sample(u64(seed), :long).text()).answers catch Impossible(_) { continue }
   }
@@ -309,9 +309,9 @@ test "what fits in the sweep's order is answered, even if a worse one looks narr
   budget = Budget(request.steps)
   expect attempts(program, budget) is [_, _, full]
     and full.budget.left == request.steps
-    and solve_program(program, request, budget) == solve_in_one_diagram(program, request, full)
+    and solve_program(program, request, budget) == solver.solve(program, request, full)
   for attempt in attempts(program, budget)[..2] {
-    expect solve_in_one_diagram(program, request, attempt) fails TooLarge { .. }
+    expect solver.solve(program, request, attempt) fails TooLarge { .. }
   }
 }
 
@@ -320,8 +320,7 @@ test "both orders give the same chances, explanations and facts that matter" {
   program = helpers.program(quiet_river(12))
   request = Request { steps: 4_000_000, explanations: 3, facts: 3 }
   expect attempts(program, Budget(request.steps)) is [_, narrower, full]
-    and solve_in_one_diagram(program, request, narrower)
-      == solve_in_one_diagram(program, request, full)
+    and solver.solve(program, request, narrower) == solver.solve(program, request, full)
 }
 
 test "with two orders too, a refusal says that the chances alone fit just when they do" {
@@ -349,8 +348,7 @@ test "a conflict that's found in a short attempt is narrowed down with all the s
   program = helpers.program("{two_pumps} observe broken(b). observe power_cut. observe not flood.")
   for steps in 0..100 {
     attempt = Attempt { order: order.choose(program).0, budget: Budget(1000).limited_to(steps) }
-    var solver = Solver(program, attempt)
-    _ = solver.observe(program) catch failure {
+    solver.check_observations(program, attempt) catch failure {
       if failure is Impossible(found) {
         expect found.observations.map(seen => seen.text()) == ["power_cut", "not flood"]
       }
