@@ -57,3 +57,12 @@ pub fn expect_exact_chances(model: Checked, sample: Sample, worlds: [World]) {
     expect answer.chance.exact_text() == ratio_text(holding, observed)
   }
 }
+
+// Returns the observations that are named as impossible, if there are any.
+pub fn conflict(text: Str, steps: Steps = 1_000_000) -> List<Text> {
+  _ = solved(text, steps) catch Impossible(found) {
+    return found.observations.map(seen => seen.text())
+  }
+
+  []
+}

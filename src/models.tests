@@ -17,3 +17,11 @@ pub fn stormy(rest: Str) -> Text {
   numbers = List.filled_by(200, n => "n({n}).").join(" ")
   "{numbers} 0.5::storm. pair(X, Y) :- storm, n(X), n(Y). query flood. {rest}"
 }
+
+pub const two_pumps = """
+  0.1::power_cut. 0.2::broken(a). 0.3::broken(b).
+  pump(a). pump(b).
+  stopped(P) :- pump(P), power_cut.
+  stopped(P) :- broken(P).
+  flood :- stopped(a), stopped(b).
+  """

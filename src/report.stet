@@ -73,8 +73,8 @@ pub fn impossible_text(impossible: Impossible) -> Text {
 }
 
 pub fn too_large_text(too_large: TooLarge) -> Text {
-  chances_fit = too_large.chances_alone is :fit
-  task = match too_large.task {
+  TooLarge { limit, task, chances_fit } = too_large
+  work = match task {
     :grounding => "filling in the rules' variables"
     :observing => "weighing the observations"
     // The details of the earlier answers left too few steps for this one.
@@ -84,9 +84,9 @@ pub fn too_large_text(too_large: TooLarge) -> Text {
     :ranking(name) => "ranking the facts for {name}, which --facts 0 skips"
   }
 
-  reason = match too_large.limit {
-    :steps => "it ran out of steps while {task}. A higher --limit may be enough"
-    :facts => "{task} involves more than {diagram.max_facts.with_commas()} uncertain facts"
+  reason = match limit {
+    :steps => "it ran out of steps while {work}. A higher --limit may be enough"
+    :facts => "{work} involves more than {diagram.max_facts.with_commas()} uncertain facts"
   }
 
   advice = if chances_fit { " The chances alone fit: use --explanations 0 --facts 0." } else { "" }

@@ -8,7 +8,8 @@ import ./influence { Influence }
 import ./model { Observation }
 import ./promises { is_conflict, is_possible }
 
-// How much work to allow, and which details to give with each chance.
+// How much work to allow, and which details to give with each chance. The details are the
+// explanations and the facts that matter most.
 pub data Request {
   steps: Steps,
   explanations: Size,  // How many to find for each answer.
@@ -16,6 +17,8 @@ pub data Request {
 }
 
 pub fn Request.has_details(self) -> Bool { @explanations > 0 or @facts > 0 }
+
+pub fn Request.without_details(self) -> Request { Request { ..self, explanations: 0, facts: 0 } }
 
 // Every chance here is given the observations, and in its lowest terms.
 pub data Answer {
@@ -49,14 +52,8 @@ pub type Limit = steps | facts
 // What the solver was doing when it reached a limit.
 pub type Task = grounding | observing | answering(Text) | explaining(Text) | ranking(Text)
 
-// What becomes of the chances at the same limit, without the details: the explanations and the
-// facts that matter most. `solve` never leaves them untried.
-pub type ChancesAlone = fit | too_large | untried
-
-pub data TooLarge { limit: Limit, task: Task, chances_alone: ChancesAlone = :too_large }
-
-// One run can't tell that the chances fit, and only leaves them untried if it was asked for
-// details.
-pub spec fn TooLarge.is_of_one_run(self, request: Request) -> Bool {
-  @chances_alone is :too_large or (@chances_alone is :untried and request.has_details())
+pub data TooLarge {
+  limit: Limit,
+  task: Task,
+  chances_fit: Bool = false,  // The same limit is enough without the details.
 }

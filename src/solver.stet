@@ -13,10 +13,17 @@ import ./promises {
   means_observed, shows,
 }
 import ./proofs { Proofs }
-import ./results { Answer, Impossible, Limit, Request, Solution, Task, TooLarge }
+import ./results { Answer, Impossible, Limit, Request, Solution, Task }
 import ./weights
 
 pub data Attempt { order: Order, budget: Budget }
+
+// An attempt reached a limit.
+pub data Stopped {
+  limit: Limit,
+  task: Task,
+  answered: Size = 0,  // How many answers were finished by then.
+}
 
 pub fn solve(program: Program, request: Request, attempt: Attempt) -> Solution {
   proved require attempt.order.is_of(program.atoms)
@@ -26,8 +33,7 @@ pub fn solve(program: Program, request: Request, attempt: Attempt) -> Solution {
 
   claim if fails Impossible(found) { not is_possible(program) and is_conflict(found, program) }
 
-  claim if fails TooLarge(too_large) { too_large.task is :observing or is_possible(program) }
-  claim if fails TooLarge(too_large) { too_large.is_of_one_run(request) }
+  claim if fails Stopped(stop) { stop.task is :observing or is_possible(program) }
 
   var solver = Solver(program, attempt)
   observed = solver.observe(program)
@@ -44,12 +50,7 @@ pub fn solve(program: Program, request: Request, attempt: Attempt) -> Solution {
   spec tree = solver.diagram.trees[observed]
   proof promises.cases_make_it_possible(tree, program, solver.proofs.facts)
   proof promises.observations_suit(tree, program, solver.proofs.facts)
-  answers = solver.answer_all(program, observed, request) catch TooLarge(too_large) {
-    // Until it starts on details, a run is the same as one that asks for none.
-    if not solver.has_started_details { fail too_large }
-    fail TooLarge { ..too_large, chances_alone: :untried }
-  }
-
+  answers = solver.answer_all(program, observed, request)
   Solution {
     observations: program.observations.map(each => each.observation),
     observed_chance,
@@ -73,22 +74,17 @@ fn during<T>(take task: Task, work: fn() -> T fails OutOfSteps | TooManyFacts) -
       TooManyFacts(_) => :facts
     }
 
-    fail TooLarge { limit, task }
+    fail Stopped { limit, task }
   }
 }
 
-type Solver {
-  proofs: Proofs,
-  diagram: Diagram = Diagram(),
-  budget: Budget,
-  has_started_details: Bool = false,
-}
+type Solver { proofs: Proofs, diagram: Diagram = Diagram(), budget: Budget }
   claim @proofs.is_sound(@diagram)
   claim every method { @follows(old self) }
 
 fn Solver.new(program: Program, attempt: Attempt) -> Solver {
   proved require attempt.order.is_of(program.atoms)
-  claim result.proofs.atoms == program.atoms and not result.has_started_details
+  claim result.proofs.atoms == program.atoms
 
   Solver { proofs: Proofs(program, attempt.order), budget: attempt.budget }
 }
@@ -108,7 +104,7 @@ fn Solver.observe(edit self, program: Program) -> Id {
   }
 
   claim if fails Impossible(found) { not is_possible(program) and is_conflict(found, program) }
-  claim if fails TooLarge(too_large) { too_large.task is :observing }
+  claim if fails Stopped(stop) { stop.task is :observing }
 
   seen = during(:observing, () => @gather_observations(program))
   observed = during(:observing, () => @diagram.all_of(seen, edit @budget))
@@ -209,9 +205,6 @@ fn Solver.answer_all(edit self, program: Program, observed: Id, request: Request
     }
   }
 
-  claim if fails TooLarge(too_large) { too_large.chances_alone is :too_large }
-  claim if @has_started_details { old @has_started_details or request.has_details() }
-
   var answers = Map<Text, Answer>()
   for at, query in program.queries {
     invariant @follows(old self)
@@ -224,7 +217,7 @@ fn Solver.answer_all(edit self, program: Program, observed: Id, request: Request
       is_answered(done, answers.keys(), program.atoms, old @proofs.facts)
     }
 
-    instances = @instances(query)
+    instances = @instances(query) catch stop { fail Stopped { ..stop, answered: answers.size } }
     spec start = self
     spec earlier = answers
     for i, (name, condition) in instances {
@@ -240,7 +233,10 @@ fn Solver.answer_all(edit self, program: Program, observed: Id, request: Request
         @proofs.atoms,
         @proofs.facts,
       )
-      if not answers.has(name) { answers[name] = @answer(name, condition, observed, request) }
+      if answers.has(name) { continue }
+      answers[name] = @answer(name, condition, observed, request) catch stop {
+        fail Stopped { ..stop, answered: answers.size }
+      }
     }
   }
 
@@ -260,8 +256,6 @@ fn Solver.instances(edit self, query: GroundQuery) -> List<(Text, Id)> {
   claim if succeeds {
     is_answered(query, result.map(each => each.0), @proofs.atoms, @proofs.facts)
   }
-
-  claim if fails TooLarge(too_large) { too_large.chances_alone is :too_large }
 
   var found = List<(Text, Id)>()
   for at, atom in query.atoms {
@@ -318,7 +312,6 @@ fn Solver.answer(edit self, name: Str, condition: Id, observed: Id, request: Req
     question.odds,
     [],
   )
-  @has_started_details = request.has_details()
   explanations = during(:explaining(name), () => {
     explain.leading(
       edit @diagram,
