@@ -1,16 +1,36 @@
-// Finds the observations that plainly can't all be true. It needs no diagram and takes no steps, so
-// it doesn't matter how hard the others are.
+// Finds the observations that plainly can't all be true. It takes none of the limit's steps, and it
+// doesn't matter how hard the other observations and the queries are.
+import ./attempts
+import ./budget { Budget }
 import ./ground { GroundAtom, GroundObservation, Program }
 import ./outcomes { Outcome }
-import ./promises { shows }
+import ./promises { clash, is_conflict, is_possible, shows }
+import ./results { Impossible }
+import ./settled
 
-// These are positions among the observations. However things turn out, one of those is false.
-pub spec fn clash(culprits: [Int], program: Program) -> Bool {
-  (every at in culprits { 0 <= at < program.observations.size }) and every outcome: Outcome {
-    if outcome.obeys(program.atoms) {
-      any at in culprits { not shows(outcome, program.observations[at]) }
-    }
+// An atom that's observed both ways is reported at once, so narrowing that down gets few steps.
+const steps_for_a_pair = 1_000_000
+
+pub fn check(program: Program) {
+  claim if fails Impossible(found) { not is_possible(program) and is_conflict(found, program) }
+  claim if has_both_ways(program.observations) { fails }
+
+  if among_facts(program) is some(culprits) { fail Impossible.at(culprits.sorted(), program) }
+  pair = both_ways(program) else return
+
+  // If the atom always holds, or never does, one of the two is to spare. The certain facts may show
+  // that, and otherwise a diagram for just these two may.
+  observations = pair.map(at => program.observations[at])
+  always = settled.verdict(observations[0].atom, program.atoms, steps_for_a_pair)
+  if always is none {
+    attempts.check_observations_alone(Program { ..program, observations }, Budget(steps_for_a_pair))
   }
+
+  culprits = pair.filter(at => always != program.observations[at].observation.holds)
+
+  // What's left out is always true, so the rest still can't be.
+  prove clash(culprits, program)
+  fail Impossible.at(culprits, program)
 }
 
 // By atom and by whether it's said to hold, the first observation that says so.
@@ -55,7 +75,7 @@ fn is_plain(atom: Int, atoms: [GroundAtom]) -> Bool {
 
 // Returns the positions of some observations of plain atoms that can't all be true, if there are
 // any. The single ones are ruled out first, so that what follows has none to spare.
-pub fn among_facts(program: Program) -> List<Int>? {
+fn among_facts(program: Program) -> List<Int>? {
   claim if result is some(culprits) { clash(culprits, program) }
 
   atoms = program.atoms
@@ -101,7 +121,7 @@ pub spec fn has_both_ways(observations: [GroundObservation]) -> Bool {
 
 // Returns the positions of two observations that say opposite things of one atom, if there are any.
 // One of them may be impossible by itself.
-pub fn both_ways(program: Program) -> List<Int>? {
+fn both_ways(program: Program) -> List<Int>? {
   claim (result is not none) == has_both_ways(program.observations)
   claim if result is some(culprits) { clash(culprits, program) }
 

@@ -25,3 +25,5 @@ pub const two_pumps = """
   stopped(P) :- broken(P).
   flood :- stopped(a), stopped(b).
   """
+
+pub const stages = "90%::stage(low); 9%::stage(high); 1%::stage(extreme)."

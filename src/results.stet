@@ -1,12 +1,11 @@
 // What a model is asked, and what can come of it.
 import ./budget { Steps }
-import ./contradictions
 import ./explain { Explanation }
 import ./fraction { Fraction }
 import ./ground { Program }
 import ./influence { Influence }
 import ./model { Observation }
-import ./promises { is_conflict, is_possible }
+import ./promises { clash, is_conflict, is_possible }
 
 // How much work to allow, and which details to give with each chance. The details are the
 // explanations and the facts that matter most.
@@ -40,9 +39,7 @@ pub data Impossible { observations: List<Observation> }
 // Names the observations at these positions.
 pub fn Impossible.at(culprits: [Int], program: Program) -> Impossible {
   claim result.observations == culprits.map(at => program.observations[at].observation)
-  claim if contradictions.clash(culprits, program) {
-    not is_possible(program) and is_conflict(result, program)
-  }
+  claim if clash(culprits, program) { not is_possible(program) and is_conflict(result, program) }
 
   Impossible { observations: culprits.map(at => program.observations[at].observation) }
 }

@@ -7,10 +7,6 @@ import ./ground { Program }
 import ./model { Mistake }
 import ./promises { is_conflict, is_possible, is_solution }
 import ./results { Impossible, Request, Solution, TooLarge }
-import ./settled
-
-// An atom that's observed both ways is reported at once, so narrowing that down gets few steps.
-const steps_for_a_pair = 1_000_000
 
 pub fn solve(checked: Checked, request: Request) -> Solution {
   claim if succeeds {
@@ -50,32 +46,8 @@ pub fn solve(checked: Checked, request: Request) -> Solution {
   grounded: Program? = ground.ground(checked, edit budget) catch OutOfSteps(_) { none }
   checks.check_lone_variables(checked.model.rules)
   program = grounded else fail TooLarge { limit: :steps, task: :grounding }
-  check_plain_contradictions(program)
+  contradictions.check(program)
   if program.lacks_queries { fail TooLarge { limit: :steps, task: :grounding } }
 
   attempts.solve(program, request, budget)
-}
-
-fn check_plain_contradictions(program: Program) {
-  claim if fails Impossible(found) { not is_possible(program) and is_conflict(found, program) }
-  claim if contradictions.has_both_ways(program.observations) { fails }
-
-  if contradictions.among_facts(program) is some(culprits) {
-    fail Impossible.at(culprits.sorted(), program)
-  }
-
-  pair = contradictions.both_ways(program) else return
-
-  // If the atom always holds, or never does, one of the two is to spare.
-  observations = pair.map(at => program.observations[at])
-  always = settled.verdict(observations[0].atom, program.atoms, steps_for_a_pair)
-  if always is none {
-    attempts.check_observations_alone(Program { ..program, observations }, Budget(steps_for_a_pair))
-  }
-
-  culprits = pair.filter(at => always != program.observations[at].observation.holds)
-
-  // What's left out is always true, so the rest still can't be.
-  prove contradictions.clash(culprits, program)
-  fail Impossible.at(culprits, program)
 }

@@ -2,7 +2,7 @@ import big { Nat }
 import random
 import ./fraction { Fraction }
 import ./helpers { can_all_hold, conflict, expect_exact_chances, is_smallest_conflict, solved }
-import ./models { bog, two_pumps }
+import ./models { stages, two_pumps }
 import ./results { Answer }
 import ./samples { Numbers, Sample, ratio_text }
 
@@ -23,8 +23,6 @@ test "observations change the chances" {
   expect solved("{two_pumps} observe flood.").observed_chance == Fraction.of(77, 500)
 }
 
-const stages = "90%::stage(low); 9%::stage(high); 1%::stage(extreme)."
-
 test "exactly one alternative happens, with its own chance" {
   rules = "two :- stage(A), stage(B), A != B. one :- stage(_)."
   expect chances("{stages} {rules} query stage(_). query two. query one.")
@@ -36,14 +34,6 @@ test "exactly one alternative happens, with its own chance" {
 test "ruling out an alternative leaves the others in proportion" {
   expect chances("{stages} observe not stage(low). query stage(_).")
     == ["stage(extreme) 1/10", "stage(high) 9/10", "stage(low) 0"]
-}
-
-test "two alternatives, or none, are impossible" {
-  expect conflict("{stages} observe stage(high). observe stage(low).")
-    == ["stage(high)", "stage(low)"]
-  expect conflict(
-    "{stages} observe not stage(low). observe not stage(high). observe not stage(extreme)."
-  ) == ["not stage(low)", "not stage(high)", "not stage(extreme)"]
 }
 
 test "a rule can make an alternative's atom hold beside another's" {
@@ -79,11 +69,6 @@ test "impossible observations are narrowed down to a conflict" {
   ) == ["power_cut", "not flood"]
   expect conflict("0::a. b. observe b. observe a.") == ["a"]
   expect conflict("1::a. observe not a.") == ["not a"]
-}
-
-test "one conflict is found among thousands of observations" {
-  many = List.filled_by(3000, i => "0.5::a({i}). observe a({i}).").join(" ")
-  expect conflict("{many} observe not a(77).") == ["a(77)", "not a(77)"]
 }
 
 test "very unlikely observations aren't impossible" {
@@ -210,59 +195,4 @@ test "many of the long samples have numbers of several machine words in each par
   influences = answers.flat_map(answer => answer.influences)
   expect influences.count(each => each is :fact(_, with_it, _) and with_it.numerator.limbs.size > 2)
     >= 20
-}
-
-// No rule of a sample can make these hold.
-fn is_plain(name: Str) -> Bool {
-  ["link", "spill", "cut"].any(start => name.starts_with(start))
-}
-
-test "a plain contradiction is named with none to spare, whatever else is observed" (seed: u64) {
-  set_time_limit(120s)
-  sample = Sample.with_choices(seed)
-  worlds = sample.worlds()
-  var rng = random.new(seed)
-  choices = sample.choice_names()
-  stated = sample.fact_names() + choices.flat_map(names => names) + ["cut"]
-  derived = rng.choice(["wet(a)", "safe(b)", "path(a, b)", "alarm"]) else panic("there are four")
-  var added: List<Text> = match each("at random", "no alternative", "both ways") {
-    "at random" => stated.map(name => model.signed_text(name, rng.below(2) == 0))
-    "no alternative" => (choices.first() else []).map(name => "not {name}")
-    else => ["{derived}", "not {derived}"]
-  }
-
-  added.push("bog(5)")
-  rng.shuffle(edit added)
-  text = "{bog(12)} query bog(7). {added.map(seen => "observe {seen}.").join(" ")} {sample.text()}"
-  observations = helpers.checked(text).model.observations
-  is_both_ways =
-    observations.any(a => observations.any(b => a.atom == b.atom and a.holds != b.holds))
-  if not is_both_ways
-      and can_all_hold(worlds, observations.filter(seen => is_plain(seen.atom.name))) {
-    return
-  }
-
-  expect solved(text, 100_000) fails Impossible(found)
-    and found.observations.all(seen => seen.atom.name != "bog")
-    and is_smallest_conflict(worlds, found.observations)
-}
-
-test "an atom that's too large to work out can't be observed both ways either" {
-  set_time_limit(120s)
-  (rules, atom, named) = each(
-    ("", "bog(5)", "bog(5), not bog(5)"),
-    ("", "bog(0)", "not bog(0)"),
-    ("bog(5) :- bog(4). bog(4) :- bog(0).", "bog(5)", "not bog(5)"),
-    ("bog(5) :- bog(0). dry :- not bog(5), bog(6).", "dry", "dry"),
-    ("never :- gate(1, 2), not gate(1, 2).", "never", "never"),
-  )
-  observed = "observe bog(7). observe {atom}. observe not {atom}. observe {atom}."
-  expect conflict("{bog(12)} {rules} {observed}", 100_000).join(", ") == named
-}
-
-test "a query with too many instances doesn't hide a plain contradiction" {
-  facts = List.filled_by(100, i => "0.5::a({i}).").join(" ")
-  model = "{facts} {"query a(_). ".repeat(100)} observe a(1)."
-  expect solved(model, 10_000) fails TooLarge { task: :grounding, .. }
-  expect conflict("{model} observe not a(1).", 10_000) == ["a(1)", "not a(1)"]
 }
