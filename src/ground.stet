@@ -52,7 +52,23 @@ pub data Program {
   atoms: List<GroundAtom>,
   queries: List<GroundQuery>,
   observations: List<GroundObservation>,
-  lacks_queries: Bool,  // The steps ran out while finding their instances, so there are none.
+}
+
+// What filling in has found. If the steps ran out while finding the queries' instances, that isn't
+// a whole program, but it's enough to judge the observations by.
+pub data Grounded {
+  atoms: List<GroundAtom>,
+  queries: List<GroundQuery>?,
+  observations: List<GroundObservation>,
+}
+
+pub fn Grounded.program(take self) -> Program? {
+  Grounded { atoms, queries, observations } = take self
+  Program { atoms, queries: try queries, observations }
+}
+
+pub spec fn Grounded.without_queries(self) -> Program {
+  Program { atoms: @atoms, queries: [], observations: @observations }
 }
 
 // These are all the choice's alternatives, in order.
@@ -99,7 +115,7 @@ pub fn is_layered(atoms: [GroundAtom], layers: [u32]) -> Bool {
   }
 }
 
-pub fn ground(checked: Checked, edit budget: Budget) -> Program {
+pub fn ground(checked: Checked, edit budget: Budget) -> Grounded {
   written = checked.model
   var grounder = Grounder {}
   index = grounder.fill_in(written, edit budget)
@@ -115,7 +131,7 @@ pub fn ground(checked: Checked, edit budget: Budget) -> Program {
     none
   }
 
-  sorted_program(take grounder.atoms, queries, observations)
+  in_order(take grounder.atoms, queries, observations)
 }
 
 // Fails as `ground` would for a loop through "not". It takes no steps if the rules can't make one.
@@ -300,13 +316,11 @@ fn Grounder.instances_of(edit self, atom: Atom, index: Index, edit budget: Budge
   found.map(bindings => @number(pattern.instance(bindings), edit budget))
 }
 
-fn sorted_program(
+fn in_order(
   take atoms: List<GroundAtom>,
-  take asked: List<GroundQuery>?,
+  take queries: List<GroundQuery>?,
   take observations: List<GroundObservation>,
-) -> Program {
-  lacks_queries = asked is none
-  var queries: List<GroundQuery> = asked else []
+) -> Grounded {
   var by_name = List.filled_by(atoms.size, atom => atom), positions = List.filled(atoms.size, 0)
   by_name.sort_by(atom => atoms[atom].name[..])
   for position, atom in by_name { positions[atom] = position }
@@ -322,10 +336,13 @@ fn sorted_program(
     atom.bodies.dedup()
   }
 
-  for edit query in queries { renumber(edit query.atoms, positions) }
+  if edit queries is some(found) {
+    for edit query in found { renumber(edit query.atoms, positions) }
+  }
+
   for edit observation in observations { observation.atom = positions[observation.atom] }
 
-  Program { atoms, queries, observations, lacks_queries }
+  Grounded { atoms, queries, observations }
 }
 
 fn renumber(edit atoms: List<Int>, positions: [Int]) {

@@ -16,7 +16,7 @@ pub fn checked(text: Str) -> Checked {
 
 pub fn program(text: Str) -> Program {
   var budget = Budget(1_000_000)
-  ground.ground(checked(text), edit budget)
+  ground.ground(checked(text), edit budget).program() else panic("the queries fit")
 }
 
 pub fn solved(

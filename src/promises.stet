@@ -36,15 +36,6 @@ pub spec fn is_conflict(impossible: Impossible, program: Program) -> Bool {
   }
 }
 
-// These are positions among the observations. However things turn out, one of those is false.
-pub spec fn clash(culprits: [Int], program: Program) -> Bool {
-  (every at in culprits { 0 <= at < program.observations.size }) and every outcome: Outcome {
-    if outcome.obeys(program.atoms) {
-      any at in culprits { not shows(outcome, program.observations[at]) }
-    }
-  }
-}
-
 // The condition holds just when all the observations are true.
 pub spec fn means_observed(observed: Tree, program: Program, facts: Facts) -> Bool {
   opaque

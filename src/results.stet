@@ -2,10 +2,9 @@
 import ./budget { Steps }
 import ./explain { Explanation }
 import ./fraction { Fraction }
-import ./ground { Program }
+import ./ground { GroundObservation }
 import ./influence { Influence }
 import ./model { Observation }
-import ./promises { clash, is_conflict, is_possible }
 
 // How much work to allow, and which details to give with each chance. The details are the
 // explanations and the facts that matter most.
@@ -37,11 +36,10 @@ pub data Solution {
 pub data Impossible { observations: List<Observation> }
 
 // Names the observations at these positions.
-pub fn Impossible.at(culprits: [Int], program: Program) -> Impossible {
-  claim result.observations == culprits.map(at => program.observations[at].observation)
-  claim if clash(culprits, program) { not is_possible(program) and is_conflict(result, program) }
+pub fn Impossible.at(culprits: [Int], observations: [GroundObservation]) -> Impossible {
+  claim result.observations == culprits.map(at => observations[at].observation)
 
-  Impossible { observations: culprits.map(at => program.observations[at].observation) }
+  Impossible { observations: culprits.map(at => observations[at].observation) }
 }
 
 pub type Limit = steps | facts

@@ -3,31 +3,31 @@ import ./attempts
 import ./budget { Budget, OutOfSteps }
 import ./checks { Checked }
 import ./contradictions
-import ./ground { Program }
+import ./ground { Grounded, Program }
 import ./model { Mistake }
 import ./promises { is_conflict, is_possible, is_solution }
 import ./results { Impossible, Request, Solution, TooLarge }
 
 pub fn solve(checked: Checked, request: Request) -> Solution {
   claim if succeeds {
-    last ground.ground(given, _) returned program
+    last ground.ground(given, _) returned grounded
       and given == checked
-      and not program.lacks_queries
+      and grounded.program() is some(program)
       and is_possible(program)
       and is_solution(result, program, request)
   }
 
   claim if fails Impossible(found) {
-    last ground.ground(given, _) returned program
+    last ground.ground(given, _) returned grounded
       and given == checked
-      and not is_possible(program)
-      and is_conflict(found, program)
+      and not is_possible(grounded.without_queries())
+      and is_conflict(found, grounded.without_queries())
   }
 
   // An atom that's observed both ways is never too large, once the variables are filled in.
   claim if fails TooLarge(_) {
-    every ground.ground(_, _) returned program {
-      not contradictions.has_both_ways(program.observations)
+    every ground.ground(_, _) returned grounded {
+      not contradictions.has_both_ways(grounded.observations)
     }
   }
 
@@ -38,16 +38,17 @@ pub fn solve(checked: Checked, request: Request) -> Solution {
   claim if fails TooLarge(too_large) {
     too_large.chances_fit == any attempts.try_each_order(tried, asked, given) returned _ {
       asked == Request { ..request, explanations: 0, facts: 0 }
-        and any ground.ground(_, left) returned program { tried == program and given == left }
+        and any ground.ground(_, left) returned grounded {
+          grounded.program() == tried and given == left
+        }
     }
   }
 
   var budget = Budget(request.steps)
-  grounded: Program? = ground.ground(checked, edit budget) catch OutOfSteps(_) { none }
+  filled: Grounded? = ground.ground(checked, edit budget) catch OutOfSteps(_) { none }
   checks.check_lone_variables(checked.model.rules)
-  program = grounded else fail TooLarge { limit: :steps, task: :grounding }
-  contradictions.check(program)
-  if program.lacks_queries { fail TooLarge { limit: :steps, task: :grounding } }
-
+  grounded = filled else fail TooLarge { limit: :steps, task: :grounding }
+  contradictions.check(grounded)
+  program = grounded.program() else fail TooLarge { limit: :steps, task: :grounding }
   attempts.solve(program, request, budget)
 }

@@ -113,7 +113,7 @@ fn Solver.observe(edit self, program: Program) -> Id {
   // Narrowing them down is only a courtesy. They're impossible even if it's too much work.
   @budget.release_reserve()
   culprits = @smallest_conflict(seen) catch _ { List.filled_by(seen.size, at => at) }
-  impossible = Impossible.at(culprits, program)
+  impossible = Impossible.at(culprits, program.observations)
   prove every world: [Bool] {
     any at in culprits { not @diagram.is_true(seen[at], world) }
   }
