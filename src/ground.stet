@@ -1,7 +1,7 @@
 // Replaces the variables in a model's rules with every value for which a rule might apply.
 import big { Nat }
 import graph
-import ./budget { Budget, OutOfSteps }
+import ./budget { Budget, OutOfSteps, Steps }
 import ./checks { Checked }
 import ./fraction { Fraction }
 import ./model { Atom, Choice, Mistake, Model, Observation, Rule }
@@ -135,9 +135,9 @@ pub fn ground(checked: Checked, edit budget: Budget) -> Grounded {
 }
 
 // Fails as `ground` would for a loop through "not". It takes no steps if the rules can't make one.
-pub fn look_for_denial_loop(checked: Checked, edit budget: Budget) {
+pub fn look_for_denial_loop(checked: Checked, steps: Steps) {
   if not has_predicate_that_denies_itself(checked.model.rules) { return }
-  var grounder = Grounder {}
+  var grounder = Grounder {}, budget = Budget(steps)
   _ = grounder.fill_in(checked.model, edit budget)
 }
 

@@ -6,6 +6,7 @@ import ./model { Model, Observation }
 import ./parser
 import ./results { Impossible, Request, Solution }
 import ./samples { Sample, World, cases_where, observed_cases, ratio_text }
+import ./settings { Settings }
 import ./solve
 
 pub fn checked(text: Str) -> Checked {
@@ -19,13 +20,18 @@ pub fn program(text: Str) -> Program {
   ground.ground(checked(text), edit budget).program() else panic("the queries fit")
 }
 
+// Solves the model with no settings.
+pub fn solution(model: Checked, request: Request) -> Solution {
+  solve.solve(model, Settings(), request).1
+}
+
 pub fn solved(
   text: Str,
   steps: Steps = 1_000_000,
   explanations: Size = 3,
   facts: Size = 3,
 ) -> Solution {
-  solve.solve(checked(text), Request { steps, explanations, facts })
+  solution(checked(text), Request { steps, explanations, facts })
 }
 
 pub fn can_all_hold(worlds: [World], observations: [Observation]) -> Bool {
@@ -43,16 +49,15 @@ pub fn is_smallest_conflict(worlds: [World], observations: [Observation]) -> Boo
 pub fn expect_exact_chances(model: Checked, sample: Sample, worlds: [World]) {
   observed = observed_cases(worlds, _ => true)
   asked = Request { steps: 1_000_000, explanations: 3, facts: 3 }
-  solution = solve.solve(model, asked) catch Impossible(found) {
-    expect observed.is_zero() and is_smallest_conflict(worlds, found.observations)
+  found = solution(model, asked) catch Impossible(named) {
+    expect observed.is_zero() and is_smallest_conflict(worlds, named.observations)
     return
   }
 
   expect not observed.is_zero()
-  expect solution.answers.map(answer => answer.name) == sample.answer_names(worlds)
-  expect solution.observed_chance.exact_text()
-    == ratio_text(observed, cases_where(worlds, _ => true))
-  for answer in solution.answers {
+  expect found.answers.map(answer => answer.name) == sample.answer_names(worlds)
+  expect found.observed_chance.exact_text() == ratio_text(observed, cases_where(worlds, _ => true))
+  for answer in found.answers {
     holding = observed_cases(worlds, world => world.holding.has(answer.name))
     expect answer.chance.exact_text() == ratio_text(holding, observed)
   }

@@ -3,10 +3,10 @@
 // Reads a model, solves it and prints the answers. Only this module does any input or output.
 import cli
 import io
-import ./checks
+import ./checks { Checked }
 import ./model { Mistake, Model }
 import ./results { Impossible, Request, TooLarge }
-import ./settings { Unusable }
+import ./settings { Settings, Unusable }
 import ./parser
 import ./report
 import ./solve
@@ -53,21 +53,33 @@ fn read_part(edit written: Model, path: Path?, source: Str) {
   parser.read_into(edit written, source, bytes.utf8_lossy())
 }
 
+// What comes of a model that has no mistake, and whose settings can be used.
+type Verdict = report(Text) | impossible(Impossible) | too_large(TooLarge)
+
+fn verdict_on(take written: Checked, given: Settings, request: Request) -> Verdict {
+  (changes, solution) = solve.solve(written, given, request) catch failure {
+    if failure is Impossible(impossible) { return :impossible(impossible) }
+    if failure is TooLarge(too_large) { return :too_large(too_large) }
+    fail failure
+  }
+
+  :report(report.solution_text(changes, solution))
+}
+
 fn run(options: Options) {
   // The written model is solved with the settings' chances, and the report is given their changes.
-  claim before settings.read(given) { given == options.set.map(typed => typed.text()) }
-  claim before settings.apply(given, model, _) {
-    (last settings.read returned all and identical(given, all))
+  claim before settings.read(all) { all == options.set.map(typed => typed.text()) }
+  claim before solve.solve(model, applied, _) {
+    (last settings.read returned all and identical(applied, all))
       and last checks.check returned passed
       and model == passed
   }
 
-  claim before solve.solve(given, _) { last settings.apply returned (tried, _) and given == tried }
-  claim before report.solution_text(given, _) {
-    last settings.apply returned (_, made) and given == made
+  claim before report.solution_text(changes, solution) {
+    last solve.solve returned (made, found) and changes == made and solution == found
   }
 
-  given_settings = settings.read(options.set.map(typed => typed.text()))
+  given = settings.read(options.set.map(typed => typed.text()))
   var written = Model {}
   if options.files.is_empty() { read_part(edit written, none, "-") }
   for file in options.files { read_part(edit written, file.path(), file.text()) }
@@ -79,28 +91,17 @@ fn run(options: Options) {
     facts: options.facts,
   }
 
-  as_written = checks.check(written)
-  likely_typos = typos.find(as_written.model)
-  (checked, changes) = settings.apply(
-    given_settings, as_written, request.steps,
-  ) catch TooLarge(too_large) {
-    warn_of(likely_typos)
-    fail too_large
-  }
+  checked = checks.check(written)
+  likely_typos = typos.find(checked.model)
+  verdict = verdict_on(checked, given, request)
 
-  solution = solve.solve(checked, request) catch failure {
-    if failure is Mistake(mistake) and settings.blame(changes, mistake) is some(unusable) {
-      fail unusable
-    }
-
-    // The solver finds some mistakes too, and a mistake gets no message but its own.
-    if failure is not Mistake(_) { warn_of(likely_typos) }
-    fail failure
-  }
-
+  // A mistake or a wrong option has ended the run by now, and gets no message but its own.
   warn_of(likely_typos)
-  text = report.solution_text(changes, solution)
-  io.with_stdout(add => add(text))
+  match take verdict {
+    :report(text) => io.with_stdout(add => add(text))
+    :impossible(impossible) => fail impossible
+    :too_large(too_large) => fail too_large
+  }
 }
 
 fn warn_of(likely_typos: [Typo]) {

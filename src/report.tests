@@ -4,13 +4,12 @@ import ./checks { Checked }
 import ./helpers
 import ./results { Request }
 import ./samples { Sample }
-import ./solve
 
 const advice = " The chances alone fit: use --explanations 0 --facts 0."
 
 // Returns the message if the model is too large.
 fn refusal(checked: Checked, request: Request) -> Text? {
-  _ = solve.solve(checked, request) catch failure {
+  _ = helpers.solution(checked, request) catch failure {
     return if failure is TooLarge(too_large) { too_large_text(too_large) } else { none }
   }
 

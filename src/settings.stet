@@ -1,11 +1,10 @@
 // Gives facts other chances for one run. Each setting is one --set.
-import ./budget { Budget, OutOfSteps, Steps }
+import ./budget { Steps }
 import ./checks { Checked }
 import ./fraction { Fraction }
 import ./ground
 import ./model { Atom, Choice, Fact, Mistake, Model }
 import ./parser
-import ./results { TooLarge }
 
 // `typed` is the whole setting, as it was given.
 pub data Setting { typed: Text, chance: Fraction }
@@ -85,11 +84,6 @@ pub fn apply(settings: Settings, take written: Checked, steps: Steps) -> (Checke
   claim if succeeds { are_changes(result.1, (old written).model, settings) }
   claim if settings.is_empty() { succeeds and identical(result.0, old written) }
 
-  claim if not settings.is_empty()
-      and any rule in (old written).model.rules { checks.has_lone_variable(rule) } {
-    fails Mistake(_)
-  }
-
   // Settings are only applied once the model as it's written is found to have no loop through
   // "not".
   claim if succeeds and not settings.is_empty() {
@@ -108,7 +102,8 @@ pub fn apply(settings: Settings, take written: Checked, steps: Steps) -> (Checke
 
   if settings.is_empty() { return (written, []) }
 
-  check_rules(written, steps)
+  // Only a loop among the facts that can happen counts, so a setting of 0 could hide one later.
+  ground.look_for_denial_loop(written, steps)
   changes = changes_to(written.model, settings)
   var model = copy written.model
   set_chances(edit model.facts, settings)
@@ -120,20 +115,7 @@ pub fn apply(settings: Settings, take written: Checked, steps: Steps) -> (Checke
   (checks.check(model) catch _ { panic("new chances make no mistake") }, changes)
 }
 
-// The solver only finds a loop through "not" among the facts that can happen, so a chance of 0
-// could hide one from it. This finds the mistakes that it would in the model as it's written.
-fn check_rules(written: Checked, steps: Steps) {
-  var budget = Budget(steps)
-  ground.look_for_denial_loop(written, edit budget) catch OutOfSteps(_) {
-    // There may be a loop, so this fails as the solver would without the settings.
-    checks.check_lone_variables(written.model.rules)
-    fail TooLarge { limit: :steps, task: :grounding }
-  }
-
-  checks.check_lone_variables(written.model.rules)
-}
-
-// Given a mistake that the solver found with the new chances, returns the settings to blame, if
+// Given a mistake that's found with the new chances, returns the settings to blame, if
 // any. Only one that lets a fact happen can make a new loop.
 pub fn blame(changes: [Change], mistake: Mistake) -> Unusable? {
   raised = changes.filter(change => change.before.is_zero() and not change.after.is_zero())

@@ -1,3 +1,4 @@
+import ./budget { Budget }
 import ./helpers
 import ./samples { Numbers, Sample }
 
