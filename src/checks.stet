@@ -98,9 +98,13 @@ fn check_overlaps(choices: [Choice], facts: [Fact]) {
 }
 
 fn check_has_no_variable(what: Str, atom: Atom, place: Place) {
-  if atom.terms.first_where(term => term is not :constant(_)) is some(variable) {
-    fail Mistake { place, message: "{what} can't have a variable, but {variable.text()} is one" }
-  }
+  if objection_to_variable(what, atom) is some(message) { fail Mistake { place, message } }
+}
+
+// Says what's wrong if an atom that can't have a variable has one. `what` is its kind, as "a fact".
+pub fn objection_to_variable(what: Str, atom: Atom) -> Text? {
+  variable = try atom.terms.first_where(term => term is not :constant(_))
+  "{what} can't have a variable, but {variable.text()} is one"
 }
 
 // Only the needed atoms give a variable its values.

@@ -28,11 +28,8 @@ pub fn read(all_typed: [Text]) -> Settings {
       fail Unusable { typed: [typed], reason: error.message }
     }
 
-    if fact.terms.first_where(term => term is not :constant(_)) is some(variable) {
-      fail Unusable {
-        typed: [typed],
-        reason: "a fact can't have a variable, but {variable.text()} is one",
-      }
+    if checks.objection_to_variable("a fact", fact) is some(reason) {
+      fail Unusable { typed: [typed], reason }
     }
 
     if settings.get(fact) is some(earlier) {
