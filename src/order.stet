@@ -11,12 +11,24 @@
 // If ties.stet finds that it has, there's a second order, which only goes by the ties.
 import graph
 import ./ground { GroundAtom, Program }
-import ./pieces { Support, few }
+import ./pieces { Support }
 import ./ties { Ties }
 import ./worklist { Worklist }
 
 // Rules that are chained this deep are taken for a network, even if they aren't recursive.
 const network_height = 8
+
+// An atom with more loose bodies than this lets each of them move next to what it shares.
+const max_bodies_in_place = 8
+
+// An atom with more conditions in the network than this is about many places, and isn't near any.
+const max_neighbors = 8
+
+// This many facts make a small diagram in any order.
+const facts_in_any_order = 8
+
+// An order that's no wider than this needs no second one.
+const harmless_width = 8
 
 // Widths are rough, so a second order is only worth a try if it's narrower by more than this.
 const width_margin = 4
@@ -47,11 +59,11 @@ pub fn choose(program: Program) -> (Order, Order?) {
 fn by_ties(given: Order, atoms: [GroundAtom], needs: graph.Graph, roots: [Int]) -> Order? {
   claim if given.is_of(atoms) and result is some(order) { order.is_of(atoms) }
 
-  if given.facts.size <= few { return none }
+  if given.facts.size <= facts_in_any_order { return none }
   events = given.facts.group_by(fact => atoms[fact].choice else (-1 - fact)).values()
   tied = Ties(atoms, needs, roots, events)
   width = tied.width(List.filled_by(events.size, event => event))
-  if width <= few { return none }
+  if width <= harmless_width { return none }
 
   outward = try tied.outward()
   links = outward.flat_map(event => {
@@ -81,7 +93,7 @@ fn by_sweep(atoms: [GroundAtom], needs: graph.Graph, roots: [Int]) -> Order {
     for needed in needs.successors(atom) { supports[needed].uses += 1 }
     var links = links_of(atom, atoms, is_network, is_uncertain, heights)
     bodies = links.filter(link => link.is_loose()).map(link => link.support)
-    if bodies.size > few {
+    if bodies.size > max_bodies_in_place {
       supports[atom].bodies = bodies
       links.retain(link => not link.is_loose())
     }
@@ -173,7 +185,7 @@ fn breadth_first(needs: graph.Graph, network: [Int], roots: [Int], heights: [Int
   for atom in network {
     conditions = Set.of(needs.successors(atom).map(needed => Int(needed))).keys()
     onward = conditions.filter(needed => neighbors.has(needed))
-    if onward.size > few { starts.extend(onward) } else { neighbors[atom] = onward }
+    if onward.size > max_neighbors { starts.extend(onward) } else { neighbors[atom] = onward }
   }
 
   var reached = List<Int>(), waiting = Worklist()

@@ -5,8 +5,9 @@
 // such as `warned :- alarm(_)`. So each of those is a piece that can move next to what it shares,
 // as a gate's sensor does to the gate.
 
-// It does little harm to have this many things in a poor order.
-pub const few = 8
+// An atom that a sibling owns counts as used at least this often, so that those which are hardly
+// shared all tie.
+const least_sibling_uses = 8
 
 // What an atom needs, apart from the network.
 pub data Support {
@@ -69,7 +70,7 @@ fn Layout.add(edit self, take atoms: List<Int>, supports: [Support]) -> Int {
   // The least used atom is best, as a gate is better than the power. But a list may be in a good
   // order already, so among siblings that share with few others, the latest is.
   best = borrowed.min_by(((atom, owner)) => {
-    (max(supports[atom].uses, if owner >= @first_sibling { few } else { 0 }), -owner)
+    (max(supports[atom].uses, if owner >= @first_sibling { least_sibling_uses } else { 0 }), -owner)
   })
 
   @pieces.push(Piece { atoms, size, shared: best?.0 })
