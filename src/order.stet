@@ -10,6 +10,7 @@
 // The sweep follows the way that the rules are written, so it can pull apart what belongs together.
 // If ties.stet finds that it has, there's a second order, which only goes by the ties.
 import graph
+import ./branches
 import ./ground { GroundAtom, Program }
 import ./pieces { Support }
 import ./ties { Ties }
@@ -55,22 +56,27 @@ pub fn choose(program: Program) -> (Order, Order?) {
   (swept, narrower)
 }
 
+// A choice's alternatives share their levels in the diagram, so they can only move together.
+type Event = fact(Int) | choice(Int)
+
+fn event_of(fact: Int, atoms: [GroundAtom]) -> Event {
+  if atoms[fact].choice is some(choice) { :choice(choice) } else { :fact(fact) }
+}
+
 // Rearranges an order so that what's tied stays together, if that's clearly narrower.
 fn by_ties(given: Order, atoms: [GroundAtom], needs: graph.Graph, roots: [Int]) -> Order? {
   claim if given.is_of(atoms) and result is some(order) { order.is_of(atoms) }
 
   if given.facts.size <= facts_in_any_order { return none }
-  events = given.facts.group_by(fact => atoms[fact].choice else (-1 - fact)).values()
+  events = given.facts.group_by(fact => event_of(fact, atoms)).values()
   tied = Ties(atoms, needs, roots, events)
   width = tied.width(List.filled_by(events.size, event => event))
   if width <= harmless_width { return none }
 
   outward = try tied.outward()
-  links = outward.flat_map(event => {
-    tied.neighbors[event].map(other => Link { ends: [event, other], support: [] })
-  })
-
-  arranged = branch_by_branch(outward, links, events.size)
+  pairs: List<List<Int>> =
+    outward.flat_map(event => tied.neighbors[event].map(other => [event, other]))
+  arranged = branches.one_by_one(outward, pairs, events.size)
   if tied.width(arranged) >= width - width_margin { return none }
   Order { ..given, facts: arranged.flat_map(event => events[event]) }
 }
@@ -108,7 +114,7 @@ fn by_sweep(atoms: [GroundAtom], needs: graph.Graph, roots: [Int]) -> Order {
   add_choices(edit supports, atoms)
   outward = breadth_first(needs, links_by_head.keys(), roots, heights)
   links = outward.flat_map(atom => links_by_head[atom])
-  sweep = branch_by_branch(outward, links, atoms.size)
+  sweep = branches.one_by_one(outward, links.map(link => link.ends), atoms.size)
 
   // A link's support goes with the last of its ends.
   var steps = List.filled(atoms.size, 0), swept = List.filled(sweep.size, List<Int>())
@@ -219,40 +225,4 @@ fn links_of(
     ends: body.filter(at => is_network[at]) + [atom],
     support: body.filter(at => is_uncertain[at] and not is_network[at]),
   })
-}
-
-// Keeps the given order while the atoms that are left are connected. When they fall apart, it
-// finishes each branch before the next, smallest first. That's a walk of the elimination tree,
-// which is built from the far end by merging the branches that each atom touches.
-fn branch_by_branch(outward: [Int], links: [Link], atom_count: Size) -> List<Int> {
-  var links_at = List.filled(atom_count, List<Int>())
-  for at, link in links {
-    for end in link.ends { links_at[end].push(at) }
-  }
-
-  var branches = List.filled(atom_count, List<Int>()), sizes = List.filled(atom_count, 1)
-  var merged_into = List.filled_by(atom_count, atom => atom)
-  var latest_end = List<Int?>.filled(links.size, none)
-  for atom in reverse outward {
-    for link in links_at[atom] {
-      var top = replace(edit latest_end[link], atom) else continue
-      while merged_into[top] != top {
-        merged_into[top] = merged_into[merged_into[top]]
-        top = merged_into[top]
-      }
-
-      if top == atom { continue }
-      merged_into[top] = atom
-      branches[atom].push(top)
-      sizes[atom] += sizes[top]
-    }
-  }
-
-  var sweep = List<Int>(), pending = outward.filter(atom => merged_into[atom] == atom).reversed()
-  while pending.pop() is some(atom) {
-    sweep.push(atom)
-    pending.append(branches[atom].sorted_by(top => -sizes[top]))
-  }
-
-  sweep
 }
