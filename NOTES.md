@@ -68,6 +68,10 @@ observations and with a model that's too large, and never with a mistake or a wr
    the order that suits the queries, they get the same steps again alone, to see if they're impossible.
 9. An answer that's too large. If any part of one is, even an explanation, no answer is printed.
 
+### Limits
+- If a second order for the diagram's facts looks far better, the usual one gets a short try, the
+  second a quarter of the steps, and then the usual one all of them. So it can only help a model to fit.
+
 ### Messages
 - A mistake in an alternative is reported on that alternative's line, and a wrong total on the
   choice's first line.

@@ -1,6 +1,6 @@
 // The command's input, options and report. The tests of its other subjects are in command/.
 import server/scenarios { CommandResult, run_command }
-import ./command/tool { basin, pumps, refusal, with_tool }
+import ./command/tool { basin, pumps, refusal, town, with_tool }
 
 const pumps_report = """
   flood: 15.4% (77/500)
@@ -66,7 +66,7 @@ test "mistakes in the model and on the command line" with scenarios {
   })
 }
 
-test "the example in README.md" with scenarios {
+test "the first example in README.md" with scenarios {
   with_tool(() => {
     expect run_command("-e 2 -f 1", input: basin.utf8_lossy()).stdout == """
       flooded(old_town): about 0.1196% (149453/125000000)
@@ -81,6 +81,20 @@ test "the example in README.md" with scenarios {
              without it: 0.01976% (247/1250000)
 
       """
+  })
+}
+
+test "the other examples in README.md" with scenarios {
+  with_tool([("basin", basin), ("town", town)], () => {
+    expect run_command("basin - -e 0 -f 0", input: "observe flooded(docks).\n").stdout == """
+      Given: flooded(docks)
+        The chance of observing that was 0.397% (397/100000)
+
+      flooded(old_town): about 28.18% (2797/9925)
+
+      """
+    expect run_command("town --set 'jammed(gate)=0.5%' -e 0 -f 0").stdout
+      == "Set: jammed(gate) to 0.5% (1/200), from 2% (1/50)\n\nflood: 0.3485% (697/200000)\n"
   })
 }
 

@@ -60,6 +60,21 @@ awk 'BEGIN {
 echo "gate(X, Y) :- feeds(S, X, Y), power_cut(S). $spreading query wet(300)." >> model
 expect_result 4 'it ran out of steps while answering wet(300)'
 
+# Writes a model with $1 gates, each with a sensor that's observed, and asks about every gate.
+observed_gates() {
+  seq "$1" | sed 's/.*/2%::jammed(&). 95%::works(&). 1%::glitch(&). observe not alarm(&)./'
+  echo 'alarm(G) :- jammed(G), works(G). alarm(G) :- glitch(G). query jammed(G).'
+}
+
+# Each answer pays for every observation, and these are README.md's figures for that.
+observed_gates 100 > model
+expect_result 0 'jammed(100): about 0.1019% (1/981)'
+observed_gates 200 > model
+expect_result 4 "$advice"
+expect_result 0 'jammed(200): about 0.1019% (1/981)' -e 0 -f 0
+observed_gates 1000 > model
+expect_result 4 'it ran out of steps while answering jammed(' -e 0 -f 0
+
 # Each of these 100,000 names is one slip from dozens of others. Trying every pair would take minutes.
 awk 'BEGIN { for (i = 0; i < 100000; i++) {
   printf "0.5::gate(north_%c%c%c%c).\n", 97 + int(i / 17576), 97 + int(i / 676) % 26, 97 + int(i / 26) % 26, 97 + i % 26
