@@ -14,7 +14,8 @@ None.
    rules' variables are filled in, that holds for a plain contradiction however hard the other
    observations and the queries are.
 5. Water can't come from nowhere: a loop of rules proves nothing by itself.
-6. An explanation really guarantees its query, has nothing to spare, and no likelier one is left out.
+6. An explanation really guarantees its query, has nothing to spare, and no likelier one is left
+   out.
 7. A chance that isn't 0 or 1 never reads as 0% or 100%.
 8. A warning never changes an answer or an exit code.
 9. No rule is accepted with a variable that's written once, unless it starts with `_`.
@@ -29,8 +30,8 @@ None.
 - An uncertain fact that's written twice is one event, and two different chances for it are a
   mistake. Two choices are only the same if even their alternatives with a chance of 0 are.
 - A rule can't have a chance of its own, since repeating it would then be a second event.
-- If a fact or an alternative is the head of rules too, its atom holds if either makes it. A query or
-  an observation means the atom. An explanation or a fact that matters means the fact alone.
+- If a fact or an alternative is the head of rules too, its atom holds if either makes it. A query
+  or an observation means the atom. An explanation or a fact that matters means the fact alone.
 - A line, and so a comment, ends with LF, CR LF or CR.
 - `not`, `query`, `observe` and `evidence` can't name a predicate. Numbers are just names, so `01`
   isn't `1`. A chance has at most 5,000 characters.
@@ -56,27 +57,30 @@ observations and with a model that's too large, and never with a mistake or a wr
 2. A mistake in the model as it's written, with the message that it gets without `--set`. The last
    two kinds are a loop through a `not`, even if a setting of 0 would break it, and then the first
    rule with a variable that's written once, even if the model is too large as well.
-3. With `--set`, a model that's too large to look for such a loop as it's written. The run then fails
-   just as it would without `--set`.
-4. Any other setting that can't be used. If raising a chance from 0 makes a loop through a `not`, the
-   message names each setting that raises one.
+3. With `--set`, a model that's too large to look for such a loop as it's written. The run then
+   fails just as it would without `--set`.
+4. Any other setting that can't be used. If raising a chance from 0 makes a loop through a `not`,
+   the message names each setting that raises one.
 5. A model that's too large to fill in its rules' variables. Its observations get no verdict.
 6. A plain contradiction: first one among facts and alternatives, and then an atom that's observed
    both ways.
 7. Queries whose instances are too many to find.
 8. Other impossible observations, or observations that are too large. If they're too much work in
-   the order that suits the queries, they get the same steps again alone, to see if they're impossible.
+   the order that suits the queries, they get the same steps again alone, to see if they're
+   impossible.
 9. An answer that's too large. If any part of one is, even an explanation, no answer is printed.
 
 ### Limits
 - If a second order for the diagram's facts looks far better, the usual one gets a short try, the
-  second a quarter of the steps, and then the usual one all of them. So it can only help a model to fit.
+  second a quarter of the steps, and then the usual one all of them. So it can only help a model to
+  fit.
 
 ### Messages
 - A mistake in an alternative is reported on that alternative's line, and a wrong total on the
   choice's first line.
 - A warning gives the line of the name itself, which may be below the start of its statement. A name
-  counts wherever it's written, in a query or an observation too, and each time that its file is given.
+  counts wherever it's written, in a query or an observation too, and each time that its file is
+  given.
 - For a plain contradiction, a rule can make an atom hold if all that it needs could hold, whatever
   it denies, and it doesn't need the atom itself.
 - Impossible observations are narrowed down to a set that has none to spare. If that's too much
