@@ -1,3 +1,4 @@
+// What the answers have to be, by hand and by brute force. Retries are tested in attempts.tests.
 import big { Nat }
 import random
 import ./fraction { Fraction }

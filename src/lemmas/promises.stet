@@ -30,6 +30,8 @@ proof fn what_happened_is_picked(
   } by {
     spec earlier = Part { level, happens: true }
     prove facts.is_used(earlier) and facts.names.has(earlier)
+
+    // That level is a rival alternative's, which didn't happen.
     prove every other, its_part in facts.parts {
       if its_part == earlier { not happens_in(happened, other) }
     }

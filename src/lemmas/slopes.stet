@@ -89,6 +89,8 @@ proof fn passing_on(
     // With this fact fixed either way, neither branch asks about the node's own.
     fixing_asks_nothing_new(low, level, true, asked)
     fixing_asks_nothing_new(low, level, false, asked)
+
+    // The same goes for the branch where the node's fact happens.
     fixing_asks_nothing_new(high, level, true, asked)
     fixing_asks_nothing_new(high, level, false, asked)
     lemmas.cases_of_a_question(asked, fixed(low, level, true), fixed(high, level, true), odds, [])
